@@ -1,0 +1,56 @@
+// Sums such as 40*i + 4*j + 12, which is the form of both an offset and an array's index.
+
+// A variable is a position in a list of names.
+pub data Term { variable: Size, factor: Int }
+
+// The terms are in order of their variables, and no factor is 0, so equal sums compare as equal.
+pub data Linear { constant: Int = 0, terms: List<Term> = [] }
+
+pub data Overflow {}
+
+pub fn variable(id: Size) -> Linear { Linear { terms: [Term { variable: id, factor: 1 }] } }
+
+// Returns the sum's value, if it has no variables.
+pub fn Linear.fixed(self) -> Int? {
+  if @terms.is_empty() { @constant } else { none }
+}
+
+pub fn Linear.add(edit self, other: Linear) {
+  @constant = @constant.checked_add(other.constant) else fail Overflow {}
+  for term in other.terms {
+    at = @terms.partition_point(each => each.variable < term.variable)
+    if at == @terms.size or @terms[at].variable != term.variable {
+      @terms.insert(at, term)
+      continue
+    }
+
+    factor = @terms[at].factor.checked_add(term.factor) else fail Overflow {}
+    if factor == 0 { @terms.remove(at) } else { @terms[at].factor = factor }
+  }
+}
+
+pub fn Linear.multiply(edit self, scale: Int) {
+  if scale == 0 { @terms.clear() }
+  @constant = @constant.checked_mul(scale) else fail Overflow {}
+  for edit term in @terms {
+    term.factor = term.factor.checked_mul(scale) else fail Overflow {}
+  }
+}
+
+// The part of an offset's terms that indexes an array, and the part that's left for its elements.
+pub data Division { quotient: List<Term>, remainder: List<Term> }
+
+// Divides each factor by an array's stride. With a stride of 40, 44*i becomes i and 4*i.
+pub fn divide(terms: [Term], stride: Int) -> Division {
+  require stride > 0
+
+  var quotient = List<Term>(), remainder = List<Term>()
+  for term in terms {
+    whole = term.factor / stride
+    left = term.factor % stride
+    if whole != 0 { quotient.push(Term { ..term, factor: whole }) }
+    if left != 0 { remainder.push(Term { ..term, factor: left }) }
+  }
+
+  Division { quotient, remainder }
+}
