@@ -43,6 +43,8 @@ pub type Layout {
   arrays: Map<(TypeId, Int?), TypeId> = Map(),
 }
 
+pub fn Layout.new() -> Layout { Layout {} }
+
 fn Layout.add(edit self, take new: Type) -> TypeId {
   @types.push(new)
   TypeId.at(@types, @types.size - 1)

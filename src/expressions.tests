@@ -1,0 +1,48 @@
+// Returns the sum that an expression reduces to, or else the error's message.
+fn reduced(text: Str, context: Context = :address) -> Text {
+  var names = Scope.new(), input = tokens.scanner(text)
+  names.constants["TEN"] = 10
+  sum = read_sum(edit names, edit input, context) catch e {
+    return match e {
+      scan.ParseError(error) => error.message
+      TooDeep(_) => "too deep"
+    }
+  }
+
+  input.expect_end()
+  names.sum_text(sum)
+}
+
+test "constants follow C's precedence" {
+  expect reduced("2 + 3 * 4 - TEN") == "4"
+  expect reduced("10 - 3 - 2") == "5"
+  expect reduced("1 << 2 + 1 | 1") == "9"
+  expect reduced("(0x70 >> 4) & 6 ^ 1") == "7"
+  expect reduced("-7 / 2") == "-3" and reduced("-7 % 2") == "-1"
+}
+
+test "multiples of variables are collected" {
+  expect reduced("i * 0x28 + 0xc") == "40*i + 12"
+  expect reduced("(i * 5 + j - 1) << 3") == "40*i + 8*j - 8"
+  expect reduced("i - (j - i) /* twice */ + -4") == "2*i - j - 4"
+  expect reduced("i - i") == "0"
+  expect reduced("i + 0xfffffffffffffff0") == "i - 16"
+}
+
+test "what isn't linear becomes an index of its own" {
+  expect reduced("(i & 7) * 4 + 1") == "4*(i & 7) + 1"
+  expect reduced("4 * y * w + 4 * x") == "4*(y * w) + 4*x"
+  expect reduced("(y + 1) * w * 4") == "4*((y + 1) * w)"
+  expect reduced("i / 2") == "i / 2"
+}
+
+test "bad arithmetic is refused" {
+  expect reduced(each("1 / 0", "1 % 0", "1 << 63", "1 >> 64", "i * 0x4000000000000000 * 2"))
+    == "this overflows, or divides by zero"
+  expect reduced(each("--i", "j--i")) == "-- changes a variable"
+  expect reduced("4 +") == "expected a number or a name"
+  expect reduced("4x") == "4x isn't a number"
+  expect reduced("n + 1", :constant) == "n isn't a known constant"
+  expect reduced("0xffffffffffffffff", :constant) == "0xffffffffffffffff is too large"
+  expect reduced("(".repeat(1000)) == "too deep"
+}

@@ -1,0 +1,95 @@
+// The names that the declarations and the accesses have introduced.
+import ./layout { Bytes, Kind, Layout, TypeId }
+import ./linear { Linear }
+
+// An index variable. A compound one is an expression that isn't linear, such as `i & 7`.
+pub data Variable { text: Text, is_compound: Bool = false }
+
+pub data Scope {
+  layout: Layout = Layout.new(),
+  type_names: Map<Text, TypeId> = Map(),  // Built-in types and typedefs
+  tags: Map<Text, TypeId> = Map(),        // Keys such as "struct item"
+  constants: Map<Text, Int> = Map(),
+  variables: List<Variable> = [],
+  variable_ids: Map<Text, Size> = Map(),
+}
+
+// The names after the first are typedefs, so that nobody has to include a header for them.
+const built_in_types: List<(Text, Kind, Bytes)> = [
+  ("_Bool,bool", :integer, 1),
+  ("char", :integer, 1),
+  ("signed char,int8_t", :integer, 1),
+  ("unsigned char,uint8_t", :integer, 1),
+  ("short,int16_t", :integer, 2),
+  ("unsigned short,uint16_t", :integer, 2),
+  ("int,int32_t", :integer, 4),
+  ("unsigned int,uint32_t", :integer, 4),
+  ("long,intptr_t,ptrdiff_t,ssize_t", :integer, 8),
+  ("unsigned long,uintptr_t,size_t", :integer, 8),
+  ("long long,int64_t", :integer, 8),
+  ("unsigned long long,uint64_t", :integer, 8),
+  ("__int128", :integer, 16),
+  ("unsigned __int128", :integer, 16),
+  ("float", :float, 4),
+  ("double", :float, 8),
+  ("long double", :float, 16),
+  ("_BYTE,undefined,undefined1", :unknown, 1),
+  ("_WORD,undefined2", :unknown, 2),
+  ("_DWORD,undefined4", :unknown, 4),
+  ("_QWORD,undefined8", :unknown, 8),
+  ("_OWORD", :unknown, 16),
+]
+
+pub fn Scope.new() -> Scope {
+  var scope = Scope {}
+  scope.type_names["void"] = scope.layout.add_incomplete("void")
+  for (names, kind, size) in built_in_types {
+    id = scope.layout.add_scalar(names.cut(',').0, kind, size)
+    for name in names.split(',') { scope.type_names[name] = id }
+  }
+
+  scope
+}
+
+// Returns a variable's position in `variables`, adding it if it's new.
+pub fn Scope.variable_id(edit self, text: Str, is_compound: Bool = false) -> Size {
+  if @variable_ids.get(text) is some(known) { return known }
+  id = @variables.size
+  @variables.push(Variable { text, is_compound })
+  @variable_ids[text] = id
+  id
+}
+
+// The variable as it has to be written beside an operator.
+pub fn Variable.operand(self) -> Text {
+  if @is_compound { "({@text})" } else { @text }
+}
+
+// Writes a sum as C, such as "2*i - j + 1".
+pub fn Scope.sum_text(self, sum: Linear) -> Text {
+  if sum is Linear { constant: 0, terms: [only] } and only.factor == 1 {
+    return @variables[only.variable].text
+  }
+
+  var text = ""
+  for term in sum.terms {
+    add_sign(edit text, term.factor)
+    if term.factor.abs() != 1 { text.add("{term.factor.abs()}*") }
+    text.add(@variables[term.variable].operand())
+  }
+
+  if sum.constant != 0 or text.is_empty() {
+    add_sign(edit text, sum.constant)
+    text.add_int(sum.constant.abs())
+  }
+
+  text
+}
+
+fn add_sign(edit text: Text, number: Int) {
+  if number < 0 {
+    text.add(if text.is_empty() { "-" } else { " - " })
+  } else if not text.is_empty() {
+    text.add(" + ")
+  }
+}

@@ -1,0 +1,68 @@
+// C's names and numbers, on top of a Scanner.
+import scan { Scanner }
+
+pub const word_bytes = ascii_set_where(c => c.is_letter() or c.is_digit() or c == '_')
+
+// C asks a compiler for 63 levels of nesting. Deeper input than this is refused.
+pub const max_nesting = 256
+
+pub fn scanner(text: Str) -> Scanner {
+  scan.new(text, scan.Comments { line: "//", open: "/*", close: "*/" })
+}
+
+// Returns the offset of the next token.
+pub fn next_offset(edit input: Scanner) -> Size {
+  _ = input.skip_to_token()
+  input.offset()
+}
+
+// Returns the name or keyword that comes next, or "" if there's none.
+pub fn peek_name(input: Scanner) -> Str {
+  var ahead = input
+  word = ahead.eat_word(word_bytes)
+  if word.get(0) is some(first) and first.is_digit() { "" } else { word }
+}
+
+pub fn eat_name(edit input: Scanner) -> Str? {
+  if peek_name(input).is_empty() { none } else { input.eat_word(word_bytes) }
+}
+
+pub fn eat_keyword(edit input: Scanner, keyword: Str) -> Bool {
+  input.eat_keyword(keyword, word_bytes)
+}
+
+// Returns the value of a decimal, hexadecimal or octal literal, such as 40, 0x28UL or 050.
+pub fn number_value(literal: Str) -> u64? {
+  var digits = literal.strip_suffix("i64") else literal, radix = 10
+  while digits.get(digits.size - 1) is some('u' | 'U' | 'l' | 'L') {
+    digits = digits[..digits.size - 1]
+  }
+
+  if (digits.strip_prefix("0x") else digits.strip_prefix("0X")) is some(rest) {
+    digits = rest
+    radix = 16
+  } else if digits.starts_with("0") {
+    radix = 8
+  }
+
+  if digits.is_empty() { return none }
+  var value = u64(0)
+  for digit in digits.bytes {
+    value = try (try value.checked_mul(u64(radix))).checked_add(u64(try digit.to_digit(radix)))
+  }
+
+  value
+}
+
+test number_value {
+  "40"                  => 40
+  "0"                   => 0
+  "0x28UL"              => 40
+  "050"                 => 40
+  "40i64"               => 40
+  "0xffffffffffffffff"  => 0xffffffffffffffff
+  "0x10000000000000000" => none
+  "0x"                  => none
+  "09"                  => none
+  "4x"                  => none
+}
