@@ -25,6 +25,7 @@ pub data Type {
   size: Bytes = 0,
   alignment: Bytes = 1,
   is_open: Bool = false,  // It ends in a flexible array, so it may be longer than its size.
+  has_name: Bool = true,  // If not, `name` only describes it, and can't be used in C.
 }
 
 // An anonymous struct or union has no name.
@@ -55,8 +56,15 @@ pub fn Layout.add_scalar(edit self, name: Str, kind: Kind, size: Bytes) -> TypeI
 }
 
 // Adds a type that has no layout yet, such as a struct that's only been mentioned.
-pub fn Layout.add_incomplete(edit self, name: Str) -> TypeId {
-  @add(Type { name, shape: :incomplete })
+pub fn Layout.add_incomplete(edit self, name: Str, has_name: Bool = true) -> TypeId {
+  @add(Type { name, shape: :incomplete, has_name })
+}
+
+// A record that has no tag goes by the name of its first typedef.
+pub fn Layout.name_if_unnamed(edit self, id: TypeId, name: Str) {
+  if @types[id].has_name { return }
+  @types[id].name = name
+  @types[id].has_name = true
 }
 
 pub fn Layout.is_complete(self, id: TypeId) -> Bool { @types[id].shape is not :incomplete }
@@ -109,7 +117,7 @@ pub fn Layout.define_record(edit self, id: TypeId, is_union: Bool, fields: [Fiel
   }
 
   @types[id] = Type {
-    name: @types[id].name,
+    ..@types[id],
     shape: :record(Record { is_union, members }),
     size: checked_size(end.round_up(alignment)),
     alignment,

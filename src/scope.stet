@@ -51,6 +51,14 @@ pub fn Scope.new() -> Scope {
   scope
 }
 
+// Returns the type with a name such as "struct item", which is incomplete until it's defined.
+pub fn Scope.tagged(edit self, name: Str) -> TypeId {
+  if @tags.get(name) is some(known) { return known }
+  id = @layout.add_incomplete(name)
+  @tags[name] = id
+  id
+}
+
 // Returns a variable's position in `variables`, adding it if it's new.
 pub fn Scope.variable_id(edit self, text: Str, is_compound: Bool = false) -> Size {
   if @variable_ids.get(text) is some(known) { return known }

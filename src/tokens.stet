@@ -31,6 +31,24 @@ pub fn eat_keyword(edit input: Scanner, keyword: Str) -> Bool {
   input.eat_keyword(keyword, word_bytes)
 }
 
+// Skips to the end of a pair of brackets, whose opening one has just been read.
+pub fn skip_past(edit input: Scanner, open: u8, close: u8) {
+  start = input.offset()
+  var depth = 1
+  while depth > 0 {
+    byte = input.skip_to_token() else fail input.error_at(start, "{Char(open)} is never closed")
+    _ = input.next()
+    depth += Int(byte == open) - Int(byte == close)
+    if byte is '"' | '\'' { skip_quoted(edit input, Char(byte)) }
+  }
+}
+
+fn skip_quoted(edit input: Scanner, quote: Char) {
+  while input.next() is some(char) and char != quote {
+    if char == '\\' { _ = input.next() }
+  }
+}
+
 // Returns the value of a decimal, hexadecimal or octal literal, such as 40, 0x28UL or 050.
 pub fn number_value(literal: Str) -> u64? {
   var digits = literal.strip_suffix("i64") else literal, radix = 10

@@ -1,0 +1,182 @@
+// Reads C's declarations of structs, unions, enums and typedefs.
+import scan { Scanner }
+import ./declarators
+import ./expressions
+import ./layout { Field, TypeId }
+import ./scope { Scope }
+import ./tokens
+
+pub fn parse(text: Str) -> Scope fails scan.ParseError {
+  var scope = Scope.new(), input = tokens.scanner(text)
+  while input.skip_to_token() is not none {
+    read_declaration(edit scope, edit input) catch TooDeep(_) {
+      fail input.error("this is nested too deeply")
+    }
+  }
+
+  scope
+}
+
+fn read_declaration(edit scope: Scope, edit input: Scanner) {
+  if input.eat_token(";") { return }
+  is_typedef = tokens.eat_keyword(edit input, "typedef")
+  base = read_type(edit scope, edit input)
+  while is_typedef {
+    declarator = declarators.read(edit scope, edit input, base)
+    name = declarator.name else fail input.error("expected a name")
+    scope.layout.name_if_unnamed(declarator.type_id, name)
+    scope.type_names[name] = declarator.type_id
+    if not input.eat_token(",") { break }
+  }
+
+  input.expect_token(";")
+}
+
+// Reads a type up to its declarator, such as `const unsigned long` or `struct item { … }`.
+pub fn read_type(edit scope: Scope, edit input: Scanner) -> TypeId {
+  max_depth tokens.max_nesting
+
+  declarators.skip_qualifiers(edit input)
+  at = tokens.next_offset(edit input)
+  word = tokens.eat_name(edit input) else fail input.error("expected a type")
+  id = match word {
+    "struct" | "union" => read_record(edit scope, edit input, word)
+    "enum" => read_enum(edit scope, edit input)
+    else => {
+      name: Text = if is_arithmetic_word(word) { read_arithmetic(edit input, word) } else { word }
+      scope.type_names.get(name) else fail input.error_at(at, "{name} isn't a known type")
+    }
+  }
+
+  declarators.skip_qualifiers(edit input)
+  id
+}
+
+fn is_arithmetic_word(word: Str) -> Bool {
+  word is "signed" | "unsigned" | "short" | "long" | "int" | "char" | "double" | "__int128"
+}
+
+// C allows these words in any order, so this turns `long unsigned int` into "unsigned long".
+fn read_arithmetic(edit input: Scanner, first: Str) -> Text {
+  var words: List<Text> = [first]
+  loop {
+    declarators.skip_qualifiers(edit input)
+    if not is_arithmetic_word(tokens.peek_name(input)) { break }
+    words.push(input.eat_word(tokens.word_bytes))
+  }
+
+  if words.all(word => word is "signed" | "unsigned") { words.push("int") }
+  if words.has("short") or words.has("long") { words.retain(word => word != "int") }
+  if not words.has("char") { words.retain(word => word != "signed") }
+  words.sort_by(word => match word {
+    "signed" | "unsigned" => 0
+    "long" => 1
+    else => 2
+  })
+
+  words.join(" ")
+}
+
+fn read_record(edit scope: Scope, edit input: Scanner, keyword: Str) -> TypeId {
+  at = tokens.next_offset(edit input)
+  tag = tokens.eat_name(edit input)
+  id = if tag is some(name) {
+    scope.tagged("{keyword} {name}")
+  } else {
+    scope.layout.add_incomplete("unnamed {keyword}", has_name: false)
+  }
+
+  if not input.eat_token("\{") {
+    return if tag is none { fail input.error("expected a name or \{") } else { id }
+  }
+
+  fields = read_fields(edit scope, edit input)
+  name = scope.layout.types[id].name
+  if scope.layout.is_complete(id) { fail input.error_at(at, "{name} is defined twice") }
+  scope.layout.define_record(id, keyword == "union", fields) catch _ {
+    fail input.error_at(at, "{name} is too large")
+  }
+
+  // A path through a name that's used twice could mean either member.
+  var seen = Set<Text>()
+  if repeated_member(scope.layout, id, edit seen) is some(member) {
+    fail input.error_at(at, "{name} has two members named {member}")
+  }
+
+  id
+}
+
+fn read_fields(edit scope: Scope, edit input: Scanner) -> List<Field> {
+  var fields = List<Field>()
+  while not input.eat_token("}") {
+    if input.eat_token(";") { continue }
+    declarators.skip_qualifiers(edit input)
+    is_record = tokens.peek_name(input) is "struct" | "union"
+    base = read_type(edit scope, edit input)
+    if is_record and not scope.layout.types[base].has_name and input.eat_token(";") {
+      fields.push(Field { name: none, type_id: base })
+      continue
+    }
+
+    loop {
+      fields.push(read_field(edit scope, edit input, base))
+      if not input.eat_token(",") { break }
+    }
+
+    input.expect_token(";")
+  }
+
+  fields
+}
+
+fn read_field(edit scope: Scope, edit input: Scanner, base: TypeId) -> Field {
+  declarator = declarators.read(edit scope, edit input, base)
+  if declarator.name is none { fail input.error("expected a member's name") }
+  declarators.require_complete(scope, input, declarator.type_id, declarator.at)
+  Field { name: declarator.name, type_id: declarator.type_id }
+}
+
+// An anonymous member's own members count as its owner's.
+fn repeated_member(table: layout.Layout, id: TypeId, edit seen: Set<Text>) -> Text? {
+  :record(record) = table.types[id].shape else return none
+  for member_id in record.members {
+    member = table.members[member_id]
+    if member.name is some(name) {
+      if seen.has(name) { return name }
+      seen.add(name)
+    } else if repeated_member(table, member.type_id, edit seen) is some(name) {
+      return name
+    }
+  }
+
+  none
+}
+
+fn read_enum(edit scope: Scope, edit input: Scanner) -> TypeId {
+  at = tokens.next_offset(edit input)
+  name: Text = if tokens.eat_name(edit input) is some(tag) { "enum {tag}" } else { "enum" }
+  if not input.eat_token("\{") {
+    return scope.tags.get(name) else fail input.error_at(at, "{name} isn't a known type")
+  }
+
+  var next = 0, is_signed = false, is_unsigned = false
+  while not input.eat_token("}") {
+    constant = tokens.eat_name(edit input) else fail input.error("expected a name")
+    value = if input.eat_token("=") {
+      expressions.read_constant(edit scope, edit input)
+    } else {
+      next
+    }
+
+    is_signed = is_signed or u32.of(value) is none
+    is_unsigned = is_unsigned or i32.of(value) is none
+    if is_signed and is_unsigned { fail input.error_at(at, "{name} doesn't fit in 32 bits") }
+    scope.constants[constant] = value
+    next = value + 1
+    if input.skip_to_token() != '}' { input.expect_token(",") }
+  }
+
+  id = scope.layout.add_scalar(name, :integer, 4)
+  scope.tags[name] = id
+  id
+}

@@ -1,0 +1,59 @@
+// Lists the members of `struct s` with their types and offsets, and then its size.
+fn described(text: Str) -> Text {
+  names = parse(text) catch e { return "{e.line}:{e.column}: {e.message}" }
+  whole = names.layout.types[names.tags.get("struct s") else panic("the test defines it")]
+  :record(record) = whole.shape else panic("the test defines it")
+  var parts = List<Text>()
+  for id in record.members {
+    member = names.layout.members[id]
+    parts.push("{names.layout.types[member.type_id].name} {member.name else "_"}@{member.offset}")
+  }
+
+  "{parts.join(", ")} = {whole.size}"
+}
+
+test "arithmetic types, in any of their spellings" {
+  expect described(`struct s { char a; long const unsigned int b; signed c, d; uint16_t e; };`)
+    == "char a@0, unsigned long b@8, int c@16, int d@20, unsigned short e@24 = 32"
+  expect described(`struct s { char signed a; double long b; };`)
+    == "signed char a@0, long double b@16 = 32"
+}
+
+test "declarators nest as in C" {
+  expect described(`struct s { int *a[2], (*b)[2], c[2][3]; void (*f[2])(int (*)(char)); };`)
+    == "int *[2] a@0, int[2] * b@16, int[2][3] c@24, function *[2] f@48 = 64"
+}
+
+test "typedefs, enums, comments and forward references" {
+  text = """
+    enum color \{ RED, GREEN = 3, COUNT, };  // COUNT is 4
+    typedef struct s S, *Link;
+    typedef struct \{ short x, y; } Point;
+    struct s \{ Link next; /* one each */ Point at[COUNT]; enum color c; char tail[]; };
+    """
+  expect described(text) == "struct s * next@0, Point[4] at@8, enum color c@24, char[] tail@28 = 32"
+}
+
+test "an anonymous union is a member with no name" {
+  expect described(`struct s { char tag; union { int i; double d; }; };`)
+    == "char tag@0, unnamed union _@8 = 16"
+}
+
+test described {
+  `struct s { foo x; };`                   => "1:12: foo isn't a known type"
+  `struct s { short long x; };`            => "1:12: long short isn't a known type"
+  `struct s { struct s x; };`              => "1:21: the layout of struct s isn't known"
+  `struct s { void x[2]; };`               => "1:17: the layout of void isn't known"
+  `struct s { int x[-1]; };`               => "1:18: an array can't have -1 elements"
+  `struct s { int x[1L << 60]; };`         => "1:16: this array is too large"
+  `struct s { char x[1L << 48], y; };`     => "1:8: struct s is too large"
+  `struct s { int x; union { int x; }; };` => "1:8: struct s has two members named x"
+  `struct s { struct s { int x; } y; };`   => "1:8: struct s is defined twice"
+  `struct s { struct t { int x; }; };`     => "1:31: expected a member's name"
+  `enum e { A = -1, B = 0x80000000 };`     => "1:6: enum e doesn't fit in 32 bits"
+  `struct s { void (*f)(int; };`           => "1:22: ( is never closed"
+}
+
+test "deep nesting is refused" {
+  expect described(`struct { `.repeat(1000)).ends_with("this is nested too deeply")
+}

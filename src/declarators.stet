@@ -1,0 +1,91 @@
+// Reads the part of a C declaration that follows its type, such as `*rows[4]`.
+import scan { Scanner }
+import ./expressions
+import ./layout { TypeId }
+import ./scope { Scope }
+import ./tokens
+
+// A cast's declarator has no name. `at` is where it starts in the input.
+pub data Declarator { name: Text?, type_id: TypeId, at: Size }
+
+type Derivation = pointer | array(count: Int?) | function
+
+pub fn read(edit scope: Scope, edit input: Scanner, base: TypeId) -> Declarator {
+  at = tokens.next_offset(edit input)
+  var derivations = List<Derivation>(), type_id = base
+  name = read_derivations(edit scope, edit input, edit derivations)
+  for derivation in reverse derivations {
+    type_id = match derivation {
+      :pointer => scope.layout.pointer_to(type_id)
+      :function => scope.layout.add_incomplete("function")
+      :array(count) => {
+        require_complete(scope, input, type_id, at)
+        scope.layout.array_of(type_id, count) catch _ {
+          fail input.error_at(at, "this array is too large")
+        }
+      }
+    }
+  }
+
+  Declarator { name, type_id, at }
+}
+
+pub fn require_complete(scope: Scope, input: Scanner, id: TypeId, at: Size) {
+  if not scope.layout.is_complete(id) {
+    fail input.error_at(at, "the layout of {scope.layout.types[id].name} isn't known")
+  }
+}
+
+// Lists what the name is, from the name outward. `*rows[4]` is an array of pointers.
+fn read_derivations(edit scope: Scope, edit input: Scanner, edit found: List<Derivation>) -> Text? {
+  max_depth tokens.max_nesting
+
+  var pointers = 0
+  while input.eat_token("*") {
+    pointers += 1
+    skip_qualifiers(edit input)
+  }
+
+  var name: Text? = none
+  if input.eat_token("(") {
+    name = read_derivations(edit scope, edit input, edit found)
+    input.expect_token(")")
+  } else {
+    name = tokens.eat_name(edit input)
+  }
+
+  loop {
+    if input.eat_token("[") {
+      found.push(:array(read_count(edit scope, edit input)))
+    } else if input.eat_token("(") {
+      tokens.skip_past(edit input, '(', ')')
+      found.push(:function)
+    } else {
+      break
+    }
+  }
+
+  found.grow_by(pointers, :pointer)
+  name
+}
+
+// Both [] and the older [0] are flexible arrays, which have no count.
+fn read_count(edit scope: Scope, edit input: Scanner) -> Int? {
+  if input.eat_token("]") { return none }
+  at = tokens.next_offset(edit input)
+  count = expressions.read_constant(edit scope, edit input)
+  if count < 0 {
+    fail input.error_at(at, "an array can't have {count} elements")
+  }
+
+  input.expect_token("]")
+  if count == 0 { none } else { count }
+}
+
+// Skips the words that don't change a layout.
+pub fn skip_qualifiers(edit input: Scanner) {
+  while tokens.peek_name(input) is "const" | "volatile" | "restrict" | "__restrict"
+      | "__extension__" {
+    _ = tokens.eat_name(edit input)
+  }
+}
