@@ -32,6 +32,13 @@ fn read_declaration(edit scope: Scope, edit input: Scanner) {
   input.expect_token(";")
 }
 
+pub fn starts_type(scope: Scope, input: Scanner) -> Bool {
+  var ahead = input
+  declarators.skip_qualifiers(edit ahead)
+  word = tokens.peek_name(ahead)
+  word is "struct" | "union" | "enum" or is_arithmetic_word(word) or scope.type_names.has(word)
+}
+
 // Reads a type up to its declarator, such as `const unsigned long` or `struct item { … }`.
 pub fn read_type(edit scope: Scope, edit input: Scanner) -> TypeId {
   max_depth tokens.max_nesting

@@ -1,11 +1,17 @@
 // Reads C's integer arithmetic, and reduces it to a linear sum.
 import scan { Scanner }
+import ./declarations
+import ./declarators
+import ./layout { TypeId }
 import ./linear { Linear }
 import ./scope { Scope }
 import ./tokens
 
 // Only an address may have variables.
 pub type Context = constant | address
+
+// After a cast to a pointer, a value has a pointee, whose size scales what's added to it.
+pub data Value { sum: Linear, pointee: TypeId? = none }
 
 table Operator | symbol: Str | precedence: Int {
   bit_or       | "|"         | 1
@@ -21,7 +27,7 @@ table Operator | symbol: Str | precedence: Int {
 }
 
 pub fn read_constant(edit scope: Scope, edit input: Scanner) -> Int {
-  read_sum(edit scope, edit input, :constant).constant
+  read_sum(edit scope, edit input, :constant).sum.constant
 }
 
 // Reads operands for as long as their operators bind at least as tightly as `precedence`.
@@ -30,23 +36,53 @@ pub fn read_sum(
   edit input: Scanner,
   context: Context,
   precedence: Int = 1,
-) -> Linear {
+) -> Value {
   start = tokens.next_offset(edit input)
   var left = read_operand(edit scope, edit input, context)
   while peek_operator(edit input) is some(operator) and operator.precedence >= precedence {
     input.expect_token(operator.symbol)
     if operator is :minus and input.peek_byte() == '-' { fail input.error("-- changes a variable") }
-    right = read_sum(edit scope, edit input, context, operator.precedence + 1)
-    is_linear = apply(edit left, operator, right) catch _ {
+    var right = read_sum(edit scope, edit input, context, operator.precedence + 1)
+    is_linear = {
+      scale_for_pointer(scope, input, start, edit left, operator, edit right)
+      apply(edit left.sum, operator, right.sum)
+    } catch linear.Overflow(_) {
       fail input.error_at(start, "this overflows, or divides by zero")
     }
 
     if not is_linear {
-      left = compound(edit scope, left, operator, right, input.text_since(start))
+      left.sum = compound(edit scope, left.sum, operator, right.sum, input.text_since(start))
     }
   }
 
   left
+}
+
+// Turns the number that's added to a pointer, or subtracted from one, into bytes.
+fn scale_for_pointer(
+  scope: Scope,
+  input: Scanner,
+  at: Size,
+  edit left: Value,
+  operator: Operator,
+  edit right: Value,
+) {
+  match (left.pointee, operator, right.pointee) {
+    (none, _, none) => {}
+    (some(id), :plus | :minus, none) => right.sum.multiply(step_size(scope, input, id, at))
+    (none, :plus, some(id)) => {
+      left.sum.multiply(step_size(scope, input, id, at))
+      left.pointee = id
+    }
+    else => fail input.error_at(at, "a pointer can only have a number added or subtracted")
+  }
+}
+
+// A void pointer steps by one byte, as it does in GCC.
+fn step_size(scope: Scope, input: Scanner, pointee: TypeId, at: Size) -> Int {
+  if scope.is_void(pointee) { return 1 }
+  declarators.require_complete(scope, input, pointee, at)
+  scope.layout.types[pointee].size
 }
 
 fn peek_operator(edit input: Scanner) -> Operator? {
@@ -116,23 +152,80 @@ fn compound(
   linear.variable(scope.variable_id(text.trim(), is_compound: true))
 }
 
-pub fn read_operand(edit scope: Scope, edit input: Scanner, context: Context) -> Linear {
+pub fn read_operand(edit scope: Scope, edit input: Scanner, context: Context) -> Value {
   max_depth tokens.max_nesting
 
   start = tokens.next_offset(edit input)
   if input.eat("--") { fail input.error_at(start, "-- changes a variable") }
   if input.eat("-") {
-    var value = read_operand(edit scope, edit input, context)
-    value.multiply(-1) catch _ { fail input.error_at(start, "this overflows") }
-    return value
+    var negated = read_operand(edit scope, edit input, context).sum
+    negated.multiply(-1) catch _ { fail input.error_at(start, "this overflows") }
+    return Value { sum: negated }
+  }
+
+  // What's loaded from memory can be an index, though nothing is known about it.
+  if context is :address and input.eat("*") {
+    loaded = read_operand(edit scope, edit input, context).pointee
+    sum = linear.variable(scope.variable_id(input.text_since(start), is_compound: true))
+    return Value { sum, pointee: if loaded is some(id) { scope.layout.pointee(id) } else { none } }
   }
 
   if input.eat("(") {
+    if declarations.starts_type(scope, input) {
+      target = read_type_name(edit scope, edit input)
+      operand = read_operand(edit scope, edit input, context)
+      return cast(edit scope, input, start, context, target, operand.sum)
+    }
+
     value = read_sum(edit scope, edit input, context)
     input.expect_token(")")
     return value
   }
 
+  if tokens.eat_keyword(edit input, "sizeof") {
+    input.expect_token("(")
+    id = read_type_name(edit scope, edit input)
+    declarators.require_complete(scope, input, id, start)
+    return Value { sum: Linear { constant: scope.layout.types[id].size } }
+  }
+
+  Value { sum: read_word(edit scope, edit input, context) }
+}
+
+// Reads the type in a cast or a sizeof, and the parenthesis after it.
+fn read_type_name(edit scope: Scope, edit input: Scanner) -> TypeId {
+  base = declarations.read_type(edit scope, edit input)
+  declarator = declarators.read(edit scope, edit input, base)
+  if declarator.name is not none { fail input.error_at(declarator.at, "expected a type alone") }
+  input.expect_token(")")
+  declarator.type_id
+}
+
+fn cast(
+  edit scope: Scope,
+  input: Scanner,
+  start: Size,
+  context: Context,
+  target: TypeId,
+  take sum: Linear,
+) -> Value {
+  if scope.layout.pointee(target) is some(pointee) { return Value { sum, pointee } }
+  size = scope.layout.types[target].size
+  if scope.layout.types[target].shape is not :scalar(:integer | :unknown) {
+    fail input.error_at(start, "expected a cast to an integer or a pointer")
+  }
+
+  always_fits = sum.fixed() is some(number) and number >= 0 and number.bit_width() < 8 * size
+  if always_fits or (context is :address and size >= 8) { return Value { sum } }
+  if context is :constant { fail input.error_at(start, "this cast may change its value") }
+
+  // A cast that may drop bits isn't linear.
+  Value { sum: linear.variable(scope.variable_id(input.text_since(start))) }
+}
+
+// Reads a name or a number.
+fn read_word(edit scope: Scope, edit input: Scanner, context: Context) -> Linear {
+  start = tokens.next_offset(edit input)
   if tokens.eat_name(edit input) is some(name) {
     if scope.constants.get(name) is some(constant) { return Linear { constant } }
     if context is :constant { fail input.error_at(start, "{name} isn't a known constant") }

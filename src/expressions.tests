@@ -2,7 +2,7 @@
 fn reduced(text: Str, context: Context = :address) -> Text {
   var names = Scope.new(), input = tokens.scanner(text)
   names.constants["TEN"] = 10
-  sum = read_sum(edit names, edit input, context) catch e {
+  value = read_sum(edit names, edit input, context) catch e {
     return match e {
       scan.ParseError(error) => error.message
       TooDeep(_) => "too deep"
@@ -10,7 +10,7 @@ fn reduced(text: Str, context: Context = :address) -> Text {
   }
 
   input.expect_end()
-  names.sum_text(sum)
+  names.sum_text(value.sum)
 }
 
 test "constants follow C's precedence" {
@@ -34,6 +34,25 @@ test "what isn't linear becomes an index of its own" {
   expect reduced("4 * y * w + 4 * x") == "4*(y * w) + 4*x"
   expect reduced("(y + 1) * w * 4") == "4*((y + 1) * w)"
   expect reduced("i / 2") == "i / 2"
+}
+
+test "a cast to a pointer scales what's added to it" {
+  expect reduced("(int *)p + i + 3") == "p + 4*i + 12"
+  expect reduced("(char *)((short *)p - 1) + sizeof(long[2])") == "p + 14"
+  expect reduced("2 + (void **)p") == "p + 16"
+  expect reduced("(long)(int *)p + (unsigned long)i * 4") == "p + 4*i"
+}
+
+test "a narrowing cast or a load is an index of its own" {
+  expect reduced("(long)(int)(i + 1) * 4 + (char)2") == "4*(int)(i + 1) + 2"
+  expect reduced("8 * *(int *)(p + 4)") == "8*(*(int *)(p + 4))"
+}
+
+test "bad casts are refused" {
+  expect reduced("(int *)p * 2") == "a pointer can only have a number added or subtracted"
+  expect reduced("(struct s *)p + 1") == "the layout of struct s isn't known"
+  expect reduced("(float)i") == "expected a cast to an integer or a pointer"
+  expect reduced("(char)300", :constant) == "this cast may change its value"
 }
 
 test "bad arithmetic is refused" {

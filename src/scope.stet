@@ -51,6 +51,8 @@ pub fn Scope.new() -> Scope {
   scope
 }
 
+pub fn Scope.is_void(self, id: TypeId) -> Bool { @type_names.get("void") == id }
+
 // Returns the type with a name such as "struct item", which is incomplete until it's defined.
 pub fn Scope.tagged(edit self, name: Str) -> TypeId {
   if @tags.get(name) is some(known) { return known }
