@@ -1,0 +1,56 @@
+// A reading is one thing that an access could mean: a path to a field, and how the access fits it.
+import ./accesses { Access }
+import ./layout { MemberId, TypeId }
+import ./linear { Linear }
+import ./scope { Scope }
+
+pub type Step = member(MemberId) | element(of: TypeId, index: Linear)
+
+// From best to worst. An overrun starts in a field and ends beyond it.
+pub type Fit = exact | part | overrun | padding
+
+// Bytes of a record that no member covers, and the member that they follow.
+pub data Hole { start: Int, end: Int, after: MemberId? }
+
+pub data Reading {
+  steps: List<Step> = [],  // The first one indexes the pointer, so p->x is p[0].x.
+  target: TypeId,          // The type that the steps lead to
+  rest: Int = 0,           // How many bytes into the target the access starts
+  fit: Fit,
+  hole: Hole? = none,  // For padding, the hole in the target that it starts in
+}
+
+// Writes a reading as C: the field itself if it fits exactly, and otherwise an address.
+pub fn Reading.text(self, scope: Scope, access: Access) -> Text {
+  pointer = scope.variables[access.base.variable].text
+  [:element(_, first), ..] = @steps else panic("a reading starts by indexing the pointer")
+
+  // An anonymous member has no name to write. If nothing in it is named, its offset is added.
+  var tail = "", rest = @rest, unnamed_offset = 0
+  for step in @steps[1..] {
+    match step {
+      :element(_, index) => tail.add("[{scope.sum_text(index)}]")
+      :member(id) => if scope.layout.members[id].name is some(name) {
+        tail.add(".{name}")
+        unnamed_offset = 0
+      } else {
+        unnamed_offset += scope.layout.members[id].offset
+      }
+    }
+  }
+
+  rest += unnamed_offset
+  field = if first.fixed() != 0 {
+    "{pointer}[{scope.sum_text(first)}]{tail}"
+  } else if tail.strip_prefix(".") is some(members) {
+    "{pointer}->{members}"
+  } else if tail.is_empty() {
+    "*{pointer}"
+  } else {
+    "(*{pointer}){tail}"
+  }
+
+  if @fit is :exact { return field }
+  address: Text = if field.strip_prefix("*") is some(plain) { plain } else { "&{field}" }
+  if rest == 0 { "(char *){address}" } else { "(char *){address} + {rest}" }
+}

@@ -1,0 +1,178 @@
+// Finds the readings of an access.
+//
+// The search goes down through the types with an offset such as 40*i + 12. A member takes its own
+// offset from it, and an array takes the multiples of its stride as an index. What's left at the
+// end has no variables, and is a position in a scalar or in padding.
+import ./accesses { Access }
+import ./layout { Layout, Member, Record, TypeId }
+import ./linear { Linear, Term }
+import ./readings { Fit, Hole, Reading, Step }
+
+// An index has to be able to reach its array while its variables are from 0 to this, so that
+// a[i - 1] is a reading, but not every a[i - 500] that has the right stride.
+const max_start = 3
+
+type Search { layout: read Layout, width: Int?, cast: TypeId? }
+
+// How far below and above its constant a sum can be, while its variables are from 0 to max_start.
+data Reach { below: Int, above: Int }
+
+// Which indexes something has. A pointer may point into the middle of an array.
+type Bounds = pointer | array(count: Int?)
+
+pub fn readings_of(layout: Layout, access: Access) -> List<Reading> {
+  search = Search { layout, width: access.width, cast: access.cast }
+  var found = search.from_pointer(access.base.pointee, access.offset)
+  if found.any(reading => reading.fit is :exact | :part) {
+    found.retain(reading => reading.fit is not :overrun)
+  }
+
+  found
+}
+
+fn Search.from_pointer(self, pointee: TypeId, offset: Linear) -> List<Reading> {
+  // There can't be an array of records that each end in a flexible array.
+  if @layout.types[pointee].is_open { return @in_one(pointee, offset.constant, offset.terms) }
+  @in_array(pointee, :pointer, offset.constant, offset.terms)
+}
+
+// Searches just the one object that a pointer points to.
+fn Search.in_one(self, id: TypeId, at: Int, terms: [Term]) -> List<Reading> {
+  if not may_be_inside(@extent(id), at, terms) { return [] }
+  behind(:element(id, Linear {}), @in_named(id, at, terms))
+}
+
+// Searches an object that has a name, and so can be a reading as a whole.
+fn Search.in_named(self, id: TypeId, at: Int, terms: [Term]) -> List<Reading> {
+  var found = @in_parts(id, at, terms)
+  if at == 0 and terms.is_empty() and @is_meant_whole(id, found) {
+    found.insert(0, Reading { target: id, fit: :exact })
+  }
+
+  found
+}
+
+// A wrapper around a field of the same width isn't another reading, unless the access names it.
+fn Search.is_meant_whole(self, id: TypeId, parts: [Reading]) -> Bool {
+  whole = @layout.types[id]
+  if whole.shape is :scalar(_) { return false }
+  width = @width else return whole.shape is :record(_)
+  width == whole.size and (@cast == id or not parts.any(part => part.fit is :exact))
+}
+
+fn Search.in_parts(self, id: TypeId, at: Int, terms: [Term]) -> List<Reading> {
+  whole = @layout.types[id]
+  match whole.shape {
+    :incomplete => panic("members, elements and bases have complete types")
+    :array(element, count) => @in_array(element, :array(count), at, terms)
+    :record(record) => @in_record(id, record, at, terms)
+    :scalar(_) if terms.is_empty() => {
+      [Reading { target: id, rest: at, fit: scalar_fit(whole.size, at, @width) }]
+    }
+    :scalar(_) => []
+  }
+}
+
+// An address with no width fits whatever starts there.
+fn scalar_fit(size: Int, at: Int, width: Int?) -> Fit {
+  bytes = width else return if at == 0 { :exact } else { :part }
+  if at + bytes > size { :overrun } else if at == 0 and bytes == size { :exact } else { :part }
+}
+
+fn Search.in_array(self, element: TypeId, bounds: Bounds, at: Int, terms: [Term]) -> List<Reading> {
+  var found = List<Reading>()
+  stride = @layout.types[element].size
+  if stride == 0 { return found }
+  parts = linear.divide(terms, stride)
+
+  // Variables that are left for an inner array can carry the access into a neighboring element:
+  // 40*i + 4*j - 4 is both m[i - 1][j + 9] and m[i][j - 1].
+  inner = reach(parts.remainder)
+  for constant in (at - inner.below).floor_div(stride)..=(at + inner.above).floor_div(stride) {
+    if bounds is :array(count) and not may_be_inside(count, constant, parts.quotient) { continue }
+    inside = @in_named(element, at - constant * stride, parts.remainder)
+    found.append(behind(:element(element, Linear { constant, terms: parts.quotient }), inside))
+  }
+
+  found
+}
+
+fn Search.in_record(self, id: TypeId, record: Record, at: Int, terms: [Term]) -> List<Reading> {
+  var found = List<Reading>(), is_covered = false
+  (first, end) = @members_in_reach(record, at, terms)
+  for position in first..end {
+    member_id = record.members[position]
+    member = @layout.members[member_id]
+
+    // A flexible array only goes on past the end of a struct if no member follows it.
+    is_last = record.is_union or position == record.members.size - 1
+    extent: Int? = if is_last { @extent(member.type_id) } else { @size_of(member) }
+    if not may_be_inside(extent, at - member.offset, terms) { continue }
+    is_covered = true
+    inside = if member.name is none {
+      @in_parts(member.type_id, at - member.offset, terms)
+    } else {
+      @in_named(member.type_id, at - member.offset, terms)
+    }
+
+    found.append(behind(:member(member_id), inside))
+  }
+
+  if terms.is_empty() and not is_covered {
+    found.push(Reading { target: id, rest: at, fit: :padding, hole: @hole(id, record, end) })
+  }
+
+  found
+}
+
+// Returns the range of positions in a record's members that an offset might be in.
+fn Search.members_in_reach(self, record: Record, at: Int, terms: [Term]) -> (Size, Size) {
+  if record.is_union { return (0, record.members.size) }
+  span = reach(terms)
+  first = record.members.partition_point(id => @layout.members[id].offset <= at - span.below)
+  end = record.members.partition_point(id => @layout.members[id].offset <= at + span.above)
+  (max(first - 1, 0), end)
+}
+
+// Returns the hole between the members before `next` and the rest of the record.
+fn Search.hole(self, id: TypeId, record: Record, next: Size) -> Hole {
+  end = if record.members.get(next) is some(member_id) {
+    @layout.members[member_id].offset
+  } else {
+    @layout.types[id].size
+  }
+
+  before = record.members[if record.is_union { 0 } else { max(next - 1, 0) }..next]
+  after = before.max_by(each => @size_of(@layout.members[each]))
+    else return Hole { start: 0, end, after: none }
+
+  Hole { start: @layout.members[after].offset + @size_of(@layout.members[after]), end, after }
+}
+
+fn Search.size_of(self, member: Member) -> Int { @layout.types[member.type_id].size }
+
+// Returns how many bytes a type covers, or none if it has no end.
+fn Search.extent(self, id: TypeId) -> Int? {
+  if @layout.types[id].is_open { none } else { @layout.types[id].size }
+}
+
+// Prunes by size and by stride. A variable whose every step leaves the range can't be its index.
+fn may_be_inside(extent: Int?, at: Int, terms: [Term]) -> Bool {
+  span = reach(terms)
+  if at + span.above < 0 { return false }
+  end = extent else return true
+  at - span.below < end and terms.all(term => term.factor.abs() < end)
+}
+
+fn reach(terms: [Term]) -> Reach {
+  Reach {
+    below: max_start * terms.sum(term => max(-term.factor, 0)),
+    above: max_start * terms.sum(term => max(term.factor, 0)),
+  }
+}
+
+// Puts a step in front of each reading.
+fn behind(step: Step, take found: List<Reading>) -> List<Reading> {
+  for edit reading in found { reading.steps.insert(0, step) }
+  found
+}

@@ -1,0 +1,78 @@
+import ./declarations
+
+const records = `
+  struct vec { float x, y; };
+  struct item { char tag; int id; long key; struct vec at[3]; };
+  struct scene { int count; struct item items[8]; short grid[4][5]; };
+  struct twins { int a[10], b[10]; };
+  struct value { char tag; union { long n; struct vec v; struct { char low; short high; }; }; };
+  struct packet { short size; char mark[0]; short kind; struct vec points[]; };
+  union odd { char text[5]; int n; };
+  typedef int Row[4];
+  `
+
+// Lists the readings of an access through p, in the order that they're found.
+fn found(pointee: Str, address: Str) -> Text {
+  var names = declarations.parse(records) catch e { panic("{e}") }
+  list = "{pointee} *p;\n{address}"
+  parsed = accesses.parse(edit names, list) catch e { panic("{e}") }
+  readings_of(names.layout, parsed[0])
+    .map(reading => "{reading.fit} {reading.text(names, parsed[0])}")
+    .join("; ")
+}
+
+test "a fixed offset leads through members and arrays" {
+  expect found("struct scene", "p : 4") == "exact p->count"
+  expect found("struct scene", "p + 116 : 4") == "exact p->items[2].at[1].y"
+  expect found("struct scene", "p + 366 : 2") == "exact p->grid[3][4]"
+  expect found("Row", "p + 8 : 4") == "exact (*p)[2]"
+}
+
+test "a pointer can be indexed" {
+  expect found("struct item", "p + 40*i + 4 : 4") == "exact p[i].id"
+  expect found("struct item", "p + 80*i - 36 : 4") == "exact p[2*i - 1].id"
+  expect found("int", "p + 12 : 4") == "exact p[3]"
+}
+
+test "each stride finds its own array" {
+  expect found("struct scene", "p + 40*i + 12 : 4") == "exact p->items[i].id"
+  expect found("struct scene", "p + 40*i + 8*j + 28 : 4") == "exact p->items[i].at[j].y"
+  expect found("struct scene", "p + 12*i + 328 : 2") == "exact p->grid[i][i]"
+  expect found("struct scene", "p + 288 - 40*i : 1") == "exact p->items[-i + 7].tag"
+  expect found("struct scene", "p + 3*i : 1") == ""
+}
+
+test "an index can start a little outside its array" {
+  expect found("struct twins", "p + 4*i + 36 : 4") == "exact p->a[i + 9]; exact p->b[i - 1]"
+  expect found("struct twins", "p + 4*i + 40 : 4") == "exact p->b[i]"
+  expect found("struct scene", "p + 10*i + 2*j + 326 : 2").contains("exact p->grid[i][j - 1]")
+}
+
+test "the width decides what's meant" {
+  expect found("struct item", "p + 12 : 2") == "part (char *)&p->key + 4"
+  expect found("struct item", "p + 16 : 8") == "exact p->at[0]"
+  expect found("struct item", "p + 16 : 24") == "exact p->at"
+  expect found("struct item", "p : 40") == "exact *p"
+  expect found("struct item", "p + 20 : 8") == "overrun (char *)&p->at[0].y"
+  expect found("struct item", "p + 16") == "exact p->at[0]; exact p->at[0].x"
+}
+
+test "a union has a reading for each member that's there" {
+  expect found("struct value", "p + 8 : 8") == "exact p->n; exact p->v"
+  expect found("struct value", "p + 10 : 2")
+    == "part (char *)&p->n + 2; part (char *)&p->v.x + 2; exact p->high"
+}
+
+test "padding is found in structs, in unions and in anonymous members" {
+  expect found("struct item", "p + 2 : 1") == "padding (char *)p + 2"
+  expect found("struct scene", "p + 40*i + 9 : 1") == "padding (char *)&p->items[i] + 1"
+  expect found("union odd", "p + 5 : 1") == "padding (char *)p + 5"
+  expect found("struct value", "p + 9 : 1").ends_with("padding (char *)p + 9")
+}
+
+test "only the last member goes on past the end" {
+  expect found("struct packet", "p + 2 : 1") == "part (char *)&p->kind"
+  expect found("struct packet", "p + 8*i + 8 : 4") == "exact p->points[i].y"
+  expect found("struct packet", "p + 804 : 4") == "exact p->points[100].x"
+  expect found("struct packet", "p - 4 : 4") == ""
+}
