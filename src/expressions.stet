@@ -80,7 +80,7 @@ fn scale_for_pointer(
 
 // A void pointer steps by one byte, as it does in GCC.
 fn step_size(scope: Scope, input: Scanner, pointee: TypeId, at: Size) -> Int {
-  if scope.is_void(pointee) { return 1 }
+  if scope.layout.is_void(pointee) { return 1 }
   declarators.require_complete(scope, input, pointee, at)
   scope.layout.types[pointee].size
 }

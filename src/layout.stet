@@ -39,6 +39,7 @@ pub data TooLarge {}
 pub type Layout {
   pub readonly types: List<Type> = [],
   pub readonly members: List<Member> = [],
+  void: TypeId? = none,
   pointers: Map<TypeId, TypeId> = Map(),
   pointees: Map<TypeId, TypeId> = Map(),
   arrays: Map<(TypeId, Int?), TypeId> = Map(),
@@ -58,6 +59,18 @@ pub fn Layout.add_scalar(edit self, name: Str, kind: Kind, size: Bytes) -> TypeI
 // Adds a type that has no layout yet, such as a struct that's only been mentioned.
 pub fn Layout.add_incomplete(edit self, name: Str, has_name: Bool = true) -> TypeId {
   @add(Type { name, shape: :incomplete, has_name })
+}
+
+pub fn Layout.add_void(edit self) -> TypeId {
+  id = @add_incomplete("void")
+  @void = id
+  id
+}
+
+pub fn Layout.is_void(self, id: TypeId) -> Bool { @void == id }
+
+pub fn Layout.is_void_pointer(self, id: TypeId) -> Bool {
+  @pointee(id) is some(pointee) and @is_void(pointee)
 }
 
 // A record that has no tag goes by the name of its first typedef.

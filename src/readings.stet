@@ -7,7 +7,12 @@ import ./scope { Scope }
 pub type Step = member(MemberId) | element(of: TypeId, index: Linear)
 
 // From best to worst. An overrun starts in a field and ends beyond it.
-pub type Fit = exact | part | overrun | padding
+pub table Fit {
+  exact
+  part
+  overrun
+  padding
+}
 
 // Bytes of a record that no member covers, and the member that they follow.
 pub data Hole { start: Int, end: Int, after: MemberId? }
@@ -20,10 +25,15 @@ pub data Reading {
   hole: Hole? = none,  // For padding, the hole in the target that it starts in
 }
 
+pub fn Reading.pointer_index(self) -> read Linear {
+  [:element(_, index), ..] = @steps else panic("a reading starts by indexing the pointer")
+  index
+}
+
 // Writes a reading as C: the field itself if it fits exactly, and otherwise an address.
 pub fn Reading.text(self, scope: Scope, access: Access) -> Text {
   pointer = scope.variables[access.base.variable].text
-  [:element(_, first), ..] = @steps else panic("a reading starts by indexing the pointer")
+  first = @pointer_index()
 
   // An anonymous member has no name to write. If nothing in it is named, its offset is added.
   var tail = "", rest = @rest, unnamed_offset = 0

@@ -42,7 +42,7 @@ const built_in_types: List<(Text, Kind, Bytes)> = [
 
 pub fn Scope.new() -> Scope {
   var scope = Scope {}
-  scope.type_names["void"] = scope.layout.add_incomplete("void")
+  scope.type_names["void"] = scope.layout.add_void()
   for (names, kind, size) in built_in_types {
     id = scope.layout.add_scalar(names.cut(',').0, kind, size)
     for name in names.split(',') { scope.type_names[name] = id }
@@ -50,8 +50,6 @@ pub fn Scope.new() -> Scope {
 
   scope
 }
-
-pub fn Scope.is_void(self, id: TypeId) -> Bool { @type_names.get("void") == id }
 
 // Returns the type with a name such as "struct item", which is incomplete until it's defined.
 pub fn Scope.tagged(edit self, name: Str) -> TypeId {

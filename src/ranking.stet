@@ -1,0 +1,81 @@
+// Puts the readings of an access in order.
+import ./accesses { Access }
+import ./layout { Layout, TypeId }
+import ./readings { Fit, Reading }
+
+// Lower is better. Each field only breaks a tie in those above it.
+pub data Score {
+  fit: Fit,
+  is_other_kind: Bool,  // Such as an int that's read as a float
+  detour: Int,          // How far the path strays from what the base points to
+  odd_steps: Int,       // How many variables step by something other than one element
+  shift: Int,           // How much is added to variables, or subtracted from them
+}
+
+pub table Criterion | text: Str {
+  fit               | "width"
+  kind              | "type"
+  detour            | "distance from the base"
+  indexes           | "its indexes"
+}
+
+// Equally good readings have the same rank, and the best have rank 1.
+pub data Candidate { reading: Reading, score: Score, rank: Int = 1 }
+
+pub fn candidate(layout: Layout, access: Access, take reading: Reading) -> Candidate {
+  var odd_steps = 0, shift = 0
+  for step in reading.steps {
+    if step is :element(_, index) and not index.terms.is_empty() {
+      odd_steps += index.terms.count(term => term.factor.abs() != 1)
+      shift += index.constant.abs()
+    }
+  }
+
+  is_other_kind = reading.fit is :exact and not suits(layout, access, reading.target)
+  score = Score { fit: reading.fit, is_other_kind, detour: detour(reading), odd_steps, shift }
+  Candidate { reading, score }
+}
+
+// Whether a field of the right width holds the kind of value that the access loads or stores.
+// Decompilers often guess signs wrongly, so those are ignored.
+fn suits(layout: Layout, access: Access, field: TypeId) -> Bool {
+  if access.width is none or access.cast == field { return true }
+  :scalar(held) = layout.types[field].shape else return false
+  cast = access.cast else return true
+  :scalar(wanted) = layout.types[cast].shape else return false
+  if held is :pointer and wanted is :pointer {
+    return layout.is_void_pointer(field) or layout.is_void_pointer(cast)
+  }
+
+  held == wanted or held is :unknown or wanted is :unknown
+}
+
+// p->x and p[i].x are what a pointer is for. p[1].x is less likely, and p[-1].x less still.
+fn detour(reading: Reading) -> Int {
+  index = reading.pointer_index().fixed() else return 0
+  if index == 0 { 0 } else if index > 0 { 1 } else { 2 }
+}
+
+fn Score.key(self) -> (Int, Bool, Int, Int, Int) {
+  (Int(@fit), @is_other_kind, @detour, @odd_steps, @shift)
+}
+
+// Returns what decides between two scores, or none if they're equally good.
+pub fn deciding_criterion(a: Score, b: Score) -> Criterion? {
+  if a.fit != b.fit { return :fit }
+  if a.is_other_kind != b.is_other_kind { return :kind }
+  if a.detour != b.detour { return :detour }
+  if a != b { :indexes } else { none }
+}
+
+// Sorts the best first, and numbers them. Those that tie stay in the order they were declared.
+pub fn rank(edit candidates: [Candidate]) {
+  candidates.sort_by(each => each.score.key())
+  for at in 0..candidates.size {
+    candidates[at].rank = if at == 0 {
+      1
+    } else {
+      candidates[at - 1].rank + Int(candidates[at].score != candidates[at - 1].score)
+    }
+  }
+}

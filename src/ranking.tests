@@ -1,0 +1,45 @@
+import ./declarations
+import ./search
+
+const records = `
+  struct a; struct b;
+  struct pair { int x, y; };
+  union word { long whole; struct pair halves; double real; };
+  union mixed { int n; unsigned u; float f; };
+  union link { struct a *a; struct b *b; void *any; };
+  union views { int flat[8]; struct pair pairs[4]; };
+  struct twins { int a[10], b[10]; };
+  `
+
+fn ranked(pointee: Str, address: Str) -> Text {
+  var names = declarations.parse(records) catch e { panic("{e}") }
+  list = "{pointee} *p;\n{address}"
+  parsed = accesses.parse(edit names, list) catch e { panic("{e}") }
+  var candidates = search.readings_of(names.layout, parsed[0])
+    .map(reading => candidate(names.layout, parsed[0], reading))
+  rank(edit candidates)
+  candidates.map(each => "{each.rank} {each.reading.text(names, parsed[0])}").join("; ")
+}
+
+test "the right width ranks above a part, even of the right type" {
+  expect ranked("union word", "*(float *)(p + 4)")
+    == "1 p->halves.y; 2 (char *)&p->whole + 4; 2 (char *)&p->real + 4"
+}
+
+test "a cast chooses among fields of one width" {
+  expect ranked("union mixed", "*(float *)p") == "1 p->f; 2 p->n; 2 p->u"
+  expect ranked("union mixed", "*(int *)p") == "1 p->n; 1 p->u; 2 p->f"
+  expect ranked("union mixed", each("*(_DWORD *)p", "p : 4")) == "1 p->n; 1 p->u; 1 p->f"
+  expect ranked("union link", "*(struct b **)p") == "1 p->b; 1 p->any; 2 p->a"
+}
+
+test "a scalar ranks above a record, unless the cast names the record" {
+  expect ranked("union word", "p : 8") == "1 p->whole; 1 p->real; 2 p->halves"
+  expect ranked("union word", "*(struct pair *)p") == "1 p->halves; 2 p->whole; 2 p->real"
+}
+
+test "simple indexes rank first" {
+  expect ranked("union views", "p + 8*i + 4 : 4").starts_with("1 p->pairs[i].y; 2 p->flat[2*i + 1]")
+  expect ranked("struct twins", "p + 4*i + 36 : 4") == "1 p->b[i - 1]; 2 p->a[i + 9]"
+  expect ranked("struct twins", "p + 4*i + 76 : 4") == "1 p->b[i + 9]; 2 p[1].a[i - 1]"
+}
