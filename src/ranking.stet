@@ -79,3 +79,8 @@ pub fn rank(edit candidates: [Candidate]) {
     }
   }
 }
+
+// Returns how many of the ranked candidates share first place.
+pub fn best_count(ranked: [Candidate]) -> Size {
+  ranked.find_where(each => each.rank > 1) else ranked.size
+}

@@ -91,7 +91,7 @@ fn Search.in_array(self, element: TypeId, bounds: Bounds, at: Int, terms: [Term]
   for constant in (at - inner.below).floor_div(stride)..=(at + inner.above).floor_div(stride) {
     if bounds is :array(count) and not may_be_inside(count, constant, parts.quotient) { continue }
     inside = @in_named(element, at - constant * stride, parts.remainder)
-    found.append(behind(:element(element, Linear { constant, terms: parts.quotient }), inside))
+    found.append(behind(:element(element, Linear { constant, terms: copy parts.quotient }), inside))
   }
 
   found
