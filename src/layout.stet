@@ -24,8 +24,9 @@ pub data Type {
   shape: Shape,
   size: Bytes = 0,
   alignment: Bytes = 1,
-  is_open: Bool = false,  // It ends in a flexible array, so it may be longer than its size.
-  has_name: Bool = true,  // If not, `name` only describes it, and can't be used in C.
+  is_open: Bool = false,         // It ends in a flexible array, so it may be longer than its size.
+  has_name: Bool = true,         // If not, `name` only describes it, and can't be used in C.
+  held_in: List<MemberId> = [],  // The members that are of this type, or are arrays of it
 }
 
 // An anonymous struct or union has no name.
@@ -126,7 +127,9 @@ pub fn Layout.define_record(edit self, id: TypeId, is_union: Bool, fields: [Fiel
     alignment = max(alignment, inner.alignment)
     is_open = inner.is_open or (is_union and is_open)
     @members.push(Member { name: field.name, owner: id, type_id: field.type_id, offset })
-    members.push(MemberId.at(@members, @members.size - 1))
+    member_id = MemberId.at(@members, @members.size - 1)
+    members.push(member_id)
+    @note_holder(field.type_id, member_id)
   }
 
   @types[id] = Type {
@@ -135,6 +138,16 @@ pub fn Layout.define_record(edit self, id: TypeId, is_union: Bool, fields: [Fiel
     size: checked_size(end.round_up(alignment)),
     alignment,
     is_open,
+  }
+}
+
+fn Layout.note_holder(edit self, held: TypeId, member_id: MemberId) {
+  var id = held
+  loop {
+    edit inner = @types[id]
+    inner.held_in.push(member_id)
+    :array(element, _) = inner.shape else return
+    id = element
   }
 }
 

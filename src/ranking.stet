@@ -50,10 +50,12 @@ fn suits(layout: Layout, access: Access, field: TypeId) -> Bool {
   held == wanted or held is :unknown or wanted is :unknown
 }
 
-// p->x and p[i].x are what a pointer is for. p[1].x is less likely, and p[-1].x less still.
+// p->x and p[i].x are what a pointer is for. An enclosing record, p[1].x and p[i - 1].x are less
+// likely, and p[-1].x is less likely still.
 fn detour(reading: Reading) -> Int {
-  index = reading.pointer_index().fixed() else return 0
-  if index == 0 { 0 } else if index > 0 { 1 } else { 2 }
+  index = reading.pointer_index()
+  if index.terms.is_empty() and index.constant < 0 { return 2 }
+  Int(index.constant != 0 or not reading.way_out.is_empty())
 }
 
 fn Score.key(self) -> (Int, Bool, Int, Int, Int) {

@@ -9,6 +9,8 @@ const records = `
   union link { struct a *a; struct b *b; void *any; };
   union views { int flat[8]; struct pair pairs[4]; };
   struct twins { int a[10], b[10]; };
+  struct link { struct link *next; };
+  struct task { long pid, times[2]; struct link run; };
   `
 
 fn ranked(pointee: Str, address: Str) -> Text {
@@ -36,6 +38,13 @@ test "a cast chooses among fields of one width" {
 test "a scalar ranks above a record, unless the cast names the record" {
   expect ranked("union word", "p : 8") == "1 p->whole; 1 p->real; 2 p->halves"
   expect ranked("union word", "*(struct pair *)p") == "1 p->halves; 2 p->whole; 2 p->real"
+}
+
+test "an enclosing record ranks above a negative index" {
+  expect ranked("struct link", "p - 24 : 8")
+    == "1 container_of(p, struct task, run)->pid; 2 p[-3].next"
+  expect ranked("struct link", "p + 8*i - 16 : 8")
+    == "1 container_of(p, struct task, run)->times[i]; 2 p[i - 2].next"
 }
 
 test "simple indexes rank first" {

@@ -18,6 +18,9 @@ pub table Fit {
 pub data Hole { start: Int, end: Int, after: MemberId? }
 
 pub data Reading {
+  // The members that lead from what the base points to out to an enclosing record, innermost first.
+  // If there are any, the steps start from a pointer to that record.
+  way_out: List<MemberId> = [],
   steps: List<Step> = [],  // The first one indexes the pointer, so p->x is p[0].x.
   target: TypeId,          // The type that the steps lead to
   rest: Int = 0,           // How many bytes into the target the access starts
@@ -30,9 +33,29 @@ pub fn Reading.pointer_index(self) -> read Linear {
   index
 }
 
+// Returns the pointer that the steps start from.
+fn Reading.pointer_text(self, scope: Scope, access: Access) -> Text {
+  base = scope.variables[access.base.variable].text
+  if @way_out.is_empty() { return base }
+  var designator = "", inner = access.base.pointee
+  for id in @way_out {
+    member = scope.layout.members[id]
+    var piece: Text = if member.name is some(name) { ".{name}" } else { "" }, held = member.type_id
+    while held != inner and scope.layout.types[held].shape is :array(element, _) {
+      piece.add("[0]")
+      held = element
+    }
+
+    designator.insert(0, piece)
+    inner = member.owner
+  }
+
+  "container_of({base}, {scope.layout.types[inner].name}, {designator.trim_prefix(".")})"
+}
+
 // Writes a reading as C: the field itself if it fits exactly, and otherwise an address.
 pub fn Reading.text(self, scope: Scope, access: Access) -> Text {
-  pointer = scope.variables[access.base.variable].text
+  pointer = @pointer_text(scope, access)
   first = @pointer_index()
 
   // An anonymous member has no name to write. If nothing in it is named, its offset is added.

@@ -7,8 +7,13 @@ import ./scope { Scope }
 
 pub fn explain(scope: Scope, access: Access, reading: Reading) -> Text {
   var text = explain_fit(scope.layout, access, reading)
-  if reading.pointer_index().fixed() is some(index) and index != 0 {
-    text.add("; if {scope.variables[access.base.variable].text} points into an array")
+  base = scope.variables[access.base.variable].text
+  if reading.way_out.last() is some(outermost) {
+    record = scope.layout.types[scope.layout.members[outermost].owner].name
+    depth = reading.way_out.sum(id => scope.layout.members[id].offset)
+    text.add("; if {base} is {bytes(depth)} into {record}")
+  } else if reading.pointer_index().fixed() is some(index) and index != 0 {
+    text.add("; if {base} points into an array")
   }
 
   for step in reading.steps {
@@ -23,7 +28,10 @@ pub fn explain(scope: Scope, access: Access, reading: Reading) -> Text {
 
 pub fn explain_no_reading(scope: Scope, access: Access) -> Text {
   name = scope.layout.types[access.base.pointee].name
-  if access.offset.terms.is_empty() { return "this is outside {name}" }
+  if access.offset.terms.is_empty() {
+    return "this is outside {name}, and any record that holds one"
+  }
+
   strides = scope.sum_text(linear.Linear { terms: access.offset.terms })
   "no array at this offset from {name} can be indexed by {strides}"
 }

@@ -23,6 +23,10 @@ type Bounds = pointer | array(count: Int?)
 pub fn readings_of(layout: Layout, access: Access) -> List<Reading> {
   search = Search { layout, width: access.width, cast: access.cast }
   var found = search.from_pointer(access.base.pointee, access.offset)
+  if not found.any(reading => reading.pointer_index().constant == 0) {
+    found.append(search.around(access.base.pointee, access.offset))
+  }
+
   if found.any(reading => reading.fit is :exact | :part) {
     found.retain(reading => reading.fit is not :overrun)
   }
@@ -34,6 +38,35 @@ fn Search.from_pointer(self, pointee: TypeId, offset: Linear) -> List<Reading> {
   // There can't be an array of records that each end in a flexible array.
   if @layout.types[pointee].is_open { return @in_one(pointee, offset.constant, offset.terms) }
   @in_array(pointee, :pointer, offset.constant, offset.terms)
+}
+
+// Searches the records that could enclose what a pointer points to.
+fn Search.around(self, pointee: TypeId, offset: Linear) -> List<Reading> {
+  // Nearly every record has an int in it, and what follows an int * is far likelier another int.
+  if offset.constant >= 0 and @layout.types[pointee].shape is :scalar(_) { return [] }
+  var found = @in_holders(pointee, offset.constant, offset.terms)
+
+  // Going out of an array and back into it is only a long way to write p[1].
+  found.retain(reading => not (reading.way_out is [id] and reading.steps.get(1) == Step.member(id)))
+  found
+}
+
+// Goes out through each member that holds `inner`, as far as the first record that has a reading.
+fn Search.in_holders(self, inner: TypeId, at: Int, terms: [Term]) -> List<Reading> {
+  var found = List<Reading>()
+  for member_id in @layout.types[inner].held_in {
+    member = @layout.members[member_id]
+    var here = List<Reading>()
+    if @layout.types[member.owner].has_name {
+      here = @in_one(member.owner, at + member.offset, terms)
+    }
+
+    if here.is_empty() { here = @in_holders(member.owner, at + member.offset, terms) }
+    for edit reading in here { reading.way_out.insert(0, member_id) }
+    found.append(here)
+  }
+
+  found
 }
 
 // Searches just the one object that a pointer points to.

@@ -9,6 +9,10 @@ const records = `
   struct packet { short size; char mark[0]; short kind; struct vec points[]; };
   union odd { char text[5]; int n; };
   typedef int Row[4];
+  struct link { struct link *next; };
+  struct task { int pid, ticks[4]; struct { struct link run; }; long start; };
+  struct cpu { long id; struct { long load; struct task idle; } cores[2]; };
+  struct text { unsigned size; unsigned char bytes[]; };
   `
 
 // Lists the readings of an access through p, in the order that they're found.
@@ -68,6 +72,29 @@ test "padding is found in structs, in unions and in anonymous members" {
   expect found("struct scene", "p + 40*i + 9 : 1") == "padding (char *)&p->items[i] + 1"
   expect found("union odd", "p + 5 : 1") == "padding (char *)p + 5"
   expect found("struct value", "p + 9 : 1").ends_with("padding (char *)p + 9")
+}
+
+test "a negative offset goes back to an enclosing record" {
+  expect found("struct link", "p - 24 : 4")
+    == "part (char *)&p[-3].next; exact container_of(p, struct task, run)->pid"
+  expect found("struct link", "p - 24").contains("exact *container_of(p, struct task, run);")
+  expect found("struct link", "p + 4*i - 20 : 4")
+    == "exact container_of(p, struct task, run)->ticks[i]"
+  expect found("struct link", "p - 4 : 4")
+    .ends_with("(char *)container_of(p, struct task, run) + 20")
+}
+
+test "so does an offset past the end" {
+  expect found("struct link", "p + 8 : 8")
+    == "exact p[1].next; exact container_of(p, struct task, run)->start"
+  expect found("struct link", "p : 8") == "exact p->next"
+}
+
+test "the way out can cross several records, and the start of an array" {
+  expect found("struct link", "p - 40 : 8")
+    == "exact p[-5].next; exact container_of(p, struct cpu, cores[0].idle.run)->id"
+  expect found("unsigned char", "p - 4 : 4") == "exact container_of(p, struct text, bytes[0])->size"
+  expect found("struct item", "p + 44 : 4") == "exact p[1].id"
 }
 
 test "only the last member goes on past the end" {
