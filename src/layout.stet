@@ -132,21 +132,18 @@ pub fn Layout.define_record(edit self, id: TypeId, is_union: Bool, fields: [Fiel
     @note_holder(field.type_id, member_id)
   }
 
-  @types[id] = Type {
-    ..@types[id],
-    shape: :record(Record { is_union, members }),
-    size: checked_size(end.round_up(alignment)),
-    alignment,
-    is_open,
-  }
+  edit record = @types[id]
+  record.size = checked_size(end.round_up(alignment))
+  record.shape = :record(Record { is_union, members })
+  record.alignment = alignment
+  record.is_open = is_open
 }
 
 fn Layout.note_holder(edit self, held: TypeId, member_id: MemberId) {
   var id = held
   loop {
-    edit inner = @types[id]
-    inner.held_in.push(member_id)
-    :array(element, _) = inner.shape else return
+    @types[id].held_in.push(member_id)
+    :array(element, _) = @types[id].shape else return
     id = element
   }
 }
