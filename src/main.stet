@@ -15,11 +15,12 @@ import ./report
 data Options {
   declarations: cli.File,
   accesses: cli.FileOrDash?,
-  all: Bool,  // show the lower ranks too
+  all: Bool,      // show the lower ranks too
+  near: u16 = 8,  // weigh N accesses on each side of one
 }
 
 Options is cli.Cli {
-  declarations as "DECLARATIONS", accesses as "ACCESSES", all as "-a --all"
+  declarations as "DECLARATIONS", accesses as "ACCESSES", all as "-a --all", near as "--near N"
 }
 
 // The ways that a run can fail. Each one holds the message for the user.
@@ -49,7 +50,8 @@ fn run(options: Options) -> Int {
   }
 
   var unread = 0
-  io.with_stdout(write => unread = report.write_all(scope, list, options.all, write)) catch e {
+  shown = report.Options { show_all: options.all, near: options.near }
+  io.with_stdout(write => unread = report.write_all(scope, list, shown, write)) catch e {
     fail Failure.write_failed("the output is incomplete: {e.text()}")
   }
 

@@ -52,6 +52,22 @@ test "ties are shown together, and lower ranks on request" with scenarios {
   })
 }
 
+test "nearby lines are given as reasons" with scenarios {
+  with_tool(() => {
+    input = "union word *w;\n*(double *)w\nw : 8"
+    expect printed(input, "--all").ends_with("""
+      3: w : 8
+        1. w->real
+           double, the right width; fits with line 2
+        2. w->whole
+           long, the right width; conflicts with line 2; ranked lower by nearby accesses
+        3. w->halves
+           struct vec, the right width; conflicts with line 2; ranked lower by type
+      """)
+    expect printed(input, "--near 0").contains("2 readings are equally good")
+  })
+}
+
 test "padding, overruns and bare addresses say what they are" with scenarios {
   with_tool(() => {
     expect printed("struct item *p;\np + 2 : 2\np + 2 : 4\np : 16\np + 48\np + 9") == """

@@ -7,6 +7,7 @@ import ./readings { Fit, Reading }
 pub data Score {
   fit: Fit,
   is_other_kind: Bool,  // Such as an int that's read as a float
+  conflict: Int = 0,    // How much nearby accesses count against it
   detour: Int,          // How far the path strays from what the base points to
   odd_steps: Int,       // How many variables step by something other than one element
   shift: Int,           // How much is added to variables, or subtracted from them
@@ -15,14 +16,27 @@ pub data Score {
 pub table Criterion | text: Str {
   fit               | "width"
   kind              | "type"
+  nearby            | "nearby accesses"
   detour            | "distance from the base"
   indexes           | "its indexes"
 }
 
 // Equally good readings have the same rank, and the best have rank 1.
-pub data Candidate { reading: Reading, score: Score, rank: Int = 1 }
+pub data Candidate {
+  reading: Reading,
+  score: Score,
+  rank: Int = 1,
+  fitting_lines: List<Int> = [],  // Nearby accesses that favor it over another reading
+  conflicting_lines: List<Int> = [],
+}
 
-pub fn candidate(layout: Layout, access: Access, take reading: Reading) -> Candidate {
+pub fn candidates(layout: Layout, access: Access, take found: List<Reading>) -> List<Candidate> {
+  var scored = List<Candidate>()
+  for reading in take found { scored.push(candidate(layout, access, reading)) }
+  scored
+}
+
+fn candidate(layout: Layout, access: Access, take reading: Reading) -> Candidate {
   var odd_steps = 0, shift = 0
   for step in reading.steps {
     if step is :element(_, index) and not index.terms.is_empty() {
@@ -58,26 +72,27 @@ fn detour(reading: Reading) -> Int {
   Int(index.constant != 0 or not reading.way_out.is_empty())
 }
 
-fn Score.key(self) -> (Int, Bool, Int, Int, Int) {
-  (Int(@fit), @is_other_kind, @detour, @odd_steps, @shift)
+fn Score.key(self) -> (Int, Bool, Int, Int, Int, Int) {
+  (Int(@fit), @is_other_kind, @conflict, @detour, @odd_steps, @shift)
 }
 
 // Returns what decides between two scores, or none if they're equally good.
 pub fn deciding_criterion(a: Score, b: Score) -> Criterion? {
   if a.fit != b.fit { return :fit }
   if a.is_other_kind != b.is_other_kind { return :kind }
+  if a.conflict != b.conflict { return :nearby }
   if a.detour != b.detour { return :detour }
   if a != b { :indexes } else { none }
 }
 
 // Sorts the best first, and numbers them. Those that tie stay in the order they were declared.
-pub fn rank(edit candidates: [Candidate]) {
-  candidates.sort_by(each => each.score.key())
-  for at in 0..candidates.size {
-    candidates[at].rank = if at == 0 {
+pub fn rank(edit list: [Candidate]) {
+  list.sort_by(each => each.score.key())
+  for at in 0..list.size {
+    list[at].rank = if at == 0 {
       1
     } else {
-      candidates[at - 1].rank + Int(candidates[at].score != candidates[at - 1].score)
+      list[at - 1].rank + Int(list[at].score != list[at - 1].score)
     }
   }
 }

@@ -17,10 +17,9 @@ fn ranked(pointee: Str, address: Str) -> Text {
   var names = declarations.parse(records) catch e { panic("{e}") }
   list = "{pointee} *p;\n{address}"
   parsed = accesses.parse(edit names, list) catch e { panic("{e}") }
-  var candidates = search.readings_of(names.layout, parsed[0])
-    .map(reading => candidate(names.layout, parsed[0], reading))
-  rank(edit candidates)
-  candidates.map(each => "{each.rank} {each.reading.text(names, parsed[0])}").join("; ")
+  var found = candidates(names.layout, parsed[0], search.readings_of(names.layout, parsed[0]))
+  rank(edit found)
+  found.map(each => "{each.rank} {each.reading.text(names, parsed[0])}").join("; ")
 }
 
 test "the right width ranks above a part, even of the right type" {

@@ -2,10 +2,12 @@
 import ./accesses { Access }
 import ./layout { Layout, MemberId }
 import ./linear
+import ./ranking { Candidate }
 import ./readings { Hole, Reading }
 import ./scope { Scope }
 
-pub fn explain(scope: Scope, access: Access, reading: Reading) -> Text {
+pub fn explain(scope: Scope, access: Access, candidate: Candidate) -> Text {
+  reading = candidate.reading
   var text = explain_fit(scope.layout, access, reading)
   base = scope.variables[access.base.variable].text
   if reading.way_out.last() is some(outermost) {
@@ -23,7 +25,15 @@ pub fn explain(scope: Scope, access: Access, reading: Reading) -> Text {
     }
   }
 
+  add_lines(edit text, "fits with", candidate.fitting_lines)
+  add_lines(edit text, "conflicts with", candidate.conflicting_lines)
   text
+}
+
+fn add_lines(edit text: Text, relation: Str, lines: [Int]) {
+  if lines.is_empty() { return }
+  noun = if lines.size == 1 { "line" } else { "lines" }
+  text.add("; {relation} {noun} {lines.map(line => "{line}").join(", ")}")
 }
 
 pub fn explain_no_reading(scope: Scope, access: Access) -> Text {

@@ -1,24 +1,56 @@
 // Works out each access in turn, and writes its best readings.
 import ./accesses { Access }
+import ./layout { Layout }
+import ./nearby
 import ./ranking { Candidate }
 import ./reasons
 import ./scope { Scope }
 import ./search
 
+pub data Options {
+  show_all: Bool,
+  near: Size,  // How many accesses on each side are nearby
+}
+
 // Passes the report to `write` a piece at a time. Returns how many accesses have no reading.
-pub fn write_all<E>(scope: Scope, list: [Access], show_all: Bool, write: fn([u8]) fails E) -> Int {
+pub fn write_all<E>(
+  scope: Scope,
+  list: [Access],
+  options: Options,
+  write: fn([u8]) fails E,
+) -> Int {
   var unread = 0, text = ""
-  for access in list {
-    var candidates = search.readings_of(scope.layout, access)
-      .map(reading => ranking.candidate(scope.layout, access, reading))
-    ranking.rank(edit candidates)
-    unread += Int(candidates.is_empty())
+  each_ranked(scope.layout, list, options.near, (access, ranked) => {
+    unread += Int(ranked.is_empty())
     text.clear()
-    add_entry(edit text, scope, access, candidates, show_all)
+    add_entry(edit text, scope, access, ranked, options.show_all)
     write(text)
-  }
+  })
 
   unread
+}
+
+// The search runs `near` accesses ahead, and only that many lists of readings are kept at once.
+pub fn each_ranked<E>(
+  layout: Layout,
+  list: [Access],
+  near: Size,
+  visit: fn(Access, [Candidate]) fails E,
+) {
+  var waiting = Deque<List<Candidate>>(), witnesses = List<nearby.Witness?>()
+  for at, access in list {
+    for ahead in list[witnesses.size..min(at + near + 1, list.size)] {
+      found = ranking.candidates(layout, ahead, search.readings_of(layout, ahead))
+      witnesses.push(nearby.witness(layout, ahead, found))
+      waiting.push_back(found)
+    }
+
+    var candidates = waiting.pop_front() else panic("the search is never behind")
+    nearby.weigh(layout, access.base, edit candidates, witnesses, at, near)
+    ranking.rank(edit candidates)
+    visit(access, candidates)
+    if at >= near { witnesses[at - near] = none }
+  }
 }
 
 fn add_entry(edit text: Text, scope: Scope, access: Access, ranked: [Candidate], show_all: Bool) {
@@ -32,7 +64,7 @@ fn add_entry(edit text: Text, scope: Scope, access: Access, ranked: [Candidate],
   if tied > 1 { text.add("  {tied} readings are equally good\n") }
   for each in ranked[..if show_all { ranked.size } else { tied }] {
     text.add("  {each.rank}. {each.reading.text(scope, access)}\n")
-    text.add("     {reasons.explain(scope, access, each.reading)}")
+    text.add("     {reasons.explain(scope, access, each)}")
     if ranking.deciding_criterion(best.score, each.score) is some(criterion) {
       text.add("; ranked lower by {criterion.text}")
     }

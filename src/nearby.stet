@@ -1,0 +1,112 @@
+// Uses the accesses around one to choose among its readings.
+//
+// Two readings through one base conflict if they use different members of the same union, or put
+// the base in different surroundings. A neighbor counts against a reading if all of its own likely
+// readings conflict with it. Those come from its width and type alone, so no guess rests on a
+// guess.
+import ./accesses { Access, Base }
+import ./layout { Layout, MemberId }
+import ./ranking { Candidate }
+import ./readings { Reading, Step }
+
+// Something that a reading assumes is around the base. A list of these goes from the inside out, so
+// two lists can both be true only if one starts with the other.
+type Layer = array | earlier_elements | member(MemberId)
+
+// What one access says about its base.
+pub type Witness {
+  line: Int,
+  base: Base,
+
+  // For each likely list of layers, the likely paths there, as far as their last union member.
+  choices: Map<List<Layer>, List<List<Step>>> = Map(),
+  inner_layers: Set<List<Layer>> = Set(),  // The shorter lists that those start with
+}
+
+// Returns none if the access can't count against anything.
+pub fn witness(layout: Layout, access: Access, candidates: [Candidate]) -> Witness? {
+  has_right_kind = candidates.any(each => each.score.fit is :exact and not each.score.is_other_kind)
+  var found = Witness { line: access.line, base: access.base }
+  for each in candidates {
+    if each.score.fit is not :exact or (has_right_kind and each.score.is_other_kind) { continue }
+    layers = layers_of(layout, access.base, each.reading)
+    steps = each.reading.steps
+    last_choice = steps.find_last_where(step => is_union_member(layout, step))
+    if layers.is_empty() and last_choice is none { return none }
+    for size in 0..layers.size { found.inner_layers.add(layers[..size]) }
+    found.choices.get_or_insert(layers, []).push(steps[..(last_choice else -1) + 1])
+  }
+
+  if found.choices.is_empty() { none } else { found }
+}
+
+// Scores the candidates of the access at `at` by the witnesses up to `distance` away on each side.
+pub fn weigh(
+  layout: Layout,
+  base: Base,
+  edit candidates: [Candidate],
+  witnesses: [Witness?],
+  at: Size,
+  distance: Size,
+) {
+  if candidates.size < 2 { return }
+  layers = candidates.map(each => layers_of(layout, base, each.reading))
+  var is_allowed = List.filled(candidates.size, false)
+  for position in max(at - distance, 0)..min(at + distance + 1, witnesses.size) {
+    neighbor = witnesses[position] else continue
+    if position == at or neighbor.base != base { continue }
+    for i, each in candidates {
+      is_allowed[i] = neighbor.allows(layout, layers[i], each.reading.steps)
+    }
+
+    // A neighbor that can't tell the readings apart isn't a reason for any of them.
+    if not (is_allowed.has(true) and is_allowed.has(false)) { continue }
+    for i in 0..candidates.size {
+      edit each = candidates[i]
+      if is_allowed[i] {
+        each.fitting_lines.push(neighbor.line)
+      } else {
+        each.conflicting_lines.push(neighbor.line)
+        each.score.conflict += distance + 1 - (position - at).abs()
+      }
+    }
+  }
+}
+
+fn Witness.allows(self, layout: Layout, layers: [Layer], steps: [Step]) -> Bool {
+  // Readings with different layers are of different fields, so they don't share a union.
+  if @inner_layers.has(layers) { return true }
+  for size in 0..layers.size {
+    if @choices.has(layers[..size]) { return true }
+  }
+
+  @choices.get(layers) is some(paths) and paths.any(path => not part_at_union(layout, path, steps))
+}
+
+// Whether two paths reach the very same union, and then take different members of it.
+fn part_at_union(layout: Layout, a: [Step], b: [Step]) -> Bool {
+  for at in 0..min(a.size, b.size) {
+    if a[at] != b[at] { return is_union_member(layout, a[at]) }
+  }
+
+  false
+}
+
+fn is_union_member(layout: Layout, step: Step) -> Bool {
+  step is :member(id)
+    and layout.types[layout.members[id].owner].shape is :record(record)
+    and record.is_union
+}
+
+fn layers_of(layout: Layout, base: Base, reading: Reading) -> List<Layer> {
+  innermost = reading.way_out.first() else {
+    index = reading.pointer_index().fixed() else return [:array]
+    return if index == 0 { [] } else if index > 0 { [:array] } else { [:array, :earlier_elements] }
+  }
+
+  // If the base is the start of an array in the record, p[i] is still a fair reading of others.
+  var layers = List<Layer>()
+  if layout.members[innermost].type_id != base.pointee { layers.push(:array) }
+  for id in reading.way_out { layers.push(:member(id)) }
+  layers
+}
