@@ -69,7 +69,10 @@ fn read_declaration(
     variable = scope.variable_id(name)
     _ = scope.constants.swap_remove(name)
     if scope.layout.pointee(declarator.type_id) is some(pointee) {
-      declarators.require_complete(scope, input, pointee, declarator.at)
+      if not scope.layout.is_void(pointee) {
+        declarators.require_complete(scope, input, pointee, declarator.at)
+      }
+
       bases[variable] = Base { variable, pointee, declared_on: line }
     } else {
       _ = bases.swap_remove(variable)

@@ -5,13 +5,13 @@
 // readings conflict with it. Those come from its width and type alone, so no guess rests on a
 // guess.
 import ./accesses { Access, Base }
-import ./layout { Layout, MemberId }
+import ./layout { Layout, MemberId, TypeId }
 import ./ranking { Candidate }
 import ./readings { Reading, Step }
 
 // Something that a reading assumes is around the base. A list of these goes from the inside out, so
 // two lists can both be true only if one starts with the other.
-type Layer = array | earlier_elements | member(MemberId)
+type Layer = array | earlier_elements | member(MemberId) | record(TypeId)
 
 // What one access says about its base.
 pub type Witness {
@@ -99,6 +99,7 @@ fn is_union_member(layout: Layout, step: Step) -> Bool {
 }
 
 fn layers_of(layout: Layout, base: Base, reading: Reading) -> List<Layer> {
+  if layout.is_void(base.pointee) { return [:record(reading.root())] }
   innermost = reading.way_out.first() else {
     index = reading.pointer_index().fixed() else return [:array]
     return if index == 0 { [] } else if index > 0 { [:array] } else { [:array, :earlier_elements] }

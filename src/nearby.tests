@@ -61,6 +61,10 @@ test "a neighbor chooses the enclosing record" {
     == "container_of(p, struct task, run)->end"
 }
 
+test "neighbors choose what a void pointer points to" {
+  expect best("void *p;, p : 4, p + 4 : 4, p + 24 : 8, p + 4 : 4")[0] == "((struct task *)p)->pid"
+}
+
 test "indexing a pointer doesn't rule out a header before its array" {
   expect best("char *s;, s + i : 1, s - 1 : 1, s + 3 : 1")
     == ["s[i]", "container_of(s, struct text, bytes[0])->flags", "s[3]"]

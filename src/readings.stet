@@ -28,6 +28,12 @@ pub data Reading {
   hole: Hole? = none,  // For padding, the hole in the target that it starts in
 }
 
+// Returns the type that the steps start in.
+pub fn Reading.root(self) -> TypeId {
+  [:element(id, _), ..] = @steps else panic("a reading starts by indexing the pointer")
+  id
+}
+
 pub fn Reading.pointer_index(self) -> read Linear {
   [:element(_, index), ..] = @steps else panic("a reading starts by indexing the pointer")
   index
@@ -36,6 +42,10 @@ pub fn Reading.pointer_index(self) -> read Linear {
 // Returns the pointer that the steps start from.
 fn Reading.pointer_text(self, scope: Scope, access: Access) -> Text {
   base = scope.variables[access.base.variable].text
+  if scope.layout.is_void(access.base.pointee) {
+    return "(({scope.layout.types[@root()].name} *){base})"
+  }
+
   if @way_out.is_empty() { return base }
   var designator = "", inner = access.base.pointee
   for id in @way_out {

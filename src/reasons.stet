@@ -37,6 +37,7 @@ fn add_lines(edit text: Text, relation: Str, lines: [Int]) {
 }
 
 pub fn explain_no_reading(scope: Scope, access: Access) -> Text {
+  if scope.layout.is_void(access.base.pointee) { return "no record has this offset" }
   name = scope.layout.types[access.base.pointee].name
   if access.offset.terms.is_empty() {
     return "this is outside {name}, and any record that holds one"

@@ -22,9 +22,10 @@ type Bounds = pointer | array(count: Int?)
 
 pub fn readings_of(layout: Layout, access: Access) -> List<Reading> {
   search = Search { layout, width: access.width, cast: access.cast }
-  var found = search.from_pointer(access.base.pointee, access.offset)
-  if not found.any(reading => reading.pointer_index().constant == 0) {
-    found.append(search.around(access.base.pointee, access.offset))
+  var found = if layout.is_void(access.base.pointee) {
+    search.from_any_record(access.offset)
+  } else {
+    search.from_base(access.base.pointee, access.offset)
   }
 
   if found.any(reading => reading.fit is :exact | :part) {
@@ -33,6 +34,29 @@ pub fn readings_of(layout: Layout, access: Access) -> List<Reading> {
 
   found
 }
+
+// Only looks further afield if the access isn't in *p or p[i].
+fn Search.from_base(self, pointee: TypeId, offset: Linear) -> List<Reading> {
+  var found = @from_pointer(pointee, offset)
+  if not found.any(is_direct) { found.append(@around(pointee, offset)) }
+  found
+}
+
+// A void pointer could point to any record that has a name.
+fn Search.from_any_record(self, offset: Linear) -> List<Reading> {
+  var found = List<Reading>()
+  for id: TypeId, each in @layout.types {
+    if each.shape is not :record(_) or not each.has_name { continue }
+    if offset.fixed() is some(at) and not may_be_inside(@extent(id), at, []) { continue }
+    var here = @from_pointer(id, offset)
+    here.retain(is_direct)
+    found.append(here)
+  }
+
+  found
+}
+
+fn is_direct(reading: Reading) -> Bool { reading.pointer_index().constant == 0 }
 
 fn Search.from_pointer(self, pointee: TypeId, offset: Linear) -> List<Reading> {
   // There can't be an array of records that each end in a flexible array.

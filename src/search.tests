@@ -97,6 +97,12 @@ test "the way out can cross several records, and the start of an array" {
   expect found("struct item", "p + 44 : 4") == "exact p[1].id"
 }
 
+test "a void pointer is tried as each record" {
+  expect found("void", "p + 366 : 2").starts_with("exact ((struct scene *)p)->grid[3][4]; part")
+  expect found("void", "p + 40*i + 16 : 24") == "exact ((struct item *)p)[i].at"
+  expect found("void", "p - 4 : 4") == ""
+}
+
 test "only the last member goes on past the end" {
   expect found("struct packet", "p + 2 : 1") == "part (char *)&p->kind"
   expect found("struct packet", "p + 8*i + 8 : 4") == "exact p->points[i].y"
