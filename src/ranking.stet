@@ -37,14 +37,12 @@ pub fn candidates(layout: Layout, access: Access, take found: List<Reading>) -> 
 }
 
 fn candidate(layout: Layout, access: Access, take reading: Reading) -> Candidate {
-  var odd_steps = 0, shift = 0
+  var shift = 0
   for step in reading.steps {
-    if step is :element(_, index) and not index.terms.is_empty() {
-      odd_steps += index.terms.count(term => term.factor.abs() != 1)
-      shift += index.constant.abs()
-    }
+    if step is :element(_, index) and not index.terms.is_empty() { shift += index.constant.abs() }
   }
 
+  odd_steps = reading.odd_steps()
   is_other_kind = reading.fit is :exact and not suits(layout, access, reading.target)
   score = Score { fit: reading.fit, is_other_kind, detour: detour(reading), odd_steps, shift }
   Candidate { reading, score }
@@ -64,12 +62,12 @@ fn suits(layout: Layout, access: Access, field: TypeId) -> Bool {
   held == wanted or held is :unknown or wanted is :unknown
 }
 
-// p->x and p[i].x are what a pointer is for. An enclosing record, p[1].x and p[i - 1].x are less
-// likely, and p[-1].x is less likely still.
+// p->x and p[i].x are what a pointer is for. An enclosing record, p[1].x, p[i - 1].x and a far
+// index are less likely, and p[-1].x is less likely still.
 fn detour(reading: Reading) -> Int {
   index = reading.pointer_index()
   if index.terms.is_empty() and index.constant < 0 { return 2 }
-  Int(index.constant != 0 or not reading.way_out.is_empty())
+  Int(index.constant != 0 or not reading.way_out.is_empty() or reading.is_far)
 }
 
 fn Score.key(self) -> (Int, Bool, Int, Int, Int, Int) {

@@ -25,7 +25,16 @@ pub data Reading {
   target: TypeId,          // The type that the steps lead to
   rest: Int = 0,           // How many bytes into the target the access starts
   fit: Fit,
-  hole: Hole? = none,  // For padding, the hole in the target that it starts in
+  hole: Hole? = none,    // For padding, the hole in the target that it starts in
+  is_far: Bool = false,  // An index is only inside its array if its variables are far from 0.
+}
+
+// Counts the variables that step by something other than one element.
+pub fn Reading.odd_steps(self) -> Int {
+  @steps.sum(step => match step {
+    :element(_, index) => index.terms.count(term => term.factor.abs() != 1)
+    :member(_) => 0
+  })
 }
 
 // Returns the type that the steps start in.

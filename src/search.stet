@@ -5,14 +5,18 @@
 // end has no variables, and is a position in a scalar or in padding.
 import ./accesses { Access }
 import ./layout { Layout, Member, Record, TypeId }
-import ./linear { Linear, Term }
+import ./linear { Division, Linear, Term }
 import ./readings { Fit, Hole, Reading, Step }
 
 // An index has to be able to reach its array while its variables are from 0 to this, so that
 // a[i - 1] is a reading, but not every a[i - 500] that has the right stride.
 const max_start = 3
 
-type Search { layout: read Layout, width: Int?, cast: TypeId? }
+// Further than any offset can be from any array.
+const unlimited = 4 * layout.max_size
+
+// A far search has no max_start.
+type Search { layout: read Layout, width: Int?, cast: TypeId?, is_far: Bool = false }
 
 // How far below and above its constant a sum can be, while its variables are from 0 to max_start.
 data Reach { below: Int, above: Int }
@@ -38,7 +42,18 @@ pub fn readings_of(layout: Layout, access: Access) -> List<Reading> {
 // Only looks further afield if the access isn't in *p or p[i].
 fn Search.from_base(self, pointee: TypeId, offset: Linear) -> List<Reading> {
   var found = @from_pointer(pointee, offset)
-  if not found.any(is_direct) { found.append(@around(pointee, offset)) }
+  if found.any(is_direct) { return found }
+  found.append(@around(pointee, offset))
+  if not offset.terms.is_empty() { found.append(@far_indexes(pointee, offset)) }
+  found
+}
+
+// Finds readings such as counts[c - 97], whose constant is far outside the array. Any array would
+// do for those, so the width has to be right, and each variable has to step by one element.
+fn Search.far_indexes(self, pointee: TypeId, offset: Linear) -> List<Reading> {
+  var found = Search { ..self, is_far: true }.from_pointer(pointee, offset)
+  found.retain(reading => reading.fit is :exact and is_direct(reading) and reading.odd_steps() == 0)
+  for edit reading in found { reading.is_far = true }
   found
 }
 
@@ -47,7 +62,7 @@ fn Search.from_any_record(self, offset: Linear) -> List<Reading> {
   var found = List<Reading>()
   for id: TypeId, each in @layout.types {
     if each.shape is not :record(_) or not each.has_name { continue }
-    if offset.fixed() is some(at) and not may_be_inside(@extent(id), at, []) { continue }
+    if offset.fixed() is some(at) and not @may_be_inside(@extent(id), at, []) { continue }
     var here = @from_pointer(id, offset)
     here.retain(is_direct)
     found.append(here)
@@ -95,7 +110,7 @@ fn Search.in_holders(self, inner: TypeId, at: Int, terms: [Term]) -> List<Readin
 
 // Searches just the one object that a pointer points to.
 fn Search.in_one(self, id: TypeId, at: Int, terms: [Term]) -> List<Reading> {
-  if not may_be_inside(@extent(id), at, terms) { return [] }
+  if not @may_be_inside(@extent(id), at, terms) { return [] }
   behind(:element(id, Linear {}), @in_named(id, at, terms))
 }
 
@@ -142,16 +157,38 @@ fn Search.in_array(self, element: TypeId, bounds: Bounds, at: Int, terms: [Term]
   if stride == 0 { return found }
   parts = linear.divide(terms, stride)
 
-  // Variables that are left for an inner array can carry the access into a neighboring element:
-  // 40*i + 4*j - 4 is both m[i - 1][j + 9] and m[i][j - 1].
-  inner = reach(parts.remainder)
-  for constant in (at - inner.below).floor_div(stride)..=(at + inner.above).floor_div(stride) {
-    if bounds is :array(count) and not may_be_inside(count, constant, parts.quotient) { continue }
+  (first, last) = @index_constants(bounds, at, stride, parts)
+  for constant in first..=last {
+    if bounds is :array(count) and not @may_be_inside(count, constant, parts.quotient) { continue }
     inside = @in_named(element, at - constant * stride, parts.remainder)
     found.append(behind(:element(element, Linear { constant, terms: copy parts.quotient }), inside))
   }
 
   found
+}
+
+// Returns the first and last constants to try in an array's index.
+fn Search.index_constants(
+  self,
+  bounds: Bounds,
+  at: Int,
+  stride: Int,
+  parts: Division,
+) -> (Int, Int) {
+  // A far search leaves the excess to the innermost index that has a variable.
+  if @is_far and not parts.remainder.is_empty() {
+    if bounds is :array(count) and parts.quotient.is_empty() {
+      nearest = at.floor_div(stride).clamp(0, (count else unlimited) - 1)
+      return (nearest, nearest)
+    }
+
+    return (0, 0)
+  }
+
+  // Variables that are left for an inner array can carry the access into a neighboring element:
+  // 40*i + 4*j - 4 is both m[i - 1][j + 9] and m[i][j - 1].
+  inner = @reach(parts.remainder)
+  ((at - inner.below).floor_div(stride), (at + inner.above).floor_div(stride))
 }
 
 fn Search.in_record(self, id: TypeId, record: Record, at: Int, terms: [Term]) -> List<Reading> {
@@ -164,7 +201,7 @@ fn Search.in_record(self, id: TypeId, record: Record, at: Int, terms: [Term]) ->
     // A flexible array only goes on past the end of a struct if no member follows it.
     is_last = record.is_union or position == record.members.size - 1
     extent: Int? = if is_last { @extent(member.type_id) } else { @size_of(member) }
-    if not may_be_inside(extent, at - member.offset, terms) { continue }
+    if not @may_be_inside(extent, at - member.offset, terms) { continue }
     is_covered = true
     inside = if member.name is none {
       @in_parts(member.type_id, at - member.offset, terms)
@@ -185,7 +222,7 @@ fn Search.in_record(self, id: TypeId, record: Record, at: Int, terms: [Term]) ->
 // Returns the range of positions in a record's members that an offset might be in.
 fn Search.members_in_reach(self, record: Record, at: Int, terms: [Term]) -> (Size, Size) {
   if record.is_union { return (0, record.members.size) }
-  span = reach(terms)
+  span = @reach(terms)
   first = record.members.partition_point(id => @layout.members[id].offset <= at - span.below)
   end = record.members.partition_point(id => @layout.members[id].offset <= at + span.above)
   (max(first - 1, 0), end)
@@ -214,18 +251,18 @@ fn Search.extent(self, id: TypeId) -> Int? {
 }
 
 // Prunes by size and by stride. A variable whose every step leaves the range can't be its index.
-fn may_be_inside(extent: Int?, at: Int, terms: [Term]) -> Bool {
-  span = reach(terms)
+fn Search.may_be_inside(self, extent: Int?, at: Int, terms: [Term]) -> Bool {
+  span = @reach(terms)
   if at + span.above < 0 { return false }
   end = extent else return true
   at - span.below < end and terms.all(term => term.factor.abs() < end)
 }
 
-fn reach(terms: [Term]) -> Reach {
-  Reach {
-    below: max_start * terms.sum(term => max(-term.factor, 0)),
-    above: max_start * terms.sum(term => max(term.factor, 0)),
-  }
+fn Search.reach(self, terms: [Term]) -> Reach {
+  below = max_start * terms.sum(term => max(-term.factor, 0))
+  above = max_start * terms.sum(term => max(term.factor, 0))
+  if not @is_far { return Reach { below, above } }
+  Reach { below: below.sign() * unlimited, above: above.sign() * unlimited }
 }
 
 // Puts a step in front of each reading.

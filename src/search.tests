@@ -9,6 +9,7 @@ const records = `
   struct packet { short size; char mark[0]; short kind; struct vec points[]; };
   union odd { char text[5]; int n; };
   typedef int Row[4];
+  struct tally { long total; int counts[2][26]; char name[8]; };
   struct link { struct link *next; };
   struct task { int pid, ticks[4]; struct { struct link run; }; long start; };
   struct cpu { long id; struct { long load; struct task idle; } cores[2]; };
@@ -50,6 +51,14 @@ test "an index can start a little outside its array" {
   expect found("struct twins", "p + 4*i + 36 : 4") == "exact p->a[i + 9]; exact p->b[i - 1]"
   expect found("struct twins", "p + 4*i + 40 : 4") == "exact p->b[i]"
   expect found("struct scene", "p + 10*i + 2*j + 326 : 2").contains("exact p->grid[i][j - 1]")
+}
+
+test "an index can be far outside its array, if nothing nearer fits" {
+  expect found("struct tally", "p + 4*c - 380 : 4").ends_with("exact p->counts[0][c - 97]")
+  expect found("struct tally", "p + 104*i + 4*c - 380 : 4").ends_with("exact p->counts[i][c - 97]")
+  expect found("struct packet", "p + 8*i - 796 : 4") == "exact p->points[i - 100].x"
+  expect found("struct packet", each("p + 8*i - 796 : 2", "p + 16*i - 796 : 4")) == ""
+  expect found("struct twins", "p + 4*i : 4") == "exact p->a[i]"
 }
 
 test "the width decides what's meant" {
