@@ -1,8 +1,10 @@
 // Reads C's declarations of structs, unions, enums and typedefs.
 import scan { Scanner }
+import ./attributes { Attributes }
 import ./declarators
+import ./directives
 import ./expressions
-import ./layout { Field, TypeId }
+import ./layout { Definition, Field, TypeId }
 import ./scope { Scope }
 import ./tokens
 
@@ -19,6 +21,7 @@ pub fn parse(text: Str) -> Scope fails scan.ParseError {
 
 fn read_declaration(edit scope: Scope, edit input: Scanner) {
   if input.eat_token(";") { return }
+  if input.eat_token("#") { return directives.read(edit scope, edit input) }
   is_typedef = tokens.eat_keyword(edit input, "typedef")
   base = read_type(edit scope, edit input)
   while is_typedef {
@@ -85,6 +88,8 @@ fn read_arithmetic(edit input: Scanner, first: Str) -> Text {
 }
 
 fn read_record(edit scope: Scope, edit input: Scanner, keyword: Str) -> TypeId {
+  var found = Attributes {}
+  attributes.read(edit scope, edit input, edit found)
   at = tokens.next_offset(edit input)
   tag = tokens.eat_name(edit input)
   id = if tag is some(name) {
@@ -98,9 +103,12 @@ fn read_record(edit scope: Scope, edit input: Scanner, keyword: Str) -> TypeId {
   }
 
   fields = read_fields(edit scope, edit input)
+  attributes.read(edit scope, edit input, edit found)
+  placement = found.supported(input)
+  definition = Definition { is_union: keyword == "union", fields, placement, pack: scope.pack }
   name = scope.layout.types[id].name
   if scope.layout.is_complete(id) { fail input.error_at(at, "{name} is defined twice") }
-  scope.layout.define_record(id, keyword == "union", fields) catch _ {
+  scope.layout.define_record(id, definition) catch _ {
     fail input.error_at(at, "{name} is too large")
   }
 
@@ -140,7 +148,9 @@ fn read_field(edit scope: Scope, edit input: Scanner, base: TypeId) -> Field {
   declarator = declarators.read(edit scope, edit input, base)
   if declarator.name is none { fail input.error("expected a member's name") }
   declarators.require_complete(scope, input, declarator.type_id, declarator.at)
-  Field { name: declarator.name, type_id: declarator.type_id }
+  var found = Attributes {}
+  attributes.read(edit scope, edit input, edit found)
+  Field { name: declarator.name, type_id: declarator.type_id, placement: found.supported(input) }
 }
 
 // An anonymous member's own members count as its owner's.

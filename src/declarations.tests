@@ -54,6 +54,38 @@ test described {
   `struct s { void (*f)(int; };`           => "1:22: ( is never closed"
 }
 
+test "attributes pack and align" {
+  expect described(`struct __attribute__((packed)) s { char a; int b; };`)
+    == "char a@0, int b@1 = 5"
+  expect described(`struct s { char a; int b; } __attribute__((__packed__, aligned(4), unused));`)
+    == "char a@0, int b@1 = 8"
+  expect described(
+    `struct s { char a, b __attribute__((aligned(8))); int c __attribute__((packed)); };`
+  ) == "char a@0, char b@8, int c@9 = 16"
+  expect described(`struct s { int a __attribute__((vector_size(16))); };`)
+    == "1:50: the attribute vector_size isn't supported"
+  expect described(`struct s { int a; } __attribute__((aligned(3)));`)
+    == "1:44: 3 isn't a power of two"
+}
+
+test "#pragma pack lasts until it's undone" {
+  record = `struct s { char a; long b; };`
+  expect described("#pragma pack(push, 2)\n{record}\n#pragma pack(pop)")
+    == "char a@0, long b@2 = 10"
+  expect described("#pragma pack(4)\n#pragma pack(push, 1)\n#pragma pack(pop)\n{record}")
+    == "char a@0, long b@4 = 12"
+  expect described("#pragma pack(1)\n#pragma pack()\n{record}") == "char a@0, long b@8 = 16"
+}
+
+test "a number can be defined, but other macros are refused" {
+  expect described(
+    "#include <stdint.h>\n#pragma once\n#define N (2 + 1) // rows\nstruct s \{ char a[N * 2]; };"
+  ) == "char[6] a@0 = 6"
+  expect described(
+    each("#define N 2 + 1", "#define F(x) 1", "#define int long", "#if 0", "#pragma pack(pop)")
+  ) == "1:2: this needs the preprocessor, as in cc -E -P"
+}
+
 test "deep nesting is refused" {
   expect described(`struct { `.repeat(1000)).ends_with("this is nested too deeply")
 }

@@ -4,6 +4,7 @@
 pub const max_size = 1 << 48
 
 pub type Bytes = Int where 0 <= it <= max_size
+pub type Alignment = Int where 1 <= it <= max_size
 pub type TypeId = index of Layout.types
 pub type MemberId = index of Layout.members
 
@@ -23,7 +24,7 @@ pub data Type {
   name: Text,
   shape: Shape,
   size: Bytes = 0,
-  alignment: Bytes = 1,
+  alignment: Alignment = 1,
   is_open: Bool = false,         // It ends in a flexible array, so it may be longer than its size.
   has_name: Bool = true,         // If not, `name` only describes it, and can't be used in C.
   held_in: List<MemberId> = [],  // The members that are of this type, or are arrays of it
@@ -33,7 +34,17 @@ pub data Type {
 pub data Member { name: Text?, owner: TypeId, type_id: TypeId, offset: Bytes }
 
 // A member as it's declared, before it has an offset.
-pub data Field { name: Text?, type_id: TypeId }
+pub data Field { name: Text?, type_id: TypeId, placement: Placement = Placement {} }
+
+// What the attributes of a record or a field ask for.
+pub data Placement { is_packed: Bool = false, alignment: Alignment = 1 }
+
+pub data Definition {
+  is_union: Bool,
+  fields: List<Field>,
+  placement: Placement = Placement {},
+  pack: Alignment? = none,  // From #pragma pack
+}
 
 pub data TooLarge {}
 
@@ -53,7 +64,7 @@ fn Layout.add(edit self, take new: Type) -> TypeId {
   TypeId.at(@types, @types.size - 1)
 }
 
-pub fn Layout.add_scalar(edit self, name: Str, kind: Kind, size: Bytes) -> TypeId {
+pub fn Layout.add_scalar(edit self, name: Str, kind: Kind, size: Alignment) -> TypeId {
   @add(Type { name, shape: :scalar(kind), size, alignment: size })
 }
 
@@ -118,13 +129,16 @@ pub fn Layout.array_of(edit self, element: TypeId, count: Int?) -> TypeId {
 }
 
 // Completes a struct or a union, by giving each field the first offset that's aligned for it.
-pub fn Layout.define_record(edit self, id: TypeId, is_union: Bool, fields: [Field]) {
-  var members = List<MemberId>(), end = 0, alignment = 1, is_open = false
-  for field in fields {
+pub fn Layout.define_record(edit self, id: TypeId, definition: Definition) {
+  is_union = definition.is_union
+  var members = List<MemberId>(), end = 0, is_open = false
+  var alignment = definition.placement.alignment
+  for field in definition.fields {
     inner = @types[field.type_id]
-    offset = if is_union { 0 } else { checked_size(end.round_up(inner.alignment)) }
+    field_alignment = definition.alignment_of(field, inner.alignment)
+    offset = if is_union { 0 } else { checked_size(end.round_up(field_alignment)) }
     end = max(end, offset + inner.size)
-    alignment = max(alignment, inner.alignment)
+    alignment = max(alignment, field_alignment)
     is_open = inner.is_open or (is_union and is_open)
     @members.push(Member { name: field.name, owner: id, type_id: field.type_id, offset })
     member_id = MemberId.at(@members, @members.size - 1)
@@ -137,6 +151,13 @@ pub fn Layout.define_record(edit self, id: TypeId, is_union: Bool, fields: [Fiel
   record.shape = :record(Record { is_union, members })
   record.alignment = alignment
   record.is_open = is_open
+}
+
+// `packed` overrides a type's alignment, `aligned` overrides that, and #pragma pack limits both.
+fn Definition.alignment_of(self, field: Field, natural: Alignment) -> Alignment {
+  is_packed = @placement.is_packed or field.placement.is_packed
+  wanted = max(if is_packed { 1 } else { natural }, field.placement.alignment)
+  min(wanted, @pack else wanted)
 }
 
 fn Layout.note_holder(edit self, held: TypeId, member_id: MemberId) {

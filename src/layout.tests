@@ -1,12 +1,12 @@
 // Lays out a record of scalars with these sizes, and returns its members' offsets and its size.
-fn placed(is_union: Bool, sizes: [Bytes]) -> (List<Int>, Int) {
+fn placed(is_union: Bool, sizes: [Alignment]) -> (List<Int>, Int) {
   var layout = Layout {}, fields = List<Field>()
   for size in sizes {
     fields.push(Field { name: "x", type_id: layout.add_scalar("scalar", :integer, size) })
   }
 
   id = layout.add_incomplete("record")
-  layout.define_record(id, is_union, fields)
+  layout.define_record(id, Definition { is_union, fields })
   (layout.members.map(member => Int(member.offset)), layout.types[id].size)
 }
 
@@ -37,8 +37,8 @@ test "a flexible array takes no room, and leaves its struct open" {
   int = layout.add_scalar("int", :integer, 4)
   tail = layout.array_of(int, none)
   id = layout.add_incomplete("struct packet")
-  fields = [Field { name: "n", type_id: int }, Field { name: "data", type_id: tail }]
-  layout.define_record(id, false, fields)
+  fields: List<Field> = [Field { name: "n", type_id: int }, Field { name: "data", type_id: tail }]
+  layout.define_record(id, Definition { is_union: false, fields })
   expect layout.types[id].size == 4 and layout.types[id].is_open
 }
 

@@ -1,5 +1,5 @@
 // The names that the declarations and the accesses have introduced.
-import ./layout { Bytes, Kind, Layout, TypeId }
+import ./layout { Alignment, Kind, Layout, TypeId }
 import ./linear { Linear }
 
 // An index variable. A compound one is an expression that isn't linear, such as `i & 7`.
@@ -10,12 +10,14 @@ pub data Scope {
   type_names: Map<Text, TypeId> = Map(),  // Built-in types and typedefs
   tags: Map<Text, TypeId> = Map(),        // Keys such as "struct item"
   constants: Map<Text, Int> = Map(),
+  pack: Alignment? = none,  // From #pragma pack
+  saved_packs: List<Alignment?> = [],
   variables: List<Variable> = [],
   variable_ids: Map<Text, Size> = Map(),
 }
 
 // The names after the first are typedefs, so that nobody has to include a header for them.
-const built_in_types: List<(Text, Kind, Bytes)> = [
+const built_in_types: List<(Text, Kind, Alignment)> = [
   ("_Bool,bool", :integer, 1),
   ("char", :integer, 1),
   ("signed char,int8_t", :integer, 1),
