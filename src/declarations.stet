@@ -22,13 +22,49 @@ pub fn parse(text: Str) -> Scope fails scan.ParseError {
 fn read_declaration(edit scope: Scope, edit input: Scanner) {
   if input.eat_token(";") { return }
   if input.eat_token("#") { return directives.read(edit scope, edit input) }
-  is_typedef = tokens.eat_keyword(edit input, "typedef")
+  declarators.skip_qualifiers(edit input)
+  if tokens.eat_keyword(edit input, "typedef") { return read_typedef(edit scope, edit input) }
+  if tokens.peek_name(input) is "extern" | "static" | "inline" | "__inline" | "_Static_assert" {
+    return skip_declaration(edit input)
+  }
+
+  start = input.offset()
+  _ = read_type(edit scope, edit input)
+
+  // A name after a record's braces may be a macro such as PACKED, so it isn't safe to skip.
+  if input.text_since(start).has('{') { return input.expect_token(";") }
+  skip_declaration(edit input)
+}
+
+// Skips a variable or a function.
+fn skip_declaration(edit input: Scanner) {
+  var has_initializer = false
+  while not input.eat_token(";") {
+    char = input.next() else fail input.error("expected ;")
+    if char == '=' { has_initializer = true }
+    if char == '(' { tokens.skip_past(edit input, '(', ')') }
+    if char is '"' | '\'' { tokens.skip_quoted(edit input, char) }
+    if char == '{' {
+      tokens.skip_past(edit input, '{', '}')
+      if not has_initializer { return }
+    }
+  }
+}
+
+fn read_typedef(edit scope: Scope, edit input: Scanner) {
   base = read_type(edit scope, edit input)
-  while is_typedef {
+  loop {
     declarator = declarators.read(edit scope, edit input, base)
     name = declarator.name else fail input.error("expected a name")
-    scope.layout.name_if_unnamed(declarator.type_id, name)
-    scope.type_names[name] = declarator.type_id
+    var found = Attributes {}
+    attributes.read(edit scope, edit input, edit found)
+    if found == Attributes {} {
+      scope.layout.name_if_unnamed(declarator.type_id, name)
+      scope.type_names[name] = declarator.type_id
+    } else {
+      scope.type_names[name] = scope.add_unsupported(name, "its attributes aren't supported")
+    }
+
     if not input.eat_token(",") { break }
   }
 
@@ -176,7 +212,30 @@ fn read_enum(edit scope: Scope, edit input: Scanner) -> TypeId {
     return scope.tags.get(name) else fail input.error_at(at, "{name} isn't a known type")
   }
 
-  var next = 0, is_signed = false, is_unsigned = false
+  // Headers have many enums that no record uses, so a hard one is only refused where it's used.
+  body = input
+  var problem: Text? = none
+  read_enumerators(edit scope, edit input) catch scan.ParseError(e) {
+    problem = "on line {e.line}, {e.message}"
+    input = body
+    tokens.skip_past(edit input, '{', '}')
+  }
+
+  var found = Attributes {}
+  attributes.read(edit scope, edit input, edit found)
+  if found != Attributes {} { problem = "its attributes aren't supported" }
+  id = if problem is some(reason) {
+    scope.add_unsupported(name, reason)
+  } else {
+    scope.layout.add_scalar(name, :integer, 4)
+  }
+
+  scope.tags[name] = id
+  id
+}
+
+fn read_enumerators(edit scope: Scope, edit input: Scanner) {
+  var next = 0, needs_signed = false, needs_unsigned = false
   while not input.eat_token("}") {
     constant = tokens.eat_name(edit input) else fail input.error("expected a name")
     value = if input.eat_token("=") {
@@ -185,15 +244,11 @@ fn read_enum(edit scope: Scope, edit input: Scanner) -> TypeId {
       next
     }
 
-    is_signed = is_signed or u32.of(value) is none
-    is_unsigned = is_unsigned or i32.of(value) is none
-    if is_signed and is_unsigned { fail input.error_at(at, "{name} doesn't fit in 32 bits") }
+    if input.skip_to_token() != '}' { input.expect_token(",") }
+    needs_signed = needs_signed or u32.of(value) is none
+    needs_unsigned = needs_unsigned or i32.of(value) is none
+    if needs_signed and needs_unsigned { fail input.error("its values don't fit in 32 bits") }
     scope.constants[constant] = value
     next = value + 1
-    if input.skip_to_token() != '}' { input.expect_token(",") }
   }
-
-  id = scope.layout.add_scalar(name, :integer, 4)
-  scope.tags[name] = id
-  id
 }

@@ -50,7 +50,6 @@ test described {
   `struct s { int x; union { int x; }; };` => "1:8: struct s has two members named x"
   `struct s { struct s { int x; } y; };`   => "1:8: struct s is defined twice"
   `struct s { struct t { int x; }; };`     => "1:31: expected a member's name"
-  `enum e { A = -1, B = 0x80000000 };`     => "1:6: enum e doesn't fit in 32 bits"
   `struct s { void (*f)(int; };`           => "1:22: ( is never closed"
 }
 
@@ -84,6 +83,34 @@ test "a number can be defined, but other macros are refused" {
   expect described(
     each("#define N 2 + 1", "#define F(x) 1", "#define int long", "#if 0", "#pragma pack(pop)")
   ) == "1:2: this needs the preprocessor, as in cc -E -P"
+}
+
+test "functions and variables are skipped" {
+  text = `
+    extern int f(const char *s, ...) __asm__("" "f;") __attribute__((nonnull(1)));
+    static inline int g(void) { if (1) { return '}'; } }
+    struct t *h(void);
+    int table[] = { 1, 2 }, count;
+    __extension__ typedef long long wide;
+    struct s { wide a; };
+    `
+  expect described(text) == "long long a@0 = 8"
+  expect described(`struct s { int a; } PACKED;`).starts_with("1:21: expected")
+}
+
+test "a type that can't be worked out is only refused where it's used" {
+  text = `
+    enum wide { A = -1, B = 0x80000000 };
+    enum hard { C = 1 ? 2 : 3 };
+    enum tiny { D } __attribute__((packed));
+    typedef int word __attribute__((mode(DI)));
+    `
+  expect described("{text} struct s \{ word *a; };") == "word * a@0 = 8"
+  expect described("{text} struct s \{ enum wide a; };")
+    .ends_with("enum wide isn't known: on line 1, its values don't fit in 32 bits")
+  expect described("{text} struct s \{ {each("enum hard", "enum tiny", "word")} a; };")
+    .contains(" isn't known: ")
+  expect described("{text} struct s \{ int a[C]; };").ends_with("C isn't a known constant")
 }
 
 test "deep nesting is refused" {

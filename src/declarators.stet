@@ -31,9 +31,9 @@ pub fn read(edit scope: Scope, edit input: Scanner, base: TypeId) -> Declarator 
 }
 
 pub fn require_complete(scope: Scope, input: Scanner, id: TypeId, at: Size) {
-  if not scope.layout.is_complete(id) {
-    fail input.error_at(at, "the layout of {scope.layout.types[id].name} isn't known")
-  }
+  if scope.layout.is_complete(id) { return }
+  reason: Text = if scope.unsupported.get(id) is some(text) { ": {text}" } else { "" }
+  fail input.error_at(at, "the layout of {scope.layout.types[id].name} isn't known{reason}")
 }
 
 // Lists what the name is, from the name outward. `*rows[4]` is an array of pointers.

@@ -160,6 +160,10 @@ pub fn read_operand(edit scope: Scope, edit input: Scanner, context: Context) ->
   if input.eat("-") {
     var negated = read_operand(edit scope, edit input, context).sum
     negated.multiply(-1) catch _ { fail input.error_at(start, "this overflows") }
+    if context is :constant and is_unsigned_literal(input.text_since(start + 1).trim()) {
+      fail input.error_at(start, "an unsigned number can't be negative")
+    }
+
     return Value { sum: negated }
   }
 
@@ -190,6 +194,10 @@ pub fn read_operand(edit scope: Scope, edit input: Scanner, context: Context) ->
   }
 
   Value { sum: read_word(edit scope, edit input, context) }
+}
+
+fn is_unsigned_literal(text: Str) -> Bool {
+  tokens.number_value(text) is not none and (text.has('u') or text.has('U'))
 }
 
 // Reads the type in a cast or a sizeof, and the parenthesis after it.

@@ -60,6 +60,7 @@ test "bad arithmetic is refused" {
     == "this overflows, or divides by zero"
   expect reduced(each("--i", "j--i")) == "-- changes a variable"
   expect reduced("4 +") == "expected a number or a name"
+  expect reduced("-1UL", :constant) == "an unsigned number can't be negative"
   expect reduced("4x") == "4x isn't a number"
   expect reduced("n + 1", :constant) == "n isn't a known constant"
   expect reduced("0xffffffffffffffff", :constant) == "0xffffffffffffffff is too large"

@@ -12,6 +12,7 @@ pub data Scope {
   constants: Map<Text, Int> = Map(),
   pack: Alignment? = none,  // From #pragma pack
   saved_packs: List<Alignment?> = [],
+  unsupported: Map<TypeId, Text> = Map(),  // Why a type has no layout, though it was defined
   variables: List<Variable> = [],
   variable_ids: Map<Text, Size> = Map(),
 }
@@ -45,12 +46,19 @@ const built_in_types: List<(Text, Kind, Alignment)> = [
 pub fn Scope.new() -> Scope {
   var scope = Scope {}
   scope.type_names["void"] = scope.layout.add_void()
+  scope.type_names["__builtin_va_list"] = scope.layout.add_incomplete("va_list")
   for (names, kind, size) in built_in_types {
     id = scope.layout.add_scalar(names.cut(',').0, kind, size)
     for name in names.split(',') { scope.type_names[name] = id }
   }
 
   scope
+}
+
+pub fn Scope.add_unsupported(edit self, name: Str, reason: Str) -> TypeId {
+  id = @layout.add_incomplete(name)
+  @unsupported[id] = reason
+  id
 }
 
 // Returns the type with a name such as "struct item", which is incomplete until it's defined.

@@ -43,7 +43,7 @@ pub fn skip_past(edit input: Scanner, open: u8, close: u8) {
   }
 }
 
-fn skip_quoted(edit input: Scanner, quote: Char) {
+pub fn skip_quoted(edit input: Scanner, quote: Char) {
   while input.next() is some(char) and char != quote {
     if char == '\\' { _ = input.next() }
   }
