@@ -6,7 +6,11 @@ import ./scope { Scope }
 import ./tokens
 
 // `unsupported` names an attribute that changes a layout in a way that isn't worked out here.
-pub data Attributes { placement: Placement = Placement {}, unsupported: Text? = none }
+pub data Attributes {
+  placement: Placement = Placement {},
+  is_aligned: Bool = false,
+  unsupported: Text? = none,
+}
 
 // Adds any attributes that come next to those in `found`.
 pub fn read(edit scope: Scope, edit input: Scanner, edit found: Attributes) {
@@ -19,6 +23,7 @@ pub fn read(edit scope: Scope, edit input: Scanner, edit found: Attributes) {
         "aligned" => {
           alignment = read_alignment(edit scope, edit input)
           found.placement.alignment = max(found.placement.alignment, alignment)
+          found.is_aligned = true
         }
         else => {
           if word.trim_chars("_") is "mode" | "vector_size" | "ms_struct" | "copy" {

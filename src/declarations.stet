@@ -1,7 +1,7 @@
 // Reads C's declarations of structs, unions, enums and typedefs.
 import scan { Scanner }
 import ./attributes { Attributes }
-import ./declarators
+import ./declarators { Declarator }
 import ./directives
 import ./expressions
 import ./layout { Definition, Field, TypeId }
@@ -182,11 +182,31 @@ fn read_fields(edit scope: Scope, edit input: Scanner) -> List<Field> {
 
 fn read_field(edit scope: Scope, edit input: Scanner, base: TypeId) -> Field {
   declarator = declarators.read(edit scope, edit input, base)
-  if declarator.name is none { fail input.error("expected a member's name") }
+  var bits: Size? = none
+  if input.eat_token(":") { bits = read_bit_count(edit scope, edit input, declarator) }
+  if declarator.name is none and bits is none { fail input.error("expected a member's name") }
   declarators.require_complete(scope, input, declarator.type_id, declarator.at)
   var found = Attributes {}
   attributes.read(edit scope, edit input, edit found)
-  Field { name: declarator.name, type_id: declarator.type_id, placement: found.supported(input) }
+  if bits is not none and found.is_aligned { found.unsupported = "aligned" }
+  Field {
+    name: declarator.name,
+    type_id: declarator.type_id,
+    placement: found.supported(input),
+    bits,
+  }
+}
+
+fn read_bit_count(edit scope: Scope, edit input: Scanner, declarator: Declarator) -> Size {
+  bits = expressions.read_constant(edit scope, edit input)
+  declarators.require_complete(scope, input, declarator.type_id, declarator.at)
+  unit = scope.layout.types[declarator.type_id]
+  fewest = Int(declarator.name is not none)
+  if unit.shape is not :scalar(:integer | :unknown) or not fewest <= bits <= 8 * unit.size {
+    fail input.error_at(declarator.at, "{unit.name} can't be a field of {bits} bits")
+  }
+
+  bits
 }
 
 // An anonymous member's own members count as its owner's.

@@ -85,6 +85,17 @@ test "a number can be defined, but other macros are refused" {
   ) == "1:2: this needs the preprocessor, as in cc -E -P"
 }
 
+test "bit-fields that share bytes are one member" {
+  expect described(`struct s { unsigned a:3, b:6, :7, c:8; char d; };`)
+    == "bit-fields a/b _@0, bit-field c _@2, char d@3 = 4"
+  expect described(`struct s { int a:3, b:31, :0; char c:1; long :3; };`)
+    == "bit-field a _@0, bit-field b _@4, bit-field c _@8 = 12"
+  expect described(`struct s { int a:3, b:31; } __attribute__((packed));`)
+    == "bit-fields a/b _@0 = 5"
+  expect described(`struct s { char a:9; };`) == "1:17: char can't be a field of 9 bits"
+  expect described(`struct s { float a:1; };`) == "1:18: float can't be a field of 1 bits"
+}
+
 test "functions and variables are skipped" {
   text = `
     extern int f(const char *s, ...) __asm__("" "f;") __attribute__((nonnull(1)));

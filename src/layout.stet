@@ -30,11 +30,16 @@ pub data Type {
   held_in: List<MemberId> = [],  // The members that are of this type, or are arrays of it
 }
 
-// An anonymous struct or union has no name.
+// An anonymous struct or union has no name, and nor does a run of bit-fields.
 pub data Member { name: Text?, owner: TypeId, type_id: TypeId, offset: Bytes }
 
 // A member as it's declared, before it has an offset.
-pub data Field { name: Text?, type_id: TypeId, placement: Placement = Placement {} }
+pub data Field {
+  name: Text?,
+  type_id: TypeId,
+  placement: Placement = Placement {},
+  bits: Size? = none,
+}
 
 // What the attributes of a record or a field ask for.
 pub data Placement { is_packed: Bool = false, alignment: Alignment = 1 }
@@ -45,6 +50,9 @@ pub data Definition {
   placement: Placement = Placement {},
   pack: Alignment? = none,  // From #pragma pack
 }
+
+// Bit-fields that share bytes, and the bytes that they're in.
+data BitRun { start: Int, end: Int = 0, names: List<Text> = [] }
 
 pub data TooLarge {}
 
@@ -128,44 +136,83 @@ pub fn Layout.array_of(edit self, element: TypeId, count: Int?) -> TypeId {
   id
 }
 
-// Completes a struct or a union, by giving each field the first offset that's aligned for it.
+// Completes a struct or a union, by giving each field the first place that suits it.
 pub fn Layout.define_record(edit self, id: TypeId, definition: Definition) {
-  is_union = definition.is_union
-  var members = List<MemberId>(), end = 0, is_open = false
-  var alignment = definition.placement.alignment
+  var members = List<MemberId>(), end_bit = 0, is_open = false
+  var alignment = definition.placement.alignment, run: BitRun? = none
   for field in definition.fields {
-    inner = @types[field.type_id]
-    field_alignment = definition.alignment_of(field, inner.alignment)
-    offset = if is_union { 0 } else { checked_size(end.round_up(field_alignment)) }
-    end = max(end, offset + inner.size)
-    alignment = max(alignment, field_alignment)
-    is_open = inner.is_open or (is_union and is_open)
-    @members.push(Member { name: field.name, owner: id, type_id: field.type_id, offset })
-    member_id = MemberId.at(@members, @members.size - 1)
-    members.push(member_id)
-    @note_holder(field.type_id, member_id)
+    size = @types[field.type_id].size
+    natural = @types[field.type_id].alignment
+    free_bit = if definition.is_union { 0 } else { end_bit }
+    start_bit = definition.start_bit(field, size, natural, free_bit)
+    end_bit = max(end_bit, start_bit + (field.bits else (8 * size)))
+    _ = checked_size(end_bit.ceil_div(8))
+
+    // A bit-field with no name is only padding.
+    if field.bits is not none and field.name is none { continue }
+    alignment = max(alignment, definition.alignment_of(field, natural))
+    is_open = @types[field.type_id].is_open or (definition.is_union and is_open)
+    if run is some(ended) and (definition.is_union or start_bit / 8 >= ended.end) {
+      members.push(@add_bit_run(id, ended))
+      run = none
+    }
+
+    if field.bits is some(bits) and field.name is some(name) {
+      var longer = run.take() else BitRun { start: start_bit / 8 }
+      longer.names.push(name)
+      longer.end = (start_bit + bits).ceil_div(8)
+      run = longer
+    } else {
+      offset = start_bit / 8
+      members.push(@add_member(Member {
+        name: field.name,
+        owner: id,
+        type_id: field.type_id,
+        offset,
+      }))
+    }
   }
 
+  if run is some(ended) { members.push(@add_bit_run(id, ended)) }
   edit record = @types[id]
-  record.size = checked_size(end.round_up(alignment))
-  record.shape = :record(Record { is_union, members })
+  record.size = checked_size(end_bit.ceil_div(8).round_up(alignment))
+  record.shape = :record(Record { is_union: definition.is_union, members })
   record.alignment = alignment
   record.is_open = is_open
 }
 
+// Returns where a field goes, if its type has this size and alignment.
+fn Definition.start_bit(self, field: Field, size: Bytes, natural: Alignment, free_bit: Int) -> Int {
+  bits = field.bits else return free_bit.round_up(8 * @alignment_of(field, natural))
+  unit = 8 * natural
+  is_tight = @placement.is_packed or field.placement.is_packed or @pack is not none
+  straddles = free_bit % unit + bits > 8 * size
+  if bits == 0 or (straddles and not is_tight) { free_bit.round_up(unit) } else { free_bit }
+}
+
 // `packed` overrides a type's alignment, `aligned` overrides that, and #pragma pack limits both.
 fn Definition.alignment_of(self, field: Field, natural: Alignment) -> Alignment {
+  if field.bits is not none and @pack is some(limit) { return min(natural, limit) }
   is_packed = @placement.is_packed or field.placement.is_packed
   wanted = max(if is_packed { 1 } else { natural }, field.placement.alignment)
   min(wanted, @pack else wanted)
 }
 
-fn Layout.note_holder(edit self, held: TypeId, member_id: MemberId) {
-  var id = held
+// Bit-fields have no addresses, so those that share bytes become one member with no name.
+fn Layout.add_bit_run(edit self, owner: TypeId, run: BitRun) -> MemberId {
+  noun = if run.names.size == 1 { "bit-field" } else { "bit-fields" }
+  type_id = @add_scalar("{noun} {run.names.join("/")}", :integer, run.end - run.start)
+  @add_member(Member { name: none, owner, type_id, offset: run.start })
+}
+
+fn Layout.add_member(edit self, take member: Member) -> MemberId {
+  var held = member.type_id
+  @members.push(member)
+  member_id = MemberId.at(@members, @members.size - 1)
   loop {
-    @types[id].held_in.push(member_id)
-    :array(element, _) = @types[id].shape else return
-    id = element
+    @types[held].held_in.push(member_id)
+    :array(element, _) = @types[held].shape else return member_id
+    held = element
   }
 }
 

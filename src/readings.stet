@@ -72,7 +72,7 @@ fn Reading.pointer_text(self, scope: Scope, access: Access) -> Text {
   "container_of({base}, {scope.layout.types[inner].name}, {designator.trim_prefix(".")})"
 }
 
-// Writes a reading as C: the field itself if it fits exactly, and otherwise an address.
+// Writes a reading as C: the field itself if it fits exactly and has a name, or else an address.
 pub fn Reading.text(self, scope: Scope, access: Access) -> Text {
   pointer = @pointer_text(scope, access)
   first = @pointer_index()
@@ -102,7 +102,8 @@ pub fn Reading.text(self, scope: Scope, access: Access) -> Text {
     "(*{pointer}){tail}"
   }
 
-  if @fit is :exact { return field }
+  is_named = not (@steps.last() is some(:member(last)) and scope.layout.members[last].name is none)
+  if @fit is :exact and is_named { return field }
   address: Text = if field.strip_prefix("*") is some(plain) { plain } else { "&{field}" }
   if rest == 0 { "(char *){address}" } else { "(char *){address} + {rest}" }
 }

@@ -9,6 +9,7 @@ const records = `
   struct packet { short size; char mark[0]; short kind; struct vec points[]; };
   union odd { char text[5]; int n; };
   typedef int Row[4];
+  struct flags { char kind; unsigned char on:1, level:3; };
   struct tally { long total; int counts[2][26]; char name[8]; };
   struct link { struct link *next; };
   struct task { int pid, ticks[4]; struct { struct link run; }; long start; };
@@ -74,6 +75,10 @@ test "a union has a reading for each member that's there" {
   expect found("struct value", "p + 8 : 8") == "exact p->n; exact p->v"
   expect found("struct value", "p + 10 : 2")
     == "part (char *)&p->n + 2; part (char *)&p->v.x + 2; exact p->high"
+}
+
+test "bit-fields have no address, so their bytes are given" {
+  expect found("struct flags", "p + 1 : 1") == "exact (char *)p + 1"
 }
 
 test "padding is found in structs, in unions and in anonymous members" {
