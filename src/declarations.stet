@@ -8,8 +8,8 @@ import ./layout { Definition, Field, TypeId }
 import ./scope { Scope }
 import ./tokens
 
-pub fn parse(text: Str) -> Scope fails scan.ParseError {
-  var scope = Scope.new(), input = tokens.scanner(text)
+pub fn parse(text: Str, target: layout.Target = :x86_64) -> Scope fails scan.ParseError {
+  var scope = Scope.new(target), input = tokens.scanner(text)
   while input.skip_to_token() is not none {
     read_declaration(edit scope, edit input) catch TooDeep(_) {
       fail input.error("this is nested too deeply")

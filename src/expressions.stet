@@ -224,7 +224,10 @@ fn cast(
   }
 
   always_fits = sum.fixed() is some(number) and number >= 0 and number.bit_width() < 8 * size
-  if always_fits or (context is :address and size >= 8) { return Value { sum } }
+  if always_fits or (context is :address and size >= scope.layout.target.pointer_size) {
+    return Value { sum }
+  }
+
   if context is :constant { fail input.error_at(start, "this cast may change its value") }
 
   // A cast that may drop bits isn't linear.
@@ -245,6 +248,12 @@ fn read_word(edit scope: Scope, edit input: Scanner, context: Context) -> Linear
   number = tokens.number_value(literal) else fail input.error_at(start, "{literal} isn't a number")
 
   // Addresses wrap around, and decompilers print -16 as 0xfffffffffffffff0.
-  if context is :address { return Linear { constant: Int.wrap(number) } }
+  if context is :address {
+    return match scope.layout.target {
+      :x86_64 => Linear { constant: Int.wrap(number) }
+      :i386 => Linear { constant: i32.wrap(number) }
+    }
+  }
+
   Linear { constant: Int.of(number) else fail input.error_at(start, "{literal} is too large") }
 }

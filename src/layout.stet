@@ -8,6 +8,11 @@ pub type Alignment = Int where 1 <= it <= max_size
 pub type TypeId = index of Layout.types
 pub type MemberId = index of Layout.members
 
+pub table Target | pointer_size: Alignment | max_alignment: Alignment {
+  x86_64         | 8                       | 16
+  i386           | 4                       | 4
+}
+
 // What a scalar holds. A decompiler's placeholder, such as _DWORD, is `unknown`.
 pub type Kind = integer | float | pointer | unknown
 
@@ -57,6 +62,7 @@ data BitRun { start: Int, end: Int = 0, names: List<Text> = [] }
 pub data TooLarge {}
 
 pub type Layout {
+  pub readonly target: Target = :x86_64,
   pub readonly types: List<Type> = [],
   pub readonly members: List<Member> = [],
   void: TypeId? = none,
@@ -65,7 +71,7 @@ pub type Layout {
   arrays: Map<(TypeId, Int?), TypeId> = Map(),
 }
 
-pub fn Layout.new() -> Layout { Layout {} }
+pub fn Layout.new(target: Target) -> Layout { Layout { target } }
 
 fn Layout.add(edit self, take new: Type) -> TypeId {
   @types.push(new)
@@ -73,7 +79,7 @@ fn Layout.add(edit self, take new: Type) -> TypeId {
 }
 
 pub fn Layout.add_scalar(edit self, name: Str, kind: Kind, size: Alignment) -> TypeId {
-  @add(Type { name, shape: :scalar(kind), size, alignment: size })
+  @add(Type { name, shape: :scalar(kind), size, alignment: min(size, @target.max_alignment) })
 }
 
 // Adds a type that has no layout yet, such as a struct that's only been mentioned.
@@ -106,7 +112,11 @@ pub fn Layout.is_complete(self, id: TypeId) -> Bool { @types[id].shape is not :i
 pub fn Layout.pointer_to(edit self, pointee: TypeId) -> TypeId {
   if @pointers.get(pointee) is some(known) { return known }
   name = @types[pointee].name
-  id = @add_scalar(if name.ends_with("*") { "{name}*" } else { "{name} *" }, :pointer, 8)
+  id = @add_scalar(
+    if name.ends_with("*") { "{name}*" } else { "{name} *" },
+    :pointer,
+    @target.pointer_size,
+  )
   @pointers[pointee] = id
   @pointees[id] = pointee
   id

@@ -7,6 +7,7 @@ import scan
 import system
 import ./accesses
 import ./declarations
+import ./layout
 import ./report
 
 // Rewrites address arithmetic as field and array accesses. DECLARATIONS has C records. ACCESSES, or
@@ -15,12 +16,17 @@ import ./report
 data Options {
   declarations: cli.File,
   accesses: cli.FileOrDash?,
-  all: Bool,      // show the lower ranks too
-  near: u16 = 8,  // weigh N accesses on each side of one
+  all: Bool,                        // show the lower ranks too
+  near: u16 = 8,                    // weigh N accesses on each side of one
+  target: layout.Target = :x86_64,  // lay records out for this processor
 }
 
 Options is cli.Cli {
-  declarations as "DECLARATIONS", accesses as "ACCESSES", all as "-a --all", near as "--near N"
+  declarations as "DECLARATIONS",
+  accesses as "ACCESSES",
+  all as "-a --all",
+  near as "--near N",
+  target as "--target"
 }
 
 // The ways that a run can fail. Each one holds the message for the user.
@@ -38,9 +44,8 @@ fn syntax_error(file: Str, error: scan.ParseError) -> Failure {
 
 // Returns how many accesses have no reading.
 fn run(options: Options) -> Int {
-  var scope = declarations.parse(
-    read_source(options.declarations.path())
-  ) catch scan.ParseError(e) {
+  records = read_source(options.declarations.path())
+  var scope = declarations.parse(records, options.target) catch e {
     fail syntax_error(options.declarations.text(), e)
   }
 

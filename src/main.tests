@@ -90,6 +90,13 @@ test "padding, overruns and bare addresses say what they are" with scenarios {
   })
 }
 
+test "a 32-bit target has its own sizes, and wraps at 32 bits" with scenarios {
+  with_tool(() => {
+    output = printed("struct item *p;\n*(int *)((int)p + i * 0x24 + 0xffffffe4)", "--target i386")
+    expect output.contains("1. p[i - 1].key\n")
+  })
+}
+
 test "each exit code" with scenarios {
   with_tool(() => {
     expect run_command("r.h list").exit_code == 0

@@ -1,12 +1,12 @@
 // The names that the declarations and the accesses have introduced.
-import ./layout { Alignment, Kind, Layout, TypeId }
+import ./layout { Alignment, Kind, Layout, Target, TypeId }
 import ./linear { Linear }
 
 // An index variable. A compound one is an expression that isn't linear, such as `i & 7`.
 pub data Variable { text: Text, is_compound: Bool = false }
 
 pub data Scope {
-  layout: Layout = Layout.new(),
+  layout: Layout,
   type_names: Map<Text, TypeId> = Map(),  // Built-in types and typedefs
   tags: Map<Text, TypeId> = Map(),        // Keys such as "struct item"
   constants: Map<Text, Int> = Map(),
@@ -27,15 +27,10 @@ const built_in_types: List<(Text, Kind, Alignment)> = [
   ("unsigned short,uint16_t", :integer, 2),
   ("int,int32_t", :integer, 4),
   ("unsigned int,uint32_t", :integer, 4),
-  ("long,intptr_t,ptrdiff_t,ssize_t", :integer, 8),
-  ("unsigned long,uintptr_t,size_t", :integer, 8),
   ("long long,int64_t", :integer, 8),
   ("unsigned long long,uint64_t", :integer, 8),
-  ("__int128", :integer, 16),
-  ("unsigned __int128", :integer, 16),
   ("float", :float, 4),
   ("double", :float, 8),
-  ("long double", :float, 16),
   ("_BYTE,undefined,undefined1", :unknown, 1),
   ("_WORD,undefined2", :unknown, 2),
   ("_DWORD,undefined4", :unknown, 4),
@@ -43,11 +38,26 @@ const built_in_types: List<(Text, Kind, Alignment)> = [
   ("_OWORD", :unknown, 16),
 ]
 
-pub fn Scope.new() -> Scope {
-  var scope = Scope {}
+fn target_types(target: Target) -> List<(Text, Kind, Alignment)> {
+  longs: List<(Text, Kind, Alignment)> = [
+    ("long,intptr_t,ptrdiff_t,ssize_t", :integer, target.pointer_size),
+    ("unsigned long,uintptr_t,size_t", :integer, target.pointer_size),
+  ]
+  match target {
+    :i386 => longs + [("long double", :float, 12)]
+    :x86_64 => longs + [
+      ("long double", :float, 16),
+      ("__int128", :integer, 16),
+      ("unsigned __int128", :integer, 16),
+    ]
+  }
+}
+
+pub fn Scope.new(target: Target = :x86_64) -> Scope {
+  var scope = Scope { layout: Layout.new(target) }
   scope.type_names["void"] = scope.layout.add_void()
   scope.type_names["__builtin_va_list"] = scope.layout.add_incomplete("va_list")
-  for (names, kind, size) in built_in_types {
+  for (names, kind, size) in built_in_types + target_types(target) {
     id = scope.layout.add_scalar(names.cut(',').0, kind, size)
     for name in names.split(',') { scope.type_names[name] = id }
   }
