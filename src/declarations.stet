@@ -99,7 +99,8 @@ pub fn read_type(edit scope: Scope, edit input: Scanner) -> TypeId {
 }
 
 fn is_arithmetic_word(word: Str) -> Bool {
-  word is "signed" | "unsigned" | "short" | "long" | "int" | "char" | "double" | "__int128"
+  word is "signed" | "__signed__" | "unsigned" | "short" | "long" | "int" | "char" | "double"
+    | "__int128"
 }
 
 // C allows these words in any order, so this turns `long unsigned int` into "unsigned long".
@@ -109,6 +110,10 @@ fn read_arithmetic(edit input: Scanner, first: Str) -> Text {
     declarators.skip_qualifiers(edit input)
     if not is_arithmetic_word(tokens.peek_name(input)) { break }
     words.push(input.eat_word(tokens.word_bytes))
+  }
+
+  for edit word in words {
+    if word == "__signed__" { word = "signed" }
   }
 
   if words.all(word => word is "signed" | "unsigned") { words.push("int") }

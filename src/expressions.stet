@@ -186,14 +186,30 @@ pub fn read_operand(edit scope: Scope, edit input: Scanner, context: Context) ->
     return value
   }
 
-  if tokens.eat_keyword(edit input, "sizeof") {
-    input.expect_token("(")
-    id = read_type_name(edit scope, edit input)
-    declarators.require_complete(scope, input, id, start)
-    return Value { sum: Linear { constant: scope.layout.types[id].size } }
+  if tokens.peek_name(input) is "sizeof" | "_Alignof" | "__alignof__" {
+    return Value { sum: Linear { constant: read_measure(edit scope, edit input) } }
   }
 
   Value { sum: read_word(edit scope, edit input, context) }
+}
+
+// Reads the size or the alignment of a type.
+fn read_measure(edit scope: Scope, edit input: Scanner) -> Int {
+  start = input.offset()
+  keyword = input.eat_word(tokens.word_bytes)
+  input.expect_token("(")
+  var id = read_type_name(edit scope, edit input)
+  declarators.require_complete(scope, input, id, start)
+  if keyword == "sizeof" { return scope.layout.types[id].size }
+
+  // On i386, __alignof__(double) is 8, though a member that's a double is only aligned to 4.
+  while scope.layout.types[id].shape is :array(element, _) { id = element }
+  inner = scope.layout.types[id]
+  if keyword == "__alignof__" and inner.shape is :scalar(_) and inner.size == 8 {
+    8
+  } else {
+    inner.alignment
+  }
 }
 
 fn is_unsigned_literal(text: Str) -> Bool {

@@ -18,6 +18,7 @@ test "constants follow C's precedence" {
   expect reduced("10 - 3 - 2") == "5"
   expect reduced("1 << 2 + 1 | 1") == "9"
   expect reduced("(0x70 >> 4) & 6 ^ 1") == "7"
+  expect reduced("__alignof__(short[3]) + _Alignof(__signed__ long)") == "10"
   expect reduced("-7 / 2") == "-3" and reduced("-7 % 2") == "-1"
 }
 
