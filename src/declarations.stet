@@ -22,6 +22,12 @@ pub fn parse(text: Str, target: layout.Target = :x86_64) -> Scope fails scan.Par
 fn read_declaration(edit scope: Scope, edit input: Scanner) {
   if input.eat_token(";") { return }
   if input.eat_token("#") { return directives.read(edit scope, edit input) }
+  var leading = Attributes {}
+  attributes.read(edit scope, edit input, edit leading)
+  if leading != Attributes {} {
+    fail input.error("put the attribute after the record's braces")
+  }
+
   declarators.skip_qualifiers(edit input)
   if tokens.eat_keyword(edit input, "typedef") { return read_typedef(edit scope, edit input) }
   if tokens.peek_name(input) is "extern" | "static" | "inline" | "__inline" | "_Static_assert" {
@@ -38,25 +44,28 @@ fn read_declaration(edit scope: Scope, edit input: Scanner) {
 
 // Skips a variable or a function.
 fn skip_declaration(edit input: Scanner) {
-  var has_initializer = false
+  var follows_parameters = false
   while not input.eat_token(";") {
     char = input.next() else fail input.error("expected ;")
-    if char == '=' { has_initializer = true }
     if char == '(' { tokens.skip_past(edit input, '(', ')') }
     if char is '"' | '\'' { tokens.skip_quoted(edit input, char) }
     if char == '{' {
       tokens.skip_past(edit input, '{', '}')
-      if not has_initializer { return }
+      if follows_parameters { return }
     }
+
+    follows_parameters = char == '('
   }
 }
 
 fn read_typedef(edit scope: Scope, edit input: Scanner) {
   base = read_type(edit scope, edit input)
+  var shared_attributes = Attributes {}
+  attributes.read(edit scope, edit input, edit shared_attributes)
   loop {
     declarator = declarators.read(edit scope, edit input, base)
     name = declarator.name else fail input.error("expected a name")
-    var found = Attributes {}
+    var found = copy shared_attributes
     attributes.read(edit scope, edit input, edit found)
     if found == Attributes {} {
       scope.layout.name_if_unnamed(declarator.type_id, name)
@@ -174,8 +183,10 @@ fn read_fields(edit scope: Scope, edit input: Scanner) -> List<Field> {
       continue
     }
 
+    var shared_attributes = Attributes {}
+    attributes.read(edit scope, edit input, edit shared_attributes)
     loop {
-      fields.push(read_field(edit scope, edit input, base))
+      fields.push(read_field(edit scope, edit input, base, shared_attributes))
       if not input.eat_token(",") { break }
     }
 
@@ -185,13 +196,18 @@ fn read_fields(edit scope: Scope, edit input: Scanner) -> List<Field> {
   fields
 }
 
-fn read_field(edit scope: Scope, edit input: Scanner, base: TypeId) -> Field {
+fn read_field(
+  edit scope: Scope,
+  edit input: Scanner,
+  base: TypeId,
+  shared_attributes: Attributes,
+) -> Field {
   declarator = declarators.read(edit scope, edit input, base)
   var bits: Size? = none
   if input.eat_token(":") { bits = read_bit_count(edit scope, edit input, declarator) }
   if declarator.name is none and bits is none { fail input.error("expected a member's name") }
   declarators.require_complete(scope, input, declarator.type_id, declarator.at)
-  var found = Attributes {}
+  var found = copy shared_attributes
   attributes.read(edit scope, edit input, edit found)
   if bits is not none and found.is_aligned { found.unsupported = "aligned" }
   Field {

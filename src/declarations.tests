@@ -61,6 +61,8 @@ test "attributes pack and align" {
   expect described(
     `struct s { char a, b __attribute__((aligned(8))); int c __attribute__((packed)); };`
   ) == "char a@0, char b@8, int c@9 = 16"
+  expect described(`struct s { __volatile__ char __attribute__((aligned(4))) a, b; };`)
+    == "char a@0, char b@4 = 8"
   expect described(`struct s { int a __attribute__((vector_size(16))); };`)
     == "1:50: the attribute vector_size isn't supported"
   expect described(`struct s { int a; } __attribute__((aligned(3)));`)
@@ -101,6 +103,8 @@ test "functions and variables are skipped" {
     extern int f(const char *s, ...) __asm__("" "f;") __attribute__((nonnull(1)));
     static inline int g(void) { if (1) { return '}'; } }
     struct t *h(void);
+    __attribute__((weak)) void w(void);
+    static const struct { int x; } list[] = { { 1 } };
     int table[] = { 1, 2 }, count;
     __extension__ typedef long long wide;
     struct s { wide a; };

@@ -84,7 +84,7 @@ fn read_count(edit scope: Scope, edit input: Scanner) -> Int? {
 
 // Skips the words that don't change a layout.
 pub fn skip_qualifiers(edit input: Scanner) {
-  while tokens.peek_name(input) is "const" | "volatile" | "restrict" | "__restrict"
+  while tokens.peek_name(input) is "const" | "volatile" | "__volatile__" | "restrict" | "__restrict"
       | "__extension__" {
     _ = tokens.eat_name(edit input)
   }
