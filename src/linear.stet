@@ -6,6 +6,11 @@ pub data Term { variable: Size, factor: Int }
 // The terms are in order of their variables, and no factor is 0, so equal sums compare as equal.
 pub data Linear { constant: Int = 0, terms: List<Term> = [] }
 
+// The total of some terms, given each variable's value. One that isn't listed is 0.
+pub spec fn total(terms: [Term], values: [Int]) -> Int {
+  terms.sum(term => term.factor * (values.get(term.variable) else 0))
+}
+
 pub data Overflow {}
 
 pub fn variable(id: Size) -> Linear { Linear { terms: [Term { variable: id, factor: 1 }] } }
@@ -43,9 +48,17 @@ pub data Division { quotient: List<Term>, remainder: List<Term> }
 // Divides each factor by an array's stride. With a stride of 40, 44*i becomes i and 4*i.
 pub fn divide(terms: [Term], stride: Int) -> Division {
   require stride > 0
+  claim every values: [Int] {
+    stride * total(result.quotient, values) + total(result.remainder, values)
+      == total(terms, values)
+  }
 
   var quotient = List<Term>(), remainder = List<Term>()
-  for term in terms {
+  for at, term in terms {
+    invariant every values: [Int] {
+      stride * total(quotient, values) + total(remainder, values) == total(terms[..at], values)
+    }
+
     whole = term.factor / stride
     left = term.factor % stride
     if whole != 0 { quotient.push(Term { ..term, factor: whole }) }

@@ -1,7 +1,7 @@
 // A reading is one thing that an access could mean: a path to a field, and how the access fits it.
 import ./accesses { Access }
-import ./layout { MemberId, TypeId }
-import ./linear { Linear }
+import ./layout { Layout, MemberId, TypeId }
+import ./linear { Linear, Term }
 import ./scope { Scope }
 
 pub type Step = member(MemberId) | element(of: TypeId, index: Linear)
@@ -27,6 +27,38 @@ pub data Reading {
   fit: Fit,
   hole: Hole? = none,    // For padding, the hole in the target that it starts in
   is_far: Bool = false,  // An index is only inside its array if its variables are far from 0.
+}
+
+// How many bytes a step moves on, by C's rules, given each variable's value.
+pub spec fn distance(layout: Layout, step: Step, values: [Int]) -> Int {
+  match step {
+    :member(id) => offset_of(layout, id)
+    :element(id, index) =>
+      size_of(layout, id) * (index.constant + linear.total(index.terms, values))
+  }
+}
+
+pub spec fn offset_of(layout: Layout, id: MemberId) -> Int {
+  if layout.members.get(Int(id)) is some(member) { member.offset } else { 0 }
+}
+
+pub spec fn size_of(layout: Layout, id: TypeId) -> Int {
+  if layout.types.get(Int(id)) is some(found) { found.size } else { 0 }
+}
+
+// How many bytes from the base a reading is, given each variable's value.
+pub spec fn address(layout: Layout, reading: Reading, values: [Int]) -> Int {
+  back = reading.way_out.sum(id => offset_of(layout, id))
+  reading.steps.sum(step => distance(layout, step, values)) + reading.rest - back
+}
+
+// Whether each reading is at the offset `at` plus `terms`, for all values of the variables.
+pub spec fn all_at(layout: Layout, found: [Reading], at: Int, terms: [Term]) -> Bool {
+  every reading in found {
+    every values: [Int] {
+      address(layout, reading, values) == at + linear.total(terms, values)
+    }
+  }
 }
 
 // Counts the variables that step by something other than one element.
@@ -104,6 +136,6 @@ pub fn Reading.text(self, scope: Scope, access: Access) -> Text {
 
   is_named = not (@steps.last() is some(:member(last)) and scope.layout.members[last].name is none)
   if @fit is :exact and is_named { return field }
-  address: Text = if field.strip_prefix("*") is some(plain) { plain } else { "&{field}" }
-  if rest == 0 { "(char *){address}" } else { "(char *){address} + {rest}" }
+  start: Text = if field.strip_prefix("*") is some(plain) { plain } else { "&{field}" }
+  if rest == 0 { "(char *){start}" } else { "(char *){start} + {rest}" }
 }

@@ -6,7 +6,7 @@
 import ./accesses { Access }
 import ./layout { Layout, Member, Record, TypeId }
 import ./linear { Division, Linear, Term }
-import ./readings { Fit, Hole, Reading, Step }
+import ./readings { Fit, Hole, Reading, Step, all_at }
 
 // An index has to be able to reach its array while its variables are from 0 to this, so that
 // a[i - 1] is a reading, but not every a[i - 500] that has the right stride.
@@ -25,6 +25,9 @@ data Reach { below: Int, above: Int }
 type Bounds = pointer | array(count: Int?)
 
 pub fn readings_of(layout: Layout, access: Access) -> List<Reading> {
+  // Every path gives exactly the original address, for all values of its indexes.
+  claim all_at(layout, result, access.offset.constant, access.offset.terms)
+
   search = Search { layout, width: access.width, cast: access.cast }
   var found = if layout.is_void(access.base.pointee) {
     search.from_any_record(access.offset)
@@ -41,6 +44,8 @@ pub fn readings_of(layout: Layout, access: Access) -> List<Reading> {
 
 // Only looks further afield if the access isn't in *p or p[i].
 fn Search.from_base(self, pointee: TypeId, offset: Linear) -> List<Reading> {
+  claim all_at(@layout, result, offset.constant, offset.terms)
+
   var found = @from_pointer(pointee, offset)
   if found.any(is_direct) { return found }
   found.append(@around(pointee, offset))
@@ -51,6 +56,8 @@ fn Search.from_base(self, pointee: TypeId, offset: Linear) -> List<Reading> {
 // Finds readings such as counts[c - 97], whose constant is far outside the array. Any array would
 // do for those, so the width has to be right, and each variable has to step by one element.
 fn Search.far_indexes(self, pointee: TypeId, offset: Linear) -> List<Reading> {
+  claim all_at(@layout, result, offset.constant, offset.terms)
+
   var found = Search { ..self, is_far: true }.from_pointer(pointee, offset)
   found.retain(reading => reading.fit is :exact and is_direct(reading) and reading.odd_steps() == 0)
   for edit reading in found { reading.is_far = true }
@@ -59,6 +66,8 @@ fn Search.far_indexes(self, pointee: TypeId, offset: Linear) -> List<Reading> {
 
 // A void pointer could point to any record that has a name.
 fn Search.from_any_record(self, offset: Linear) -> List<Reading> {
+  claim all_at(@layout, result, offset.constant, offset.terms)
+
   var found = List<Reading>()
   for id: TypeId, each in @layout.types {
     if each.shape is not :record(_) or not each.has_name { continue }
@@ -74,6 +83,8 @@ fn Search.from_any_record(self, offset: Linear) -> List<Reading> {
 fn is_direct(reading: Reading) -> Bool { reading.pointer_index().constant == 0 }
 
 fn Search.from_pointer(self, pointee: TypeId, offset: Linear) -> List<Reading> {
+  claim all_at(@layout, result, offset.constant, offset.terms)
+
   // There can't be an array of records that each end in a flexible array.
   if @layout.types[pointee].is_open { return @in_one(pointee, offset.constant, offset.terms) }
   @in_array(pointee, :pointer, offset.constant, offset.terms)
@@ -81,6 +92,8 @@ fn Search.from_pointer(self, pointee: TypeId, offset: Linear) -> List<Reading> {
 
 // Searches the records that could enclose what a pointer points to.
 fn Search.around(self, pointee: TypeId, offset: Linear) -> List<Reading> {
+  claim all_at(@layout, result, offset.constant, offset.terms)
+
   // Nearly every record has an int in it, and what follows an int * is far likelier another int.
   if offset.constant >= 0 and @layout.types[pointee].shape is :scalar(_) { return [] }
   var found = @in_holders(pointee, offset.constant, offset.terms)
@@ -92,6 +105,8 @@ fn Search.around(self, pointee: TypeId, offset: Linear) -> List<Reading> {
 
 // Goes out through each member that holds `inner`, as far as the first record that has a reading.
 fn Search.in_holders(self, inner: TypeId, at: Int, terms: [Term]) -> List<Reading> {
+  claim all_at(@layout, result, at, terms)
+
   var found = List<Reading>()
   for member_id in @layout.types[inner].held_in {
     member = @layout.members[member_id]
@@ -110,12 +125,16 @@ fn Search.in_holders(self, inner: TypeId, at: Int, terms: [Term]) -> List<Readin
 
 // Searches just the one object that a pointer points to.
 fn Search.in_one(self, id: TypeId, at: Int, terms: [Term]) -> List<Reading> {
+  claim all_at(@layout, result, at, terms)
+
   if not @may_be_inside(@extent(id), at, terms) { return [] }
   behind(:element(id, Linear {}), @in_named(id, at, terms))
 }
 
 // Searches an object that has a name, and so can be a reading as a whole.
 fn Search.in_named(self, id: TypeId, at: Int, terms: [Term]) -> List<Reading> {
+  claim all_at(@layout, result, at, terms)
+
   var found = @in_parts(id, at, terms)
   if at == 0 and terms.is_empty() and @is_meant_whole(id, found) {
     found.insert(0, Reading { target: id, fit: :exact })
@@ -133,6 +152,8 @@ fn Search.is_meant_whole(self, id: TypeId, parts: [Reading]) -> Bool {
 }
 
 fn Search.in_parts(self, id: TypeId, at: Int, terms: [Term]) -> List<Reading> {
+  claim all_at(@layout, result, at, terms)
+
   whole = @layout.types[id]
   match whole.shape {
     :incomplete => panic("members, elements and bases have complete types")
@@ -152,6 +173,8 @@ fn scalar_fit(size: Int, at: Int, width: Int?) -> Fit {
 }
 
 fn Search.in_array(self, element: TypeId, bounds: Bounds, at: Int, terms: [Term]) -> List<Reading> {
+  claim all_at(@layout, result, at, terms)
+
   var found = List<Reading>()
   stride = @layout.types[element].size
   if stride == 0 { return found }
@@ -192,6 +215,8 @@ fn Search.index_constants(
 }
 
 fn Search.in_record(self, id: TypeId, record: Record, at: Int, terms: [Term]) -> List<Reading> {
+  claim all_at(@layout, result, at, terms)
+
   var found = List<Reading>(), is_covered = false
   (first, end) = @members_in_reach(record, at, terms)
   for position in first..end {
