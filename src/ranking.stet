@@ -28,7 +28,7 @@ pub data Candidate {
   rank: Int = 1,
   fitting_lines: List<Int> = [],  // Nearby accesses that favor it over another reading
   conflicting_lines: List<Int> = [],
-}
+} where score.fit == reading.fit
 
 pub fn candidates(layout: Layout, access: Access, take found: List<Reading>) -> List<Candidate> {
   var scored = List<Candidate>()
@@ -85,8 +85,47 @@ pub fn deciding_criterion(a: Score, b: Score) -> Criterion? {
 
 // Sorts the best first, and numbers them. Those that tie stay in the order they were declared.
 pub fn rank(edit list: [Candidate]) {
+  // A field of the right width ranks above any other reading, whatever else favors that one.
+  claim every a in list {
+    every b in list {
+      if a.reading.fit is :exact and b.reading.fit is not :exact { a.rank < b.rank }
+    }
+  }
+
+  // Two readings have the same rank just if they're equally good.
+  claim every a in list {
+    every b in list { (a.rank == b.rank) == (a.score == b.score) }
+  }
+
+  // The ranks start at 1 and never fall.
+  claim if list.first() is some(best) { best.rank == 1 }
+  claim is_in_order(list)
+
+  // No reading is lost, added or changed.
+  claim is_permutation(list.map(each => each.reading), (old list).map(each => each.reading))
+
   list.sort_by(each => each.score.key())
+  number(edit list)
+}
+
+fn number(edit list: [Candidate]) {
+  proved require every j in 0..list.size {
+    every i in 0..j { list[i].score.key() <= list[j].score.key() }
+  }
+
+  claim every i in 0..list.size {
+    identical(list[i], Candidate { ..(old list)[i], rank: list[i].rank })
+  }
+
+  claim ranks_follow_scores(list, list.size)
+
   for at in 0..list.size {
+    invariant every i in 0..list.size {
+      identical(list[i], Candidate { ..(old list)[i], rank: list[i].rank })
+    }
+
+    invariant ranks_follow_scores(list, at)
+
     list[at].rank = if at == 0 {
       1
     } else {
@@ -95,7 +134,27 @@ pub fn rank(edit list: [Candidate]) {
   }
 }
 
+// Whether the first `count` ranks start at 1, and rise just where the score changes.
+spec fn ranks_follow_scores(list: [Candidate], count: Int) -> Bool {
+  (count == 0 or list[0].rank == 1) and every j in 0..count {
+    every i in 0..=j {
+      1 <= list[i].rank <= list[j].rank
+        and (list[i].rank == list[j].rank) == (list[i].score == list[j].score)
+    }
+  }
+}
+
+spec fn is_in_order(list: [Candidate]) -> Bool {
+  every j in 0..list.size {
+    every i in 0..=j { 1 <= list[i].rank <= list[j].rank }
+  }
+}
+
 // Returns how many of the ranked candidates share first place.
 pub fn best_count(ranked: [Candidate]) -> Size {
+  claim if is_in_order(ranked) {
+    every at, each in ranked { (at < result) == (each.rank == 1) }
+  }
+
   ranked.find_where(each => each.rank > 1) else ranked.size
 }

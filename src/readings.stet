@@ -61,6 +61,21 @@ pub spec fn all_at(layout: Layout, found: [Reading], at: Int, terms: [Term]) -> 
   }
 }
 
+// Whether each reading's fit is the truth about an access of this width.
+pub spec fn all_fit(layout: Layout, found: [Reading], width: Int?) -> Bool {
+  every reading in found {
+    if width is some(bytes) {
+      size = size_of(layout, reading.target)
+      match reading.fit {
+        :exact => reading.rest == 0 and bytes == size
+        :part => reading.rest + bytes <= size and not (reading.rest == 0 and bytes == size)
+        :overrun => reading.rest + bytes > size
+        :padding => reading.hole is not none
+      }
+    }
+  }
+}
+
 // Counts the variables that step by something other than one element.
 pub fn Reading.odd_steps(self) -> Int {
   @steps.sum(step => match step {

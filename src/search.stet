@@ -6,7 +6,7 @@
 import ./accesses { Access }
 import ./layout { Layout, Member, Record, TypeId }
 import ./linear { Division, Linear, Term }
-import ./readings { Fit, Hole, Reading, Step, all_at }
+import ./readings { Fit, Hole, Reading, Step, all_at, all_fit }
 
 // An index has to be able to reach its array while its variables are from 0 to this, so that
 // a[i - 1] is a reading, but not every a[i - 500] that has the right stride.
@@ -28,6 +28,9 @@ pub fn readings_of(layout: Layout, access: Access) -> List<Reading> {
   // Every path gives exactly the original address, for all values of its indexes.
   claim all_at(layout, result, access.offset.constant, access.offset.terms)
 
+  // What's called the right width is the right width, and what's called a part is a part.
+  claim all_fit(layout, result, access.width)
+
   search = Search { layout, width: access.width, cast: access.cast }
   var found = if layout.is_void(access.base.pointee) {
     search.from_any_record(access.offset)
@@ -45,6 +48,7 @@ pub fn readings_of(layout: Layout, access: Access) -> List<Reading> {
 // Only looks further afield if the access isn't in *p or p[i].
 fn Search.from_base(self, pointee: TypeId, offset: Linear) -> List<Reading> {
   claim all_at(@layout, result, offset.constant, offset.terms)
+  claim all_fit(@layout, result, @width)
 
   var found = @from_pointer(pointee, offset)
   if found.any(is_direct) { return found }
@@ -57,6 +61,7 @@ fn Search.from_base(self, pointee: TypeId, offset: Linear) -> List<Reading> {
 // do for those, so the width has to be right, and each variable has to step by one element.
 fn Search.far_indexes(self, pointee: TypeId, offset: Linear) -> List<Reading> {
   claim all_at(@layout, result, offset.constant, offset.terms)
+  claim all_fit(@layout, result, @width)
 
   var found = Search { ..self, is_far: true }.from_pointer(pointee, offset)
   found.retain(reading => reading.fit is :exact and is_direct(reading) and reading.odd_steps() == 0)
@@ -67,6 +72,7 @@ fn Search.far_indexes(self, pointee: TypeId, offset: Linear) -> List<Reading> {
 // A void pointer could point to any record that has a name.
 fn Search.from_any_record(self, offset: Linear) -> List<Reading> {
   claim all_at(@layout, result, offset.constant, offset.terms)
+  claim all_fit(@layout, result, @width)
 
   var found = List<Reading>()
   for id: TypeId, each in @layout.types {
@@ -84,6 +90,7 @@ fn is_direct(reading: Reading) -> Bool { reading.pointer_index().constant == 0 }
 
 fn Search.from_pointer(self, pointee: TypeId, offset: Linear) -> List<Reading> {
   claim all_at(@layout, result, offset.constant, offset.terms)
+  claim all_fit(@layout, result, @width)
 
   // There can't be an array of records that each end in a flexible array.
   if @layout.types[pointee].is_open { return @in_one(pointee, offset.constant, offset.terms) }
@@ -93,6 +100,7 @@ fn Search.from_pointer(self, pointee: TypeId, offset: Linear) -> List<Reading> {
 // Searches the records that could enclose what a pointer points to.
 fn Search.around(self, pointee: TypeId, offset: Linear) -> List<Reading> {
   claim all_at(@layout, result, offset.constant, offset.terms)
+  claim all_fit(@layout, result, @width)
 
   // Nearly every record has an int in it, and what follows an int * is far likelier another int.
   if offset.constant >= 0 and @layout.types[pointee].shape is :scalar(_) { return [] }
@@ -106,6 +114,7 @@ fn Search.around(self, pointee: TypeId, offset: Linear) -> List<Reading> {
 // Goes out through each member that holds `inner`, as far as the first record that has a reading.
 fn Search.in_holders(self, inner: TypeId, at: Int, terms: [Term]) -> List<Reading> {
   claim all_at(@layout, result, at, terms)
+  claim all_fit(@layout, result, @width)
 
   var found = List<Reading>()
   for member_id in @layout.types[inner].held_in {
@@ -126,6 +135,7 @@ fn Search.in_holders(self, inner: TypeId, at: Int, terms: [Term]) -> List<Readin
 // Searches just the one object that a pointer points to.
 fn Search.in_one(self, id: TypeId, at: Int, terms: [Term]) -> List<Reading> {
   claim all_at(@layout, result, at, terms)
+  claim all_fit(@layout, result, @width)
 
   if not @may_be_inside(@extent(id), at, terms) { return [] }
   behind(:element(id, Linear {}), @in_named(id, at, terms))
@@ -134,6 +144,7 @@ fn Search.in_one(self, id: TypeId, at: Int, terms: [Term]) -> List<Reading> {
 // Searches an object that has a name, and so can be a reading as a whole.
 fn Search.in_named(self, id: TypeId, at: Int, terms: [Term]) -> List<Reading> {
   claim all_at(@layout, result, at, terms)
+  claim all_fit(@layout, result, @width)
 
   var found = @in_parts(id, at, terms)
   if at == 0 and terms.is_empty() and @is_meant_whole(id, found) {
@@ -153,6 +164,7 @@ fn Search.is_meant_whole(self, id: TypeId, parts: [Reading]) -> Bool {
 
 fn Search.in_parts(self, id: TypeId, at: Int, terms: [Term]) -> List<Reading> {
   claim all_at(@layout, result, at, terms)
+  claim all_fit(@layout, result, @width)
 
   whole = @layout.types[id]
   match whole.shape {
@@ -174,6 +186,7 @@ fn scalar_fit(size: Int, at: Int, width: Int?) -> Fit {
 
 fn Search.in_array(self, element: TypeId, bounds: Bounds, at: Int, terms: [Term]) -> List<Reading> {
   claim all_at(@layout, result, at, terms)
+  claim all_fit(@layout, result, @width)
 
   var found = List<Reading>()
   stride = @layout.types[element].size
@@ -216,6 +229,7 @@ fn Search.index_constants(
 
 fn Search.in_record(self, id: TypeId, record: Record, at: Int, terms: [Term]) -> List<Reading> {
   claim all_at(@layout, result, at, terms)
+  claim all_fit(@layout, result, @width)
 
   var found = List<Reading>(), is_covered = false
   (first, end) = @members_in_reach(record, at, terms)
