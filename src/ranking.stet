@@ -120,10 +120,12 @@ fn number(edit list: [Candidate]) {
   claim ranks_follow_scores(list, list.size)
 
   for at in 0..list.size {
+    // Only the ranks change.
     invariant every i in 0..list.size {
       identical(list[i], Candidate { ..(old list)[i], rank: list[i].rank })
     }
 
+    // The scores are sorted, so equal ones are side by side, and one comparison is enough.
     invariant ranks_follow_scores(list, at)
 
     list[at].rank = if at == 0 {
