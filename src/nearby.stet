@@ -18,10 +18,16 @@ pub type Witness {
   line: Int,
   base: Base,
 
-  // For each likely list of layers, the likely paths there, as far as their last union member.
-  choices: Map<List<Layer>, List<List<Step>>> = Map(),
+  // For each likely list of layers, a tree of the likely paths, as far as their last union member.
+  // A tree lets a reading be compared with all of them in one walk.
+  roots: Map<List<Layer>, NodeId> = Map(),
+  nodes: List<Node> = [],
+  edges: Map<(NodeId, Step), NodeId> = Map(),
   inner_layers: Set<List<Layer>> = Set(),  // The shorter lists that those start with
 }
+
+type NodeId = index of Witness.nodes
+data Node { branches: Int = 0, is_end: Bool = false }
 
 // Returns none if the access can't count against anything.
 pub fn witness(layout: Layout, access: Access, candidates: [Candidate]) -> Witness? {
@@ -33,11 +39,36 @@ pub fn witness(layout: Layout, access: Access, candidates: [Candidate]) -> Witne
     steps = each.reading.steps
     last_choice = steps.find_last_where(step => is_union_member(layout, step))
     if layers.is_empty() and last_choice is none { return none }
-    for size in 0..layers.size { found.inner_layers.add(layers[..size]) }
-    found.choices.get_or_insert(layers, []).push(steps[..(last_choice else -1) + 1])
+    found.add_path(layers, steps[..(last_choice else -1) + 1])
   }
 
-  if found.choices.is_empty() { none } else { found }
+  if found.roots.is_empty() { none } else { found }
+}
+
+fn Witness.add_path(edit self, layers: [Layer], steps: [Step]) {
+  var node = @roots.get(layers) else @add_root(layers)
+  for step in steps { node = @edges.get((node, step)) else @add_branch(node, step) }
+
+  @nodes[node].is_end = true
+}
+
+fn Witness.add_root(edit self, layers: [Layer]) -> NodeId {
+  for size in 0..layers.size { @inner_layers.add(layers[..size]) }
+  root = @add_node()
+  @roots[layers] = root
+  root
+}
+
+fn Witness.add_branch(edit self, parent: NodeId, step: Step) -> NodeId {
+  child = @add_node()
+  @nodes[parent].branches += 1
+  @edges[(parent, step)] = child
+  child
+}
+
+fn Witness.add_node(edit self) -> NodeId {
+  @nodes.push(Node {})
+  NodeId.at(@nodes, @nodes.size - 1)
 }
 
 // Scores the candidates of the access at `at` by the witnesses up to `distance` away on each side.
@@ -77,19 +108,20 @@ fn Witness.allows(self, layout: Layout, layers: [Layer], steps: [Step]) -> Bool 
   // Readings with different layers are of different fields, so they don't share a union.
   if @inner_layers.has(layers) { return true }
   for size in 0..layers.size {
-    if @choices.has(layers[..size]) { return true }
+    if @roots.has(layers[..size]) { return true }
   }
 
-  @choices.get(layers) is some(paths) and paths.any(path => not part_at_union(layout, path, steps))
-}
-
-// Whether two paths reach the very same union, and then take different members of it.
-fn part_at_union(layout: Layout, a: [Step], b: [Step]) -> Bool {
-  for at in 0..min(a.size, b.size) {
-    if a[at] != b[at] { return is_union_member(layout, a[at]) }
+  // A likely path allows this one unless they reach the very same union, and part there.
+  var node = @roots.get(layers) else return false
+  for step in steps {
+    if @nodes[node].is_end { return true }
+    next = @edges.get((node, step))
+    parts_here = next is none or @nodes[node].branches > 1
+    if parts_here and not is_union_member(layout, step) { return true }
+    node = next else return false
   }
 
-  false
+  true
 }
 
 fn is_union_member(layout: Layout, step: Step) -> Bool {

@@ -50,6 +50,16 @@ test "only a close access to the same object counts" {
     == ["e[i].key.code", "e[j].key.code or e[j].mouse.x"]
 }
 
+test "thousands of ties are weighed quickly" {
+  var source = `union u0 { int x; };`
+  for i in 1..=12 { source.add("union u{i} \{ union u{i - 1} a, b; };") }
+  var names = declarations.parse(source) catch e { panic("{e}") }
+  list = accesses.parse(edit names, "union u12 *p;\np : 4\np : 4") catch e { panic("{e}") }
+  var ties = List<Int>()
+  report.each_ranked(names.layout, list, 8, (_, ranked) => ties.push(ranking.best_count(ranked)))
+  expect ties == [4096, 4096]
+}
+
 test "no number of neighbors lifts a part above the right width" {
   expect best("union word *w;, w : 8, w : 8, w : 8, w + 4 : 4, w : 8")[3] == "w->halves.y"
 }
