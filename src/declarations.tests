@@ -130,4 +130,5 @@ test "a type that can't be worked out is only refused where it's used" {
 
 test "deep nesting is refused" {
   expect described(`struct { `.repeat(1000)).ends_with("this is nested too deeply")
+  expect described("typedef char a{"[1]".repeat(1000)};").ends_with("this is nested too deeply")
 }

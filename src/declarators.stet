@@ -14,6 +14,7 @@ pub fn read(edit scope: Scope, edit input: Scanner, base: TypeId) -> Declarator 
   at = tokens.next_offset(edit input)
   var derivations = List<Derivation>(), type_id = base
   name = read_derivations(edit scope, edit input, edit derivations)
+  if derivations.size > tokens.max_nesting { fail input.error_at(at, "this is nested too deeply") }
   for derivation in reverse derivations {
     type_id = match derivation {
       :pointer => scope.layout.pointer_to(type_id)
