@@ -66,7 +66,7 @@ fn thinned(patterns: [Pattern]) -> List<Pattern> {
 }
 
 // Returns the model of the last record, and the C that declares them all.
-fn build(plans: Plans) -> (Model, Text) {
+fn build(plans: [RecordPlan]) -> (Model, Text) {
   var model = scalar_model(:char), source = ""
   for depth, plan in plans {
     name = "{if plan.is_union { "union" } else { "struct" }} r{depth}"
@@ -183,4 +183,25 @@ test "the field that a compiler started from is among the readings" (plans: Plan
   patterns = thinned(model.patterns)
   found = actual_readings(model, source, patterns.map(each => "p + {each.offset}"))
   for i, pattern in patterns { expect found[i].has("exact {field_text(pattern.path)}") }
+}
+
+test "an enclosing record's other fields are found from inside it" (
+  inner_plans: Plans,
+  outer: RecordPlan,
+) {
+  (inner, _) = build(inner_plans)
+  (model, source) = build(inner_plans + [outer])
+  for position, member in outer.members {
+    if not member.is_nested { continue }
+    start =
+      model.pieces.first_where(piece => piece.path == ".m{position}")?.start else panic("listed")
+    others = model.pieces
+      .filter(piece => piece.content == :scalar and not piece.path.starts_with(".m{position}"))
+      .filter(piece => not start <= piece.start < start + inner.size)
+    probes = others.first_items(10) + others.last_items(10)
+    found =
+      actual_readings(inner, source, probes.map(each => "p + {each.start - start} : {each.size}"))
+    pointer = "container_of(p, {model.name}, m{position}{"[0]".repeat(member.counts.size)})"
+    for i, piece in probes { expect found[i].has("exact {pointer}->{piece.path[1..]}") }
+  }
 }
