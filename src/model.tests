@@ -1,7 +1,11 @@
 // Compares the program with a slow model, which lists every field of a generated record.
+import sim
 import ./accesses
 import ./declarations
+import ./readings { Reading }
 import ./report
+import ./scope { Scope }
+import ./search
 
 table Scalar | text: Str | size: Int {
   char       | "char"    | 1
@@ -14,7 +18,8 @@ type Count = Int where 2 <= it <= 3
 type Counts = List<Count> where it.size <= 2
 
 // A member is a scalar, or else the record before this one, in up to two levels of array.
-data MemberPlan { scalar: Scalar, is_nested: Bool, counts: Counts }
+// It may be wrapped in an anonymous struct, which changes neither its path nor its offset.
+data MemberPlan { scalar: Scalar, is_nested: Bool, counts: Counts, is_wrapped: Bool }
 type MemberPlans = List<MemberPlan> where 1 <= it.size <= 3
 data RecordPlan { is_union: Bool, members: MemberPlans }
 type Plans = List<RecordPlan> where 1 <= it.size <= 3
@@ -23,7 +28,8 @@ type Content = scalar | whole | padding
 data Piece { path: Text, start: Int, size: Int, content: Content }
 
 // A scalar with a variable for each index, and the offset that a compiler would make of that.
-data Pattern { path: Text, offset: Text }
+// `start` is the offset when every variable is 0.
+data Pattern { path: Text, offset: Text, start: Int }
 
 data Model { name: Text, size: Int, alignment: Int, pieces: List<Piece>, patterns: List<Pattern> }
 
@@ -33,7 +39,7 @@ fn scalar_model(scalar: Scalar) -> Model {
     size: scalar.size,
     alignment: scalar.size,
     pieces: [Piece { path: "", start: 0, size: scalar.size, content: :scalar }],
-    patterns: [Pattern { path: "", offset: "0" }],
+    patterns: [Pattern { path: "", offset: "0", start: 0 }],
   }
 }
 
@@ -49,10 +55,17 @@ fn array_model(element: Model, count: Int, variable: Str) -> Model {
   }
 
   var patterns = List<Pattern>()
-  for index in ["1", variable, "{variable} - 2", "-{variable} + 1"] {
+  indexes: List<(Text, Int)> = [
+    ("1", 1),
+    (variable, 0),
+    ("{variable} - 2", -2),
+    ("-{variable} + 1", 1),
+  ]
+  for (index, first) in indexes {
     patterns.append(element.patterns.map(inner => Pattern {
       path: "[{index}]{inner.path}",
       offset: "{element.size} * ({index}) + {inner.offset}",
+      start: element.size * first + inner.start,
     }))
   }
 
@@ -75,7 +88,8 @@ fn build(plans: [RecordPlan]) -> (Model, Text) {
     source.add("{name} \{")
     for position, member in plan.members {
       var inner = if member.is_nested { model } else { scalar_model(member.scalar) }
-      source.add("{inner.name} m{position}{member.counts.map(n => "[{n}]").join("")};")
+      declared = "{inner.name} m{position}{member.counts.map(n => "[{n}]").join("")};"
+      source.add(if member.is_wrapped { "struct \{{declared}};" } else { declared })
       for level, count in reverse member.counts {
         inner = array_model(inner, count, "i{depth}{level}")
       }
@@ -89,6 +103,7 @@ fn build(plans: [RecordPlan]) -> (Model, Text) {
       record.patterns.append(inner.patterns.map(each => Pattern {
         path: ".m{position}{each.path}",
         offset: "{start} + {each.offset}",
+        start: start + each.start,
       }))
     }
 
@@ -203,5 +218,140 @@ test "an enclosing record's other fields are found from inside it" (
       actual_readings(inner, source, probes.map(each => "p + {each.start - start} : {each.size}"))
     pointer = "container_of(p, {model.name}, m{position}{"[0]".repeat(member.counts.size)})"
     for i, piece in probes { expect found[i].has("exact {pointer}->{piece.path[1..]}") }
+  }
+}
+
+// A record that a base is in, or is. Each way out from the base makes a place of its own.
+data Place {
+  depth: Size,            // How many records out it is
+  designator: Text = "",  // The path from the record to the base
+  start: Int = 0,         // How far into the record the base is
+  inner: Size? = none,    // The place that's one record further in
+  member: Text = "",      // The member that holds that one
+  way_in: Text = "",      // The same, with an index of 0 for each array
+  is_wrapped: Bool = false,
+}
+
+// Records that each may hold the one before. The base points to the first.
+data Nest { source: Text, models: List<Model>, places: List<Place> }
+
+fn nest_of(plans: [RecordPlan]) -> Nest {
+  built = List.filled_by(plans.size, depth => build(plans[..depth + 1]))
+  var places: List<Place> = [Place { depth: 0 }]
+  for depth in 1..plans.size {
+    for at, inner in copy places {
+      for position, plan in plans[depth].members {
+        if inner.depth != depth - 1 or not plan.is_nested { continue }
+        member = "m{position}"
+        way_in = "{member}{"[0]".repeat(plan.counts.size)}"
+        piece =
+          built[depth].0.pieces.first_where(each => each.path == ".{member}") else panic("listed")
+        places.push(Place {
+          depth,
+          designator: if depth == 1 { way_in } else { "{way_in}.{inner.designator}" },
+          start: piece.start + inner.start,
+          inner: at,
+          member,
+          way_in,
+          is_wrapped: plan.is_wrapped,
+        })
+      }
+    }
+  }
+
+  Nest { source: built[plans.size - 1].1, models: built.map(each => each.0), places }
+}
+
+fn Nest.pointer(self, place: Place) -> Text {
+  "container_of(p, {@models[place.depth].name}, {place.designator})"
+}
+
+// Whether an access that starts this far from the base starts inside a place's record.
+fn Nest.starts_inside(self, place: Place, start: Int) -> Bool {
+  0 <= place.start + start < @models[place.depth].size
+}
+
+// Returns some of a place's fields, with their offsets from the base.
+fn Nest.fields(self, place: Place, count: Int) -> List<Pattern> {
+  all = @models[place.depth].patterns
+  List.filled_by(min(count, all.size), _ => {
+    field = all[Sim.below(all.size)]
+    Pattern { ..field, offset: "{field.offset} - {place.start}", start: field.start - place.start }
+  })
+}
+
+// Returns the readings of an address that pass `keep`.
+fn search_for(
+  edit names: Scope,
+  model: Model,
+  offset: Str,
+  keep: fn(Reading) -> Bool,
+) -> List<Text> {
+  list = accesses.parse(edit names, "{model.name} *p;\np + {offset}") catch e { panic("{e}") }
+  search.readings_of(names.layout, list[0]).filter(keep).map(each => each.text(names, list[0]))
+}
+
+test "an indexed field is found however many records out it is" (base: RecordPlan, outer: Plans) {
+  nest = nest_of([base] + outer)
+  var names = declarations.parse(nest.source) catch e { panic("{e}") }
+  for place in nest.places {
+    inner = place.inner else continue
+    for field in nest.fields(place, 8) {
+      if field.path.starts_with(".{place.member}") { continue }
+      if nest.starts_inside(nest.places[inner], field.start) { continue }
+      found = search_for(edit names, nest.models[0], field.offset, _ => true)
+      expect found.has("{nest.pointer(place)}->{field.path[1..]}")
+    }
+  }
+}
+
+// Works out the readings in enclosing records by asking about a pointer to each record itself.
+fn expected_around(edit names: Scope, nest: Nest, access: Pattern) -> List<Text> {
+  var found = List<Text>(), lets_through = List<Bool>(), base_has_reading = false
+  for place in nest.places {
+    if place.inner is some(inner) and not lets_through[inner] {
+      lets_through.push(false)
+      continue
+    }
+
+    // What the base points to is *p or p[i], and an enclosing record is just one.
+    offset = "{access.offset} + {place.start}"
+    own = search_for(edit names, nest.models[place.depth], offset, reading => {
+      index = reading.pointer_index()
+      reading.way_out.is_empty()
+        and not reading.is_far
+        and index.constant == 0
+        and (place.depth == 0 or index.terms.is_empty())
+    })
+
+    lets_through.push(own.is_empty() or not nest.starts_inside(place, access.start))
+    if place.depth == 0 {
+      base_has_reading = not own.is_empty()
+      continue
+    }
+
+    // A record further in has listed its own fields, and p[1] covers an array of bases. Only such
+    // an array in an anonymous member is listed both ways, if *p and p[i] have no reading.
+    covers_array = place.depth == 1 and (base_has_reading or not place.is_wrapped)
+    listed = "p->{if covers_array { place.member } else { place.way_in }}"
+    fresh = own.filter(text => not text.contains(listed))
+    found.append(fresh.map(text => text.replace("p", nest.pointer(place))))
+  }
+
+  found.sorted()
+}
+
+test "each enclosing record gives its own fields once, out to one that explains the access" (
+  base: RecordPlan,
+  outer: Plans,
+) {
+  nest = nest_of([base] + outer)
+  var names = declarations.parse(nest.source) catch e { panic("{e}") }
+  for place in nest.places {
+    for access in nest.fields(place, 4) {
+      found =
+        search_for(edit names, nest.models[0], access.offset, each => not each.way_out.is_empty())
+      expect found.sorted() == expected_around(edit names, nest, access)
+    }
   }
 }
