@@ -45,16 +45,23 @@ pub fn readings_of(layout: Layout, access: Access) -> List<Reading> {
   found
 }
 
-// Only looks further afield if the access isn't in *p or p[i].
+// Searches *p and p[i], and then further afield if they don't settle it.
 fn Search.from_base(self, pointee: TypeId, offset: Linear) -> List<Reading> {
   claim all_at(@layout, result, offset.constant, offset.terms)
   claim all_fit(@layout, result, @width)
 
   var found = @from_pointer(pointee, offset)
-  if found.any(is_direct) { return found }
-  found.append(@around(pointee, offset))
-  if not offset.terms.is_empty() { found.append(@far_indexes(pointee, offset)) }
+  has_direct = found.any(is_direct)
+  if @is_settled(pointee, offset.constant, has_direct) { return found }
+  found.append(@around(pointee, offset, has_direct))
+  if not has_direct and not offset.terms.is_empty() { found.append(@far_indexes(pointee, offset)) }
   found
+}
+
+// Whether an object keeps the records around it from being tried. A reading isn't enough, since
+// a[i - 2] is one even where the access starts in an array that comes before the object.
+fn Search.is_settled(self, id: TypeId, at: Int, has_reading: Bool) -> Bool {
+  has_reading and @may_be_inside(@extent(id), at, [])
 }
 
 // Finds readings such as counts[c - 97], whose constant is far outside the array. Any array would
@@ -98,20 +105,39 @@ fn Search.from_pointer(self, pointee: TypeId, offset: Linear) -> List<Reading> {
 }
 
 // Searches the records that could enclose what a pointer points to.
-fn Search.around(self, pointee: TypeId, offset: Linear) -> List<Reading> {
+fn Search.around(self, pointee: TypeId, offset: Linear, has_direct: Bool) -> List<Reading> {
   claim all_at(@layout, result, offset.constant, offset.terms)
   claim all_fit(@layout, result, @width)
 
   // Nearly every record has an int in it, and what follows an int * is far likelier another int.
   if offset.constant >= 0 and @layout.types[pointee].shape is :scalar(_) { return [] }
   var found = @in_holders(pointee, offset.constant, offset.terms)
-
-  // Going out of an array and back into it is only a long way to write p[1].
-  found.retain(reading => not (reading.way_out is [id] and reading.steps.get(1) == Step.member(id)))
+  found.retain(reading => not @is_repeat(reading, has_direct))
   found
 }
 
-// Goes out through each member that holds `inner`, as far as the first record that has a reading.
+// Whether a reading goes back along its way out, into something that's been searched by itself.
+fn Search.is_repeat(self, reading: Reading, has_direct: Bool) -> Bool {
+  var retraced = 0
+  for step in reading.steps {
+    match step {
+      :element(_, index) => if index.fixed() != 0 { return false }
+      :member(id) => {
+        if retraced > 0 and @layout.types[@layout.members[id].owner].has_name { return true }
+        retraced += 1
+        if id != reading.way_out[reading.way_out.size - retraced] { return false }
+
+        // This is the base, or an array of them, which is only a long way to write p[1]. An array
+        // in an unnamed record is still given if *p and p[i] have no reading.
+        if retraced == reading.way_out.size { return retraced == 1 or has_direct }
+      }
+    }
+  }
+
+  false
+}
+
+// Goes out through each member that holds `inner`, as far as the first record that settles it.
 fn Search.in_holders(self, inner: TypeId, at: Int, terms: [Term]) -> List<Reading> {
   claim all_at(@layout, result, at, terms)
   claim all_fit(@layout, result, @width)
@@ -124,7 +150,10 @@ fn Search.in_holders(self, inner: TypeId, at: Int, terms: [Term]) -> List<Readin
       here = @in_one(member.owner, at + member.offset, terms)
     }
 
-    if here.is_empty() { here = @in_holders(member.owner, at + member.offset, terms) }
+    if not @is_settled(member.owner, at + member.offset, not here.is_empty()) {
+      here.append(@in_holders(member.owner, at + member.offset, terms))
+    }
+
     for edit reading in here { reading.way_out.insert(0, member_id) }
     found.append(here)
   }

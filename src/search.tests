@@ -15,6 +15,12 @@ const records = `
   struct task { int pid, ticks[4]; struct { struct link run; }; long start; };
   struct cpu { long id; struct { long load; struct task idle; } cores[2]; };
   struct text { unsigned size; unsigned char bytes[]; };
+  struct note { short tags[4]; struct text text; };
+  struct quad { short n[4]; };
+  struct mesh { int ids[2]; struct { struct quad quads[2]; }; };
+  struct cell { short a[4]; };
+  struct line { struct cell cell; };
+  struct page { struct line lines[2]; };
   `
 
 // Lists the readings of an access through p, in the order that they're found.
@@ -109,6 +115,28 @@ test "the way out can cross several records, and the start of an array" {
     == "exact p[-5].next; exact container_of(p, struct cpu, cores[0].idle.run)->id"
   expect found("unsigned char", "p - 4 : 4") == "exact container_of(p, struct text, bytes[0])->size"
   expect found("struct item", "p + 44 : 4") == "exact p[1].id"
+}
+
+test "an overrun in the base gives way to a field of the enclosing record" {
+  expect found("struct quad", "p + 4*i - 8 : 4")
+    == "exact container_of(p, struct mesh, quads[0])->ids[i]"
+}
+
+test "an access starts inside a record that ends in a flexible array, unless it starts before it" {
+  expect found("struct text", "p + 2*i - 2 : 2")
+    == "exact container_of(p, struct note, text)->tags[i + 3]"
+  expect found("struct text", "p + 4 - 2*i : 2") == "overrun (char *)&p->bytes[-2*i]"
+}
+
+test "going back into the base isn't another reading, but going into a later element is" {
+  expect found("struct quad", "p + 8*i + 2*j - 2 : 2")
+    == "exact p[i - 1].n[j + 3]; exact p[i].n[j - 1]"
+  expect found("struct cell", "p + 8 - 2*i : 2")
+    == "exact p->a[-i + 4]; exact p[1].a[-i]; exact container_of(p, struct page, lines[0].cell)->lines[1].cell.a[-i]"
+}
+
+test "a far index isn't tried just because the enclosing records are" {
+  expect found("struct twins", "p + 4*i - 4 : 4") == "exact p[-1].b[i + 9]; exact p->a[i - 1]"
 }
 
 test "a void pointer is tried as each record" {
