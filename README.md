@@ -61,9 +61,20 @@ laid out as GCC does on Linux. Functions and variables are skipped. `uint32_t`, 
 | `s + 12` | An address alone, which fits any field that starts there |
 
 ## How it chooses
-An array is ruled out if a variable's stride doesn't fit it, or the offset is too far outside it. If
-the access isn't in `*s` or `s[i]`, the records that could enclose the base are tried too. What's
-left is ranked by these, where each only breaks a tie in the one before.
+An array is ruled out if a variable's stride doesn't fit it, or the offset is too far outside it.
+
+The records that could enclose the base are tried too, from the inside out. A record keeps those around
+it from being tried only if it has a reading, and the access starts inside it when every variable is 0.
+That goes for what the base points to, where `s[i]` counts as a reading, and for each enclosing record
+in turn. A field isn't listed again by way of a record further out. There are three limits:
+- An access that starts inside `*s`, and has a reading there, isn't read as `after[i - 1]` in an
+  enclosing record.
+- On the way out through an array, only its first element is tried, so a base is found at `links[0]`
+  and not at `links[1]`.
+- For a pointer to a scalar, enclosing records are only tried if the offset is negative when every
+  variable is 0.
+
+The readings are ranked by these, where each only breaks a tie in the one before.
 1. **Width:** a field of the right width, part of a larger one, an access that runs past its field,
    and then padding.
 2. **Type:** an integer, float or pointer that matches the cast, and a scalar before a whole record.
@@ -88,5 +99,7 @@ Only tested:
   printed path, and the size of every field of the right width, on random records for both targets.
 - That no reading is missed, and that padding is called padding. These are compared with a model that
   lists every field of a generated record.
+- Which enclosing records are tried, and that they don't repeat a field. Generated records go up to
+  three out from the base, with and without indexes.
 - The scores for type, nearby accesses, distance and indexes, and the wording of the reasons.
 - That no input crashes it.
