@@ -66,7 +66,8 @@ An array is ruled out if a variable's stride doesn't fit it, or the offset is to
 The records that could enclose the base are tried too, from the inside out. A record keeps those around
 it from being tried only if it has a reading, and the access starts inside it when every variable is 0.
 That goes for what the base points to, where `s[i]` counts as a reading, and for each enclosing record
-in turn. A field isn't listed again by way of a record further out. There are three limits:
+in turn. A field isn't listed again by way of a record further out, though an array of bases in an
+unnamed record can be shown both as `s[1]` and by its name. There are three limits:
 - An access that starts inside `*s`, and has a reading there, isn't read as `after[i - 1]` in an
   enclosing record.
 - On the way out through an array, only its first element is tried, so a base is found at `links[0]`
