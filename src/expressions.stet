@@ -39,7 +39,7 @@ pub fn read_sum(
 ) -> Value {
   start = tokens.next_offset(edit input)
   var left = read_operand(edit scope, edit input, context)
-  while peek_operator(edit input) is some(operator) and operator.precedence >= precedence {
+  while peek_operator(input) is some(operator) and operator.precedence >= precedence {
     input.expect_token(operator.symbol)
     if operator is :minus and input.peek_byte() == '-' { fail input.error("-- changes a variable") }
     var right = read_sum(edit scope, edit input, context, operator.precedence + 1)
@@ -85,10 +85,12 @@ fn step_size(scope: Scope, input: Scanner, pointee: TypeId, at: Size) -> Int {
   scope.layout.types[pointee].size
 }
 
-fn peek_operator(edit input: Scanner) -> Operator? {
-  first = try input.skip_to_token()
+// This doesn't skip a comment, which would then be part of the text of a compound index.
+fn peek_operator(input: Scanner) -> Operator? {
+  var ahead = input
+  first = try ahead.skip_to_token()
   for operator in Operator.all {
-    if operator.symbol[0] == first and input.rest.starts_with(operator.symbol) { return operator }
+    if operator.symbol[0] == first and ahead.rest.starts_with(operator.symbol) { return operator }
   }
 
   none
@@ -149,7 +151,7 @@ fn compound(
     return Linear { terms: [linear.Term { variable: scope.variable_id(product, true), factor }] }
   }
 
-  linear.variable(scope.variable_id(text.trim(), is_compound: true))
+  linear.variable(scope.variable_id(text, is_compound: true))
 }
 
 pub fn read_operand(edit scope: Scope, edit input: Scanner, context: Context) -> Value {

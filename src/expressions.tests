@@ -37,6 +37,11 @@ test "what isn't linear becomes an index of its own" {
   expect reduced("i / 2") == "i / 2"
 }
 
+test "a comment after an index isn't part of it" {
+  expect reduced("i / 2 // half") == "i / 2"
+  expect reduced("(i & 7 /* low */) + (i & 7)") == "2*(i & 7)"
+}
+
 test "a cast to a pointer scales what's added to it" {
   expect reduced("(int *)p + i + 3") == "p + 4*i + 12"
   expect reduced("(char *)((short *)p - 1) + sizeof(long[2])") == "p + 14"
