@@ -241,7 +241,8 @@ fn cast(
     fail input.error_at(start, "expected a cast to an integer or a pointer")
   }
 
-  always_fits = sum.fixed() is some(number) and number >= 0 and number.bit_width() < 8 * size
+  value_bits = if scope.layout.types[target].name == "_Bool" { 1 } else { 8 * size - 1 }
+  always_fits = sum.fixed() is some(number) and number >= 0 and number.bit_width() <= value_bits
   if always_fits or (context is :address and size >= scope.layout.target.pointer_size) {
     return Value { sum }
   }

@@ -54,6 +54,12 @@ test "a narrowing cast or a load is an index of its own" {
   expect reduced("8 * *(int *)(p + 4)") == "8*(*(int *)(p + 4))"
 }
 
+test "a cast to _Bool only keeps 0 and 1" {
+  expect reduced("(_Bool)1 + (bool)0 + (char)127") == "128"
+  expect reduced("(_Bool)2 + (char)128") == "(_Bool)2 + (char)128"
+  expect reduced("(bool)2", :constant) == "this cast may change its value"
+}
+
 test "bad casts are refused" {
   expect reduced("(int *)p * 2") == "a pointer can only have a number added or subtracted"
   expect reduced("(struct s *)p + 1") == "the layout of struct s isn't known"
