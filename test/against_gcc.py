@@ -1,9 +1,11 @@
 #!/usr/bin/env python3
 """Has GCC confirm the address and the size of every path that the built program prints.
 
-The records are random, with unions, anonymous members, bit-fields and packing. Each reading
-becomes a static assertion, for several values of its indexes.
+The records are random, with unions, anonymous members, bit-fields and packing. So are the accesses,
+with casts, scaled pointers, shifts and indexes that aren't linear. Each reading becomes a static
+assertion that it equals the access as it was written, for several values of its indexes.
 """
+import collections
 import os
 import random
 import re
@@ -12,8 +14,16 @@ import sys
 
 SCALARS = ["char", "short", "int", "long", "long long", "float", "double", "long double", "void *"]
 BIT_TYPES = [("unsigned char", 8), ("short", 16), ("unsigned", 32), ("long long", 64)]
-TARGETS = {"x86-64": "-m64", "i386": "-m32"}
-INDEX_VALUES = [(0, 0), (1, 0), (0, 1), (7, -3)]
+# No unsigned short, since products of its values would overflow an int, which C leaves undefined.
+INTEGERS = ["_Bool", "signed char", "unsigned char", "short", "int", "long", "long long"]
+STRIDES = [0, 0, 0, 1, 2, 4, 8, 12, 16, 24, 32, -4, -8]
+TARGETS = {"x86-64": 64, "i386": 32}
+
+# GCC can't work out a load as it compiles, so it's given the third value in place of this one.
+LOAD = "*(short *)(p + 6)"
+INDEX_VALUES = [(0, 0, 0), (1, 0, 2), (0, 1, -1), (-6, 2, 1), (7, -3, 5)]
+
+Access = collections.namedtuple("Access", "line address width")
 
 
 def members(rng, earlier, prefix, depth=0):
@@ -49,52 +59,136 @@ def records(rng):
     return names, source
 
 
-def accesses(rng, pointees):
-    lines = []
+def plain_access(rng):
+    i, j = rng.choice(STRIDES), rng.choice([0] * 20 + STRIDES)
+    width = rng.choice([1, 2, 4, 4, 8, 8, 16, None])
+    address = f"p + {i}*i + {j}*j + {rng.randint(-40, 100) // 2 * rng.choice([1, 2])}"
+    return Access(f"{address} : {width}" if width else address, address, width)
+
+
+def literal(rng, number, bits):
+    """Spells a number. A negative one may be in hex, as a decompiler prints it."""
+    if number < 0:
+        return rng.choice([f"{number}", f"-{-number:#x}", f"{number % 2**bits:#x}"])
+    return rng.choice([f"{number}", f"{number:#x}", f"0X{number:X}L", f"0{number:o}"])
+
+
+def operand(rng, depth):
+    roll = rng.random()
+    if roll < 0.15 and depth < 2:
+        return f"({arithmetic(rng, depth + 1)})"
+    if roll < 0.3:
+        return f"({rng.choice(INTEGERS)}){operand(rng, depth)}"
+    return rng.choice(["i", "i", "i", "j", "j", "-i", "1", "2", "3", "(-5)", LOAD])
+
+
+def arithmetic(rng, depth):
+    """Joins operands with no brackets, so that precedence matters. C defines every result."""
+    text, operators = operand(rng, depth), "+ - + - * * / % & | ^ << >>".split()
+    for _ in range(rng.randint(1, 3 - depth)):
+        operator = rng.choice(operators)
+        if operator in ("<<", ">>"):
+            right = rng.choice(["1", "2", "1 + 1", "(j & 3)"])
+            operators = "& | ^".split()  # A tighter one would change the count.
+        elif operator in ("/", "%"):
+            right = rng.choice(["2", "3", "-2"])
+        else:
+            right = operand(rng, depth)
+        text += f" {operator} {right}"
+    return text
+
+
+def term(rng, bits):
+    index = rng.choice([operand(rng, 1), operand(rng, 1), f"({arithmetic(rng, 0)})"])
+    stride = literal(rng, rng.choice(STRIDES), bits)
+    constant = literal(rng, rng.randint(-10, 25) * rng.choice([1, 2, 4]), bits)
+    return rng.choice([
+        constant,
+        constant,
+        constant,
+        index,
+        f"{stride} * {index}",
+        f"{index} * {stride}",
+        f"{stride} * {index} * 2 * {operand(rng, 1)}",
+        f"{index} * sizeof({rng.choice(SCALARS)})",
+        f"({index} << {rng.randint(0, 4)})",
+        f"{index} {rng.choice('/%')} 3",
+    ])
+
+
+def spelled_access(rng, bits):
+    """Writes an access as a decompiler might, with casts that scale what's added to them."""
+    address = "p"
+    for _ in range(rng.randint(1, 3)):
+        pointer = f"({rng.choice(SCALARS + ['void'])} *)"
+        cast = rng.choice(["", "", "", pointer, pointer, "(long)", "(unsigned long)", "(short (*)[3])"])
+        if cast:
+            address = cast + (address if address == "p" else f"({address})")
+        added = term(rng, bits)
+        address = rng.choice([f"{address} + {added}"] * 3 + [f"{address} - {added}", f"{added} + {address}"])
+    if address.startswith("*"):
+        address = f"({address})"  # Or else the load would be the access.
+    loaded = rng.choice(SCALARS)
+    line, width = rng.choice([
+        (address, None),
+        (f"{address} : sizeof({loaded})", f"sizeof({loaded})"),
+        (f"*({loaded} *)({address})", f"sizeof({loaded})"),
+    ])
+    if rng.random() < 0.15:
+        address = f"({loaded} *)({address}) + {term(rng, bits)}"
+        line, width = f"*({address})", f"sizeof({loaded})"
+    return Access(line + rng.choice(["", "", " // note", " /* note */"]), address, width)
+
+
+def accesses(rng, pointees, bits):
+    """Returns the input's lines, and the pointee and the access on each line that has one."""
+    lines, by_number = [], {}
     for pointee in pointees:
         lines.append(f"{pointee} *p;")
-        for _ in range(40):
-            strides = [0, 0, 0, 1, 2, 4, 8, 12, 16, 24, 32, -4, -8]
-            i, j = rng.choice(strides), rng.choice([0] * 20 + strides)
-            width = rng.choice([" : 1", " : 2", " : 4", " : 4", " : 8", " : 8", " : 16", ""])
-            lines.append(f"p + {i}*i + {j}*j + {rng.randint(-40, 100) // 2 * rng.choice([1, 2])}{width}")
-    return lines
+        for access in [plain_access(rng) for _ in range(40)] + [spelled_access(rng, bits) for _ in range(40)]:
+            lines.append(access.line)
+            by_number[len(lines)] = (pointee, access)
+    return lines, by_number
 
 
-def assertions(lines, output):
+def with_base(expression, pointee):
+    return re.sub(r"\bp\b", f"(({pointee} *)0x100000)", expression.replace(LOAD, "loaded"))
+
+
+def assertions(by_number, output):
     """Yields a C block for each reading in the program's output."""
-    rows = output.splitlines()
-    for at, row in enumerate(rows):
-        if heading := re.match(r"(\d+): p (.*?)(?: : (\d+))?$", row):
-            number, offset, width = heading.groups()
-            pointer = next(line for line in reversed(lines[: int(number)]) if line.endswith("*p;"))
+    for row in output.splitlines():
+        if heading := re.match(r"(\d+): ", row):
+            pointee, access = by_number[int(heading.group(1))]
+            original = with_base(access.address, "char")  # Offsets from p itself are in bytes.
         elif reading := re.match(r"  \d+\. (.*)", row):
-            path = reading.group(1).replace("container_of", "CONTAINER")
+            path = with_base(reading.group(1).replace("container_of", "CONTAINER"), pointee)
             is_field = not path.startswith("(char *)")
-            address = f"(char *)&{path}" if is_field else path
-            checks = [f"{address} - (char *)p == 0 {offset}"]
-            if is_field and width:
-                checks.append(f"sizeof({path}) == {width}")
-            claim = re.sub(r"\bp\b", f"(({pointer[:-2]})0x100000)", " && ".join(checks))
-            for i, j in INDEX_VALUES if re.search(r"\b[ij]\b", path) else INDEX_VALUES[-1:]:
-                yield f'{{ enum {{ i = {i}, j = {j} }}; _Static_assert({claim}, "{rows[at + 1]}"); }}'
+            claim = f"(unsigned long)({'&' if is_field else ''}{path}) == (unsigned long)({original})"
+            if is_field and access.width:
+                claim += f" && sizeof({path}) == {access.width}"
+            for i, j, loaded in INDEX_VALUES if re.search(r"\b(i|j|loaded)\b", path) else INDEX_VALUES[-1:]:
+                values = f"enum {{ i = {i}, j = {j}, loaded = {loaded} }};"
+                yield f'{{ {values} _Static_assert({claim}, "{pointee} *p; {access.line} is {row}"); }}'
+        elif row.startswith("  no reading:"):
+            assert pointee != "char", f"any address is p[...] for a char *p, but not {access.line}"
 
 
-def compile_c(source, flag):
-    command = ["gcc", flag, "-w", "-Wno-packed-bitfield-compat", "-fsyntax-only", "-xc", "-"]
+def compile_c(source, bits):
+    command = ["gcc", f"-m{bits}", "-w", "-Wno-packed-bitfield-compat", "-fsyntax-only", "-xc", "-"]
     return subprocess.run(command, input=source, text=True, capture_output=True)
 
 
 def check(seed, target):
     rng = random.Random(seed)
     names, source = records(rng)
-    lines = accesses(rng, names + ["void", "int"])
+    lines, by_number = accesses(rng, names + ["void", "int", "char"], TARGETS[target])
     with open("records.h", "w") as file:
         file.write(source)
     command = [os.environ["PROGRAM"], "--all", "--target", target, "records.h"]
     run = subprocess.run(command, input="\n".join(lines), text=True, capture_output=True)
     assert run.returncode == ("no reading:" in run.stdout), (seed, run.stderr, source)
-    blocks = list(assertions(lines, run.stdout))
+    blocks = list(assertions(by_number, run.stdout))
     macro = "#define CONTAINER(q, T, m) ((T *)((char *)(q) - __builtin_offsetof(T, m)))\n"
     result = compile_c(source + macro + "void f(void) {\n" + "\n".join(blocks) + "\n}\n", TARGETS[target])
     assert result.returncode == 0, f"seed {seed}, {target}:\n{source}{result.stderr[:2000]}"
@@ -103,7 +197,7 @@ def check(seed, target):
 
 def main():
     try:
-        has_gcc = all(compile_c("", flag).returncode == 0 for flag in TARGETS.values())
+        has_gcc = all(compile_c("", bits).returncode == 0 for bits in TARGETS.values())
     except FileNotFoundError:
         has_gcc = False
     if not has_gcc:
@@ -112,7 +206,7 @@ def main():
         return
     seeds = int(sys.argv[1]) if len(sys.argv) > 1 else 20
     count = sum(check(seed, target) for seed in range(seeds) for target in TARGETS)
-    assert count > 1000 * seeds, f"only {count} assertions were made"
+    assert count > 5000 * seeds, f"only {count} assertions were made"
     print(f"GCC agreed with {count} assertions")
 
 
