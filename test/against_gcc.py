@@ -4,11 +4,14 @@
 The records are random, with unions, anonymous members, bit-fields and packing. So are the accesses,
 with casts, scaled pointers, shifts and indexes that aren't linear. Each reading becomes a static
 assertion that it equals the access as it was written, for several values of its indexes.
+
+GCC also says which bytes each member has, so that none is missed and padding is called padding.
 """
 import collections
 import os
 import random
 import re
+import struct
 import subprocess
 import sys
 
@@ -46,17 +49,18 @@ def members(rng, earlier, prefix, depth=0):
 
 
 def records(rng):
-    names, source = [], ""
+    """Returns the members of each record as C, and the declarations of them all."""
+    bodies, source = {}, ""
     for number in range(6):
         name = f"{rng.choice(['struct', 'struct', 'union'])} r{number}"
-        body = members(rng, names, "m")
+        body = members(rng, list(bodies), "m")
         if number == 5 and name.startswith("struct"):
             body += f" {rng.choice(SCALARS)} tail[];"
         wanted = rng.choice([""] * 6 + ["packed", "aligned(8)", "packed, aligned(4)"])
         source += f"#pragma pack({rng.choice([''] * 8 + ['1', '2', '4'])})\n"
         source += f"{name} {{ {body} }} __attribute__(({wanted}));\n"
-        names.append(name)
-    return names, source
+        bodies[name] = body
+    return bodies, source
 
 
 def plain_access(rng):
@@ -174,30 +178,98 @@ def assertions(by_number, output):
             assert pointee != "char", f"any address is p[...] for a char *p, but not {access.line}"
 
 
-def compile_c(source, bits):
-    command = ["gcc", f"-m{bits}", "-w", "-Wno-packed-bitfield-compat", "-fsyntax-only", "-xc", "-"]
+def compile_c(source, bits, *options):
+    command = ["gcc", f"-m{bits}", "-w", "-Wno-packed-bitfield-compat", *options, "-xc", "-"]
     return subprocess.run(command, input=source, text=True, capture_output=True)
 
 
-def check(seed, target):
-    rng = random.Random(seed)
-    names, source = records(rng)
-    lines, by_number = accesses(rng, names + ["void", "int", "char"], TARGETS[target])
+def run_program(source, lines, target):
     with open("records.h", "w") as file:
         file.write(source)
     command = [os.environ["PROGRAM"], "--all", "--target", target, "records.h"]
     run = subprocess.run(command, input="\n".join(lines), text=True, capture_output=True)
-    assert run.returncode == ("no reading:" in run.stdout), (seed, run.stderr, source)
-    blocks = list(assertions(by_number, run.stdout))
+    assert run.returncode == ("no reading:" in run.stdout), (run.stderr, source)
+    return run.stdout
+
+
+def check_addresses(seed, target):
+    rng = random.Random(seed)
+    bodies, source = records(rng)
+    lines, by_number = accesses(rng, [*bodies, "void", "int", "char"], TARGETS[target])
+    blocks = list(assertions(by_number, run_program(source, lines, target)))
     macro = "#define CONTAINER(q, T, m) ((T *)((char *)(q) - __builtin_offsetof(T, m)))\n"
-    result = compile_c(source + macro + "void f(void) {\n" + "\n".join(blocks) + "\n}\n", TARGETS[target])
+    function = "void f(void) {\n" + "\n".join(blocks) + "\n}\n"
+    result = compile_c(source + macro + function, TARGETS[target], "-fsyntax-only")
     assert result.returncode == 0, f"seed {seed}, {target}:\n{source}{result.stderr[:2000]}"
     return len(blocks)
 
 
+def member_bytes(bodies, source, bits):
+    """Returns each record's size, and the range of bytes that GCC gives each of its members.
+
+    A bit-field has no offset, so this compiles a record in which it alone is set, and looks for that
+    in the object file.
+    """
+    probes = []
+    for record, body in bodies.items():
+        for name, colon in re.findall(r"\b(m[\d_]+|tail)(:?)", body):
+            size = f"sizeof({record}) - OFFSET" if name == "tail" else f"sizeof((({record} *)0)->{name})"
+            place = f"OFFSET, {size}".replace("OFFSET", f"__builtin_offsetof({record}, {name})")
+            values = f"0, 0, {{ .{name} = -1 }}" if colon else place
+            probes.append(
+                f"struct __attribute__((packed)) {{ char mark[32]; int whole, start, size; "
+                f"{record + ' value;' if colon else ''} }} probe{len(probes)} "
+                f'= {{ "@{record}.{name}@", sizeof({record}), {values} }};'
+            )
+    result = compile_c(source + "\n".join(probes), bits, "-c", "-o", "probes.o")
+    assert result.returncode == 0, result.stderr
+    with open("probes.o", "rb") as file:
+        data = file.read()
+    sizes, ranges = {}, collections.defaultdict(dict)
+    for mark in re.finditer(rb"@(\w+ r\d)\.(\w+)@", data):
+        record, name = mark[1].decode(), mark[2].decode()
+        sizes[record], start, size = struct.unpack_from("<3i", data, mark.start() + 32)
+        ranges[record][name] = range(start, start + size)
+        if f"{name}:" in bodies[record]:
+            used = [at for at in range(sizes[record]) if data[mark.start() + 44 + at]]
+            ranges[record][name] = range(used[0], used[-1] + 1)
+    return sizes, ranges
+
+
+def check_padding(seed, target):
+    """Asks about the bytes on both sides of each member's ends."""
+    bodies, source = records(random.Random(seed))
+    sizes, ranges = member_bytes(bodies, source, TARGETS[target])
+    lines, questions = [], []
+    for record in bodies:
+        lines.append(f"{record} *p;")
+        ends = [end for span in ranges[record].values() for end in (span.start, span.stop)] + [sizes[record]]
+        for at in sorted({end - back for end in ends for back in (0, 1) if 0 <= end - back < sizes[record]}):
+            lines.append(f"p + {at}")
+            questions.append((record, at))
+    entries = re.split(r"(?m)^\d+: .*\n", run_program(source, lines, target))[1:]
+    for (record, at), entry in zip(questions, entries, strict=True):
+        context = f"seed {seed}, {target}, byte {at} of {record}:\n{source}{entry}"
+        there = {name for name, span in ranges[record].items() if at in span}
+        named, is_padding = set(), False
+        for path, reason in re.findall(r"(?m)^  \d+\. (.*)\n +(.*)", entry):
+            member = re.search(r"p->(\w+)", path)
+            if shown := member or re.search(r"bit-fields? ([\w/]+)", reason.partition("padding")[0]):
+                names = set(shown[1].split("/"))
+                assert names & there, f"{path} isn't there: {context}"
+                named |= names
+            is_padding |= not member and reason.startswith("padding")
+        assert there <= named, f"{there - named} is missed: {context}"
+
+        # In an anonymous union, one member's padding can be another's field.
+        if not there or "union {" not in bodies[record] and record.startswith("struct"):
+            assert is_padding == (not there), f"padding is wrong: {context}"
+    return len(questions)
+
+
 def main():
     try:
-        has_gcc = all(compile_c("", bits).returncode == 0 for bits in TARGETS.values())
+        has_gcc = all(compile_c("", bits, "-c", "-o", "empty.o").returncode == 0 for bits in TARGETS.values())
     except FileNotFoundError:
         has_gcc = False
     if not has_gcc:
@@ -205,9 +277,11 @@ def main():
             file.write("this needs GCC for x86")
         return
     seeds = int(sys.argv[1]) if len(sys.argv) > 1 else 20
-    count = sum(check(seed, target) for seed in range(seeds) for target in TARGETS)
+    count = sum(check_addresses(seed, target) for seed in range(seeds) for target in TARGETS)
     assert count > 5000 * seeds, f"only {count} assertions were made"
-    print(f"GCC agreed with {count} assertions")
+    asked = sum(check_padding(seed, target) for seed in range(3 * seeds) for target in TARGETS)
+    assert asked > 200 * seeds, f"only {asked} bytes were asked about"
+    print(f"GCC agreed with {count} assertions, and about {asked} bytes")
 
 
 main()
