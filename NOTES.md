@@ -26,6 +26,7 @@
   as `counts[c - 97]`, is only offered if nothing in `*p` or `p[i]` fits, the width is right, and each
   variable steps by one element.
 - `[]` and `[0]` are flexible arrays, and `[1]` isn't. A pointer to a record that ends in one isn't indexed.
+  An array of empty records has no bytes, so it's never flexible.
 - For keeping outer records from being tried, any reading counts, even a part, padding or one that a
   record further in has listed. A flexible array is inside its record, however far it goes.
 - An access that runs past its field is only shown if no reading is of the right width, or a part.

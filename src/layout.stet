@@ -139,7 +139,7 @@ pub fn Layout.array_of(edit self, element: TypeId, count: Int?) -> TypeId {
     shape: :array(element, count),
     size,
     alignment: inner.alignment,
-    is_open: count is none,
+    is_open: count is none and inner.size > 0,
   })
 
   @arrays[(element, count)] = id

@@ -7,6 +7,7 @@ const records = `
   struct twins { int a[10], b[10]; };
   struct value { char tag; union { long n; struct vec v; struct { char low; short high; }; }; };
   struct packet { short size; char mark[0]; short kind; struct vec points[]; };
+  struct hollow { long n; char c; struct {} rest[]; };
   union odd { char text[5]; int n; };
   typedef int Row[4];
   struct flags { char kind; unsigned char on:1, level:3; };
@@ -92,6 +93,10 @@ test "padding is found in structs, in unions and in anonymous members" {
   expect found("struct scene", "p + 40*i + 9 : 1") == "padding (char *)&p->items[i] + 1"
   expect found("union odd", "p + 5 : 1") == "padding (char *)p + 5"
   expect found("struct value", "p + 9 : 1").ends_with("padding (char *)p + 9")
+}
+
+test "a flexible array of empty records doesn't hide the padding after it" {
+  expect found("struct hollow", "p + 9 : 1") == "padding (char *)p + 9"
 }
 
 test "a negative offset goes back to an enclosing record" {
