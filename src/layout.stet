@@ -1,4 +1,5 @@
 // The table of C types, with their sizes and the offsets of their members.
+part layout_rules
 
 // No type is larger than the address space of x86-64, so sums of sizes can't overflow.
 pub const max_size = 1 << 48
@@ -59,6 +60,9 @@ pub data Definition {
 // Bit-fields that share bytes, and the bytes that they're in.
 data BitRun { start: Int, end: Int = 0, names: List<Text> = [] }
 
+// A record's members, before they're added to the table.
+data Placed { members: List<Member>, size: Bytes, alignment: Alignment, is_open: Bool }
+
 pub data TooLarge {}
 
 pub type Layout {
@@ -70,10 +74,27 @@ pub type Layout {
   pointees: Map<TypeId, TypeId> = Map(),
   arrays: Map<(TypeId, Int?), TypeId> = Map(),
 }
+  // An array is as large as its elements. A record's members are inside it, and a struct's don't
+  // overlap.
+  claim every t in 0..@types.size { is_laid_out(@types, @members, t) }
+
+  // Each member has a layout, and is one of its owner's.
+  claim every m, member in @members {
+    is_defined(@types, member.type_id) and is_listed_by(@types, member.owner, m)
+  }
+
+  // A member that's said to hold a type does.
+  claim every t, held in @types {
+    every id in held.held_in {
+      Int(id) < @members.size and holds(@types, Int(@members[id].type_id), t)
+    }
+  }
 
 pub fn Layout.new(target: Target) -> Layout { Layout { target } }
 
 fn Layout.add(edit self, take new: Type) -> TypeId {
+  proved require is_laid_out(@types + [new], @members, @types.size) and new.held_in.is_empty()
+
   @types.push(new)
   TypeId.at(@types, @types.size - 1)
 }
@@ -146,14 +167,58 @@ pub fn Layout.array_of(edit self, element: TypeId, count: Int?) -> TypeId {
   id
 }
 
-// Completes a struct or a union, by giving each field the first place that suits it.
+// Completes a struct or a union.
 pub fn Layout.define_record(edit self, id: TypeId, definition: Definition) {
-  var members = List<MemberId>(), end_bit = 0, is_open = false
+  require not @is_complete(id)
+  require every field in definition.fields {
+    @types.get(Int(field.type_id)) is some(known) and known.shape is not :incomplete
+  }
+
+  placed = @place(id, definition)
+  first = @members.size
+  @members.extend(placed.members)
+  members = List.filled_by(placed.members.size, at => MemberId.at(@members, first + at))
+  edit record = @types[id]
+  record.shape = :record(Record { is_union: definition.is_union, members })
+  record.size = placed.size
+  record.alignment = placed.alignment
+  record.is_open = placed.is_open
+  for member_id in members { @add_holder(member_id) }
+}
+
+// Gives each field the first place that suits it.
+fn Layout.place(edit self, id: TypeId, definition: Definition) -> Placed {
+  proved require every field in definition.fields { is_defined(@types, field.type_id) }
+  claim (old @types).is_prefix_of(@types) and @members == old @members
+  claim if succeeds {
+    fit_before(@types, result.members, id, definition.is_union, result.size)
+      and result.is_open == ends_open(@types, result.members, definition.is_union)
+  }
+
+  is_union = definition.is_union
+  var members = List<Member>(), end_bit = 0, is_open = false
   var alignment = definition.placement.alignment, run: BitRun? = none
   for field in definition.fields {
+    invariant (old @types).is_prefix_of(@types) and @members == old @members and end_bit >= 0
+
+    // In a struct, the members so far end before the bit-fields that are waiting, if there are any.
+    invariant fit_before(
+      @types,
+      members,
+      id,
+      is_union,
+      if is_union { end_bit.ceil_div(8) } else { run?.start else (end_bit / 8) },
+    )
+    invariant if run is some(waiting) {
+      0 <= waiting.start <= waiting.end <= end_bit.ceil_div(8)
+        and (not is_union or waiting.start == 0)
+    }
+
+    invariant is_open == (ends_open(@types, members, is_union) and (is_union or run is none))
+
     size = @types[field.type_id].size
     natural = @types[field.type_id].alignment
-    free_bit = if definition.is_union { 0 } else { end_bit }
+    free_bit = if is_union { 0 } else { end_bit }
     start_bit = definition.start_bit(field, size, natural, free_bit)
     end_bit = max(end_bit, start_bit + (field.bits else (8 * size)))
     _ = checked_size(end_bit.ceil_div(8))
@@ -161,8 +226,8 @@ pub fn Layout.define_record(edit self, id: TypeId, definition: Definition) {
     // A bit-field with no name is only padding.
     if field.bits is not none and field.name is none { continue }
     alignment = max(alignment, definition.alignment_of(field, natural))
-    is_open = @types[field.type_id].is_open or (definition.is_union and is_open)
-    if run is some(ended) and (definition.is_union or start_bit / 8 >= ended.end) {
+    is_open = (field.bits is none and @types[field.type_id].is_open) or (is_union and is_open)
+    if run is some(ended) and (is_union or start_bit / 8 >= ended.end) {
       members.push(@add_bit_run(id, ended))
       run = none
     }
@@ -173,26 +238,29 @@ pub fn Layout.define_record(edit self, id: TypeId, definition: Definition) {
       longer.end = (start_bit + bits).ceil_div(8)
       run = longer
     } else {
-      offset = start_bit / 8
-      members.push(@add_member(Member {
+      members.push(Member {
         name: field.name,
         owner: id,
         type_id: field.type_id,
-        offset,
-      }))
+        offset: start_bit / 8,
+      })
     }
   }
 
   if run is some(ended) { members.push(@add_bit_run(id, ended)) }
-  edit record = @types[id]
-  record.size = checked_size(end_bit.ceil_div(8).round_up(alignment))
-  record.shape = :record(Record { is_union: definition.is_union, members })
-  record.alignment = alignment
-  record.is_open = is_open
+  Placed {
+    members,
+    size: checked_size(end_bit.ceil_div(8).round_up(alignment)),
+    alignment,
+    is_open,
+  }
 }
 
 // Returns where a field goes, if its type has this size and alignment.
 fn Definition.start_bit(self, field: Field, size: Bytes, natural: Alignment, free_bit: Int) -> Int {
+  claim result >= free_bit and (free_bit != 0 or result == 0)
+  claim if field.bits is none { result % 8 == 0 }
+
   bits = field.bits else return free_bit.round_up(8 * @alignment_of(field, natural))
   unit = 8 * natural
   is_tight = @placement.is_packed or field.placement.is_packed or @pack is not none
@@ -209,19 +277,22 @@ fn Definition.alignment_of(self, field: Field, natural: Alignment) -> Alignment 
 }
 
 // Bit-fields have no addresses, so those that share bytes become one member with no name.
-fn Layout.add_bit_run(edit self, owner: TypeId, run: BitRun) -> MemberId {
+fn Layout.add_bit_run(edit self, owner: TypeId, run: BitRun) -> Member {
   noun = if run.names.size == 1 { "bit-field" } else { "bit-fields" }
   type_id = @add_scalar("{noun} {run.names.join("/")}", :integer, run.end - run.start)
-  @add_member(Member { name: none, owner, type_id, offset: run.start })
+  Member { name: none, owner, type_id, offset: run.start }
 }
 
-fn Layout.add_member(edit self, take member: Member) -> MemberId {
-  var held = member.type_id
-  @members.push(member)
-  member_id = MemberId.at(@members, @members.size - 1)
+// Lists a member in the `held_in` of its type, and of each level of an array's elements.
+fn Layout.add_holder(edit self, member_id: MemberId) {
+  var held = @members[member_id].type_id
   loop {
+    invariant Int(member_id) < @members.size
+      and holds(@types, Int(@members[member_id].type_id), Int(held))
+
     @types[held].held_in.push(member_id)
-    :array(element, _) = @types[held].shape else return member_id
+    proof holds_element(@types, Int(@members[member_id].type_id), held)
+    :array(element, _) = @types[held].shape else return
     held = element
   }
 }
