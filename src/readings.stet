@@ -1,7 +1,7 @@
 // A reading is one thing that an access could mean: a path to a field, and how the access fits it.
 import ./accesses { Access }
 import ./layout { Layout, MemberId, TypeId }
-import ./linear { Linear, Term }
+import ./linear { Linear }
 import ./scope { Scope }
 
 pub type Step = member(MemberId) | element(of: TypeId, index: Linear)
@@ -27,53 +27,6 @@ pub data Reading {
   fit: Fit,
   hole: Hole? = none,    // For padding, the hole in the target that it starts in
   is_far: Bool = false,  // An index is only inside its array if its variables are far from 0.
-}
-
-// How many bytes a step moves on, by C's rules, given each variable's value.
-pub spec fn distance(layout: Layout, step: Step, values: [Int]) -> Int {
-  match step {
-    :member(id) => offset_of(layout, id)
-    :element(id, index) =>
-      size_of(layout, id) * (index.constant + linear.total(index.terms, values))
-  }
-}
-
-pub spec fn offset_of(layout: Layout, id: MemberId) -> Int {
-  if layout.members.get(Int(id)) is some(member) { member.offset } else { 0 }
-}
-
-pub spec fn size_of(layout: Layout, id: TypeId) -> Int {
-  if layout.types.get(Int(id)) is some(found) { found.size } else { 0 }
-}
-
-// How many bytes from the base a reading is, given each variable's value.
-pub spec fn address(layout: Layout, reading: Reading, values: [Int]) -> Int {
-  back = reading.way_out.sum(id => offset_of(layout, id))
-  reading.steps.sum(step => distance(layout, step, values)) + reading.rest - back
-}
-
-// Whether each reading is at the offset `at` plus `terms`, for all values of the variables.
-pub spec fn all_at(layout: Layout, found: [Reading], at: Int, terms: [Term]) -> Bool {
-  every reading in found {
-    every values: [Int] {
-      address(layout, reading, values) == at + linear.total(terms, values)
-    }
-  }
-}
-
-// Whether each reading's fit is the truth about an access of this width.
-pub spec fn all_fit(layout: Layout, found: [Reading], width: Int?) -> Bool {
-  every reading in found {
-    if width is some(bytes) {
-      size = size_of(layout, reading.target)
-      match reading.fit {
-        :exact => reading.rest == 0 and bytes == size
-        :part => reading.rest + bytes <= size and not (reading.rest == 0 and bytes == size)
-        :overrun => reading.rest + bytes > size
-        :padding => reading.hole is not none
-      }
-    }
-  }
 }
 
 // Counts the variables that step by something other than one element.

@@ -6,7 +6,8 @@
 import ./accesses { Access }
 import ./layout { Layout, Member, Record, TypeId }
 import ./linear { Division, Linear, Term }
-import ./readings { Fit, Hole, Reading, Step, all_at, all_fit }
+import ./meaning { all_at, all_fit }
+import ./readings { Fit, Hole, Reading, Step }
 
 // An index has to be able to reach its array while its variables are from 0 to this, so that
 // a[i - 1] is a reading, but not every a[i - 500] that has the right stride.
@@ -31,6 +32,13 @@ pub fn readings_of(layout: Layout, access: Access) -> List<Reading> {
   // What's called the right width is the right width, and what's called a part is a part.
   claim all_fit(layout, result, access.width)
 
+  // Every path starts from what the base points to, and each step is a part of the one before.
+  claim if layout.is_void(access.base.pointee) {
+    meaning.all_from_records(layout, result)
+  } else {
+    meaning.all_from(layout, result, access.base.pointee)
+  }
+
   search = Search { layout, width: access.width, cast: access.cast }
   var found = if layout.is_void(access.base.pointee) {
     search.from_any_record(access.offset)
@@ -49,6 +57,7 @@ pub fn readings_of(layout: Layout, access: Access) -> List<Reading> {
 fn Search.from_base(self, pointee: TypeId, offset: Linear) -> List<Reading> {
   claim all_at(@layout, result, offset.constant, offset.terms)
   claim all_fit(@layout, result, @width)
+  claim meaning.all_from(@layout, result, pointee)
 
   var found = @from_pointer(pointee, offset)
   has_direct = found.any(is_direct)
@@ -69,6 +78,7 @@ fn Search.is_settled(self, id: TypeId, at: Int, has_reading: Bool) -> Bool {
 fn Search.far_indexes(self, pointee: TypeId, offset: Linear) -> List<Reading> {
   claim all_at(@layout, result, offset.constant, offset.terms)
   claim all_fit(@layout, result, @width)
+  claim meaning.all_from(@layout, result, pointee)
 
   var found = Search { ..self, is_far: true }.from_pointer(pointee, offset)
   found.retain(reading => reading.fit is :exact and is_direct(reading) and reading.odd_steps() == 0)
@@ -80,6 +90,7 @@ fn Search.far_indexes(self, pointee: TypeId, offset: Linear) -> List<Reading> {
 fn Search.from_any_record(self, offset: Linear) -> List<Reading> {
   claim all_at(@layout, result, offset.constant, offset.terms)
   claim all_fit(@layout, result, @width)
+  claim meaning.all_from_records(@layout, result)
 
   var found = List<Reading>()
   for id: TypeId, each in @layout.types {
@@ -98,6 +109,7 @@ fn is_direct(reading: Reading) -> Bool { reading.pointer_index().constant == 0 }
 fn Search.from_pointer(self, pointee: TypeId, offset: Linear) -> List<Reading> {
   claim all_at(@layout, result, offset.constant, offset.terms)
   claim all_fit(@layout, result, @width)
+  claim meaning.all_in_elements(@layout, result, pointee)
 
   // There can't be an array of records that each end in a flexible array.
   if @layout.types[pointee].is_open { return @in_one(pointee, offset.constant, offset.terms) }
@@ -108,6 +120,7 @@ fn Search.from_pointer(self, pointee: TypeId, offset: Linear) -> List<Reading> {
 fn Search.around(self, pointee: TypeId, offset: Linear, has_direct: Bool) -> List<Reading> {
   claim all_at(@layout, result, offset.constant, offset.terms)
   claim all_fit(@layout, result, @width)
+  claim meaning.all_from(@layout, result, pointee)
 
   // Nearly every record has an int in it, and what follows an int * is far likelier another int.
   if offset.constant >= 0 and @layout.types[pointee].shape is :scalar(_) { return [] }
@@ -141,6 +154,7 @@ fn Search.is_repeat(self, reading: Reading, has_direct: Bool) -> Bool {
 fn Search.in_holders(self, inner: TypeId, at: Int, terms: [Term]) -> List<Reading> {
   claim all_at(@layout, result, at, terms)
   claim all_fit(@layout, result, @width)
+  claim meaning.all_from(@layout, result, inner)
 
   var found = List<Reading>()
   for member_id in @layout.types[inner].held_in {
@@ -165,6 +179,7 @@ fn Search.in_holders(self, inner: TypeId, at: Int, terms: [Term]) -> List<Readin
 fn Search.in_one(self, id: TypeId, at: Int, terms: [Term]) -> List<Reading> {
   claim all_at(@layout, result, at, terms)
   claim all_fit(@layout, result, @width)
+  claim meaning.all_in_elements(@layout, result, id)
 
   if not @may_be_inside(@extent(id), at, terms) { return [] }
   behind(:element(id, Linear {}), @in_named(id, at, terms))
@@ -174,6 +189,7 @@ fn Search.in_one(self, id: TypeId, at: Int, terms: [Term]) -> List<Reading> {
 fn Search.in_named(self, id: TypeId, at: Int, terms: [Term]) -> List<Reading> {
   claim all_at(@layout, result, at, terms)
   claim all_fit(@layout, result, @width)
+  claim meaning.all_inside(@layout, result, id)
 
   var found = @in_parts(id, at, terms)
   if at == 0 and terms.is_empty() and @is_meant_whole(id, found) {
@@ -194,6 +210,7 @@ fn Search.is_meant_whole(self, id: TypeId, parts: [Reading]) -> Bool {
 fn Search.in_parts(self, id: TypeId, at: Int, terms: [Term]) -> List<Reading> {
   claim all_at(@layout, result, at, terms)
   claim all_fit(@layout, result, @width)
+  claim meaning.all_inside(@layout, result, id)
 
   whole = @layout.types[id]
   match whole.shape {
@@ -216,6 +233,8 @@ fn scalar_fit(size: Int, at: Int, width: Int?) -> Fit {
 fn Search.in_array(self, element: TypeId, bounds: Bounds, at: Int, terms: [Term]) -> List<Reading> {
   claim all_at(@layout, result, at, terms)
   claim all_fit(@layout, result, @width)
+  claim meaning.all_in_elements(@layout, result, element)
+  claim if bounds is :array(count) { meaning.all_in_bounds(result, count) }
 
   var found = List<Reading>()
   stride = @layout.types[element].size
@@ -257,8 +276,10 @@ fn Search.index_constants(
 }
 
 fn Search.in_record(self, id: TypeId, record: Record, at: Int, terms: [Term]) -> List<Reading> {
+  proved require layout.shape_of(@layout.types, id) == :record(record)
   claim all_at(@layout, result, at, terms)
   claim all_fit(@layout, result, @width)
+  claim meaning.all_inside(@layout, result, id)
 
   var found = List<Reading>(), is_covered = false
   (first, end) = @members_in_reach(record, at, terms)

@@ -1,0 +1,118 @@
+// What a true reading is, by C's rules. The search's claims are in these terms.
+import ./layout { Layout, MemberId, TypeId, holds, shape_of, size_of }
+import ./linear { Term }
+import ./readings { Reading, Step }
+
+// How many bytes a step moves on, by C's rules, given each variable's value.
+spec fn distance(layout: Layout, step: Step, values: [Int]) -> Int {
+  match step {
+    :member(id) => offset_of(layout, id)
+    :element(id, index) =>
+      size_of(layout.types, id) * (index.constant + linear.total(index.terms, values))
+  }
+}
+
+spec fn offset_of(layout: Layout, id: MemberId) -> Int {
+  if layout.members.get(Int(id)) is some(member) { member.offset } else { 0 }
+}
+
+// How many bytes from the base a reading is, given each variable's value.
+spec fn address(layout: Layout, reading: Reading, values: [Int]) -> Int {
+  back = reading.way_out.sum(id => offset_of(layout, id))
+  reading.steps.sum(step => distance(layout, step, values)) + reading.rest - back
+}
+
+// Whether each reading is at the offset `at` plus `terms`, for all values of the variables.
+pub spec fn all_at(layout: Layout, found: [Reading], at: Int, terms: [Term]) -> Bool {
+  every reading in found {
+    every values: [Int] {
+      address(layout, reading, values) == at + linear.total(terms, values)
+    }
+  }
+}
+
+// Whether each reading's fit is the truth about an access of this width.
+pub spec fn all_fit(layout: Layout, found: [Reading], width: Int?) -> Bool {
+  every reading in found {
+    if width is some(bytes) {
+      size = size_of(layout.types, reading.target)
+      match reading.fit {
+        :exact => reading.rest == 0 and bytes == size
+        :part => reading.rest + bytes <= size and not (reading.rest == 0 and bytes == size)
+        :overrun => reading.rest + bytes > size
+        :padding => reading.hole is not none
+      }
+    }
+  }
+}
+
+// Whether each step is a member or an element of the type before it, going from `start` to `end`.
+// An index that has no variables is inside its array.
+pub spec fn leads(layout: Layout, start: TypeId, steps: [Step], end: TypeId) -> Bool {
+  step = steps.first() else return start == end
+  match step {
+    :member(id) => layout.members.get(Int(id)) is some(member)
+      and member.owner == start
+      and leads(layout, member.type_id, steps[1..], end)
+    :element(of, index) => shape_of(layout.types, start) is :array(element, count)
+      and element == of
+      and is_in_bounds(index, count)
+      and leads(layout, of, steps[1..], end)
+  }
+}
+
+spec fn is_in_bounds(index: linear.Linear, count: Int?) -> Bool {
+  not index.terms.is_empty()
+    or (index.constant >= 0 and (count is not some(n) or index.constant < n))
+}
+
+// Whether each member holds the record before it, going out from `inner` to `outer`.
+pub spec fn leads_out(layout: Layout, inner: TypeId, way_out: [MemberId], outer: TypeId) -> Bool {
+  id = way_out.first() else return inner == outer
+  layout.members.get(Int(id)) is some(member)
+    and holds(layout.types, Int(member.type_id), Int(inner))
+    and leads_out(layout, member.owner, way_out[1..], outer)
+}
+
+// Whether each reading is a path inside an object of this type.
+pub spec fn all_inside(layout: Layout, found: [Reading], id: TypeId) -> Bool {
+  every reading in found {
+    reading.way_out.is_empty() and leads(layout, id, reading.steps, reading.target)
+  }
+}
+
+// Whether each reading is a path inside one of the elements, of which there may be a count.
+pub spec fn all_in_elements(layout: Layout, found: [Reading], element: TypeId) -> Bool {
+  every reading in found {
+    reading.way_out.is_empty() and is_path_from(layout, reading, element)
+  }
+}
+
+pub spec fn all_in_bounds(found: [Reading], count: Int?) -> Bool {
+  every reading in found {
+    reading.steps.first() is some(:element(_, index)) and is_in_bounds(index, count)
+  }
+}
+
+// Whether a reading starts from a pointer to this type, and its way out and its steps all join up.
+pub spec fn is_path_from(layout: Layout, reading: Reading, pointee: TypeId) -> Bool {
+  reading.steps.first() is some(:element(root, _))
+    and leads_out(layout, pointee, reading.way_out, root)
+    and leads(layout, root, reading.steps[1..], reading.target)
+}
+
+pub spec fn all_from(layout: Layout, found: [Reading], pointee: TypeId) -> Bool {
+  every reading in found { is_path_from(layout, reading, pointee) }
+}
+
+// Whether each reading is a path inside a record that has a name, as a void pointer's are.
+pub spec fn all_from_records(layout: Layout, found: [Reading]) -> Bool {
+  every reading in found {
+    reading.steps.first() is some(:element(root, _))
+      and layout.types.get(Int(root)) is some(whole)
+      and whole.shape is :record(_)
+      and whole.has_name
+      and reading.way_out.is_empty()
+      and is_path_from(layout, reading, root)
+  }
+}
