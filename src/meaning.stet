@@ -1,7 +1,7 @@
 // What a true reading is, by C's rules. The search's claims are in these terms.
-import ./layout { Layout, MemberId, TypeId, holds, shape_of, size_of }
+import ./layout { Layout, MemberId, Record, TypeId, end_of, holds, is_open, shape_of, size_of }
 import ./linear { Term }
-import ./readings { Reading, Step }
+import ./readings { Fit, Hole, Reading, Step }
 
 // How many bytes a step moves on, by C's rules, given each variable's value.
 spec fn distance(layout: Layout, step: Step, values: [Int]) -> Int {
@@ -12,7 +12,7 @@ spec fn distance(layout: Layout, step: Step, values: [Int]) -> Int {
   }
 }
 
-spec fn offset_of(layout: Layout, id: MemberId) -> Int {
+pub spec fn offset_of(layout: Layout, id: MemberId) -> Int {
   if layout.members.get(Int(id)) is some(member) { member.offset } else { 0 }
 }
 
@@ -34,16 +34,48 @@ pub spec fn all_at(layout: Layout, found: [Reading], at: Int, terms: [Term]) -> 
 // Whether each reading's fit is the truth about an access of this width.
 pub spec fn all_fit(layout: Layout, found: [Reading], width: Int?) -> Bool {
   every reading in found {
-    if width is some(bytes) {
-      size = size_of(layout.types, reading.target)
-      match reading.fit {
-        :exact => reading.rest == 0 and bytes == size
-        :part => reading.rest + bytes <= size and not (reading.rest == 0 and bytes == size)
-        :overrun => reading.rest + bytes > size
-        :padding => reading.hole is not none
-      }
+    size = size_of(layout.types, reading.target)
+    is_scalar = shape_of(layout.types, reading.target) is :scalar(_)
+    (reading.hole is not none) == (reading.fit is :padding) and match reading.fit {
+      :exact => reading.rest == 0 and (width else size) == size
+      :part | :overrun =>
+        is_scalar and 0 <= reading.rest < size and reading.fit == fit_in(size, reading.rest, width)
+      :padding => reading.hole is some(hole)
+        and hole.start <= reading.rest < hole.end
+        and is_hole(layout, reading.target, hole)
     }
   }
+}
+
+// How an access fits a scalar of this size, if it starts at the scalar's byte `at`.
+pub spec fn fit_in(size: Int, at: Int, width: Int?) -> Fit {
+  if at == 0 and (width else size) == size { return :exact }
+  if at + (width else 1) <= size { :part } else { :overrun }
+}
+
+// Whether these bytes are in a record, and no member of it has any of them.
+pub spec fn is_hole(layout: Layout, id: TypeId, hole: Hole) -> Bool {
+  :record(record) = shape_of(layout.types, id) else return false
+  0 <= hole.start
+    and hole.end <= size_of(layout.types, id)
+    and every position in 0..record.members.size {
+      every at in hole.start..hole.end { not covers(layout, record, position, at) }
+    }
+}
+
+// Whether the member at this position in a record has the record's byte `at`. A flexible array has
+// every byte from its start on, unless a later member of a struct is in the way.
+pub spec fn covers(layout: Layout, record: Record, position: Int, at: Int) -> Bool {
+  id = record.members.get(position) else return false
+  member = layout.members.get(Int(id)) else return false
+  is_last = record.is_union or position == record.members.size - 1
+  member.offset <= at
+    and (at < end_of(layout.types, member) or (is_last and is_open(layout.types, member.type_id)))
+}
+
+// Whether an object of this type has a byte `at`.
+pub spec fn has_byte(layout: Layout, id: TypeId, at: Int) -> Bool {
+  0 <= at and (at < size_of(layout.types, id) or is_open(layout.types, id))
 }
 
 // Whether each step is a member or an element of the type before it, going from `start` to `end`.

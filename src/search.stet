@@ -29,7 +29,8 @@ pub fn readings_of(layout: Layout, access: Access) -> List<Reading> {
   // Every path gives exactly the original address, for all values of its indexes.
   claim all_at(layout, result, access.offset.constant, access.offset.terms)
 
-  // What's called the right width is the right width, and what's called a part is a part.
+  // What's called the right width is the right width, what's called a part is a part, and what's
+  // called padding is in no member of its record.
   claim all_fit(layout, result, access.width)
 
   // Every path starts from what the base points to, and each step is a part of the one before.
@@ -187,6 +188,7 @@ fn Search.in_one(self, id: TypeId, at: Int, terms: [Term]) -> List<Reading> {
 
 // Searches an object that has a name, and so can be a reading as a whole.
 fn Search.in_named(self, id: TypeId, at: Int, terms: [Term]) -> List<Reading> {
+  proved require not terms.is_empty() or meaning.has_byte(@layout, id, at)
   claim all_at(@layout, result, at, terms)
   claim all_fit(@layout, result, @width)
   claim meaning.all_inside(@layout, result, id)
@@ -208,6 +210,7 @@ fn Search.is_meant_whole(self, id: TypeId, parts: [Reading]) -> Bool {
 }
 
 fn Search.in_parts(self, id: TypeId, at: Int, terms: [Term]) -> List<Reading> {
+  proved require not terms.is_empty() or meaning.has_byte(@layout, id, at)
   claim all_at(@layout, result, at, terms)
   claim all_fit(@layout, result, @width)
   claim meaning.all_inside(@layout, result, id)
@@ -276,6 +279,7 @@ fn Search.index_constants(
 }
 
 fn Search.in_record(self, id: TypeId, record: Record, at: Int, terms: [Term]) -> List<Reading> {
+  proved require not terms.is_empty() or meaning.has_byte(@layout, id, at)
   proved require layout.shape_of(@layout.types, id) == :record(record)
   claim all_at(@layout, result, at, terms)
   claim all_fit(@layout, result, @width)
@@ -284,6 +288,10 @@ fn Search.in_record(self, id: TypeId, record: Record, at: Int, terms: [Term]) ->
   var found = List<Reading>(), is_covered = false
   (first, end) = @members_in_reach(record, at, terms)
   for position in first..end {
+    invariant all_at(@layout, found, at, terms) and all_fit(@layout, found, @width)
+    invariant meaning.all_inside(@layout, found, id)
+    invariant is_covered or not terms.is_empty() or none_cover(@layout, record, position, at)
+
     member_id = record.members[position]
     member = @layout.members[member_id]
 
@@ -310,15 +318,31 @@ fn Search.in_record(self, id: TypeId, record: Record, at: Int, terms: [Term]) ->
 
 // Returns the range of positions in a record's members that an offset might be in.
 fn Search.members_in_reach(self, record: Record, at: Int, terms: [Term]) -> (Size, Size) {
+  proved require any whole in @layout.types { whole.shape == :record(record) }
+  claim if terms.is_empty() and at >= 0 {
+    result.0 <= result.1
+      and none_cover(@layout, record, result.0, at)
+      and is_first_after(@layout, record, result.1, at)
+  }
+
   if record.is_union { return (0, record.members.size) }
   span = @reach(terms)
-  first = record.members.partition_point(id => @layout.members[id].offset <= at - span.below)
-  end = record.members.partition_point(id => @layout.members[id].offset <= at + span.above)
+  first = record.members.partition_point(each => @layout.members[each].offset <= at - span.below)
+  end = record.members.partition_point(each => @layout.members[each].offset <= at + span.above)
   (max(first - 1, 0), end)
 }
 
 // Returns the hole between the members before `next` and the rest of the record.
 fn Search.hole(self, id: TypeId, record: Record, next: Size) -> Hole {
+  proved require layout.shape_of(@layout.types, id) == :record(record)
+  claim every at: Int {
+    if meaning.has_byte(@layout, id, at)
+        and none_cover(@layout, record, next, at)
+        and is_first_after(@layout, record, next, at) {
+      result.start <= at < result.end and meaning.is_hole(@layout, id, result)
+    }
+  }
+
   end = if record.members.get(next) is some(member_id) {
     @layout.members[member_id].offset
   } else {
@@ -330,6 +354,18 @@ fn Search.hole(self, id: TypeId, record: Record, next: Size) -> Hole {
     else return Hole { start: 0, end, after: none }
 
   Hole { start: @layout.members[after].offset + @size_of(@layout.members[after]), end, after }
+}
+
+// Whether none of a record's first `count` members has the byte `at`.
+spec fn none_cover(layout: Layout, record: Record, count: Int, at: Int) -> Bool {
+  every position in 0..count { not meaning.covers(layout, record, position, at) }
+}
+
+// Whether the members from `next` on are just those that start after the byte `at`.
+spec fn is_first_after(layout: Layout, record: Record, next: Int, at: Int) -> Bool {
+  next <= record.members.size and every position, id in record.members {
+    (position >= next) == (meaning.offset_of(layout, id) > at)
+  }
 }
 
 fn Search.size_of(self, member: Member) -> Int { @layout.types[member.type_id].size }
