@@ -53,11 +53,17 @@ pub fn divide(terms: [Term], stride: Int) -> Division {
       == total(terms, values)
   }
 
+  claim result.quotient == quotient_of(terms, stride)
+  claim result.remainder == remainder_of(terms, stride)
+
   var quotient = List<Term>(), remainder = List<Term>()
   for at, term in terms {
     invariant every values: [Int] {
       stride * total(quotient, values) + total(remainder, values) == total(terms[..at], values)
     }
+
+    invariant quotient == quotient_of(terms[..at], stride)
+    invariant remainder == remainder_of(terms[..at], stride)
 
     whole = term.factor / stride
     left = term.factor % stride
@@ -66,4 +72,15 @@ pub fn divide(terms: [Term], stride: Int) -> Division {
   }
 
   Division { quotient, remainder }
+}
+
+// The whole strides in each term, and what's left of each.
+pub spec fn quotient_of(terms: [Term], stride: Int) -> [Term] {
+  if stride <= 0 { return [] }
+  terms.map(term => Term { ..term, factor: term.factor / stride }).filter(term => term.factor != 0)
+}
+
+pub spec fn remainder_of(terms: [Term], stride: Int) -> [Term] {
+  if stride <= 0 { return terms }
+  terms.map(term => Term { ..term, factor: term.factor % stride }).filter(term => term.factor != 0)
 }

@@ -1,6 +1,6 @@
 // What a true reading is, by C's rules. The search's claims are in these terms.
 import ./layout { Layout, MemberId, Record, TypeId, end_of, holds, is_open, shape_of, size_of }
-import ./linear { Term }
+import ./linear { Linear, Term }
 import ./readings { Fit, Hole, Reading, Step }
 
 // How many bytes a step moves on, by C's rules, given each variable's value.
@@ -63,14 +63,23 @@ pub spec fn is_hole(layout: Layout, id: TypeId, hole: Hole) -> Bool {
     }
 }
 
-// Whether the member at this position in a record has the record's byte `at`. A flexible array has
-// every byte from its start on, unless a later member of a struct is in the way.
+// Whether the member at this position in a record has the record's byte `at`.
 pub spec fn covers(layout: Layout, record: Record, position: Int, at: Int) -> Bool {
   id = record.members.get(position) else return false
   member = layout.members.get(Int(id)) else return false
-  is_last = record.is_union or position == record.members.size - 1
-  member.offset <= at
-    and (at < end_of(layout.types, member) or (is_last and is_open(layout.types, member.type_id)))
+  member.offset <= at and (at < end_of(layout.types, member) or runs_on(layout, record, position))
+}
+
+// Whether a member ends in a flexible array, and no later member of a struct is in its way.
+pub spec fn runs_on(layout: Layout, record: Record, position: Int) -> Bool {
+  id = record.members.get(position) else return false
+  member = layout.members.get(Int(id)) else return false
+  is_open(layout.types, member.type_id) and (record.is_union or position == record.members.size - 1)
+}
+
+// Whether none of a record's first `count` members has the byte `at`.
+pub spec fn none_cover(layout: Layout, record: Record, count: Int, at: Int) -> Bool {
+  every position in 0..count { not covers(layout, record, position, at) }
 }
 
 // Whether an object of this type has a byte `at`.
@@ -93,7 +102,7 @@ pub spec fn leads(layout: Layout, start: TypeId, steps: [Step], end: TypeId) -> 
   }
 }
 
-spec fn is_in_bounds(index: linear.Linear, count: Int?) -> Bool {
+spec fn is_in_bounds(index: Linear, count: Int?) -> Bool {
   not index.terms.is_empty()
     or (index.constant >= 0 and (count is not some(n) or index.constant < n))
 }
@@ -141,10 +150,105 @@ pub spec fn all_from(layout: Layout, found: [Reading], pointee: TypeId) -> Bool 
 pub spec fn all_from_records(layout: Layout, found: [Reading]) -> Bool {
   every reading in found {
     reading.steps.first() is some(:element(root, _))
-      and layout.types.get(Int(root)) is some(whole)
-      and whole.shape is :record(_)
-      and whole.has_name
+      and is_named_record(layout, root)
       and reading.way_out.is_empty()
       and is_path_from(layout, reading, root)
+  }
+}
+
+spec fn is_named_record(layout: Layout, id: TypeId) -> Bool {
+  layout.types.get(Int(id)) is some(whole) and whole.shape is :record(_) and whole.has_name
+}
+
+// An access, as seen from the start of some object: at the offset `at` plus `terms`.
+pub spec data Probe { at: Int, terms: [Term], width: Int? }
+
+// Returns how an access fits what the steps lead to, if that's a scalar or a hole which the access
+// starts in when its variables are 0, and the arrays on the way take up all of its strides.
+pub spec fn fit_along(layout: Layout, id: TypeId, probe: Probe, steps: [Step]) -> Fit? {
+  decreases (steps.size, 1)
+
+  match (shape_of(layout.types, id), steps.first()) {
+    (:scalar(_), none) if probe.terms.is_empty() =>
+      fit_in(size_of(layout.types, id), probe.at, probe.width)
+    (:record(record), none)
+      if probe.terms.is_empty() and none_cover(layout, record, record.members.size, probe.at) =>
+        :padding
+    (:record(record), some(:member(member_id))) => {
+      member = try layout.members.get(Int(member_id))
+      position = try record.members.find(member_id)
+      if not covers(layout, record, position, probe.at) { return none }
+      if not (runs_on(layout, record, position)
+          or steps_within(probe.terms, size_of(layout.types, member.type_id))) {
+        return none
+      }
+
+      fit_along(layout, member.type_id, Probe { ..probe, at: probe.at - member.offset }, steps[1..])
+    }
+    (:array(element, count), some(:element(_, index))) if starts_in_bounds(index, count) =>
+      fit_in_element(layout, element, probe, steps)
+    else => none
+  }
+}
+
+// Whether each variable steps by less than this.
+pub spec fn steps_within(terms: [Term], size: Int) -> Bool {
+  every term in terms { -size < term.factor < size }
+}
+
+// Whether an index is inside its array when its variables are 0, and no step of one is too long.
+pub spec fn starts_in_bounds(index: Linear, count: Int?) -> Bool {
+  index.constant >= 0
+    and (count is not some(n) or (index.constant < n and steps_within(index.terms, n)))
+}
+
+// The same as fit_along, for steps that start by choosing one of a row of elements.
+pub spec fn fit_in_element(layout: Layout, element: TypeId, probe: Probe, steps: [Step]) -> Fit? {
+  decreases (steps.size, 0)
+
+  some(:element(of, index)) = steps.first() else return none
+  size = size_of(layout.types, element)
+  at = probe.at - index.constant * size
+  if of != element or not 0 <= at < size or index.terms != linear.quotient_of(probe.terms, size) {
+    return none
+  }
+
+  fit_along(
+    layout,
+    element,
+    Probe { ..probe, at, terms: linear.remainder_of(probe.terms, size) },
+    steps[1..],
+  )
+}
+
+// The same, for steps that start at *p.
+pub spec fn fit_in_one(layout: Layout, id: TypeId, probe: Probe, steps: [Step]) -> Fit? {
+  some(:element(of, index)) = steps.first() else return none
+  if of != id or index.constant != 0 or not index.terms.is_empty() { return none }
+  if not has_byte(layout, id, probe.at) { return none }
+  if not (is_open(layout.types, id) or steps_within(probe.terms, size_of(layout.types, id))) {
+    return none
+  }
+
+  fit_along(layout, id, probe, steps[1..])
+}
+
+// The same, for steps that start at any p[n]. A record that ends in a flexible array is alone.
+pub spec fn fit_from(layout: Layout, pointee: TypeId, probe: Probe, steps: [Step]) -> Fit? {
+  if is_open(layout.types, pointee) { return fit_in_one(layout, pointee, probe, steps) }
+  fit_in_element(layout, pointee, probe, steps)
+}
+
+// The same, for steps that start at *p or p[i] in any record that has a name.
+pub spec fn fit_from_void(layout: Layout, probe: Probe, steps: [Step]) -> Fit? {
+  some(:element(root, index)) = steps.first() else return none
+  if not is_named_record(layout, root) or index.constant != 0 { return none }
+  fit_from(layout, root, probe, steps)
+}
+
+// Whether these steps are among the readings, with this fit. If there's no fit, they needn't be.
+pub spec fn lists(found: [Reading], steps: [Step], fit: Fit?) -> Bool {
+  fit is none or any reading in found {
+    reading.way_out.is_empty() and reading.steps == steps and reading.fit == fit
   }
 }

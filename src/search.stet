@@ -3,10 +3,12 @@
 // The search goes down through the types with an offset such as 40*i + 12. A member takes its own
 // offset from it, and an array takes the multiples of its stride as an index. What's left at the
 // end has no variables, and is a position in a scalar or in padding.
+part search_rules
+
 import ./accesses { Access }
-import ./layout { Layout, Member, Record, TypeId }
+import ./layout { Layout, Member, Record, TypeId, size_of }
 import ./linear { Division, Linear, Term }
-import ./meaning { all_at, all_fit }
+import ./meaning { Probe, all_at, all_fit, lists, none_cover }
 import ./readings { Fit, Hole, Reading, Step }
 
 // An index has to be able to reach its array while its variables are from 0 to this, so that
@@ -40,6 +42,27 @@ pub fn readings_of(layout: Layout, access: Access) -> List<Reading> {
     meaning.all_from(layout, result, access.base.pointee)
   }
 
+  // No scalar or hole that the access starts in is missed. Only an overrun may be left out, and
+  // only for a reading that fits.
+  claim every steps: [Step] {
+    probe = Probe { at: access.offset.constant, terms: access.offset.terms, width: access.width }
+    fit = if layout.is_void(access.base.pointee) {
+      meaning.fit_from_void(layout, probe, steps)
+    } else {
+      meaning.fit_from(layout, access.base.pointee, probe, steps)
+    }
+
+    lists(result, steps, fit)
+      or (fit is some(:overrun) and any other in result { other.fit is :exact | :part })
+  }
+
+  // Every byte of what the base points to has a reading.
+  claim if access.offset.terms.is_empty()
+      and not layout.is_void(access.base.pointee)
+      and meaning.has_byte(layout, access.base.pointee, access.offset.constant) {
+    not result.is_empty()
+  }
+
   search = Search { layout, width: access.width, cast: access.cast }
   var found = if layout.is_void(access.base.pointee) {
     search.from_any_record(access.offset)
@@ -59,6 +82,10 @@ fn Search.from_base(self, pointee: TypeId, offset: Linear) -> List<Reading> {
   claim all_at(@layout, result, offset.constant, offset.terms)
   claim all_fit(@layout, result, @width)
   claim meaning.all_from(@layout, result, pointee)
+  claim @misses_none_from(result, pointee, offset)
+  claim if offset.terms.is_empty() and meaning.has_byte(@layout, pointee, offset.constant) {
+    not result.is_empty()
+  }
 
   var found = @from_pointer(pointee, offset)
   has_direct = found.any(is_direct)
@@ -92,9 +119,15 @@ fn Search.from_any_record(self, offset: Linear) -> List<Reading> {
   claim all_at(@layout, result, offset.constant, offset.terms)
   claim all_fit(@layout, result, @width)
   claim meaning.all_from_records(@layout, result)
+  claim @misses_none_in_records(result, @layout.types.size, offset)
 
   var found = List<Reading>()
   for id: TypeId, each in @layout.types {
+    invariant all_at(@layout, found, offset.constant, offset.terms)
+      and all_fit(@layout, found, @width)
+    invariant meaning.all_from_records(@layout, found)
+    invariant @misses_none_in_records(found, id, offset)
+
     if each.shape is not :record(_) or not each.has_name { continue }
     if offset.fixed() is some(at) and not @may_be_inside(@extent(id), at, []) { continue }
     var here = @from_pointer(id, offset)
@@ -111,6 +144,10 @@ fn Search.from_pointer(self, pointee: TypeId, offset: Linear) -> List<Reading> {
   claim all_at(@layout, result, offset.constant, offset.terms)
   claim all_fit(@layout, result, @width)
   claim meaning.all_in_elements(@layout, result, pointee)
+  claim @misses_none_from(result, pointee, offset)
+  claim if offset.terms.is_empty() and meaning.has_byte(@layout, pointee, offset.constant) {
+    not result.is_empty()
+  }
 
   // There can't be an array of records that each end in a flexible array.
   if @layout.types[pointee].is_open { return @in_one(pointee, offset.constant, offset.terms) }
@@ -181,6 +218,7 @@ fn Search.in_one(self, id: TypeId, at: Int, terms: [Term]) -> List<Reading> {
   claim all_at(@layout, result, at, terms)
   claim all_fit(@layout, result, @width)
   claim meaning.all_in_elements(@layout, result, id)
+  claim @misses_none_in_one(result, id, at, terms)
 
   if not @may_be_inside(@extent(id), at, terms) { return [] }
   behind(:element(id, Linear {}), @in_named(id, at, terms))
@@ -192,6 +230,8 @@ fn Search.in_named(self, id: TypeId, at: Int, terms: [Term]) -> List<Reading> {
   claim all_at(@layout, result, at, terms)
   claim all_fit(@layout, result, @width)
   claim meaning.all_inside(@layout, result, id)
+  claim @misses_none_inside(result, id, at, terms)
+  claim not terms.is_empty() or not result.is_empty()
 
   var found = @in_parts(id, at, terms)
   if at == 0 and terms.is_empty() and @is_meant_whole(id, found) {
@@ -214,6 +254,8 @@ fn Search.in_parts(self, id: TypeId, at: Int, terms: [Term]) -> List<Reading> {
   claim all_at(@layout, result, at, terms)
   claim all_fit(@layout, result, @width)
   claim meaning.all_inside(@layout, result, id)
+  claim @misses_none_inside(result, id, at, terms)
+  claim not terms.is_empty() or not result.is_empty()
 
   whole = @layout.types[id]
   match whole.shape {
@@ -238,6 +280,8 @@ fn Search.in_array(self, element: TypeId, bounds: Bounds, at: Int, terms: [Term]
   claim all_fit(@layout, result, @width)
   claim meaning.all_in_elements(@layout, result, element)
   claim if bounds is :array(count) { meaning.all_in_bounds(result, count) }
+  claim @misses_none_in_elements(result, element, bounds, none, at, terms)
+  claim if terms.is_empty() and is_in_row(@layout, element, bounds, at) { not result.is_empty() }
 
   var found = List<Reading>()
   stride = @layout.types[element].size
@@ -245,10 +289,27 @@ fn Search.in_array(self, element: TypeId, bounds: Bounds, at: Int, terms: [Term]
   parts = linear.divide(terms, stride)
 
   (first, last) = @index_constants(bounds, at, stride, parts)
-  for constant in first..=last {
+  for constant in first..last + 1 {
+    invariant all_at(@layout, found, at, terms) and all_fit(@layout, found, @width)
+    invariant meaning.all_in_elements(@layout, found, element)
+    invariant if bounds is :array(count) { meaning.all_in_bounds(found, count) }
+    invariant @misses_none_in_elements(found, element, bounds, constant, at, terms)
+    invariant if terms.is_empty() and is_in_row(@layout, element, bounds, at) and constant > first {
+      not found.is_empty()
+    }
+
     if bounds is :array(count) and not @may_be_inside(count, constant, parts.quotient) { continue }
     inside = @in_named(element, at - constant * stride, parts.remainder)
-    found.append(behind(:element(element, Linear { constant, terms: copy parts.quotient }), inside))
+    here = behind(:element(element, Linear { constant, terms: copy parts.quotient }), inside)
+
+    // The proof is much quicker with this step.
+    prove @is_far or every steps: [Step] {
+      if steps.first() is some(:element(_, index)) and index.constant == constant {
+        lists(here, steps, meaning.fit_in_element(@layout, element, @probe(at, terms), steps))
+      }
+    }
+
+    found.append(here)
   }
 
   found
@@ -262,6 +323,17 @@ fn Search.index_constants(
   stride: Int,
   parts: Division,
 ) -> (Int, Int) {
+  proved require stride > 0
+  claim if not @is_far {
+    every constant: Int {
+      if 0 <= at - constant * stride < stride { result.0 <= constant <= result.1 }
+    }
+  }
+
+  claim if parts.remainder.is_empty() {
+    every constant in result.0..=result.1 { 0 <= at - constant * stride < stride }
+  }
+
   // A far search leaves the excess to the innermost index that has a variable.
   if @is_far and not parts.remainder.is_empty() {
     if bounds is :array(count) and parts.quotient.is_empty() {
@@ -284,6 +356,8 @@ fn Search.in_record(self, id: TypeId, record: Record, at: Int, terms: [Term]) ->
   claim all_at(@layout, result, at, terms)
   claim all_fit(@layout, result, @width)
   claim meaning.all_inside(@layout, result, id)
+  claim @misses_none_inside(result, id, at, terms)
+  claim not terms.is_empty() or not result.is_empty()
 
   var found = List<Reading>(), is_covered = false
   (first, end) = @members_in_reach(record, at, terms)
@@ -291,6 +365,12 @@ fn Search.in_record(self, id: TypeId, record: Record, at: Int, terms: [Term]) ->
     invariant all_at(@layout, found, at, terms) and all_fit(@layout, found, @width)
     invariant meaning.all_inside(@layout, found, id)
     invariant is_covered or not terms.is_empty() or none_cover(@layout, record, position, at)
+    invariant if terms.is_empty() and is_covered {
+      not none_cover(@layout, record, record.members.size, at)
+    }
+
+    invariant @misses_none_in_members(found, id, record, position, at, terms)
+    invariant if terms.is_empty() and is_covered { not found.is_empty() }
 
     member_id = record.members[position]
     member = @layout.members[member_id]
@@ -319,6 +399,10 @@ fn Search.in_record(self, id: TypeId, record: Record, at: Int, terms: [Term]) ->
 // Returns the range of positions in a record's members that an offset might be in.
 fn Search.members_in_reach(self, record: Record, at: Int, terms: [Term]) -> (Size, Size) {
   proved require any whole in @layout.types { whole.shape == :record(record) }
+  claim every position in 0..record.members.size {
+    if meaning.covers(@layout, record, position, at) { result.0 <= position < result.1 }
+  }
+
   claim if terms.is_empty() and at >= 0 {
     result.0 <= result.1
       and none_cover(@layout, record, result.0, at)
@@ -326,9 +410,23 @@ fn Search.members_in_reach(self, record: Record, at: Int, terms: [Term]) -> (Siz
   }
 
   if record.is_union { return (0, record.members.size) }
+  prove every j in 0..record.members.size {
+    every i in 0..j {
+      layout.end_of(@layout.types, @layout.members[record.members[i]])
+        <= @layout.members[record.members[j]].offset
+    }
+  }
+
   span = @reach(terms)
   first = record.members.partition_point(each => @layout.members[each].offset <= at - span.below)
   end = record.members.partition_point(each => @layout.members[each].offset <= at + span.above)
+  prove every position in 0..first { meaning.offset_of(@layout, record.members[position]) <= at }
+  prove every position in 0..first - 1 { not meaning.covers(@layout, record, position, at) }
+  prove if end < record.members.size { meaning.offset_of(@layout, record.members[end]) > at }
+  prove every position in end..record.members.size {
+    meaning.offset_of(@layout, record.members[position]) > at
+  }
+
   (max(first - 1, 0), end)
 }
 
@@ -356,18 +454,6 @@ fn Search.hole(self, id: TypeId, record: Record, next: Size) -> Hole {
   Hole { start: @layout.members[after].offset + @size_of(@layout.members[after]), end, after }
 }
 
-// Whether none of a record's first `count` members has the byte `at`.
-spec fn none_cover(layout: Layout, record: Record, count: Int, at: Int) -> Bool {
-  every position in 0..count { not meaning.covers(layout, record, position, at) }
-}
-
-// Whether the members from `next` on are just those that start after the byte `at`.
-spec fn is_first_after(layout: Layout, record: Record, next: Int, at: Int) -> Bool {
-  next <= record.members.size and every position, id in record.members {
-    (position >= next) == (meaning.offset_of(layout, id) > at)
-  }
-}
-
 fn Search.size_of(self, member: Member) -> Int { @layout.types[member.type_id].size }
 
 // Returns how many bytes a type covers, or none if it has no end.
@@ -384,6 +470,9 @@ fn Search.may_be_inside(self, extent: Int?, at: Int, terms: [Term]) -> Bool {
 }
 
 fn Search.reach(self, terms: [Term]) -> Reach {
+  claim result.below >= 0 and result.above >= 0
+  claim if terms.is_empty() { result.below == 0 and result.above == 0 }
+
   below = max_start * terms.sum(term => max(-term.factor, 0))
   above = max_start * terms.sum(term => max(term.factor, 0))
   if not @is_far { return Reach { below, above } }
