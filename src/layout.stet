@@ -83,12 +83,8 @@ pub type Layout {
     is_defined(@types, member.type_id) and is_listed_by(@types, member.owner, m)
   }
 
-  // A member that's said to hold a type does.
-  claim every t, held in @types {
-    every id in held.held_in {
-      Int(id) < @members.size and holds(@types, Int(@members[id].type_id), t)
-    }
-  }
+  // Each type lists just the members that hold it.
+  claim lists_holders(@types, @members, @members.size)
 
 pub fn Layout.new(target: Target) -> Layout { Layout { target } }
 
@@ -183,7 +179,12 @@ pub fn Layout.define_record(edit self, id: TypeId, definition: Definition) {
   record.size = placed.size
   record.alignment = placed.alignment
   record.is_open = placed.is_open
-  for member_id in members { @add_holder(member_id) }
+  spec before = @types
+  for at, member_id in members {
+    invariant same_but_holders(before, @types) and lists_holders(@types, @members, first + at)
+
+    add_holder(edit @types, @members, member_id)
+  }
 }
 
 // Gives each field the first place that suits it.
@@ -284,15 +285,29 @@ fn Layout.add_bit_run(edit self, owner: TypeId, run: BitRun) -> Member {
 }
 
 // Lists a member in the `held_in` of its type, and of each level of an array's elements.
-fn Layout.add_holder(edit self, member_id: MemberId) {
-  var held = @members[member_id].type_id
-  loop {
-    invariant Int(member_id) < @members.size
-      and holds(@types, Int(@members[member_id].type_id), Int(held))
+fn add_holder(edit types: [Type], members: [Member], id: MemberId) {
+  proved require arrays_follow_elements(types) and lists_holders(types, members, Int(id))
+  claim same_but_holders(old types, types) and lists_holders(types, members, Int(id) + 1)
 
-    @types[held].held_in.push(member_id)
-    proof holds_element(@types, Int(@members[member_id].type_id), held)
-    :array(element, _) = @types[held].shape else return
+  outer = members[Int(id)].type_id
+  var held = outer
+  loop {
+    invariant same_but_holders(old types, types) and holds(old types, Int(outer), Int(held))
+    invariant every t in 0..types.size {
+      types[t].held_in
+        == if t > Int(held) and holds(old types, Int(outer), t) {
+          (old types)[t].held_in + [id]
+        } else {
+          (old types)[t].held_in
+        }
+    }
+
+    invariant every t in 0..=Int(held) {
+      holds(old types, Int(outer), t) == holds(old types, Int(held), t)
+    }
+
+    types[Int(held)].held_in.push(id)
+    :array(element, _) = types[Int(held)].shape else return
     held = element
   }
 }

@@ -60,32 +60,54 @@ spec fn is_listed_by(types: [Type], owner: TypeId, m: Int) -> Bool {
 // Whether a type is `inner`, or an array of it with any number of levels.
 pub spec fn holds(types: [Type], outer: Int, inner: Int) -> Bool {
   decreases outer
+  claim not result or inner <= outer
 
   if outer == inner { return true }
   whole = types.get(outer) else return false
   whole.shape is :array(element, _) and Int(element) < outer and holds(types, Int(element), inner)
 }
 
-// Adding types, or completing a record, doesn't change what an array holds.
+// Whether each type's `held_in` has just those of the first `count` members that hold it.
+spec fn lists_holders(types: [Type], members: [Member], count: Int) -> Bool {
+  count <= members.size and every t, held in types {
+    (every id in held.held_in {
+      Int(id) < count and holds(types, Int(members[Int(id)].type_id), t)
+    })
+      and every id: MemberId {
+        if Int(id) < count and holds(types, Int(members[Int(id)].type_id), t) {
+          held.held_in.has(id)
+        }
+      }
+  }
+}
+
+// Adding types, or completing a record, doesn't change what an older type holds.
 proof fn still_holds(before: [Type], after: [Type], outer: Int, inner: Int) {
   about holds(before, outer, inner), holds(after, outer, inner)
-  claim if keeps_arrays(before, after) and holds(before, outer, inner) {
-    holds(after, outer, inner)
+  claim if keeps_arrays(before, after) and outer < before.size {
+    holds(before, outer, inner) == holds(after, outer, inner)
   }
 }
 
 spec fn keeps_arrays(before: [Type], after: [Type]) -> Bool {
   before.size <= after.size and every t in 0..before.size {
-    if before[t].shape is :array(_, _) { after[t].shape == before[t].shape }
+    if before[t].shape is :array(_, _) or after[t].shape is :array(_, _) {
+      after[t].shape == before[t].shape
+    }
   }
 }
 
-// What holds an array holds its elements.
-proof fn holds_element(types: [Type], outer: Int, inner: TypeId) {
-  claim if holds(types, outer, Int(inner))
-      and shape_of(types, inner) is :array(element, _)
-      and element < inner {
-    holds(types, outer, Int(element))
+spec fn same_but_holders(before: [Type], after: [Type]) -> Bool {
+  before.size == after.size and every t in 0..before.size {
+    after[t].shape == before[t].shape
+      and after[t].size == before[t].size
+      and after[t].is_open == before[t].is_open
+  }
+}
+
+spec fn arrays_follow_elements(types: [Type]) -> Bool {
+  every t, whole in types {
+    if whole.shape is :array(element, _) { Int(element) < t }
   }
 }
 

@@ -246,9 +246,61 @@ pub spec fn fit_from_void(layout: Layout, probe: Probe, steps: [Step]) -> Fit? {
   fit_from(layout, root, probe, steps)
 }
 
-// Whether these steps are among the readings, with this fit. If there's no fit, they needn't be.
-pub spec fn lists(found: [Reading], steps: [Step], fit: Fit?) -> Bool {
-  fit is none or any reading in found {
-    reading.way_out.is_empty() and reading.steps == steps and reading.fit == fit
+// The same, for steps that start at the named record that `way_out` leads to from `inner`, if the
+// access doesn't start inside a named record on the way.
+pub spec fn fit_outward(
+  layout: Layout,
+  inner: TypeId,
+  probe: Probe,
+  way_out: [MemberId],
+  steps: [Step],
+) -> Fit? {
+  claim result is none or starts_at_member(steps)
+
+  member = try layout.members.get(Int(try way_out.first()))
+  if not holds(layout.types, Int(member.type_id), Int(inner)) { return none }
+  moved = Probe { ..probe, at: probe.at + member.offset }
+  is_named = is_named_record(layout, member.owner)
+  if way_out.size == 1 {
+    return if is_named { fit_in_one(layout, member.owner, moved, steps) } else { none }
   }
+
+  if is_named and has_byte(layout, member.owner, moved.at) { return none }
+  fit_outward(layout, member.owner, moved, way_out[1..], steps)
+}
+
+// The same, if the access starts outside what the base points to, or before it if that's a scalar,
+// and the steps don't go back into the member that the way out came from.
+pub spec fn fit_around(
+  layout: Layout,
+  pointee: TypeId,
+  probe: Probe,
+  way_out: [MemberId],
+  steps: [Step],
+) -> Fit? {
+  if has_byte(layout, pointee, probe.at) or goes_back(way_out, steps) { return none }
+  if probe.at >= 0 and shape_of(layout.types, pointee) is :scalar(_) { return none }
+  fit_outward(layout, pointee, probe, way_out, steps)
+}
+
+// Whether a path starts at a record, and so has a member for its second step, if it has one.
+pub spec fn starts_at_member(steps: [Step]) -> Bool {
+  steps.first() is some(:element(_, _)) and steps.get(1) is not some(:element(_, _))
+}
+
+pub spec fn goes_back(way_out: [MemberId], steps: [Step]) -> Bool {
+  steps.get(1) is some(:member(id)) and way_out.last() == id
+}
+
+// Whether this path is among the readings, with this fit. If there's no fit, it needn't be.
+pub spec fn lists(found: [Reading], way_out: [MemberId], steps: [Step], fit: Fit?) -> Bool {
+  fit is none or any reading in found {
+    reading.way_out == way_out and reading.steps == steps and reading.fit == fit
+  }
+}
+
+// The same, except that an overrun may be left out for a reading that fits.
+pub spec fn offers(found: [Reading], way_out: [MemberId], steps: [Step], fit: Fit?) -> Bool {
+  lists(found, way_out, steps, fit)
+    or (fit is some(:overrun) and any other in found { other.fit is :exact | :part })
 }

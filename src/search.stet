@@ -6,9 +6,9 @@
 part search_rules
 
 import ./accesses { Access }
-import ./layout { Layout, Member, Record, TypeId, size_of }
+import ./layout { Layout, Member, MemberId, Record, TypeId, size_of }
 import ./linear { Division, Linear, Term }
-import ./meaning { Probe, all_at, all_fit, lists, none_cover }
+import ./meaning { Probe, all_at, all_fit, lists, none_cover, offers }
 import ./readings { Fit, Hole, Reading, Step }
 
 // An index has to be able to reach its array while its variables are from 0 to this, so that
@@ -42,18 +42,19 @@ pub fn readings_of(layout: Layout, access: Access) -> List<Reading> {
     meaning.all_from(layout, result, access.base.pointee)
   }
 
-  // No scalar or hole that the access starts in is missed. Only an overrun may be left out, and
-  // only for a reading that fits.
+  // No scalar or hole that the access starts in is missed, in what the base points to or in a
+  // record around it.
+  spec pointee = access.base.pointee
+  spec probe = Probe { at: access.offset.constant, terms: access.offset.terms, width: access.width }
   claim every steps: [Step] {
-    probe = Probe { at: access.offset.constant, terms: access.offset.terms, width: access.width }
-    fit = if layout.is_void(access.base.pointee) {
-      meaning.fit_from_void(layout, probe, steps)
+    if layout.is_void(pointee) {
+      offers(result, [], steps, meaning.fit_from_void(layout, probe, steps))
     } else {
-      meaning.fit_from(layout, access.base.pointee, probe, steps)
+      offers(result, [], steps, meaning.fit_from(layout, pointee, probe, steps))
+        and every way_out: [MemberId] {
+          offers(result, way_out, steps, meaning.fit_around(layout, pointee, probe, way_out, steps))
+        }
     }
-
-    lists(result, steps, fit)
-      or (fit is some(:overrun) and any other in result { other.fit is :exact | :part })
   }
 
   // Every byte of what the base points to has a reading.
@@ -86,6 +87,8 @@ fn Search.from_base(self, pointee: TypeId, offset: Linear) -> List<Reading> {
   claim if offset.terms.is_empty() and meaning.has_byte(@layout, pointee, offset.constant) {
     not result.is_empty()
   }
+
+  claim @misses_none_around(result, pointee, offset)
 
   var found = @from_pointer(pointee, offset)
   has_direct = found.any(is_direct)
@@ -159,18 +162,43 @@ fn Search.around(self, pointee: TypeId, offset: Linear, has_direct: Bool) -> Lis
   claim all_at(@layout, result, offset.constant, offset.terms)
   claim all_fit(@layout, result, @width)
   claim meaning.all_from(@layout, result, pointee)
+  claim @misses_none_around(result, pointee, offset)
 
   // Nearly every record has an int in it, and what follows an int * is far likelier another int.
   if offset.constant >= 0 and @layout.types[pointee].shape is :scalar(_) { return [] }
   var found = @in_holders(pointee, offset.constant, offset.terms)
+  prove every way_out: [MemberId] {
+    every steps: [Step] {
+      if meaning.fit_outward(
+        @layout,
+        pointee,
+        @probe(offset.constant, offset.terms),
+        way_out,
+        steps,
+      ) is not none {
+        meaning.starts_at_member(steps)
+          and way_out.first() is some(first)
+          and @layout.types[pointee].held_in.has(first)
+      }
+    }
+  }
+
   found.retain(reading => not @is_repeat(reading, has_direct))
   found
 }
 
 // Whether a reading goes back along its way out, into something that's been searched by itself.
 fn Search.is_repeat(self, reading: Reading, has_direct: Bool) -> Bool {
+  claim if result and meaning.starts_at_member(reading.steps) {
+    meaning.goes_back(reading.way_out, reading.steps)
+  }
+
   var retraced = 0
-  for step in reading.steps {
+  for at, step in reading.steps {
+    invariant if meaning.starts_at_member(reading.steps) {
+      if at <= 1 { retraced == 0 } else { meaning.goes_back(reading.way_out, reading.steps) }
+    }
+
     match step {
       :element(_, index) => if index.fixed() != 0 { return false }
       :member(id) => {
@@ -193,9 +221,14 @@ fn Search.in_holders(self, inner: TypeId, at: Int, terms: [Term]) -> List<Readin
   claim all_at(@layout, result, at, terms)
   claim all_fit(@layout, result, @width)
   claim meaning.all_from(@layout, result, inner)
+  claim @misses_none_outward(result, inner, @layout.types[inner].held_in, at, terms)
 
   var found = List<Reading>()
-  for member_id in @layout.types[inner].held_in {
+  for done, member_id in @layout.types[inner].held_in {
+    invariant all_at(@layout, found, at, terms) and all_fit(@layout, found, @width)
+    invariant meaning.all_from(@layout, found, inner)
+    invariant @misses_none_outward(found, inner, @layout.types[inner].held_in[..done], at, terms)
+
     member = @layout.members[member_id]
     var here = List<Reading>()
     if @layout.types[member.owner].has_name {
@@ -305,7 +338,7 @@ fn Search.in_array(self, element: TypeId, bounds: Bounds, at: Int, terms: [Term]
     // The proof is much quicker with this step.
     prove @is_far or every steps: [Step] {
       if steps.first() is some(:element(_, index)) and index.constant == constant {
-        lists(here, steps, meaning.fit_in_element(@layout, element, @probe(at, terms), steps))
+        lists(here, [], steps, meaning.fit_in_element(@layout, element, @probe(at, terms), steps))
       }
     }
 

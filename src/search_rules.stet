@@ -5,9 +5,46 @@ spec fn Search.misses_none_from(self, found: [Reading], pointee: TypeId, offset:
   @is_far or every steps: [Step] {
     lists(
       found,
+      [],
       steps,
       meaning.fit_from(@layout, pointee, @probe(offset.constant, offset.terms), steps),
     )
+  }
+}
+
+spec fn Search.misses_none_around(self, found: [Reading], pointee: TypeId, offset: Linear) -> Bool {
+  @is_far or every way_out: [MemberId] {
+    every steps: [Step] {
+      lists(
+        found,
+        way_out,
+        steps,
+        meaning.fit_around(@layout, pointee, @probe(offset.constant, offset.terms), way_out, steps),
+      )
+    }
+  }
+}
+
+// This covers the ways out that start with one of `holders`.
+spec fn Search.misses_none_outward(
+  self,
+  found: [Reading],
+  inner: TypeId,
+  holders: [MemberId],
+  at: Int,
+  terms: [Term],
+) -> Bool {
+  @is_far or every way_out: [MemberId] {
+    every steps: [Step] {
+      if way_out.first() is some(first) and holders.has(first) {
+        lists(
+          found,
+          way_out,
+          steps,
+          meaning.fit_outward(@layout, inner, @probe(at, terms), way_out, steps),
+        )
+      }
+    }
   }
 }
 
@@ -17,6 +54,7 @@ spec fn Search.misses_none_in_records(self, found: [Reading], count: Int, offset
     if steps.first() is some(:element(root, _)) and Int(root) < count {
       lists(
         found,
+        [],
         steps,
         meaning.fit_from_void(@layout, @probe(offset.constant, offset.terms), steps),
       )
@@ -32,7 +70,7 @@ spec fn Search.misses_none_in_one(
   terms: [Term],
 ) -> Bool {
   @is_far or every steps: [Step] {
-    lists(found, steps, meaning.fit_in_one(@layout, id, @probe(at, terms), steps))
+    lists(found, [], steps, meaning.fit_in_one(@layout, id, @probe(at, terms), steps))
   }
 }
 
@@ -44,7 +82,7 @@ spec fn Search.misses_none_inside(
   terms: [Term],
 ) -> Bool {
   @is_far or every steps: [Step] {
-    lists(found, steps, meaning.fit_along(@layout, id, @probe(at, terms), steps))
+    lists(found, [], steps, meaning.fit_along(@layout, id, @probe(at, terms), steps))
   }
 }
 
@@ -62,7 +100,7 @@ spec fn Search.misses_none_in_members(
     if steps.first() is some(:member(member_id))
         and record.members.find(member_id) is some(position)
         and position < count {
-      lists(found, steps, meaning.fit_along(@layout, id, @probe(at, terms), steps))
+      lists(found, [], steps, meaning.fit_along(@layout, id, @probe(at, terms), steps))
     }
   }
 }
@@ -81,7 +119,7 @@ spec fn Search.misses_none_in_elements(
     if steps.first() is some(:element(_, index))
         and (end is not some(limit) or index.constant < limit)
         and (bounds is not :array(count) or meaning.starts_in_bounds(index, count)) {
-      lists(found, steps, meaning.fit_in_element(@layout, element, @probe(at, terms), steps))
+      lists(found, [], steps, meaning.fit_in_element(@layout, element, @probe(at, terms), steps))
     }
   }
 }
