@@ -134,6 +134,14 @@ fn is_in_range(offset: Linear) -> Bool {
 
 // Removes the base from an address, if the address has just one, and adds it just once.
 fn take_base(edit address: Linear, bases: Map<Size, Base>) -> Base? {
+  claim if result is some(base) {
+    any variable, each in bases {
+      each == base and every values: [Int] {
+        (old address).value(values) == address.value(values) + (values.get(variable) else 0)
+      }
+    }
+  }
+
   at = try address.terms.find_where(term => bases.has(term.variable))
   term = address.terms.remove(at)
   if term.factor != 1 or address.terms.any(other => bases.has(other.variable)) { return none }

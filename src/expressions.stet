@@ -98,6 +98,22 @@ fn peek_operator(input: Scanner) -> Operator? {
 
 // Applies an operator to `left`. Returns false and leaves it alone if the result isn't linear.
 fn apply(edit left: Linear, operator: Operator, right: Linear) -> Bool {
+  claim if succeeds and not result { left == old left }
+
+  // The sum has the right value, whatever its variables are. Other operators only take constants.
+  claim if succeeds and result {
+    every values: [Int] {
+      (a, b) = ((old left).value(values), right.value(values))
+      match operator {
+        :plus => left.value(values) == a + b
+        :minus => left.value(values) == a - b
+        :times => left.value(values) == a * b
+        :shift_left => 0 <= b < 63 and left.value(values) == a * (1 << b)
+        else => (old left).terms.is_empty() and right.terms.is_empty() and left.terms.is_empty()
+      }
+    }
+  }
+
   match (operator, left.fixed(), right.fixed()) {
     (:plus, _, _) => left.add(right)
     (:minus, _, _) => {

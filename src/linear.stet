@@ -11,6 +11,8 @@ pub spec fn total(terms: [Term], values: [Int]) -> Int {
   terms.sum(term => term.factor * (values.get(term.variable) else 0))
 }
 
+pub spec fn Linear.value(self, values: [Int]) -> Int { @constant + total(@terms, values) }
+
 pub data Overflow {}
 
 pub fn variable(id: Size) -> Linear { Linear { terms: [Term { variable: id, factor: 1 }] } }
@@ -21,8 +23,18 @@ pub fn Linear.fixed(self) -> Int? {
 }
 
 pub fn Linear.add(edit self, other: Linear) {
+  claim if succeeds {
+    every values: [Int] {
+      @value(values) == (old self).value(values) + other.value(values)
+    }
+  }
+
   @constant = @constant.checked_add(other.constant) else fail Overflow {}
-  for term in other.terms {
+  for done, term in other.terms {
+    invariant every values: [Int] {
+      total(@terms, values) == total(old @terms, values) + total(other.terms[..done], values)
+    }
+
     at = @terms.partition_point(each => each.variable < term.variable)
     if at == @terms.size or @terms[at].variable != term.variable {
       @terms.insert(at, term)
@@ -35,9 +47,19 @@ pub fn Linear.add(edit self, other: Linear) {
 }
 
 pub fn Linear.multiply(edit self, scale: Int) {
+  claim if succeeds {
+    every values: [Int] { @value(values) == scale * (old self).value(values) }
+  }
+
   if scale == 0 { @terms.clear() }
   @constant = @constant.checked_mul(scale) else fail Overflow {}
-  for edit term in @terms {
+  spec before = @terms
+  for done, edit term in @terms {
+    invariant @terms.size == before.size and @terms[done..] == before[done..]
+    invariant every values: [Int] {
+      total(@terms[..done], values) == scale * total(before[..done], values)
+    }
+
     term.factor = term.factor.checked_mul(scale) else fail Overflow {}
   }
 }
