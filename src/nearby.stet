@@ -80,6 +80,13 @@ pub fn weigh(
   at: Size,
   distance: Size,
 ) {
+  // Neighbors can't change a reading, or any other part of its score.
+  claim every i, was in old candidates {
+    candidates[i].reading == was.reading
+      and candidates[i].score
+        == ranking.Score { ..was.score, conflict: candidates[i].score.conflict }
+  }
+
   if candidates.size < 2 { return }
   layers = candidates.map(each => layers_of(layout, base, each.reading))
   var is_allowed = List.filled(candidates.size, false)

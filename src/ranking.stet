@@ -31,10 +31,14 @@ pub data Candidate {
 } where score.fit == reading.fit
 
 pub fn candidates(layout: Layout, access: Access, take found: List<Reading>) -> List<Candidate> {
+  claim readings_in(result) == old found
+
   var scored = List<Candidate>()
   for reading in take found { scored.push(candidate(layout, access, reading)) }
   scored
 }
+
+pub spec fn readings_in(list: [Candidate]) -> [Reading] { list.map(each => each.reading) }
 
 fn candidate(layout: Layout, access: Access, take reading: Reading) -> Candidate {
   var shift = 0
@@ -102,7 +106,7 @@ pub fn rank(edit list: [Candidate]) {
   claim is_in_order(list)
 
   // No reading is lost, added or changed.
-  claim is_permutation(list.map(each => each.reading), (old list).map(each => each.reading))
+  claim is_permutation(readings_in(list), readings_in(old list))
 
   list.sort_by(each => each.score.key())
   number(edit list)
@@ -149,6 +153,16 @@ spec fn ranks_follow_scores(list: [Candidate], count: Int) -> Bool {
 spec fn is_in_order(list: [Candidate]) -> Bool {
   every j in 0..list.size {
     every i in 0..=j { 1 <= list[i].rank <= list[j].rank }
+  }
+}
+
+// Whether the list is in the order that `rank` leaves it in.
+pub spec fn is_ranked(list: [Candidate]) -> Bool {
+  is_in_order(list) and (list.is_empty() or list[0].rank == 1) and every a in list {
+    every b in list {
+      (a.rank == b.rank) == (a.score == b.score)
+        and (a.reading.fit is not :exact or b.reading.fit is :exact or a.rank < b.rank)
+    }
   }
 }
 

@@ -39,21 +39,45 @@ pub fn each_ranked<E>(
 ) {
   var waiting = Deque<List<Candidate>>(), witnesses = List<nearby.Witness?>()
   for at, access in list {
-    for ahead in list[witnesses.size..min(at + near + 1, list.size)] {
+    invariant witnesses.size == at + waiting.size and witnesses.size <= list.size
+    invariant every i, found in waiting.items() { are_readings_of(layout, list[at + i], found) }
+
+    for next in witnesses.size..min(at + near + 1, list.size) {
+      invariant witnesses.size == next and witnesses.size == at + waiting.size
+      invariant every i, found in waiting.items() { are_readings_of(layout, list[at + i], found) }
+
+      ahead = list[next]
       found = ranking.candidates(layout, ahead, search.readings_of(layout, ahead))
       witnesses.push(nearby.witness(layout, ahead, found))
       waiting.push_back(found)
     }
 
     var candidates = waiting.pop_front() else panic("the search is never behind")
+    spec unranked = ranking.readings_in(candidates)
+    prove are_readings_of(layout, access, candidates)
     nearby.weigh(layout, access.base, edit candidates, witnesses, at, near)
+    prove ranking.readings_in(candidates) == unranked
     ranking.rank(edit candidates)
+    prove is_permutation(ranking.readings_in(candidates), unranked)
+    prove are_readings_of(layout, access, candidates)
     visit(access, candidates)
     if at >= near { witnesses[at - near] = none }
   }
 }
 
 fn add_entry(edit text: Text, scope: Scope, access: Access, ranked: [Candidate], show_all: Bool) {
+  // An access is shown with its own readings, and they're ranked.
+  proved require ranking.is_ranked(ranked) and are_readings_of(scope.layout, access, ranked)
+
+  // Every reading that's as good as the best is written, and the others just if they're asked for.
+  claim every each in ranked {
+    if show_all or each.score == ranked[0].score { add_reading(candidate: each) called }
+  }
+
+  claim before add_reading(_, _, _, each, _) {
+    ranked.has(each) and (show_all or each.score == ranked[0].score)
+  }
+
   text.add("{access.line}: {access.text}\n")
   best = ranked.first() else {
     text.add("  no reading: {reasons.explain_no_reading(scope, access)}\n")
@@ -63,18 +87,35 @@ fn add_entry(edit text: Text, scope: Scope, access: Access, ranked: [Candidate],
   tied = ranking.best_count(ranked)
   if tied > 1 { text.add("  {tied} readings are equally good\n") }
   for each in ranked[..if show_all { ranked.size } else { tied }] {
-    text.add("  {each.rank}. {each.reading.text(scope, access)}\n")
-    text.add("     {reasons.explain(scope, access, each)}")
-    if ranking.deciding_criterion(best.score, each.score) is some(criterion) {
-      text.add("; ranked lower by {criterion.text}")
-    }
-
-    text.add("\n")
+    add_reading(edit text, scope, access, each, best.score)
   }
 
   if not show_all
       and ranked.get(tied) is some(next)
       and ranking.deciding_criterion(best.score, next.score) is some(criterion) {
     text.add("  ({ranked.size - tied} more, ranked lower by {criterion.text})\n")
+  }
+}
+
+fn add_reading(
+  edit text: Text,
+  scope: Scope,
+  access: Access,
+  candidate: Candidate,
+  best: ranking.Score,
+) {
+  text.add("  {candidate.rank}. {candidate.reading.text(scope, access)}\n")
+  text.add("     {reasons.explain(scope, access, candidate)}")
+  if ranking.deciding_criterion(best, candidate.score) is some(criterion) {
+    text.add("; ranked lower by {criterion.text}")
+  }
+
+  text.add("\n")
+}
+
+// Whether the candidates are what the search finds for an access, in any order.
+spec fn are_readings_of(layout: Layout, access: Access, list: [Candidate]) -> Bool {
+  if search.readings_of(layout, access) returns found {
+    is_permutation(ranking.readings_in(list), found)
   }
 }
