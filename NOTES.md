@@ -24,7 +24,7 @@
 - A variable has to index an array. It can't step through the bytes of a scalar, or across members.
 - An index has to be able to reach its array while its variables are from 0 to 3. One that can't, such
   as `counts[c - 97]`, is only offered if nothing in `*p` or `p[i]` fits, the width is right, and each
-  variable steps by one element.
+  variable steps by one element. The innermost index that has a variable takes all of the excess.
 - `[]` and `[0]` are flexible arrays, and `[1]` isn't. A pointer to a record that ends in one isn't indexed.
   An array of empty records has no bytes, so it's never flexible.
 - For keeping outer records from being tried, any reading counts, even a part, padding or one that a
