@@ -57,7 +57,7 @@ pub fn Answer.text(self) -> Text {
     "&{@pointer}->{path[1..]}"
   }
 
-  if @fit is :exact {
+  if @fit is :exact and @field.content is not :bit_fields {
     return if text.starts_with("&") { text[1..] } else { "*{text}" }
   }
 
@@ -77,8 +77,12 @@ fn fit_of(field: Field, rest: Int, question: Question) -> Fit? {
   is_whole = rest == 0 and (question.width else field.size) == field.size
   match field.content {
     :padding => :padding
-    :scalar if is_whole => :exact
-    :scalar => if rest + (question.width else 1) <= field.size { :part } else { :overrun }
+    :scalar | :bit_fields if is_whole => :exact
+    :scalar | :bit_fields => if rest + (question.width else 1) <= field.size {
+      :part
+    } else {
+      :overrun
+    }
     :array if is_whole and question.width is not none => :exact
     :record(is_wrapper)
       if is_whole
@@ -100,11 +104,18 @@ fn answers_in(
   var found = List<Answer>()
   level = levels.get(chosen.size) else {
     rest = left.constant - field.start
-    if left.is_fixed() and 0 <= rest < field.size and fit_of(field, rest, question) is some(fit) {
+    if left.is_fixed()
+        and 0 <= rest < max(field.size, 1)
+        and fit_of(field, rest, question) is some(fit) {
       found.push(Answer { field, indexes: chosen, rest, fit })
     }
 
     return found
+  }
+
+  // A pointer to a record that ends in a flexible array isn't indexed.
+  if level.stride == 0 {
+    return answers_in(field, levels, question, left, chosen + [Sum {}], is_far)
   }
 
   factors = left.factors.map(factor => factor / level.stride)
@@ -136,7 +147,9 @@ fn answers_in(
 }
 
 fn from_pointer(model: Model, question: Question, is_far: Bool = false) -> List<Answer> {
-  pointer: List<Array> = [Array { start: 0, stride: model.size, count: none }]
+  pointer: List<Array> = [
+    Array { start: 0, stride: if model.is_open { 0 } else { model.size }, count: none },
+  ]
   model.fields.flat_map(
     field => answers_in(field, pointer + field.arrays, question, question.offset, [], is_far)
   )
@@ -147,7 +160,7 @@ fn Answer.odd_steps(self) -> Int {
 }
 
 pub fn starts_inside(model: Model, question: Question) -> Bool {
-  0 <= question.offset.constant < model.size
+  0 <= question.offset.constant and (model.is_open or question.offset.constant < model.size)
 }
 
 // Goes out from `inner`, which the base is in, at the path `designator`. If that's empty, it's the

@@ -84,7 +84,8 @@ fn varied(take question: Question) -> Question {
 }
 
 fn some_of(fields: [Field], count: Int) -> List<Field> {
-  List.filled_by(min(count, 2 * fields.size), _ => sim.one_of(fields))
+  sized = fields.filter(field => field.size > 0)
+  List.filled_by(min(count, 2 * sized.size), _ => sim.one_of(sized))
 }
 
 fn scalars(model: Model) -> List<Field> { model.fields.filter(field => field.content is :scalar) }
@@ -123,11 +124,20 @@ fn places_in(models: [Model]) -> List<Place> {
   places
 }
 
+// The work grows with both the places and the fields, so only some of the largest nests' places
+// are asked about.
+fn some_places(places: [Place], models: [Model]) -> List<Place> {
+  var kept = copy places
+  most = 1 + 5_000 / (places.size * models.sum(model => model.fields.size))
+  while kept.size > most { _ = kept.swap_remove(Sim.below(kept.size)) }
+  kept
+}
+
 // Expects to find each enclosing record's fields, unless they start inside the record further in.
 fn expect_found_around(records: Records, models: [Model], count: Int, is_indexed: Bool) {
   places = places_in(models)
   var questions = List<Question>(), wanted = List<Text>()
-  for place in places {
+  for place in some_places(places, models) {
     inner = places[place.inner else continue]
     others =
       scalars(models[place.depth]).filter(field => not field.path.starts_with(".{place.member}"))
@@ -200,14 +210,10 @@ test "each enclosing record gives its own fields once, out to one that explains 
   outer: Plans,
 ) {
   records = plans.build([base] + outer)
-  places = places_in(records.models)
-  var questions = places.flat_map(place => {
+  questions = some_places(places_in(records.models), records.models).flat_map(place => {
     some_of(records.models[place.depth].fields, 4)
       .map(field => varied(planted(field).question).moved(-place.start))
   })
 
-  // The model tries each field from each place, so the largest records get fewer accesses.
-  most = 1 + 20_000 / (places.size * records.models.sum(model => model.fields.size))
-  while questions.size > most { _ = questions.swap_remove(Sim.below(questions.size)) }
   expect_model(records, records.models[0], questions)
 }
