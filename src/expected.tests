@@ -198,20 +198,43 @@ fn around(
   found
 }
 
-pub fn answers(records: Records, base: Model, question: Question) -> List<Answer> {
+fn Answer.is_direct(self) -> Bool { @indexes[0].constant == 0 }
+
+fn from_base(records: Records, base: Model, question: Question) -> List<Answer> {
   var found = from_pointer(base, question)
-  has_direct = found.any(each => each.indexes[0].constant == 0)
-  if not (has_direct and starts_inside(base, question)) {
+  has_direct = found.any(each => each.is_direct())
+  is_scalar = base.fields.all(field => field.content is :scalar)
+  is_settled = has_direct and starts_inside(base, question)
+  if not is_settled and not (is_scalar and question.offset.constant >= 0) {
     found.append(around(records, base, question, "", has_direct))
   }
 
   if not has_direct and not question.offset.is_fixed() {
     far = from_pointer(base, question, is_far: true)
     found.append(
-      far.filter(
-        each => each.fit is :exact and each.indexes[0].constant == 0 and each.odd_steps() == 0
-      )
+      far.filter(each => each.fit is :exact and each.is_direct() and each.odd_steps() == 0)
     )
+  }
+
+  found
+}
+
+fn from_void(records: Records, question: Question) -> List<Answer> {
+  records.models.flat_map(model => {
+    from_pointer(model, question)
+      .filter(each => each.is_direct())
+      .map(each => Answer { ..each, pointer: "(({model.name} *)p)" })
+  })
+}
+
+// A void pointer's base is this.
+pub const void = Model { name: "void" }
+
+pub fn answers(records: Records, base: Model, question: Question) -> List<Answer> {
+  var found = if base == void {
+    from_void(records, question)
+  } else {
+    from_base(records, base, question)
   }
 
   if found.any(each => each.fit is :exact | :part) {

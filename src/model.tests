@@ -133,6 +133,23 @@ fn some_places(places: [Place], models: [Model]) -> List<Place> {
   kept
 }
 
+// Makes accesses near the fields of *p, p[1], p[i] and the like.
+fn in_elements(base: Model, count: Int) -> List<Question> {
+  some_of(base.fields, count).map(field => {
+    var question = varied(planted(field).question).moved(base.size * sim.one_of([0, 0, 0, 1, -1]))
+    question.offset.factors.push(base.size * sim.one_of([0, 0, 0, 1, -1, 2]))
+    question
+  })
+}
+
+// Makes accesses near the fields of the first model, and of each record around it.
+fn in_places(models: [Model]) -> List<Question> {
+  some_places(places_in(models), models).flat_map(place => {
+    some_of(models[place.depth].fields, 4)
+      .map(field => varied(planted(field).question).moved(-place.start))
+  })
+}
+
 // Expects to find each enclosing record's fields, unless they start inside the record further in.
 fn expect_found_around(records: Records, models: [Model], count: Int, is_indexed: Bool) {
   places = places_in(models)
@@ -196,13 +213,7 @@ test "an indexed field is found however many records out it is" (base: RecordPla
 test "an indexed access has just the model's readings, in or around the base" (shapes: Plans) {
   records = plans.build(shapes)
   base = sim.one_of(records.models)
-  questions = some_of(base.fields, 20).map(field => {
-    var question = varied(planted(field).question).moved(base.size * sim.one_of([0, 0, 0, 1, -1]))
-    question.offset.factors.push(base.size * sim.one_of([0, 0, 0, 1, -1, 2]))
-    question
-  })
-
-  expect_model(records, base, questions)
+  expect_model(records, base, in_elements(base, 20))
 }
 
 test "each enclosing record gives its own fields once, out to one that explains the access" (
@@ -210,10 +221,17 @@ test "each enclosing record gives its own fields once, out to one that explains 
   outer: Plans,
 ) {
   records = plans.build([base] + outer)
-  questions = some_places(places_in(records.models), records.models).flat_map(place => {
-    some_of(records.models[place.depth].fields, 4)
-      .map(field => varied(planted(field).question).moved(-place.start))
-  })
+  expect_model(records, records.models[0], in_places(records.models))
+}
 
-  expect_model(records, records.models[0], questions)
+test "a void pointer has just the model's readings" (shapes: Plans) {
+  records = plans.build(shapes)
+  questions = records.models.flat_map(model => in_elements(model, 6))
+  expect_model(records, expected.void, questions)
+}
+
+test "a pointer to a scalar has just the model's readings" (shapes: Plans, scalar: Scalar) {
+  records = plans.build(shapes)
+  base = plans.scalar_model(scalar)
+  expect_model(records, base, in_elements(base, 2) + in_places([base] + records.models))
 }
