@@ -1,5 +1,6 @@
-// A slow model of the search, from README.md and NOTES.md. It tries each field of a record in turn.
-import ./plans { Array, Field, Model, Records }
+// A slow model of the search and the ranks, from README.md and NOTES.md. It tries each field of a
+// record in turn.
+import ./plans { Array, Field, Model, Records, Scalar }
 import ./readings { Fit }
 
 // `constant` plus a multiple of each of the variables v0, v1 and so on.
@@ -14,6 +15,7 @@ pub data Answer {
   indexes: List<Sum>,
   rest: Int = 0,
   fit: Fit = :exact,
+  is_far: Bool = false,
 }
 
 pub fn Sum.is_fixed(self) -> Bool { @factors.all(factor => factor == 0) }
@@ -107,7 +109,7 @@ fn answers_in(
     if left.is_fixed()
         and 0 <= rest < max(field.size, 1)
         and fit_of(field, rest, question) is some(fit) {
-      found.push(Answer { field, indexes: chosen, rest, fit })
+      found.push(Answer { field, indexes: chosen, rest, fit, is_far })
     }
 
     return found
@@ -230,7 +232,7 @@ fn from_void(records: Records, question: Question) -> List<Answer> {
 // A void pointer's base is this.
 pub const void = Model { name: "void" }
 
-pub fn answers(records: Records, base: Model, question: Question) -> List<Answer> {
+fn answers(records: Records, base: Model, question: Question) -> List<Answer> {
   var found = if base == void {
     from_void(records, question)
   } else {
@@ -242,4 +244,51 @@ pub fn answers(records: Records, base: Model, question: Question) -> List<Answer
   }
 
   found
+}
+
+fn scalar_named(name: Str) -> Scalar? { Scalar.all.first_where(each => each.text == name) }
+
+// Whether a field of the right width is of the type that the access asks for.
+fn has_right_type(field: Field, question: Question) -> Bool {
+  if question.width is none or question.cast == field.type_name { return true }
+  held = (if field.content is :bit_fields { Scalar.int } else { scalar_named(field.type_name) })
+    else return false
+  wanted = scalar_named(question.cast else return true) else return false
+  match (held.kind, wanted.kind) {
+    (:any_kind, _) | (_, :any_kind) | (:integer, :integer) | (:float, :float) => true
+    (:pointer, :pointer) => held is :to_void or wanted is :to_void
+    else => false
+  }
+}
+
+// README.md's criteria in order, apart from nearby accesses. Lower is better.
+fn Answer.demerits(self, question: Question) -> List<Int> {
+  first = @indexes[0]
+  distance = if first.is_fixed() and first.constant < 0 {
+    2
+  } else if @is_direct() and not @pointer.starts_with("container_of") and not @is_far {
+    0
+  } else {
+    1
+  }
+
+  is_other_type = @fit is :exact and not has_right_type(@field, question)
+  shift = @indexes.sum(index => if index.is_fixed() { 0 } else { index.constant.abs() })
+  [
+    [Fit.exact, :part, :overrun, :padding].find(@fit) else panic("listed"),
+    Int(is_other_type),
+    distance,
+    @odd_steps(),
+    shift,
+  ]
+}
+
+// Describes each reading by its rank, its fit and its path, if the access has no neighbors.
+pub fn ranked(records: Records, base: Model, question: Question) -> List<Text> {
+  found = answers(records, base, question)
+  levels = Set.of(found.map(each => each.demerits(question))).keys()
+  found.map(each => {
+    own = each.demerits(question)
+    "{1 + levels.count(level => level < own)}. {each.fit} {each.text()}"
+  })
 }

@@ -6,29 +6,42 @@ import ./expected { Answer, Question, Sum }
 import ./plans { Field, Model, Plans, RecordPlan, Records, Scalar }
 import ./report
 
-// Returns all the readings of each access, from the best to the worst.
-fn actual_readings(records: Records, base: Model, questions: [Question]) -> List<List<Text>> {
+// Returns all the readings of each access, from the best to the worst, as "1. exact p->m0".
+fn actual_readings(
+  records: Records,
+  base: Model,
+  questions: [Question],
+  near: Size = 8,
+) -> List<List<Text>> {
   var names = declarations.parse(records.source) catch e { panic("{e}") }
   variables = List.filled_by(10, at => "v{at}").join(", ")
   text = "{base.name} *p; int {variables};\n{questions.map(each => each.text()).join("\n")}"
   list = accesses.parse(edit names, text) catch e { panic("{e}") }
   var found = List<List<Text>>()
-  report.each_ranked(names.layout, list, 8, (access, ranked) => {
-    found.push(ranked.map(each => "{each.reading.fit} {each.reading.text(names, access)}"))
+  report.each_ranked(names.layout, list, near, (access, ranked) => {
+    found.push(
+      ranked.map(each => "{each.rank}. {each.reading.fit} {each.reading.text(names, access)}")
+    )
   })
 
   found
 }
 
-fn expect_model(records: Records, base: Model, questions: [Question]) {
-  found = actual_readings(records, base, questions)
-  for at, question in questions {
-    wanted = expected.answers(records, base, question).map(each => "{each.fit} {each.text()}")
-    asked = "{records.source}{base.name} *p; {question.text()}"
-    expect (asked, found[at].sorted()) == (asked, wanted.sorted())
+fn has_exact(found: [Text], answer: Answer) -> Bool {
+  wanted = ". exact {answer.text()}"
+  found.any(text => text.ends_with(wanted))
+}
 
-    // The neighbors here pull every way, but none may put a worse fit first.
-    expect found[at].map(text => not text.starts_with("exact")).is_sorted()
+fn expect_model(records: Records, base: Model, questions: [Question]) {
+  for at, found in actual_readings(records, base, questions, near: 0) {
+    asked = "{records.source}{base.name} *p; {questions[at].text()}"
+    expect (asked, found.sorted())
+      == (asked, expected.ranked(records, base, questions[at]).sorted())
+  }
+
+  // The neighbors here pull every way, but none may put a worse fit first.
+  for found in actual_readings(records, base, questions) {
+    expect found.map(text => not text.contains(". exact ")).is_sorted()
   }
 }
 
@@ -79,6 +92,7 @@ fn varied(take question: Question) -> Question {
     0 => Question { offset: question.offset }
     1 => Question { offset: question.offset, width: 1 + Sim.below(24) }
     2 => Question { offset: question.offset, width: scalar.size, cast: scalar.text }
+    3 => Question { offset: question.offset, width: question.width }
     else => question
   }
 }
@@ -153,7 +167,7 @@ fn in_places(models: [Model]) -> List<Question> {
 // Expects to find each enclosing record's fields, unless they start inside the record further in.
 fn expect_found_around(records: Records, models: [Model], count: Int, is_indexed: Bool) {
   places = places_in(models)
-  var questions = List<Question>(), wanted = List<Text>()
+  var questions = List<Question>(), wanted = List<Answer>()
   for place in some_places(places, models) {
     inner = places[place.inner else continue]
     others =
@@ -164,11 +178,13 @@ fn expect_found_around(records: Records, models: [Model], count: Int, is_indexed
       if expected.starts_inside(models[inner.depth], question.moved(inner.start)) { continue }
       pointer = "container_of(p, {models[place.depth].name}, {place.designator})"
       questions.push(question)
-      wanted.push("exact {Answer { ..made.answer, pointer }.text()}")
+      wanted.push(Answer { ..made.answer, pointer })
     }
   }
 
-  for at, found in actual_readings(records, models[0], questions) { expect found.has(wanted[at]) }
+  for at, found in actual_readings(records, models[0], questions) {
+    expect has_exact(found, wanted[at])
+  }
 }
 
 type Width = Int where 1 <= it <= 8
@@ -194,7 +210,7 @@ test "the field that a compiler started from is among the readings" (shapes: Pla
   base = records.models[shapes.size - 1]
   made = some_of(scalars(base), 40).map(field => planted(field))
   found = actual_readings(records, base, made.map(each => each.question))
-  for at, each in made { expect found[at].has("exact {each.answer.text()}") }
+  for at, each in made { expect has_exact(found[at], each.answer) }
 }
 
 test "an enclosing record's other fields are found from inside it" (

@@ -1,11 +1,18 @@
 // Generates records, and lays them out without the program's help, as a flat list of fields.
 import sim
 
-pub table Scalar | text: Str | size: Int {
-  char           | "char"    | 1
-  short          | "short"   | 2
-  int            | "int"     | 4
-  double         | "double"  | 8
+pub type Kind = integer | float | pointer | any_kind
+
+pub table Scalar | text: Str | size: Int | kind: Kind {
+  char           | "char"    | 1         | :integer
+  short          | "short"   | 2         | :integer
+  int            | "int"     | 4         | :integer
+  float          | "float"   | 4         | :float
+  dword          | "_DWORD"  | 4         | :any_kind
+  double         | "double"  | 8         | :float
+  to_char        | "char *"  | 8         | :pointer
+  to_int         | "int *"   | 8         | :pointer
+  to_void        | "void *"  | 8         | :pointer
 }
 
 pub type Count = Int where 2 <= it <= 3
