@@ -1,5 +1,8 @@
+import sim
 import ./accesses
 import ./declarations
+import ./plans { Plans }
+import ./questions
 import ./ranking
 import ./report
 
@@ -78,4 +81,115 @@ test "neighbors choose what a void pointer points to" {
 test "indexing a pointer doesn't rule out a header before its array" {
   expect best("char *s;, s + i : 1, s - 1 : 1, s + 3 : 1")
     == ["s[i]", "container_of(s, struct text, bytes[0])->flags", "s[3]"]
+}
+
+// The rest is a slow model, which compares readings a pair at a time.
+
+// Names what a reading takes to be around the base, from the inside out.
+fn surroundings(layout: Layout, base: Base, reading: Reading) -> Text {
+  [:element(root, index), ..] = reading.steps else panic("a reading starts at the pointer")
+  if layout.is_void(base.pointee) { return "{layout.types[root].name};" }
+  members = reading.way_out.map(id => layout.members[id])
+  if members.first() is some(holder) {
+    is_array = layout.types[holder.type_id].shape is :array(_, _)
+    names = reading.way_out.map(id => "member {Int(id)};").join("")
+    return if is_array { "array;{names}" } else { names }
+  }
+
+  if not index.terms.is_empty() or index.constant > 0 { return "array;" }
+  if index.constant < 0 { "array;not the first element;" } else { "" }
+}
+
+fn conflict(layout: Layout, base: Base, a: Reading, b: Reading) -> Bool {
+  (around_a, around_b) = (surroundings(layout, base, a), surroundings(layout, base, b))
+  if around_a != around_b {
+    return not (around_a.starts_with(around_b) or around_b.starts_with(around_a))
+  }
+
+  for at in 0..min(a.steps.size, b.steps.size) {
+    if a.steps[at] == b.steps[at] { continue }
+    :member(id) = a.steps[at] else return false
+    return layout.types[layout.members[id].owner].shape is :record(owner) and owner.is_union
+  }
+
+  false
+}
+
+// An access as the program ranked it.
+data Ranked { line: Int, base: Base, candidates: List<Candidate> }
+
+// Whether a neighbor has likely readings, and all of them conflict with this one.
+fn counts_against(layout: Layout, neighbor: Ranked, reading: Reading) -> Bool {
+  var likely = neighbor.candidates.filter(each => each.reading.fit is :exact)
+  if likely.any(each => not each.score.is_other_kind) {
+    likely.retain(each => not each.score.is_other_kind)
+  }
+
+  not likely.is_empty()
+    and likely.all(each => conflict(layout, neighbor.base, each.reading, reading))
+}
+
+fn expect_weighed(layout: Layout, all: [Ranked], at: Int, near: Int) {
+  own = all[at].candidates
+  var wanted = own.map(each => Candidate {
+    ..each,
+    score: ranking.Score { ..each.score, conflict: 0 },
+    fitting_lines: [],
+    conflicting_lines: [],
+  })
+
+  for position, neighbor in all {
+    distance = (position - at).abs()
+    if not 1 <= distance <= near or neighbor.base != all[at].base { continue }
+    is_against = own.map(each => counts_against(layout, neighbor, each.reading))
+    if not (is_against.has(true) and is_against.has(false)) { continue }
+    for i, edit each in wanted {
+      if is_against[i] {
+        each.score.conflict += near + 1 - distance
+        each.conflicting_lines.push(neighbor.line)
+      } else {
+        each.fitting_lines.push(neighbor.line)
+      }
+    }
+  }
+
+  expect own == wanted
+
+  // Neighbors decide after width and type, and before the rest.
+  expect own
+    .map(each => (Int(each.score.fit), each.score.is_other_kind, each.score.conflict))
+    .is_sorted()
+}
+
+// Writes accesses through two bases, which are sometimes declared again.
+fn mixed_accesses(models: [plans.Model], is_void: Bool) -> Text {
+  pointee = if is_void { "void" } else { models[0].name }
+  var pool = questions.in_places(models) + questions.in_elements(models[0], 8)
+  var text = "{pointee} *p, *q; {questions.variables}\n"
+  for _ in 0..min(pool.size, 16) {
+    line = pool.swap_remove(Sim.below(pool.size)).text()
+    text.add(match Sim.below(12) {
+      0 => "{pointee} *p;\n{line}\n"
+      1 | 2 => "{line.replace("p + ", "q + ")}\n"
+      else => "{line}\n"
+    })
+  }
+
+  text
+}
+
+type Near = Int where 0 <= it <= 9
+
+test "neighbors count as the model says" (shapes: Plans, near: Near) {
+  made = plans.build(shapes)
+  var names = declarations.parse(made.source) catch e { panic("{e}") }
+  source = mixed_accesses(made.models[Sim.below(shapes.size)..], is_void: Sim.below(5) == 4)
+  list = accesses.parse(edit names, source) catch e { panic("{e}") }
+  var all = List<Ranked>()
+  report.each_ranked(names.layout, list, near, (access, candidates) => {
+    all.push(Ranked { line: access.line, base: access.base, candidates })
+  })
+
+  expect all.map(each => each.line) == list.map(each => each.line)
+  for at in 0..all.size { expect_weighed(names.layout, all, at, near) }
 }
