@@ -69,6 +69,23 @@ test "attributes pack and align" {
     == "1:44: 3 isn't a power of two"
 }
 
+test "a layout that would be a guess is refused" {
+  expect described(`struct s { int a:3 __attribute__((aligned(8))); };`)
+    .ends_with("the attribute aligned isn't supported")
+  expect described(`__attribute__((packed)) struct s { char a; int b; };`)
+    .ends_with("put the attribute after the record's braces")
+  expect described(
+    "struct s \{ int a; } __attribute__(({each("ms_struct", "copy(x)", "mode(DI)")}));"
+  ).ends_with(" isn't supported")
+  expect described(`struct s { int a; } __attribute__((aligned(0)));`)
+    .ends_with("0 can't be an alignment")
+  expect described(`struct s { enum later a; };`).ends_with("enum later isn't a known type")
+  expect described(each("#pragma ms_struct on", "#pragma pack(32)", "#pragma pack(push, N)"))
+    == "1:2: this needs the preprocessor, as in cc -E -P"
+  expect described("#define N 2\n#pragma pack(N)")
+    == "2:2: this needs the preprocessor, as in cc -E -P"
+}
+
 test "#pragma pack lasts until it's undone" {
   record = `struct s { char a; long b; };`
   expect described("#pragma pack(push, 2)\n{record}\n#pragma pack(pop)")
@@ -106,6 +123,7 @@ test "functions and variables are skipped" {
     __attribute__((weak)) void w(void);
     static const struct { int x; } list[] = { { 1 } };
     int table[] = { 1, 2 }, count;
+    const char *trap = "\"; struct s { char b; };";;
     __extension__ typedef long long wide;
     struct s { wide a; };
     `

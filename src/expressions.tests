@@ -18,6 +18,12 @@ test "constants follow C's precedence" {
   expect reduced("10 - 3 - 2") == "5"
   expect reduced("1 << 2 + 1 | 1") == "9"
   expect reduced("(0x70 >> 4) & 6 ^ 1") == "7"
+  expect reduced("4 ^ 6 & 3") == "6"
+    and reduced("1 | 2 ^ 3") == "1"
+    and reduced("6 & 1 << 2") == "4"
+  expect reduced("32 >> 1 + 1") == "8"
+    and reduced("1 + 7 % 4") == "4"
+    and reduced("1 + 6 / 2") == "4"
   expect reduced("__alignof__(short[3]) + _Alignof(__signed__ long)") == "10"
   expect reduced("-7 / 2") == "-3" and reduced("-7 % 2") == "-1"
 }
@@ -70,6 +76,9 @@ test "bad casts are refused" {
 test "bad arithmetic is refused" {
   expect reduced(each("1 / 0", "1 % 0", "1 << 63", "1 >> 64", "i * 0x4000000000000000 * 2"))
     == "this overflows, or divides by zero"
+  expect reduced("i * 0x4000000000000000 + i * 0x4000000000000000")
+    == "this overflows, or divides by zero"
+  expect reduced("-0x8000000000000000") == "this overflows"
   expect reduced(each("--i", "j--i")) == "-- changes a variable"
   expect reduced("4 +") == "expected a number or a name"
   expect reduced("-1UL", :constant) == "an unsigned number can't be negative"
