@@ -16,6 +16,10 @@ import subprocess
 import sys
 
 SCALARS = ["char", "short", "int", "long", "long long", "float", "double", "long double", "void *"]
+BUILT_IN = "_Bool size_t ptrdiff_t intptr_t uintptr_t".split() + [
+    f"{sign}int{bits}_t" for sign in ("", "u") for bits in (8, 16, 32, 64)
+]
+PREAMBLE = "#include <stddef.h>\n#include <stdint.h>\nenum color { RED, GREEN = 70000 };\n"
 BIT_TYPES = [("unsigned char", 8), ("short", 16), ("unsigned", 32), ("long long", 64)]
 # No unsigned short, since products of its values would overflow an int, which C leaves undefined.
 INTEGERS = ["_Bool", "signed char", "unsigned char", "short", "int", "long", "long long"]
@@ -42,15 +46,17 @@ def members(rng, earlier, prefix, depth=0):
             lines.append(f"{base} {name}:{rng.randint(1, bits)}{spacer};")
         else:
             base = rng.choice(earlier if earlier and rng.random() < 0.3 else SCALARS)
+            if rng.random() < 0.15:
+                base = rng.choice(BUILT_IN + ["enum color"])
             counts = "".join(f"[{rng.randint(1, 4)}]" for _ in range(rng.choice([0, 0, 1, 1, 2])))
-            wanted = rng.choice([""] * 12 + ["packed", "aligned(2)", "aligned(16)"])
+            wanted = rng.choice([""] * 12 + ["packed", "aligned(2)", "aligned(16)", "aligned"])
             lines.append(f"{base} {name}{counts} __attribute__(({wanted}));")
     return " ".join(lines)
 
 
 def records(rng):
     """Returns the members of each record as C, and the declarations of them all."""
-    bodies, source = {}, ""
+    bodies, source = {}, PREAMBLE
     for number in range(6):
         name = f"{rng.choice(['struct', 'struct', 'union'])} r{number}"
         body = members(rng, list(bodies), "m")
@@ -114,7 +120,7 @@ def term(rng, bits):
         f"{stride} * {index}",
         f"{index} * {stride}",
         f"{stride} * {index} * 2 * {operand(rng, 1)}",
-        f"{index} * sizeof({rng.choice(SCALARS)})",
+        f"{index} * {rng.choice(['sizeof', '_Alignof', '__alignof__'])}({rng.choice(SCALARS)})",
         f"({index} << {rng.randint(0, 4)})",
         f"{index} {rng.choice('/%')} 3",
     ])
@@ -179,7 +185,7 @@ def assertions(by_number, output):
 
 
 def compile_c(source, bits, *options):
-    command = ["gcc", f"-m{bits}", "-w", "-Wno-packed-bitfield-compat", *options, "-xc", "-"]
+    command = ["gcc", f"-m{bits}", "-ffreestanding", "-w", "-Wno-packed-bitfield-compat", *options, "-xc", "-"]
     return subprocess.run(command, input=source, text=True, capture_output=True)
 
 
