@@ -53,6 +53,8 @@ pub fn each_ranked<E>(
     }
 
     var candidates = waiting.pop_front() else panic("the search is never behind")
+
+    // These steps show that `visit` gets the access's own readings, as add_entry requires.
     spec unranked = ranking.readings_in(candidates)
     prove are_readings_of(layout, access, candidates)
     nearby.weigh(layout, access.base, edit candidates, witnesses, at, near)

@@ -43,7 +43,7 @@ pub fn readings_of(layout: Layout, access: Access) -> List<Reading> {
   }
 
   // No scalar or hole that the access starts in is missed, in what the base points to or in a
-  // record around it.
+  // record around it. meaning.stet says which paths that covers.
   spec pointee = access.base.pointee
   spec probe = Probe { at: access.offset.constant, terms: access.offset.terms, width: access.width }
   claim every steps: [Step] {
@@ -58,9 +58,9 @@ pub fn readings_of(layout: Layout, access: Access) -> List<Reading> {
   }
 
   // Every byte of what the base points to has a reading.
-  claim if access.offset.terms.is_empty()
-      and not layout.is_void(access.base.pointee)
-      and meaning.has_byte(layout, access.base.pointee, access.offset.constant) {
+  claim if probe.terms.is_empty()
+      and not layout.is_void(pointee)
+      and meaning.has_byte(layout, pointee, probe.at) {
     not result.is_empty()
   }
 
@@ -126,8 +126,6 @@ fn Search.from_any_record(self, offset: Linear) -> List<Reading> {
 
   var found = List<Reading>()
   for id: TypeId, each in @layout.types {
-    invariant all_at(@layout, found, offset.constant, offset.terms)
-      and all_fit(@layout, found, @width)
     invariant meaning.all_from_records(@layout, found)
     invariant @misses_none_in_records(found, id, offset)
 
@@ -167,22 +165,6 @@ fn Search.around(self, pointee: TypeId, offset: Linear, has_direct: Bool) -> Lis
   // Nearly every record has an int in it, and what follows an int * is far likelier another int.
   if offset.constant >= 0 and @layout.types[pointee].shape is :scalar(_) { return [] }
   var found = @in_holders(pointee, offset.constant, offset.terms)
-  prove every way_out: [MemberId] {
-    every steps: [Step] {
-      if meaning.fit_outward(
-        @layout,
-        pointee,
-        @probe(offset.constant, offset.terms),
-        way_out,
-        steps,
-      ) is not none {
-        meaning.starts_at_member(steps)
-          and way_out.first() is some(first)
-          and @layout.types[pointee].held_in.has(first)
-      }
-    }
-  }
-
   found.retain(reading => not @is_repeat(reading, has_direct))
   found
 }
@@ -194,11 +176,7 @@ fn Search.is_repeat(self, reading: Reading, has_direct: Bool) -> Bool {
   }
 
   var retraced = 0
-  for at, step in reading.steps {
-    invariant if meaning.starts_at_member(reading.steps) {
-      if at <= 1 { retraced == 0 } else { meaning.goes_back(reading.way_out, reading.steps) }
-    }
-
+  for step in reading.steps {
     match step {
       :element(_, index) => if index.fixed() != 0 { return false }
       :member(id) => {
@@ -454,12 +432,7 @@ fn Search.members_in_reach(self, record: Record, at: Int, terms: [Term]) -> (Siz
   first = record.members.partition_point(each => @layout.members[each].offset <= at - span.below)
   end = record.members.partition_point(each => @layout.members[each].offset <= at + span.above)
   prove every position in 0..first { meaning.offset_of(@layout, record.members[position]) <= at }
-  prove every position in 0..first - 1 { not meaning.covers(@layout, record, position, at) }
   prove if end < record.members.size { meaning.offset_of(@layout, record.members[end]) > at }
-  prove every position in end..record.members.size {
-    meaning.offset_of(@layout, record.members[position]) > at
-  }
-
   (max(first - 1, 0), end)
 }
 
