@@ -99,6 +99,11 @@ fn peek_operator(input: Scanner) -> Operator? {
 // Applies an operator to `left`. Returns false and leaves it alone if the result isn't linear.
 fn apply(edit left: Linear, operator: Operator, right: Linear) -> Bool {
   claim if succeeds and not result { left == old left }
+  claim if succeeds
+      and (operator is :plus | :minus
+        or (operator is :times | :shift_left and right.terms.is_empty())) {
+    result
+  }
 
   // The sum has the right value, whatever its variables are. Other operators only take constants.
   claim if succeeds and result {
