@@ -7,6 +7,11 @@
 - Should an array of bases in an unnamed record be listed twice? If `*p` and `p[i]` have no reading,
   both `p[1].x` and `container_of(p, T, a[0])->a[1].x` are shown. In a named record only the first is.
   Dropping the second would take away a reading that users get today.
+- Should unsigned arithmetic wrap as it does in C? It doesn't, so `0xfffffffffffffff0 >> 60` is -1 and
+  not 15, and `char pad[8 + -sizeof(int) % 8]` has 4 bytes and not 12. That follows the rule on exact
+  integers below, but bends rules 1 and 6. Following C would take a type for every value.
+- Should an index that mentions a base be rewritten? A load such as `*(int *)(p + 4)` is printed as it
+  was written, so its 4 is still in bytes, though C would scale it by the size of `*p`.
 
 ## Rules that must always hold
 1. Every path that I'm shown is at exactly the address that I wrote, whatever its indexes are.
@@ -30,6 +35,8 @@
 - For keeping outer records from being tried, any reading counts, even a part, padding or one that a
   record further in has listed. A flexible array is inside its record, however far it goes.
 - An access that runs past its field is only shown if no reading is of the right width, or a part.
+- Padding belongs to one record. If a union's other member has a field there, both are readings, and
+  the padding ranks last.
 - A record that only wraps a field of the right width isn't another reading, unless the cast names it.
 - A cast's sign is ignored, and `_DWORD`, `undefined4` and the like match any scalar of their width.
 - A neighbor only counts if it has a reading of the right width. Declaring a base again cuts it off

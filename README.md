@@ -88,19 +88,44 @@ A million simple accesses take about 3 seconds. An access that 2,000 records cou
 5 ms. Every reading is worked out, so n levels of two-way unions can cost 2^n.
 
 ## What's proved, and what's tested
-Proved, for every table of records and every access:
-- Each path that the search finds adds up to exactly the access's offset, for all values of its indexes.
-- A reading that's marked as the right width starts at its field and has its size, and one that's
-  marked as a part doesn't.
-- Ranking puts the right width above every other reading, loses none, and gives two readings the same
-  rank just if they score the same.
+The proofs start from an access that's been read, as a constant plus multiples of variables, and from
+the table of laid-out records. They end at a ranked list of steps, before it's written as C. They hold
+for every run that doesn't crash.
+
+Proved:
+- **The table.** A record's members lie inside it, a struct's don't overlap, and an array is as large
+  as its elements.
+- **The address.** Each path adds up to exactly the access's offset, for all values of its indexes.
+- **The path.** It starts from what the base points to, from a record that holds that, or for `void *`
+  from a named record. Each step is a member or an element of the one before, and an array's index
+  that has no variables is in bounds.
+- **The fit.** A reading of the right width starts at its field and has its size. A part or an overrun
+  starts inside a scalar, and is what it's called. Padding is inside its record, and in none of that
+  record's members.
+- **Nothing is missed** among the scalars and the padding that the access starts in when its variables
+  are 0, except an overrun where something else fits. That's if the arrays on the way take up its
+  strides, outermost first, and no variable's step is as long as the array or the member that it's in.
+  It covers:
+  - `*p`, `p[n]` and `p[i]`, and for `void *`, each named record's `*p` and `p[i]`.
+  - The other members of each named enclosing record, however far out, if the access starts outside
+    the base and the named records in between. For a pointer to a scalar, it has to start before it.
+- **The ranks.** The right width ranks above every other reading, and two readings have the same rank
+  just if they score the same. Nearby accesses change no other part of a score.
+- **The ties.** An access's entry is made from just the readings that were found for it. It has all
+  of those that tie for first place, and the others just with `--all`.
+- Adding, subtracting, multiplying and shifting left keep an offset's value, as it's being read.
 
 Only tested:
-- Reading the input, laying records out, and writing a path as C. GCC confirms the address of every
-  printed path, and the size of every field of the right width, on random records for both targets.
-- That no reading is missed, and that padding is called padding. These are compared with a model that
-  lists every field of a generated record.
-- Which enclosing records are tried, and that they don't repeat a field. Generated records go up to
-  three out from the base, with and without indexes.
-- The scores for type, nearby accesses, distance and indexes, and the wording of the reasons.
-- That no input crashes it.
+- **Against GCC,** on random records and accesses for both targets: that members are where it puts
+  them, the rest of reading an access, and writing a path as C. It confirms the address of every
+  printed path for five sets of values, the size of every field of the right width, and which bytes are
+  bit-fields or padding. The accesses have casts, scaled pointers, shifts, negative hex and compound
+  indexes. This test is skipped where there's no GCC for x86.
+- **Against a model** that tries every field of generated records, up to three out from the base: that
+  there are no other readings and no repeats, and that whole records, whole arrays and indexes that
+  start out of bounds, such as `b[i - 1]` and `counts[c - 97]`, are found. It also gives each reading's
+  rank by type, distance and indexes, and what's printed for a tie. Its records have bit-fields,
+  packing, anonymous members and flexible arrays, and its bases may be scalars or `void`.
+- **Against a second model,** which compares readings in pairs: the scores for nearby accesses.
+- **By examples:** which input is refused, the wording of the reasons, and that no input crashes it.
+  Overflow and lookups by id are checked as it runs, so a slip there stops it.
