@@ -24,6 +24,12 @@ test described {
   "  // only a comment"                       => "nothing"
 }
 
+test "a constant is worked out in C's types" {
+  expect described("p + (0xfffffffffffffff0 >> 60)") == "p: struct s, 15"
+  expect described("p + (0xffffffff + 5)") == "p: struct s, 4"
+  expect described("p + (int)-4") == "p: struct s, -4"
+}
+
 test "an address needs just one base" {
   expect described(each("i + 4", "p + q", "2 * p", "4 - p", "p & 7"))
     == "2:1: expected one declared pointer, plus or minus an offset"

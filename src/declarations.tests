@@ -53,6 +53,15 @@ test described {
   `struct s { void (*f)(int; };`           => "1:22: ( is never closed"
 }
 
+test "a count is worked out in C's types" {
+  expect described(`struct s { char pad[8 + -sizeof(int) % 8]; int x; };`)
+    == "char[12] pad@0, int x@12 = 16"
+  expect described(`enum { TOP = 1 << 31 }; struct s { char a[9 + (TOP >> 28)]; };`)
+    == "char[1] a@0 = 1"
+  expect described(`enum e { BACK = -sizeof(int) }; struct s { enum e a; };`)
+    .ends_with("its values don't fit in 32 bits")
+}
+
 test "attributes pack and align" {
   expect described(`struct __attribute__((packed)) s { char a; int b; };`)
     == "char a@0, int b@1 = 5"
