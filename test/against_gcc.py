@@ -5,7 +5,8 @@ The records are random, with unions, anonymous members, bit-fields and packing. 
 with casts, scaled pointers, shifts and indexes that aren't linear. Each reading becomes a static
 assertion that it equals the access as it was written, for several values of its indexes.
 
-GCC also says which bytes each member has, so that none is missed and padding is called padding.
+GCC also says which bytes each member has, so that none is missed and padding is called padding,
+and what arithmetic on constants comes to.
 """
 import collections
 import os
@@ -29,6 +30,14 @@ TARGETS = {"x86-64": 64, "i386": 32}
 # GCC can't work out a load as it compiles, so it's given the third value in place of this one.
 LOAD = "*(short *)(p + 6)"
 INDEX_VALUES = [(0, 0, 0), (1, 0, 2), (0, 1, -1), (-6, 2, 1), (7, -3, 5)]
+
+NAMED_CONSTANTS = """
+#define ALL 0xffffffff
+#define WORD sizeof(long)
+#define ONE 1UL
+enum sign { BACK = -3, TOP = 1 << 31 };
+enum flags { LOW = 1u, HIGH = 1UL << 31, NEXT, INSIDE = -HIGH / 0x10000000 % 7 };
+"""
 
 Access = collections.namedtuple("Access", "line address width")
 
@@ -198,16 +207,58 @@ def run_program(source, lines, target):
     return run.stdout
 
 
-def check_addresses(seed, target):
-    rng = random.Random(seed)
-    bodies, source = records(rng)
-    lines, by_number = accesses(rng, [*bodies, "void", "int", "char"], TARGETS[target])
+def confirm_paths(source, lines, by_number, seed, target):
     blocks = list(assertions(by_number, run_program(source, lines, target)))
     macro = "#define CONTAINER(q, T, m) ((T *)((char *)(q) - __builtin_offsetof(T, m)))\n"
     function = "void f(void) {\n" + "\n".join(blocks) + "\n}\n"
     result = compile_c(source + macro + function, TARGETS[target], "-fsyntax-only")
     assert result.returncode == 0, f"seed {seed}, {target}:\n{source}{result.stderr[:2000]}"
     return len(blocks)
+
+
+def check_addresses(seed, target):
+    rng = random.Random(seed)
+    bodies, source = records(rng)
+    lines, by_number = accesses(rng, [*bodies, "void", "int", "char"], TARGETS[target])
+    return confirm_paths(source, lines, by_number, seed, target)
+
+
+def constant(rng, depth=0):
+    """Writes arithmetic on constants of every integer type, many of them near where it wraps."""
+    roll = rng.random()
+    if depth == 3 or roll < 0.2:
+        number = rng.choice([rng.randint(0, 40), 2 ** rng.choice([8, 16, 31, 32, 63, 64]) - rng.randint(1, 20), 2**31])
+        literal = rng.choice([f"{number}", f"{number:#x}", f"0{number:o}"]) + rng.choice(["", "", "u", "L", "UL", "ll", "ULL"])
+        measure = f"{rng.choice(['sizeof', '_Alignof'])}({rng.choice(SCALARS)})"
+        return rng.choice([literal] * 3 + [measure, rng.choice(re.findall(r"\b[A-Z]{3,}\b", NAMED_CONSTANTS))])
+    left = constant(rng, depth + 1)
+    if roll < 0.3:
+        return f"-({left})"
+    if roll < 0.45:
+        return f"({rng.choice(INTEGERS + BUILT_IN + ['char', 'unsigned', 'enum sign', 'enum flags'])})({left})"
+    if roll < 0.6:
+        return f"({left} {rng.choice(['<<', '>>'])} {rng.choice([1, 4, 28, 31, 60, 63])}{rng.choice(['', 'u', 'UL'])})"
+    return f"({left} {rng.choice('+-*/%&|^')} {constant(rng, depth + 1)})"
+
+
+def check_constants(seed, target):
+    """Uses each constant as a count, an offset and a stride, unless GCC warns about it."""
+    rng, source = random.Random(seed), PREAMBLE + NAMED_CONSTANTS
+    drawn = [f"({constant(rng)}) % 61" for _ in range(200)]
+    declarations = [f"struct c{at} {{ char pad[{text} + 61]; }};" for at, text in enumerate(drawn)]
+    command = ["gcc", f"-m{TARGETS[target]}", "-ffreestanding", "-fsyntax-only", "-xc", "-"]
+    tried = "\n".join([source, "#line 1", *declarations])
+    warnings = subprocess.run(command, input=tried, text=True, capture_output=True).stderr
+    undefined = {int(line) - 1 for line in re.findall(r"<stdin>:(\d+):", warnings)}
+    lines, by_number = ["char *p;"], {}
+    for at, text in enumerate(drawn):
+        if at in undefined:
+            continue
+        source += declarations[at] + "\n"
+        for address in [f"p + sizeof(struct c{at})", f"p + {text}", f"p + i * (long)({text})"]:
+            lines.append(address)
+            by_number[len(lines)] = ("char", Access(address, address, None))
+    return confirm_paths(source, lines, by_number, seed, target)
 
 
 def member_bytes(bodies, source, bits):
@@ -287,7 +338,9 @@ def main():
     assert count > 5000 * seeds, f"only {count} assertions were made"
     asked = sum(check_padding(seed, target) for seed in range(3 * seeds) for target in TARGETS)
     assert asked > 200 * seeds, f"only {asked} bytes were asked about"
-    print(f"GCC agreed with {count} assertions, and about {asked} bytes")
+    constants = sum(check_constants(seed, target) for seed in range(seeds) for target in TARGETS)
+    assert constants > 1000 * seeds, f"only {constants} assertions were made about constants"
+    print(f"GCC agreed with {count + constants} assertions, and about {asked} bytes")
 
 
 main()
