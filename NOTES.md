@@ -7,9 +7,6 @@
 - Should an array of bases in an unnamed record be listed twice? If `*p` and `p[i]` have no reading,
   both `p[1].x` and `container_of(p, T, a[0])->a[1].x` are shown. In a named record only the first is.
   Dropping the second would take away a reading that users get today.
-- Should unsigned arithmetic wrap as it does in C? It doesn't, so `0xfffffffffffffff0 >> 60` is -1 and
-  not 15, and `char pad[8 + -sizeof(int) % 8]` has 4 bytes and not 12. That follows the rule on exact
-  integers below, but bends rules 1 and 6. Following C would take a type for every value.
 - Should an index that mentions a base be rewritten? A load such as `*(int *)(p + 4)` is printed as it
   was written, so its 4 is still in bytes, though C would scale it by the size of `*p`.
 
@@ -42,9 +39,11 @@
 - A neighbor only counts if it has a reading of the right width. Declaring a base again cuts it off
   from the accesses before. Control flow isn't known, so an index's name means one value across them.
 - Bit-fields have no address. Those that share bytes are named together, beside those bytes' address.
-- Arithmetic that isn't linear, a narrowing cast or a load, such as `i & 7`, is an index of its own.
-- Arithmetic is on exact integers, except that a literal such as `0xfffffffffffffff0` in an access is
-  negative, at the target's pointer width.
+- A load, a variable's narrowing cast or arithmetic that isn't linear, such as `i & 7`, is an index of its own.
+- Arithmetic on constants alone follows C's types, so unsigned ones wrap. Signed overflow is refused,
+  except that `1 << 31` is negative, as in GCC, and that in an access an int that overflows becomes 64 bits.
+- Arithmetic on variables is on exact integers. A constant there is signed and as wide as a pointer,
+  so `0xfffffffffffffff0` is -16.
 - An enum that needs more than 32 bits or can't be worked out, and a typedef or an enum whose attributes
   change its layout, are refused only where their layout is needed.
 - A type, an offset or a width above 2^48 bytes is refused, and so is syntax that nests over 256 deep.

@@ -113,14 +113,15 @@ Proved:
   just if they score the same. Nearby accesses change no other part of a score.
 - **The ties.** An access's entry is made from just the readings that were found for it. It has all
   of those that tie for first place, and the others just with `--all`.
-- Adding, subtracting, multiplying and shifting left keep an offset's value, as it's being read.
+- Adding, subtracting, multiplying and shifting left keep the value of a sum that has variables, as
+  it's being read. A signed sum, difference or product of two constants is exact.
 
 Only tested:
 - **Against GCC,** on random records and accesses for both targets: that members are where it puts
   them, the rest of reading an access, and writing a path as C. It confirms the address of every
   printed path for five sets of values, the size of every field of the right width, and which bytes are
   bit-fields or padding. The accesses have casts, scaled pointers, shifts, negative hex and compound
-  indexes. This test is skipped where there's no GCC for x86.
+  indexes. It also works out constants of every integer type. This test is skipped where there's no GCC for x86.
 - **Against a model** that tries every field of generated records, up to three out from the base: that
   there are no other readings and no repeats, and that whole records, whole arrays and indexes that
   start out of bounds, such as `b[i - 1]` and `counts[c - 97]`, are found. It also gives each reading's

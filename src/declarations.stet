@@ -4,6 +4,7 @@ import ./attributes { Attributes }
 import ./declarators { Declarator }
 import ./directives
 import ./expressions
+import ./integers { Constant }
 import ./layout { Definition, Field, TypeId }
 import ./scope { Scope }
 import ./tokens
@@ -255,8 +256,8 @@ fn read_enum(edit scope: Scope, edit input: Scanner) -> TypeId {
 
   // Headers have many enums that no record uses, so a hard one is only refused where it's used.
   body = input
-  var problem: Text? = none
-  read_enumerators(edit scope, edit input) catch scan.ParseError(e) {
+  var problem: Text? = none, values = Map<Text, i128>()
+  read_enumerators(edit scope, edit input, edit values) catch scan.ParseError(e) {
     problem = "on line {e.line}, {e.message}"
     input = body
     tokens.skip_past(edit input, '{', '}')
@@ -271,25 +272,39 @@ fn read_enum(edit scope: Scope, edit input: Scanner) -> TypeId {
     scope.layout.add_scalar(name, :integer, 4)
   }
 
+  if values.all((_, value) => value >= 0) { scope.unsigned_types.add(id) }
+
+  // After the braces, a constant that's too large for an int has the enum's own type.
+  for constant, value in values {
+    if i32.of(value) is not none { continue }
+    if problem is none {
+      scope.constants[constant] = Constant { value, type_of: :uint32 }
+    } else {
+      _ = scope.constants.swap_remove(constant)
+    }
+  }
+
   scope.tags[name] = id
   id
 }
 
-fn read_enumerators(edit scope: Scope, edit input: Scanner) {
-  var next = 0, needs_signed = false, needs_unsigned = false
+fn read_enumerators(edit scope: Scope, edit input: Scanner, edit values: Map<Text, i128>) {
+  var next = integers.exactly(0, :int32), needs_signed = false, needs_unsigned = false
   while not input.eat_token("}") {
     constant = tokens.eat_name(edit input) else fail input.error("expected a name")
-    value = if input.eat_token("=") {
-      expressions.read_constant(edit scope, edit input)
+    given = if input.eat_token("=") {
+      expressions.read_number(edit scope, edit input)
     } else {
-      next
+      next else fail input.error("its values overflow")
     }
 
     if input.skip_to_token() != '}' { input.expect_token(",") }
-    needs_signed = needs_signed or u32.of(value) is none
-    needs_unsigned = needs_unsigned or i32.of(value) is none
+    needs_signed = needs_signed or u32.of(given.value) is none
+    needs_unsigned = needs_unsigned or i32.of(given.value) is none
     if needs_signed and needs_unsigned { fail input.error("its values don't fit in 32 bits") }
-    scope.constants[constant] = value
-    next = value + 1
+    number = integers.exactly(given.value, :int32) else given
+    scope.constants[constant] = number
+    values[constant] = number.value
+    next = integers.exactly(number.value + 1, number.type_of)
   }
 }

@@ -46,6 +46,8 @@ test described {
   `struct s { void x[2]; };`               => "1:17: the layout of void isn't known"
   `struct s { int x[-1]; };`               => "1:18: an array can't have -1 elements"
   `struct s { int x[1L << 60]; };`         => "1:16: this array is too large"
+  `struct s { int x[-1UL]; };`             => "1:18: 18446744073709551615 is too large"
+  `struct s { int x[(long)(int *)4]; };`   => "1:18: expected an integer of at most 64 bits"
   `struct s { char x[1L << 48], y; };`     => "1:8: struct s is too large"
   `struct s { int x; union { int x; }; };` => "1:8: struct s has two members named x"
   `struct s { struct s { int x; } y; };`   => "1:8: struct s is defined twice"

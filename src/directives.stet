@@ -32,7 +32,11 @@ fn read_line(edit scope: Scope, edit line: Scanner) -> Bool {
 
       // Only a single operand means the same wherever it's pasted in.
       value = expressions.read_operand(edit scope, edit line, :constant)
-      scope.constants[name] = value.sum.constant
+      if value.number is some(number) {
+        scope.constants[name] = number
+      } else {
+        _ = scope.constants.swap_remove(name)
+      }
     }
     else => return false
   }

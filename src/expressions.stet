@@ -2,6 +2,7 @@
 import scan { Scanner }
 import ./declarations
 import ./declarators
+import ./integers { Constant, Operator }
 import ./layout { TypeId }
 import ./linear { Linear }
 import ./scope { Scope }
@@ -10,24 +11,26 @@ import ./tokens
 // Only an address may have variables.
 pub type Context = constant | address
 
-// After a cast to a pointer, a value has a pointee, whose size scales what's added to it.
-pub data Value { sum: Linear, pointee: TypeId? = none }
+pub data Value {
+  sum: Linear,
+  pointee: TypeId? = none,   // After a cast to a pointer, its size scales what's added.
+  number: Constant? = none,  // Its value in C's types, if it's made of constants alone
+}
 
-table Operator | symbol: Str | precedence: Int {
-  bit_or       | "|"         | 1
-  bit_xor      | "^"         | 2
-  bit_and      | "&"         | 3
-  shift_left   | "<<"        | 4
-  shift_right  | ">>"        | 4
-  plus         | "+"         | 5
-  minus        | "-"         | 5
-  times        | "*"         | 6
-  divided_by   | "/"         | 6
-  modulo       | "%"         | 6
+fn value_of(scope: Scope, number: Constant) -> Value {
+  Value { sum: Linear { constant: number.as_offset(scope.layout.target) }, number }
+}
+
+pub fn read_number(edit scope: Scope, edit input: Scanner) -> Constant {
+  at = tokens.next_offset(edit input)
+  read_sum(edit scope, edit input, :constant).number
+    else fail input.error_at(at, "expected an integer of at most 64 bits")
 }
 
 pub fn read_constant(edit scope: Scope, edit input: Scanner) -> Int {
-  read_sum(edit scope, edit input, :constant).sum.constant
+  at = tokens.next_offset(edit input)
+  value = read_number(edit scope, edit input).value
+  Int.of(value) else fail input.error_at(at, "{value} is too large")
 }
 
 // Reads operands for as long as their operators bind at least as tightly as `precedence`.
@@ -43,6 +46,14 @@ pub fn read_sum(
     input.expect_token(operator.symbol)
     if operator is :minus and input.peek_byte() == '-' { fail input.error("-- changes a variable") }
     var right = read_sum(edit scope, edit input, context, operator.precedence + 1)
+    if left.number is some(a) and right.number is some(b) {
+      number = folded(context, a, operator, b)
+        else fail input.error_at(start, "this overflows, or divides by zero")
+      left = value_of(scope, number)
+      continue
+    }
+
+    left.number = none
     is_linear = {
       scale_for_pointer(scope, input, start, edit left, operator, edit right)
       apply(edit left.sum, operator, right.sum)
@@ -105,7 +116,7 @@ fn apply(edit left: Linear, operator: Operator, right: Linear) -> Bool {
     result
   }
 
-  // The sum has the right value, whatever its variables are. Other operators only take constants.
+  // The sum has the right value, whatever its variables are. No other operator is linear.
   claim if succeeds and result {
     every values: [Int] {
       (a, b) = ((old left).value(values), right.value(values))
@@ -114,7 +125,7 @@ fn apply(edit left: Linear, operator: Operator, right: Linear) -> Bool {
         :minus => left.value(values) == a - b
         :times => left.value(values) == a * b
         :shift_left => 0 <= b < 63 and left.value(values) == a * (1 << b)
-        else => (old left).terms.is_empty() and right.terms.is_empty() and left.terms.is_empty()
+        else => false
       }
     }
   }
@@ -135,24 +146,17 @@ fn apply(edit left: Linear, operator: Operator, right: Linear) -> Bool {
       if not 0 <= bits < 63 { fail linear.Overflow {} }
       left.multiply(1 << bits)
     }
-    (_, some(a), some(b)) => left.constant = folded(a, operator, b) else fail linear.Overflow {}
     else => return false
   }
 
   true
 }
 
-// Works out the operators that are only linear on constants.
-fn folded(a: Int, operator: Operator, b: Int) -> Int? {
-  match operator {
-    :bit_or => a | b
-    :bit_xor => a ^ b
-    :bit_and => a & b
-    :shift_right => if 0 <= b < 64 { a >> b } else { none }
-    :divided_by => a.checked_div(b)
-    :modulo => a - (try a.checked_div(b)) * b
-    :shift_left | :plus | :minus | :times => panic("apply does the linear operators")
-  }
+// An access may leave out the L that C needs to reach far into a record, as in 40 * 100000000.
+fn folded(context: Context, left: Constant, operator: Operator, right: Constant) -> Constant? {
+  if integers.apply(left, operator, right) is some(number) { return number }
+  if context is :constant or left.type_of.bytes == 8 { return none }
+  integers.apply(Constant { ..left, type_of: :int64 }, operator, right)
 }
 
 // Makes a variable for something that isn't linear, so that it can still be an index.
@@ -181,13 +185,15 @@ pub fn read_operand(edit scope: Scope, edit input: Scanner, context: Context) ->
   start = tokens.next_offset(edit input)
   if input.eat("--") { fail input.error_at(start, "-- changes a variable") }
   if input.eat("-") {
-    var negated = read_operand(edit scope, edit input, context).sum
-    negated.multiply(-1) catch _ { fail input.error_at(start, "this overflows") }
-    if context is :constant and is_unsigned_literal(input.text_since(start + 1).trim()) {
-      fail input.error_at(start, "an unsigned number can't be negative")
+    var negated = read_operand(edit scope, edit input, context)
+    if negated.number is some(number) {
+      opposite = folded(context, Constant { ..number, value: 0 }, :minus, number)
+        else fail input.error_at(start, "this overflows")
+      return value_of(scope, opposite)
     }
 
-    return Value { sum: negated }
+    negated.sum.multiply(-1) catch _ { fail input.error_at(start, "this overflows") }
+    return Value { sum: negated.sum }
   }
 
   // What's loaded from memory can be an index, though nothing is known about it.
@@ -201,7 +207,7 @@ pub fn read_operand(edit scope: Scope, edit input: Scanner, context: Context) ->
     if declarations.starts_type(scope, input) {
       target = read_type_name(edit scope, edit input)
       operand = read_operand(edit scope, edit input, context)
-      return cast(edit scope, input, start, context, target, operand.sum)
+      return cast(edit scope, input, start, target, operand)
     }
 
     value = read_sum(edit scope, edit input, context)
@@ -210,10 +216,11 @@ pub fn read_operand(edit scope: Scope, edit input: Scanner, context: Context) ->
   }
 
   if tokens.peek_name(input) is "sizeof" | "_Alignof" | "__alignof__" {
-    return Value { sum: Linear { constant: read_measure(edit scope, edit input) } }
+    bytes = read_measure(edit scope, edit input)
+    return value_of(scope, integers.cast(bytes, scope.layout.target.pointer_size, is_signed: false))
   }
 
-  Value { sum: read_word(edit scope, edit input, context) }
+  read_word(edit scope, edit input, context)
 }
 
 // Reads the size or the alignment of a type.
@@ -235,10 +242,6 @@ fn read_measure(edit scope: Scope, edit input: Scanner) -> Int {
   }
 }
 
-fn is_unsigned_literal(text: Str) -> Bool {
-  tokens.number_value(text) is not none and (text.has('u') or text.has('U'))
-}
-
 // Reads the type in a cast or a sizeof, and the parenthesis after it.
 fn read_type_name(edit scope: Scope, edit input: Scanner) -> TypeId {
   base = declarations.read_type(edit scope, edit input)
@@ -252,48 +255,39 @@ fn cast(
   edit scope: Scope,
   input: Scanner,
   start: Size,
-  context: Context,
   target: TypeId,
-  take sum: Linear,
+  take operand: Value,
 ) -> Value {
-  if scope.layout.pointee(target) is some(pointee) { return Value { sum, pointee } }
+  if scope.layout.pointee(target) is some(pointee) { return Value { sum: operand.sum, pointee } }
   size = scope.layout.types[target].size
   if scope.layout.types[target].shape is not :scalar(:integer | :unknown) {
     fail input.error_at(start, "expected a cast to an integer or a pointer")
   }
 
-  value_bits = if scope.layout.types[target].name == "_Bool" { 1 } else { 8 * size - 1 }
-  always_fits = sum.fixed() is some(number) and number >= 0 and number.bit_width() <= value_bits
-  if always_fits or (context is :address and size >= scope.layout.target.pointer_size) {
-    return Value { sum }
+  if operand.number is some(number) and size <= 8 {
+    is_bool = scope.layout.types[target].name == "_Bool"
+    value: i128 = if is_bool { Int(number.value != 0) } else { number.value }
+    return value_of(scope, integers.cast(value, size, not scope.unsigned_types.has(target)))
   }
 
-  if context is :constant { fail input.error_at(start, "this cast may change its value") }
+  if size >= scope.layout.target.pointer_size { return Value { sum: operand.sum } }
 
   // A cast that may drop bits isn't linear.
   Value { sum: linear.variable(scope.variable_id(input.text_since(start))) }
 }
 
 // Reads a name or a number.
-fn read_word(edit scope: Scope, edit input: Scanner, context: Context) -> Linear {
+fn read_word(edit scope: Scope, edit input: Scanner, context: Context) -> Value {
   start = tokens.next_offset(edit input)
   if tokens.eat_name(edit input) is some(name) {
-    if scope.constants.get(name) is some(constant) { return Linear { constant } }
+    if scope.constants.get(name) is some(number) { return value_of(scope, number) }
     if context is :constant { fail input.error_at(start, "{name} isn't a known constant") }
-    return linear.variable(scope.variable_id(name))
+    return Value { sum: linear.variable(scope.variable_id(name)) }
   }
 
   literal = input.eat_word(tokens.word_bytes)
   if literal.is_empty() { fail input.error("expected a number or a name") }
-  number = tokens.number_value(literal) else fail input.error_at(start, "{literal} isn't a number")
-
-  // Addresses wrap around, and decompilers print -16 as 0xfffffffffffffff0.
-  if context is :address {
-    return match scope.layout.target {
-      :x86_64 => Linear { constant: Int.wrap(number) }
-      :i386 => Linear { constant: i32.wrap(number) }
-    }
-  }
-
-  Linear { constant: Int.of(number) else fail input.error_at(start, "{literal} is too large") }
+  number = integers.literal(literal, scope.layout.target)
+    else fail input.error_at(start, "{literal} isn't a number")
+  value_of(scope, number)
 }

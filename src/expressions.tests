@@ -1,7 +1,7 @@
 // Returns the sum that an expression reduces to, or else the error's message.
 fn reduced(text: Str, context: Context = :address) -> Text {
   var names = Scope.new(), input = tokens.scanner(text)
-  names.constants["TEN"] = 10
+  names.constants["TEN"] = Constant { value: 10, type_of: :int32 }
   value = read_sum(edit names, edit input, context) catch e {
     return match e {
       scan.ParseError(error) => error.message
@@ -60,30 +60,36 @@ test "a narrowing cast or a load is an index of its own" {
   expect reduced("8 * *(int *)(p + 4)") == "8*(*(int *)(p + 4))"
 }
 
-test "a cast to _Bool only keeps 0 and 1" {
+test "a cast of a constant has C's value" {
   expect reduced("(_Bool)1 + (bool)0 + (char)127") == "128"
-  expect reduced("(_Bool)2 + (char)128") == "(_Bool)2 + (char)128"
-  expect reduced("(bool)2", :constant) == "this cast may change its value"
+  expect reduced("(_Bool)2 + (char)128") == "-127"
+  expect reduced("(bool)2", :constant) == "1"
+  expect reduced("(char)300 + (_BYTE)-1", :constant) == "299"
+}
+
+test "unsigned constants wrap, and signed ones don't" {
+  expect reduced("-1UL >> 60", :constant) == "15" and reduced("-1u >> 28", :constant) == "15"
+  expect reduced("0xffffffffffffffff * 0xffffffffffffffff", :constant) == "1"
+  expect reduced(each("40 * 100000000", "1 << 32", "3 << 31"), :constant)
+    == "this overflows, or divides by zero"
+  expect reduced("40 * 100000000 + (1 << 32)") == "8294967296"
 }
 
 test "bad casts are refused" {
   expect reduced("(int *)p * 2") == "a pointer can only have a number added or subtracted"
   expect reduced("(struct s *)p + 1") == "the layout of struct s isn't known"
   expect reduced("(float)i") == "expected a cast to an integer or a pointer"
-  expect reduced("(char)300", :constant) == "this cast may change its value"
 }
 
 test "bad arithmetic is refused" {
-  expect reduced(each("1 / 0", "1 % 0", "1 << 63", "1 >> 64", "i * 0x4000000000000000 * 2"))
+  expect reduced(each("1 / 0", "1 % 0", "2 << 63", "1 >> 64", "i * 0x4000000000000000 * 2"))
     == "this overflows, or divides by zero"
   expect reduced("i * 0x4000000000000000 + i * 0x4000000000000000")
     == "this overflows, or divides by zero"
-  expect reduced("-0x8000000000000000") == "this overflows"
+  expect reduced(each("-(1L << 63)", "-(i * 0x8000000000000000)")) == "this overflows"
   expect reduced(each("--i", "j--i")) == "-- changes a variable"
   expect reduced("4 +") == "expected a number or a name"
-  expect reduced("-1UL", :constant) == "an unsigned number can't be negative"
   expect reduced("4x") == "4x isn't a number"
   expect reduced("n + 1", :constant) == "n isn't a known constant"
-  expect reduced("0xffffffffffffffff", :constant) == "0xffffffffffffffff is too large"
   expect reduced("(".repeat(1000)) == "too deep"
 }

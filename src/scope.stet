@@ -1,4 +1,5 @@
 // The names that the declarations and the accesses have introduced.
+import ./integers { Constant }
 import ./layout { Alignment, Kind, Layout, Target, TypeId }
 import ./linear { Linear }
 
@@ -9,7 +10,8 @@ pub data Scope {
   layout: Layout,
   type_names: Map<Text, TypeId> = Map(),  // Built-in types and typedefs
   tags: Map<Text, TypeId> = Map(),        // Keys such as "struct item"
-  constants: Map<Text, Int> = Map(),
+  unsigned_types: Set<TypeId> = Set(),
+  constants: Map<Text, Constant> = Map(),
   pack: Alignment? = none,  // From #pragma pack
   saved_packs: List<Alignment?> = [],
   unsupported: Map<TypeId, Text> = Map(),  // Why a type has no layout, though it was defined
@@ -59,6 +61,7 @@ pub fn Scope.new(target: Target = :x86_64) -> Scope {
   scope.type_names["__builtin_va_list"] = scope.layout.add_incomplete("va_list")
   for (names, kind, size) in built_in_types + target_types(target) {
     id = scope.layout.add_scalar(names.cut(',').0, kind, size)
+    if names.starts_with("unsigned") or kind is :unknown { scope.unsigned_types.add(id) }
     for name in names.split(',') { scope.type_names[name] = id }
   }
 
