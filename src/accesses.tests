@@ -30,6 +30,12 @@ test "a constant is worked out in C's types" {
   expect described("p + (int)-4") == "p: struct s, -4"
 }
 
+test "a base inside an index is written so that C adds bytes to it" {
+  expect described("p + 4 * *(int *)(p + 4)") == "p: struct s, 4*(*(int *)((char *)p + 4))"
+  expect described("p + (q - p) / 4") == "p: struct s, ((char *)q - (char *)p) / 4"
+  expect described("p + (int)(long)(8 + q)") == "p: struct s, (int)(long)(8 + (char *)q)"
+}
+
 test "an address needs just one base" {
   expect described(each("i + 4", "p + q", "2 * p", "4 - p", "p & 7"))
     == "2:1: expected one declared pointer, plus or minus an offset"
