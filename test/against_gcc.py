@@ -27,8 +27,15 @@ INTEGERS = ["_Bool", "signed char", "unsigned char", "short", "int", "long", "lo
 STRIDES = [0, 0, 0, 1, 2, 4, 8, 12, 16, 24, 32, -4, -8]
 TARGETS = {"x86-64": 64, "i386": 32}
 
-# GCC can't work out a load as it compiles, so it's given the third value in place of this one.
-LOAD = "*(short *)(p + 6)"
+# Indexes that mention the base.
+FROM_BASE = [
+    "*(short *)p",
+    "*(short *)(p + 2)",
+    "*(short *)(2*i + p - 1)",
+    "*(short *)((int *)(p + 1) - 1)",
+    "*(short *)((long)p + 3)",
+    "(short)(long)(p - 2)",
+]
 INDEX_VALUES = [(0, 0, 0), (1, 0, 2), (0, 1, -1), (-6, 2, 1), (7, -3, 5)]
 
 NAMED_CONSTANTS = """
@@ -98,7 +105,7 @@ def operand(rng, depth):
         return f"({arithmetic(rng, depth + 1)})"
     if roll < 0.3:
         return f"({rng.choice(INTEGERS)}){operand(rng, depth)}"
-    return rng.choice(["i", "i", "i", "j", "j", "-i", "1", "2", "3", "(-5)", LOAD])
+    return rng.choice(["i", "i", "i", "j", "j", "-i", "1", "2", "3", "(-5)", rng.choice(FROM_BASE)])
 
 
 def arithmetic(rng, depth):
@@ -171,7 +178,9 @@ def accesses(rng, pointees, bits):
 
 
 def with_base(expression, pointee):
-    return re.sub(r"\bp\b", f"(({pointee} *)0x100000)", expression.replace(LOAD, "loaded"))
+    """GCC can't work out a load as it compiles, so each one gives the low bits of its address."""
+    expression = expression.replace("*(short *)", "(short)(long)")
+    return re.sub(r"\bp\b", f"(({pointee} *)(0x100000 + low))", expression)
 
 
 def assertions(by_number, output):
@@ -186,8 +195,9 @@ def assertions(by_number, output):
             claim = f"(unsigned long)({'&' if is_field else ''}{path}) == (unsigned long)({original})"
             if is_field and access.width:
                 claim += f" && sizeof({path}) == {access.width}"
-            for i, j, loaded in INDEX_VALUES if re.search(r"\b(i|j|loaded)\b", path) else INDEX_VALUES[-1:]:
-                values = f"enum {{ i = {i}, j = {j}, loaded = {loaded} }};"
+            has_index = re.search(r"\b[ij]\b|\(short", reading.group(1))
+            for i, j, low in INDEX_VALUES if has_index else INDEX_VALUES[-1:]:
+                values = f"enum {{ i = {i}, j = {j}, low = {low} }};"
                 yield f'{{ {values} _Static_assert({claim}, "{pointee} *p; {access.line} is {row}"); }}'
         elif row.startswith("  no reading:"):
             assert pointee != "char", f"any address is p[...] for a char *p, but not {access.line}"
