@@ -7,8 +7,6 @@
 - Should an array of bases in an unnamed record be listed twice? If `*p` and `p[i]` have no reading,
   both `p[1].x` and `container_of(p, T, a[0])->a[1].x` are shown. In a named record only the first is.
   Dropping the second would take away a reading that users get today.
-- Should an index that mentions a base be rewritten? A load such as `*(int *)(p + 4)` is printed as it
-  was written, so its 4 is still in bytes, though C would scale it by the size of `*p`.
 
 ## Rules that must always hold
 1. Every path that I'm shown is at exactly the address that I wrote, whatever its indexes are.
@@ -40,6 +38,8 @@
   from the accesses before. Control flow isn't known, so an index's name means one value across them.
 - Bit-fields have no address. Those that share bytes are named together, beside those bytes' address.
 - A load, a variable's narrowing cast or arithmetic that isn't linear, such as `i & 7`, is an index of its own.
+- An index is printed as it was written, but with `(char *)` before a base that C would scale, as in
+  `a[*(int *)((char *)p + 4)]`. A load from such a sum needs a cast.
 - Arithmetic on constants alone follows C's types, so unsigned ones wrap. Signed overflow is refused,
   except that `1 << 31` is negative, as in GCC, and that in an access an int that overflows becomes 64 bits.
 - Arithmetic on variables is on exact integers. A constant there is signed and as wide as a pointer,

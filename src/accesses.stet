@@ -68,9 +68,11 @@ fn read_declaration(
     name = declarator.name else fail input.error("expected a name")
     variable = scope.variable_id(name)
     _ = scope.constants.swap_remove(name)
+    _ = scope.scaled_bases.swap_remove(name)
     if scope.layout.pointee(declarator.type_id) is some(pointee) {
       if not scope.layout.is_void(pointee) {
         declarators.require_complete(scope, input, pointee, declarator.at)
+        if scope.layout.types[pointee].size != 1 { scope.scaled_bases.add(name) }
       }
 
       bases[variable] = Base { variable, pointee, declared_on: line }

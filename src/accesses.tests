@@ -36,6 +36,18 @@ test "a base inside an index is written so that C adds bytes to it" {
   expect described("p + (int)(long)(8 + q)") == "p: struct s, (int)(long)(8 + (char *)q)"
 }
 
+test "an index that C would read the same way is left as it's written" {
+  index = each(
+    "*q",
+    "*(int *)q",
+    "*(int *)((long)q + 4)",
+    "*(int *)(struct p *)i",
+    "*(c + 1)",
+    "*(int *)(r + 1)",
+  )
+  expect described("char *c; int *r; long r;\np + {index}") == "p: struct s, {index}"
+}
+
 test "an address needs just one base" {
   expect described(each("i + 4", "p + q", "2 * p", "4 - p", "p & 7"))
     == "2:1: expected one declared pointer, plus or minus an offset"
@@ -43,6 +55,7 @@ test "an address needs just one base" {
 
 test described {
   "*(p + 4)"           => "2:1: expected a cast, as in *(int *)(p + 4)"
+  "p + *(q + 8)"       => "2:5: expected a cast, as in *(int *)(p + 4)"
   "*(void *)p"         => "2:1: the layout of void isn't known"
   "\n\np : 0"          => "4:5: an access can't be 0 bytes wide"
   "p + (1L << 60) * i" => "2:1: this offset is larger than any record"

@@ -176,7 +176,26 @@ fn compound(
     return Linear { terms: [linear.Term { variable: scope.variable_id(product, true), factor }] }
   }
 
-  linear.variable(scope.variable_id(text, is_compound: true))
+  linear.variable(scope.variable_id(as_c(scope, text), is_compound: true))
+}
+
+// An access adds bytes to a base, so an index's text needs (char *) for C to read it the same way.
+// A name after a cast or a * isn't added to as it is, and one after a word is a tag.
+fn as_c(scope: Scope, text: Str) -> Text {
+  var input = tokens.scanner(text), written = "", done = 0, may_be_added = true
+  while input.skip_to_token() is some(byte) {
+    at = input.offset()
+    word = input.eat_while(tokens.word_bytes)
+    if may_be_added and scope.scaled_bases.has(word) {
+      written.add("{text[done..at]}(char *)")
+      done = at
+    }
+
+    if word.is_empty() { _ = input.next() }
+    may_be_added = word.is_empty() and byte is not ')' | '*'
+  }
+
+  written + text[done..]
 }
 
 pub fn read_operand(edit scope: Scope, edit input: Scanner, context: Context) -> Value {
@@ -199,7 +218,12 @@ pub fn read_operand(edit scope: Scope, edit input: Scanner, context: Context) ->
   // What's loaded from memory can be an index, though nothing is known about it.
   if context is :address and input.eat("*") {
     loaded = read_operand(edit scope, edit input, context).pointee
-    sum = linear.variable(scope.variable_id(input.text_since(start), is_compound: true))
+    text = as_c(scope, input.text_since(start))
+    if loaded is none and text != input.text_since(start) {
+      fail input.error_at(start, "expected a cast, as in *(int *)(p + 4)")
+    }
+
+    sum = linear.variable(scope.variable_id(text, is_compound: true))
     return Value { sum, pointee: if loaded is some(id) { scope.layout.pointee(id) } else { none } }
   }
 
@@ -273,7 +297,7 @@ fn cast(
   if size >= scope.layout.target.pointer_size { return Value { sum: operand.sum } }
 
   // A cast that may drop bits isn't linear.
-  Value { sum: linear.variable(scope.variable_id(input.text_since(start))) }
+  Value { sum: linear.variable(scope.variable_id(as_c(scope, input.text_since(start)))) }
 }
 
 // Reads a name or a number.

@@ -17,6 +17,7 @@ pub data Scope {
   unsupported: Map<TypeId, Text> = Map(),  // Why a type has no layout, though it was defined
   variables: List<Variable> = [],
   variable_ids: Map<Text, Size> = Map(),
+  scaled_bases: Set<Text> = Set(),  // The bases that C would step by more than a byte
 }
 
 // The names after the first are typedefs, so that nobody has to include a header for them.
