@@ -80,6 +80,13 @@ test "attributes pack and align" {
     == "1:44: 3 isn't a power of two"
 }
 
+test "a record has its last alignment, and a member its largest" {
+  expect described(`struct __attribute__((aligned(16))) s { char a; } __attribute__((aligned(4)));`)
+    == "char a@0 = 4"
+  expect described(`struct s { char a, b __attribute__((aligned(16), aligned(4))); };`)
+    == "char a@0, char b@16 = 32"
+}
+
 test "a layout that would be a guess is refused" {
   expect described(`struct s { int a:3 __attribute__((aligned(8))); };`)
     .ends_with("the attribute aligned isn't supported")
