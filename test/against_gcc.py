@@ -49,13 +49,20 @@ enum flags { LOW = 1u, HIGH = 1UL << 31, NEXT, INSIDE = -HIGH / 0x10000000 % 7 }
 Access = collections.namedtuple("Access", "line address width")
 
 
+def attributes(rng, chance):
+    wanted = []
+    while rng.random() < chance:
+        wanted.append(rng.choice(["packed", "packed", "aligned", "unused", *(f"aligned({n})" for n in (1, 2, 4, 8, 16))]))
+    return f"__attribute__(({', '.join(wanted)}))" if wanted else ""
+
+
 def members(rng, earlier, prefix, depth=0):
     lines = []
     for position in range(rng.randint(1, 5)):
         name, roll = f"{prefix}{position}", rng.random()
         if roll < 0.1 and depth < 2:
             inner = members(rng, earlier, name + "_", depth + 1)
-            lines.append(f"{rng.choice(['struct', 'union'])} {{ {inner} }};")
+            lines.append(f"{rng.choice(['struct', 'union'])} {{ {inner} }} {attributes(rng, 0.15)};")
         elif roll < 0.3:
             base, bits = rng.choice(BIT_TYPES)
             spacer = rng.choice(["", "", f", :{rng.randint(0, bits)}", ", :0"])
@@ -65,8 +72,8 @@ def members(rng, earlier, prefix, depth=0):
             if rng.random() < 0.15:
                 base = rng.choice(BUILT_IN + ["enum color"])
             counts = "".join(f"[{rng.randint(1, 4)}]" for _ in range(rng.choice([0, 0, 1, 1, 2])))
-            wanted = rng.choice([""] * 12 + ["packed", "aligned(2)", "aligned(16)", "aligned"])
-            lines.append(f"{base} {name}{counts} __attribute__(({wanted}));")
+            shared = "" if "*" in base else attributes(rng, 0.1)
+            lines.append(f"{base} {shared} {name}{counts} {attributes(rng, 0.2)};")
     return " ".join(lines)
 
 
@@ -78,9 +85,9 @@ def records(rng):
         body = members(rng, list(bodies), "m")
         if number == 5 and name.startswith("struct"):
             body += f" {rng.choice(SCALARS)} tail[];"
-        wanted = rng.choice([""] * 6 + ["packed", "aligned(8)", "packed, aligned(4)"])
+        keyword, tag = name.split()
         source += f"#pragma pack({rng.choice([''] * 8 + ['1', '2', '4'])})\n"
-        source += f"{name} {{ {body} }} __attribute__(({wanted}));\n"
+        source += f"{keyword} {attributes(rng, 0.25)} {tag} {{ {body} }} {attributes(rng, 0.3)};\n"
         bodies[name] = body
     return bodies, source
 
