@@ -8,7 +8,7 @@ import ./tokens
 // `unsupported` names an attribute that changes a layout in a way that isn't worked out here.
 pub data Attributes {
   placement: Placement = Placement {},
-  is_aligned: Bool = false,
+  last_alignment: Alignment? = none,
   unsupported: Text? = none,
 }
 
@@ -23,7 +23,7 @@ pub fn read(edit scope: Scope, edit input: Scanner, edit found: Attributes) {
         "aligned" => {
           alignment = read_alignment(edit scope, edit input)
           found.placement.alignment = max(found.placement.alignment, alignment)
-          found.is_aligned = true
+          found.last_alignment = alignment
         }
         else => {
           if word.trim_chars("_") is "mode" | "vector_size" | "ms_struct" | "copy" {
@@ -42,9 +42,14 @@ pub fn read(edit scope: Scope, edit input: Scanner, edit found: Attributes) {
   }
 }
 
-pub fn Attributes.supported(self, input: Scanner) -> Placement {
+pub fn Attributes.for_member(self, input: Scanner) -> Placement {
   if @unsupported is some(name) { fail input.error("the attribute {name} isn't supported") }
   @placement
+}
+
+// GCC gives a member the largest alignment that it asks for, but a record the last.
+pub fn Attributes.for_record(self, input: Scanner) -> Placement {
+  Placement { ..@for_member(input), alignment: @last_alignment else 1 }
 }
 
 // With no number, `aligned` means the largest alignment that any scalar has.

@@ -155,7 +155,7 @@ fn read_record(edit scope: Scope, edit input: Scanner, keyword: Str) -> TypeId {
 
   fields = read_fields(edit scope, edit input)
   attributes.read(edit scope, edit input, edit found)
-  placement = found.supported(input)
+  placement = found.for_record(input)
   definition = Definition { is_union: keyword == "union", fields, placement, pack: scope.pack }
   name = scope.layout.types[id].name
   if scope.layout.is_complete(id) { fail input.error_at(at, "{name} is defined twice") }
@@ -210,11 +210,11 @@ fn read_field(
   declarators.require_complete(scope, input, declarator.type_id, declarator.at)
   var found = copy shared_attributes
   attributes.read(edit scope, edit input, edit found)
-  if bits is not none and found.is_aligned { found.unsupported = "aligned" }
+  if bits is not none and found.last_alignment is not none { found.unsupported = "aligned" }
   Field {
     name: declarator.name,
     type_id: declarator.type_id,
-    placement: found.supported(input),
+    placement: found.for_member(input),
     bits,
   }
 }
