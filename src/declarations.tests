@@ -113,6 +113,24 @@ test "#pragma pack lasts until it's undone" {
   expect described("#pragma pack(1)\n#pragma pack()\n{record}") == "char a@0, long b@8 = 16"
 }
 
+test "a backslash joins two lines, even in a comment" {
+  expect described("struct s \{ int a; // C:\\dir\\\n int b;\n int c; };") == "int a@0, int c@4 = 8"
+  expect described("#define N \\\r\n 3\nstruct s \{ char a[N]; };") == "char[3] a@0 = 3"
+  expect described("// a\\\nb\rstruct s \{ foo x; };") == "3:12: foo isn't a known type"
+}
+
+test "a directive counts inside a function too" {
+  expect described("void f(void) \{\n#pragma pack(1)\n}\nstruct s \{ char a; int b; };")
+    == "char a@0, int b@1 = 5"
+  expect described("void f(void) \{\n#if 0\n#pragma pack(1)\n#endif\n}")
+    == "2:2: this needs the preprocessor, as in cc -E -P"
+}
+
+test "arithmetic in #pragma pack is refused, since GCC ignores the line" {
+  expect described(each("#pragma pack(1 + 1)", "#pragma pack(push, (2))"))
+    == "1:2: this needs the preprocessor, as in cc -E -P"
+}
+
 test "a number can be defined, but other macros are refused" {
   expect described(
     "#include <stdint.h>\n#pragma once\n#define N (2 + 1) // rows\nstruct s \{ char a[N * 2]; };"
