@@ -77,6 +77,16 @@ def members(rng, earlier, prefix, depth=0):
     return " ".join(lines)
 
 
+def disguised(rng, source):
+    """Adds comments, functions and line breaks that only look as if they might change a layout."""
+    comments = ["// \\\n char ghost;\n", "// \\ \n char ghost;\n", "// \\ a\n", "/*\n#pragma pack(1)\n*/", "/* }; \\\n */"]
+    source = re.sub(r"; ", lambda _: "; " + rng.choice(comments + [""] * 20), source)
+    places = ["%s"] * 3 + ["void fN(void) {\n%s\n}", 'int fN(int a) { if (a) {\n%s\n} return *"#}"; }']
+    source = re.sub(r"#pragma pack.*(?=\n(struct|union))", lambda line: rng.choice(places).replace("N", str(line.start())) % line[0], source)
+    source = "".join(char + "\\\n" * (rng.random() < 0.005 and char not in "\\ ") for char in source)
+    return source.replace("\n", rng.choice(["\n", "\n", "\r\n", "\r"]))
+
+
 def records(rng):
     """Returns the members of each record as C, and the declarations of them all."""
     bodies, source = {}, PREAMBLE
@@ -89,7 +99,7 @@ def records(rng):
         source += f"#pragma pack({rng.choice([''] * 8 + ['1', '2', '4'])})\n"
         source += f"{keyword} {attributes(rng, 0.25)} {tag} {{ {body} }} {attributes(rng, 0.3)};\n"
         bodies[name] = body
-    return bodies, source
+    return bodies, disguised(rng, source)
 
 
 def plain_access(rng):
