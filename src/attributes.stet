@@ -55,15 +55,10 @@ pub fn Attributes.for_record(self, input: Scanner) -> Placement {
 // With no number, `aligned` means the largest alignment that any scalar has.
 fn read_alignment(edit scope: Scope, edit input: Scanner) -> Alignment {
   if not input.eat_token("(") { return 16 }
-  alignment = read_power_of_two(edit scope, edit input)
-  input.expect_token(")")
-  alignment
-}
-
-pub fn read_power_of_two(edit scope: Scope, edit input: Scanner) -> Alignment {
   at = tokens.next_offset(edit input)
   number = expressions.read_constant(edit scope, edit input)
   alignment = Alignment.of(number) else fail input.error_at(at, "{number} can't be an alignment")
   if not number.is_power_of_two() { fail input.error_at(at, "{number} isn't a power of two") }
+  input.expect_token(")")
   alignment
 }

@@ -10,7 +10,8 @@ import ./scope { Scope }
 import ./tokens
 
 pub fn parse(text: Str, target: layout.Target = :x86_64) -> Scope fails scan.ParseError {
-  var scope = Scope.new(target), input = tokens.scanner(text)
+  joined = directives.join_lines(text)
+  var scope = Scope.new(target), input = tokens.scanner(joined)
   while input.skip_to_token() is not none {
     read_declaration(edit scope, edit input) catch TooDeep(_) {
       fail input.error("this is nested too deeply")
@@ -32,7 +33,7 @@ fn read_declaration(edit scope: Scope, edit input: Scanner) {
   declarators.skip_qualifiers(edit input)
   if tokens.eat_keyword(edit input, "typedef") { return read_typedef(edit scope, edit input) }
   if tokens.peek_name(input) is "extern" | "static" | "inline" | "__inline" | "_Static_assert" {
-    return skip_declaration(edit input)
+    return skip_declaration(edit scope, edit input)
   }
 
   start = input.offset()
@@ -40,22 +41,33 @@ fn read_declaration(edit scope: Scope, edit input: Scanner) {
 
   // A name after a record's braces may be a macro such as PACKED, so it isn't safe to skip.
   if input.text_since(start).has('{') { return input.expect_token(";") }
-  skip_declaration(edit input)
+  skip_declaration(edit scope, edit input)
 }
 
-// Skips a variable or a function.
-fn skip_declaration(edit input: Scanner) {
-  var follows_parameters = false
-  while not input.eat_token(";") {
+// Skips a variable or a function. A directive in one still applies to what follows.
+fn skip_declaration(edit scope: Scope, edit input: Scanner) {
+  var depth = 0, follows_parameters = false, is_body = false
+  while depth > 0 or not input.eat_token(";") {
+    _ = input.skip_to_token()
     char = input.next() else fail input.error("expected ;")
-    if char == '(' { tokens.skip_past(edit input, '(', ')') }
-    if char is '"' | '\'' { tokens.skip_quoted(edit input, char) }
-    if char == '{' {
-      tokens.skip_past(edit input, '{', '}')
-      if follows_parameters { return }
+    match char {
+      '#' => {
+        directives.read(edit scope, edit input)
+        continue
+      }
+      '"' | '\'' => tokens.skip_quoted(edit input, char)
+      '(' | '{' => {
+        if depth == 0 { is_body = char == '{' and follows_parameters }
+        depth += 1
+      }
+      ')' | '}' => {
+        depth -= 1
+        if depth == 0 and is_body { return }
+      }
+      else => {}
     }
 
-    follows_parameters = char == '('
+    follows_parameters = char == ')'
   }
 }
 

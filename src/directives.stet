@@ -1,10 +1,26 @@
 // Reads the few preprocessor lines that a file of records is likely to have.
 import scan { Scanner }
-import ./attributes
 import ./expressions
 import ./layout
 import ./scope { Scope }
 import ./tokens
+
+const line_ends = ascii_set("\r\n")
+
+// Joins each line that ends in a backslash to the next, as C does before it looks for comments.
+// Empty lines follow a joined one, so that the later lines keep their numbers.
+pub fn join_lines(text: Str) -> Text {
+  var joined = "", breaks = 0, is_continued = false
+  for line in text.replace("\r\n", "\n").split_in(line_ends) {
+    if not is_continued { joined.add("\n".repeat(replace(edit breaks, 0))) }
+    start = line.trim_end().strip_suffix("\\")
+    joined.add(start else line)
+    is_continued = start is not none
+    breaks += 1
+  }
+
+  joined
+}
 
 // Reads the rest of a line that starts with #.
 pub fn read(edit scope: Scope, edit input: Scanner) {
@@ -51,22 +67,18 @@ fn read_pack(edit scope: Scope, edit line: Scanner) {
     scope.pack = scope.saved_packs.pop() else fail line.error("nothing was pushed")
   } else if tokens.eat_keyword(edit line, "push") {
     scope.saved_packs.push(scope.pack)
-    if line.eat_token(",") { scope.pack = read_pack_size(edit scope, edit line) }
+    if line.eat_token(",") { scope.pack = read_pack_size(edit line) }
   } else {
-    scope.pack = if line.skip_to_token() == ')' {
-      none
-    } else {
-      read_pack_size(edit scope, edit line)
-    }
+    scope.pack = if line.skip_to_token() == ')' { none } else { read_pack_size(edit line) }
   }
 
   line.expect_token(")")
 }
 
-// GCC ignores a macro here, and a size above 16.
-fn read_pack_size(edit scope: Scope, edit line: Scanner) -> layout.Alignment {
-  if not tokens.peek_name(line).is_empty() { fail line.error("expected a number") }
-  size = attributes.read_power_of_two(edit scope, edit line)
-  if size > 16 { fail line.error("expected at most 16") }
-  size
+// GCC ignores anything else here, even a macro or a sum.
+fn read_pack_size(edit line: Scanner) -> layout.Alignment {
+  some(size) =
+    tokens.number_value(line.eat_word(tokens.word_bytes)) else fail line.error("expected a number")
+  if size is not 1 | 2 | 4 | 8 | 16 { fail line.error("expected 1, 2, 4, 8 or 16") }
+  Int(size)
 }
