@@ -167,6 +167,18 @@ test "functions and variables are skipped" {
   expect described(`struct s { int a; } PACKED;`).starts_with("1:21: expected")
 }
 
+test "a record isn't skipped along with a variable or a function" {
+  text = each(
+    `static struct s { int a; } one;`,
+    `extern const struct s { int a; } *all[], other;`,
+    `static struct { struct s { int a; } in; } one = { { 1 } };`,
+    `int (*rows(void))[3] { return 0; } struct s { int a; };`,
+  )
+  expect described(text) == "int a@0 = 4"
+  expect described(`static struct s { int a; } PACKED one;`) == "1:28: expected a variable's name"
+  expect described(`extern "C" { struct s { int a; }; }`) == "1:12: this is C++, and not C"
+}
+
 test "a type that can't be worked out is only refused where it's used" {
   text = `
     enum wide { A = -1, B = 0x80000000 };
