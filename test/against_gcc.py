@@ -38,6 +38,23 @@ FROM_BASE = [
 ]
 INDEX_VALUES = [(0, 0, 0), (1, 0, 2), (0, 1, -1), (-6, 2, 1), (7, -3, 5)]
 
+# Declarations that may come before a record, and those that it may be defined in.
+NEIGHBORS = [
+    "int NAME_(int a, ...);",
+    "static inline void NAME_(void) { struct r0 { char other; } a; }",
+    "int (*NAME_(void))[3] { return 0; }",
+    "void (*NAME_(int a))(int) { return 0; }",
+    "const char *NAME_[] = { \"};\", \"{\" }, NAME_2 = '{';",
+    "int *NAME_ = (int[]){ 1, 2 }, NAME_2;",
+]
+FORMS = [
+    "typedef %s NAME;",
+    "static %s NAME;",
+    "extern const %s *NAME[], NAME_3;",
+    "static __attribute__((unused)) %s *NAME = 0;",
+    "static struct { %s *inner; } NAME = { 0 };",
+]
+
 NAMED_CONSTANTS = """
 #define ALL 0xffffffff
 #define WORD sizeof(long)
@@ -77,12 +94,19 @@ def members(rng, earlier, prefix, depth=0):
     return " ".join(lines)
 
 
+def declared(rng, definition, number):
+    """Declares a record, alone or as the type of something else, after some function or variable."""
+    before = rng.choice(["", "", *NEIGHBORS])
+    form = rng.choice(["%s;"] * 4 + FORMS)
+    return f"{before} {form}".replace("NAME", f"n{number}") % definition
+
+
 def disguised(rng, source):
     """Adds comments, functions and line breaks that only look as if they might change a layout."""
+    places = ["%s"] * 3 + ["void fN(void) {\n%s\n}", 'int fN(int a) { if (a) {\n%s\n} return *"#}"; }']
+    source = re.sub(r"#pragma pack.*", lambda line: rng.choice(places).replace("N", str(line.start())) % line[0], source)
     comments = ["// \\\n char ghost;\n", "// \\ \n char ghost;\n", "// \\ a\n", "/*\n#pragma pack(1)\n*/", "/* }; \\\n */"]
     source = re.sub(r"; ", lambda _: "; " + rng.choice(comments + [""] * 20), source)
-    places = ["%s"] * 3 + ["void fN(void) {\n%s\n}", 'int fN(int a) { if (a) {\n%s\n} return *"#}"; }']
-    source = re.sub(r"#pragma pack.*(?=\n(struct|union))", lambda line: rng.choice(places).replace("N", str(line.start())) % line[0], source)
     source = "".join(char + "\\\n" * (rng.random() < 0.005 and char not in "\\ ") for char in source)
     return source.replace("\n", rng.choice(["\n", "\n", "\r\n", "\r"]))
 
@@ -97,7 +121,8 @@ def records(rng):
             body += f" {rng.choice(SCALARS)} tail[];"
         keyword, tag = name.split()
         source += f"#pragma pack({rng.choice([''] * 8 + ['1', '2', '4'])})\n"
-        source += f"{keyword} {attributes(rng, 0.25)} {tag} {{ {body} }} {attributes(rng, 0.3)};\n"
+        definition = f"{keyword} {attributes(rng, 0.25)} {tag} {{ {body} }} {attributes(rng, 0.3)}"
+        source += declared(rng, definition, number) + "\n"
         bodies[name] = body
     return bodies, disguised(rng, source)
 
