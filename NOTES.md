@@ -44,6 +44,8 @@
   except that `1 << 31` is negative, as in GCC, and that in an access an int that overflows becomes 64 bits.
 - Arithmetic on variables is on exact integers. A constant there is signed and as wide as a pointer,
   so `0xfffffffffffffff0` is -16.
+- A record counts even as the type of a `static` or `extern` variable. `struct s { … } x;` is refused, since
+  `x` could be a macro such as `PACKED`.
 - A directive applies wherever it is, even inside a function. A backslash joins two lines of records.
 - An enum that needs more than 32 bits or can't be worked out, and a typedef or an enum whose attributes
   change its layout, are refused only where their layout is needed.

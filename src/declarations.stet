@@ -36,19 +36,51 @@ fn read_declaration(edit scope: Scope, edit input: Scanner) {
     return skip_declaration(edit scope, edit input)
   }
 
-  start = input.offset()
+  is_definition = starts_definition(input)
   _ = read_type(edit scope, edit input)
 
   // A name after a record's braces may be a macro such as PACKED, so it isn't safe to skip.
-  if input.text_since(start).has('{') { return input.expect_token(";") }
+  if is_definition { return input.expect_token(";") }
   skip_declaration(edit scope, edit input)
 }
 
-// Skips a variable or a function. A directive in one still applies to what follows.
+// Whether a struct, a union or an enum with braces comes next.
+fn starts_definition(input: Scanner) -> Bool {
+  var ahead = input
+  if tokens.eat_name(edit ahead) is not some("struct" | "union" | "enum") { return false }
+  while tokens.eat_keyword(edit ahead, "__attribute__") {
+    ahead.expect_token("(")
+    tokens.skip_past(edit ahead, '(', ')')
+  }
+
+  _ = tokens.eat_name(edit ahead)
+  ahead.skip_to_token() == '{'
+}
+
+// Reads a record or an enum that's defined as a variable's type, and that variable's name.
+fn read_variable_type(edit scope: Scope, edit input: Scanner) {
+  _ = read_type(edit scope, edit input)
+  at = tokens.next_offset(edit input)
+  while input.eat_token("*") { declarators.skip_qualifiers(edit input) }
+
+  // If two names follow, the first may be a macro such as PACKED.
+  _ = tokens.eat_name(edit input)
+  if input.skip_to_token() is not some(';' | ',' | '=' | '[')
+      and tokens.peek_name(input) != "__attribute__" {
+    fail input.error_at(at, "expected a variable's name")
+  }
+}
+
+// Skips a variable or a function. A directive in one, or a record that's its type, still counts.
 fn skip_declaration(edit scope: Scope, edit input: Scanner) {
-  var depth = 0, follows_parameters = false, is_body = false
+  var depth = 0, previous = Char(' '), is_body = false, has_value = false
   while depth > 0 or not input.eat_token(";") {
-    _ = input.skip_to_token()
+    if depth == 0 and starts_definition(input) {
+      read_variable_type(edit scope, edit input)
+      continue
+    }
+
+    at = tokens.next_offset(edit input)
     char = input.next() else fail input.error("expected ;")
     match char {
       '#' => {
@@ -56,18 +88,22 @@ fn skip_declaration(edit scope: Scope, edit input: Scanner) {
         continue
       }
       '"' | '\'' => tokens.skip_quoted(edit input, char)
-      '(' | '{' => {
-        if depth == 0 { is_body = char == '{' and follows_parameters }
-        depth += 1
+      '=' => has_value = true
+      '{' if depth == 0 and not has_value => {
+        // Other braces may hold a record, as in `struct PACKED s {` or `extern "C" {`.
+        if previous is not ')' | ']' { fail input.error_at(at, "expected ;") }
+        is_body = true
+        depth = 1
       }
+      '(' | '{' => depth += 1
       ')' | '}' => {
         depth -= 1
         if depth == 0 and is_body { return }
       }
-      else => {}
+      else => if char is 'a'..='z' | 'A'..='Z' | '_' { input.skip_while(tokens.word_bytes) }
     }
 
-    follows_parameters = char == ')'
+    previous = char
   }
 }
 

@@ -176,7 +176,8 @@ test "a record isn't skipped along with a variable or a function" {
   )
   expect described(text) == "int a@0 = 4"
   expect described(`static struct s { int a; } PACKED one;`) == "1:28: expected a variable's name"
-  expect described(`extern "C" { struct s { int a; }; }`) == "1:12: this is C++, and not C"
+  expect described(`extern "C" { struct s { int a; }; }`) == "1:12: expected ;"
+  expect described(`struct PACKED s { int a; };`) == "1:17: expected ;"
 }
 
 test "a type that can't be worked out is only refused where it's used" {
