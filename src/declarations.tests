@@ -167,6 +167,23 @@ test "functions and variables are skipped" {
   expect described(`struct s { int a; } PACKED;`).starts_with("1:21: expected")
 }
 
+test "a declaration that no record uses doesn't stop the run" {
+  unused = each(
+    `_Noreturn void die(const char *why);`,
+    `__inline__ int one(void) { return 1; }`,
+    `__thread int last;`,
+    `__attribute__((aligned(16))) char buffer[64];`,
+    `typedef enum __attribute__((packed)) { A } tiny;`,
+    `typedef __attribute__((aligned(16))) int wide;`,
+  )
+  expect described("{unused} struct s \{ int a; };") == "int a@0 = 4"
+}
+
+test "an attribute may come before a member's type" {
+  expect described(`struct s { char a; __attribute__((deprecated, aligned(4))) char b, c; };`)
+    == "char a@0, char b@4, char c@8 = 12"
+}
+
 test "a record isn't skipped along with a variable or a function" {
   text = each(
     `static struct s { int a; } one;`,
