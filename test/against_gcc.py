@@ -38,13 +38,25 @@ FROM_BASE = [
 ]
 INDEX_VALUES = [(0, 0, 0), (1, 0, 2), (0, 1, -1), (-6, 2, 1), (7, -3, 5)]
 
-# Declarations that may come before a record, and those that it may be defined in.
+# Declarations that may come before a record, and those that it may be defined in. @ is attributes.
 NEIGHBORS = [
     "int NAME_(int a, ...);",
     "static inline void NAME_(void) { struct r0 { char other; } a; }",
     "int (*NAME_(void))[3] { return 0; }",
     "void (*NAME_(int a))(int) { return 0; }",
     "const char *NAME_[] = { \"};\", \"{\" }, NAME_2 = '{';",
+    *(f"{word} void NAME_(void) {{ for (;;); }}" for word in "_Noreturn inline __inline __inline__ __extension__".split()),
+    *(f"{word} float NAME_;" for word in "_Thread_local __thread _Atomic _Complex _Alignas(16) const".split()),
+    "__typeof__(1) NAME_;",
+    "typeof(1) NAME_;",
+    '__asm__("");',
+    '_Static_assert(1, "");',
+    "@ int NAME_;",
+    "@ typedef int NAME_;",
+    "typedef @ int NAME_;",
+    "typedef int @ NAME_ @;",
+    "enum @ NAME_ { NAME_2 } @;",
+    "typedef enum @ { NAME_2 } NAME_;",
     "int *NAME_ = (int[]){ 1, 2 }, NAME_2;",
 ]
 FORMS = [
@@ -79,7 +91,8 @@ def members(rng, earlier, prefix, depth=0):
         name, roll = f"{prefix}{position}", rng.random()
         if roll < 0.1 and depth < 2:
             inner = members(rng, earlier, name + "_", depth + 1)
-            lines.append(f"{rng.choice(['struct', 'union'])} {{ {inner} }} {attributes(rng, 0.15)};")
+            keyword = rng.choice(["struct", "union"])
+            lines.append(f"{attributes(rng, 0.1)} {keyword} {{ {inner} }} {attributes(rng, 0.15)};")
         elif roll < 0.3:
             base, bits = rng.choice(BIT_TYPES)
             spacer = rng.choice(["", "", f", :{rng.randint(0, bits)}", ", :0"])
@@ -90,13 +103,13 @@ def members(rng, earlier, prefix, depth=0):
                 base = rng.choice(BUILT_IN + ["enum color"])
             counts = "".join(f"[{rng.randint(1, 4)}]" for _ in range(rng.choice([0, 0, 1, 1, 2])))
             shared = "" if "*" in base else attributes(rng, 0.1)
-            lines.append(f"{base} {shared} {name}{counts} {attributes(rng, 0.2)};")
+            lines.append(f"{attributes(rng, 0.1)} {base} {shared} {name}{counts} {attributes(rng, 0.2)};")
     return " ".join(lines)
 
 
 def declared(rng, definition, number):
     """Declares a record, alone or as the type of something else, after some function or variable."""
-    before = rng.choice(["", "", *NEIGHBORS])
+    before = re.sub("@", lambda _: attributes(rng, 0.7), rng.choice(["", "", *NEIGHBORS]))
     form = rng.choice(["%s;"] * 4 + FORMS)
     return f"{before} {form}".replace("NAME", f"n{number}") % definition
 
