@@ -26,22 +26,32 @@ fn read_declaration(edit scope: Scope, edit input: Scanner) {
   if input.eat_token("#") { return directives.read(edit scope, edit input) }
   var leading = Attributes {}
   attributes.read(edit scope, edit input, edit leading)
-  if leading != Attributes {} {
-    fail input.error("put the attribute after the record's braces")
+  declarators.skip_qualifiers(edit input)
+  if tokens.eat_keyword(edit input, "typedef") {
+    return read_typedef(edit scope, edit input, leading)
   }
 
-  declarators.skip_qualifiers(edit input)
-  if tokens.eat_keyword(edit input, "typedef") { return read_typedef(edit scope, edit input) }
-  if tokens.peek_name(input) is "extern" | "static" | "inline" | "__inline" | "_Static_assert" {
+  if starts_variable_or_function(tokens.peek_name(input)) {
     return skip_declaration(edit scope, edit input)
   }
 
   is_definition = starts_definition(input)
+  if is_definition and leading != Attributes {} {
+    fail input.error("put the attribute after the record's braces")
+  }
+
   _ = read_type(edit scope, edit input)
 
   // A name after a record's braces may be a macro such as PACKED, so it isn't safe to skip.
   if is_definition { return input.expect_token(";") }
   skip_declaration(edit scope, edit input)
+}
+
+// Any other word has to be a known type, since it could be a macro that changes a layout.
+fn starts_variable_or_function(word: Str) -> Bool {
+  word is "extern" | "static" | "inline" | "__inline" | "__inline__" | "_Noreturn" | "_Thread_local"
+    | "__thread" | "_Alignas" | "_Atomic" | "_Complex" | "typeof" | "__typeof__" | "__asm__"
+    | "_Static_assert"
 }
 
 // Whether a struct, a union or an enum with braces comes next.
@@ -107,9 +117,10 @@ fn skip_declaration(edit scope: Scope, edit input: Scanner) {
   }
 }
 
-fn read_typedef(edit scope: Scope, edit input: Scanner) {
+fn read_typedef(edit scope: Scope, edit input: Scanner, leading: Attributes) {
+  var shared_attributes = copy leading
+  attributes.read(edit scope, edit input, edit shared_attributes)
   base = read_type(edit scope, edit input)
-  var shared_attributes = Attributes {}
   attributes.read(edit scope, edit input, edit shared_attributes)
   loop {
     declarator = declarators.read(edit scope, edit input, base)
@@ -224,15 +235,19 @@ fn read_fields(edit scope: Scope, edit input: Scanner) -> List<Field> {
   var fields = List<Field>()
   while not input.eat_token("}") {
     if input.eat_token(";") { continue }
+    var shared_attributes = Attributes {}
+    declarators.skip_qualifiers(edit input)
+    attributes.read(edit scope, edit input, edit shared_attributes)
     declarators.skip_qualifiers(edit input)
     is_record = tokens.peek_name(input) is "struct" | "union"
     base = read_type(edit scope, edit input)
+
+    // GCC ignores the attributes before an anonymous member.
     if is_record and not scope.layout.types[base].has_name and input.eat_token(";") {
       fields.push(Field { name: none, type_id: base })
       continue
     }
 
-    var shared_attributes = Attributes {}
     attributes.read(edit scope, edit input, edit shared_attributes)
     loop {
       fields.push(read_field(edit scope, edit input, base, shared_attributes))
@@ -296,6 +311,8 @@ fn repeated_member(table: layout.Layout, id: TypeId, edit seen: Set<Text>) -> Te
 }
 
 fn read_enum(edit scope: Scope, edit input: Scanner) -> TypeId {
+  var found = Attributes {}
+  attributes.read(edit scope, edit input, edit found)
   at = tokens.next_offset(edit input)
   name: Text = if tokens.eat_name(edit input) is some(tag) { "enum {tag}" } else { "enum" }
   if not input.eat_token("\{") {
@@ -311,7 +328,6 @@ fn read_enum(edit scope: Scope, edit input: Scanner) -> TypeId {
     tokens.skip_past(edit input, '{', '}')
   }
 
-  var found = Attributes {}
   attributes.read(edit scope, edit input, edit found)
   if found != Attributes {} { problem = "its attributes aren't supported" }
   id = if problem is some(reason) {

@@ -202,13 +202,17 @@ test "a type that can't be worked out is only refused where it's used" {
     enum wide { A = -1, B = 0x80000000 };
     enum hard { C = 1 ? 2 : 3 };
     enum tiny { D } __attribute__((packed));
+    enum __attribute__((packed)) small { E };
+    typedef __attribute__((aligned(8))) int after;
+    __attribute__((aligned(8))) typedef int before;
     typedef int word __attribute__((mode(DI)));
     `
   expect described("{text} struct s \{ word *a; };") == "word * a@0 = 8"
   expect described("{text} struct s \{ enum wide a; };")
     .ends_with("enum wide isn't known: on line 1, its values don't fit in 32 bits")
-  expect described("{text} struct s \{ {each("enum hard", "enum tiny", "word")} a; };")
-    .contains(" isn't known: ")
+  expect described(
+    "{text} struct s \{ {each("enum hard", "enum tiny", "enum small", "word", "after", "before")} a; };"
+  ).contains(" isn't known: ")
   expect described("{text} struct s \{ int a[C]; };").ends_with("C isn't a known constant")
 }
 
