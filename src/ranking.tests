@@ -7,6 +7,8 @@ const records = `
   union word { long whole; struct pair halves; double real; };
   union mixed { int n; unsigned u; float f; };
   union link { struct a *a; struct b *b; void *any; };
+  union hook { void (*on_signal)(int number); int (*compare)(void *, void *); void *data; };
+  union sized { int64_t *count; char *text; };
   union views { int flat[8]; struct pair pairs[4]; };
   struct twins { int a[10], b[10]; };
   struct link { struct link *next; };
@@ -32,6 +34,11 @@ test "a cast chooses among fields of one width" {
   expect ranked("union mixed", "*(int *)p") == "1 p->n; 1 p->u; 2 p->f"
   expect ranked("union mixed", each("*(_DWORD *)p", "p : 4")) == "1 p->n; 1 p->u; 1 p->f"
   expect ranked("union link", "*(struct b **)p") == "1 p->b; 1 p->any; 2 p->a"
+}
+
+test "a cast matches a field of its type, however each is spelled" {
+  expect ranked("union hook", "*(void (**)(int))p") == "1 p->on_signal; 1 p->data; 2 p->compare"
+  expect ranked("union sized", "*(long **)p") == "1 p->count; 2 p->text"
 }
 
 test "a scalar ranks above a record, unless the cast names the record" {

@@ -17,6 +17,7 @@ const records = `
   struct cpu { long id; struct { long load; struct task idle; } cores[2]; };
   struct text { unsigned size; unsigned char bytes[]; };
   struct note { short tags[4]; struct text text; };
+  struct words { char used; uint64_t all[]; };
   struct quad { short n[4]; };
   struct mesh { int ids[2]; struct { struct quad quads[2]; }; };
   struct cell { short a[4]; };
@@ -120,6 +121,11 @@ test "the way out can cross several records, and the start of an array" {
     == "exact p[-5].next; exact container_of(p, struct cpu, cores[0].idle.run)->id"
   expect found("unsigned char", "p - 4 : 4") == "exact container_of(p, struct text, bytes[0])->size"
   expect found("struct item", "p + 44 : 4") == "exact p[1].id"
+}
+
+test "a base is found in a record that spells its type another way" {
+  expect found("unsigned long", "p - 8 : 1")
+    .ends_with("exact container_of(p, struct words, all[0])->used")
 }
 
 test "an overrun in the base gives way to a field of the enclosing record" {
