@@ -6,7 +6,7 @@ with casts, scaled pointers, shifts and indexes that aren't linear. Each reading
 assertion that it equals the access as it was written, for several values of its indexes.
 
 GCC also says which bytes each member has, so that none is missed and padding is called padding,
-and what arithmetic on constants comes to.
+what arithmetic on constants comes to, and which types are the same.
 """
 import collections
 import os
@@ -326,6 +326,41 @@ def check_constants(seed, target):
     return confirm_paths(source, lines, by_number, seed, target)
 
 
+def spelled_type(rng, depth=0):
+    """Returns a type, with %s where a declarator goes."""
+    roll = rng.random()
+    if depth == 2 or roll < 0.4:
+        spellings = ["int", "int32_t", "long", "long int", "int64_t", "unsigned long", "size_t"]
+        return rng.choice(spellings) + " %s"
+    inner = spelled_type(rng, depth + 1)
+    if roll < 0.55:
+        return inner % rng.choice(["*%s", "(*%s)[2]"])
+    parameters = [
+        spelled_type(rng, depth + 1) % rng.choice(["", f"a{at}", f"*a{at}", f"a{at}[]", f"a{at}(void)"])
+        for at in range(rng.choice([0, 1, 1, 2]))
+    ]
+    listed = ", ".join(parameters + ["..."] * (rng.random() < 0.2)) if parameters else "void"
+    return inner % f"(*%s)({listed})"
+
+
+def check_types(seed, target):
+    """Has a cast choose among a union's pointers. The best have to be just those of its type."""
+    rng = random.Random(seed)
+    integers = ["signed char", "unsigned char", "short", "unsigned short", "unsigned", "long long", "unsigned long long"]
+    types = [f"{name} %s" for name in BUILT_IN + integers] + [spelled_type(rng) for _ in range(60)]
+    source = PREAMBLE + "union u {" + "".join(f"{each % f'*m{at}'};\n" for at, each in enumerate(types)) + "};\n"
+    lines = ["union u *p;"] + [f"*({each % '**'})p" for each in types]
+    entries = re.split(r"(?m)^\d+: .*\n", run_program(source, lines, target))[1:]
+    for cast, entry in zip(types, entries, strict=True):
+        best = re.findall(r"(?m)^  1\. p->m(\d+)$", entry)
+        for at, member in enumerate(types):
+            is_same = f"__builtin_types_compatible_p({cast % '*'}, {member % '*'})"
+            source += f'_Static_assert({is_same} == {int(str(at) in best)}, "");\n'
+    result = compile_c(source, TARGETS[target], "-fsyntax-only")
+    assert result.returncode == 0, f"seed {seed}, {target}:\n{result.stderr[:2000]}"
+    return len(types) ** 2
+
+
 def member_bytes(bodies, source, bits):
     """Returns each record's size, and the range of bytes that GCC gives each of its members.
 
@@ -405,7 +440,8 @@ def main():
     assert asked > 200 * seeds, f"only {asked} bytes were asked about"
     constants = sum(check_constants(seed, target) for seed in range(seeds) for target in TARGETS)
     assert constants > 1000 * seeds, f"only {constants} assertions were made about constants"
-    print(f"GCC agreed with {count + constants} assertions, and about {asked} bytes")
+    pairs = sum(check_types(seed, target) for seed in range(1 + seeds // 4) for target in TARGETS)
+    print(f"GCC agreed with {count + constants + pairs} assertions, and about {asked} bytes")
 
 
 main()
