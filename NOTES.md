@@ -34,6 +34,8 @@
   the padding ranks last.
 - A record that only wraps a field of the right width isn't another reading, unless the cast names it.
 - A cast's sign is ignored, and `_DWORD`, `undefined4` and the like match any scalar of their width.
+- Two pointers match if they're of one type, or either is `void *`. `()` is taken for `(void)`, and a
+  function whose parameters can't be read only matches by its typedef.
 - A neighbor only counts if it has a reading of the right width. Declaring a base again cuts it off
   from the accesses before. Control flow isn't known, so an index's name means one value across them.
 - Bit-fields have no address. Those that share bytes are named together, beside those bytes' address.

@@ -55,7 +55,7 @@ fn starts_variable_or_function(word: Str) -> Bool {
 }
 
 // Whether a struct, a union or an enum with braces comes next.
-fn starts_definition(input: Scanner) -> Bool {
+pub fn starts_definition(input: Scanner) -> Bool {
   var ahead = input
   if tokens.eat_name(edit ahead) is not some("struct" | "union" | "enum") { return false }
   while tokens.eat_keyword(edit ahead, "__attribute__") {

@@ -24,6 +24,12 @@ test "declarators nest as in C" {
     == "int *[2] a@0, int[2] * b@16, int[2][3] c@24, function *[2] f@48 = 64"
 }
 
+test "a function's parameters don't have to be understood" {
+  parameters =
+    each("FILE *f", "int n, int a[n]", "struct s \{ char c; } a", "int a __attribute__((unused))")
+  expect described("typedef int (*F)({parameters}); struct s \{ F f; };") == "function * f@0 = 8"
+}
+
 test "typedefs, enums, comments and forward references" {
   text = """
     enum color \{ RED, GREEN = 3, COUNT, };  // COUNT is 4
@@ -218,5 +224,7 @@ test "a type that can't be worked out is only refused where it's used" {
 
 test "deep nesting is refused" {
   expect described(`struct { `.repeat(1000)).ends_with("this is nested too deeply")
+  expect described("typedef int a{"(int b".repeat(1000)}{")".repeat(1000)};")
+    .ends_with("this is nested too deeply")
   expect described("typedef char a{"[1]".repeat(1000)};").ends_with("this is nested too deeply")
 }

@@ -1,14 +1,15 @@
 // Reads the part of a C declaration that follows its type, such as `*rows[4]`.
 import scan { Scanner }
+import ./declarations
 import ./expressions
 import ./layout { TypeId }
-import ./scope { Scope }
+import ./scope { Parameters, Scope }
 import ./tokens
 
 // A cast's declarator has no name. `at` is where it starts in the input.
 pub data Declarator { name: Text?, type_id: TypeId, at: Size }
 
-type Derivation = pointer | array(count: Int?) | function
+type Derivation = pointer | array(count: Int?) | function(Parameters?)
 
 pub fn read(edit scope: Scope, edit input: Scanner, base: TypeId) -> Declarator {
   at = tokens.next_offset(edit input)
@@ -18,7 +19,7 @@ pub fn read(edit scope: Scope, edit input: Scanner, base: TypeId) -> Declarator 
   for derivation in reverse derivations {
     type_id = match derivation {
       :pointer => scope.layout.pointer_to(type_id)
-      :function => scope.layout.add_incomplete("function")
+      :function(parameters) => scope.function_of(type_id, parameters)
       :array(count) => {
         require_complete(scope, input, type_id, at)
         scope.layout.array_of(type_id, count) catch _ {
@@ -59,8 +60,12 @@ fn read_derivations(edit scope: Scope, edit input: Scanner, edit found: List<Der
     if input.eat_token("[") {
       found.push(:array(read_count(edit scope, edit input)))
     } else if input.eat_token("(") {
+      // Parameters don't change a layout, so those that can't be read are only skipped.
+      var inside = copy input
       tokens.skip_past(edit input, '(', ')')
-      found.push(:function)
+      found.push(:function(read_parameters(edit scope, edit inside) catch scan.ParseError(_) {
+        none
+      }))
     } else {
       break
     }
@@ -68,6 +73,29 @@ fn read_derivations(edit scope: Scope, edit input: Scanner, edit found: List<Der
 
   found.grow_by(pointers, :pointer)
   name
+}
+
+// Reads a function's parameters, after the opening parenthesis. () is taken for (void).
+fn read_parameters(edit scope: Scope, edit input: Scanner) -> Parameters? {
+  var found = Parameters {}
+  while not input.eat_token(")") {
+    if input.eat_token("...") {
+      found.is_variadic = true
+      continue
+    }
+
+    skip_qualifiers(edit input)
+    if not declarations.starts_type(scope, input) or declarations.starts_definition(input) {
+      return none
+    }
+
+    base = declarations.read_type(edit scope, edit input)
+    id = read(edit scope, edit input, base).type_id
+    if not scope.layout.is_void(id) { found.types.push(scope.as_parameter(id)) }
+    if input.skip_to_token() != ')' and not input.eat_token(",") { return none }
+  }
+
+  found
 }
 
 // Both [] and the older [0] are flexible arrays, which have no count.

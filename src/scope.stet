@@ -6,10 +6,15 @@ import ./linear { Linear }
 // An index variable. A compound one is an expression that isn't linear, such as `i & 7`.
 pub data Variable { text: Text, is_compound: Bool = false }
 
+pub data Parameters { types: List<TypeId> = [], is_variadic: Bool = false }
+
+const function_name = "function"
+
 pub data Scope {
   layout: Layout,
-  type_names: Map<Text, TypeId> = Map(),  // Built-in types and typedefs
-  tags: Map<Text, TypeId> = Map(),        // Keys such as "struct item"
+  type_names: Map<Text, TypeId> = Map(),                 // Built-in types and typedefs
+  tags: Map<Text, TypeId> = Map(),                       // Keys such as "struct item"
+  functions: Map<(TypeId, Parameters), TypeId> = Map(),  // By their results and parameters
   unsigned_types: Set<TypeId> = Set(),
   constants: Map<Text, Constant> = Map(),
   pack: Alignment? = none,  // From #pragma pack
@@ -30,8 +35,8 @@ const built_in_types: List<(Text, Kind, Alignment)> = [
   ("unsigned short,uint16_t", :integer, 2),
   ("int,int32_t", :integer, 4),
   ("unsigned int,uint32_t", :integer, 4),
-  ("long long,int64_t", :integer, 8),
-  ("unsigned long long,uint64_t", :integer, 8),
+  ("long long", :integer, 8),
+  ("unsigned long long", :integer, 8),
   ("float", :float, 4),
   ("double", :float, 8),
   ("_BYTE,undefined,undefined1", :unknown, 1),
@@ -43,8 +48,8 @@ const built_in_types: List<(Text, Kind, Alignment)> = [
 
 fn target_types(target: Target) -> List<(Text, Kind, Alignment)> {
   longs: List<(Text, Kind, Alignment)> = [
-    ("long,intptr_t,ptrdiff_t,ssize_t", :integer, target.pointer_size),
-    ("unsigned long,uintptr_t,size_t", :integer, target.pointer_size),
+    ("long", :integer, target.pointer_size),
+    ("unsigned long", :integer, target.pointer_size),
   ]
   match target {
     :i386 => longs + [("long double", :float, 12)]
@@ -54,6 +59,21 @@ fn target_types(target: Target) -> List<(Text, Kind, Alignment)> {
       ("unsigned __int128", :integer, 16),
     ]
   }
+}
+
+// The typedefs that stand for another type on each target, as they do in GCC.
+fn target_typedefs(target: Target) -> List<(Text, Text)> {
+  (wide, word) = match target {
+    :x86_64 => ("long", "long")
+    :i386 => ("long long", "int")
+  }
+
+  [
+    ("int64_t", wide),
+    ("uint64_t", "unsigned {wide}"),
+    ("intptr_t,ptrdiff_t,ssize_t", word),
+    ("uintptr_t,size_t", "unsigned {word}"),
+  ]
 }
 
 pub fn Scope.new(target: Target = :x86_64) -> Scope {
@@ -66,7 +86,27 @@ pub fn Scope.new(target: Target = :x86_64) -> Scope {
     for name in names.split(',') { scope.type_names[name] = id }
   }
 
+  for (names, meaning) in target_typedefs(target) {
+    id = scope.type_names.get(meaning) else panic("it's built in")
+    for name in names.split(',') { scope.type_names[name] = id }
+  }
+
   scope
+}
+
+// Asking twice gives the same id, unless the parameters aren't known.
+pub fn Scope.function_of(edit self, returned: TypeId, parameters: Parameters?) -> TypeId {
+  known = parameters else return @layout.add_incomplete(function_name)
+  if @functions.get((returned, known)) is some(id) { return id }
+  id = @layout.add_incomplete(function_name)
+  @functions[(returned, known)] = id
+  id
+}
+
+// A parameter that's declared as an array or a function is a pointer.
+pub fn Scope.as_parameter(edit self, id: TypeId) -> TypeId {
+  if @layout.types[id].shape is :array(element, _) { return @layout.pointer_to(element) }
+  if @layout.types[id].name == function_name { @layout.pointer_to(id) } else { id }
 }
 
 pub fn Scope.add_unsupported(edit self, name: Str, reason: Str) -> TypeId {
