@@ -96,6 +96,13 @@ pub fn rank(edit list: [Candidate]) {
     }
   }
 
+  // Nothing puts padding above a field that the access starts in.
+  claim every a in list {
+    every b in list {
+      if a.reading.fit is not :padding and b.reading.fit is :padding { a.rank < b.rank }
+    }
+  }
+
   // Two readings have the same rank just if they're equally good.
   claim every a in list {
     every b in list { (a.rank == b.rank) == (a.score == b.score) }
