@@ -7,6 +7,16 @@
 - Should an array of bases in an unnamed record be listed twice? If `*p` and `p[i]` have no reading,
   both `p[1].x` and `container_of(p, T, a[0])->a[1].x` are shown. In a named record only the first is.
   Dropping the second would take away a reading that users get today.
+- Should a variable's arithmetic wrap as it does in C? It doesn't, and a widening cast is dropped, so
+  `p - 40*(long)(unsigned)i` is `p[-(unsigned)i]`. That's right on exact integers, but pasted into C it
+  wraps, which bends rule 1. Keeping such casts would put one in most indexes from a decompiler.
+- Should a base be tried at every element of an array? Only the first is, so for
+  `struct n { int key; struct l links[2]; }`, a pointer to `links[1]` doesn't find `key`. Trying them
+  all would add a reading for each element.
+- Should `#include` be refused? It's skipped, so packing that another file sets, as `<pshpack1.h>` does,
+  isn't seen, which bends rule 6. Refusing it would send every header that has one through `cc -E -P`.
+- Should there be a limit on records that hold each other by name? There's none, so a chain of 100,000
+  works, but one of a million runs out of stack, and exits with 101.
 
 ## Rules that must always hold
 1. Every path that I'm shown is at exactly the address that I wrote, whatever its indexes are.
@@ -48,8 +58,9 @@
   so `0xfffffffffffffff0` is -16.
 - A record counts even as the type of a `static` or `extern` variable. `struct s { … } x;` is refused, since
   `x` could be a macro such as `PACKED`.
-- A directive applies wherever it is, even inside a function. A backslash joins two lines of records.
+- A directive applies even inside a function. A backslash joins two lines of records.
 - An enum that needs more than 32 bits or can't be worked out, and a typedef or an enum whose attributes
-  change its layout, are refused only where their layout is needed.
+  change its layout, are refused only where their layout is needed. Other C that can't be read, such as
+  `~` or `?:` in a count, or an attribute inside a declarator, stops the run even if nothing uses it.
 - A type, an offset or a width above 2^48 bytes is refused, and so is syntax that nests over 256 deep.
 - A mistake anywhere in the input stops the run before anything is printed.

@@ -48,7 +48,8 @@ It exits with 1 if an access has no reading, and with 2 if the input can't be re
 **The records** are C: structs, unions, enums, typedefs, arrays, flexible arrays, anonymous members,
 bit-fields, the attributes `packed` and `aligned`, `#pragma pack` and `#define NAME NUMBER`. They're
 laid out as GCC does on Linux. Functions and variables are skipped. `uint32_t`, `_DWORD`,
-`undefined4` and the like are built in. Pass a header that has other macros through `cc -E -P` first.
+`undefined4` and the like are built in. `#include` is skipped, so pass a header that has other macros,
+or that takes its packing from another file, through `cc -E -P` first.
 
 **The accesses** come from the second file or standard input, one on each line.
 
@@ -59,6 +60,9 @@ laid out as GCC does on Linux. Functions and variables are skipped. `uint32_t`, 
 | `*(float *)(s + i * 0x28 + 0xc)` | An access with a type, which also chooses among a union's members |
 | `*((_DWORD *)s + 3)` | The same. **Offsets are in bytes,** unless they're added to a cast like this one |
 | `s + 12` | An address alone, which fits any field that starts there |
+
+Indexes are taken to be exact integers. Before you paste one such as `-i` into C, cast any unsigned
+variable in it to `long`.
 
 ## How it chooses
 An array is ruled out if a variable's stride doesn't fit it, or the offset is too far outside it.
@@ -108,9 +112,10 @@ Proved:
   It covers:
   - `*p`, `p[n]` and `p[i]`, and for `void *`, each named record's `*p` and `p[i]`.
   - The other members of each named enclosing record, however far out, if the access starts outside
-    the base and the named records in between. For a pointer to a scalar, it has to start before it.
-- **The ranks.** The right width ranks above every other reading, and two readings have the same rank
-  just if they score the same. Nearby accesses change no other part of a score.
+    the base and the named records in between. An array on the way out is left by its first element.
+    For a pointer to a scalar, the access has to start before it.
+- **The ranks.** The right width ranks above every other reading, and padding below. Two readings have
+  the same rank just if they score the same. Nearby accesses change no other part of a score.
 - **The ties.** An access's entry is made from just the readings that were found for it. It has all
   of those that tie for first place, and the others just with `--all`.
 - Adding, subtracting, multiplying and shifting left keep the value of a sum that has variables, as
@@ -120,13 +125,15 @@ Only tested:
 - **Against GCC,** on random records and accesses for both targets: that members are where it puts
   them, the rest of reading an access, and writing a path as C. It confirms the address of every
   printed path for five sets of values, the size of every field of the right width, and which bytes are
-  bit-fields or padding. The accesses have casts, scaled pointers, shifts, negative hex and compound
-  indexes. It also works out constants of every integer type. This test is skipped where there's no GCC for x86.
+  bit-fields or padding. The records come among functions, variables, comments and attributes, and the
+  accesses have casts, scaled pointers, shifts, negative hex, loads and compound indexes. GCC also says
+  what constants of every integer type come to, and which pointers are of a cast's type. This test is
+  skipped where there's no GCC for x86.
 - **Against a model** that tries every field of generated records, up to three out from the base: that
   there are no other readings and no repeats, and that whole records, whole arrays and indexes that
   start out of bounds, such as `b[i - 1]` and `counts[c - 97]`, are found. It also gives each reading's
   rank by type, distance and indexes, and what's printed for a tie. Its records have bit-fields,
   packing, anonymous members and flexible arrays, and its bases may be scalars or `void`.
 - **Against a second model,** which compares readings in pairs: the scores for nearby accesses.
-- **By examples:** which input is refused, the wording of the reasons, and that no input crashes it.
-  Overflow and lookups by id are checked as it runs, so a slip there stops it.
+- **By examples:** which input is refused, the wording of the reasons, and that odd input doesn't
+  crash it. Overflow and lookups by id are checked as it runs, so a slip there stops it.
