@@ -38,6 +38,11 @@ FROM_BASE = [
 ]
 INDEX_VALUES = [(0, 0, 0), (1, 0, 2), (0, 1, -1), (-6, 2, 1), (7, -3, 5)]
 
+ATTRIBUTES = ["packed", "packed", "aligned", "unused", *(f"aligned({n})" for n in (1, 2, 4, 8, 16))]
+FUNCTION_WORDS = "_Noreturn inline __inline __inline__ __extension__".split()
+VARIABLE_WORDS = "_Thread_local __thread _Atomic _Complex _Alignas(16) const".split()
+COMMENTS = ["// \\\n char ghost;\n", "// \\ \n char ghost;\n", "// \\ a\n", "/*\n#pragma pack(1)\n*/", "/* }; \\\n */"]
+
 # Declarations that may come before a record, and those that it may be defined in. @ is attributes.
 NEIGHBORS = [
     "int NAME_(int a, ...);",
@@ -45,8 +50,8 @@ NEIGHBORS = [
     "int (*NAME_(void))[3] { return 0; }",
     "void (*NAME_(int a))(int) { return 0; }",
     "const char *NAME_[] = { \"};\", \"{\" }, NAME_2 = '{';",
-    *(f"{word} void NAME_(void) {{ for (;;); }}" for word in "_Noreturn inline __inline __inline__ __extension__".split()),
-    *(f"{word} float NAME_;" for word in "_Thread_local __thread _Atomic _Complex _Alignas(16) const".split()),
+    *(f"{word} void NAME_(void) {{ for (;;); }}" for word in FUNCTION_WORDS),
+    *(f"{word} float NAME_;" for word in VARIABLE_WORDS),
     "__typeof__(1) NAME_;",
     "typeof(1) NAME_;",
     '__asm__("");',
@@ -81,7 +86,7 @@ Access = collections.namedtuple("Access", "line address width")
 def attributes(rng, chance):
     wanted = []
     while rng.random() < chance:
-        wanted.append(rng.choice(["packed", "packed", "aligned", "unused", *(f"aligned({n})" for n in (1, 2, 4, 8, 16))]))
+        wanted.append(rng.choice(ATTRIBUTES))
     return f"__attribute__(({', '.join(wanted)}))" if wanted else ""
 
 
@@ -117,9 +122,8 @@ def declared(rng, definition, number):
 def disguised(rng, source):
     """Adds comments, functions and line breaks that only look as if they might change a layout."""
     places = ["%s"] * 3 + ["void fN(void) {\n%s\n}", 'int fN(int a) { if (a) {\n%s\n} return *"#}"; }']
-    source = re.sub(r"#pragma pack.*", lambda line: rng.choice(places).replace("N", str(line.start())) % line[0], source)
-    comments = ["// \\\n char ghost;\n", "// \\ \n char ghost;\n", "// \\ a\n", "/*\n#pragma pack(1)\n*/", "/* }; \\\n */"]
-    source = re.sub(r"; ", lambda _: "; " + rng.choice(comments + [""] * 20), source)
+    source = re.sub(r"#pragma pack.*", lambda at: rng.choice(places).replace("N", str(at.start())) % at[0], source)
+    source = re.sub(r"; ", lambda _: "; " + rng.choice(COMMENTS + [""] * 20), source)
     source = "".join(char + "\\\n" * (rng.random() < 0.005 and char not in "\\ ") for char in source)
     return source.replace("\n", rng.choice(["\n", "\n", "\r\n", "\r"]))
 
@@ -293,9 +297,10 @@ def constant(rng, depth=0):
     roll = rng.random()
     if depth == 3 or roll < 0.2:
         number = rng.choice([rng.randint(0, 40), 2 ** rng.choice([8, 16, 31, 32, 63, 64]) - rng.randint(1, 20), 2**31])
-        literal = rng.choice([f"{number}", f"{number:#x}", f"0{number:o}"]) + rng.choice(["", "", "u", "L", "UL", "ll", "ULL"])
+        digits = rng.choice([f"{number}", f"{number:#x}", f"0{number:o}"])
+        spelled = digits + rng.choice(["", "", "u", "L", "UL", "ll", "ULL"])
         measure = f"{rng.choice(['sizeof', '_Alignof'])}({rng.choice(SCALARS)})"
-        return rng.choice([literal] * 3 + [measure, rng.choice(re.findall(r"\b[A-Z]{3,}\b", NAMED_CONSTANTS))])
+        return rng.choice([spelled] * 3 + [measure, rng.choice(re.findall(r"\b[A-Z]{3,}\b", NAMED_CONSTANTS))])
     left = constant(rng, depth + 1)
     if roll < 0.3:
         return f"-({left})"
@@ -346,7 +351,7 @@ def spelled_type(rng, depth=0):
 def check_types(seed, target):
     """Has a cast choose among a union's pointers. The best have to be just those of its type."""
     rng = random.Random(seed)
-    integers = ["signed char", "unsigned char", "short", "unsigned short", "unsigned", "long long", "unsigned long long"]
+    integers = [f"{sign} {name}" for sign in ("signed", "unsigned") for name in ("char", "short", "int", "long long")]
     types = [f"{name} %s" for name in BUILT_IN + integers] + [spelled_type(rng) for _ in range(60)]
     source = PREAMBLE + "union u {" + "".join(f"{each % f'*m{at}'};\n" for at, each in enumerate(types)) + "};\n"
     lines = ["union u *p;"] + [f"*({each % '**'})p" for each in types]
