@@ -203,6 +203,126 @@ test "a 32-bit target has its own sizes, and wraps at 32 bits" with scenarios {
   })
 }
 
+const indexed_records = `
+  struct rec { int id; int v[9]; };
+  struct buf { int n; int a[100]; };
+  `
+
+test "an unsigned operand of an index is widened, unless it's the whole index" with scenarios {
+  input = """
+    struct rec *p;
+    *(int *)(p - 40*(long)(unsigned)i)
+    *(int *)(p + 40LL*(unsigned int)i - 40)
+    *(int *)(p + 40LL*(unsigned int)i)
+    *(int *)(p + 40LL*(unsigned char)i - 40)
+    *(int *)(p + 80LL*(uint32_t)i + 40LL*(int32_t)j)
+    """
+  with_records(indexed_records, () => {
+    expect printed(input) == """
+      2: *(int *)(p - 40*(long)(unsigned)i)
+        1. p[-(long)(unsigned)i].id
+           int, the right width; -(long)(unsigned)i counts struct rec (40 bytes)
+      3: *(int *)(p + 40LL*(unsigned int)i - 40)
+        1. p[(long)(unsigned int)i - 1].id
+           int, the right width; (long)(unsigned int)i - 1 counts struct rec (40 bytes)
+      4: *(int *)(p + 40LL*(unsigned int)i)
+        1. p[(unsigned int)i].id
+           int, the right width; (unsigned int)i counts struct rec (40 bytes)
+      5: *(int *)(p + 40LL*(unsigned char)i - 40)
+        1. p[(unsigned char)i - 1].id
+           int, the right width; (unsigned char)i - 1 counts struct rec (40 bytes)
+      6: *(int *)(p + 80LL*(uint32_t)i + 40LL*(int32_t)j)
+        1. p[2*(long)(uint32_t)i + (int32_t)j].id
+           int, the right width; 2*(long)(uint32_t)i + (int32_t)j counts struct rec (40 bytes)
+      """
+  })
+}
+
+test "a variable has the type of its latest declaration" with scenarios {
+  input = """
+    struct rec *p;
+    *(int *)(p + 40*(long)i - 40)
+    unsigned i;
+    *(int *)(p + 40*(long)i - 40)
+    *(int *)(p + 40*(long)i)
+    *(int *)(p + 40*(long)(i & 7) - 40)
+    size_t i;
+    *(int *)(p + 40*i - 40)
+    int i;
+    *(int *)(p + 40*(long)i - 40)
+    """
+  with_records(indexed_records, () => {
+    expect printed(input) == """
+      2: *(int *)(p + 40*(long)i - 40)
+        1. p[i - 1].id
+           int, the right width; i - 1 counts struct rec (40 bytes)
+      4: *(int *)(p + 40*(long)i - 40)
+        1. p[(long)i - 1].id
+           int, the right width; (long)i - 1 counts struct rec (40 bytes)
+      5: *(int *)(p + 40*(long)i)
+        1. p[i].id
+           int, the right width; i counts struct rec (40 bytes)
+      6: *(int *)(p + 40*(long)(i & 7) - 40)
+        1. p[(long)(i & 7) - 1].id
+           int, the right width; (long)(i & 7) - 1 counts struct rec (40 bytes)
+      8: *(int *)(p + 40*i - 40)
+        1. p[i - 1].id
+           int, the right width; i - 1 counts struct rec (40 bytes)
+      10: *(int *)(p + 40*(long)i - 40)
+        1. p[i - 1].id
+           int, the right width; i - 1 counts struct rec (40 bytes)
+      """
+  })
+}
+
+test "an unsigned load is widened, and so is each unsigned factor of a product" with scenarios {
+  input = """
+    struct buf *b;
+    *(int *)(b + 400 - 4LL * *(_DWORD *)b)
+    *(int *)(b + 400 - 4LL * *(int *)b)
+    *(int *)(b + 4 + 4*(long)(unsigned)i*(long)(unsigned)j)
+    """
+  with_records(indexed_records, () => {
+    expect printed(input) == """
+      2: *(int *)(b + 400 - 4LL * *(_DWORD *)b)
+        1. b->a[-(long)(*(_DWORD *)b) + 99]
+           int, the right width; -(long)(*(_DWORD *)b) + 99 counts int (4 bytes)
+      3: *(int *)(b + 400 - 4LL * *(int *)b)
+        1. b->a[-(*(int *)b) + 99]
+           int, the right width; -(*(int *)b) + 99 counts int (4 bytes)
+      4: *(int *)(b + 4 + 4*(long)(unsigned)i*(long)(unsigned)j)
+        1. b->a[(long)(unsigned)i * (long)(unsigned)j]
+           int, the right width; (long)(unsigned)i * (long)(unsigned)j counts int (4 bytes)
+      """
+  })
+}
+
+test "nothing is widened on a 32-bit target" with scenarios {
+  input = "struct rec *p;\nunsigned k;\n*(int *)(p - 40*(unsigned)i)\n*(int *)(p + 40*k - 40)"
+  with_records(indexed_records, () => {
+    expect printed(input, "--target i386") == """
+      3: *(int *)(p - 40*(unsigned)i)
+        1. p[-i].id
+           int, the right width; -i counts struct rec (40 bytes)
+      4: *(int *)(p + 40*k - 40)
+        1. p[k - 1].id
+           int, the right width; k - 1 counts struct rec (40 bytes)
+      """
+  })
+}
+
+test "declaring an index again doesn't cut it off from nearby accesses" with scenarios {
+  input = "union word *w;\n*(double *)(w + 8*i - 8)\nunsigned i;\nw + 8L*i - 8 : 8"
+  with_tool(() => {
+    expect printed(input).ends_with("""
+      4: w + 8L*i - 8 : 8
+        1. w[(long)i - 1].real
+           double, the right width; (long)i - 1 counts union word (8 bytes); fits with line 2
+        (2 more, ranked lower by nearby accesses)
+      """)
+  })
+}
+
 test "each exit code" with scenarios {
   with_tool(() => {
     expect run_command("r.h list").exit_code == 0
