@@ -6,7 +6,8 @@ with casts, scaled pointers, shifts and indexes that aren't linear. Each reading
 assertion that it equals the access as it was written, for several values of its indexes.
 
 GCC also says which bytes each member has, so that none is missed and padding is called padding,
-what arithmetic on constants comes to, and which types are the same.
+what arithmetic on constants comes to, and which types are the same. Paths whose indexes have
+every integer type are compiled and run.
 """
 import collections
 import os
@@ -79,6 +80,23 @@ NAMED_CONSTANTS = """
 enum sign { BACK = -3, TOP = 1 << 31 };
 enum flags { LOW = 1u, HIGH = 1UL << 31, NEXT, INSIDE = -HIGH / 0x10000000 % 7 };
 """
+
+INDEX_RECORDS = PREAMBLE + NAMED_CONSTANTS + """
+struct rec { int id; int v[9]; };
+typedef uint32_t count;
+typedef unsigned __attribute__((aligned(1))) loose_count;
+typedef int __attribute__((aligned(1))) loose_int;
+enum hard { HARD = 1 ? 2 : 3 };
+"""
+DECOMPILER_TYPES = "typedef uint16_t _WORD; typedef uint32_t _DWORD, undefined4; typedef uint64_t _QWORD;"
+NARROW_TYPES = [
+    *"char short int int32_t uint8_t _WORD unsigned uint32_t _DWORD undefined4 count".split(),
+    *["const unsigned int", "enum color", "enum sign", "enum flags"],
+]
+WIDE_TYPES = ["long", "size_t", "_QWORD", "long long", "unsigned __int128"]
+# The last three have no known layout, so they can be declared or loaded, but can't be casts.
+VARIABLE_TYPES = NARROW_TYPES + WIDE_TYPES + ["loose_count", "loose_int", "enum hard"]
+TYPED_CONSTANTS = "7 7u 7L 7UL 0xffffffff 4294967295 ALL HIGH BACK sizeof(int) (char)3 (count)3".split()
 
 Access = collections.namedtuple("Access", "line address width")
 
@@ -331,6 +349,84 @@ def check_constants(seed, target):
     return confirm_paths(source, lines, by_number, seed, target)
 
 
+def typed_operand(rng, depth=0):
+    """Writes a variable, a load, a narrowing cast or arithmetic that isn't linear."""
+    roll = rng.random()
+    if depth == 3 or roll < 0.35:
+        loaded = rng.choice(VARIABLE_TYPES)
+        casts = [f"*({loaded} *)q", f"**({loaded} **)(r + 8)", f"**({rng.choice(NARROW_TYPES)} (*)[2])q"]
+        return rng.choice([*"ijk" * 4, "*q", "**r", "*a", "*(a + 1)", "*(1 + *r)", *casts])
+    if roll < 0.5:
+        return f"({rng.choice(NARROW_TYPES + ['_Bool'])})({typed_value(rng, depth + 1)})"
+    left, right, number = typed_value(rng, depth + 1), typed_value(rng, depth + 1), rng.choice(TYPED_CONSTANTS)
+    return rng.choice([
+        f"({left} {rng.choice('&|^')} {right})",
+        f"({left} {rng.choice('&|^/%')} {number})",
+        f"({number} {rng.choice('&|^')} {right})",
+        f"({left} >> {rng.choice(['1', '1u', '1UL'])})",
+        f"({rng.choice([left, number])} << ({right} & 3))",
+        f"(({typed_operand(rng, depth + 1)} + 1) * {typed_operand(rng, depth + 1)})",
+    ])
+
+
+def typed_value(rng, depth):
+    """Writes any arithmetic. It may wrap, since it's only used where it's printed as it's written."""
+    left, right = typed_operand(rng, depth), typed_operand(rng, depth)
+    other = rng.choice([right, rng.choice(TYPED_CONSTANTS)])
+    linear = [f"(-{left})", f"({rng.choice(WIDE_TYPES)}){left}", f"({left} {rng.choice('+-')} {other})"]
+    return rng.choice([left] * 4 + linear + [f"({left} * {right})", f"({left} * 3u)", "(*r - *r)"])
+
+
+def typed_accesses(rng):
+    """Returns the input's lines, and the declarations, address and operands for each access."""
+    lines, by_number, types = ["struct rec *p;"], {}, dict.fromkeys("ijk", "long")
+    for _ in range(12):
+        for name in rng.sample("ijk", 2):
+            types[name] = rng.choice(VARIABLE_TYPES)
+            lines.append(f"{types[name]} {name};")
+        pointee, element = rng.choice(NARROW_TYPES + WIDE_TYPES), rng.choice(NARROW_TYPES)
+        lines.append(f"{pointee} *q, **r; {element} a[2];")
+        declarations = "".join(f"{types[name]} {name} = values[at + {n}];" for n, name in enumerate("ijk"))
+        declarations += f"{pointee} *q = (void *)&values[at], *to_q[] = {{ q, q }}, **r = to_q;"
+        declarations += f"{element} a[2] = {{ values[at + 1], values[at] }};"
+        for _ in range(20):
+            terms = [[typed_operand(rng) for _ in range(rng.choice([1, 1, 2, 3]))] for _ in range(rng.randint(1, 2))]
+            added = [" * (long)".join([f"{rng.choice([4, -4, 40, -40, 44, 80])}LL", *term]) for term in terms]
+            mixed = f"p + {' + '.join(added)} + {rng.choice([0, 4, 8, 36, -40, 80])}"
+            for address, operands in [(mixed, sum(terms, [])), (f"p + 40LL * (long){terms[0][0]} - 40", terms[0][:1])]:
+                lines.append(f"*(int *)({address})")
+                by_number[len(lines)] = (declarations, address, operands)
+    return lines, by_number
+
+
+def check_index_types(seed):
+    """Runs each path beside its access. An operand has to be widened just if it's an unsigned int."""
+    lines, by_number = typed_accesses(random.Random(seed))
+    entries = re.split(r"(?m)^\d+: .*\n", run_program(INDEX_RECORDS, lines, "x86-64"))[1:]
+    blocks = []
+    for (declarations, address, operands), entry in zip(by_number.values(), entries, strict=True):
+        original = "(char *)" + address.replace("(r + 8)", "((char *)r + 8)")  # These offsets are in bytes.
+        in_limits = " && ".join(f"IS_SMALL_OR_NOT_INT({each})" for each in operands)
+        for path, reason in re.findall(r"(?m)^  \d+\. (.*)\n +(.*)", entry):
+            assert all(f"[{index}]" in path for index in re.findall(r"; ([^;]*) counts ", reason)), entry
+            claim = f"!({in_limits}) || (long)&{path} == (long)({original})"
+            if address.endswith(" - 40"):
+                claim = f"({claim}) && IS_UNSIGNED({operands[0]}) == {int(path.startswith('p[(long)'))}"
+            blocks.append(f'{{ {declarations} if (!({claim})) return puts("{declarations} {address} is {path}"), 1; }}')
+    source = INDEX_RECORDS + DECOMPILER_TYPES + """
+        #define IS_UNSIGNED(x) _Generic(+(x), unsigned: 1, default: 0)
+        #define IS_SMALL_OR_NOT_INT(x) _Generic(+(x), int: -500 < (x) && (x) < 500, default: 1)
+        int puts(const char *);
+        _Alignas(16) long values[] = { 0, 0, 0, 1, -1, -1, 0, 2, -3, 5, 1L << 31, 1, -1, 0, 0, 0, 0 };
+        int main(void) { struct rec *p = (void *)0x100000; for (int at = 0; at < 13; at++) {
+        """ + "\n".join(blocks) + "\n} return 0; }"
+    result = compile_c(source, 64, "-fwrapv", "-o", "indexes")
+    assert result.returncode == 0, f"seed {seed}:\n{result.stderr[:2000]}"
+    run = subprocess.run(["./indexes"], text=True, capture_output=True)
+    assert run.returncode == 0, f"seed {seed}, exit code {run.returncode}: {run.stdout}"
+    return len(blocks)
+
+
 def spelled_type(rng, depth=0):
     """Returns a type, with %s where a declarator goes."""
     roll = rng.random()
@@ -446,7 +542,9 @@ def main():
     constants = sum(check_constants(seed, target) for seed in range(seeds) for target in TARGETS)
     assert constants > 1000 * seeds, f"only {constants} assertions were made about constants"
     pairs = sum(check_types(seed, target) for seed in range(1 + seeds // 4) for target in TARGETS)
-    print(f"GCC agreed with {count + constants + pairs} assertions, and about {asked} bytes")
+    paths = sum(check_index_types(seed) for seed in range(1 + seeds // 4))
+    assert paths > 100 * seeds, f"only {paths} paths were run"
+    print(f"GCC agreed with {count + constants + pairs + paths} assertions, and about {asked} bytes")
 
 
 main()
