@@ -7,9 +7,8 @@
 - Should an array of bases in an unnamed record be listed twice? If `*p` and `p[i]` have no reading,
   both `p[1].x` and `container_of(p, T, a[0])->a[1].x` are shown. In a named record only the first is.
   Dropping the second would take away a reading that users get today.
-- Should a variable's arithmetic wrap as it does in C? It doesn't, and a widening cast is dropped, so
-  `p - 40*(long)(unsigned)i` is `p[-(unsigned)i]`. That's right on exact integers, but pasted into C it
-  wraps, which bends rule 1. Keeping such casts would put one in most indexes from a decompiler.
+- Should a cast of a float or a pointer to `long` be kept in an index? It's dropped, and only unsigned
+  operands get one back, so after `float f;`, `p + 40*(long)f` is `p[f]`, which C refuses to compile.
 - Should a base be tried at every element of an array? Only the first is, so for
   `struct n { int key; struct l links[2]; }`, a pointer to `links[1]` doesn't find `key`. Trying them
   all would add a reading for each element.
@@ -19,7 +18,8 @@
   works, but one of a million runs out of stack, and exits with 101.
 
 ## Rules that must always hold
-1. Every path that I'm shown is at exactly the address that I wrote, whatever its indexes are.
+1. Every path that I'm shown is at exactly the address that I wrote, whatever its indexes are. Within
+   README.md's limits, that holds when I paste it into C, whatever the types and values of its variables.
 2. A field of the right width always ranks above part of a larger one, whatever else favors the part,
    and whichever record each is in.
 3. If two readings are equally good, I see both, with the same rank.
@@ -47,11 +47,17 @@
 - Two pointers match if they're of one type, or either is `void *`. `()` is taken for `(void)`, and a
   function whose parameters can't be read only matches by its typedef.
 - A neighbor only counts if it has a reading of the right width. Declaring a base again cuts it off
-  from the accesses before. Control flow isn't known, so an index's name means one value across them.
+  from the accesses before. Control flow isn't known, so an index's name means one value across them,
+  even if it's declared again.
 - Bit-fields have no address. Those that share bytes are named together, beside those bytes' address.
 - A load, a variable's narrowing cast or arithmetic that isn't linear, such as `i & 7`, is an index of its own.
 - An index is printed as it was written, but with `(char *)` before a base that C would scale, as in
   `a[*(int *)((char *)p + 4)]`. A load from such a sum needs a cast.
+- A reason spells an index as its path does. The strides that no reading fits aren't an index, so they
+  get no `(long)`.
+- `_DWORD`, `undefined4` and an enum with no negative value are unsigned. An operand also gets `(long)` if
+  its type can't be worked out, as with an enum that has `?:`. A typedef's `packed` or `aligned` doesn't
+  hide its type.
 - Arithmetic on constants alone follows C's types, so unsigned ones wrap. Signed overflow is refused,
   except that `1 << 31` is negative, as in GCC, and that in an access an int that overflows becomes 64 bits.
 - Arithmetic on variables is on exact integers. A constant there is signed and as wide as a pointer,

@@ -56,13 +56,22 @@ or that takes its packing from another file, through `cc -E -P` first.
 | Line | Meaning |
 |-|-|
 | `struct scene *s;` | `s` is a base. For `void *s;`, every record is tried |
+| `unsigned i;` | `i` has this type until it's declared again. One that's undeclared is taken for a `long` |
 | `s + 40*i + 12 : 4` | An access that's 4 bytes wide. Any other name, such as `i`, is an index |
 | `*(float *)(s + i * 0x28 + 0xc)` | An access with a type, which also chooses among a union's members |
 | `*((_DWORD *)s + 3)` | The same. **Offsets are in bytes,** unless they're added to a cast like this one |
 | `s + 12` | An address alone, which fits any field that starts there |
 
-Indexes are taken to be exact integers. Before you paste one such as `-i` into C, cast any unsigned
-variable in it to `long`.
+**A path can be pasted into C.** On x86-64, an operand that's unsigned and 32 bits wide gets `(long)`,
+as in `p[(long)i - 1]`, unless it's the whole index. That goes for a variable, a cast, a load, each
+factor of a product of variables, and other arithmetic such as `i & 7`, whose inside stays as you wrote
+it. There are three limits:
+- An unsigned variable has to be declared among the accesses, and so does a pointer to one that's
+  loaded without a cast.
+- The access's own arithmetic is taken not to wrap.
+- A signed index is taken not to overflow.
+
+A float or a pointer that's cast to `long` for an index loses that cast, so C refuses the path.
 
 ## How it chooses
 An array is ruled out if a variable's stride doesn't fit it, or the offset is too far outside it.
@@ -93,8 +102,8 @@ A million simple accesses take about 3 seconds. An access that 2,000 records cou
 
 ## What's proved, and what's tested
 The proofs start from an access that's been read, as a constant plus multiples of variables, and from
-the table of laid-out records. They end at a ranked list of steps, before it's written as C. They hold
-for every run that doesn't crash.
+the table of laid-out records. They end at a ranked list of steps, before it's written as C, so their
+indexes are exact integers. They hold for every run that doesn't crash.
 
 Proved:
 - **The table.** A record's members lie inside it, a struct's don't overlap, and an array is as large
@@ -127,8 +136,9 @@ Only tested:
   printed path for five sets of values, the size of every field of the right width, and which bytes are
   bit-fields or padding. The records come among functions, variables, comments and attributes, and the
   accesses have casts, scaled pointers, shifts, negative hex, loads and compound indexes. GCC also says
-  what constants of every integer type come to, and which pointers are of a cast's type. This test is
-  skipped where there's no GCC for x86.
+  what constants of every integer type come to, and which pointers are of a cast's type. On x86-64,
+  paths whose operands have every integer type are run beside their accesses, and GCC says which
+  operands need `(long)`. This test is skipped where there's no GCC for x86.
 - **Against a model** that tries every field of generated records, up to three out from the base: that
   there are no other readings and no repeats, and that whole records, whole arrays and indexes that
   start out of bounds, such as `b[i - 1]` and `counts[c - 97]`, are found. It also gives each reading's

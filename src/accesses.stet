@@ -10,7 +10,7 @@ import ./declarators
 import ./expressions
 import ./layout { TypeId }
 import ./linear { Linear }
-import ./scope { Scope }
+import ./scope { Scope, Widened }
 import ./tokens
 
 pub type Width = Int where 1 <= it <= layout.max_size
@@ -25,6 +25,7 @@ pub data Access {
   offset: Linear,  // In bytes from the base
   width: Width? = none,
   cast: TypeId? = none,  // The type that's loaded or stored, if the access gives one
+  widened: Widened = Map(),
 }
 
 pub fn parse(edit scope: Scope, text: Str) -> List<Access> fails scan.ParseError {
@@ -67,6 +68,7 @@ fn read_declaration(
     declarator = declarators.read(edit scope, edit input, base_type)
     name = declarator.name else fail input.error("expected a name")
     variable = scope.variable_id(name)
+    scope.variable_types[variable] = declarator.type_id
     _ = scope.constants.swap_remove(name)
     _ = scope.scaled_bases.swap_remove(name)
     if scope.layout.pointee(declarator.type_id) is some(pointee) {
@@ -120,7 +122,8 @@ fn read_access(
     fail input.error_at(start, "this offset is larger than any record")
   }
 
-  Access { line, text: input.text.trim(), base, offset, width, cast }
+  widened = replace(edit scope.widened, Map())
+  Access { line, text: input.text.trim(), base, offset, width, cast, widened }
 }
 
 fn checked_width(input: Scanner, at: Size, bytes: Int) -> Width {

@@ -131,7 +131,11 @@ fn read_typedef(edit scope: Scope, edit input: Scanner, leading: Attributes) {
       scope.layout.name_if_unnamed(declarator.type_id, name)
       scope.type_names[name] = declarator.type_id
     } else {
-      scope.type_names[name] = scope.add_unsupported(name, "its attributes aren't supported")
+      id = scope.add_unsupported(name, "its attributes aren't supported")
+      scope.type_names[name] = id
+      if found.unsupported is none {
+        scope.underlying_types[id] = scope.underlying_type(declarator.type_id)
+      }
     }
 
     if not input.eat_token(",") { break }

@@ -5,20 +5,32 @@ import ./declarators
 import ./integers { Constant, Operator }
 import ./layout { TypeId }
 import ./linear { Linear }
-import ./scope { Scope }
+import ./scope { Scope, Variable, Widened }
 import ./tokens
+import ./value_types { ValueType }
 
 // Only an address may have variables.
 pub type Context = constant | address
 
 pub data Value {
   sum: Linear,
+  type_of: ValueType,
   pointee: TypeId? = none,   // After a cast to a pointer, its size scales what's added.
   number: Constant? = none,  // Its value in C's types, if it's made of constants alone
 }
 
 fn value_of(scope: Scope, number: Constant) -> Value {
-  Value { sum: Linear { constant: number.as_offset(scope.layout.target) }, number }
+  sum = Linear { constant: number.as_offset(scope.layout.target) }
+  Value { sum, type_of: :integer(number.type_of), number }
+}
+
+// Returns a sum of just this variable, and notes whether an index has to widen it.
+fn variable_sum(edit scope: Scope, id: Size, type_of: ValueType) -> Linear {
+  if type_of.needs_widening(scope.layout.target) {
+    scope.widened[id] = Variable { ..scope.variables[id], is_widened: true }
+  }
+
+  linear.variable(id)
 }
 
 pub fn read_number(edit scope: Scope, edit input: Scanner) -> Constant {
@@ -54,6 +66,7 @@ pub fn read_sum(
     }
 
     left.number = none
+    left.type_of = value_types.of_result(left.type_of, operator, right.type_of)
     is_linear = {
       scale_for_pointer(scope, input, start, edit left, operator, edit right)
       apply(edit left.sum, operator, right.sum)
@@ -62,7 +75,8 @@ pub fn read_sum(
     }
 
     if not is_linear {
-      left.sum = compound(edit scope, left.sum, operator, right.sum, input.text_since(start))
+      text = input.text_since(start)
+      left.sum = compound(edit scope, left.sum, operator, right.sum, text, left.type_of)
     }
   }
 
@@ -166,17 +180,34 @@ fn compound(
   operator: Operator,
   right: Linear,
   text: Str,
+  type_of: ValueType,
 ) -> Linear {
   // In 4 * y * w, the stride has to be kept apart from the index.
   if operator is :times
       and left is Linear { constant: 0, terms: [a] }
       and right is Linear { constant: 0, terms: [b] }
       and a.factor.checked_mul(b.factor) is some(factor) {
-    product = "{scope.variables[a.variable].operand()} * {scope.variables[b.variable].operand()}"
-    return Linear { terms: [linear.Term { variable: scope.variable_id(product, true), factor }] }
+    variable = product_id(edit scope, a.variable, b.variable)
+    return Linear { terms: [linear.Term { variable, factor }] }
   }
 
-  linear.variable(scope.variable_id(as_c(scope, text), is_compound: true))
+  id = scope.variable_id(as_c(scope, text), is_compound: true)
+  variable_sum(edit scope, id, type_of)
+}
+
+// A product is written without the casts that widened its factors, so it widens each one itself.
+fn product_id(edit scope: Scope, left: Size, right: Size) -> Size {
+  id = scope.variable_id(product_text(scope, left, right, Map()), is_compound: true)
+  if scope.widened.has(left) or scope.widened.has(right) {
+    text = product_text(scope, left, right, scope.widened)
+    scope.widened[id] = Variable { text, is_compound: true }
+  }
+
+  id
+}
+
+fn product_text(scope: Scope, left: Size, right: Size, widened: Widened) -> Text {
+  "{scope.variable(left, widened).operand()} * {scope.variable(right, widened).operand()}"
 }
 
 // An access adds bytes to a base, so an index's text needs (char *) for C to read it the same way.
@@ -212,19 +243,21 @@ pub fn read_operand(edit scope: Scope, edit input: Scanner, context: Context) ->
     }
 
     negated.sum.multiply(-1) catch _ { fail input.error_at(start, "this overflows") }
-    return Value { sum: negated.sum }
+    return Value { sum: negated.sum, type_of: negated.type_of }
   }
 
   // What's loaded from memory can be an index, though nothing is known about it.
   if context is :address and input.eat("*") {
-    loaded = read_operand(edit scope, edit input, context).pointee
+    address = read_operand(edit scope, edit input, context)
     text = as_c(scope, input.text_since(start))
-    if loaded is none and text != input.text_since(start) {
+    if address.pointee is none and text != input.text_since(start) {
       fail input.error_at(start, "expected a cast, as in *(int *)(p + 4)")
     }
 
-    sum = linear.variable(scope.variable_id(text, is_compound: true))
-    return Value { sum, pointee: if loaded is some(id) { scope.layout.pointee(id) } else { none } }
+    type_of = address.type_of.loaded(scope)
+    id = scope.variable_id(text, is_compound: true)
+    pointee = if address.pointee is some(loaded) { scope.layout.pointee(loaded) } else { none }
+    return Value { sum: variable_sum(edit scope, id, type_of), type_of, pointee }
   }
 
   if input.eat("(") {
@@ -282,7 +315,11 @@ fn cast(
   target: TypeId,
   take operand: Value,
 ) -> Value {
-  if scope.layout.pointee(target) is some(pointee) { return Value { sum: operand.sum, pointee } }
+  type_of = value_types.of(scope, target)
+  if scope.layout.pointee(target) is some(pointee) {
+    return Value { sum: operand.sum, type_of, pointee }
+  }
+
   size = scope.layout.types[target].size
   if scope.layout.types[target].shape is not :scalar(:integer | :unknown) {
     fail input.error_at(start, "expected a cast to an integer or a pointer")
@@ -294,10 +331,11 @@ fn cast(
     return value_of(scope, integers.cast(value, size, not scope.unsigned_types.has(target)))
   }
 
-  if size >= scope.layout.target.pointer_size { return Value { sum: operand.sum } }
+  if size >= scope.layout.target.pointer_size { return Value { sum: operand.sum, type_of } }
 
   // A cast that may drop bits isn't linear.
-  Value { sum: linear.variable(scope.variable_id(as_c(scope, input.text_since(start)))) }
+  id = scope.variable_id(as_c(scope, input.text_since(start)))
+  Value { sum: variable_sum(edit scope, id, type_of), type_of }
 }
 
 // Reads a name or a number.
@@ -306,7 +344,9 @@ fn read_word(edit scope: Scope, edit input: Scanner, context: Context) -> Value 
   if tokens.eat_name(edit input) is some(name) {
     if scope.constants.get(name) is some(number) { return value_of(scope, number) }
     if context is :constant { fail input.error_at(start, "{name} isn't a known constant") }
-    return Value { sum: linear.variable(scope.variable_id(name)) }
+    id = scope.variable_id(name)
+    type_of = value_types.of_variable(scope, id)
+    return Value { sum: variable_sum(edit scope, id, type_of), type_of }
   }
 
   literal = input.eat_word(tokens.word_bytes)

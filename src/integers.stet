@@ -48,11 +48,20 @@ pub fn exactly(value: i128, type_of: IntegerType) -> Constant? {
   if type_of.holds(value) { Constant { value, type_of } } else { none }
 }
 
+// Returns the type that an integer of at most 8 bytes has in arithmetic.
+pub fn promoted(bytes: Int, is_signed: Bool) -> IntegerType {
+  IntegerType.all.first_where(each => each.bytes == bytes and each.is_signed() == is_signed)
+    else :int32
+}
+
+// Returns the type that both sides of an operator are converted to, unless it's a shift.
+pub fn common_type(left: IntegerType, right: IntegerType) -> IntegerType {
+  if Int(left) < Int(right) { right } else { left }
+}
+
 // Casts a number to an integer of at most 8 bytes.
 pub fn cast(value: i128, bytes: Int, is_signed: Bool) -> Constant {
-  type_of =
-    IntegerType.all.first_where(each => each.bytes == bytes and each.is_signed() == is_signed)
-  Constant { value: wrapped(value, bytes, is_signed), type_of: type_of else :int32 }
+  Constant { value: wrapped(value, bytes, is_signed), type_of: promoted(bytes, is_signed) }
 }
 
 // Addresses wrap around, so 0xfffffffffffffff0 takes one back by 16 bytes.
@@ -99,7 +108,7 @@ pub fn apply(left: Constant, operator: Operator, right: Constant) -> Constant? {
   }
 
   if operator is :shift_left | :shift_right { return shifted(left, operator, right.value) }
-  type_of = if Int(left.type_of) < Int(right.type_of) { right.type_of } else { left.type_of }
+  type_of = common_type(left.type_of, right.type_of)
   a = wrapped(left.value, type_of.bytes, type_of.is_signed())
   b = wrapped(right.value, type_of.bytes, type_of.is_signed())
   if operator is :divided_by | :modulo and b == 0 { return none }

@@ -81,7 +81,7 @@ pub fn Reading.text(self, scope: Scope, access: Access) -> Text {
   var tail = "", rest = @rest, unnamed_offset = 0
   for step in @steps[1..] {
     match step {
-      :element(_, index) => tail.add("[{scope.sum_text(index)}]")
+      :element(_, index) => tail.add("[{scope.sum_text(index, access.widened)}]")
       :member(id) => if scope.layout.members[id].name is some(name) {
         tail.add(".{name}")
         unnamed_offset = 0
@@ -93,7 +93,7 @@ pub fn Reading.text(self, scope: Scope, access: Access) -> Text {
 
   rest += unnamed_offset
   field = if first.fixed() != 0 {
-    "{pointer}[{scope.sum_text(first)}]{tail}"
+    "{pointer}[{scope.sum_text(first, access.widened)}]{tail}"
   } else if tail.strip_prefix(".") is some(members) {
     "{pointer}->{members}"
   } else if tail.is_empty() {

@@ -21,7 +21,8 @@ pub fn explain(scope: Scope, access: Access, candidate: Candidate) -> Text {
   for step in reading.steps {
     if step is :element(id, index) and not index.terms.is_empty() {
       element = scope.layout.types[id]
-      text.add("; {scope.sum_text(index)} counts {element.name} ({bytes(element.size)})")
+      written = scope.sum_text(index, access.widened)
+      text.add("; {written} counts {element.name} ({bytes(element.size)})")
     }
   }
 

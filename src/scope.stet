@@ -4,7 +4,11 @@ import ./layout { Alignment, Kind, Layout, Target, TypeId }
 import ./linear { Linear }
 
 // An index variable. A compound one is an expression that isn't linear, such as `i & 7`.
-pub data Variable { text: Text, is_compound: Bool = false }
+pub data Variable { text: Text, is_compound: Bool = false, is_widened: Bool = false }
+
+// How one access writes those of its variables that need (long) in an index, by their ids. This is
+// kept apart from Scope.variables, since a variable keeps its id when it's given another type.
+pub type Widened = Map<Size, Variable>
 
 pub data Parameters { types: List<TypeId> = [], is_variadic: Bool = false }
 
@@ -19,10 +23,13 @@ pub data Scope {
   constants: Map<Text, Constant> = Map(),
   pack: Alignment? = none,  // From #pragma pack
   saved_packs: List<Alignment?> = [],
-  unsupported: Map<TypeId, Text> = Map(),  // Why a type has no layout, though it was defined
+  unsupported: Map<TypeId, Text> = Map(),         // Why a type has no layout, though it was defined
+  underlying_types: Map<TypeId, TypeId> = Map(),  // Of typedefs that only pack or align a type
   variables: List<Variable> = [],
   variable_ids: Map<Text, Size> = Map(),
-  scaled_bases: Set<Text> = Set(),  // The bases that C would step by more than a byte
+  variable_types: Map<Size, TypeId> = Map(),  // From each one's latest declaration
+  widened: Widened = Map(),                   // For the access that's being read
+  scaled_bases: Set<Text> = Set(),            // The bases that C would step by more than a byte
 }
 
 // The names after the first are typedefs, so that nobody has to include a header for them.
@@ -115,6 +122,8 @@ pub fn Scope.add_unsupported(edit self, name: Str, reason: Str) -> TypeId {
   id
 }
 
+pub fn Scope.underlying_type(self, id: TypeId) -> TypeId { @underlying_types.get(id) else id }
+
 // Returns the type with a name such as "struct item", which is incomplete until it's defined.
 pub fn Scope.tagged(edit self, name: Str) -> TypeId {
   if @tags.get(name) is some(known) { return known }
@@ -134,20 +143,25 @@ pub fn Scope.variable_id(edit self, text: Str, is_compound: Bool = false) -> Siz
 
 // The variable as it has to be written beside an operator.
 pub fn Variable.operand(self) -> Text {
-  if @is_compound { "({@text})" } else { @text }
+  cast = if @is_widened { "(long)" } else { "" }
+  if @is_compound { "{cast}({@text})" } else { "{cast}{@text}" }
+}
+
+pub fn Scope.variable(self, id: Size, widened: Widened) -> read Variable {
+  widened.get(id) else @variables[id]
 }
 
 // Writes a sum as C, such as "2*i - j + 1".
-pub fn Scope.sum_text(self, sum: Linear) -> Text {
+pub fn Scope.sum_text(self, sum: Linear, widened: Widened = Map()) -> Text {
   if sum is Linear { constant: 0, terms: [only] } and only.factor == 1 {
-    return @variables[only.variable].text
+    return @variable(only.variable, widened).text
   }
 
   var text = ""
   for term in sum.terms {
     add_sign(edit text, term.factor)
     if term.factor.abs() != 1 { text.add("{term.factor.abs()}*") }
-    text.add(@variables[term.variable].operand())
+    text.add(@variable(term.variable, widened).operand())
   }
 
   if sum.constant != 0 or text.is_empty() {
