@@ -405,11 +405,12 @@ def check_index_types(seed):
     entries = re.split(r"(?m)^\d+: .*\n", run_program(INDEX_RECORDS, lines, "x86-64"))[1:]
     blocks = []
     for (declarations, address, operands), entry in zip(by_number.values(), entries, strict=True):
-        original = "(char *)" + address.replace("(r + 8)", "((char *)r + 8)")  # These offsets are in bytes.
+        # An offset from a base is in bytes.
+        address, *operands = [each.replace("(r + 8)", "((char *)r + 8)") for each in [address, *operands]]
         in_limits = " && ".join(f"IS_SMALL_OR_NOT_INT({each})" for each in operands)
         for path, reason in re.findall(r"(?m)^  \d+\. (.*)\n +(.*)", entry):
             assert all(f"[{index}]" in path for index in re.findall(r"; ([^;]*) counts ", reason)), entry
-            claim = f"!({in_limits}) || (long)&{path} == (long)({original})"
+            claim = f"!({in_limits}) || (long)&{path} == (long)((char *){address})"
             if address.endswith(" - 40"):
                 claim = f"({claim}) && IS_UNSIGNED({operands[0]}) == {int(path.startswith('p[(long)'))}"
             blocks.append(f'{{ {declarations} if (!({claim})) return puts("{declarations} {address} is {path}"), 1; }}')
