@@ -119,6 +119,45 @@ test "#pragma pack lasts until it's undone" {
   expect described("#pragma pack(1)\n#pragma pack()\n{record}") == "char a@0, long b@8 = 16"
 }
 
+test "a Windows packing header pushes or pops" {
+  record = `struct s { char a; __int128 b; };`
+  size = each(1, 2, 4, 8)
+  push = "#include <pshpack{size}.h>"
+  pop = each("#include <poppack.h>", "#pragma pack(pop)")
+  expect described("{push}\n{record}\n{pop}") == "char a@0, __int128 b@{size} = {size + 16}"
+  expect described("{push}\n{pop}\n{record}") == "char a@0, __int128 b@16 = 32"
+  expect described("#pragma pack(2)\n{push}\n{pop}\n{record}") == "char a@0, __int128 b@2 = 18"
+}
+
+test "a packing header's name has any case, and may be in any folder" {
+  line = each(
+    `#include "pshpack1.h"`,
+    `#include<PSHPACK1.H>// packed`,
+    `# include /* packed */ <sdk//um/PshPack1.h>`,
+    `#include "C:\Program Files\sdk\pshpack1.h"`,
+  )
+  expect described("{line}\nstruct s \{ char a; int b; };") == "char a@0, int b@1 = 5"
+}
+
+test "any other header is skipped" {
+  name = each(
+    `<mypshpack1.h>`,
+    `<pshpack1.hpp>`,
+    `<pshpack16.h>`,
+    `<pshpack1>`,
+    `"pshpack1.h/other.h"`,
+    `"my poppack.h"`,
+    `<other.h> // <sdk/pshpack1.h>`,
+    `HEADER`,
+  )
+  expect described("#include {name}\nstruct s \{ char a; int b; };") == "char a@0, int b@4 = 8"
+}
+
+test "poppack.h is refused if nothing was pushed" {
+  expect described("#pragma pack(1)\n#include <poppack.h>")
+    == "2:2: this needs the preprocessor, as in cc -E -P"
+}
+
 test "a backslash joins two lines, even in a comment" {
   expect described("struct s \{ int a; // C:\\dir\\\n int b;\n int c; };") == "int a@0, int c@4 = 8"
   expect described("#define N \\\r\n 3\nstruct s \{ char a[N]; };") == "char[3] a@0 = 3"

@@ -323,6 +323,53 @@ test "declaring an index again doesn't cut it off from nearby accesses" with sce
   })
 }
 
+test "a Windows header packs the records up to poppack.h" with scenarios {
+  header = `
+    #include <stdint.h>
+    #include <pshpack1.h>
+    struct h { char k; int n; };
+    #include <poppack.h>
+    struct g { char k; int n; };
+    `
+  with_records(header, () => {
+    expect printed("struct h *p;\n*(int *)(p + 1)\nstruct g *q;\n*(int *)(q + 4)") == """
+      2: *(int *)(p + 1)
+        1. p->n
+           int, the right width
+      4: *(int *)(q + 4)
+        1. q->n
+           int, the right width
+      """
+  })
+}
+
+test "packing headers and pragmas share one stack" with scenarios {
+  header = `
+    #pragma pack(1)
+    #include "sdk/PshPack2.h"
+    struct h { char k; int n; };
+    #pragma pack(pop)
+    struct g { char k; int n; };
+    `
+  with_records(header, () => {
+    expect printed("struct h *p;\n*(int *)(p + 2)\nstruct g *q;\n*(int *)(q + 1)") == """
+      2: *(int *)(p + 2)
+        1. p->n
+           int, the right width
+      4: *(int *)(q + 1)
+        1. q->n
+           int, the right width
+      """
+  })
+}
+
+test "a pop with nothing pushed stops the run" with scenarios {
+  with_records("#include <poppack.h>\nstruct g \{ char k; int n; };\n", () => {
+    outcome = run_command("r.h", input: "struct g *q;\n*(int *)(q + 4)")
+    expect outcome.exit_code == 2 and outcome.stdout == ""
+  })
+}
+
 test "each exit code" with scenarios {
   with_tool(() => {
     expect run_command("r.h list").exit_code == 0
