@@ -1,9 +1,10 @@
 #!/usr/bin/env python3
 """Has GCC confirm the address and the size of every path that the built program prints.
 
-The records are random, with unions, anonymous members, bit-fields and packing. So are the accesses,
-with casts, scaled pointers, shifts and indexes that aren't linear. Each reading becomes a static
-assertion that it equals the access as it was written, for several values of its indexes.
+The records are random, with unions, anonymous members, bit-fields and packing, which pragmas and
+headers set. So are the accesses, with casts, scaled pointers, shifts and indexes that aren't linear.
+Each reading becomes a static assertion that it equals the access as it was written, for several
+values of its indexes.
 
 GCC also says which bytes each member has, so that none is missed and padding is called padding,
 what arithmetic on constants comes to, and which types are the same. Paths whose indexes have
@@ -43,6 +44,13 @@ ATTRIBUTES = ["packed", "packed", "aligned", "unused", *(f"aligned({n})" for n i
 FUNCTION_WORDS = "_Noreturn inline __inline __inline__ __extension__".split()
 VARIABLE_WORDS = "_Thread_local __thread _Atomic _Complex _Alignas(16) const".split()
 COMMENTS = ["// \\\n char ghost;\n", "// \\ \n char ghost;\n", "// \\ a\n", "/*\n#pragma pack(1)\n*/", "/* }; \\\n */"]
+
+# GCC is given these files, in each folder and letter case.
+PUSHING_HEADERS = {f"pshpack{n}.h": f"#pragma pack(push, {n})" for n in (1, 2, 4, 8)}
+OTHER_HEADERS = "mypshpack1.h pshpack1.hpp pshpack16.h pshpack2 no-poppack.h poppack.h.in".split()
+HEADERS = {**PUSHING_HEADERS, "poppack.h": "#pragma pack(pop)", **dict.fromkeys(OTHER_HEADERS, "")}
+FOLDERS = ["", "./", "sdk/", "sdk//um/", "Windows Kits/", "pshpack4.h.d/"]
+CASES = [str.lower, str.upper, str.title]
 
 # Declarations that may come before a record, and those that it may be defined in. @ is attributes.
 NEIGHBORS = [
@@ -140,22 +148,58 @@ def declared(rng, definition, number):
 def disguised(rng, source):
     """Adds comments, functions and line breaks that only look as if they might change a layout."""
     places = ["%s"] * 3 + ["void fN(void) {\n%s\n}", 'int fN(int a) { if (a) {\n%s\n} return *"#}"; }']
-    source = re.sub(r"#pragma pack.*", lambda at: rng.choice(places).replace("N", str(at.start())) % at[0], source)
+    source = re.sub(r"#pragma pack.*|# ?include(?! <std).*", lambda at: rng.choice(places).replace("N", str(at.start())) % at[0], source)
     source = re.sub(r"; ", lambda _: "; " + rng.choice(COMMENTS + [""] * 20), source)
     source = "".join(char + "\\\n" * (rng.random() < 0.005 and char not in "\\ ") for char in source)
     return source.replace("\n", rng.choice(["\n", "\n", "\r\n", "\r"]))
 
 
+def write_headers():
+    for folder in FOLDERS:
+        os.makedirs(f"include/{folder}", exist_ok=True)
+        for name, text in HEADERS.items():
+            for case in CASES:
+                with open(f"include/{folder}{case(name)}", "w") as file:
+                    file.write(text + "\n")
+
+
+def include(rng, name):
+    path = rng.choice(["<%s>", '"%s"']) % (rng.choice(FOLDERS) + rng.choice(CASES)(name))
+    start = rng.choice(["#include ", "#include", "# include /* <a.h> */ "])
+    return start + path + rng.choice(["", " // <sdk/poppack.h>"])
+
+
+def packing(rng, depth):
+    """Returns lines that set, push or pop the packing, and how many pushes are then left to pop."""
+    lines = ""
+    for _ in range(rng.randint(1, 3)):
+        roll = rng.random()
+        if roll < 0.25:
+            header = rng.choice(list(PUSHING_HEADERS))
+            lines += rng.choice([include(rng, header)] * 3 + [HEADERS[header], "#pragma pack(push)"])
+            depth += 1
+        elif roll < 0.6 and depth > 0:
+            lines += rng.choice([include(rng, "poppack.h"), "#pragma pack(pop)"])
+            depth -= 1
+        elif roll < 0.7:
+            lines += include(rng, rng.choice(OTHER_HEADERS))
+        else:
+            lines += f"#pragma pack({rng.choice([''] * 8 + ['1', '2', '4'])})"
+        lines += "\n"
+    return lines, depth
+
+
 def records(rng):
     """Returns the members of each record as C, and the declarations of them all."""
-    bodies, source = {}, PREAMBLE
+    bodies, source, depth = {}, PREAMBLE, 0
     for number in range(6):
         name = f"{rng.choice(['struct', 'struct', 'union'])} r{number}"
         body = members(rng, list(bodies), "m")
         if number == 5 and name.startswith("struct"):
             body += f" {rng.choice(SCALARS)} tail[];"
         keyword, tag = name.split()
-        source += f"#pragma pack({rng.choice([''] * 8 + ['1', '2', '4'])})\n"
+        lines, depth = packing(rng, depth)
+        source += lines
         definition = f"{keyword} {attributes(rng, 0.25)} {tag} {{ {body} }} {attributes(rng, 0.3)}"
         source += declared(rng, definition, number) + "\n"
         bodies[name] = body
@@ -281,7 +325,7 @@ def assertions(by_number, output):
 
 
 def compile_c(source, bits, *options):
-    command = ["gcc", f"-m{bits}", "-ffreestanding", "-w", "-Wno-packed-bitfield-compat", *options, "-xc", "-"]
+    command = ["gcc", f"-m{bits}", "-ffreestanding", "-Iinclude", "-w", "-Wno-packed-bitfield-compat", *options, "-xc", "-"]
     return subprocess.run(command, input=source, text=True, capture_output=True)
 
 
@@ -535,6 +579,7 @@ def main():
         with open(os.environ["SKIP_FILE"], "w") as file:
             file.write("this needs GCC for x86")
         return
+    write_headers()
     seeds = int(sys.argv[1]) if len(sys.argv) > 1 else 20
     count = sum(check_addresses(seed, target) for seed in range(seeds) for target in TARGETS)
     assert count > 5000 * seeds, f"only {count} assertions were made"
