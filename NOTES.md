@@ -12,8 +12,6 @@
 - Should a base be tried at every element of an array? Only the first is, so for
   `struct n { int key; struct l links[2]; }`, a pointer to `links[1]` doesn't find `key`. Trying them
   all would add a reading for each element.
-- Should `#include` be refused? It's skipped, so packing that another file sets, as `<pshpack1.h>` does,
-  isn't seen, which bends rule 6. Refusing it would send every header that has one through `cc -E -P`.
 - Should there be a limit on records that hold each other by name? There's none, so a chain of 100,000
   works, but one of a million runs out of stack, and exits with 101.
 
@@ -26,7 +24,8 @@
 4. An access that starts in padding is called padding, and one that starts in a field never is.
 5. The field that I meant isn't missed, in a nested array, a union or an enclosing record. Within
    README.md's limits, that holds with or without indexes, however many records out it is.
-6. Fields are where my compiler puts them. A declaration that can't be laid out is refused, not guessed at.
+6. Fields are where my compiler puts them, whether a pragma or a Windows packing header sets the packing.
+   A declaration that can't be laid out is refused, not guessed at.
 
 ## Other rules
 - A stride goes to the outermost array that it's large enough for, and its remainder goes inward. In
@@ -64,7 +63,9 @@
   so `0xfffffffffffffff0` is -16.
 - A record counts even as the type of a `static` or `extern` variable. `struct s { … } x;` is refused, since
   `x` could be a macro such as `PACKED`.
-- A directive applies even inside a function. A backslash joins two lines of records.
+- A directive applies even inside a function, and one among a record's members is refused. A backslash
+  joins two lines of records.
+- In an `#include`, both `/` and `\` end a folder's name.
 - An enum that needs more than 32 bits or can't be worked out, and a typedef or an enum whose attributes
   change its layout, are refused only where their layout is needed. Other C that can't be read, such as
   `~` or `?:` in a count, or an attribute inside a declarator, stops the run even if nothing uses it.

@@ -48,8 +48,13 @@ It exits with 1 if an access has no reading, and with 2 if the input can't be re
 **The records** are C: structs, unions, enums, typedefs, arrays, flexible arrays, anonymous members,
 bit-fields, the attributes `packed` and `aligned`, `#pragma pack` and `#define NAME NUMBER`. They're
 laid out as GCC does on Linux. Functions and variables are skipped. `uint32_t`, `_DWORD`,
-`undefined4` and the like are built in. `#include` is skipped, so pass a header that has other macros,
-or that takes its packing from another file, through `cc -E -P` first.
+`undefined4` and the like are built in.
+
+Including `pshpack1.h`, `pshpack2.h`, `pshpack4.h` or `pshpack8.h` means `#pragma pack(push, N)`, and
+including `poppack.h` means `#pragma pack(pop)`, in any letter case and from any folder. They share one
+stack with the pragmas, and a pop with nothing pushed is refused. Every other `#include` is skipped, so
+pass a header that has other macros, or that takes its packing from some other file, through
+`cc -E -P` first.
 
 **The accesses** come from the second file or standard input, one on each line.
 
@@ -134,11 +139,12 @@ Only tested:
 - **Against GCC,** on random records and accesses for both targets: that members are where it puts
   them, the rest of reading an access, and writing a path as C. It confirms the address of every
   printed path for five sets of values, the size of every field of the right width, and which bytes are
-  bit-fields or padding. The records come among functions, variables, comments and attributes, and the
-  accesses have casts, scaled pointers, shifts, negative hex, loads and compound indexes. GCC also says
-  what constants of every integer type come to, and which pointers are of a cast's type. On x86-64,
-  paths whose operands have every integer type are run beside their accesses, and GCC says which
-  operands need `(long)`. This test is skipped where there's no GCC for x86.
+  bit-fields or padding. The records come among functions, variables, comments, attributes, and pragmas
+  and headers that set the packing. The accesses have casts, scaled pointers, shifts, negative hex,
+  loads and compound indexes. GCC also says what constants of every integer type come to, and which
+  pointers are of a cast's type. On x86-64, paths whose operands are signed and unsigned, of each width,
+  are run beside their accesses, and GCC says which operands need `(long)`. This test is skipped where
+  there's no GCC for x86.
 - **Against a model** that tries every field of generated records, up to three out from the base: that
   there are no other readings and no repeats, and that whole records, whole arrays and indexes that
   start out of bounds, such as `b[i - 1]` and `counts[c - 97]`, are found. It also gives each reading's

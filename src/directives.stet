@@ -6,6 +6,7 @@ import ./scope { Scope }
 import ./tokens
 
 const line_ends = ascii_set("\r\n")
+const folder_separators = ascii_set("/\\")
 
 // Joins each line that ends in a backslash to the next, as C does before it looks for comments.
 // Empty lines follow a joined one, so that the later lines keep their numbers.
@@ -36,7 +37,14 @@ pub fn read(edit scope: Scope, edit input: Scanner) {
 
 fn read_line(edit scope: Scope, edit line: Scanner) -> Bool {
   match line.eat_word(tokens.word_bytes) {
-    "include" => return true
+    "include" => {
+      if included_name(edit line) is some(name) and pack_arguments(name) is some(arguments) {
+        var pragma = tokens.scanner(arguments)
+        read_pack(edit scope, edit pragma)
+      }
+
+      return true
+    }
     "pragma" => match line.eat_word(tokens.word_bytes) {
       "pack" => read_pack(edit scope, edit line)
       "ms_struct" => return false
@@ -58,6 +66,29 @@ fn read_line(edit scope: Scope, edit line: Scanner) -> Bool {
   }
 
   line.skip_to_token() is none
+}
+
+// Reads <path> or "path", and returns the file's name in lower case.
+fn included_name(edit line: Scanner) -> Text? {
+  path = if line.eat_token("<") {
+    line.eat_until('>')
+  } else if line.eat_token("\"") {
+    line.eat_until('"')
+  } else {
+    return none
+  }
+
+  (try path.split_in(folder_separators).last()).lower_ascii()
+}
+
+// Each of these Windows headers stands for one #pragma pack.
+table pack_arguments(header: Str) -> Str? {
+  "pshpack1.h" => "(push, 1)"
+  "pshpack2.h" => "(push, 2)"
+  "pshpack4.h" => "(push, 4)"
+  "pshpack8.h" => "(push, 8)"
+  "poppack.h"  => "(pop)"
+  else         => none
 }
 
 // Reads (), (N), (push), (push, N) or (pop).
