@@ -136,6 +136,24 @@ test "a field of the base isn't listed again by way of the enclosing record" wit
   })
 }
 
+test "an array of bases in an unnamed record isn't a second reading" with scenarios {
+  header = `
+    struct pt { int x, y; };
+    struct path { int n; struct { struct pt a[3]; } seg; };
+    `
+  with_records(header, () => {
+    expect printed("struct pt *p;\n*(int *)(p + 12)\n*(int *)(p - 4)", "--near 0") == """
+      2: *(int *)(p + 12)
+        1. p[1].y
+           int, the right width; if p points into an array
+      3: *(int *)(p - 4)
+        1. container_of(p, struct path, seg.a[0])->n
+           int, the right width; if p is 4 bytes into struct path
+        (1 more, ranked lower by distance from the base)
+      """
+  })
+}
+
 test "an array two records out is found, past a record that has a reading" with scenarios {
   header = `
     struct slot { int key, val; };

@@ -26,8 +26,8 @@ const records = `
   `
 
 // Lists the readings of an access through p, in the order that they're found.
-fn found(pointee: Str, address: Str) -> Text {
-  var names = declarations.parse(records) catch e { panic("{e}") }
+fn found(pointee: Str, address: Str, header: Str = records) -> Text {
+  var names = declarations.parse(header) catch e { panic("{e}") }
   list = "{pointee} *p;\n{address}"
   parsed = accesses.parse(edit names, list) catch e { panic("{e}") }
   readings_of(names.layout, parsed[0])
@@ -144,6 +144,46 @@ test "going back into the base isn't another reading, but going into a later ele
     == "exact p[i - 1].n[j + 3]; exact p[i].n[j - 1]"
   expect found("struct cell", "p + 8 - 2*i : 2")
     == "exact p->a[-i + 4]; exact p[1].a[-i]; exact container_of(p, struct page, lines[0].cell)->lines[1].cell.a[-i]"
+}
+
+// Puts some members in `struct outer`, by way of a record that's named, unnamed or anonymous.
+fn wrapped(members: Str, tag: Str, name: Str) -> Text {
+  """
+    struct pt \{ int x, y; };
+    struct open \{ int n; struct pt rest[]; };
+    struct outer \{ int first; struct {tag} \{ {members} } {name}; };
+    """
+}
+
+test "an array of bases is only read as p[n], whether or not its record has a name" {
+  (tag, name) = each(("inner", "seg"), ("", "seg"), ("", ""))
+  header = wrapped(each("struct pt a[4];", "struct pt a[2][2];"), tag, name)
+  expect found("struct pt", "p + 12 : 4", header) == "exact p[1].y"
+  expect found("struct pt", "p + 8 : 8", header) == "exact p[1]"
+  expect found("struct pt", "p + 8*i + 12 : 4", header) == "exact p[i + 1].y"
+}
+
+test "what p[n] can't name is still found in an array of bases" {
+  (tag, name, start) = each(
+    ("inner", "seg", "container_of(p, struct inner, "),
+    ("", "seg", "container_of(p, struct outer, seg."),
+    ("", "", "container_of(p, struct outer, "),
+  )
+  arrow = if tag.is_empty() and not name.is_empty() { "->seg." } else { "->" }
+  expect found("struct pt", "p + 16 : 16", wrapped("struct pt a[2][2];", tag, name))
+    == "exact {start}a[0][0]){arrow}a[1]"
+
+  // A pointer to a record that ends in a flexible array isn't indexed.
+  expect found("struct open", "p + 4*i : 4", wrapped("struct open a[3];", tag, name))
+    == "exact {start}a[0]){arrow}a[i].n"
+}
+
+test "a field beside or over an array of bases is still found" {
+  header = wrapped("union \{ struct pt a[2]; int raw[4]; }; int last;", "", "seg")
+  expect found("struct pt", "p + 12 : 4", header)
+    == "exact p[1].y; exact container_of(p, struct outer, seg.a[0])->seg.raw[3]"
+  expect found("struct pt", "p + 16 : 4", header)
+    == "exact p[2].x; exact container_of(p, struct outer, seg.a[0])->seg.last"
 }
 
 test "a far index isn't tried just because the enclosing records are" {
