@@ -1,6 +1,6 @@
 // A slow model of the search and the ranks, from README.md and NOTES.md. It tries each field of a
 // record in turn.
-import ./plans { Array, Field, Model, Records, Scalar }
+import ./plans { Array, Field, Model, Records, Scalar, Slot }
 import ./readings { Fit }
 
 // `constant` plus a multiple of each of the variables v0, v1 and so on.
@@ -165,14 +165,23 @@ pub fn starts_inside(model: Model, question: Question) -> Bool {
   0 <= question.offset.constant and (model.is_open or question.offset.constant < model.size)
 }
 
+// Whether this is the field that `other` names, in an element of a slot. Both are at one address.
+fn Answer.is_same_as(self, other: Answer, slot: Slot) -> Bool {
+  inner_indexes = other.indexes[1..]
+  @field.path == ".{slot.way_in.replace("[0]", "[#]")}{other.field.path}"
+    and @field.content == other.field.content
+    and @field.skip + @rest == other.field.skip + other.rest
+    and @indexes.last_items(inner_indexes.size) == inner_indexes
+}
+
 // Goes out from `inner`, which the base is in, at the path `designator`. If that's empty, it's the
-// base.
+// base. `from_p` has the readings that start at *p or p[n].
 fn around(
   records: Records,
   inner: Model,
   question: Question,
   designator: Str,
-  has_direct: Bool,
+  from_p: [Answer],
 ) -> List<Answer> {
   var found = List<Answer>()
   for outer in records.models {
@@ -182,17 +191,20 @@ fn around(
       way_in: Text = if designator.is_empty() { slot.way_in } else { "{slot.way_in}.{designator}" }
       own = from_pointer(outer, moved).filter(each => each.indexes[0].text() == "0")
 
-      // A record further in has listed its own fields, and p[1] covers an array of bases. Only such
-      // an array in an anonymous member is listed both ways, if *p and p[i] have no reading.
-      covers_array = designator.is_empty() and (has_direct or not slot.is_wrapped)
-      listed = if covers_array { slot.name } else { slot.way_in }
       for each in own {
-        if each.path().starts_with(".{listed}") { continue }
+        // A reading is left out just if p[n] gives it too, or a record further in has listed it.
+        is_repeat = if designator.is_empty() {
+          from_p.any(other => each.is_same_as(other, slot))
+        } else {
+          each.path().starts_with(".{slot.way_in}")
+        }
+
+        if is_repeat { continue }
         found.push(Answer { ..each, pointer: "container_of(p, {outer.name}, {way_in})" })
       }
 
       if own.is_empty() or not starts_inside(outer, moved) {
-        found.append(around(records, outer, moved, way_in, has_direct))
+        found.append(around(records, outer, moved, way_in, from_p))
       }
     }
   }
@@ -208,7 +220,7 @@ fn from_base(records: Records, base: Model, question: Question) -> List<Answer> 
   is_scalar = base.fields.all(field => field.content is :scalar)
   is_settled = has_direct and starts_inside(base, question)
   if not is_settled and not (is_scalar and question.offset.constant >= 0) {
-    found.append(around(records, base, question, "", has_direct))
+    found.append(around(records, base, question, "", found))
   }
 
   if not has_direct and not question.offset.is_fixed() {

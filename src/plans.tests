@@ -23,8 +23,9 @@ pub type Bits = Int where 1 <= it <= 12
 // `nested` is the record before this one. A spacer is a bit-field with no name.
 pub type Form = scalar | nested | bits(Bits) | spacer(Bits)
 
-// Members in a row that have the same wrapper share one anonymous struct or union.
-pub type Wrapper = plain | in_struct | in_union
+// Members in a row that have the same wrapper share one anonymous struct or union, or one unnamed
+// struct, which is a member that has a name.
+pub type Wrapper = plain | in_struct | in_union | in_unnamed
 
 // A member has up to two levels of array, unless it's a bit-field.
 pub data MemberPlan { scalar: Scalar, form: Form, counts: Counts, wrapper: Wrapper }
@@ -58,7 +59,7 @@ pub data Field {
 }
 
 // A member that's a `holds`, or an array of them. `way_in` is its name, with a [0] for each level.
-pub data Slot { holds: Text, name: Text, way_in: Text, start: Int, is_wrapped: Bool }
+pub data Slot { holds: Text, name: Text, way_in: Text, start: Int }
 
 pub data Model {
   name: Text,
@@ -131,17 +132,21 @@ fn Model.add(edit self, item: Item, start: Int) {
         skip: field.skip + if field.path.is_empty() { start } else { 0 },
       }
     }))
-
-    @slots.append(item.model.slots.map(slot => Slot {
-      ..slot,
-      start: slot.start + start,
-      is_wrapped: true,
-    }))
   } else {
     @fields.append(item.model.fields.map(field => moved(field, ".{item.name}", start)))
     way_in = "{item.name}{"[0]".repeat(item.levels)}"
-    @slots.push(Slot { holds: item.model.name, name: item.name, way_in, start, is_wrapped: false })
+    @slots.push(Slot { holds: item.model.name, name: item.name, way_in, start })
   }
+
+  // A record that has no name can't be container_of's, so its slots are its owner's.
+  if not item.model.name.is_empty() { return }
+  prefix: Text = if item.name.is_empty() { "" } else { "{item.name}." }
+  @slots.append(item.model.slots.map(slot => Slot {
+    ..slot,
+    name: "{prefix}{slot.name}",
+    way_in: "{prefix}{slot.way_in}",
+    start: slot.start + start,
+  }))
 }
 
 // Puts a bit-field's bytes in a record. In a struct, bit-fields that share a byte are one field.
@@ -190,6 +195,13 @@ fn record_of(items: [Item], is_union: Bool, packing: Packing) -> Model {
   record
 }
 
+// Makes a record one of its own fields.
+fn Model.add_whole(edit self) {
+  is_wrapper =
+    @fields.any(field => field.start == 0 and field.size == @size and field.content != :padding)
+  @fields.push(Field { size: @size, content: :record(is_wrapper), type_name: @name })
+}
+
 fn keyword(is_union: Bool) -> Str {
   if is_union { "union" } else { "struct" }
 }
@@ -206,9 +218,11 @@ fn items_of(plan: RecordPlan, previous: Model) -> List<Item> {
     } else if is_last or plan.members[position + 1].wrapper != member.wrapper {
       // The pragma reaches inside an anonymous member, but the attribute doesn't.
       is_union = member.wrapper is :in_union
-      model =
+      var model =
         record_of(group, is_union, if plan.packing is :packed { :natural } else { plan.packing })
-      items.push(Item { source: "{keyword(is_union)} {body(group)};", model })
+      name: Text = if member.wrapper is :in_unnamed { "w{position}" } else { "" }
+      if not name.is_empty() { model.add_whole() }
+      items.push(Item { source: "{keyword(is_union)} {body(group)} {name};", name, model })
       group.clear()
     }
   }
@@ -229,15 +243,7 @@ pub fn build(plans: [RecordPlan]) -> Records {
     items = items_of(holder, previous)
     var record = record_of(items, plan.is_union, plan.packing)
     record.name = "{keyword(plan.is_union)} r{depth}"
-    is_wrapper = record.fields.any(
-      field => field.start == 0 and field.size == record.size and field.content != :padding
-    )
-    record.fields.push(Field {
-      size: record.size,
-      content: :record(is_wrapper),
-      type_name: record.name,
-    })
-
+    record.add_whole()
     source.add(
       "#pragma pack({plan.packing.pragma})\n{record.name} {body(items)}{plan.packing.attribute};\n"
     )
