@@ -1,19 +1,8 @@
 # Notes
 
 ## Open questions
-- Should a pointer to a scalar try enclosing records at an offset of 0 or more? It doesn't, so
-  `int *p` with `p + 16 - 4*i` is only `p[-i + 4]`. Nearly every record holds an int, and trying them
-  would add readings to accesses that have no variables.
-- Should an array of bases in an unnamed record be listed twice? If `*p` and `p[i]` have no reading,
-  both `p[1].x` and `container_of(p, T, a[0])->a[1].x` are shown. In a named record only the first is.
-  Dropping the second would take away a reading that users get today.
 - Should a cast of a float or a pointer to `long` be kept in an index? It's dropped, and only unsigned
   operands get one back, so after `float f;`, `p + 40*(long)f` is `p[f]`, which C refuses to compile.
-- Should a base be tried at every element of an array? Only the first is, so for
-  `struct n { int key; struct l links[2]; }`, a pointer to `links[1]` doesn't find `key`. Trying them
-  all would add a reading for each element.
-- Should there be a limit on records that hold each other by name? There's none, so a chain of 100,000
-  works, but one of a million runs out of stack, and exits with 101.
 
 ## Rules that must always hold
 1. Every path that I'm shown is at exactly the address that I wrote, whatever its indexes are. Within
@@ -26,6 +15,7 @@
    README.md's limits, that holds with or without indexes, however many records out it is.
 6. Fields are where my compiler puts them, whether a pragma or a Windows packing header sets the packing.
    A declaration that can't be laid out is refused, not guessed at.
+7. No reading is shown twice, and dropping a repeat never hides a field.
 
 ## Other rules
 - A stride goes to the outermost array that it's large enough for, and its remainder goes inward. In
@@ -38,6 +28,8 @@
   An array of empty records has no bytes, so it's never flexible.
 - For keeping outer records from being tried, any reading counts, even a part, padding or one that a
   record further in has listed. A flexible array is inside its record, however far it goes.
+- An array of bases is shown by its name where no `p[n]` says the same: for a whole row of a 2-D one, and
+  for the later elements if the base ends in a flexible array.
 - An access that runs past its field is only shown if no reading is of the right width, or a part.
 - Padding belongs to one record. If a union's other member has a field there, both are readings, and
   the padding ranks last.
@@ -63,8 +55,8 @@
   so `0xfffffffffffffff0` is -16.
 - A record counts even as the type of a `static` or `extern` variable. `struct s { … } x;` is refused, since
   `x` could be a macro such as `PACKED`.
-- A directive applies even inside a function, and one among a record's members is refused. A backslash
-  joins two lines of records.
+- A directive applies even inside a function. One among a record's members is refused, and one among the
+  parameters of a typedef or a member is skipped. A backslash joins two lines of records.
 - In an `#include`, both `/` and `\` end a folder's name.
 - An enum that needs more than 32 bits or can't be worked out, and a typedef or an enum whose attributes
   change its layout, are refused only where their layout is needed. Other C that can't be read, such as

@@ -84,8 +84,8 @@ An array is ruled out if a variable's stride doesn't fit it, or the offset is to
 The records that could enclose the base are tried too, from the inside out. A record keeps those around
 it from being tried only if it has a reading, and the access starts inside it when every variable is 0.
 That goes for what the base points to, where `s[i]` counts as a reading, and for each enclosing record
-in turn. A field isn't listed again by way of a record further out, though an array of bases in an
-unnamed record can be shown both as `s[1]` and by its name. There are three limits:
+in turn. A field isn't listed again by way of a record further out, and an element of an array of bases
+is only shown as `s[1]`, whether or not its record has a name. There are three limits:
 - An access that starts inside `*s`, and has a reading there, isn't read as `after[i - 1]` in an
   enclosing record.
 - On the way out through an array, only its first element is tried, so a base is found at `links[0]`
@@ -103,7 +103,8 @@ The readings are ranked by these, where each only breaks a tie in the one before
 5. **Indexes:** `a[i]` before `a[2*i]`, and `b[i - 1]` before `a[i + 9]`.
 
 A million simple accesses take about 3 seconds. An access that 2,000 records could explain takes about
-5 ms. Every reading is worked out, so n levels of two-way unions can cost 2^n.
+5 ms. Every reading is worked out, so n levels of two-way unions can cost 2^n. A chain of 100,000
+records that each hold the one before works, but one of a million is too deep, and exits with 101.
 
 ## What's proved, and what's tested
 The proofs start from an access that's been read, as a constant plus multiples of variables, and from
@@ -149,7 +150,7 @@ Only tested:
   there are no other readings and no repeats, and that whole records, whole arrays and indexes that
   start out of bounds, such as `b[i - 1]` and `counts[c - 97]`, are found. It also gives each reading's
   rank by type, distance and indexes, and what's printed for a tie. Its records have bit-fields,
-  packing, anonymous members and flexible arrays, and its bases may be scalars or `void`.
+  packing, anonymous members, unnamed records and flexible arrays, and its bases may be scalars or `void`.
 - **Against a second model,** which compares readings in pairs: the scores for nearby accesses.
 - **By examples:** which input is refused, the wording of the reasons, and that odd input doesn't
   crash it. Overflow and lookups by id are checked as it runs, so a slip there stops it.

@@ -93,7 +93,7 @@ fn Search.from_base(self, pointee: TypeId, offset: Linear) -> List<Reading> {
   var found = @from_pointer(pointee, offset)
   has_direct = found.any(is_direct)
   if @is_settled(pointee, offset.constant, has_direct) { return found }
-  found.append(@around(pointee, offset, has_direct))
+  found.append(@around(pointee, offset))
   if not has_direct and not offset.terms.is_empty() { found.append(@far_indexes(pointee, offset)) }
   found
 }
@@ -156,7 +156,7 @@ fn Search.from_pointer(self, pointee: TypeId, offset: Linear) -> List<Reading> {
 }
 
 // Searches the records that could enclose what a pointer points to.
-fn Search.around(self, pointee: TypeId, offset: Linear, has_direct: Bool) -> List<Reading> {
+fn Search.around(self, pointee: TypeId, offset: Linear) -> List<Reading> {
   claim all_at(@layout, result, offset.constant, offset.terms)
   claim all_fit(@layout, result, @width)
   claim meaning.all_from(@layout, result, pointee)
@@ -165,30 +165,35 @@ fn Search.around(self, pointee: TypeId, offset: Linear, has_direct: Bool) -> Lis
   // Nearly every record has an int in it, and what follows an int * is far likelier another int.
   if offset.constant >= 0 and @layout.types[pointee].shape is :scalar(_) { return [] }
   var found = @in_holders(pointee, offset.constant, offset.terms)
-  found.retain(reading => not @is_repeat(reading, has_direct))
+  found.retain(reading => not @is_repeat(reading, pointee))
   found
 }
 
 // Whether a reading goes back along its way out, into something that's been searched by itself.
-fn Search.is_repeat(self, reading: Reading, has_direct: Bool) -> Bool {
+fn Search.is_repeat(self, reading: Reading, pointee: TypeId) -> Bool {
   claim if result and meaning.starts_at_member(reading.steps) {
     meaning.goes_back(reading.way_out, reading.steps)
   }
 
   var retraced = 0
   for step in reading.steps {
-    match step {
-      :element(_, index) => if index.fixed() != 0 { return false }
+    reached = match step {
+      :element(id, index) => {
+        // In an array of bases, a[n] is only a long way to write p[n], if p can be indexed.
+        is_like_pointer = retraced == reading.way_out.size and not @layout.types[pointee].is_open
+        if index.fixed() != 0 and not is_like_pointer { return false }
+        id
+      }
       :member(id) => {
         if retraced > 0 and @layout.types[@layout.members[id].owner].has_name { return true }
         retraced += 1
         if id != reading.way_out[reading.way_out.size - retraced] { return false }
-
-        // This is the base, or an array of them, which is only a long way to write p[1]. An array
-        // in an unnamed record is still given if *p and p[i] have no reading.
-        if retraced == reading.way_out.size { return retraced == 1 or has_direct }
+        @layout.members[id].type_id
       }
     }
+
+    // A path that stops short of a base, as at a whole row of them, has no other spelling.
+    if retraced > 0 and reached == pointee { return true }
   }
 
   false
