@@ -150,7 +150,8 @@ Only tested:
   there are no other readings and no repeats, and that whole records, whole arrays and indexes that
   start out of bounds, such as `b[i - 1]` and `counts[c - 97]`, are found. It also gives each reading's
   rank by type, distance and indexes, and what's printed for a tie. Its records have bit-fields,
-  packing, anonymous members, unnamed records and flexible arrays, and its bases may be scalars or `void`.
+  packing, anonymous members, unnamed records and flexible arrays, and its bases may be scalars or
+  `void`.
 - **Against a second model,** which compares readings in pairs: the scores for nearby accesses.
 - **By examples:** which input is refused, the wording of the reasons, and that odd input doesn't
   crash it. Overflow and lookups by id are checked as it runs, so a slip there stops it.

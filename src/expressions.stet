@@ -246,7 +246,7 @@ pub fn read_operand(edit scope: Scope, edit input: Scanner, context: Context) ->
     return Value { sum: negated.sum, type_of: negated.type_of }
   }
 
-  // What's loaded from memory can be an index, though nothing is known about it.
+  // What's loaded from memory can be an index, though only its type is known.
   if context is :address and input.eat("*") {
     address = read_operand(edit scope, edit input, context)
     text = as_c(scope, input.text_since(start))
