@@ -1,8 +1,10 @@
 # Notes
 
 ## Open questions
-- Should a cast of a float or a pointer to `long` be kept in an index? It's dropped, and only unsigned
-  operands get one back, so after `float f;`, `p + 40*(long)f` is `p[f]`, which C refuses to compile.
+- Should a comment inside a replaced access be kept? It goes with the access, unless it's inside an
+  operand of an index or a cast that stays.
+- Is `c->peer`, where the source already names it, a load that can be a base? It's taken for one, so
+  `*(short *)((char *)c->peer + 4)` becomes `c->peer->port`.
 
 ## Rules that must always hold
 1. Every path that I'm shown is at exactly the address that I wrote, whatever its indexes are. Within
@@ -16,6 +18,9 @@
 6. Fields are where my compiler puts them, whether a pragma or a Windows packing header sets the packing.
    A declaration that can't be laid out is refused, not guessed at.
 7. No reading is shown twice, and dropping a repeat never hides a field.
+8. Within README.md's limits, if my source compiles, the rewritten source compiles and does exactly the same.
+9. Nothing outside a replaced access changes, by a single byte.
+10. A rewrite never picks between equally good readings, or leaves an access without telling me.
 
 ## Other rules
 - A stride goes to the outermost array that it's large enough for, and its remainder goes inward. In
@@ -62,4 +67,18 @@
   change its layout, are refused only where their layout is needed. Other C that can't be read, such as
   `~` or `?:` in a count, or an attribute inside a declarator, stops the run even if nothing uses it.
 - A type, an offset or a width above 2^48 bytes is refused, and so is syntax that nests over 256 deep.
-- A mistake anywhere in the input stops the run before anything is printed.
+- A mistake anywhere in the records or a list stops the run before anything is printed.
+- `byte`, `uint` and the like stop being types where a typedef, a constant or a variable takes the name.
+  If a list has one as an undeclared index, it's a type nowhere in that list. Otherwise `(byte)-1` and
+  `(byte)*q` are casts.
+- A float's cast to an integer is an index of its own. Of several pointers in an address, the base is the
+  one that's added just once, or else the one of those that isn't cast to an integer.
+
+## Other rules of `--rewrite`
+- A mark is a `/* */` comment that starts with `points to`, right after a declared name. Anywhere else it's
+  only a comment. A path names the record as a list would, even if the mark gives a typedef of it.
+- An access to a `const` field, or through a pointer to `const`, keeps its cast where it could be written
+  to. One to a `volatile` field always does. Pointers to differently qualified types are different types.
+- A replacement gets a space or parentheses where it would otherwise join what's beside it.
+- An access through a cast to an unknown type is left and reported, unless it loads a pointer.
+- Reading a `volatile` variable is a side effect.
