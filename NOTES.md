@@ -70,7 +70,7 @@
 - A mistake anywhere in the records or a list stops the run before anything is printed.
 - `byte`, `uint` and the like stop being types where a typedef, a constant or a variable takes the name.
   If a list has one as an undeclared index, it's a type nowhere in that list. Otherwise `(byte)-1` and
-  `(byte)*q` are casts.
+  `(byte)*q`, for a declared pointer `q`, are casts, and `(byte) - 1` has an index.
 - A float's cast to an integer is an index of its own. Of several pointers in an address, the base is the
   one that's added just once, or else the one of those that isn't cast to an integer.
 

@@ -11,6 +11,7 @@ import ./expressions
 import ./layout { TypeId }
 import ./linear { Linear }
 import ./scope { Scope, Widened }
+import ./spare_names
 import ./tokens
 
 pub type Width = Int where 1 <= it <= layout.max_size
@@ -31,6 +32,7 @@ pub data Access {
 pub fn parse(edit scope: Scope, text: Str) -> List<Access> fails scan.ParseError {
   from text
 
+  spare_names.give_up_indexes(edit scope, text)
   var found = List<Access>(), bases = Map<Size, Base>()
   for index, line_text in text.lines() {
     line = index + 1
@@ -69,6 +71,7 @@ fn read_declaration(
     name = declarator.name else fail input.error("expected a name")
     variable = scope.variable_id(name)
     scope.variable_types[variable] = declarator.type_id
+    scope.take_name(name)
     _ = scope.constants.swap_remove(name)
     _ = scope.scaled_bases.swap_remove(name)
     if scope.layout.pointee(declarator.type_id) is some(pointee) {

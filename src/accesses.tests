@@ -65,3 +65,65 @@ test described {
 test "nothing may follow an access" {
   expect described(each("*(int *)p + 4", "*(int *)p : 4", "p : 4 4")).starts_with("2:")
 }
+
+test "a decompiler's integers are built in" {
+  for (spelled, meant) in [
+    ("__int8", "1 wide, as char"),
+    ("signed __int8", "1 wide, as signed char"),
+    ("unsigned __int16", "2 wide, as unsigned short"),
+    ("__int32 const unsigned", "4 wide, as unsigned int"),
+    ("__int64", "8 wide, as long long"),
+    ("signed __int64", "8 wide, as long long"),
+    ("unsigned __int64", "8 wide, as unsigned long long"),
+    ("byte", "1 wide, as unsigned char"),
+    ("uchar const", "1 wide, as unsigned char"),
+    ("const ushort", "2 wide, as unsigned short"),
+    ("uint", "4 wide, as unsigned int"),
+    ("ulong *", "8 wide, as unsigned long *"),
+    ("longlong", "8 wide, as long long"),
+    ("ulonglong", "8 wide, as unsigned long long"),
+  ] {
+    expect described("*({spelled} *)p") == "p: struct s, 0, {meant}"
+  }
+}
+
+test described {
+  "p + (byte)-1 + sizeof(byte)"       => "p: struct s, 256"
+  "p + (byte)*q"                      => "p: struct s, (byte)*q"
+  "uint k; p + (ulong)k - 1"          => "p: struct s, k - 1"
+  "p + (uint)*(byte *)p"              => "p: struct s, (uint)*(byte *)p"
+  "*(byte (*)[3])p // byte"           => "p: struct s, 0, 3 wide, as unsigned char[3]"
+  "*(byte *)p\nint byte;\np + (byte)" => "p: struct s, byte"
+  "p + byte\np + (byte)-1"            => "p: struct s, byte - 1"
+  "int *uint;\nuint + 4"              => "uint: int, 4"
+}
+
+test "an undeclared index may have the name of a built-in integer" {
+  line = each(
+    "p + 4*@",
+    "@ * 4 + p",
+    "p + (@)",
+    "p + (@) * 4",
+    "p + (@) + 4",
+    "p + (@) * k",
+    "p + (@ + 1) * 4",
+    "p + (@ * i)",
+    "p + (@ * (i + 1))",
+    "p + (long)(@) - 1",
+    "p + (@ * *q)",
+  )
+  expect described(line.replace("@", "byte"))
+    == described(line.replace("@", "n0")).replace("n0", "byte")
+}
+
+test "the records may use a built-in integer's name for something else" {
+  (header, line, offset) = each(
+    ("typedef short byte;", "p + sizeof(byte)", 2),
+    ("typedef long long __int64; typedef int __int8;", "p + sizeof(__int8)", 4),
+    ("enum \{ byte = 7 };", "p + (byte) - 1", 6),
+    ("#define uint 3", "p + (uint) - 1", 2),
+    ("struct byte \{ unsigned byte; };", "p + sizeof(struct byte) + sizeof(byte)", 5),
+  )
+  var names = declarations.parse(header)
+  expect parse(edit names, "char *p;\n{line}")[0].offset == Linear { constant: offset }
+}

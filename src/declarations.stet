@@ -125,6 +125,7 @@ fn read_typedef(edit scope: Scope, edit input: Scanner, leading: Attributes) {
   loop {
     declarator = declarators.read(edit scope, edit input, base)
     name = declarator.name else fail input.error("expected a name")
+    scope.take_name(name)
     var found = copy shared_attributes
     attributes.read(edit scope, edit input, edit found)
     if found == Attributes {} {
@@ -162,7 +163,7 @@ pub fn read_type(edit scope: Scope, edit input: Scanner) -> TypeId {
     "struct" | "union" => read_record(edit scope, edit input, word)
     "enum" => read_enum(edit scope, edit input)
     else => {
-      name: Text = if is_arithmetic_word(word) { read_arithmetic(edit input, word) } else { word }
+      name = read_arithmetic(edit input, word)
       scope.type_names.get(name) else fail input.error_at(at, "{name} isn't a known type")
     }
   }
@@ -176,17 +177,43 @@ fn is_arithmetic_word(word: Str) -> Bool {
     | "__int128"
 }
 
-// C allows these words in any order, so this turns `long unsigned int` into "unsigned long".
+fn is_sign(word: Str) -> Bool { word is "signed" | "__signed__" | "unsigned" }
+
+table sized_integer(word: Str) -> Str? {
+  "__int8"  => "char"
+  "__int16" => "short"
+  "__int32" => "int"
+  "__int64" => "long long"
+  else      => none
+}
+
+// Whether a word is one more of a type's words. Only a sign goes with __int64, so that a header can
+// still have `typedef long long __int64;`.
+fn continues_type(words: [Text], next: Str) -> Bool {
+  if sized_integer(next) is not none { return words.all(word => is_sign(word)) }
+  if words.any(word => sized_integer(word) is not none) { return is_sign(next) }
+  is_arithmetic_word(words[0]) and is_arithmetic_word(next)
+}
+
+// Reads the rest of a type's name, if it can have several words.
 fn read_arithmetic(edit input: Scanner, first: Str) -> Text {
+  if not is_arithmetic_word(first) and sized_integer(first) is none { return first }
   var words: List<Text> = [first]
   loop {
     declarators.skip_qualifiers(edit input)
-    if not is_arithmetic_word(tokens.peek_name(input)) { break }
+    if not continues_type(words, tokens.peek_name(input)) { break }
     words.push(input.eat_word(tokens.word_bytes))
   }
 
+  arithmetic_name(words)
+}
+
+// C allows these words in any order, so this turns `long unsigned int` into "unsigned long".
+fn arithmetic_name(take words: List<Text>) -> Text {
+  if words is [only] and not is_sign(only) { return only }
   for edit word in words {
     if word == "__signed__" { word = "signed" }
+    if sized_integer(word) is some(plain) { word = plain }
   }
 
   if words.all(word => word is "signed" | "unsigned") { words.push("int") }
@@ -360,6 +387,7 @@ fn read_enumerators(edit scope: Scope, edit input: Scanner, edit values: Map<Tex
   var next = integers.exactly(0, :int32), needs_signed = false, needs_unsigned = false
   while not input.eat_token("}") {
     constant = tokens.eat_name(edit input) else fail input.error("expected a name")
+    scope.take_name(constant)
     given = if input.eat_token("=") {
       expressions.read_number(edit scope, edit input)
     } else {

@@ -53,6 +53,7 @@ fn read_line(edit scope: Scope, edit line: Scanner) -> Bool {
     "define" => {
       name = tokens.eat_name(edit line) else return false
       if line.peek_byte() == '(' { return false }
+      scope.take_name(name)
 
       // Only a single operand means the same wherever it's pasted in.
       value = expressions.read_operand(edit scope, edit line, :constant)

@@ -16,8 +16,9 @@ const function_name = "function"
 
 pub data Scope {
   layout: Layout,
-  type_names: Map<Text, TypeId> = Map(),                 // Built-in types and typedefs
-  tags: Map<Text, TypeId> = Map(),                       // Keys such as "struct item"
+  type_names: Map<Text, TypeId> = Map(),  // Built-in types and typedefs
+  spare_names: Set<Text> = Set(),  // Built-in types that give way to any other use of their names
+  tags: Map<Text, TypeId> = Map(),  // Keys such as "struct item"
   functions: Map<(TypeId, Parameters), TypeId> = Map(),  // By their results and parameters
   unsigned_types: Set<TypeId> = Set(),
   constants: Map<Text, Constant> = Map(),
@@ -35,14 +36,14 @@ pub data Scope {
 // The names after the first are typedefs, so that nobody has to include a header for them.
 const built_in_types: List<(Text, Kind, Alignment)> = [
   ("_Bool,bool", :integer, 1),
-  ("char", :integer, 1),
+  ("char,__int8", :integer, 1),
   ("signed char,int8_t", :integer, 1),
   ("unsigned char,uint8_t", :integer, 1),
-  ("short,int16_t", :integer, 2),
+  ("short,int16_t,__int16", :integer, 2),
   ("unsigned short,uint16_t", :integer, 2),
-  ("int,int32_t", :integer, 4),
+  ("int,int32_t,__int32", :integer, 4),
   ("unsigned int,uint32_t", :integer, 4),
-  ("long long", :integer, 8),
+  ("long long,__int64", :integer, 8),
   ("unsigned long long", :integer, 8),
   ("float", :float, 4),
   ("double", :float, 8),
@@ -83,6 +84,17 @@ fn target_typedefs(target: Target) -> List<(Text, Text)> {
   ]
 }
 
+// Ghidra's names for integers. They aren't reserved, so the input may use them for something else.
+const short_type_names: List<(Text, Text)> = [
+  ("byte", "unsigned char"),
+  ("uchar", "unsigned char"),
+  ("ushort", "unsigned short"),
+  ("uint", "unsigned int"),
+  ("ulong", "unsigned long"),
+  ("longlong", "long long"),
+  ("ulonglong", "unsigned long long"),
+]
+
 pub fn Scope.new(target: Target = :x86_64) -> Scope {
   var scope = Scope { layout: Layout.new(target) }
   scope.type_names["void"] = scope.layout.add_void()
@@ -93,12 +105,20 @@ pub fn Scope.new(target: Target = :x86_64) -> Scope {
     for name in names.split(',') { scope.type_names[name] = id }
   }
 
-  for (names, meaning) in target_typedefs(target) {
+  for (names, meaning) in target_typedefs(target) + short_type_names {
     id = scope.type_names.get(meaning) else panic("it's built in")
     for name in names.split(',') { scope.type_names[name] = id }
   }
 
+  scope.spare_names = Set.of(short_type_names.map(each => each.0))
   scope
+}
+
+// Notes that the input has its own use for a name.
+pub fn Scope.take_name(edit self, name: Str) {
+  if not @spare_names.has(name) { return }
+  _ = @spare_names.swap_remove(name)
+  _ = @type_names.swap_remove(name)
 }
 
 // Asking twice gives the same id, unless the parameters aren't known.
