@@ -48,7 +48,8 @@ It exits with 1 if an access has no reading, and with 2 if the input can't be re
 **The records** are C: structs, unions, enums, typedefs, arrays, flexible arrays, anonymous members,
 bit-fields, the attributes `packed` and `aligned`, `#pragma pack` and `#define NAME NUMBER`. They're
 laid out as GCC does on Linux. Functions and variables are skipped. `uint32_t`, `_DWORD`,
-`undefined4` and the like are built in.
+`undefined4`, `unsigned __int64` and the like are built in. So are `byte`, `uchar`, `ushort`, `uint`,
+`ulong`, `longlong` and `ulonglong`, unless your input uses the name for something else.
 
 Including `pshpack1.h`, `pshpack2.h`, `pshpack4.h` or `pshpack8.h` means `#pragma pack(push, N)`, and
 including `poppack.h` means `#pragma pack(pop)`, in any letter case and from any folder. They share one
@@ -76,7 +77,7 @@ it. There are three limits:
 - The access's own arithmetic is taken not to wrap.
 - A signed index is taken not to overflow.
 
-A float or a pointer that's cast to `long` for an index loses that cast, so C refuses the path.
+A float or a pointer that's cast to an integer for an index keeps its cast, as in `p[(long)f]`.
 
 ## How it chooses
 An array is ruled out if a variable's stride doesn't fit it, or the offset is too far outside it.

@@ -118,13 +118,15 @@ fn read_access(
   }
 
   input.expect_end()
-  base = take_base(edit offset, bases)
+  base = take_base(edit offset, bases, scope.widened)
     else fail input.error_at(start, "expected one declared pointer, plus or minus an offset")
 
   if not is_in_range(offset) {
     fail input.error_at(start, "this offset is larger than any record")
   }
 
+  _ = scope.widened.swap_remove(base.variable)
+  scope.pointer_variables.clear()
   widened = replace(edit scope.widened, Map())
   Access { line, text: input.text.trim(), base, offset, width, cast, widened }
 }
@@ -140,8 +142,9 @@ fn is_in_range(offset: Linear) -> Bool {
   total <= layout.max_size
 }
 
-// Removes the base from an address, if the address has just one, and adds it just once.
-fn take_base(edit address: Linear, bases: Map<Size, Base>) -> Base? {
+// Removes the base from an address, if the address has just one, and adds it just once. Any other
+// pointer has to have a cast to an integer, which makes it an index.
+fn take_base(edit address: Linear, bases: Map<Size, Base>, casts: Widened) -> Base? {
   claim if result is some(base) {
     any variable, each in bases {
       each == base and every values: [Int] {
@@ -150,8 +153,17 @@ fn take_base(edit address: Linear, bases: Map<Size, Base>) -> Base? {
     }
   }
 
-  at = try address.terms.find_where(term => bases.has(term.variable))
+  at = try (only_term(address, term => bases.has(term.variable) and not casts.has(term.variable))
+    else only_term(address, term => bases.has(term.variable) and term.factor == 1))
   term = address.terms.remove(at)
-  if term.factor != 1 or address.terms.any(other => bases.has(other.variable)) { return none }
+  if term.factor != 1
+      or address.terms.any(other => bases.has(other.variable) and not casts.has(other.variable)) {
+    return none
+  }
+
   bases.get(term.variable)
+}
+
+fn only_term(sum: Linear, is_wanted: fn(linear.Term) -> Bool) -> Size? {
+  if sum.terms.count(is_wanted) == 1 { sum.terms.find_where(is_wanted) } else { none }
 }

@@ -49,8 +49,9 @@ test "an index that C would read the same way is left as it's written" {
 }
 
 test "an address needs just one base" {
-  expect described(each("i + 4", "p + q", "2 * p", "4 - p", "p & 7"))
-    == "2:1: expected one declared pointer, plus or minus an offset"
+  expect described(
+    each("i + 4", "p + q", "2 * p", "4 - p", "p & 7", "(long)p + (long)q", "p + 4*q")
+  ) == "2:1: expected one declared pointer, plus or minus an offset"
 }
 
 test described {

@@ -30,6 +30,10 @@ fn variable_sum(edit scope: Scope, id: Size, type_of: ValueType) -> Linear {
     scope.widened[id] = Variable { ..scope.variables[id], is_widened: true }
   }
 
+  if type_of is :pointer(_) and not scope.pointer_variables.has(id) {
+    scope.pointer_variables.push(id)
+  }
+
   linear.variable(id)
 }
 
@@ -263,8 +267,9 @@ pub fn read_operand(edit scope: Scope, edit input: Scanner, context: Context) ->
   if input.eat("(") {
     if declarations.starts_type(scope, input) {
       target = read_type_name(edit scope, edit input)
+      written = input.text_since(start)
       operand = read_operand(edit scope, edit input, context)
-      return cast(edit scope, input, start, target, operand)
+      return cast(edit scope, input, start, written, target, operand)
     }
 
     value = read_sum(edit scope, edit input, context)
@@ -312,6 +317,7 @@ fn cast(
   edit scope: Scope,
   input: Scanner,
   start: Size,
+  written: Str,
   target: TypeId,
   take operand: Value,
 ) -> Value {
@@ -331,11 +337,36 @@ fn cast(
     return value_of(scope, integers.cast(value, size, not scope.unsigned_types.has(target)))
   }
 
-  if size >= scope.layout.target.pointer_size { return Value { sum: operand.sum, type_of } }
+  if size >= scope.layout.target.pointer_size and passes_through(edit scope, written, operand) {
+    return Value { sum: operand.sum, type_of }
+  }
 
-  // A cast that may drop bits isn't linear.
+  // A cast that may drop bits isn't linear, and C needs the cast of a float or a pointer.
   id = scope.variable_id(as_c(scope, input.text_since(start)))
   Value { sum: variable_sum(edit scope, id, type_of), type_of }
+}
+
+// Whether a sum can stand for its own cast to a wide integer. A declared pointer in it may still
+// turn out to be the base, so it stays a term, and is given the cast in case it's an index.
+fn passes_through(edit scope: Scope, written_cast: Str, operand: Value) -> Bool {
+  if operand.type_of is :float { return false }
+  if operand.type_of is not :pointer(_) { return true }
+  var has_declared = false, has_other = false
+  for term in operand.sum.terms {
+    if not scope.pointer_variables.has(term.variable) { continue }
+    has_declared = has_declared or scope.is_base(term.variable)
+    has_other = has_other or not scope.is_base(term.variable)
+  }
+
+  if not has_declared { return not has_other }
+  for term in operand.sum.terms {
+    if scope.pointer_variables.has(term.variable) {
+      text = "{written_cast}{scope.variables[term.variable].operand()}"
+      scope.widened[term.variable] = Variable { text }
+    }
+  }
+
+  true
 }
 
 // Reads a name or a number.

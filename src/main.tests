@@ -415,3 +415,55 @@ test "a reader that goes away ends the tool with 141" with scenarios {
     expect process.wait_for_exit(1m) == 141
   })
 }
+
+test "a float or a pointer keeps its cast in an index" with scenarios {
+  options = each("", "--target i386")
+  with_records(indexed_records, () => {
+    for (address, path) in [
+      ("p + 40*(long)f", "p[(long)f].id"),
+      ("p + 40*(long)f - 40", "p[(long)f - 1].id"),
+      ("p + 40*(size_t)(f * 2 + 1)", "p[(size_t)(f * 2 + 1)].id"),
+      ("p + 40*(long)-f * i", "p[(long)-f * i].id"),
+      ("p + 40*(long)*(double *)(p + 8)", "p[(long)*(double *)((char *)p + 8)].id"),
+      ("p + 40*(long)q", "p[(long)q].id"),
+      ("p + 40*(long)q * i", "p[(long)q * i].id"),
+      ("(long)p + 40*(uintptr_t)q - 40", "p[(uintptr_t)q - 1].id"),
+      ("p + 40*((long)q - (long)r)", "p[(long)q - (long)r].id"),
+      ("p + 40*(long)((int *)q + 1)", "p[(long)q + 4].id"),
+      ("p + 40*(long)(a + 1)", "p[(long)(a + 1)].id"),
+      ("p + 40*(long)*(char **)p", "p[(long)*(char **)p].id"),
+      ("(long)p + 40*(long)(char *)i", "p[i].id"),
+    ] {
+      input = "struct rec *p; float f; char *q, *r; int a[2];\n*(int *)({address})"
+      expect printed(input, options).contains("  1. {path}\n")
+    }
+  })
+}
+
+const connection = `
+  struct buf { char *data; int len, cap; };
+  struct peer { int id; short port; struct buf *out; };
+  struct conn {
+    int fd;
+    unsigned flags;
+    struct peer *peer;
+    int n;
+    int ready[8];
+    float rate;
+    union { struct { int code; short why; } err; struct { int got, want; } io; } u;
+  };
+  `
+
+test "a list has a decompiler's types, and a float for an index" with scenarios {
+  input = "struct conn *c;\nfloat f;\n*(uint *)(c + 20 + 4*(long)f)\n*(unsigned __int64 *)(c + 8)"
+  with_records(connection, () => {
+    expect printed(input) == """
+      3: *(uint *)(c + 20 + 4*(long)f)
+        1. c->ready[(long)f]
+           int, the right width; (long)f counts int (4 bytes)
+      4: *(unsigned __int64 *)(c + 8)
+        1. c->peer
+           struct peer *, the right width
+      """
+  })
+}

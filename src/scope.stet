@@ -6,7 +6,7 @@ import ./linear { Linear }
 // An index variable. A compound one is an expression that isn't linear, such as `i & 7`.
 pub data Variable { text: Text, is_compound: Bool = false, is_widened: Bool = false }
 
-// How one access writes those of its variables that need (long) in an index, by their ids. This is
+// How one access writes those of its variables that need a cast in an index, by their ids. This is
 // kept apart from Scope.variables, since a variable keeps its id when it's given another type.
 pub type Widened = Map<Size, Variable>
 
@@ -30,6 +30,7 @@ pub data Scope {
   variable_ids: Map<Text, Size> = Map(),
   variable_types: Map<Size, TypeId> = Map(),  // From each one's latest declaration
   widened: Widened = Map(),                   // For the access that's being read
+  pointer_variables: List<Size> = [],         // Those of its variables that are pointers
   scaled_bases: Set<Text> = Set(),            // The bases that C would step by more than a byte
 }
 
@@ -159,6 +160,11 @@ pub fn Scope.variable_id(edit self, text: Str, is_compound: Bool = false) -> Siz
   @variables.push(Variable { text, is_compound })
   @variable_ids[text] = id
   id
+}
+
+// Whether a variable's latest declaration in a list is as a pointer.
+pub fn Scope.is_base(self, variable: Size) -> Bool {
+  @variable_types.get(variable) is some(id) and @layout.pointee(id) is not none
 }
 
 // The variable as it has to be written beside an operator.

@@ -3,8 +3,8 @@ import ./integers { IntegerType, Operator }
 import ./layout { TypeId }
 import ./scope { Scope }
 
-// An integer is promoted, and an array is a pointer. `other` is a float or an __int128, say.
-pub type ValueType = integer(IntegerType) | pointer(to: TypeId) | other
+// An integer is promoted, and an array is a pointer. `other` is an __int128, say.
+pub type ValueType = integer(IntegerType) | pointer(to: TypeId) | float | other
 
 // A variable that isn't declared is taken for a long.
 const undeclared: ValueType = :integer(:int64)
@@ -15,6 +15,7 @@ pub fn of(scope: Scope, declared: TypeId) -> ValueType {
   size = scope.layout.types[id].size
   match scope.layout.types[id].shape {
     :array(element, _) => :pointer(element)
+    :scalar(:float) => :float
     :scalar(:integer | :unknown) if size <= 8 =>
       :integer(integers.promoted(size, is_signed: not scope.unsigned_types.has(id)))
 
@@ -38,6 +39,7 @@ pub fn of_result(left: ValueType, operator: Operator, right: ValueType) -> Value
     (:integer(a), :integer(b)) => :integer(integers.common_type(a, b))
     (:pointer(_), :pointer(_)) => :integer(:int64)
     (:pointer(id), _) | (_, :pointer(id)) => :pointer(id)
+    (:float, _) | (_, :float) => :float
     else => :other
   }
 }
