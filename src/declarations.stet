@@ -6,7 +6,8 @@ import ./directives
 import ./expressions
 import ./integers { Constant }
 import ./layout { Definition, Field, TypeId }
-import ./scope { Scope }
+import ./qualifiers { Level }
+import ./scope { Qualified, Scope }
 import ./tokens
 
 pub fn parse(text: Str, target: layout.Target = :x86_64) -> Scope fails scan.ParseError {
@@ -26,9 +27,9 @@ fn read_declaration(edit scope: Scope, edit input: Scanner) {
   if input.eat_token("#") { return directives.read(edit scope, edit input) }
   var leading = Attributes {}
   attributes.read(edit scope, edit input, edit leading)
-  declarators.skip_qualifiers(edit input)
+  level = declarators.read_qualifiers(edit input)
   if tokens.eat_keyword(edit input, "typedef") {
-    return read_typedef(edit scope, edit input, leading)
+    return read_typedef(edit scope, edit input, leading, level)
   }
 
   if starts_variable_or_function(tokens.peek_name(input)) {
@@ -117,15 +118,16 @@ fn skip_declaration(edit scope: Scope, edit input: Scanner) {
   }
 }
 
-fn read_typedef(edit scope: Scope, edit input: Scanner, leading: Attributes) {
+fn read_typedef(edit scope: Scope, edit input: Scanner, leading: Attributes, level: Level) {
   var shared_attributes = copy leading
   attributes.read(edit scope, edit input, edit shared_attributes)
-  base = read_type(edit scope, edit input)
+  base = read_type(edit scope, edit input, level)
   attributes.read(edit scope, edit input, edit shared_attributes)
   loop {
     declarator = declarators.read(edit scope, edit input, base)
     name = declarator.name else fail input.error("expected a name")
     scope.take_name(name)
+    scope.typedef_qualifiers[name] = declarator.qualifiers
     var found = copy shared_attributes
     attributes.read(edit scope, edit input, edit found)
     if found == Attributes {} {
@@ -153,23 +155,24 @@ pub fn starts_type(scope: Scope, input: Scanner) -> Bool {
 }
 
 // Reads a type up to its declarator, such as `const unsigned long` or `struct item { … }`.
-pub fn read_type(edit scope: Scope, edit input: Scanner) -> TypeId {
+// `earlier` has any of its qualifiers that have already been read.
+pub fn read_type(edit scope: Scope, edit input: Scanner, earlier: Level = Level {}) -> Qualified {
   max_depth tokens.max_nesting
 
-  declarators.skip_qualifiers(edit input)
+  var level = earlier.plus(declarators.read_qualifiers(edit input))
   at = tokens.next_offset(edit input)
   word = tokens.eat_name(edit input) else fail input.error("expected a type")
-  id = match word {
-    "struct" | "union" => read_record(edit scope, edit input, word)
-    "enum" => read_enum(edit scope, edit input)
+  named = match word {
+    "struct" | "union" => Qualified { id: read_record(edit scope, edit input, word) }
+    "enum" => Qualified { id: read_enum(edit scope, edit input) }
     else => {
-      name = read_arithmetic(edit input, word)
-      scope.type_names.get(name) else fail input.error_at(at, "{name} isn't a known type")
+      name = read_arithmetic(edit input, word, edit level)
+      scope.named_type(name) else fail input.error_at(at, "{name} isn't a known type")
     }
   }
 
-  declarators.skip_qualifiers(edit input)
-  id
+  level = level.plus(declarators.read_qualifiers(edit input))
+  Qualified { id: named.id, qualifiers: named.qualifiers.plus(level) }
 }
 
 fn is_arithmetic_word(word: Str) -> Bool {
@@ -196,11 +199,11 @@ fn continues_type(words: [Text], next: Str) -> Bool {
 }
 
 // Reads the rest of a type's name, if it can have several words.
-fn read_arithmetic(edit input: Scanner, first: Str) -> Text {
+fn read_arithmetic(edit input: Scanner, first: Str, edit level: Level) -> Text {
   if not is_arithmetic_word(first) and sized_integer(first) is none { return first }
   var words: List<Text> = [first]
   loop {
-    declarators.skip_qualifiers(edit input)
+    level = level.plus(declarators.read_qualifiers(edit input))
     if not continues_type(words, tokens.peek_name(input)) { break }
     words.push(input.eat_word(tokens.word_bytes))
   }
@@ -267,15 +270,15 @@ fn read_fields(edit scope: Scope, edit input: Scanner) -> List<Field> {
   while not input.eat_token("}") {
     if input.eat_token(";") { continue }
     var shared_attributes = Attributes {}
-    declarators.skip_qualifiers(edit input)
+    var level = declarators.read_qualifiers(edit input)
     attributes.read(edit scope, edit input, edit shared_attributes)
-    declarators.skip_qualifiers(edit input)
+    level = level.plus(declarators.read_qualifiers(edit input))
     is_record = tokens.peek_name(input) is "struct" | "union"
-    base = read_type(edit scope, edit input)
+    base = read_type(edit scope, edit input, level)
 
     // GCC ignores the attributes before an anonymous member.
-    if is_record and not scope.layout.types[base].has_name and input.eat_token(";") {
-      fields.push(Field { name: none, type_id: base })
+    if is_record and not scope.layout.types[base.id].has_name and input.eat_token(";") {
+      fields.push(Field { name: none, type_id: base.id, qualifiers: base.qualifiers })
       continue
     }
 
@@ -294,7 +297,7 @@ fn read_fields(edit scope: Scope, edit input: Scanner) -> List<Field> {
 fn read_field(
   edit scope: Scope,
   edit input: Scanner,
-  base: TypeId,
+  base: Qualified,
   shared_attributes: Attributes,
 ) -> Field {
   declarator = declarators.read(edit scope, edit input, base)
@@ -310,6 +313,7 @@ fn read_field(
     type_id: declarator.type_id,
     placement: found.for_member(input),
     bits,
+    qualifiers: declarator.qualifiers,
   }
 }
 

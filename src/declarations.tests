@@ -267,3 +267,31 @@ test "deep nesting is refused" {
     .ends_with("this is nested too deeply")
   expect described("typedef char a{"[1]".repeat(1000)};").ends_with("this is nested too deeply")
 }
+
+// Describes the qualifiers of a record's only member, from the member to the last thing it points
+// to.
+fn qualifiers_of(member: Str) -> Text {
+  typedefs = "typedef const char *name; const typedef int fixed; typedef volatile int row[2];"
+  names = parse("{typedefs} struct s \{ {member} };") catch e { panic("{e}") }
+  var left = copy (names.layout.members.last() else panic("it has one")).qualifiers, text = ""
+  while left != qualifiers.plain() {
+    own = left.own()
+    text.add("({if own.is_const { "c" } else { "" }}{if own.is_volatile { "v" } else { "" }})")
+    left = left.of_pointee()
+  }
+
+  text
+}
+
+test qualifiers_of {
+  "int *restrict *x;"                    => ""
+  "const int x[2];"                      => "(c)"
+  "unsigned volatile long const x;"      => "(cv)"
+  "const __attribute__((packed)) int x;" => "(c)"
+  "int *const *x;"                       => "()(c)"
+  "const int (*volatile x[2])[3];"       => "(v)(c)"
+  "volatile name x;"                     => "(v)(c)"
+  "fixed *x;"                            => "()(c)"
+  "const row x;"                         => "(cv)"
+  "const struct \{ int y; };"            => "(c)"
+}

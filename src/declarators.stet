@@ -3,22 +3,26 @@ import scan { Scanner }
 import ./declarations
 import ./expressions
 import ./layout { TypeId }
-import ./scope { Parameters, Scope }
+import ./qualifiers { Level, Qualifiers }
+import ./scope { Parameters, Qualified, Scope }
 import ./tokens
 
 // A cast's declarator has no name. `at` is where it starts in the input.
-pub data Declarator { name: Text?, type_id: TypeId, at: Size }
+pub data Declarator { name: Text?, type_id: TypeId, qualifiers: Qualifiers, at: Size }
 
-type Derivation = pointer | array(count: Int?) | function(Parameters?)
+type Derivation = pointer(Level) | array(count: Int?) | function(Parameters?)
 
-pub fn read(edit scope: Scope, edit input: Scanner, base: TypeId) -> Declarator {
+pub fn read(edit scope: Scope, edit input: Scanner, base: Qualified) -> Declarator {
   at = tokens.next_offset(edit input)
-  var derivations = List<Derivation>(), type_id = base
+  var derivations = List<Derivation>(), type_id = base.id, found = copy base.qualifiers
   name = read_derivations(edit scope, edit input, edit derivations)
   if derivations.size > tokens.max_nesting { fail input.error_at(at, "this is nested too deeply") }
   for derivation in reverse derivations {
     type_id = match derivation {
-      :pointer => scope.layout.pointer_to(type_id)
+      :pointer(level) => {
+        found = found.of_pointer(level)
+        scope.layout.pointer_to(type_id)
+      }
       :function(parameters) => scope.function_of(type_id, parameters)
       :array(count) => {
         require_complete(scope, input, type_id, at)
@@ -29,7 +33,7 @@ pub fn read(edit scope: Scope, edit input: Scanner, base: TypeId) -> Declarator 
     }
   }
 
-  Declarator { name, type_id, at }
+  Declarator { name, type_id, qualifiers: found, at }
 }
 
 pub fn require_complete(scope: Scope, input: Scanner, id: TypeId, at: Size) {
@@ -42,11 +46,9 @@ pub fn require_complete(scope: Scope, input: Scanner, id: TypeId, at: Size) {
 fn read_derivations(edit scope: Scope, edit input: Scanner, edit found: List<Derivation>) -> Text? {
   max_depth tokens.max_nesting
 
-  var pointers = 0
-  while input.eat_token("*") {
-    pointers += 1
-    skip_qualifiers(edit input)
-  }
+  var pointers = List<Derivation>()
+  while input.eat_token("*") { pointers.push(:pointer(read_qualifiers(edit input))) }
+  pointers.reverse()
 
   var name: Text? = none
   if input.eat_token("(") {
@@ -71,7 +73,7 @@ fn read_derivations(edit scope: Scope, edit input: Scanner, edit found: List<Der
     }
   }
 
-  found.grow_by(pointers, :pointer)
+  found.append(pointers)
   name
 }
 
@@ -111,10 +113,15 @@ fn read_count(edit scope: Scope, edit input: Scanner) -> Int? {
   if count == 0 { none } else { count }
 }
 
-// Skips the words that don't change a layout.
-pub fn skip_qualifiers(edit input: Scanner) {
-  while tokens.peek_name(input) is "const" | "volatile" | "__volatile__" | "restrict" | "__restrict"
-      | "__extension__" {
+// Reads the words that don't change a layout.
+pub fn read_qualifiers(edit input: Scanner) -> Level {
+  var found = Level {}
+  while qualifiers.level_of(tokens.peek_name(input)) is some(level) {
+    found = found.plus(level)
     _ = tokens.eat_name(edit input)
   }
+
+  found
 }
+
+pub fn skip_qualifiers(edit input: Scanner) { _ = read_qualifiers(edit input) }

@@ -1,6 +1,8 @@
 // The table of C types, with their sizes and the offsets of their members.
 part layout_rules
 
+import ./qualifiers { Qualifiers }
+
 // No type is larger than the address space of x86-64, so sums of sizes can't overflow.
 pub const max_size = 1 << 48
 
@@ -37,7 +39,13 @@ pub data Type {
 }
 
 // An anonymous struct or union has no name, and nor does a run of bit-fields.
-pub data Member { name: Text?, owner: TypeId, type_id: TypeId, offset: Bytes }
+pub data Member {
+  name: Text?,
+  owner: TypeId,
+  type_id: TypeId,
+  offset: Bytes,
+  qualifiers: Qualifiers = qualifiers.plain(),
+}
 
 // A member as it's declared, before it has an offset.
 pub data Field {
@@ -45,6 +53,7 @@ pub data Field {
   type_id: TypeId,
   placement: Placement = Placement {},
   bits: Size? = none,
+  qualifiers: Qualifiers = qualifiers.plain(),
 }
 
 // What the attributes of a record or a field ask for.
@@ -244,6 +253,7 @@ fn Layout.place(edit self, id: TypeId, definition: Definition) -> Placed {
         owner: id,
         type_id: field.type_id,
         offset: start_bit / 8,
+        qualifiers: field.qualifiers,
       })
     }
   }

@@ -2,6 +2,7 @@
 import ./integers { Constant }
 import ./layout { Alignment, Kind, Layout, Target, TypeId }
 import ./linear { Linear }
+import ./qualifiers { Qualifiers }
 
 // An index variable. A compound one is an expression that isn't linear, such as `i & 7`.
 pub data Variable { text: Text, is_compound: Bool = false, is_widened: Bool = false }
@@ -9,6 +10,8 @@ pub data Variable { text: Text, is_compound: Bool = false, is_widened: Bool = fa
 // How one access writes those of its variables that need a cast in an index, by their ids. This is
 // kept apart from Scope.variables, since a variable keeps its id when it's given another type.
 pub type Widened = Map<Size, Variable>
+
+pub data Qualified { id: TypeId, qualifiers: Qualifiers = qualifiers.plain() }
 
 pub data Parameters { types: List<TypeId> = [], is_variadic: Bool = false }
 
@@ -18,7 +21,8 @@ pub data Scope {
   layout: Layout,
   type_names: Map<Text, TypeId> = Map(),  // Built-in types and typedefs
   spare_names: Set<Text> = Set(),  // Built-in types that give way to any other use of their names
-  tags: Map<Text, TypeId> = Map(),  // Keys such as "struct item"
+  typedef_qualifiers: Map<Text, Qualifiers> = Map(),
+  tags: Map<Text, TypeId> = Map(),                       // Keys such as "struct item"
   functions: Map<(TypeId, Parameters), TypeId> = Map(),  // By their results and parameters
   unsigned_types: Set<TypeId> = Set(),
   constants: Map<Text, Constant> = Map(),
@@ -113,6 +117,12 @@ pub fn Scope.new(target: Target = :x86_64) -> Scope {
 
   scope.spare_names = Set.of(short_type_names.map(each => each.0))
   scope
+}
+
+// Returns a built-in type or a typedef.
+pub fn Scope.named_type(self, name: Str) -> Qualified? {
+  id = try @type_names.get(name)
+  Qualified { id, qualifiers: @typedef_qualifiers.get(name) else qualifiers.plain() }
 }
 
 // Notes that the input has its own use for a name.
