@@ -175,7 +175,7 @@ pub fn read_type(edit scope: Scope, edit input: Scanner, earlier: Level = Level 
   Qualified { id: named.id, qualifiers: named.qualifiers.plus(level) }
 }
 
-fn is_arithmetic_word(word: Str) -> Bool {
+pub fn is_arithmetic_word(word: Str) -> Bool {
   word is "signed" | "__signed__" | "unsigned" | "short" | "long" | "int" | "char" | "double"
     | "__int128"
 }
@@ -192,10 +192,10 @@ table sized_integer(word: Str) -> Str? {
 
 // Whether a word is one more of a type's words. Only a sign goes with __int64, so that a header can
 // still have `typedef long long __int64;`.
-fn continues_type(words: [Text], next: Str) -> Bool {
+pub fn continues_type(words: [Text], next: Str) -> Bool {
   if sized_integer(next) is not none { return words.all(word => is_sign(word)) }
   if words.any(word => sized_integer(word) is not none) { return is_sign(next) }
-  is_arithmetic_word(words[0]) and is_arithmetic_word(next)
+  is_arithmetic_word(next)
 }
 
 // Reads the rest of a type's name, if it can have several words.
@@ -212,7 +212,7 @@ fn read_arithmetic(edit input: Scanner, first: Str, edit level: Level) -> Text {
 }
 
 // C allows these words in any order, so this turns `long unsigned int` into "unsigned long".
-fn arithmetic_name(take words: List<Text>) -> Text {
+pub fn arithmetic_name(take words: List<Text>) -> Text {
   if words is [only] and not is_sign(only) { return only }
   for edit word in words {
     if word == "__signed__" { word = "signed" }

@@ -225,6 +225,8 @@ pub fn Source.at(self, position: Size) -> Str {
 
 pub fn Source.kind(self, position: Size) -> Kind { @tokens.get(position)?.kind else :end }
 
+pub fn Source.partner(self, position: Size) -> Size { @tokens[position].partner }
+
 // Returns the position after a token, or after the brackets that it opens.
 pub fn Source.after(self, position: Size) -> Size { max(@tokens[position].partner, position) + 1 }
 

@@ -1,0 +1,60 @@
+// What each name in a source means, by C's scopes.
+import ./integers { Constant }
+import ./layout { TypeId }
+import ./qualifiers { Qualifiers }
+import ./scope { Qualified, Scope }
+
+// A record that a variable points to. `declared_at` is the position of the variable's name.
+pub data Pointee { record: TypeId, qualifiers: Qualifiers, is_marked: Bool, declared_at: Size }
+
+// `cast` spells a marked pointer's own type, if it can be spelled in a few words.
+pub data Variable { declared: Qualified, pointee: Pointee? = none, cast: Cast? = none }
+
+// A cast such as "(uint *)", and the typedef or the tag that it uses.
+pub data Cast { text: Text, type_name: Text? = none }
+
+pub type Meaning = variable(Variable) | constant(Constant) | type_name(Qualified)
+
+// A tag's name has its keyword, as in "struct item".
+pub data Entry { name: Text, meaning: Meaning, at: Size }
+
+pub type Names {
+  meanings: Map<Text, List<Entry>> = Map(),  // The innermost is last.
+  declared: List<Text> = [],
+  blocks: List<Size> = [],  // How many names had been declared when each open block began
+}
+
+pub fn Names.new() -> Names { Names {} }
+
+pub fn Names.is_in_block(self) -> Bool { not @blocks.is_empty() }
+
+pub fn Names.enter(edit self) { @blocks.push(@declared.size) }
+
+// Ends a block, and returns what was declared in it.
+pub fn Names.leave(edit self) -> List<Entry> {
+  first = @blocks.pop() else panic("a block was entered")
+  var ended = List<Entry>()
+  for name in reverse @declared.split_off(first) {
+    edit entries = @meanings.get(name) else panic("it was declared")
+    ended.push(entries.pop() else panic("it was declared"))
+  }
+
+  ended.reverse()
+  ended
+}
+
+pub fn Names.declare(edit self, take entry: Entry) {
+  @declared.push(entry.name)
+  @meanings.get_or_insert(copy entry.name, []).push(entry)
+}
+
+// Returns the source's own declaration of a name.
+pub fn Names.entry(self, name: Str) -> read Entry? { (try @meanings.get(name)).last() }
+
+// The first file's names are in a scope around the source's.
+pub fn Names.meaning(self, scope: Scope, name: Str) -> Meaning? {
+  if @entry(name) is some(own) { return own.meaning }
+  if scope.constants.get(name) is some(number) { return :constant(number) }
+  if name.has(' ') and scope.tags.get(name) is some(id) { return :type_name(Qualified { id }) }
+  :type_name(try scope.named_type(name))
+}

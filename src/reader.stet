@@ -1,0 +1,131 @@
+// Reads a source's statements. What it doesn't understand is passed over, a token at a time.
+part reader_declarations
+
+import ./declarations
+import ./integers { Constant }
+import ./layout { TypeId }
+import ./names { Cast, Entry, Names, Pointee }
+import ./qualifiers { Level }
+import ./scope { Parameters, Qualified, Scope }
+import ./source { Source, Span }
+
+type Reader {
+  scope: Scope,
+  source: read Source,
+  unknown: Qualified,  // Stands for any type that isn't understood
+  names: Names = Names.new(),
+  at: Size = 0,  // The position of the next token
+}
+
+fn Reader.new(take scope: Scope, source: Source) -> Reader {
+  unknown = Qualified { id: scope.layout.add_incomplete("an unknown type") }
+  Reader { scope, source, unknown }
+}
+
+fn Reader.next(self) -> Str { @source.at(@at) }
+
+fn Reader.eat(edit self, token: Str) -> Bool {
+  is_next = @next() == token
+  if is_next { @at += 1 }
+  is_next
+}
+
+// Whether the brackets that the reader is in, or else the source, end here.
+fn Reader.is_at_end(self) -> Bool { @next() is "" | ")" | "]" | "}" }
+
+fn is_keyword(word: Str) -> Bool {
+  word is "if" | "else" | "while" | "do" | "for" | "switch" | "case" | "default" | "return" | "goto"
+    | "break" | "continue" | "sizeof" | "asm" | "__asm" | "__asm__"
+}
+
+fn Reader.read_statements(edit self) {
+  while not @is_at_end() { @read_statement() }
+}
+
+fn Reader.read_block(edit self) {
+  @at += 1
+  @names.enter()
+  @read_statements()
+  _ = @names.leave()
+  @at += 1
+}
+
+// A statement that ends with another is read by going around again, so `else if` doesn't nest.
+fn Reader.read_statement(edit self) {
+  while not @is_at_end() {
+    match @next() {
+      "\{" => return @read_block()
+      "for" => return @read_for()
+      "if" => {
+        @read_condition()
+        @read_statement()
+        if not @eat("else") { return }
+      }
+      "while" | "switch" => @read_condition()
+      "do" => {
+        @at += 1
+        @read_statement()
+      }
+      "else" | "return" | "__extension__" => @at += 1
+      "case" => {
+        @at += 1
+        @read_until(":")
+        _ = @eat(":")
+      }
+      _ if @source.kind(@at) is :word and @source.at(@at + 1) == ":" => @at += 2
+      else => if @read_simple_statement() { return }
+    }
+  }
+}
+
+// Returns false if it has no semicolon, as where a macro starts a loop.
+fn Reader.read_simple_statement(edit self) -> Bool {
+  if @eat(";") { return true }
+  start = @at
+  if @starts_declaration() and @read_declaration() { return true }
+  if @at == start { @read_some() }
+  @eat(";")
+}
+
+fn Reader.read_condition(edit self) {
+  @at += 1
+  if @next() == "(" { @read_brackets() }
+}
+
+fn Reader.read_for(edit self) {
+  @at += 1
+  @names.enter()
+  if @eat("(") {
+    if not @is_at_end() { _ = @read_simple_statement() }
+    @read_until("")
+    @at += 1
+  }
+
+  @read_statement()
+  _ = @names.leave()
+}
+
+// Reads as far as this token, or else the end of the brackets.
+fn Reader.read_until(edit self, stop: Str) {
+  while not @is_at_end() and @next() != stop { @read_some() }
+}
+
+fn Reader.read_brackets(edit self) {
+  @at += 1
+  @read_until("")
+  @at += 1
+}
+
+// Expressions are only passed over.
+fn Reader.read_some(edit self) {
+  loop {
+    @at = @source.after(@at)
+    if @is_at_end() or @next() is ";" | "," | ":" | "\{" { return }
+  }
+}
+
+fn Reader.read_constant(edit self) -> Constant? {
+  start = @at
+  if not @is_at_end() { @read_some() }
+  if @at == start + 1 { integers.literal(@source.at(start), @scope.layout.target) } else { none }
+}
