@@ -126,7 +126,7 @@ fn peek_operator(input: Scanner) -> Operator? {
 }
 
 // Applies an operator to `left`. Returns false and leaves it alone if the result isn't linear.
-fn apply(edit left: Linear, operator: Operator, right: Linear) -> Bool {
+pub fn apply(edit left: Linear, operator: Operator, right: Linear) -> Bool {
   claim if succeeds and not result { left == old left }
   claim if succeeds
       and (operator is :plus | :minus
@@ -290,8 +290,13 @@ fn read_measure(edit scope: Scope, edit input: Scanner) -> Int {
   start = input.offset()
   keyword = input.eat_word(tokens.word_bytes)
   input.expect_token("(")
-  var id = read_type_name(edit scope, edit input)
+  id = read_type_name(edit scope, edit input)
   declarators.require_complete(scope, input, id, start)
+  measure(scope, keyword, id)
+}
+
+pub fn measure(scope: Scope, keyword: Str, measured: TypeId) -> Int {
+  var id = measured
   if keyword == "sizeof" { return scope.layout.types[id].size }
 
   // On i386, __alignof__(double) is 8, though a member that's a double is only aligned to 4.
@@ -332,9 +337,7 @@ fn cast(
   }
 
   if operand.number is some(number) and size <= 8 {
-    is_bool = scope.layout.types[target].name == "_Bool"
-    value: i128 = if is_bool { Int(number.value != 0) } else { number.value }
-    return value_of(scope, integers.cast(value, size, not scope.unsigned_types.has(target)))
+    return value_of(scope, converted(scope, number, target))
   }
 
   if size >= scope.layout.target.pointer_size and passes_through(edit scope, written, operand) {
@@ -344,6 +347,13 @@ fn cast(
   // A cast that may drop bits isn't linear, and C needs the cast of a float or a pointer.
   id = scope.variable_id(as_c(scope, input.text_since(start)))
   Value { sum: variable_sum(edit scope, id, type_of), type_of }
+}
+
+// Casts a constant to an integer of at most 8 bytes.
+pub fn converted(scope: Scope, number: Constant, target: TypeId) -> Constant {
+  held = scope.layout.types[target]
+  value: i128 = if held.name == "_Bool" { Int(number.value != 0) } else { number.value }
+  integers.cast(value, held.size, not scope.unsigned_types.has(target))
 }
 
 // Whether a sum can stand for its own cast to a wide integer. A declared pointer in it may still

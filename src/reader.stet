@@ -1,13 +1,18 @@
 // Reads a source's statements. What it doesn't understand is passed over, a token at a time.
-part reader_declarations
+part reader_declarations, reader_expressions, reader_values
 
+import scan
 import ./declarations
-import ./integers { Constant }
+import ./expressions
+import ./integers { Constant, Operator }
 import ./layout { TypeId }
+import ./linear { Linear }
 import ./names { Cast, Entry, Names, Pointee }
-import ./qualifiers { Level }
+import ./qualifiers { Level, Qualifiers }
 import ./scope { Parameters, Qualified, Scope }
+import ./sites { Body, Form, Operand, Problem, Site }
 import ./source { Source, Span }
+import ./value_types { ValueType }
 
 type Reader {
   scope: Scope,
@@ -15,11 +20,27 @@ type Reader {
   unknown: Qualified,  // Stands for any type that isn't understood
   names: Names = Names.new(),
   at: Size = 0,  // The position of the next token
+  bodies: List<Body> = [],
+  body: Body = Body {},
+  open_functions: Int = 0,
+}
+
+// Returns the scope too, since the source adds types and variables to it.
+pub fn read(take scope: Scope, source: Source) -> (Scope, List<Body>) fails scan.ParseError {
+  var reader = Reader.new(scope, source)
+  reader.read_statements()
+  reader.end_body()
+  (take reader.scope, take reader.bodies)
 }
 
 fn Reader.new(take scope: Scope, source: Source) -> Reader {
   unknown = Qualified { id: scope.layout.add_incomplete("an unknown type") }
   Reader { scope, source, unknown }
+}
+
+fn Reader.end_body(edit self) {
+  ended = replace(edit @body, Body {})
+  if not ended.sites.is_empty() { @bodies.push(ended) }
 }
 
 fn Reader.next(self) -> Str { @source.at(@at) }
@@ -83,7 +104,8 @@ fn Reader.read_simple_statement(edit self) -> Bool {
   if @eat(";") { return true }
   start = @at
   if @starts_declaration() and @read_declaration() { return true }
-  if @at == start { @read_some() }
+  if @at == start { _ = @read_expression() }
+  if @at == start { @at += 1 }
   @eat(";")
 }
 
@@ -110,22 +132,10 @@ fn Reader.read_until(edit self, stop: Str) {
   while not @is_at_end() and @next() != stop { @read_some() }
 }
 
+// Braces right inside parentheses hold statements.
 fn Reader.read_brackets(edit self) {
   @at += 1
+  if @source.at(@at - 1) == "(" and @next() == "\{" { @read_block() }
   @read_until("")
   @at += 1
-}
-
-// Expressions are only passed over.
-fn Reader.read_some(edit self) {
-  loop {
-    @at = @source.after(@at)
-    if @is_at_end() or @next() is ";" | "," | ":" | "\{" { return }
-  }
-}
-
-fn Reader.read_constant(edit self) -> Constant? {
-  start = @at
-  if not @is_at_end() { @read_some() }
-  if @at == start + 1 { integers.literal(@source.at(start), @scope.layout.target) } else { none }
 }

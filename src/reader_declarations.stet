@@ -126,12 +126,16 @@ fn Reader.read_declaration(edit self) -> Bool {
 }
 
 fn Reader.read_function(edit self, parameters: [Entry]) {
+  if @open_functions == 0 { @end_body() }
+  @open_functions += 1
   @names.enter()
   for entry in parameters { @names.declare(entry) }
   while @next() != "\{" and not @is_at_end() { @read_parameter_list() }
 
   if not @is_at_end() { @read_block() }
   _ = @names.leave()
+  @open_functions -= 1
+  if @open_functions == 0 { @end_body() }
 }
 
 // Reads an old-style declaration of parameters, such as `char *a, *b;`.
@@ -170,8 +174,13 @@ fn Reader.read_specifiers(edit self) -> Specifiers {
 
     if word is "typeof" | "__typeof" | "__typeof__" and @source.at(@at + 1) == "(" {
       @at += 1
-      @read_brackets()
-      (found.named, found.is_plain) = (@unknown, false)
+      named = if @is_cast(@at) {
+        @read_type_name()
+      } else {
+        @read_primary().place?.declared else @unknown
+      }
+
+      (found.named, found.is_plain) = (named, false)
       continue
     }
 

@@ -4,7 +4,8 @@ import ./layout { TypeId }
 import ./scope { Scope }
 
 // An integer is promoted, and an array is a pointer. `other` is an __int128, say.
-pub type ValueType = integer(IntegerType) | pointer(to: TypeId) | float | other
+// Only a source has values whose types are `unknown`.
+pub type ValueType = integer(IntegerType) | pointer(to: TypeId) | float | other | unknown
 
 // A variable that isn't declared is taken for a long.
 const undeclared: ValueType = :integer(:int64)
@@ -39,12 +40,13 @@ pub fn of_result(left: ValueType, operator: Operator, right: ValueType) -> Value
     (:integer(a), :integer(b)) => :integer(integers.common_type(a, b))
     (:pointer(_), :pointer(_)) => :integer(:int64)
     (:pointer(id), _) | (_, :pointer(id)) => :pointer(id)
+    (:unknown, _) | (_, :unknown) => :unknown
     (:float, _) | (_, :float) => :float
     else => :other
   }
 }
 
-// Whether arithmetic on this type wraps before an address would.
+// Whether arithmetic on this type may wrap before an address would.
 pub fn ValueType.needs_widening(self, target: layout.Target) -> Bool {
-  self is :integer(:uint32) and target is :x86_64
+  self is :integer(:uint32) | :unknown and target is :x86_64
 }

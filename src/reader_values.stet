@@ -1,0 +1,329 @@
+// Works out what a source's operators do to an address, by C's rules.
+part of reader
+
+data Value {
+  span: Span,
+  type_of: ValueType,
+  sum: Linear = Linear {},  // Its variables are positions in Body.operands.
+  number: Constant? = none,
+  pointed: Qualifiers = qualifiers.plain(),  // Those of what it points to
+  cast: Text? = none,                        // Its type, if that's from a pointer cast or a mark
+  origins: List<Size> = [],                  // The operands in it that may be bases
+  problem: Problem? = none,
+  place: Place? = none,  // Where it was loaded from
+  named: Named? = none,  // What it's the address of, if the source names that
+}
+
+// An object. Its address only matters if it may be at a base. If an access reaches it, that's
+// `site`.
+data Place { declared: Qualified, address: Linear?, origins: List<Size>, site: Size? = none }
+
+data Named { span: Span, declared: Qualified }
+
+fn Reader.since(self, start: Size) -> Span { Span { start, end: max(@at, start + 1) } }
+
+fn Reader.constant(self, span: Span, number: Constant) -> Value {
+  sum = Linear { constant: number.as_offset(@scope.layout.target) }
+  Value { span, type_of: :integer(number.type_of), sum, number }
+}
+
+fn Reader.operand(edit self, span: Span, form: Form, type_of: ValueType) -> Linear {
+  @body.operands.push(Operand { span, form, type_of })
+  linear.variable(@body.operands.size - 1)
+}
+
+// Makes a value an operand of its own, which is kept as it's written.
+fn Reader.opaque(edit self, take value: Value, form: Form = :compound) -> Value {
+  sum = @operand(value.span, form, value.type_of)
+  Value { ..value, sum, number: none, place: none, named: none }
+}
+
+fn Reader.unreadable(edit self, start: Size, problem: Problem = :unreadable) -> Value {
+  @opaque(Value { span: @since(start), type_of: :unknown, problem })
+}
+
+fn Reader.value_type(self, id: TypeId) -> ValueType {
+  if @scope.layout.is_complete(@scope.underlying_type(id)) {
+    value_types.of(@scope, id)
+  } else {
+    :unknown
+  }
+}
+
+// Returns the value of an object. That of an array is its address.
+fn Reader.load(edit self, span: Span, form: Form, take place: Place, problem: Problem?) -> Value {
+  found = place.declared.qualifiers
+  var value = Value { span, type_of: @value_type(place.declared.id), problem }
+  if @scope.layout.types[place.declared.id].shape is :array(_, _) {
+    value.sum = @address_sum(span, place, value.type_of)
+    (value.origins, value.pointed) = (place.origins, found)
+  } else {
+    value.sum = @operand(span, form, value.type_of)
+    value.pointed = found.of_pointee()
+    if found.own().is_volatile { value.problem = problem else :side_effect }
+    is_wide = @scope.layout.types[place.declared.id].size == @scope.layout.target.pointer_size
+    if form is :variable(some(_))
+        or (form is :load(_) and is_wide and value.type_of is not :float) {
+      value.origins = [@body.operands.size - 1]
+    }
+  }
+
+  value.place = place
+  value
+}
+
+fn Reader.address_sum(edit self, span: Span, place: Place, type_of: ValueType) -> Linear {
+  if place.address is some(sum) and not place.origins.is_empty() { return sum }
+  @operand(span, @form_of(span), type_of)
+}
+
+// As in a list, a * is put in parentheses beside an operator.
+fn Reader.form_of(self, span: Span) -> Form {
+  if @source.at(span.start) == "*" { :compound } else { :unary }
+}
+
+// Loads what the source names, as in `c->peer`.
+fn Reader.load_named(edit self, span: Span, take place: Place, problem: Problem?) -> Value {
+  @load(span, @form_of(span), place, problem)
+}
+
+// Applies a *, or a subscript whose index has been added.
+fn Reader.dereference(edit self, span: Span, take pointer: Value) -> Value {
+  id = if pointer.type_of is :pointer(to) { @scope.underlying_type(to) } else { @unknown.id }
+  accessed = Qualified { id, qualifiers: pointer.pointed }
+  var place = Place { declared: accessed, address: pointer.sum, origins: pointer.origins }
+  cast = pointer.cast else return @load_named(span, place, pointer.problem)
+  if pointer.origins.is_empty() or @is_named_already(pointer.named, accessed) {
+    return @load_named(span, place, pointer.problem)
+  }
+
+  place.site = @body.sites.size
+  @body.sites.push(Site {
+    span,
+    spelling: :access(cast),
+    accessed,
+    address: pointer.sum,
+    origins: place.origins,
+    problem: pointer.problem,
+  })
+
+  var value = @load(span, :load(@body.sites.size - 1), place, pointer.problem)
+  if value.type_of is :pointer(_) { value.cast = loaded_cast(cast) }
+  value
+}
+
+// Whether an access is like `*(_DWORD *)&c->rate`, which is what it would be replaced by.
+fn Reader.is_named_already(self, named: Named?, accessed: Qualified) -> Bool {
+  named is some(field)
+    and @scope.layout.types[field.declared.id].size == @scope.layout.types[accessed.id].size
+    and not accessed.qualifiers.own().is_volatile
+}
+
+// Given a cast to a pointer to a pointer or an array, returns a cast to the value that's loaded.
+fn loaded_cast(cast: Str) -> Text {
+  if cast.strip_suffix("*)") is some(rest) and not cast.has('/') {
+    if rest.trim_end().ends_with("*") { return "{rest.trim_end()})" }
+  }
+
+  "(__typeof__(&**{cast}0))"
+}
+
+// Applies a -> to a pointer, or a . to the address of a record.
+fn Reader.member(edit self, span: Span, take pointer: Value, name: Str) -> Value {
+  var place = Place { declared: @unknown, address: none, origins: pointer.origins }
+  if pointer.type_of is :pointer(record) and @find_member(record, name) is some((offset, found)) {
+    place.declared = Qualified {
+      id: found.id,
+      qualifiers: found.qualifiers.plus(pointer.pointed.own()),
+    }
+
+    if pointer.sum.constant.checked_add(offset) is some(constant) {
+      place.address = Linear { ..pointer.sum, constant }
+    }
+  }
+
+  @load_named(span, place, pointer.problem)
+}
+
+// Returns a member's offset and its type. A bit-field has neither.
+fn Reader.find_member(self, id: TypeId, name: Str) -> (Int, Qualified)? {
+  :record(record) = @scope.layout.types[id].shape else return none
+  for member_id in record.members {
+    member = @scope.layout.members[member_id]
+    if member.name == name {
+      return (member.offset, Qualified { id: member.type_id, qualifiers: member.qualifiers })
+    }
+
+    if member.name is none and @find_member(member.type_id, name) is some((offset, inner)) {
+      found = inner.qualifiers.plus(member.qualifiers.own())
+      return (member.offset + offset, Qualified { id: inner.id, qualifiers: found })
+    }
+  }
+
+  none
+}
+
+fn Reader.address_of(edit self, span: Span, take value: Value) -> Value {
+  place = value.place else return @unreadable(span.start)
+  type_of: ValueType = :pointer(place.declared.id)
+  Value {
+    span,
+    type_of,
+    sum: @address_sum(span, place, type_of),
+    pointed: place.declared.qualifiers,
+    cast: if place.site is some(site) and @body.sites[site].spelling is :access(cast) {
+      cast
+    } else {
+      none
+    },
+    origins: place.origins,
+    problem: value.problem,
+    named: if place.site is none {
+      Named { span: value.span, declared: place.declared }
+    } else {
+      none
+    },
+  }
+}
+
+fn Reader.cast(
+  edit self,
+  span: Span,
+  written: Span,
+  target: Qualified,
+  take given: Value,
+) -> Value {
+  operand = @settled(given)
+  var value = Value {
+    ..operand,
+    span,
+    type_of: @value_type(target.id),
+    number: none,
+    cast: none,
+    place: none,
+  }
+
+  value.pointed = target.qualifiers.of_pointee()
+
+  // A type that isn't known may be a pointer.
+  if value.type_of is :pointer(_) | :unknown { value.cast = @source.text_of(written) }
+  if value.type_of is :pointer(_) { return value }
+  held = @scope.layout.types[target.id]
+  if held.shape is not :scalar(:integer | :unknown) { return @opaque(value, :unary) }
+  if operand.number is some(number) and held.size <= 8 {
+    return Value {
+      ..@constant(span, expressions.converted(@scope, number, target.id)),
+      problem: operand.problem,
+    }
+  }
+
+  // A cast that may drop bits isn't linear. A pointer has to stay in the sum if it may be the base.
+  is_linear = match operand.type_of {
+    :integer(_) | :other => true
+    :pointer(_) => not operand.origins.is_empty()
+    :float | :unknown => false
+  }
+
+  if not is_linear or held.size < @scope.layout.target.pointer_size {
+    return @opaque(value, :unary)
+  }
+
+  if operand.type_of is :pointer(_) {
+    for term in value.sum.terms {
+      edit each = @body.operands[term.variable]
+      if each.type_of is :pointer(_) and each.cast is none { each.cast = written }
+    }
+  }
+
+  value
+}
+
+// Arithmetic is taken not to wrap, but unsigned `-k` and `k + 0xffffffff` are meant to. So they're
+// kept as they're written, once they become part of something wider.
+fn Reader.settled(edit self, take value: Value) -> Value {
+  terms = value.sum.terms
+  if not value.type_of.needs_widening(@scope.layout.target) or terms.is_empty() { return value }
+  is_negative = value.sum.constant <= 0 and terms.all(term => term.factor < 0)
+  is_huge = i32.of(value.sum.constant) is none or terms.any(term => i32.of(term.factor) is none)
+  if value.type_of is :integer(_) and (is_negative or is_huge) { @opaque(value) } else { value }
+}
+
+fn Reader.negated(edit self, span: Span, take operand: Value) -> Value {
+  zero = @constant(span, Constant { value: 0, type_of: :int32 })
+  @arithmetic(span, zero, :minus, operand)
+}
+
+fn Reader.arithmetic(
+  edit self,
+  span: Span,
+  take first: Value,
+  operator: Operator,
+  take second: Value,
+) -> Value {
+  problem = first.problem else second.problem
+  if first.number is some(a) and second.number is some(b) {
+    number = integers.apply(a, operator, b) else return @unreadable(span.start)
+    return Value { ..@constant(span, number), problem }
+  }
+
+  var value = Value {
+    span,
+    type_of: @result_type(first.type_of, operator, second.type_of),
+    problem,
+  }
+
+  is_narrow = value.type_of is :integer(:uint32)
+  var left = if is_narrow { first } else { @settled(first) }
+  var right = if is_narrow { second } else { @settled(second) }
+  if operator is :plus
+      and (right.type_of is :pointer(_)
+        or (left.cast is none and right.cast is not none and left.type_of is not :pointer(_))) {
+    swap(edit left, edit right)
+  }
+
+  if right.type_of is :pointer(_) { return @opaque(value) }
+  if operator is :plus | :minus { (value.pointed, value.cast) = (left.pointed, left.cast) }
+  if operator is :plus | :minus | :bit_and | :bit_or | :bit_xor {
+    value.origins = take left.origins
+  }
+
+  if operator is :plus | :bit_and | :bit_or | :bit_xor { value.origins.extend(right.origins) }
+  is_linear = {
+    if left.type_of is :pointer(id) {
+      right.sum.multiply(@step_size(id) else return @opaque(value))
+    }
+
+    expressions.apply(edit left.sum, operator, right.sum)
+  } catch linear.Overflow(_) {
+    false
+  }
+
+  if is_linear { return Value { ..value, sum: take left.sum } }
+
+  // In 4 * y * w, the stride has to be kept apart from the index.
+  if operator is :times
+      and left.sum is Linear { constant: 0, terms: [a] }
+      and right.sum is Linear { constant: 0, terms: [b] }
+      and a.factor.checked_mul(b.factor) is some(factor) {
+    value.sum = @operand(span, :product(a.variable, b.variable), value.type_of)
+    value.sum.terms[0].factor = factor
+    return value
+  }
+
+  @opaque(value)
+}
+
+fn Reader.result_type(self, left: ValueType, operator: Operator, right: ValueType) -> ValueType {
+  if left is :pointer(_) and right is :pointer(_) and @scope.layout.target is :i386 {
+    return :integer(:int32)
+  }
+
+  value_types.of_result(left, operator, right)
+}
+
+// A void pointer steps by one byte, as it does in GCC.
+fn Reader.step_size(self, pointee: TypeId) -> Int? {
+  if @scope.layout.is_void(pointee) { return 1 }
+  size = @scope.layout.types[@scope.underlying_type(pointee)].size
+  if size == 0 { none } else { size }
+}

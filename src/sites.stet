@@ -1,0 +1,46 @@
+// The places in a source where memory is reached by way of something that may be a base.
+import ./linear { Linear }
+import ./names { Pointee }
+import ./scope { Qualified }
+import ./source { Span }
+import ./value_types { ValueType }
+
+// How an operand is written. A `unary` one, such as `a[i]` or `(int)x`, needs no parentheses.
+pub type Form =
+  | variable(Pointee?)
+  | load(site: Size)
+  | unary
+  | compound
+  | product(left: Size, right: Size)
+
+// A piece of an address that isn't a linear sum. Each one that's written is another Operand.
+pub data Operand {
+  span: Span,
+  form: Form,
+  type_of: ValueType,
+  cast: Span? = none,  // What turns it into an integer, if it's a pointer
+}
+
+// Why an access can't be replaced, whatever its readings are.
+pub table Problem | text: Str {
+  call            | "its address has a call"
+  side_effect     | "its address has a side effect"
+  unreadable      | "its address can't be read as one base plus an offset"
+  no_width        | "the width of its type isn't known"
+  volatile        | "it's volatile"
+}
+
+// An access has a cast, such as "(int *)".
+pub type Spelling = access(cast: Text)
+
+pub data Site {
+  span: Span,
+  spelling: Spelling,
+  accessed: Qualified,
+  address: Linear,      // Its variables are positions in Body.operands.
+  origins: List<Size>,  // The operands that may be its base
+  problem: Problem?,
+}
+
+// A function, or what's between two. A site comes after those that are inside it.
+pub data Body { operands: List<Operand> = [], sites: List<Site> = [] }
