@@ -136,7 +136,7 @@ fn checked_width(input: Scanner, at: Size, bytes: Int) -> Width {
 }
 
 // This keeps the search's arithmetic far from overflow.
-fn is_in_range(offset: Linear) -> Bool {
+pub fn is_in_range(offset: Linear) -> Bool {
   var total = i128(offset.constant).abs()
   for term in offset.terms { total += i128(term.factor).abs() }
   total <= layout.max_size

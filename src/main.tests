@@ -467,3 +467,119 @@ test "a list has a decompiler's types, and a float for an index" with scenarios 
       """
   })
 }
+
+test "a source's accesses are replaced, and its comments and strings aren't" with scenarios {
+  input = """
+    // *(int *)((char *)c + 16) is the count
+    int count(struct conn *c) \{
+      *(unsigned int *)((char *)c + 4) |= 1u;
+      puts("*(int *)((char *)c + 16)");
+      if ( *(int *)c < 0 )\treturn *(int *)((long)c + 0x10);
+      return *(int *)(c + 1) + c->n;
+    }
+    """
+  with_records(connection, () => {
+    outcome = run_command("--rewrite r.h", input: "{input}\n")
+    expect outcome.exit_code == 0 and outcome.stderr == ""
+    expect outcome.stdout.strip_suffix("\n") == """
+      // *(int *)((char *)c + 16) is the count
+      int count(struct conn *c) \{
+        c->flags |= 1u;
+        puts("*(int *)((char *)c + 16)");
+        if ( c->fd < 0 )\treturn c->n;
+        return c[1].fd + c->n;
+      }
+      """
+  })
+}
+
+test "a marked integer is a base" with scenarios {
+  input = """
+    __int64 __fastcall sub_401000(__int64 a1 /* points to struct conn */, int a2)
+    \{
+      *(_DWORD *)(a1 + 4) = 0;
+      *(_DWORD *)(a1 + 52) = 1065353216;
+      sub_402000(a1 + 20);
+      return *(_DWORD *)(a1 + 4LL * a2 + 20) >> 1;
+    }
+    """
+  with_records(connection, () => {
+    outcome = run_command("--rewrite r.h", input: "{input}\n")
+    expect outcome.exit_code == 0 and outcome.stderr == ""
+    expect outcome.stdout.strip_suffix("\n") == """
+      __int64 __fastcall sub_401000(__int64 a1 /* points to struct conn */, int a2)
+      \{
+        ((struct conn *)a1)->flags = 0;
+        *(_DWORD *)&((struct conn *)a1)->rate = 1065353216;
+        sub_402000(a1 + 20);
+        return *(_DWORD *)&((struct conn *)a1)->ready[a2] >> 1;
+      }
+      """
+  })
+}
+
+test "a tie is left, and reported as in a list" with scenarios {
+  input = """
+    int state(struct conn *c) \{ return *(int *)((char *)c + 56); }
+    int why(struct conn *c) \{ return *(short *)((char *)c + 60) + *(int *)((char *)c + 56); }
+    """
+  with_records(connection, () => {
+    outcome = run_command("--rewrite r.h", input: "{input}\n")
+    expect outcome.exit_code == 1
+    expect outcome.stdout.strip_suffix("\n") == """
+      int state(struct conn *c) \{ return *(int *)((char *)c + 56); }
+      int why(struct conn *c) \{ return c->u.err.why + c->u.err.code; }
+      """
+    expect outcome.stderr.trim_end() == """
+      1: *(int *)((char *)c + 56)
+        2 readings are equally good
+        1. c->u.err.code
+           int, the right width
+        1. c->u.io.got
+           int, the right width
+      fieldpath: left 1 access
+      """
+  })
+}
+
+test "a marked pointer is a base, except where it's hidden" with scenarios {
+  input = """
+    uint FUN_00101139(uint *param_1 /* points to struct conn */, uint k)
+    \{
+      param_1[1] = 0;
+      \{
+        char *param_1 = name();
+        *(uint *)(param_1 + 4) = 0;
+      }
+      return param_1[(long)k + 4];
+    }
+    """
+  with_records(connection, () => {
+    outcome = run_command("--rewrite r.h", input: "{input}\n")
+    expect outcome.exit_code == 0 and outcome.stderr == ""
+    expect outcome.stdout.strip_suffix("\n") == """
+      uint FUN_00101139(uint *param_1 /* points to struct conn */, uint k)
+      \{
+        ((struct conn *)param_1)->flags = 0;
+        \{
+          char *param_1 = name();
+          *(uint *)(param_1 + 4) = 0;
+        }
+        return *(uint *)&((struct conn *)param_1)->ready[(long)k - 1];
+      }
+      """
+  })
+}
+
+test "a mark that names no record stops the run" with scenarios {
+  input = """
+    int first(struct conn *c) \{ return *(int *)c; }
+    int second(long a1 /* points to struct con */) \{ return *(int *)(a1 + 16); }
+    """
+  with_records(connection, () => {
+    outcome = run_command("--rewrite r.h", input: "{input}\n")
+    expect outcome.exit_code == 2
+    expect outcome.stdout == ""
+    expect outcome.stderr == "fieldpath: -:2:17: \"struct con\" isn't a known record\n"
+  })
+}

@@ -181,3 +181,26 @@ pub fn best_count(ranked: [Candidate]) -> Size {
 
   ranked.find_where(each => each.rank > 1) else ranked.size
 }
+
+// Returns the reading that may replace an access.
+pub fn choice(layout: Layout, ranked: [Candidate]) -> read Reading? {
+  proved require is_ranked(ranked)
+
+  // It's the best, it's of the right width, and no other is as good.
+  claim if result is some(reading) {
+    reading == ranked[0].reading
+      and reading.fit is :exact
+      and every at in 1..ranked.size { ranked[at].score != ranked[0].score }
+  }
+
+  // A field that's better than every other reading is chosen.
+  claim if ranked.first() is some(best) and best.reading.is_field(layout) {
+    result is not none or any at in 1..ranked.size { ranked[at].score == best.score }
+  }
+
+  if best_count(ranked) == 1 and ranked[0].reading.is_field(layout) {
+    ranked[0].reading
+  } else {
+    none
+  }
+}

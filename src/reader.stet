@@ -22,7 +22,7 @@ type Reader {
   at: Size = 0,  // The position of the next token
   bodies: List<Body> = [],
   body: Body = Body {},
-  open_functions: Int = 0,
+  depth: Int = 0,  // How many functions are open, and blocks in expressions
 }
 
 // Returns the scope too, since the source adds types and variables to it.
@@ -135,7 +135,12 @@ fn Reader.read_until(edit self, stop: Str) {
 // Braces right inside parentheses hold statements.
 fn Reader.read_brackets(edit self) {
   @at += 1
-  if @source.at(@at - 1) == "(" and @next() == "\{" { @read_block() }
+  if @source.at(@at - 1) == "(" and @next() == "\{" {
+    @depth += 1
+    @read_block()
+    @depth -= 1
+  }
+
   @read_until("")
   @at += 1
 }

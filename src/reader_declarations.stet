@@ -126,16 +126,16 @@ fn Reader.read_declaration(edit self) -> Bool {
 }
 
 fn Reader.read_function(edit self, parameters: [Entry]) {
-  if @open_functions == 0 { @end_body() }
-  @open_functions += 1
+  if @depth == 0 { @end_body() }
+  @depth += 1
   @names.enter()
   for entry in parameters { @names.declare(entry) }
   while @next() != "\{" and not @is_at_end() { @read_parameter_list() }
 
   if not @is_at_end() { @read_block() }
   _ = @names.leave()
-  @open_functions -= 1
-  if @open_functions == 0 { @end_body() }
+  @depth -= 1
+  if @depth == 0 { @end_body() }
 }
 
 // Reads an old-style declaration of parameters, such as `char *a, *b;`.

@@ -72,6 +72,14 @@ fn Reading.pointer_text(self, scope: Scope, access: Access) -> Text {
   "container_of({base}, {scope.layout.types[inner].name}, {designator.trim_prefix(".")})"
 }
 
+// Whether it's a named field or an element, of the right width.
+pub fn Reading.is_field(self, layout: Layout) -> Bool {
+  claim if result { @fit is :exact }
+
+  @fit is :exact
+    and not (@steps.last() is some(:member(last)) and layout.members[last].name is none)
+}
+
 // Writes a reading as C: the field itself if it fits exactly and has a name, or else an address.
 pub fn Reading.text(self, scope: Scope, access: Access) -> Text {
   pointer = @pointer_text(scope, access)
@@ -102,8 +110,7 @@ pub fn Reading.text(self, scope: Scope, access: Access) -> Text {
     "(*{pointer}){tail}"
   }
 
-  is_named = not (@steps.last() is some(:member(last)) and scope.layout.members[last].name is none)
-  if @fit is :exact and is_named { return field }
+  if @is_field(scope.layout) { return field }
   start: Text = if field.strip_prefix("*") is some(plain) { plain } else { "&{field}" }
   if rest == 0 { "(char *){start}" } else { "(char *){start} + {rest}" }
 }

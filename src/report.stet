@@ -52,22 +52,54 @@ pub fn each_ranked<E>(
       waiting.push_back(found)
     }
 
-    var candidates = waiting.pop_front() else panic("the search is never behind")
-
-    // These steps show that `visit` gets the access's own readings, as add_entry requires.
-    spec unranked = ranking.readings_in(candidates)
-    prove are_readings_of(layout, access, candidates)
-    nearby.weigh(layout, access.base, edit candidates, witnesses, at, near)
-    prove ranking.readings_in(candidates) == unranked
-    ranking.rank(edit candidates)
-    prove is_permutation(ranking.readings_in(candidates), unranked)
-    prove are_readings_of(layout, access, candidates)
-    visit(access, candidates)
+    candidates = waiting.pop_front() else panic("the search is never behind")
+    visit(access, weighed(layout, access, candidates, witnesses, at, near))
     if at >= near { witnesses[at - near] = none }
   }
 }
 
-fn add_entry(edit text: Text, scope: Scope, access: Access, ranked: [Candidate], show_all: Bool) {
+// Returns an access's readings, ranked with the help of the witnesses around its place `at`.
+pub fn ranked_among(
+  layout: Layout,
+  access: Access,
+  witnesses: [nearby.Witness?],
+  at: Size,
+  near: Size,
+) -> List<Candidate> {
+  claim ranking.is_ranked(result) and are_readings_of(layout, access, result)
+
+  found = ranking.candidates(layout, access, search.readings_of(layout, access))
+  weighed(layout, access, found, witnesses, at, near)
+}
+
+fn weighed(
+  layout: Layout,
+  access: Access,
+  take found: List<Candidate>,
+  witnesses: [nearby.Witness?],
+  at: Size,
+  near: Size,
+) -> List<Candidate> {
+  proved require are_readings_of(layout, access, found)
+  claim ranking.is_ranked(result) and are_readings_of(layout, access, result)
+
+  // These steps show that they're still the access's own readings, as add_entry requires.
+  var candidates = found
+  spec unranked = ranking.readings_in(candidates)
+  nearby.weigh(layout, access.base, edit candidates, witnesses, at, near)
+  prove ranking.readings_in(candidates) == unranked
+  ranking.rank(edit candidates)
+  prove is_permutation(ranking.readings_in(candidates), unranked)
+  candidates
+}
+
+pub fn add_entry(
+  edit text: Text,
+  scope: Scope,
+  access: Access,
+  ranked: [Candidate],
+  show_all: Bool,
+) {
   // An access is shown with its own readings, and they're ranked.
   proved require ranking.is_ranked(ranked) and are_readings_of(scope.layout, access, ranked)
 
@@ -116,7 +148,7 @@ fn add_reading(
 }
 
 // Whether the candidates are what the search finds for an access, in any order.
-spec fn are_readings_of(layout: Layout, access: Access, list: [Candidate]) -> Bool {
+pub spec fn are_readings_of(layout: Layout, access: Access, list: [Candidate]) -> Bool {
   if search.readings_of(layout, access) returns found {
     is_permutation(ranking.readings_in(list), found)
   }

@@ -26,6 +26,7 @@ pub table Problem | text: Str {
   call            | "its address has a call"
   side_effect     | "its address has a side effect"
   unreadable      | "its address can't be read as one base plus an offset"
+  too_far         | "its offset is larger than any record"
   no_width        | "the width of its type isn't known"
   volatile        | "it's volatile"
 }

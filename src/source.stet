@@ -121,7 +121,7 @@ fn Source.directive_end(self, start: Size) -> Size {
   at
 }
 
-fn is_word_byte(byte: u8) -> Bool {
+pub fn is_word_byte(byte: u8) -> Bool {
   byte.is_letter() or byte.is_digit() or byte is '_' | '$' or byte >= 0x80
 }
 
@@ -229,6 +229,16 @@ pub fn Source.partner(self, position: Size) -> Size { @tokens[position].partner 
 
 // Returns the position after a token, or after the brackets that it opens.
 pub fn Source.after(self, position: Size) -> Size { max(@tokens[position].partner, position) + 1 }
+
+// Leaves out any parentheses around a span.
+pub fn Source.unwrapped(self, span: Span) -> Span {
+  var inner = span
+  while @at(inner.start) == "(" and @after(inner.start) == inner.end {
+    inner = Span { start: inner.start + 1, end: inner.end - 1 }
+  }
+
+  inner
+}
 
 pub fn Source.mark(self, name: Size) -> Text? { @marks.get(name) }
 

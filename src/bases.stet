@@ -1,0 +1,164 @@
+// Finds the base of each of a function's sites, and so makes it an access like those of a list.
+import ./accesses { Access, Base, Width }
+import ./linear { Linear }
+import ./nearby { Witness }
+import ./qualifiers { Qualifiers }
+import ./ranking { Candidate }
+import ./report
+import ./scope { Scope }
+import ./search
+import ./sites { Body, Problem, Site }
+import ./source { Source }
+
+// `base` and `indexes` are the operands that stand for the access's base and its offset's terms.
+pub data Found { access: Access, base: Size, indexes: List<Size>, qualifiers: Qualifiers }
+
+pub type Outcome = no_access | refused(Problem) | found(Found)
+
+// What an operand points to. `qualifiers` are those of the object there.
+data Pointer { base: Base, qualifiers: Qualifiers }
+
+pub type Accesses {
+  source: read Source,
+  body: read Body,
+  near: Size,
+  pub readonly outcomes: List<Outcome>,  // For each site
+  places: List<Size>,                    // Each site's place in source order
+  witnesses: List<Witness?>,             // By those places
+  load_variables: List<Size> = [],       // For each site, the variable for what it loads
+}
+
+pub fn resolve(edit scope: Scope, source: Source, body: Body, near: Size) -> Accesses {
+  from source, body
+
+  var all = Accesses {
+    source,
+    body,
+    near,
+    outcomes: List.filled(body.sites.size, Outcome.no_access),
+    places: places_of(body.sites),
+    witnesses: List.filled(body.sites.size, none),
+  }
+
+  for site in body.sites {
+    variable = all.load_variable(edit scope, site)
+    all.load_variables.push(variable)
+  }
+
+  for at in 0..body.sites.size { all.settle(edit scope, at) }
+  all
+}
+
+fn places_of(list: [Site]) -> List<Size> {
+  var places = List.filled(list.size, Size(0))
+  in_order = List.filled_by(list.size, at => at).sorted_by(at => list[at].span.start)
+  for place, at in in_order { places[at] = place }
+  places
+}
+
+// Returns a site's readings, weighed by its neighbors.
+pub fn Accesses.ranked(self, scope: Scope, at: Size, access: Access) -> List<Candidate> {
+  claim ranking.is_ranked(result) and report.are_readings_of(scope.layout, access, result)
+
+  report.ranked_among(scope.layout, access, @witnesses, @places[at], @near)
+}
+
+// Returns the one variable of the scope that stands for an operand, wherever it's written.
+fn Accesses.variable(self, edit scope: Scope, operand: Size) -> Size {
+  written = @body.operands[operand]
+  match written.form {
+    :load(site) => @load_variables[site]
+    :product(left, right) => {
+      factors = (@variable(edit scope, left), @variable(edit scope, right))
+      scope.variable_id("product {factors}")
+    }
+    :variable(_) | :unary | :compound => scope.variable_id(@source.text_of(written.span))
+  }
+}
+
+// Returns a site's address in the scope's variables, or none if a factor overflows.
+fn Accesses.collected(self, edit scope: Scope, site: Site) -> Linear? {
+  var sum = Linear { constant: site.address.constant }
+  for term in site.address.terms {
+    variable = @variable(edit scope, term.variable)
+    sum.add(Linear { terms: [linear.Term { ..term, variable }] }) catch _ { return none }
+  }
+
+  sum
+}
+
+// Loads of one type from one address are one variable, however they're written.
+fn Accesses.load_variable(self, edit scope: Scope, site: Site) -> Size {
+  if scope.layout.is_complete(site.accessed.id) and @collected(edit scope, site) is some(address) {
+    return scope.variable_id("load {Int(site.accessed.id)} {address}")
+  }
+
+  scope.variable_id(@source.text_of(site.span))
+}
+
+fn Accesses.pointer(self, edit scope: Scope, operand: Size) -> Pointer? {
+  :variable(some(to)) = @body.operands[operand].form else return none
+  variable = @variable(edit scope, operand)
+  base = Base { variable, pointee: to.record, declared_on: to.declared_at }
+  Pointer { base, qualifiers: to.qualifiers }
+}
+
+fn Accesses.settle(edit self, edit scope: Scope, at: Size) {
+  site = @body.sites[at]
+  var known = List<Size>()
+  for origin in site.origins {
+    if @pointer(edit scope, origin) is not none { known.push(origin) }
+  }
+
+  if known.is_empty() { return }
+  found = @access_at(edit scope, site, known) catch problem {
+    @outcomes[at] = :refused(problem)
+    return
+  }
+
+  readings = search.readings_of(scope.layout, found.access)
+  candidates = ranking.candidates(scope.layout, found.access, readings)
+  @witnesses[@places[at]] = nearby.witness(scope.layout, found.access, candidates)
+  @outcomes[at] = :found(found)
+}
+
+// `known` has the operands in the site that are bases.
+fn Accesses.access_at(self, edit scope: Scope, site: Site, known: [Size]) -> Found fails Problem {
+  from constants
+
+  if site.problem is some(problem) { fail problem }
+  width = Width.of(scope.layout.types[site.accessed.id].size) else fail Problem.no_width
+  var offset = @collected(edit scope, site) else fail Problem.unreadable
+  var operands = Map<Size, Size>()
+  for term in site.address.terms {
+    _ = operands.get_or_insert(@variable(edit scope, term.variable), term.variable)
+  }
+
+  // A pointer that isn't cast to an integer can only be the base.
+  var added = offset.terms.filter(term => @is_bare_pointer(operands[term.variable]))
+  if added.is_empty() {
+    added = offset.terms.filter(term => term.factor == 1 and known.has(operands[term.variable]))
+  }
+
+  [term] = added else fail Problem.unreadable
+  base = operands[term.variable]
+  pointer = @pointer(edit scope, base) else fail Problem.unreadable
+  if term.factor != 1 { fail Problem.unreadable }
+  offset.terms.retain(each => each != term)
+  if not accesses.is_in_range(offset) { fail Problem.too_far }
+  indexes = offset.terms.map(each => operands[each.variable])
+  access = Access {
+    line: @source.line(site.span.start),
+    text: "",  // Only one that's left needs it.
+    base: pointer.base,
+    offset,
+    width,
+    cast: site.accessed.id,
+  }
+
+  Found { access, base, indexes, qualifiers: pointer.qualifiers }
+}
+
+fn Accesses.is_bare_pointer(self, operand: Size) -> Bool {
+  @body.operands[operand].type_of is :pointer(_) and @body.operands[operand].cast is none
+}

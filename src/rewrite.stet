@@ -1,0 +1,198 @@
+// Replaces the accesses in a source with their paths, and reports those that are left.
+import scan
+import ./accesses { Access }
+import ./bases { Accesses, Found }
+import ./edits { Edit }
+import ./layout { TypeId }
+import ./ranking
+import ./reader
+import ./readings { Reading }
+import ./report
+import ./scope { Scope, Variable }
+import ./sites { Body, Problem, Site }
+import ./source as sources { Source, Span }
+
+// There's an entry in `left` for each access that's left, in source order.
+pub data Rewritten { output: List<u8>, left: List<Text> }
+
+data Replacement { span: Span, text: Text }
+data Entry { span: Span, text: Text }
+
+// Sites are written from the inside out. One that's replaced takes the place of those inside it.
+type Writer {
+  source: read Source,
+  body: read Body,
+  show_all: Bool,
+  replacements: List<Replacement> = [],  // In order, with none inside another
+  left: List<Entry> = [],
+}
+
+pub fn rewrite(take records: Scope, file: [u8], options: report.Options) -> Rewritten
+    fails scan.ParseError {
+  source = sources.read(file)
+  var (scope, bodies) = reader.read(records, source)
+  var list = List<Edit>(), left = List<Text>()
+  for body in bodies {
+    accesses = bases.resolve(edit scope, source, body, options.near)
+    var writer = Writer { source, body, show_all: options.show_all }
+    for at in 0..body.sites.size { writer.write(edit scope, accesses, at) }
+    for each in writer.replacements { list.push(edit_of(source, each)) }
+    writer.left.sort_by(entry => entry.span.start)
+    for entry in writer.left { left.push(sources.readable(entry.text)) }
+  }
+
+  Rewritten { output: edits.apply(file, list), left }
+}
+
+fn edit_of(source: Source, replacement: Replacement) -> Edit {
+  (start, end) = source.offsets(replacement.span)
+  Edit {
+    start: source.file_offset(start),
+    end: source.file_offset(end - 1) + 1,
+    bytes: sources.bytes_of(replacement.text),
+  }
+}
+
+fn Writer.write(edit self, edit scope: Scope, accesses: Accesses, at: Size) {
+  site = @body.sites[at]
+  found = match accesses.outcomes[at] {
+    :no_access => return
+    :refused(problem) => return @leave(site, problem)
+    :found(found) => found
+  }
+
+  access = @spelled(edit scope, found)
+  ranked = accesses.ranked(scope, at, access)
+  reading = ranking.choice(scope.layout, ranked) else return @explain(scope, accesses, at, access)
+  if site.accessed.qualifiers.own().is_volatile { return @leave(site, :volatile) }
+  @replace(site, found, @text_for(scope, site, reading, reading.text(scope, access)))
+}
+
+// Reports an access with the entry that a list would give.
+fn Writer.explain(edit self, scope: Scope, accesses: Accesses, at: Size, access: Access) {
+  span = @body.sites[at].span
+  heading = @on_one_line(span)
+  shown = Access { ..access, text: heading }
+  var text = ""
+  report.add_entry(edit text, scope, shown, accesses.ranked(scope, at, shown), @show_all)
+  @left.push(Entry { span, text })
+}
+
+fn Writer.leave(edit self, site: Site, problem: Problem) {
+  heading = "{@source.line(site.span.start)}: {@on_one_line(site.span)}"
+  @left.push(Entry { span: site.span, text: "{heading}\n  left as it is: {problem.text}\n" })
+}
+
+fn Writer.on_one_line(self, span: Span) -> Text {
+  @source.text_of(span).lines().map(line => line.trim()).join(" ")
+}
+
+// Gives an access's variables the text that they have there, with their own accesses replaced.
+fn Writer.spelled(self, edit scope: Scope, found: Found) -> Access {
+  from found
+
+  var access = copy found.access
+  scope.variables[access.base.variable] = Variable { text: @base_text(scope, found) }
+  for at, operand in found.indexes {
+    id = access.offset.terms[at].variable
+    variable = @variable(scope, operand)
+    scope.variables[id] = Variable { ..variable, is_widened: false }
+    if variable.is_widened { access.widened[id] = variable }
+  }
+
+  access
+}
+
+fn Writer.base_text(self, scope: Scope, found: Found) -> Text {
+  base = @body.operands[found.base]
+  name = @source.text_of(base.span)
+  if base.form is :variable(some(to)) and to.is_marked {
+    return "(({scope.layout.types[to.record].name} *){name})"
+  }
+
+  name
+}
+
+fn Writer.variable(self, scope: Scope, operand: Size) -> Variable {
+  written = @body.operands[operand]
+  if written.form is :product(left, right) {
+    text = "{@variable(scope, left).operand()} * {@variable(scope, right).operand()}"
+    return Variable { text, is_compound: true }
+  }
+
+  text =
+    @text_of(if written.form is :compound { @source.unwrapped(written.span) } else { written.span })
+  if written.cast is some(cast) { return Variable { text: "{@source.text_of(cast)}{text}" } }
+  Variable {
+    text,
+    is_compound: written.form is :compound or text.starts_with("*"),
+    is_widened: written.type_of.needs_widening(scope.layout.target),
+  }
+}
+
+// Returns a piece of the source, with the replacements that have been made in it.
+fn Writer.text_of(self, span: Span) -> Text {
+  var (done, end) = @source.offsets(span)
+  var text = ""
+  for each in @replacements[@replacements.partition_point(r => r.span.start < span.start)..] {
+    if each.span.start >= span.end { break }
+    (start, after) = @source.offsets(each.span)
+    text.add("{@source.text[done..start]}{each.text}")
+    done = after
+  }
+
+  (text + @source.text[done..end]).trim()
+}
+
+fn Writer.text_for(self, scope: Scope, site: Site, reading: Reading, path: Str) -> Text {
+  :access(cast) = site.spelling
+  if is_same_type(scope, reading.target, site.accessed.id) { path } else { "*{cast}&{path}" }
+}
+
+// Integers of one width and sign count as one type, except _Bool.
+fn is_same_type(scope: Scope, a: TypeId, b: TypeId) -> Bool {
+  a == b
+    or (is_integer(scope, a)
+      and is_integer(scope, b)
+      and scope.layout.types[a].size == scope.layout.types[b].size
+      and scope.unsigned_types.has(a) == scope.unsigned_types.has(b))
+}
+
+fn is_integer(scope: Scope, id: TypeId) -> Bool {
+  scope.layout.types[id].shape is :scalar(:integer | :unknown)
+    and scope.layout.types[id].name != "_Bool"
+}
+
+fn Writer.replace(edit self, site: Site, found: Found, text: Str) {
+  first = @replacements.partition_point(each => each.span.start < site.span.start)
+  @replacements.truncate(first)
+  @replacements.push(Replacement { span: site.span, text: @set_apart(site.span, text) })
+
+  // An access that was left is now gone, unless it's in an index.
+  inner = (@left.find_last_where(entry => entry.span.start < site.span.start) else -1) + 1
+  for entry in take @left.split_off(inner) {
+    if found.indexes.any(operand => @holds(operand, entry.span)) { @left.push(entry) }
+  }
+}
+
+fn Writer.holds(self, operand: Size, inner: Span) -> Bool {
+  outer = @body.operands[operand].span
+  outer.start <= inner.start and inner.end <= outer.end
+}
+
+// Keeps a replacement from joining its neighbors, as in `return*(int *)c`, `n/p[1]` and `p[1]++`.
+fn Writer.set_apart(self, span: Span, text: Str) -> Text {
+  if text.starts_with("*") and @source.at(span.end) is "[" | "(" | "." | "->" | "++" | "--" {
+    return "({text})"
+  }
+
+  (start, end) = @source.offsets(span)
+  before = if joins(@source.text.get(start - 1), text[0]) { " " } else { "" }
+  after = if joins(text[text.size - 1], @source.text.get(end)) { " " } else { "" }
+  "{before}{text}{after}"
+}
+
+fn joins(first: u8?, second: u8?) -> Bool {
+  (some(a), some(b)) = (first, second) else return false
+  (sources.is_word_byte(a) and sources.is_word_byte(b)) or (a == '/' and b == '*')
+}

@@ -1,0 +1,134 @@
+import ./declarations
+
+const records = `
+  struct buf { char *data; int len, cap; };
+  struct peer { int id; short port; struct buf *out; };
+  struct conn {
+    int fd;
+    unsigned flags;
+    struct peer *peer;
+    int n;
+    int ready[8];
+    float rate;
+    union { struct { int code; short why; } err; struct { int got, want; } io; } u;
+  };
+  struct mixed { _Bool on; char tag; short bits: 9; long count; struct { int x, y; } at; int m[4][4]; };
+  struct link { struct link *next; };
+  struct task { long id; struct link link; };
+  `
+
+fn rewritten(file: [u8], near: Size = 8, target: layout.Target = :x86_64) -> Rewritten {
+  names = declarations.parse(records, target) catch e { panic("{e}") }
+  rewrite(names, file, report.Options { show_all: false, near }) catch e { panic("{e}") }
+}
+
+// Rewrites a function's body. The last line of each entry follows it.
+fn in_function(body: Str) -> Text {
+  start = """
+    void f(struct conn *c, struct mixed *m, struct link *l, long a /* points to struct conn */,
+      uint *p /* points to struct conn */, int i, unsigned k, float x, char *s, DWORD u) \{
+    """
+  done = rewritten("{start}{body};}")
+  output = done.output.utf8_lossy()
+  expect output.starts_with(start) and output.ends_with(";}")
+  reasons = done.left.map(entry => " | {(entry.lines().last() else panic("it has two")).trim()}")
+  output[start.size..output.size - 2] + reasons.join("")
+}
+
+test "a path stands alone just if the field has the access's type" {
+  for (body, wanted) in [
+    ("*(_DWORD *)(a + 4)", "((struct conn *)a)->flags"),
+    ("*((int*)c + 1)", "*(int*)&c->flags"),
+    ("((const int *)c)[5 + i]", "c->ready[i]"),
+    ("p[13]", "*(uint *)&((struct conn *)p)->rate"),
+    ("*(__int64 *)((char *)m + 8)", "m->count"),
+    ("*(char *)m + *(_Bool *)m", "*(char *)&m->on + m->on"),
+    ("((_Bool *)m)[1] + ((__int8 *)m)[1]", "*(_Bool *)&m->tag + m->tag"),
+    ("((long *)m)[2]", "*(long *)&m->at"),
+    ("((struct peer **)c)[1], ((void **)c)[1]", "c->peer, *(void **)&c->peer"),
+    ("(*(void (__fastcall **)(FOO))((long)c + 8))(1)", "(*(void (__fastcall **)(FOO))&c->peer)(1)"),
+    ("((long *)l)[-1]", "container_of(l, struct task, link)->id"),
+    ("(*(int (*)[8])((char *)c + 20))[i]", "c->ready[i]"),
+  ] {
+    expect in_function(body) == wanted
+  }
+}
+
+test "an index is written as C has to have it" {
+  for (index, wanted) in [
+    ("k", "k"),
+    ("(long)k - 1", "(long)k - 1"),
+    ("u - 1", "(long)u - 1"),
+    ("undeclared - 1", "undeclared - 1"),
+    ("(long)x + 1", "(long)x + 1"),
+    ("(long)s", "(long)s"),
+    ("(long)l - (long)(s + 1)", "(long)l - (long)(s + 1)"),
+    ("(long)k * i", "(long)k * i"),
+    ("2 * (k & 3)", "2*(long)(k & 3)"),
+    ("s[i] - 'a' + c->n", "s[i] - 'a' + c->n"),
+    ("(long)(k + 0xffffffff) - 1", "(long)(k + 0xffffffff) - 1"),
+    ("*(uint *)((char *)c + 4) - 1L", "(long)c->flags - 1"),
+    ("-*(int *)((char *)c + 4)", "-(*(int *)&c->flags)"),
+    ("7&*(int *)c", "7&c->fd"),
+  ] {
+    expect in_function("*(int *)((char *)c + 20 + 4L * ({index}))") == "c->ready[{wanted}]"
+  }
+}
+
+test in_function {
+  "return*(int *)c"               => "return c->fd"
+  "i/p[0] + p[0]++ + p[1]++"      => "i/ *(uint *)&((struct conn *)p)->fd + (*(uint *)&((struct conn *)p)->fd)++ + ((struct conn *)p)->flags++"
+  "*(int *)(c)OR 1"               => "c->fd OR 1"
+  "*(int *)&((char *)c)[16]"      => "c->n"
+  "((int *)m)[6 + 5 * *(int *)c]" => "m->m[c->fd][c->fd]"
+}
+
+test "an access that's left is reported, and those inside it are replaced" {
+  for (body, reason) in [
+    ("*(short *)c", "part of int, 2 of its 4 bytes"),
+    ("((long *)c)[2]", "starts in int and runs 4 bytes past it, into ready"),
+    ("((short *)m)[1]", "bit-field bits, the right width"),
+    (
+      "*(int *)(a + 3 * i)",
+      "no reading: no array at this offset from struct conn can be indexed by 3*i",
+    ),
+    ("*(volatile int *)c", "left as it is: it's volatile"),
+    ("*(FOO *)c", "left as it is: the width of its type isn't known"),
+    ("*(PINT)(a + 4)", "left as it is: its address can't be read as one base plus an offset"),
+    ("*(int *)((int)c + 4)", "left as it is: its address can't be read as one base plus an offset"),
+    (
+      "*(int *)(a + (long)c)",
+      "left as it is: its address can't be read as one base plus an offset",
+    ),
+    ("*(int *)(a + (1L << 60))", "left as it is: its offset is larger than any record"),
+    ("p[i++]", "left as it is: its address has a side effect"),
+  ] {
+    expect in_function(body) == "{body} | {reason}"
+  }
+
+  expect in_function("p[g(*(int *)c)]") == "p[g(c->fd)] | left as it is: its address has a call"
+  expect in_function("((int *)c)[5 + *(short *)c]")
+    == "c->ready[*(short *)c] | part of int, 2 of its 4 bytes"
+}
+
+test "neighbors go by source order, within one function" {
+  (code, why) = ("*(int *)(g + 56);", "*(short *)(g + 60);")
+  left_in = "long g /* points to struct conn */; struct buf *b; void f() \{"
+  expect rewritten("{left_in} {code} {why} }", near: 1).left.is_empty()
+  expect rewritten("{left_in} {code} *(long *)b; {why} }", near: 1).left.size == 1
+  expect rewritten("{left_in} {code} } void h() \{ {why} }").left.size == 1
+  expect rewritten("{left_in} {code} long g /* points to struct conn */; {why} }").left.size == 1
+}
+
+test "every byte outside an access is kept" {
+  start = concat(["\u{feff}struct conn *c;\r\n/* ", [0xff, 0xc3], " é */ \\\r\n"])
+  end = concat(["\\\n;\r#define N *(int *)c\n", [0], "\"*(int *)c", [0xe9], "\""])
+  done = rewritten(concat([start, "((in\\\nt *) /* gone */\nc)[é + 5]", end]))
+  expect done.output == concat([start, "c->ready[é]", end])
+}
+
+test "a 32-bit target has 32-bit bases" {
+  start = "f(int a /* points to struct conn */, uint k) \{"
+  expect rewritten("{start} *(int *)(a + 4*k + 12); }", target: :i386).output.utf8_lossy()
+    == "{start} ((struct conn *)a)->ready[k - 1]; }"
+}
