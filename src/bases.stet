@@ -1,11 +1,13 @@
 // Finds the base of each of a function's sites, and so makes it an access like those of a list.
 import ./accesses { Access, Base, Width }
+import ./layout { Layout }
 import ./linear { Linear }
 import ./nearby { Witness }
 import ./qualifiers { Qualifiers }
 import ./ranking { Candidate }
+import ./readings { Reading }
 import ./report
-import ./scope { Scope }
+import ./scope { Qualified, Scope }
 import ./search
 import ./sites { Body, Problem, Site }
 import ./source { Source }
@@ -23,9 +25,11 @@ pub type Accesses {
   body: read Body,
   near: Size,
   pub readonly outcomes: List<Outcome>,  // For each site
-  places: List<Size>,                    // Each site's place in source order
-  witnesses: List<Witness?>,             // By those places
-  load_variables: List<Size> = [],       // For each site, the variable for what it loads
+  pub readonly is_address_part: List<Bool>,  // For each site
+  places: List<Size>,  // Each access's place in source order
+  witnesses: List<Witness?>,  // By those places
+  load_variables: List<Size> = [],  // For each site, the variable for what it loads
+  pointers: List<Pointer?>,  // For each site, what its load points to, if that's a base
 }
 
 pub fn resolve(edit scope: Scope, source: Source, body: Body, near: Size) -> Accesses {
@@ -36,8 +40,10 @@ pub fn resolve(edit scope: Scope, source: Source, body: Body, near: Size) -> Acc
     body,
     near,
     outcomes: List.filled(body.sites.size, Outcome.no_access),
+    is_address_part: body.parts_of_addresses(),
     places: places_of(body.sites),
     witnesses: List.filled(body.sites.size, none),
+    pointers: List.filled(body.sites.size, none),
   }
 
   for site in body.sites {
@@ -45,13 +51,43 @@ pub fn resolve(edit scope: Scope, source: Source, body: Body, near: Size) -> Acc
     all.load_variables.push(variable)
   }
 
-  for at in 0..body.sites.size { all.settle(edit scope, at) }
+  // The accesses through one base are found in one round, and then those through what they load.
+  users = users_of(body)
+  var round = List.filled_by(body.sites.size, at => Size(at))
+  while not round.is_empty() {
+    for at in round { all.settle(edit scope, at) }
+    var loaded = List<(Size, Pointer)>()
+    for at in round {
+      if not users[at].is_empty() and all.loaded_pointer(edit scope, at) is some(pointer) {
+        loaded.push((at, pointer))
+      }
+    }
+
+    for (at, pointer) in loaded { all.pointers[at] = pointer }
+    round = loaded.flat_map(((at, _)) => copy users[at]).sorted()
+    round.dedup()
+    round.retain(at => all.outcomes[at] is not :found(_) and all.pointers[at] is none)
+  }
+
   all
+}
+
+// For each site, lists those whose base it may be.
+fn users_of(body: Body) -> List<List<Size>> {
+  var users = List.filled(body.sites.size, List<Size>())
+  for at, site in body.sites {
+    for origin in site.origins {
+      if body.operands[origin].form is :load(load) { users[load].push(at) }
+    }
+  }
+
+  users
 }
 
 fn places_of(list: [Site]) -> List<Size> {
   var places = List.filled(list.size, Size(0))
-  in_order = List.filled_by(list.size, at => at).sorted_by(at => list[at].span.start)
+  var in_order = List.filled_by(list.size, at => at).filter(at => list[at].spelling is :access(_))
+  in_order.sort_by(at => list[at].span.start)
   for place, at in in_order { places[at] = place }
   places
 }
@@ -97,28 +133,80 @@ fn Accesses.load_variable(self, edit scope: Scope, site: Site) -> Size {
 }
 
 fn Accesses.pointer(self, edit scope: Scope, operand: Size) -> Pointer? {
+  if @body.operands[operand].form is :load(site) { return @pointers[site] }
   :variable(some(to)) = @body.operands[operand].form else return none
   variable = @variable(edit scope, operand)
   base = Base { variable, pointee: to.record, declared_on: to.declared_at }
   Pointer { base, qualifiers: to.qualifiers }
 }
 
-fn Accesses.settle(edit self, edit scope: Scope, at: Size) {
-  site = @body.sites[at]
+// Returns the operands of a site that are known to be bases.
+fn Accesses.bases_in(self, edit scope: Scope, site: Site) -> List<Size> {
   var known = List<Size>()
   for origin in site.origins {
     if @pointer(edit scope, origin) is not none { known.push(origin) }
   }
 
-  if known.is_empty() { return }
+  known
+}
+
+// Returns what a site's load points to, if that makes it a base.
+fn Accesses.loaded_pointer(self, edit scope: Scope, at: Size) -> Pointer? {
+  site = @body.sites[at]
+  if site.spelling is :named(_) {
+    known = @bases_in(edit scope, site)
+    if known.is_empty() { return none }
+    found = @access_at(edit scope, site, known) catch _ {
+      return pointer_in(edit scope, "path at {site.span.start}", site.accessed)
+    }
+
+    return pointer_in(edit scope, path_key(found.access), site.accessed)
+  }
+
+  :found(found) = @outcomes[at] else return none
+  ranked = @ranked(scope, at, found.access)
+  reading = try ranking.choice(scope.layout, ranked)
+  pointer_in(edit scope, path_key(found.access), found.field(scope.layout, reading))
+}
+
+// Loads of one path are one base.
+fn path_key(load: Access) -> Text {
+  "path {load.base.variable} {load.base.declared_on} {load.offset}"
+}
+
+fn pointer_in(edit scope: Scope, key: Str, field: Qualified) -> Pointer? {
+  pointee = try scope.layout.pointee(field.id)
+  if not scope.layout.is_complete(pointee) { return none }
+  base = Base { variable: scope.variable_id(key), pointee, declared_on: 0 }
+  Pointer { base, qualifiers: field.qualifiers.of_pointee() }
+}
+
+// Returns the type that a reading's path has in C.
+pub fn Found.field(self, layout: Layout, reading: Reading) -> Qualified {
+  var found = if reading.way_out.is_empty() { copy @qualifiers } else { qualifiers.plain() }
+  for step in reading.steps {
+    if step is :member(id) { found = layout.members[id].qualifiers.plus(found.own()) }
+  }
+
+  Qualified { id: reading.target, qualifiers: found }
+}
+
+fn Accesses.settle(edit self, edit scope: Scope, at: Size) {
+  site = @body.sites[at]
+  known = @bases_in(edit scope, site)
+  if known.is_empty() or site.spelling is :named(_) { return }
   found = @access_at(edit scope, site, known) catch problem {
     @outcomes[at] = :refused(problem)
     return
   }
 
-  readings = search.readings_of(scope.layout, found.access)
-  candidates = ranking.candidates(scope.layout, found.access, readings)
-  @witnesses[@places[at]] = nearby.witness(scope.layout, found.access, candidates)
+  // In `*(int *)&p[1]`, nothing is loaded from p[1], so its width is no evidence.
+  if not @is_address_part[at] {
+    readings = search.readings_of(scope.layout, found.access)
+    candidates = ranking.candidates(scope.layout, found.access, readings)
+    @witnesses[@places[at]] = nearby.witness(scope.layout, found.access, candidates)
+  }
+
   @outcomes[at] = :found(found)
 }
 

@@ -583,3 +583,49 @@ test "a mark that names no record stops the run" with scenarios {
     expect outcome.stderr == "fieldpath: -:2:17: \"struct con\" isn't a known record\n"
   })
 }
+
+test "a loaded pointer is a base, to any depth" with scenarios {
+  input = """
+    int peek(struct conn *c, long i) \{
+      *(int *)((long)c + 4L * *(int *)((long)c + 16) + 16) = *(short *)(*(long *)((long)c + 8) + 4);
+      return *(char *)(**(long **)(*(long *)((long)c + 8) + 8) + i);
+    }
+    """
+  with_records(connection, () => {
+    outcome = run_command("--rewrite r.h", input: "{input}\n")
+    expect outcome.exit_code == 0 and outcome.stderr == ""
+    expect outcome.stdout.strip_suffix("\n") == """
+      int peek(struct conn *c, long i) \{
+        c->ready[c->n - 1] = c->peer->port;
+        return c->peer->out->data[i];
+      }
+      """
+  })
+}
+
+test "the accesses inside one that's left are replaced" with scenarios {
+  input = """
+    void clear(struct conn *c) \{
+      *(short *)(*(long *)((char *)c + 8) + 6) = 0;
+      *(int *)((char *)c + 20 + 4L * next(*(int *)c)) = 0;
+    }
+    """
+  with_records(connection, () => {
+    outcome = run_command("--rewrite r.h", input: "{input}\n")
+    expect outcome.exit_code == 1
+    expect outcome.stdout.strip_suffix("\n") == """
+      void clear(struct conn *c) \{
+        *(short *)(*(long *)&c->peer + 6) = 0;
+        *(int *)((char *)c + 20 + 4L * next(c->fd)) = 0;
+      }
+      """
+    expect outcome.stderr.trim_end() == """
+      2: *(short *)(*(long *)((char *)c + 8) + 6)
+        1. (char *)c->peer + 6
+           padding in struct peer, a hole of 2 bytes after port
+      3: *(int *)((char *)c + 20 + 4L * next(*(int *)c))
+        left as it is: its address has a call
+      fieldpath: left 2 accesses
+      """
+  })
+}

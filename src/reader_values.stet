@@ -82,9 +82,29 @@ fn Reader.form_of(self, span: Span) -> Form {
   if @source.at(span.start) == "*" { :compound } else { :unary }
 }
 
-// Loads what the source names, as in `c->peer`.
-fn Reader.load_named(edit self, span: Span, take place: Place, problem: Problem?) -> Value {
-  @load(span, @form_of(span), place, problem)
+// Loads an object that isn't reached by an access. `named` is what the source calls it.
+fn Reader.load_named(
+  edit self,
+  span: Span,
+  named: Named,
+  take place: Place,
+  problem: Problem?,
+) -> Value {
+  if place.origins.is_empty() or @scope.layout.pointee(named.declared.id) is none {
+    return @load(span, @form_of(span), place, problem)
+  }
+
+  address = place.address else return @load(span, @form_of(span), place, problem)
+  @body.sites.push(Site {
+    span,
+    spelling: :named(named.span),
+    accessed: named.declared,
+    address,
+    origins: place.origins,
+    problem,
+  })
+
+  @load(span, :load(@body.sites.size - 1), place, problem)
 }
 
 // Applies a *, or a subscript whose index has been added.
@@ -92,11 +112,15 @@ fn Reader.dereference(edit self, span: Span, take pointer: Value) -> Value {
   id = if pointer.type_of is :pointer(to) { @scope.underlying_type(to) } else { @unknown.id }
   accessed = Qualified { id, qualifiers: pointer.pointed }
   var place = Place { declared: accessed, address: pointer.sum, origins: pointer.origins }
-  cast = pointer.cast else return @load_named(span, place, pointer.problem)
-  if pointer.origins.is_empty() or @is_named_already(pointer.named, accessed) {
-    return @load_named(span, place, pointer.problem)
+  if pointer.named is some(named) and @is_named_already(named, accessed) {
+    var value = @load_named(span, named, place, pointer.problem)
+    if value.type_of is :pointer(_) { value.cast = pointer.cast.map(cast => loaded_cast(cast)) }
+    return value
   }
 
+  if pointer.origins.is_empty() { return @load(span, @form_of(span), place, pointer.problem) }
+  cast = pointer.cast
+    else return @load_named(span, Named { span, declared: accessed }, place, pointer.problem)
   place.site = @body.sites.size
   @body.sites.push(Site {
     span,
@@ -113,9 +137,8 @@ fn Reader.dereference(edit self, span: Span, take pointer: Value) -> Value {
 }
 
 // Whether an access is like `*(_DWORD *)&c->rate`, which is what it would be replaced by.
-fn Reader.is_named_already(self, named: Named?, accessed: Qualified) -> Bool {
-  named is some(field)
-    and @scope.layout.types[field.declared.id].size == @scope.layout.types[accessed.id].size
+fn Reader.is_named_already(self, field: Named, accessed: Qualified) -> Bool {
+  @scope.layout.types[field.declared.id].size == @scope.layout.types[accessed.id].size
     and not accessed.qualifiers.own().is_volatile
 }
 
@@ -142,7 +165,7 @@ fn Reader.member(edit self, span: Span, take pointer: Value, name: Str) -> Value
     }
   }
 
-  @load_named(span, place, pointer.problem)
+  @load_named(span, Named { span, declared: place.declared }, place, pointer.problem)
 }
 
 // Returns a member's offset and its type. A bit-field has neither.

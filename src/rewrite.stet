@@ -15,7 +15,9 @@ import ./source as sources { Source, Span }
 // There's an entry in `left` for each access that's left, in source order.
 pub data Rewritten { output: List<u8>, left: List<Text> }
 
-data Replacement { span: Span, text: Text }
+// `inner` has those that it took the place of, if an outer site shares its operands.
+data Replacement { span: Span, text: Text, inner: List<Replacement> = [] }
+
 data Entry { span: Span, text: Text }
 
 // Sites are written from the inside out. One that's replaced takes the place of those inside it.
@@ -25,6 +27,7 @@ type Writer {
   show_all: Bool,
   replacements: List<Replacement> = [],  // In order, with none inside another
   left: List<Entry> = [],
+  paths: Map<Size, Text> = Map(),  // Of the sites that load pointers, until they're used as bases
 }
 
 pub fn rewrite(take records: Scope, file: [u8], options: report.Options) -> Rewritten
@@ -62,10 +65,30 @@ fn Writer.write(edit self, edit scope: Scope, accesses: Accesses, at: Size) {
   }
 
   access = @spelled(edit scope, found)
+  @write_found(scope, accesses, at, found, access)
+
+  // Or else a chain of pointers would keep the text of each of its paths.
+  scope.variables[access.base.variable].text = ""
+  if @body.operands[found.base].form is :load(load) and not accesses.is_address_part[at] {
+    _ = @paths.swap_remove(load)
+  }
+}
+
+fn Writer.write_found(
+  edit self,
+  scope: Scope,
+  accesses: Accesses,
+  at: Size,
+  found: Found,
+  access: Access,
+) {
+  site = @body.sites[at]
   ranked = accesses.ranked(scope, at, access)
   reading = ranking.choice(scope.layout, ranked) else return @explain(scope, accesses, at, access)
   if site.accessed.qualifiers.own().is_volatile { return @leave(site, :volatile) }
-  @replace(site, found, @text_for(scope, site, reading, reading.text(scope, access)))
+  path = reading.text(scope, access)
+  @replace(site, found, @text_for(scope, site, reading, path), accesses.is_address_part[at])
+  if scope.layout.pointee(reading.target) is not none { @paths[at] = path }
 }
 
 // Reports an access with the entry that a list would give.
@@ -105,6 +128,15 @@ fn Writer.spelled(self, edit scope: Scope, found: Found) -> Access {
 
 fn Writer.base_text(self, scope: Scope, found: Found) -> Text {
   base = @body.operands[found.base]
+  if base.form is :load(load) {
+    path = match @body.sites[load].spelling {
+      :named(span) => @text_of(span)
+      :access(_) => @paths.get(load) else panic("a load that's a base has been replaced")
+    }
+
+    return if path.starts_with("*") { "({path})" } else { path }
+  }
+
   name = @source.text_of(base.span)
   if base.form is :variable(some(to)) and to.is_marked {
     return "(({scope.layout.types[to.record].name} *){name})"
@@ -134,8 +166,7 @@ fn Writer.variable(self, scope: Scope, operand: Size) -> Variable {
 fn Writer.text_of(self, span: Span) -> Text {
   var (done, end) = @source.offsets(span)
   var text = ""
-  for each in @replacements[@replacements.partition_point(r => r.span.start < span.start)..] {
-    if each.span.start >= span.end { break }
+  for each in replacements_in(@replacements, span) {
     (start, after) = @source.offsets(each.span)
     text.add("{@source.text[done..start]}{each.text}")
     done = after
@@ -144,8 +175,17 @@ fn Writer.text_of(self, span: Span) -> Text {
   (text + @source.text[done..end]).trim()
 }
 
+fn replacements_in(list: [Replacement], span: Span) -> [Replacement] {
+  first = list.partition_point(each => each.span.end <= span.start)
+  if list.get(first) is some(outer) and outer.span.holds(span) and outer.span != span {
+    return replacements_in(outer.inner, span)
+  }
+
+  list[first..list.partition_point(each => each.span.start < span.end)]
+}
+
 fn Writer.text_for(self, scope: Scope, site: Site, reading: Reading, path: Str) -> Text {
-  :access(cast) = site.spelling
+  :access(cast) = site.spelling else panic("only an access is replaced")
   if is_same_type(scope, reading.target, site.accessed.id) { path } else { "*{cast}&{path}" }
 }
 
@@ -163,21 +203,23 @@ fn is_integer(scope: Scope, id: TypeId) -> Bool {
     and scope.layout.types[id].name != "_Bool"
 }
 
-fn Writer.replace(edit self, site: Site, found: Found, text: Str) {
+fn Writer.replace(edit self, site: Site, found: Found, text: Str, is_address_part: Bool) {
   first = @replacements.partition_point(each => each.span.start < site.span.start)
-  @replacements.truncate(first)
-  @replacements.push(Replacement { span: site.span, text: @set_apart(site.span, text) })
+  var inner = @replacements.split_off(first)
+  if not is_address_part { inner.clear() }
+  @replacements.push(Replacement { span: site.span, text: @set_apart(site.span, text), inner })
 
-  // An access that was left is now gone, unless it's in an index.
-  inner = (@left.find_last_where(entry => entry.span.start < site.span.start) else -1) + 1
-  for entry in take @left.split_off(inner) {
-    if found.indexes.any(operand => @holds(operand, entry.span)) { @left.push(entry) }
+  // An access that was left is now gone, unless it's in an operand that's still needed.
+  needed = if is_address_part {
+    site.address.terms.map(term => term.variable)
+  } else {
+    found.indexes + [found.base]
   }
-}
 
-fn Writer.holds(self, operand: Size, inner: Span) -> Bool {
-  outer = @body.operands[operand].span
-  outer.start <= inner.start and inner.end <= outer.end
+  first_entry = (@left.find_last_where(entry => entry.span.start < site.span.start) else -1) + 1
+  for entry in take @left.split_off(first_entry) {
+    if needed.any(operand => @body.operands[operand].span.holds(entry.span)) { @left.push(entry) }
+  }
 }
 
 // Keeps a replacement from joining its neighbors, as in `return*(int *)c`, `n/p[1]` and `p[1]++`.

@@ -13,6 +13,7 @@ const records = `
     union { struct { int code; short why; } err; struct { int got, want; } io; } u;
   };
   struct mixed { _Bool on; char tag; short bits: 9; long count; struct { int x, y; } at; int m[4][4]; };
+  struct node { struct node *kids[2]; void *any; struct hidden *other; char **rows; long size; struct conn *conn; };
   struct link { struct link *next; };
   struct task { long id; struct link link; };
   `
@@ -25,7 +26,7 @@ fn rewritten(file: [u8], near: Size = 8, target: layout.Target = :x86_64) -> Rew
 // Rewrites a function's body. The last line of each entry follows it.
 fn in_function(body: Str) -> Text {
   start = """
-    void f(struct conn *c, struct mixed *m, struct link *l, long a /* points to struct conn */,
+    void f(struct conn *c, struct mixed *m, struct link *l, struct node *n, long a /* points to struct conn */,
       uint *p /* points to struct conn */, int i, unsigned k, float x, char *s, DWORD u) \{
     """
   done = rewritten("{start}{body};}")
@@ -131,4 +132,55 @@ test "a 32-bit target has 32-bit bases" {
   start = "f(int a /* points to struct conn */, uint k) \{"
   expect rewritten("{start} *(int *)(a + 4*k + 12); }", target: :i386).output.utf8_lossy()
     == "{start} ((struct conn *)a)->ready[k - 1]; }"
+}
+
+test "a load is a base just if it's a pointer to something that has a layout" {
+  for (body, wanted) in [
+    ("*(int *)*(_QWORD *)(a + 8)", "((struct conn *)a)->peer->id"),
+    ("(*(int **)((char *)c + 8))[0]", "c->peer->id"),
+    (
+      "(*(short **)((char *)c + 8))[i * 8]",
+      "(*(short **)&c->peer)[i * 8] | part of int, 2 of its 4 bytes; i counts struct peer (16 bytes)",
+    ),
+    ("**(uint **)((char *)c + 8)", "*(uint *)&c->peer->id"),
+    ("*(char *)(*(long *)(((long *)n)[4]) + i)", "(*n->rows)[i]"),
+    ("((char ***)n)[4][k][0]", "*n->rows[k]"),
+    ("*(char *)(((long *)n)[5] + **(long **)((long)n + 32))", "(*n->rows)[n->size]"),
+    ("*(int *)(((long *)n)[2] + 4)", "*(int *)(*(long *)&n->any + 4)"),
+    ("*(int *)(((long *)n)[3] + 4)", "*(int *)(*(long *)&n->other + 4)"),
+    ("*(int *)(((long *)n)[5] + 4)", "*(int *)(n->size + 4)"),
+    ("*(short *)((char *)c->peer + 4)", "c->peer->port"),
+    ("*(short *)(*(long *)&c->peer + 4)", "c->peer->port"),
+    (
+      "((long *)((long *)n)[*(char *)c])[5]",
+      "n->kids[*(char *)c]->size | part of int, 1 of its 4 bytes",
+    ),
+    (
+      "*(int *)(*(volatile long *)((long)c + 8))",
+      "*(int *)(*(volatile long *)((long)c + 8)) | left as it is: its address has a side effect | left as it is: it's volatile",
+    ),
+  ] {
+    expect in_function(body) == wanted
+  }
+}
+
+test "loads of one path are one base" {
+  code = "*(int *)(((long *)((long *)n)[i])[6] + 56)"
+  why = each(
+    "*(short *)(*(char **)(*(long *)(8*i + (long)n) + 48) + 60)",
+    "((short *)n->kids[i]->conn)[30]",
+  )
+  expect in_function("{code}, {why}") == "n->kids[i]->conn->u.err.code, n->kids[i]->conn->u.err.why"
+  expect in_function("{code}, {why.replace("i]", "k]").replace("*i", "*k")}").contains(" | ")
+}
+
+test "a chain of pointers can be longer than a list could nest" {
+  chain = "*(long *)(".repeat(400) + "(long)n" + " + 8)".repeat(400)
+  expect in_function(chain) == "*(long *)&n" + "->kids[1]".repeat(400)
+}
+
+test in_function {
+  "*(uint *)&((int *)c)[5 + *(int *)c]"             => "*(uint *)&c->ready[c->fd]"
+  "*(short *)&((int **)c)[1][1]"                    => "c->peer->port"
+  "*(int *)(&((char *)c)[20 + 4 * *(char *)c] + 4)" => "c->ready[(*(char *)c) + 1] | part of int, 1 of its 4 bytes"
 }

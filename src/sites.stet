@@ -31,8 +31,9 @@ pub table Problem | text: Str {
   volatile        | "it's volatile"
 }
 
-// An access has a cast, such as "(int *)".
-pub type Spelling = access(cast: Text)
+// An access has a cast, such as "(int *)". A pointer that the source names, such as `c->peer`,
+// isn't an access, but it can be a base.
+pub type Spelling = access(cast: Text) | named(path: Span)
 
 pub data Site {
   span: Span,
@@ -45,3 +46,16 @@ pub data Site {
 
 // A function, or what's between two. A site comes after those that are inside it.
 pub data Body { operands: List<Operand> = [], sites: List<Site> = [] }
+
+// Says of each site whether its address is a part of a later one's, as in `*(int *)&p[1]`.
+pub fn Body.parts_of_addresses(self) -> List<Bool> {
+  var is_part = List.filled(@sites.size, false), latest = Map<Size, Size>()
+  for at, site in @sites {
+    for origin in site.origins {
+      if latest.get(origin) is some(earlier) { is_part[earlier] = true }
+      latest[origin] = at
+    }
+  }
+
+  is_part
+}

@@ -9,6 +9,8 @@ data Token { kind: Kind, start: Size, end: Size, partner: Size }
 // Some tokens in a row, by their positions.
 pub data Span { start: Size, end: Size }
 
+pub fn Span.holds(self, inner: Span) -> Bool { @start <= inner.start and inner.end <= @end }
+
 // From the offset `at` of Source.text, the file's own offsets count up from `original`.
 data Shift { at: Size, original: Size }
 
