@@ -88,6 +88,10 @@ fn Reader.read_statement(edit self) {
         @read_statement()
       }
       "else" | "return" | "__extension__" => @at += 1
+      "asm" | "__asm" | "__asm__" => {
+        while @source.kind(@at) is :word { @at += 1 }
+        if @next() == "(" { @read_targets() }
+      }
       "case" => {
         @at += 1
         @read_until(":")

@@ -79,6 +79,7 @@ fn Reader.read_choices(edit self, start: Size) -> Value {
 
 // Returns the value of an assignment, a ++ or a --.
 fn Reader.changed(edit self, span: Span, take target: Value, assigned: [Size] = []) -> Value {
+  @note_written(target)
   origins = target.origins + assigned
   @opaque(Value { ..target, span, origins, problem: :side_effect })
 }
@@ -245,11 +246,7 @@ fn Reader.read_postfixes(edit self, take primary: Value) -> Value {
 
 fn Reader.read_postfix(edit self, start: Size, take value: Value) -> Value {
   at = @at
-  if @next() == "(" {
-    @read_brackets()
-    return @unreadable(start, :call)
-  }
-
+  if @next() == "(" { return @read_call(start, value) }
   @at += 1
   match @source.at(at) {
     "[" => {
@@ -267,4 +264,28 @@ fn Reader.read_postfix(edit self, start: Size, take value: Value) -> Value {
       @member(@since(start), pointer, copy @source.at(at + 1))
     }
   }
+}
+
+fn Reader.read_call(edit self, start: Size, callee: Value) -> Value {
+  if callee.site is some(site)
+      and callee.type_of is :pointer(function)
+      and @scope.bare_functions.has(function)
+      and @source.at(@at + 1) != ")" {
+    @body.sites[site].needs_cast = true
+  }
+
+  if @at == start + 1 and looks_like_macro(@source.at(start)) {
+    @read_targets()
+  } else {
+    @read_brackets()
+  }
+
+  @unreadable(start, :call)
+}
+
+// Reads the operands of a macro or an asm, which may assign to any of them.
+fn Reader.read_targets(edit self) {
+  first = @body.sites.size
+  @read_brackets()
+  for edit site in @body.sites[first..] { site.may_be_written = true }
 }

@@ -11,6 +11,7 @@ data Value {
   origins: List<Size> = [],                  // The operands in it that may be bases
   problem: Problem? = none,
   place: Place? = none,  // Where it was loaded from
+  site: Size? = none,    // The access that it's the value or the address of
   named: Named? = none,  // What it's the address of, if the source names that
 }
 
@@ -110,6 +111,7 @@ fn Reader.load_named(
 // Applies a *, or a subscript whose index has been added.
 fn Reader.dereference(edit self, span: Span, take pointer: Value) -> Value {
   id = if pointer.type_of is :pointer(to) { @scope.underlying_type(to) } else { @unknown.id }
+  if @scope.bare_functions.has(id) { return Value { ..pointer, span } }
   accessed = Qualified { id, qualifiers: pointer.pointed }
   var place = Place { declared: accessed, address: pointer.sum, origins: pointer.origins }
   if pointer.named is some(named) and @is_named_already(named, accessed) {
@@ -133,7 +135,13 @@ fn Reader.dereference(edit self, span: Span, take pointer: Value) -> Value {
 
   var value = @load(span, :load(@body.sites.size - 1), place, pointer.problem)
   if value.type_of is :pointer(_) { value.cast = loaded_cast(cast) }
+  value.site = @body.sites.size - 1
+  if @scope.layout.types[id].shape is :array(_, _) { @note_written(value) }
   value
+}
+
+fn Reader.note_written(edit self, value: Value) {
+  if value.site is some(site) { @body.sites[site].may_be_written = true }
 }
 
 // Whether an access is like `*(_DWORD *)&c->rate`, which is what it would be replaced by.
@@ -188,6 +196,7 @@ fn Reader.find_member(self, id: TypeId, name: Str) -> (Int, Qualified)? {
 
 fn Reader.address_of(edit self, span: Span, take value: Value) -> Value {
   place = value.place else return @unreadable(span.start)
+  @note_written(value)
   type_of: ValueType = :pointer(place.declared.id)
   Value {
     span,
@@ -201,6 +210,7 @@ fn Reader.address_of(edit self, span: Span, take value: Value) -> Value {
     },
     origins: place.origins,
     problem: value.problem,
+    site: value.site,
     named: if place.site is none {
       Named { span: value.span, declared: place.declared }
     } else {
@@ -304,7 +314,15 @@ fn Reader.arithmetic(
     swap(edit left, edit right)
   }
 
-  if right.type_of is :pointer(_) { return @opaque(value) }
+  if right.type_of is :pointer(_) {
+    for site in [left.site, right.site].filter_map(each => each) {
+      @body.sites[site].is_subtracted = true
+    }
+
+    return @opaque(value)
+  }
+
+  if left.type_of is :pointer(_) { value.site = left.site }
   if operator is :plus | :minus { (value.pointed, value.cast) = (left.pointed, left.cast) }
   if operator is :plus | :minus | :bit_and | :bit_or | :bit_xor {
     value.origins = take left.origins

@@ -6,9 +6,8 @@ import ./edits { Edit }
 import ./layout { TypeId }
 import ./ranking
 import ./reader
-import ./readings { Reading }
 import ./report
-import ./scope { Scope, Variable }
+import ./scope { Qualified, Scope, Variable }
 import ./sites { Body, Problem, Site }
 import ./source as sources { Source, Span }
 
@@ -87,7 +86,14 @@ fn Writer.write_found(
   reading = ranking.choice(scope.layout, ranked) else return @explain(scope, accesses, at, access)
   if site.accessed.qualifiers.own().is_volatile { return @leave(site, :volatile) }
   path = reading.text(scope, access)
-  @replace(site, found, @text_for(scope, site, reading, path), accesses.is_address_part[at])
+  :access(cast) = site.spelling else panic("only an access has readings")
+  text = if stands_alone(scope, site, found.field(scope.layout, reading)) {
+    copy path
+  } else {
+    "*{cast}&{path}"
+  }
+
+  @replace(site, found, text, accesses.is_address_part[at])
   if scope.layout.pointee(reading.target) is not none { @paths[at] = path }
 }
 
@@ -184,9 +190,14 @@ fn replacements_in(list: [Replacement], span: Span) -> [Replacement] {
   list[first..list.partition_point(each => each.span.start < span.end)]
 }
 
-fn Writer.text_for(self, scope: Scope, site: Site, reading: Reading, path: Str) -> Text {
-  :access(cast) = site.spelling else panic("only an access is replaced")
-  if is_same_type(scope, reading.target, site.accessed.id) { path } else { "*{cast}&{path}" }
+// Whether a field does all that the access does, without its cast.
+fn stands_alone(scope: Scope, site: Site, field: Qualified) -> Bool {
+  (own, wanted) = (field.qualifiers.own(), site.accessed.qualifiers)
+  if site.needs_cast or own.is_volatile { return false }
+  if site.may_be_written and own.is_const and not wanted.own().is_const { return false }
+  if site.is_subtracted and field.id != site.accessed.id { return false }
+  field.qualifiers.of_pointee() == wanted.of_pointee()
+    and is_same_type(scope, field.id, site.accessed.id)
 }
 
 // Integers of one width and sign count as one type, except _Bool.

@@ -14,6 +14,7 @@ const records = `
   };
   struct mixed { _Bool on; char tag; short bits: 9; long count; struct { int x, y; } at; int m[4][4]; };
   struct node { struct node *kids[2]; void *any; struct hidden *other; char **rows; long size; struct conn *conn; };
+  struct fixed { const int id; volatile int state; const char *name; void (*run)(void); };
   struct link { struct link *next; };
   struct task { long id; struct link link; };
   `
@@ -26,7 +27,8 @@ fn rewritten(file: [u8], near: Size = 8, target: layout.Target = :x86_64) -> Rew
 // Rewrites a function's body. The last line of each entry follows it.
 fn in_function(body: Str) -> Text {
   start = """
-    void f(struct conn *c, struct mixed *m, struct link *l, struct node *n, long a /* points to struct conn */,
+    void f(struct conn *c, struct mixed *m, struct link *l, struct node *n,
+      const struct conn *r, struct fixed *q, long a /* points to struct conn */,
       uint *p /* points to struct conn */, int i, unsigned k, float x, char *s, DWORD u) \{
     """
   done = rewritten("{start}{body};}")
@@ -183,4 +185,21 @@ test in_function {
   "*(uint *)&((int *)c)[5 + *(int *)c]"             => "*(uint *)&c->ready[c->fd]"
   "*(short *)&((int **)c)[1][1]"                    => "c->peer->port"
   "*(int *)(&((char *)c)[20 + 4 * *(char *)c] + 4)" => "c->ready[(*(char *)c) + 1] | part of int, 1 of its 4 bytes"
+}
+
+test "an access keeps its cast where the field alone wouldn't do the same" {
+  for (body, wanted) in [
+    ("i = *(int *)r + *(int *)q + g(*(int *)q)", "i = r->fd + q->id + g(q->id)"),
+    ("*(int *)r = 1, ++(*(int *)q)", "*(int *)&r->fd = 1, ++(*(int *)&q->id)"),
+    ("g(&*(int *)r), LOWORD(*(int *)r) = 1", "g(&*(int *)&r->fd), LOWORD(*(int *)&r->fd) = 1"),
+    (`asm volatile ("" : "=m" (*(int *)r))`, `asm volatile ("" : "=m" (*(int *)&r->fd))`),
+    ("*(int *)((long *)r)[1] = 1", "r->peer->id = 1"),
+    ("((int *)q)[1]", "*(int *)&q->state"),
+    ("((char **)q)[1], ((const char **)q)[1]", "*(char **)&q->name, q->name"),
+    ("((char **)q)[1][1] = ((char **)q)[1][2]", "*(char *)&q->name[1] = q->name[2]"),
+    ("((void (**)())q)[2](), (*((void (**)())q)[2])(1)", "q->run(), (**(void (**)())&q->run)(1)"),
+    ("&((long long *)m)[1] - (long long *)s", "&*(long long *)&m->count - (long long *)s"),
+  ] {
+    expect in_function(body) == wanted
+  }
 }

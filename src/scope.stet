@@ -24,6 +24,7 @@ pub data Scope {
   typedef_qualifiers: Map<Text, Qualifiers> = Map(),
   tags: Map<Text, TypeId> = Map(),                       // Keys such as "struct item"
   functions: Map<(TypeId, Parameters), TypeId> = Map(),  // By their results and parameters
+  bare_functions: Set<TypeId> = Set(),                   // Those that have () or (void)
   unsigned_types: Set<TypeId> = Set(),
   constants: Map<Text, Constant> = Map(),
   pack: Alignment? = none,  // From #pragma pack
@@ -138,6 +139,7 @@ pub fn Scope.function_of(edit self, returned: TypeId, parameters: Parameters?) -
   if @functions.get((returned, known)) is some(id) { return id }
   id = @layout.add_incomplete(function_name)
   @functions[(returned, known)] = id
+  if known == Parameters {} { @bare_functions.add(id) }
   id
 }
 

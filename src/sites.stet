@@ -42,6 +42,9 @@ pub data Site {
   address: Linear,      // Its variables are positions in Body.operands.
   origins: List<Size>,  // The operands that may be its base
   problem: Problem?,
+  may_be_written: Bool = false,
+  is_subtracted: Bool = false,  // C only subtracts pointers of the very same type.
+  needs_cast: Bool = false,     // Its type has (), which isn't (void) where there are arguments.
 }
 
 // A function, or what's between two. A site comes after those that are inside it.
