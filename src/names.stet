@@ -8,15 +8,21 @@ import ./scope { Qualified, Scope }
 pub data Pointee { record: TypeId, qualifiers: Qualifiers, is_marked: Bool, declared_at: Size }
 
 // `cast` spells a marked pointer's own type, if it can be spelled in a few words.
-pub data Variable { declared: Qualified, pointee: Pointee? = none, cast: Cast? = none }
+pub data Variable {
+  declared: Qualified,
+  pointee: Pointee? = none,
+  cast: Cast? = none,
+  is_unsure: Bool = false,
+}
 
 // A cast such as "(uint *)", and the typedef or the tag that it uses.
 pub data Cast { text: Text, type_name: Text? = none }
 
 pub type Meaning = variable(Variable) | constant(Constant) | type_name(Qualified)
 
-// A tag's name has its keyword, as in "struct item".
-pub data Entry { name: Text, meaning: Meaning, at: Size }
+// A tag's name has its keyword, as in "struct item". If it's declared in a branch of an #if, that
+// ends at `branch_end`.
+pub data Entry { name: Text, meaning: Meaning, at: Size, branch_end: Size? }
 
 pub type Names {
   meanings: Map<Text, List<Entry>> = Map(),  // The innermost is last.
@@ -51,9 +57,39 @@ pub fn Names.declare(edit self, take entry: Entry) {
 // Returns the source's own declaration of a name.
 pub fn Names.entry(self, name: Str) -> read Entry? { (try @meanings.get(name)).last() }
 
+// Returns what a name means at a position. Where that depends on an #if, its type is `unknown`.
+pub fn Names.meaning(self, scope: Scope, name: Str, at: Size, unknown: Qualified) -> Meaning? {
+  last = @entry(name) else return first_file_meaning(scope, name)
+  if last.is_sure(at) { return last.meaning }
+  entries = @meanings[name]
+  sure = entries.find_last_where(entry => entry.is_sure(at))
+  var possible = entries[(sure else 0)..].map(entry => entry.meaning)
+  if sure is none and scope.constants.get(name) is some(number) { possible.push(:constant(number)) }
+  if possible.all(each => are_alike(each, last.meaning)) { return last.meaning }
+
+  // An access through what may be a base has to be reported.
+  for each in possible {
+    if each is :variable(base) and base.pointee is not none {
+      return :variable(Variable { ..base, is_unsure: true })
+    }
+  }
+
+  if last.meaning is :type_name(_) {
+    :type_name(unknown)
+  } else {
+    :variable(Variable { declared: unknown })
+  }
+}
+
+fn Entry.is_sure(self, at: Size) -> Bool { @branch_end is not some(end) or at < end }
+
+fn are_alike(a: Meaning, b: Meaning) -> Bool {
+  (:variable(x), :variable(y)) = (a, b) else return a == b
+  x.declared == y.declared and x.pointee?.record == y.pointee?.record
+}
+
 // The first file's names are in a scope around the source's.
-pub fn Names.meaning(self, scope: Scope, name: Str) -> Meaning? {
-  if @entry(name) is some(own) { return own.meaning }
+pub fn first_file_meaning(scope: Scope, name: Str) -> Meaning? {
   if scope.constants.get(name) is some(number) { return :constant(number) }
   if name.has(' ') and scope.tags.get(name) is some(id) { return :type_name(Qualified { id }) }
   :type_name(try scope.named_type(name))

@@ -1,5 +1,5 @@
 // Reads a source's statements. What it doesn't understand is passed over, a token at a time.
-part reader_declarations, reader_expressions, reader_values
+part reader_declarations, reader_expressions, reader_names, reader_values
 
 import scan
 import ./declarations
@@ -7,6 +7,7 @@ import ./expressions
 import ./integers { Constant, Operator }
 import ./layout { TypeId }
 import ./linear { Linear }
+import ./macros { Macros }
 import ./names { Cast, Entry, Names, Pointee }
 import ./qualifiers { Level, Qualifiers }
 import ./scope { Parameters, Qualified, Scope }
@@ -18,6 +19,9 @@ type Reader {
   scope: Scope,
   source: read Source,
   unknown: Qualified,  // Stands for any type that isn't understood
+  macros: Macros,
+  member_macros: List<Text>,      // The macros that have a member's or a record's name
+  record_names: List<Text> = [],  // The records' names that the source has declared again
   names: Names = Names.new(),
   at: Size = 0,  // The position of the next token
   bodies: List<Body> = [],
@@ -35,7 +39,9 @@ pub fn read(take scope: Scope, source: Source) -> (Scope, List<Body>) fails scan
 
 fn Reader.new(take scope: Scope, source: Source) -> Reader {
   unknown = Qualified { id: scope.layout.add_incomplete("an unknown type") }
-  Reader { scope, source, unknown }
+  found = macros.read(source)
+  member_macros = path_words(scope.layout).filter(word => found.by_name.has(word)).keys()
+  Reader { scope, source, unknown, macros: found, member_macros }
 }
 
 fn Reader.end_body(edit self) {

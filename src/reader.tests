@@ -11,7 +11,7 @@ fn meaning_of_c(text: Str) -> Text {
   source = source.read(text) catch e { panic("{e}") }
   var reader = Reader.new(declarations.parse(records) catch e { panic("{e}") }, source)
   reader.read_statements() catch e { return "{e.line}: {e.message}" }
-  match reader.names.meaning(reader.scope, "c") {
+  match reader.meaning("c") {
     none => "nothing"
     some(:constant(number)) => "{number.value}"
     some(:type_name(named)) => "type {reader.scope.layout.types[named.id].name}"

@@ -43,16 +43,13 @@ fn Reader.is_name(self, at: Size) -> Bool {
   @source.kind(at) is :word and not is_keyword(@source.at(at))
 }
 
-fn Reader.is_type_name(self, word: Str) -> Bool {
-  @names.meaning(@scope, word) is some(:type_name(_))
-}
+fn Reader.is_type_name(self, word: Str) -> Bool { @meaning(word) is some(:type_name(_)) }
 
 fn Reader.starts_declaration(self) -> Bool {
   word = @next()
   if not @is_name(@at) { return false }
   if is_storage(word) or is_type_keyword(word) or word is "__declspec" | "_Alignas" { return true }
-  if @names.meaning(@scope, word) is some(:variable(_) | :constant(_))
-      and not @starts_definition(@at + 1) {
+  if @meaning(word) is some(:variable(_) | :constant(_)) and not @starts_definition(@at + 1) {
     return false
   }
 
@@ -189,7 +186,7 @@ fn Reader.read_specifiers(edit self) -> Specifiers {
     } else if found.named is none and declarations.continues_type(arithmetic, word) {
       arithmetic.push(word)
     } else if not has_type
-        and @names.meaning(@scope, word) is some(:type_name(named))
+        and @meaning(word) is some(:type_name(named))
         and (found.is_plain or is_type_keyword(word) or @is_extra_word(has_type)) {
       (found.named, found.type_name) = (named, word)
     } else if @is_extra_word(has_type) or (not has_type and found.is_plain and not @is_declared()) {
@@ -211,7 +208,7 @@ fn Reader.read_specifiers(edit self) -> Specifiers {
 // A source may define __int64 itself.
 fn Reader.arithmetic_type(self, words: [Text]) -> Qualified? {
   name = declarations.arithmetic_name(words)
-  if @names.meaning(@scope, name) is some(:type_name(named)) { named } else { none }
+  if @meaning(name) is some(:type_name(named)) { named } else { none }
 }
 
 // Whether the next word is like __fastcall, and so comes before the declared name.
@@ -256,11 +253,11 @@ fn Reader.read_tagged(edit self, edit found: Specifiers) {
   name = "{keyword} {@source.at(@at - 1)}"
   has_tag = @at > start
   if has_tag and @names.is_in_block() and @next() is "\{" | ";" {
-    @names.declare(Entry { name, meaning: :type_name(@unknown), at: start })
+    @add_name(name, :type_name(@unknown), start)
   }
 
   found.named = @unknown
-  if has_tag and @names.meaning(@scope, name) is some(:type_name(named)) { found.named = named }
+  if has_tag and @meaning(name) is some(:type_name(named)) { found.named = named }
   found.type_name = name
   found.words.push(name)
   if @next() != "\{" { return }
@@ -290,7 +287,7 @@ fn Reader.read_enumerators(edit self) {
       :variable(names.Variable { declared: @unknown })
     }
 
-    @names.declare(Entry { name: @source.at(at), meaning, at })
+    @add_name(copy @source.at(at), meaning, at)
     next = if next is some(number) { integers.exactly(number.value + 1, :int32) } else { none }
     @read_until(",")
     _ = @eat(",")
@@ -436,13 +433,13 @@ fn Reader.declare(edit self, specifiers: Specifiers, declarator: Declarator, dec
     :variable(variable)
   }
 
-  @names.declare(Entry { name, meaning, at })
+  @add_name(name, meaning, at)
 }
 
 // Whether a declaration outside any function only says less about a name than is known.
 fn Reader.is_repeated(self, name: Str, specifiers: Specifiers, new: names.Variable) -> Bool {
   if @names.is_in_block() { return false }
-  match @names.meaning(@scope, name) {
+  match @meaning(name) {
     some(:type_name(_)) => specifiers.is_typedef
       and not @scope.spare_names.has(name)
       and specifiers.named?.id == @unknown.id
@@ -456,8 +453,8 @@ fn Reader.is_repeated(self, name: Str, specifiers: Specifiers, new: names.Variab
 fn Reader.is_record(self, id: TypeId) -> Bool { @scope.layout.types[id].shape is :record(_) }
 
 fn Reader.marked_pointee(self, at: Size, record_name: Str, declared: Qualified) -> Pointee {
-  some(:type_name(named)) = @names.meaning(@scope, record_name)
-    else fail @source.error(at, "\"{record_name}\" isn't a known record")
+  some(:type_name(named)) =
+    @meaning(record_name) else fail @source.error(at, "\"{record_name}\" isn't a known record")
   if not @is_record(named.id) or not @scope.layout.types[named.id].has_name {
     fail @source.error(at, "\"{record_name}\" isn't a known record")
   }

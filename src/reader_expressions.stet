@@ -109,7 +109,7 @@ fn Reader.read_unary(edit self) -> Value {
 fn Reader.is_cast(self, open: Size) -> Bool {
   word = @source.at(open + 1)
   if is_type_keyword(word) and word != "__extension__" { return true }
-  meaning = @names.meaning(@scope, word)
+  meaning = @meaning(word)
   if not @is_name(open + 1) or meaning is some(:variable(_) | :constant(_)) { return false }
   var at = open + 2
   while @is_name(at) or @source.at(at) == "*" { at += 1 }
@@ -219,16 +219,19 @@ fn Reader.read_primary(edit self) -> Value {
 // As in a list, a variable that isn't declared is taken for a long.
 fn Reader.read_name(edit self, at: Size) -> Value {
   span = @since(at)
-  variable = match @names.meaning(@scope, @source.at(at)) {
+  name = copy @source.at(at)
+  variable = match @meaning(name) {
     some(:constant(number)) => return @constant(span, number)
     some(:variable(found)) => found
     else => names.Variable { declared: @scope.named_type("long") else panic("it's built in") }
   }
 
   place = Place { declared: variable.declared, address: none, origins: [] }
-  var value = @load(span, :variable(variable.pointee), place, none)
-  if variable.pointee?.is_marked == true and value.type_of is :pointer(_) {
-    value.cast = variable.cast?.text else "(__typeof__({@source.at(at)}))"
+  is_unsure = variable.is_unsure or @macros.plain(name, at) is not none
+  var value =
+    @load(span, :variable(variable.pointee), place, if is_unsure { :unsure } else { none })
+  if variable.pointee is some(to) and to.is_marked and value.type_of is :pointer(_) {
+    value.cast = @marked_cast(name, variable, to.declared_at)
   }
 
   value
@@ -274,7 +277,8 @@ fn Reader.read_call(edit self, start: Size, callee: Value) -> Value {
     @body.sites[site].needs_cast = true
   }
 
-  if @at == start + 1 and looks_like_macro(@source.at(start)) {
+  name = @source.at(start)
+  if @at == start + 1 and (looks_like_macro(name) or @macros.by_name.has(name)) {
     @read_targets()
   } else {
     @read_brackets()

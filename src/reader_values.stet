@@ -130,7 +130,8 @@ fn Reader.dereference(edit self, span: Span, take pointer: Value) -> Value {
     accessed,
     address: pointer.sum,
     origins: place.origins,
-    problem: pointer.problem,
+    problem: if @source.has_directive_in(span) { :directive } else { pointer.problem },
+    hidden: @hidden_words(),
   })
 
   var value = @load(span, :load(@body.sites.size - 1), place, pointer.problem)

@@ -11,6 +11,8 @@ import ./scope { Qualified, Scope, Variable }
 import ./sites { Body, Problem, Site }
 import ./source as sources { Source, Span }
 
+const between_words = ascii_set_where(byte => not sources.is_word_byte(byte))
+
 // There's an entry in `left` for each access that's left, in source order.
 pub data Rewritten { output: List<u8>, left: List<Text> }
 
@@ -86,6 +88,11 @@ fn Writer.write_found(
   reading = ranking.choice(scope.layout, ranked) else return @explain(scope, accesses, at, access)
   if site.accessed.qualifiers.own().is_volatile { return @leave(site, :volatile) }
   path = reading.text(scope, access)
+  if scope.layout.pointee(reading.target) is not none { @paths[at] = path }
+  if site.hidden.any(word => path.split_in(between_words).has(word)) {
+    return @leave(site, :hidden)
+  }
+
   :access(cast) = site.spelling else panic("only an access has readings")
   text = if stands_alone(scope, site, found.field(scope.layout, reading)) {
     copy path
@@ -94,7 +101,6 @@ fn Writer.write_found(
   }
 
   @replace(site, found, text, accesses.is_address_part[at])
-  if scope.layout.pointee(reading.target) is not none { @paths[at] = path }
 }
 
 // Reports an access with the entry that a list would give.
@@ -137,7 +143,7 @@ fn Writer.base_text(self, scope: Scope, found: Found) -> Text {
   if base.form is :load(load) {
     path = match @body.sites[load].spelling {
       :named(span) => @text_of(span)
-      :access(_) => @paths.get(load) else panic("a load that's a base has been replaced")
+      :access(_) => @paths.get(load) else panic("a load that's a base has a path")
     }
 
     return if path.starts_with("*") { "({path})" } else { path }

@@ -15,6 +15,7 @@ const records = `
   struct mixed { _Bool on; char tag; short bits: 9; long count; struct { int x, y; } at; int m[4][4]; };
   struct node { struct node *kids[2]; void *any; struct hidden *other; char **rows; long size; struct conn *conn; };
   struct fixed { const int id; volatile int state; const char *name; void (*run)(void); };
+  typedef struct { int x, y; } point;
   struct link { struct link *next; };
   struct task { long id; struct link link; };
   `
@@ -201,5 +202,51 @@ test "an access keeps its cast where the field alone wouldn't do the same" {
     ("&((long long *)m)[1] - (long long *)s", "&*(long long *)&m->count - (long long *)s"),
   ] {
     expect in_function(body) == wanted
+  }
+}
+
+test "a macro of the source is only read if it's surely a number or an integer type" {
+  unsure = " | left as it is: its address has a name whose meaning depends on the preprocessor"
+  for (lines, access, wanted) in [
+    ("#define N (0x10) // n", "*(int *)((long)c + N)", "c->n"),
+    ("#define DW unsigned int", "((DW *)c)[1]", "c->flags"),
+    ("#define API", "API uint j; ((int *)c)[j + 4L]", "API uint j; c->ready[(long)j - 1]"),
+    ("#define byte int", "*(byte *)c", "c->fd"),
+    (
+      "#define byte BIG",
+      "*(byte *)m",
+      "*(byte *)m | left as it is: the width of its type isn't known",
+    ),
+    ("#define set(x) x = 1", "set(*(int *)r)", "set(*(int *)&r->fd)"),
+    ("#define N i + 1", "p[5 + N]", "p[5 + N]{unsure}"),
+    ("#ifndef N\n#define N 1\n#endif", "p[N]", "p[N]{unsure}"),
+    ("#define N 1\n#undef N", "p[N]", "p[N]{unsure}"),
+    ("#define c m", "*(int *)c", "*(int *)c{unsure}"),
+    ("#if A\nchar *c;\n#endif", "*(int *)c", "*(int *)c{unsure}"),
+    ("#if A\nchar *c;\n#else", "*(int *)c", "*(int *)c{unsure}"),
+    ("#if A\nstruct buf *b;\n#else\nstruct buf *b;\n#endif", "((int *)b)[2]", "b->len"),
+    ("#if A\nuint j;\n#else\nint j;\n#endif", "((int *)c)[j + 4]", "c->ready[(long)j - 1]"),
+    (
+      "",
+      "p[1\n#if A\n+ 3\n#endif\n]",
+      "p[1\n#if A\n+ 3\n#endif\n] | left as it is: it has a directive in it",
+    ),
+  ] {
+    expect in_function("\n{lines}\n{access}") == "\n{lines}\n{wanted}"
+  }
+}
+
+test "a path doesn't use a name that's hidden" {
+  hidden = " | left as it is: its path needs a name that the source uses for something else"
+  for (before, access, wanted) in [
+    ("\n#define fd 3\n", "*(int *)c, p[1]", "*(int *)c, ((struct conn *)p)->flags{hidden}"),
+    ("\n#define peer 3\n", "*((int **)c)[1]", "*((int **)c)[1]{hidden}{hidden}"),
+    ("struct conn \{ char z; };", "p[1], *(int *)c", "p[1], c->fd{hidden}"),
+    ("struct conn \{ char z; } *z;", "*(int *)z", "*(int *)z"),
+    ("long t /* points to point */; int point;", "*(int *)t", "*(int *)t{hidden}"),
+    ("long t /* points to point */; \{ int point; }", "*(int *)t", "((point *)t)->x"),
+    ("int uint;", "*p", "*(__typeof__(p))&((struct conn *)p)->fd"),
+  ] {
+    expect in_function("{before}{access}") == "{before}{wanted}"
   }
 }

@@ -26,6 +26,9 @@ pub table Problem | text: Str {
   call            | "its address has a call"
   side_effect     | "its address has a side effect"
   unreadable      | "its address can't be read as one base plus an offset"
+  directive       | "it has a directive in it"
+  unsure          | "its address has a name whose meaning depends on the preprocessor"
+  hidden          | "its path needs a name that the source uses for something else"
   too_far         | "its offset is larger than any record"
   no_width        | "the width of its type isn't known"
   volatile        | "it's volatile"
@@ -42,6 +45,7 @@ pub data Site {
   address: Linear,      // Its variables are positions in Body.operands.
   origins: List<Size>,  // The operands that may be its base
   problem: Problem?,
+  hidden: List<Text> = [],  // Words that a path can't use here
   may_be_written: Bool = false,
   is_subtracted: Bool = false,  // C only subtracts pointers of the very same type.
   needs_cast: Bool = false,     // Its type has (), which isn't (void) where there are arguments.

@@ -11,6 +11,9 @@ pub data Span { start: Size, end: Size }
 
 pub fn Span.holds(self, inner: Span) -> Bool { @start <= inner.start and inner.end <= @end }
 
+// `at` is the position of the next token, and the offsets are in Source.text.
+pub data Directive { at: Size, start: Size, end: Size }
+
 // From the offset `at` of Source.text, the file's own offsets count up from `original`.
 data Shift { at: Size, original: Size }
 
@@ -18,6 +21,7 @@ pub type Source {
   // The file after a backslash has joined lines. It has a character for each byte, as in Latin-1,
   // so that the file can be in any encoding.
   pub readonly text: Text = "",
+  pub readonly directives: List<Directive> = [],
   shifts: List<Shift> = [],
   line_starts: List<Size> = [0],   // In the file
   tokens: List<Token> = [],        // The last one is the end.
@@ -85,7 +89,9 @@ fn Source.split(edit self) {
       @note_mark(at, end)
       at = end
     } else if byte == '#' and is_line_start {
-      at = @directive_end(at)
+      end = @directive_end(at)
+      @directives.push(Directive { at: @tokens.size, start: at, end })
+      at = end
     } else {
       (kind, end) = token_at(@text.bytes, at) else fail @error_at(at, "this quote is never closed")
       @tokens.push(Token { kind, start: at, end, partner: @tokens.size })
@@ -240,6 +246,11 @@ pub fn Source.unwrapped(self, span: Span) -> Span {
   }
 
   inner
+}
+
+pub fn Source.has_directive_in(self, span: Span) -> Bool {
+  @directives.get(@directives.partition_point(each => each.at <= span.start)) is some(next)
+    and next.at < span.end
 }
 
 pub fn Source.mark(self, name: Size) -> Text? { @marks.get(name) }

@@ -11,7 +11,7 @@ pub fn give_up_indexes(edit scope: Scope, list: Str) {
     var input = tokens.scanner(line), before = ("", "")
     declarations_end = last_semicolon(input)
     while input.skip_to_token() is not none {
-      token = next_token(edit input)
+      token = tokens.next_token(edit input)
       is_spare = undecided.has(token) and before.1 is not "struct" | "union" | "enum"
       if input.offset() <= declarations_end {
         if before.1 == "*" or peek(input) == "[" { pointers.add(token) }
@@ -34,8 +34,8 @@ fn is_operand(second_last: Str, last: Str, after: Scanner, pointers: Set<Text>) 
   if second_last is "sizeof" | "_Alignof" | "__alignof__" { return false }
 
   var ahead = after
-  match next_token(edit ahead) {
-    ")" => match next_token(edit ahead) {
+  match tokens.next_token(edit ahead) {
+    ")" => match tokens.next_token(edit ahead) {
       "*" => peek(ahead) is not "(" | "*" and not pointers.has(peek(ahead))
       "-" => ahead.peek_byte() == ' '  // A sign has no space after it.
       "" | ")" | "+" | "/" | "%" | "&" | "|" | "^" | "<" | ">" | ":" => true
@@ -43,7 +43,7 @@ fn is_operand(second_last: Str, last: Str, after: Scanner, pointers: Set<Text>) 
     }
     "*" => {
       while ahead.eat_token("*") {}
-      next = next_token(edit ahead)
+      next = tokens.next_token(edit ahead)
       if next == "(" { return peek(ahead) != "*" }
       next is not ")" | "," | "[" | "const" | "volatile" | "restrict"
     }
@@ -56,22 +56,13 @@ fn last_semicolon(line: Scanner) -> Size {
   if not line.text.has(';') { return 0 }
   var input = line, end = 0
   while input.skip_to_token() is not none {
-    if next_token(edit input) == ";" { end = input.offset() }
+    if tokens.next_token(edit input) == ";" { end = input.offset() }
   }
 
   end
 }
 
-// Returns a word, one other character, or "" at the end.
-fn next_token(edit input: Scanner) -> Str {
-  from input
-
-  start = tokens.next_offset(edit input)
-  if input.eat_while(tokens.word_bytes).is_empty() { _ = input.next() }
-  input.text_since(start)
-}
-
 fn peek(input: Scanner) -> Str {
   var ahead = input
-  next_token(edit ahead)
+  tokens.next_token(edit ahead)
 }

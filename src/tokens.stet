@@ -27,6 +27,15 @@ pub fn eat_name(edit input: Scanner) -> Str? {
   if peek_name(input).is_empty() { none } else { input.eat_word(word_bytes) }
 }
 
+// Returns a word, one other character, or "" at the end.
+pub fn next_token(edit input: Scanner) -> Str {
+  from input
+
+  start = next_offset(edit input)
+  if input.eat_while(word_bytes).is_empty() { _ = input.next() }
+  input.text_since(start)
+}
+
 pub fn eat_keyword(edit input: Scanner, keyword: Str) -> Bool {
   input.eat_keyword(keyword, word_bytes)
 }

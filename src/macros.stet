@@ -1,0 +1,65 @@
+// What a source's directives could do to the meaning of its names. They aren't carried out.
+import ./source { Source }
+import ./tokens
+
+// `at` is the position of the token after its first definition. `body` has the words and symbols
+// that it stands for, if it's defined just once, outside any #if, and is never undefined.
+pub data Macro { at: Size, has_parameters: Bool, body: List<Text>? }
+
+// From the token at `start`, the source is in this branch of an #if, or in none.
+data Stretch { start: Size, branch: Size? }
+
+pub type Macros {
+  pub readonly by_name: Map<Text, Macro> = Map(),
+  stretches: List<Stretch> = [Stretch { start: 0, branch: none }],
+  branch_ends: List<Size?> = [],
+}
+
+pub fn read(source: Source) -> Macros {
+  var found = Macros {}, open = List<Size>()
+  for directive in source.directives {
+    var line = tokens.scanner(source.text[directive.start + 1..directive.end])
+    keyword = line.eat_word(tokens.word_bytes)
+    if keyword is "define" | "undef" {
+      name = line.eat_word(tokens.word_bytes)
+      has_parameters = line.peek_byte() == '('
+      if edit found.by_name.get(name) is some(earlier) {
+        (earlier.body, earlier.has_parameters) = (none, earlier.has_parameters and has_parameters)
+      } else if keyword == "define" {
+        var body = List<Text>()
+        while line.skip_to_token() is not none { body.push(tokens.next_token(edit line)) }
+        is_sure = open.is_empty() and not has_parameters
+        found.by_name[name] = Macro {
+          at: directive.at,
+          has_parameters,
+          body: if is_sure { body } else { none },
+        }
+      }
+    }
+
+    if (keyword.starts_with("el") or keyword == "endif") and open.pop() is some(ended) {
+      found.branch_ends[ended] = directive.at
+    }
+
+    if keyword.starts_with("el") or keyword.starts_with("if") {
+      open.push(found.branch_ends.size)
+      found.branch_ends.push(none)
+    }
+
+    found.stretches.push(Stretch { start: directive.at, branch: open.last() })
+  }
+
+  found
+}
+
+// Returns where the branch of an #if ends, if a token is in one.
+pub fn Macros.branch_end(self, position: Size) -> Size? {
+  stretch = @stretches[@stretches.partition_point(each => each.start <= position) - 1]
+  @branch_ends[try stretch.branch]
+}
+
+// Returns the macro that a name may stand for, if no parenthesis follows it.
+pub fn Macros.plain(self, name: Str, position: Size) -> read Macro? {
+  found = try @by_name.get(name)
+  if found.at <= position and not found.has_parameters { found } else { none }
+}

@@ -1,0 +1,70 @@
+// What a source's names mean, as far as its macros let that be known.
+part of reader
+
+fn Reader.meaning(self, name: Str) -> names.Meaning? {
+  if @macros.plain(name, @at) is some(macro) {
+    if macro.body is some(body) and @body_meaning(body) is some(found) { return found }
+    if @scope.spare_names.has(name) { return :type_name(@unknown) }
+  }
+
+  @names.meaning(@scope, name, @at, @unknown)
+}
+
+// A macro is only understood if it's a number, or a type such as `unsigned int`.
+fn Reader.body_meaning(self, body: [Text]) -> names.Meaning? {
+  if body is [digits] | ["(", digits, ")"]
+      and integers.literal(digits, @scope.layout.target) is some(number) {
+    return :constant(number)
+  }
+
+  if body.is_empty() { return none }
+  for at, word in body {
+    if not declarations.continues_type(body[..at], word) { return none }
+  }
+
+  :type_name(try @scope.named_type(declarations.arithmetic_name(body)))
+}
+
+fn Reader.add_name(edit self, name: Str, take meaning: names.Meaning, at: Size) {
+  if names.first_file_meaning(@scope, name) is some(:type_name(named))
+      and @is_record(named.id)
+      and @scope.layout.types[named.id].name == name {
+    @record_names.push_unique(name)
+  }
+
+  @names.declare(Entry { name, meaning, at, branch_end: @macros.branch_end(at) })
+}
+
+// Returns the words that a path could have.
+fn path_words(table: layout.Layout) -> Set<Text> {
+  var words = Set.of(table.members.filter_map(member => member.name))
+  for each in table.types {
+    if each.shape is :record(_) { words.add(last_word(each.name)) }
+  }
+
+  words
+}
+
+// Returns those that would mean something else here.
+fn Reader.hidden_words(self) -> List<Text> {
+  var words = @member_macros.filter(word => @macros.plain(word, @at) is not none)
+  for name in @record_names {
+    if @meaning(name) != names.first_file_meaning(@scope, name) { words.push(last_word(name)) }
+  }
+
+  words
+}
+
+fn last_word(name: Str) -> Str { name.cut_last(' ').1 else name }
+
+// Returns a cast to a marked pointer's type, which holds even if that type's name is now hidden.
+fn Reader.marked_cast(self, name: Str, variable: names.Variable, declared_at: Size) -> Text {
+  if variable.cast is some(cast)
+      and not (cast.type_name is some(used)
+        and @names.entry(used) is some(entry)
+        and entry.at >= declared_at) {
+    return cast.text
+  }
+
+  "(__typeof__({name}))"
+}
