@@ -149,6 +149,7 @@ fn Reader.read_parameter_list(edit self) {
 
 fn Reader.read_specifiers(edit self) -> Specifiers {
   var found = Specifiers {}, level = Level {}, arithmetic = List<Text>(), is_changed = false
+  var may_change_width = false
   while @is_name(@at) {
     word = copy @next()
     has_type = found.named is not none or not arithmetic.is_empty()
@@ -191,6 +192,7 @@ fn Reader.read_specifiers(edit self) -> Specifiers {
       (found.named, found.type_name) = (named, word)
     } else if @is_extra_word(has_type) or (not has_type and found.is_plain and not @is_declared()) {
       found.is_plain = false
+      may_change_width = may_change_width or not word.starts_with("__") or word.starts_with("__int")
     } else {
       break
     }
@@ -199,7 +201,11 @@ fn Reader.read_specifiers(edit self) -> Specifiers {
     @at += 1
   }
 
-  if not arithmetic.is_empty() { found.named = @arithmetic_type(arithmetic) }
+  // In `unsigned INT64`, the word that isn't known is a macro.
+  if not arithmetic.is_empty() and not may_change_width {
+    found.named = @arithmetic_type(arithmetic)
+  }
+
   named = if is_changed { @unknown } else { found.named else @unknown }
   found.named = Qualified { id: named.id, qualifiers: named.qualifiers.plus(level) }
   found
@@ -397,7 +403,9 @@ fn Reader.type_of(edit self, specifiers: Specifiers, declarator: Declarator) -> 
         found.qualifiers = found.qualifiers.of_pointer(level)
         @scope.layout.pointer_to(found.id)
       }
-      :function(parameters, _) => @scope.function_of(found.id, parameters)
+      // A word such as __fastcall makes it another type.
+      :function(parameters, _) =>
+        @scope.function_of(found.id, if declarator.is_plain { parameters } else { none })
       :array(count) if @scope.layout.is_complete(found.id) => @scope.layout.array_of(
         found.id, count,
       ) catch _ {

@@ -98,6 +98,7 @@ test "an access that's left is reported, and those inside it are replaced" {
     ),
     ("*(volatile int *)c", "left as it is: it's volatile"),
     ("*(FOO *)c", "left as it is: the width of its type isn't known"),
+    ("*(unsigned INT64 *)c", "left as it is: the width of its type isn't known"),
     ("*(PINT)(a + 4)", "left as it is: its address can't be read as one base plus an offset"),
     ("*(int *)((int)c + 4)", "left as it is: its address can't be read as one base plus an offset"),
     (
@@ -199,6 +200,7 @@ test "an access keeps its cast where the field alone wouldn't do the same" {
     ("((char **)q)[1], ((const char **)q)[1]", "*(char **)&q->name, q->name"),
     ("((char **)q)[1][1] = ((char **)q)[1][2]", "*(char *)&q->name[1] = q->name[2]"),
     ("((void (**)())q)[2](), (*((void (**)())q)[2])(1)", "q->run(), (**(void (**)())&q->run)(1)"),
+    ("((void (__fastcall **)(void))q)[2]()", "(*(void (__fastcall **)(void))&q->run)()"),
     ("&((long long *)m)[1] - (long long *)s", "&*(long long *)&m->count - (long long *)s"),
   ] {
     expect in_function(body) == wanted
