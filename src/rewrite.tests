@@ -1,4 +1,8 @@
+import sim
+import ./accesses
 import ./declarations
+import ./plans { Plans }
+import ./questions
 
 const records = `
   struct buf { char *data; int len, cap; };
@@ -251,4 +255,147 @@ test "a path doesn't use a name that's hidden" {
   ] {
     expect in_function("{before}{access}") == "{before}{wanted}"
   }
+}
+
+// Returns accesses through two bases, one on each line, which a list and a source read alike.
+fn typed_accesses(models: [plans.Model]) -> List<Text> {
+  var pool = questions.in_places(models) + questions.in_elements(models[0], 8), lines = List<Text>()
+  while lines.size < 16 and not pool.is_empty() {
+    question = pool.swap_remove(Sim.below(pool.size))
+    cast: Text = question.cast else "char[{question.width else 1}]"
+    pointer = if cast.has('[') { cast.replace("[", " (*)[") } else { "{cast} *" }
+    base = if Sim.below(4) == 0 { "q" } else { "p" }
+    lines.push("*({pointer})((char *){base} + {question.offset.text()})")
+  }
+
+  lines
+}
+
+type Near = Int where 0 <= it <= 9
+
+test "an access is replaced by a list's one best field, or else has its entry" (
+  shapes: Plans,
+  near: Near,
+) {
+  made = plans.build(shapes)
+  models = made.models[Sim.below(shapes.size)..]
+  (start, lines) = ("{models[0].name} *p, *q; {questions.variables}\n", typed_accesses(models))
+  options = report.Options { show_all: false, near }
+  var names = declarations.parse(made.source)
+  done = rewrite(copy names, "{start}{lines.join("\n;")}", options)
+  output = done.output.utf8_lossy()
+  list_text = "{start}{lines.join("\n")}"
+  list = accesses.parse(edit names, list_text)
+  var left = List<Text>(), at = 0
+  _ = report.write_all(names, list, options, bytes => {
+    entry = bytes.utf8_lossy()
+    (best, reason) = (entry.lines()[1], entry.lines().get(2) else "")
+    line = output.lines()[at + 1].trim_prefix(";")
+    if best.strip_prefix("  1. ") is some(path) and not path.starts_with("(char *)") {
+      expect reason.contains("the right width")
+      expect line == path or line == "{lines[at].cut_text("((char").0}&{path}"
+    } else {
+      expect line == lines[at]
+      left.push(entry)
+    }
+
+    at += 1
+  })
+
+  expect done.left == left
+}
+
+const pieces: List<Text> = [
+  "*(int *)",
+  "*(long *)",
+  "(char **)",
+  "(long)",
+  "(FOO)",
+  "(int (*)[2])",
+  "c",
+  "p",
+  "a",
+  "i",
+  "4",
+  "8",
+  "0",
+  "+",
+  "-",
+  "*",
+  "&",
+  "=",
+  "++",
+  "?",
+  ":",
+  ",",
+  ";",
+  "->peer",
+  ".fd",
+  "sizeof",
+  "typeof",
+  "@",
+  "<",
+  "'x'",
+  "int",
+  "FOO",
+  "struct",
+  "conn",
+  "enum",
+  "const",
+  "typedef",
+  "__attribute__",
+  "asm",
+  "for",
+  "if",
+  "else",
+  "do",
+  "case",
+  "\n#if A\n",
+  "\n#else\n",
+  "\n#define a 1\n",
+  "/* points to struct conn */",
+  "(",
+  "(",
+  "(",
+  "[",
+  "\{",
+  ")",
+  ")",
+  ")",
+  ")",
+  ")",
+]
+
+// Any closing bracket stands for the one that's due.
+fn jumble(picks: [u8]) -> Text {
+  var text = "", due = List<Text>()
+  for pick in picks {
+    piece = pieces[Int(pick) % pieces.size]
+    if piece == ")" {
+      text.add(due.pop() else "")
+      continue
+    }
+
+    text.add("{piece} ")
+    if piece is "(" | "[" | "\{" {
+      due.push(if piece == "(" { ")" } else if piece == "[" { "]" } else { "}" })
+    }
+  }
+
+  text + due.reversed().join("")
+}
+
+test "any tokens with balanced brackets pass through, unless a mark is wrong" (picks: List<u8>) {
+  start = "struct conn *c; int *p /* points to struct conn */; long a /* points to struct conn */;"
+  file = "{start} {jumble(picks)}"
+  done = rewrite(declarations.parse(records), file, report.Options {
+    show_all: true,
+    near: 8,
+  }) catch e {
+    expect e.message.contains("can't be a base") or e.message.contains("isn't a known record")
+    return
+  }
+
+  expect done.output.starts_with(start)
+  _ = sources.read(done.output)
 }

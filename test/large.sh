@@ -1,5 +1,6 @@
 #!/bin/sh
-# Runs the built program on a million accesses, and on a link that 2,000 records hold.
+# Runs the built program on a million accesses, and on a link that 2,000 records hold. Then it
+# rewrites 200,000 accesses, and a chain of 2,000 pointers.
 set -eu
 
 awk 'BEGIN {
@@ -23,3 +24,23 @@ awk 'BEGIN {
 }' > back
 "$PROGRAM" records.h back > out
 test "$(grep -c '^  1\. container_of(p, struct r[0-9]*, link)->id$' out)" = 200
+
+awk 'BEGIN {
+  for (f = 0; f < 1000; f++) {
+    printf "void f%d(long s /* points to struct scene */) {\n", f
+    for (k = 0; k < 200; k++) printf "  *(int *)(s + %d) = 0;\n", 40 * k + 20
+    print "}"
+  }
+}' > many.c
+"$PROGRAM" --rewrite records.h many.c > out
+test "$(grep -c '^  ((struct scene \*)s)->items\[[0-9]*\]\.half\[1\] = 0;$' out)" = 200000
+
+awk 'BEGIN {
+  printf "struct link *p; long last = "
+  for (k = 0; k < 2000; k++) printf "*(long *)("
+  printf "(long)p"
+  for (k = 0; k < 2000; k++) printf " + 8)"
+  print ";"
+}' > chain.c
+"$PROGRAM" --rewrite records.h chain.c > out
+test "$(sed 's/->prev//g' out)" = 'struct link *p; long last = *(long *)&p;'
