@@ -67,6 +67,7 @@ test meaning_of_c {
   "char *const *c /* points to point */;"           => "char ** to point as (char *const *)"
   "int (*c /* points to point */)[2];"              => "int[2] * to point"
   "extern long c /* points to point */; long c;"    => "long to point as (long)"
+  "long c@<rdi> /* points to point */;"             => "long to point as (long)"
   "long c; /* points to nothing */"                 => "long"
   "\nlong c /* points to struct con */;"            => "2: \"struct con\" isn't a known record"
   "f(long c /* points to struct opaque */) \{}"     => "1: \"struct opaque\" isn't a known record"

@@ -16,6 +16,7 @@ type Derivation = pointer(Level) | array(count: Int?) | function(Parameters, Lis
 // The derivations go from the name outward.
 data Declarator {
   name: Size? = none,
+  mark: Text? = none,
   derivations: List<Derivation> = [],
   is_plain: Bool = true,
   is_changed: Bool = false,  // An attribute makes it some other type.
@@ -321,7 +322,7 @@ fn Reader.read_declarator(edit self, edit found: Declarator) {
   }
 
   if @is_name(@at) {
-    found.name = @at
+    (found.name, found.mark) = (@at, @source.mark(@at))
     @at += 1
   } else if @next() == "("
       and not is_type_keyword(@source.at(@at + 1))
@@ -353,6 +354,7 @@ fn Reader.read_suffixes(edit self, edit found: Declarator) {
     } else if @next() == "@" and @source.at(@at + 1) == "<" {
       // IDA gives a register, as in a1@<rdi>.
       while not @is_at_end() and not @eat(">") { @at = @source.after(@at) }
+      found.mark = found.mark else @source.mark(@at - 1)
     } else if is_attribute(@next()) {
       found.is_changed = @skip_attribute() or found.is_changed
     } else {
@@ -422,7 +424,7 @@ fn Reader.declare(edit self, specifiers: Specifiers, declarator: Declarator, dec
   at = declarator.name else return
   name = copy @source.at(at)
   var variable = names.Variable { declared }
-  if @source.mark(at) is some(record) {
+  if declarator.mark is some(record) {
     variable.pointee =
       @marked_pointee(at, record, if specifiers.is_typedef { @unknown } else { declared })
     variable.cast = cast_for(specifiers, declarator)
