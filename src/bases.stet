@@ -35,13 +35,33 @@ pub type Accesses {
 pub fn resolve(edit scope: Scope, source: Source, body: Body, near: Size) -> Accesses {
   from source, body
 
+  // Whether a * through a load is an access depends on that load's neighbors. So each is counted as
+  // one at first. If some aren't, they're left out, unless that would change which ones are.
+  assumed = body.sites.map(site => site.spelling is :access(_))
+  first = resolve_among(edit scope, source, body, near, assumed)
+  found = first.outcomes.map(outcome => outcome is not :no_access)
+  if found == assumed { return first }
+  second = resolve_among(edit scope, source, body, near, found)
+  if second.outcomes.map(outcome => outcome is not :no_access) == found { second } else { first }
+}
+
+// `is_counted` says which sites have a place among the neighbors.
+fn resolve_among(
+  edit scope: Scope,
+  source: Source,
+  body: Body,
+  near: Size,
+  is_counted: [Bool],
+) -> Accesses {
+  from source, body
+
   var all = Accesses {
     source,
     body,
     near,
     outcomes: List.filled(body.sites.size, Outcome.no_access),
     is_address_part: body.parts_of_addresses(),
-    places: places_of(body.sites),
+    places: places_of(body.sites, is_counted),
     witnesses: List.filled(body.sites.size, none),
     pointers: List.filled(body.sites.size, none),
   }
@@ -84,9 +104,9 @@ fn users_of(body: Body) -> List<List<Size>> {
   users
 }
 
-fn places_of(list: [Site]) -> List<Size> {
+fn places_of(list: [Site], is_counted: [Bool]) -> List<Size> {
   var places = List.filled(list.size, Size(0))
-  var in_order = List.filled_by(list.size, at => at).filter(at => list[at].spelling is :access(_))
+  var in_order = List.filled_by(list.size, at => at).filter(at => is_counted[at])
   in_order.sort_by(at => list[at].span.start)
   for place, at in in_order { places[at] = place }
   places

@@ -125,6 +125,9 @@ test "neighbors go by source order, within one function" {
   left_in = "long g /* points to struct conn */; struct buf *b; void f() \{"
   expect rewritten("{left_in} {code} {why} }", near: 1).left.is_empty()
   expect rewritten("{left_in} {code} *(long *)b; {why} }", near: 1).left.size == 1
+  through_len = "*(int *)*(long *)((char *)b + 8);"
+  expect rewritten("{left_in} {code} {through_len} {why} }", near: 2).left.size == 1
+  expect rewritten("{left_in} {code} {through_len} {why} }", near: 1).left.size == 2
   expect rewritten("{left_in} {code} } void h() \{ {why} }").left.size == 1
   expect rewritten("{left_in} {code} long g /* points to struct conn */; {why} }").left.size == 1
 }
