@@ -304,3 +304,9 @@ pub spec fn offers(found: [Reading], way_out: [MemberId], steps: [Step], fit: Fi
   lists(found, way_out, steps, fit)
     or (fit is some(:overrun) and any other in found { other.fit is :exact | :part })
 }
+
+// Whether a path ends at something that C can name: an element, or a member that has a name.
+pub spec fn ends_in_name(layout: Layout, steps: [Step]) -> Bool {
+  some(:member(id)) = steps.last() else return true
+  layout.members.get(Int(id)) is some(member) and member.name is not none
+}

@@ -1,6 +1,7 @@
 // Puts the readings of an access in order.
 import ./accesses { Access }
 import ./layout { Layout, TypeId }
+import ./meaning
 import ./readings { Fit, Reading }
 
 // Lower is better. Each field only breaks a tie in those above it.
@@ -186,15 +187,18 @@ pub fn best_count(ranked: [Candidate]) -> Size {
 pub fn choice(layout: Layout, ranked: [Candidate]) -> read Reading? {
   proved require is_ranked(ranked)
 
-  // It's the best, it's of the right width, and no other is as good.
+  // It's the best, it's a named field of the right width, and no other is as good.
   claim if result is some(reading) {
     reading == ranked[0].reading
       and reading.fit is :exact
+      and meaning.ends_in_name(layout, reading.steps)
       and every at in 1..ranked.size { ranked[at].score != ranked[0].score }
   }
 
   // A field that's better than every other reading is chosen.
-  claim if ranked.first() is some(best) and best.reading.is_field(layout) {
+  claim if ranked.first() is some(best)
+      and best.reading.fit is :exact
+      and meaning.ends_in_name(layout, best.reading.steps) {
     result is not none or any at in 1..ranked.size { ranked[at].score == best.score }
   }
 

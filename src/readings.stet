@@ -2,6 +2,7 @@
 import ./accesses { Access }
 import ./layout { Layout, MemberId, TypeId }
 import ./linear { Linear }
+import ./meaning
 import ./scope { Scope }
 
 pub type Step = member(MemberId) | element(of: TypeId, index: Linear)
@@ -74,7 +75,7 @@ fn Reading.pointer_text(self, scope: Scope, access: Access) -> Text {
 
 // Whether it's a named field or an element, of the right width.
 pub fn Reading.is_field(self, layout: Layout) -> Bool {
-  claim if result { @fit is :exact }
+  claim result == (@fit is :exact and meaning.ends_in_name(layout, @steps))
 
   @fit is :exact
     and not (@steps.last() is some(:member(last)) and layout.members[last].name is none)

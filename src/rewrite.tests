@@ -356,7 +356,7 @@ const pieces: List<Text> = [
   "\n#if A\n",
   "\n#else\n",
   "\n#define a 1\n",
-  "/* points to struct conn */",
+  "x /* points to struct conn */",
   "(",
   "(",
   "(",
