@@ -116,7 +116,10 @@ fn Reader.dereference(edit self, span: Span, take pointer: Value) -> Value {
   var place = Place { declared: accessed, address: pointer.sum, origins: pointer.origins }
   if pointer.named is some(named) and @is_named_already(named, accessed) {
     var value = @load_named(span, named, place, pointer.problem)
-    if value.type_of is :pointer(_) { value.cast = pointer.cast.map(cast => loaded_cast(cast)) }
+    if value.type_of is :pointer(_) {
+      value.cast = pointer.cast.map(cast => @loaded_cast(cast, id))
+    }
+
     return value
   }
 
@@ -135,7 +138,7 @@ fn Reader.dereference(edit self, span: Span, take pointer: Value) -> Value {
   })
 
   var value = @load(span, :load(@body.sites.size - 1), place, pointer.problem)
-  if value.type_of is :pointer(_) { value.cast = loaded_cast(cast) }
+  if value.type_of is :pointer(_) { value.cast = @loaded_cast(cast, id) }
   value.site = @body.sites.size - 1
   if @scope.layout.types[id].shape is :array(_, _) { @note_written(value) }
   value
@@ -152,9 +155,10 @@ fn Reader.is_named_already(self, field: Named, accessed: Qualified) -> Bool {
 }
 
 // Given a cast to a pointer to a pointer or an array, returns a cast to the value that's loaded.
-fn loaded_cast(cast: Str) -> Text {
-  if cast.strip_suffix("*)") is some(rest) and not cast.has('/') {
-    if rest.trim_end().ends_with("*") { return "{rest.trim_end()})" }
+fn Reader.loaded_cast(self, cast: Str, loaded: TypeId) -> Text {
+  is_pointer = @scope.layout.pointee(loaded) is not none
+  if is_pointer and not cast.contains("//") and cast.strip_suffix("*)") is some(rest) {
+    return "{rest.trim_end()})"
   }
 
   "(__typeof__(&**{cast}0))"

@@ -246,12 +246,17 @@ fn Writer.set_apart(self, span: Span, text: Str) -> Text {
   }
 
   (start, end) = @source.offsets(span)
-  before = if joins(@source.text.get(start - 1), text[0]) { " " } else { "" }
-  after = if joins(text[text.size - 1], @source.text.get(end)) { " " } else { "" }
+  follows_token = span.start > 0 and @source.offsets(Span { start: 0, end: span.start }).1 == start
+  before = if follows_token and joins(@source.text[start - 1], text[0]) { " " } else { "" }
+  after = if @source.text.get(end) is some(next) and joins(text[text.size - 1], next) {
+    " "
+  } else {
+    ""
+  }
+
   "{before}{text}{after}"
 }
 
-fn joins(first: u8?, second: u8?) -> Bool {
-  (some(a), some(b)) = (first, second) else return false
+fn joins(a: u8, b: u8) -> Bool {
   (sources.is_word_byte(a) and sources.is_word_byte(b)) or (a == '/' and b == '*')
 }

@@ -402,3 +402,9 @@ test "any tokens with balanced brackets pass through, unless a mark is wrong" (p
   expect done.output.starts_with(start)
   _ = sources.read(done.output)
 }
+
+test in_function {
+  "/**/*(uint *)c"                => "/**/*(uint *)&c->fd"
+  "typedef uint *P; *((P *)c)[1]" => "typedef uint *P; *(P)&c->peer->id"
+  "(*(uint (*)[2])c)[0]"          => "*(__typeof__(&**(uint (*)[2])0))&c->fd"
+}
