@@ -75,10 +75,25 @@
   one that's added just once, or else the one of those that isn't cast to an integer.
 
 ## Other rules of `--rewrite`
-- A mark is a `/* */` comment that starts with `points to`, right after a declared name. Anywhere else it's
-  only a comment. A path names the record as a list would, even if the mark gives a typedef of it.
+- A mark is a `/* */` comment that starts with `points to`, right after a declared name or IDA's `@<rdi>`.
+  Anywhere else it's only a comment. One on a typedef, a function or a variable of unknown type is refused.
+  A path names the record as a list would, even if the mark gives a typedef of it.
+- The first file's variables aren't known in the source. A record that's defined in a block hides the one
+  of that name.
+- Statements can be outside any function. Those between two functions are each other's neighbors.
+- An address can have a list's operators, members, subscripts, `&` and characters. One with `?:`, `~`, a
+  comparison or a comma can't be read, and nor can `(f)(x)` or `(f)*x` if `f` isn't declared.
+- Unsigned `-k` and `k + 0xffffffff` are meant to wrap, so each is an index of its own.
+- An operand of unknown type keeps any cast to an integer, and otherwise gets `(long)` as an unsigned one does.
+- `*(_DWORD *)&c->rate`, whose field is named and of the right width, isn't an access.
+- In `*(int *)&p[1]`, the inner access says nothing to its neighbors, and isn't reported if the outer one
+  is replaced.
 - An access to a `const` field, or through a pointer to `const`, keeps its cast where it could be written
   to. One to a `volatile` field always does. Pointers to differently qualified types are different types.
+- The cast also stays where C would refuse the field alone: for a `long long *` that's subtracted and a
+  field that's a `long`, or a function that has `()` and is given arguments.
+- A type that has no short spelling, such as that of a marked pointer to an array, is kept by `__typeof__`.
 - A replacement gets a space or parentheses where it would otherwise join what's beside it.
-- An access through a cast to an unknown type is left and reported, unless it loads a pointer.
+- An access through a cast to an unknown type is left and reported, unless it loads a pointer. So is one that
+  has a directive in it, or whose path needs a name that a macro or a declaration hides.
 - Reading a `volatile` variable is a side effect.

@@ -1,7 +1,8 @@
 # fieldpath
 
 Rewrites raw address arithmetic as named field and array accesses. Give it your C records and a list
-of accesses, and it prints the best readings of each one, with reasons.
+of accesses, and it prints the best readings of each one, with reasons. Or give it decompiled C, and
+it [rewrites the accesses in place](#rewriting-a-source).
 
     stet build -o tmp/fieldpath
     tmp/fieldpath example/scene.h example/accesses.txt
@@ -38,11 +39,12 @@ prints
 
 | Option | What it does |
 |-|-|
+| `--rewrite` | Takes C source in place of a list, and prints it with its accesses replaced |
 | `-a`, `--all` | Shows the lower ranks too |
 | `--near N` | Weighs N accesses on each side of one. It's 8 by default, and 0 turns that off |
 | `--target i386` | Lays records out for 32-bit x86, in place of x86-64 |
 
-It exits with 1 if an access has no reading, and with 2 if the input can't be read.
+It exits with 1 if an access has no reading or isn't replaced, and with 2 if the input can't be read.
 
 ## What it reads
 **The records** are C: structs, unions, enums, typedefs, arrays, flexible arrays, anonymous members,
@@ -78,6 +80,68 @@ it. There are three limits:
 - A signed index is taken not to overflow.
 
 A float or a pointer that's cast to an integer for an index keeps its cast, as in `p[(long)f]`.
+
+## Rewriting a source
+    tmp/fieldpath --rewrite example/scene.h example/decompiled.c
+
+turns
+
+    int __fastcall sub_401000(__int64 a1 /* points to struct scene */, int a2)
+    {
+      *(_DWORD *)(a1 + 40LL * a2 + 16) = 1065353216;
+      *(_WORD *)(a1 + 40LL * a2 + 20) = 12;
+      return *(int *)(a1 + 40LL * *(long *)a1 - 28);
+    }
+
+into
+
+    int __fastcall sub_401000(__int64 a1 /* points to struct scene */, int a2)
+    {
+      *(_DWORD *)&((struct scene *)a1)->shapes[a2].ball.radius = 1065353216;
+      *(_WORD *)&((struct scene *)a1)->shapes[a2].ball.slices = 12;
+      return ((struct scene *)a1)->shapes[((struct scene *)a1)->frame - 1].id;
+    }
+
+Every other byte is kept, and comments, strings and directives are never rewritten. A path through an
+enclosing record needs this macro:
+
+    #include <stddef.h>
+    #define container_of(ptr, type, member) ((type *)((char *)(ptr) - offsetof(type, member)))
+
+The source means what C says, so `c + 1` steps by a whole record, and declarations follow C's scopes.
+**A base** is one of these:
+- A variable or a parameter that points to a record of the first file.
+- A pointer or a pointer-wide integer with a mark right after its declared name, as `a1` has above.
+- A load whose one best reading is a pointer field, if what that points to has a layout. So
+  `*(short *)(*(long *)((char *)c + 8) + 4)` can become `c->peer->port`.
+
+**An access** is a `*` or a subscript at a base plus an offset, through a pointer cast or a marked
+pointer. It's replaced if it has one best reading, and that's a named field or element of the right
+width. Readings rank as in a list, and neighbors go by source order, within one function. The cast stays
+unless the field has the access's type. Integers of one width and sign are one type, except `_Bool`.
+
+**Any other access is left,** and so is one that's `volatile`, or whose address has a call, a side effect
+or something else that can't be read. Each is reported on standard error, by its line, and the accesses
+inside it are still replaced. Other C that isn't understood passes through. Unbalanced brackets, an
+unclosed comment or quote, or a wrong mark stop the run before anything is printed.
+
+**If your source compiles, the rewritten one compiles and does the same,** within these limits:
+- The source has to be compiled with the first file's records and typedefs, for the same target, and with
+  `container_of` if a path uses it. If it defines one of them outside a function, that's taken to be the same.
+- An access's own arithmetic is taken not to wrap, and a signed index not to overflow.
+- A variable that the source doesn't declare is taken for a `long`, and is no base.
+- Macros aren't expanded, and included files aren't read. An access is left if it depends on one of the
+  source's own macros that isn't a plain number or an integer type, or on which branch of an `#if`
+  declares a name. But nothing is known of a macro that declares a variable, adds to a type, quotes its
+  argument or comes from another file, or of an `#if` that splits a declaration. Nor are trigraphs and
+  digraphs read. For those, pass the source through `cc -E -P -C` first.
+- An access that's on several lines becomes one, so `__LINE__` changes after it. `_Generic` can tell apart
+  two integers of one width and sign, and so can a pointer that's given a field's address.
+- Like the decompiler's own code, it needs `-fno-strict-aliasing`. An index may also go past its array
+  where the address did, so don't let the optimizer assume that it doesn't.
+
+200,000 accesses take about 2 seconds, and a million take 7 seconds and 2.5 GB. A chain of 10,000 pointers
+works, but one of 30,000 is too deep, and exits with 101.
 
 ## How it chooses
 An array is ruled out if a variable's stride doesn't fit it, or the offset is too far outside it.
@@ -134,6 +198,11 @@ Proved:
   the same rank just if they score the same. Nearby accesses change no other part of a score.
 - **The ties.** An access's entry is made from just the readings that were found for it. It has all
   of those that tie for first place, and the others just with `--all`.
+- **A rewrite's choice.** The reading that's chosen from an access's ranked readings is the best, is a named
+  field or element of the right width, and ties with no other. If there's such a reading, it's chosen. An
+  entry for an access that's left has its ties, as above.
+- **A rewrite's other bytes.** Given the ranges to replace, the output is the file with just those
+  replaced. Finding the ranges is only tested.
 - Adding, subtracting, multiplying and shifting left keep the value of a sum that has variables, as
   it's being read. A signed sum, difference or product of two constants is exact.
 
@@ -147,6 +216,11 @@ Only tested:
   pointers are of a cast's type. On x86-64, paths whose operands are signed and unsigned, of each width,
   are run beside their accesses, and GCC says which operands need `(long)`. This test is skipped where
   there's no GCC for x86.
+- **Rewriting, against GCC** on x86-64: random functions do the same before and after, the rest of each
+  line is kept, and an access that's left is reported. They have marks, chains of pointers, unions, `const`,
+  `volatile`, inner scopes, and indexes that are unsigned, floats, pointers, loads or of unknown types.
+- **Rewriting, against a list** of the same accesses, on generated records: that the same field is chosen,
+  or the same entry is given.
 - **Against a model** that tries every field of generated records, up to three out from the base: that
   there are no other readings and no repeats, and that whole records, whole arrays and indexes that
   start out of bounds, such as `b[i - 1]` and `counts[c - 97]`, are found. It also gives each reading's
@@ -154,5 +228,6 @@ Only tested:
   packing, anonymous members, unnamed records and flexible arrays, and its bases may be scalars or
   `void`.
 - **Against a second model,** which compares readings in pairs: the scores for nearby accesses.
-- **By examples:** which input is refused, the wording of the reasons, and that odd input doesn't
-  crash it. Overflow and lookups by id are checked as it runs, so a slip there stops it.
+- **By examples:** which input is refused, the wording of the reasons, the rest of reading a source,
+  rewriting for i386, and that odd input doesn't crash it.
+  Overflow and lookups by id are checked as it runs, so a slip there stops it.
