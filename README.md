@@ -229,5 +229,5 @@ Only tested:
   `void`.
 - **Against a second model,** which compares readings in pairs: the scores for nearby accesses.
 - **By examples:** which input is refused, the wording of the reasons, the rest of reading a source,
-  rewriting for i386, and that odd input doesn't crash it.
-  Overflow and lookups by id are checked as it runs, so a slip there stops it.
+  rewriting for i386, and that odd input doesn't crash it. Overflow and lookups by id are checked as it
+  runs, so a slip there stops it.

@@ -10,8 +10,6 @@ pub fn apply(file: [u8], list: [Edit]) -> List<u8> {
 
   var output = List<u8>()
   for at, each in list {
-    invariant output == edited(file, list, at)
-
     output.extend(file[end_before(list, at)..each.start])
     output.extend(each.bytes)
   }

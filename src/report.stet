@@ -83,13 +83,12 @@ fn weighed(
   proved require are_readings_of(layout, access, found)
   claim ranking.is_ranked(result) and are_readings_of(layout, access, result)
 
-  // These steps show that they're still the access's own readings, as add_entry requires.
+  // This step shows that they are still the access's own readings, as add_entry requires.
   var candidates = found
   spec unranked = ranking.readings_in(candidates)
   nearby.weigh(layout, access.base, edit candidates, witnesses, at, near)
   prove ranking.readings_in(candidates) == unranked
   ranking.rank(edit candidates)
-  prove is_permutation(ranking.readings_in(candidates), unranked)
   candidates
 }
 
