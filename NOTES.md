@@ -66,7 +66,8 @@
 - An enum that needs more than 32 bits or can't be worked out, and a typedef or an enum whose attributes
   change its layout, are refused only where their layout is needed. Other C that can't be read, such as
   `~` or `?:` in a count, or an attribute inside a declarator, stops the run even if nothing uses it.
-- A type, an offset or a width above 2^48 bytes is refused, and so is syntax that nests over 256 deep.
+- A type, an offset or a width above 2^48 bytes is refused, and so is syntax that nests over 256 deep
+  in the records or a list.
 - A mistake anywhere in the records or a list stops the run before anything is printed.
 - `byte`, `uint` and the like stop being types where a typedef, a constant or a variable takes the name.
   If a list has one as an undeclared index, it's a type nowhere in that list. Otherwise `(byte)-1` and
