@@ -1,10 +1,14 @@
 # Notes
 
 ## Open questions
-- Should a comment inside a replaced access be kept? It goes with the access, unless it's inside an
-  operand of an index or a cast that stays.
-- Is `c->peer`, where the source already names it, a load that can be a base? It's taken for one, so
-  `*(short *)((char *)c->peer + 4)` becomes `c->peer->port`.
+- A write was to lose its cast whatever its sign, but where that could change what the source does, rule 8
+  wins and the cast stays. That's for `/=`, `%=` and `>>=`, a float on the right, a write whose value is
+  used, `_Bool`, and signed overflow. Is that wanted?
+- Signed overflow is the common one. `++*(_DWORD *)&c->n` wraps, but `++c->n` on an `int` is undefined at
+  INT_MAX, and `gcc -O2` acts on that. So `++`, `--`, `+=`, `-=` and `*=` keep the cast on a signed `int` or
+  `long`. Can the source be taken to be built with `-fwrapv`? Then those casts could go.
+- Is it right to take a function that the source doesn't declare to return an integer, as an undeclared
+  variable is taken for one? Otherwise `c->n = sub_402000(c)` would have to keep its cast.
 
 ## Rules that must always hold
 1. Every path that I'm shown is at exactly the address that I wrote, whatever its indexes are. Within
@@ -93,6 +97,17 @@
   to. One to a `volatile` field always does. Pointers to differently qualified types are different types.
 - The cast also stays where C would refuse the field alone: for a `long long *` that's subtracted and a
   field that's a `long`, or a function that has `()` and is given arguments.
+- A write is the left side of `=` or of a compound assignment, or has `++` or `--`, in any parentheses. If
+  it and its field are integers of one width, it loses its cast unless the sign could change what it does.
+- A write's value isn't used if it's dropped, tested for zero, compared by `==` or `!=` with a constant from
+  0 to 127, or cast or assigned to an integer that's no wider. Any other use keeps the cast, even a `return`
+  or an argument. So does a statement that comes right after a macro, which may use its value.
+- What's written may be a float if its type isn't known, or if it's from a macro of the source that isn't
+  made of integers alone. C's own functions that return floats, such as `floor`, needn't be declared.
+- `<<=` on a signed field, and arithmetic that's done in a type wider than the field, are taken not to
+  overflow, since GCC only works out their low bits.
+- A write to or through a `_Bool` only loses its cast if it assigns the constant 0 or 1.
+- `c->peer`, where the source already names it, is a load that can be a base.
 - A type that has no short spelling, such as that of a marked pointer to an array, is kept by `__typeof__`.
 - A replacement gets a space or parentheses where it would otherwise join what's beside it.
 - An access through a cast to an unknown type is left and reported, unless it loads a pointer. So is one that
