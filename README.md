@@ -102,8 +102,9 @@ into
       return ((struct scene *)a1)->shapes[((struct scene *)a1)->frame - 1].id;
     }
 
-Every other byte is kept, and comments, strings and directives are never rewritten. A path through an
-enclosing record needs this macro:
+Every other byte is kept, and comments, strings and directives are never rewritten. A comment inside a
+replaced access goes with it, unless it's in an operand of an index or in a cast that stays. A path through
+an enclosing record needs this macro:
 
     #include <stddef.h>
     #define container_of(ptr, type, member) ((type *)((char *)(ptr) - offsetof(type, member)))
@@ -113,7 +114,8 @@ The source means what C says, so `c + 1` steps by a whole record, and declaratio
 - A variable or a parameter that points to a record of the first file.
 - A pointer or a pointer-wide integer with a mark right after its declared name, as `a1` has above.
 - A load whose one best reading is a pointer field, if what that points to has a layout. So
-  `*(short *)(*(long *)((char *)c + 8) + 4)` can become `c->peer->port`.
+  `*(short *)(*(long *)((char *)c + 8) + 4)` can become `c->peer->port`. A pointer field that the
+  source already names, as in `*(short *)((char *)c->peer + 4)`, is a base too.
 
 **An access** is a `*` or a subscript at a base plus an offset, through a pointer cast or a marked
 pointer. It's replaced if it has one best reading, and that's a named field or element of the right

@@ -139,6 +139,12 @@ test "every byte outside an access is kept" {
   expect done.output == concat([start, "c->ready[é]", end])
 }
 
+test "a comment inside an access goes with it, unless it's in a piece that's kept" {
+  expect in_function("*(int * /* a */)(/* b */ c) /* c */") == "c->fd /* c */"
+  expect in_function("((uint * /* a */)c)[5 /* b */ + (i /* c */ & 3)]")
+    == "*(uint * /* a */)&c->ready[i /* c */ & 3]"
+}
+
 test "a 32-bit target has 32-bit bases" {
   start = "f(int a /* points to struct conn */, uint k) \{"
   expect rewritten("{start} *(int *)(a + 4*k + 12); }", target: :i386).output.utf8_lossy()
