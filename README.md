@@ -98,7 +98,7 @@ into
     int __fastcall sub_401000(__int64 a1 /* points to struct scene */, int a2)
     {
       *(_DWORD *)&((struct scene *)a1)->shapes[a2].ball.radius = 1065353216;
-      *(_WORD *)&((struct scene *)a1)->shapes[a2].ball.slices = 12;
+      ((struct scene *)a1)->shapes[a2].ball.slices = 12;
       return ((struct scene *)a1)->shapes[((struct scene *)a1)->frame - 1].id;
     }
 

@@ -27,7 +27,7 @@ pub data Constant { value: i128, type_of: IntegerType } where type_of.holds(valu
 
 fn IntegerType.holds(self, value: i128) -> Bool { @lowest <= value <= @highest }
 
-fn IntegerType.is_signed(self) -> Bool { @lowest < 0 }
+pub fn IntegerType.is_signed(self) -> Bool { @lowest < 0 }
 
 // Returns the number that an integer of this size has, when it's given `value`.
 fn wrapped(value: i128, bytes: Int, is_signed: Bool) -> i128 {

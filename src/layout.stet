@@ -38,6 +38,11 @@ pub data Type {
   held_in: List<MemberId> = [],  // The members that are of this type, or are arrays of it
 }
 
+// An enum is an integer, and so are _Bool and a decompiler's placeholders.
+pub fn Type.is_integer(self) -> Bool { @shape is :scalar(:integer | :unknown) }
+
+pub fn Type.is_bool(self) -> Bool { @name == "_Bool" }
+
 // An anonymous struct or union has no name, and nor does a run of bit-fields.
 pub data Member {
   name: Text?,

@@ -629,3 +629,149 @@ test "the accesses inside one that's left are replaced" with scenarios {
       """
   })
 }
+
+const counters = `
+  struct peer { int id; short port; };
+  struct conn {
+    int fd;
+    unsigned flags;
+    struct peer *peer;
+    int n;
+    int ready[8];
+    float rate;
+    union { int code; int got; } u;
+    short seq;
+    char state;
+    long bytes;
+    char tag[4];
+  };
+  `
+
+test "IDA's stores to integer fields lose their casts" with scenarios {
+  input = """
+    void __fastcall sub_401000(__int64 a1 /* points to struct conn */, int a2)
+    \{
+      *(_DWORD *)(a1 + 16) = 0;
+      *(_BYTE *)(a1 + 62) = 3;
+      *(_QWORD *)(a1 + 64) = 0LL;
+      *(_DWORD *)(a1 + 4LL * a2 + 20) = a2;
+    }
+    """
+  with_records(counters, () => {
+    outcome = run_command("--rewrite r.h", input: "{input}\n")
+    expect outcome.exit_code == 0 and outcome.stderr == ""
+    expect outcome.stdout.strip_suffix("\n") == """
+      void __fastcall sub_401000(__int64 a1 /* points to struct conn */, int a2)
+      \{
+        ((struct conn *)a1)->n = 0;
+        ((struct conn *)a1)->state = 3;
+        ((struct conn *)a1)->bytes = 0LL;
+        ((struct conn *)a1)->ready[a2] = a2;
+      }
+      """
+  })
+}
+
+test "Ghidra's stores lose their casts, and so does a signed one" with scenarios {
+  input = """
+    void FUN_00101139(long param_1 /* points to struct conn */,int param_2)
+    \{
+      *(undefined4 *)(param_1 + 0x10) = 1;
+      *(int *)(param_1 + 4) = param_2;
+      *(undefined2 *)(*(long *)(param_1 + 8) + 4) = 0x50;
+    }
+    """
+  with_records(counters, () => {
+    outcome = run_command("--rewrite r.h", input: "{input}\n")
+    expect outcome.exit_code == 0 and outcome.stderr == ""
+    expect outcome.stdout.strip_suffix("\n") == """
+      void FUN_00101139(long param_1 /* points to struct conn */,int param_2)
+      \{
+        ((struct conn *)param_1)->n = 1;
+        ((struct conn *)param_1)->flags = param_2;
+        ((struct conn *)param_1)->peer->port = 0x50;
+      }
+      """
+  })
+}
+
+test "a compound assignment, a ++ and a -- lose their casts" with scenarios {
+  input = """
+    void step(struct conn *c)
+    \{
+      *(_DWORD *)((char *)c + 16) |= 4u;
+      *(uint *)c &= 0xff;
+      *(_WORD *)((char *)c + 60) += 2;
+      ++*(_WORD *)((char *)c + 60);
+      (*(_BYTE *)((char *)c + 62))--;
+    }
+    """
+  with_records(counters, () => {
+    outcome = run_command("--rewrite r.h", input: "{input}\n")
+    expect outcome.exit_code == 0 and outcome.stderr == ""
+    expect outcome.stdout.strip_suffix("\n") == """
+      void step(struct conn *c)
+      \{
+        c->n |= 4u;
+        c->fd &= 0xff;
+        c->seq += 2;
+        ++c->seq;
+        (c->state)--;
+      }
+      """
+  })
+}
+
+test "a read keeps its cast, and so does a write to a field that's no integer" with scenarios {
+  input = """
+    void reset(struct conn *c)
+    \{
+      *(_DWORD *)((char *)c + 52) = 1065353216;
+      *(_QWORD *)((char *)c + 8) = 0;
+      *(_DWORD *)((char *)c + 72) = 0;
+      *(_DWORD *)&c->n = 0;
+      *(_DWORD *)((char *)c + 16) = *(_DWORD *)c;
+    }
+    """
+  with_records(counters, () => {
+    outcome = run_command("--rewrite r.h", input: "{input}\n")
+    expect outcome.exit_code == 0 and outcome.stderr == ""
+    expect outcome.stdout.strip_suffix("\n") == """
+      void reset(struct conn *c)
+      \{
+        *(_DWORD *)&c->rate = 1065353216;
+        *(_QWORD *)&c->peer = 0;
+        *(_DWORD *)&c->tag = 0;
+        *(_DWORD *)&c->n = 0;
+        c->n = *(_DWORD *)&c->fd;
+      }
+      """
+  })
+}
+
+test "a store through a marked pointer loses its cast" with scenarios {
+  input = """
+    void start(_DWORD *a1 /* points to struct conn */, int a2)
+    \{
+      if ( a1[4] == 8 )
+        a1[4] = 0;
+      else
+        *a1 = a2;
+      a1[14] = 0;
+    }
+    """
+  with_records(counters, () => {
+    outcome = run_command("--rewrite r.h", input: "{input}\n")
+    expect outcome.exit_code == 1 and outcome.stderr.contains("equally")
+    expect outcome.stdout.strip_suffix("\n") == """
+      void start(_DWORD *a1 /* points to struct conn */, int a2)
+      \{
+        if ( *(_DWORD *)&((struct conn *)a1)->n == 8 )
+          ((struct conn *)a1)->n = 0;
+        else
+          ((struct conn *)a1)->fd = a2;
+        a1[14] = 0;
+      }
+      """
+  })
+}

@@ -1,5 +1,5 @@
 // Reads a source's statements. What it doesn't understand is passed over, a token at a time.
-part reader_declarations, reader_expressions, reader_names, reader_values
+part reader_declarations, reader_expressions, reader_names, reader_stores, reader_values
 
 import scan
 import ./declarations
@@ -13,6 +13,7 @@ import ./qualifiers { Level, Qualifiers }
 import ./scope { Parameters, Qualified, Scope }
 import ./sites { Body, Form, Operand, Problem, Site }
 import ./source { Source, Span }
+import ./stores { Given, Store }
 import ./value_types { ValueType }
 
 type Reader {
@@ -79,6 +80,7 @@ fn Reader.read_block(edit self) {
 
 // A statement that ends with another is read by going around again, so `else if` doesn't nest.
 fn Reader.read_statement(edit self) {
+  var may_be_used = false  // Its value may be, by a return or by a macro that comes before it.
   while not @is_at_end() {
     match @next() {
       "\{" => return @read_block()
@@ -93,7 +95,11 @@ fn Reader.read_statement(edit self) {
         @at += 1
         @read_statement()
       }
-      "else" | "return" | "__extension__" => @at += 1
+      "else" | "__extension__" => @at += 1
+      "return" => {
+        @at += 1
+        may_be_used = true
+      }
       "asm" | "__asm" | "__asm__" => {
         while @source.kind(@at) is :word { @at += 1 }
         if @next() == "(" { @read_targets() }
@@ -104,17 +110,24 @@ fn Reader.read_statement(edit self) {
         _ = @eat(":")
       }
       _ if @source.kind(@at) is :word and @source.at(@at + 1) == ":" => @at += 2
-      else => if @read_simple_statement() { return }
+      else => {
+        if @read_simple_statement(may_be_used) { return }
+        may_be_used = true
+      }
     }
   }
 }
 
 // Returns false if it has no semicolon, as where a macro starts a loop.
-fn Reader.read_simple_statement(edit self) -> Bool {
+fn Reader.read_simple_statement(edit self, may_be_used: Bool = false) -> Bool {
   if @eat(";") { return true }
   start = @at
   if @starts_declaration() and @read_declaration() { return true }
-  if @at == start { _ = @read_expression() }
+  if @at == start {
+    value = @read_expression()
+    if not may_be_used and @drops_value() { @note_use(value, bytes: 0) }
+  }
+
   if @at == start { @at += 1 }
   @eat(";")
 }

@@ -50,7 +50,7 @@ fn Reader.read_operation(edit self, start: Size, take left: Value) -> Value {
   if binding == conditional { return @read_choices(start) }
   right = @read_expression(if binding == assignment { binding } else { binding + 1 })
   span = @since(start)
-  if binding == assignment { return @changed(span, left, right.origins) }
+  if binding == assignment { return @changed(span, left, at, right) }
   if @source.at(at) == "," {
     return @opaque(Value { ..right, span, problem: :unreadable })
   }
@@ -74,14 +74,15 @@ fn Reader.read_choices(edit self, start: Size) -> Value {
   second = @read_expression(conditional)
   either = if first.cast is none and second.type_of is :pointer(_) { second } else { first }
   origins = first.origins + second.origins
-  @opaque(Value { ..either, span: @since(start), origins, problem: :unreadable })
-}
-
-// Returns the value of an assignment, a ++ or a --.
-fn Reader.changed(edit self, span: Span, take target: Value, assigned: [Size] = []) -> Value {
-  @note_written(target)
-  origins = target.origins + assigned
-  @opaque(Value { ..target, span, origins, problem: :side_effect })
+  given = stores.given_by_arithmetic(first.given, :plus, second.given)
+  @opaque(Value {
+    ..either,
+    span: @since(start),
+    origins,
+    problem: :unreadable,
+    given,
+    written: [],
+  })
 }
 
 fn Reader.read_unary(edit self) -> Value {
@@ -100,7 +101,7 @@ fn Reader.read_unary(edit self) -> Value {
     "&" => @address_of(span, operand)
     "-" => @negated(span, operand)
     "+" | "__extension__" => Value { ..operand, span }
-    "++" | "--" => @changed(span, operand)
+    "++" | "--" => @stepped(span, operand, start)
     else => @unreadable(start, operand.problem else :unreadable)
   }
 }
@@ -187,11 +188,12 @@ fn Reader.read_primary(edit self) -> Value {
   kind = @source.kind(start)
   if @next() == "(" and @source.at(start + 1) != "\{" {
     @at += 1
-    value = @read_expression()
+    var value = @read_expression()
     is_whole = @is_at_end()
     @read_until("")
     @at += 1
     if is_whole { return Value { ..value, span: @since(start) } }
+    (value.given, value.written) = (:maybe_float, [])
     return @opaque(Value { ..value, span: @since(start), problem: :unreadable })
   }
 
@@ -220,7 +222,8 @@ fn Reader.read_primary(edit self) -> Value {
 fn Reader.read_name(edit self, at: Size) -> Value {
   span = @since(at)
   name = copy @source.at(at)
-  variable = match @meaning(name) {
+  meaning = @meaning(name)
+  variable = match meaning {
     some(:constant(number)) => return @constant(span, number)
     some(:variable(found)) => found
     else => names.Variable { declared: @scope.named_type("long") else panic("it's built in") }
@@ -230,6 +233,9 @@ fn Reader.read_name(edit self, at: Size) -> Value {
   is_unsure = variable.is_unsure or @macros.plain(name, at) is not none
   var value =
     @load(span, :variable(variable.pointee), place, if is_unsure { :unsure } else { none })
+
+  // That guess at its type doesn't say what can overflow.
+  if meaning is none and not is_unsure { value.given = :integer(none) }
   if variable.pointee is some(to) and to.is_marked and value.type_of is :pointer(_) {
     value.cast = @marked_cast(name, variable, to.declared_at)
   }
@@ -259,7 +265,7 @@ fn Reader.read_postfix(edit self, start: Size, take value: Value) -> Value {
       @at += 1
       @dereference(@since(start), @arithmetic(@since(start), value, :plus, index))
     }
-    "++" | "--" => @changed(@since(start), value)
+    "++" | "--" => @stepped(@since(start), value, at)
     else => {
       if @source.kind(@at) is not :word { return @unreadable(start) }
       @at += 1

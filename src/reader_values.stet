@@ -13,6 +13,8 @@ data Value {
   place: Place? = none,  // Where it was loaded from
   site: Size? = none,    // The access that it's the value or the address of
   named: Named? = none,  // What it's the address of, if the source names that
+  given: Given = :maybe_float,
+  written: List<Size> = [],  // The accesses whose writes it's the value of
 }
 
 // An object. Its address only matters if it may be at a base. If an access reaches it, that's
@@ -25,7 +27,7 @@ fn Reader.since(self, start: Size) -> Span { Span { start, end: max(@at, start +
 
 fn Reader.constant(self, span: Span, number: Constant) -> Value {
   sum = Linear { constant: number.as_offset(@scope.layout.target) }
-  Value { span, type_of: :integer(number.type_of), sum, number }
+  Value { span, type_of: :integer(number.type_of), sum, number, given: :integer(number.type_of) }
 }
 
 fn Reader.operand(edit self, span: Span, form: Form, type_of: ValueType) -> Linear {
@@ -55,6 +57,7 @@ fn Reader.value_type(self, id: TypeId) -> ValueType {
 fn Reader.load(edit self, span: Span, form: Form, take place: Place, problem: Problem?) -> Value {
   found = place.declared.qualifiers
   var value = Value { span, type_of: @value_type(place.declared.id), problem }
+  value.given = given_by(value.type_of, problem)
   if @scope.layout.types[place.declared.id].shape is :array(_, _) {
     value.sum = @address_sum(span, place, value.type_of)
     (value.origins, value.pointed) = (place.origins, found)
@@ -215,6 +218,7 @@ fn Reader.address_of(edit self, span: Span, take value: Value) -> Value {
     },
     origins: place.origins,
     problem: value.problem,
+    given: given_by(type_of, value.problem),
     site: value.site,
     named: if place.site is none {
       Named { span: value.span, declared: place.declared }
@@ -239,8 +243,10 @@ fn Reader.cast(
     number: none,
     cast: none,
     place: none,
+    written: [],
   }
 
+  value.given = given_by(value.type_of, value.problem)
   value.pointed = target.qualifiers.of_pointee()
 
   // A type that isn't known may be a pointer.
@@ -308,6 +314,7 @@ fn Reader.arithmetic(
     span,
     type_of: @result_type(first.type_of, operator, second.type_of),
     problem,
+    given: stores.given_by_arithmetic(first.given, operator, second.given),
   }
 
   is_narrow = value.type_of is :integer(:uint32)

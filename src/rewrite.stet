@@ -202,6 +202,7 @@ fn stands_alone(scope: Scope, site: Site, field: Qualified) -> Bool {
   if site.needs_cast or own.is_volatile { return false }
   if site.may_be_written and own.is_const and not wanted.own().is_const { return false }
   if site.is_subtracted and field.id != site.accessed.id { return false }
+  if site.store is some(store) and store.is_same(scope, field.id, site.accessed.id) { return true }
   field.qualifiers.of_pointee() == wanted.of_pointee()
     and is_same_type(scope, field.id, site.accessed.id)
 }
@@ -216,8 +217,7 @@ fn is_same_type(scope: Scope, a: TypeId, b: TypeId) -> Bool {
 }
 
 fn is_integer(scope: Scope, id: TypeId) -> Bool {
-  scope.layout.types[id].shape is :scalar(:integer | :unknown)
-    and scope.layout.types[id].name != "_Bool"
+  scope.layout.types[id].is_integer() and not scope.layout.types[id].is_bool()
 }
 
 fn Writer.replace(edit self, site: Site, found: Found, text: Str, is_address_part: Bool) {

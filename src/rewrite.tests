@@ -414,3 +414,74 @@ test in_function {
   "typedef uint *P; *((P *)c)[1]" => "typedef uint *P; *(P)&c->peer->id"
   "(*(uint (*)[2])c)[0]"          => "*(__typeof__(&**(uint (*)[2])0))&c->fd"
 }
+
+// Tries each of these with an access in place of its @, which has to come out as `wanted`.
+fn expect_each(bodies: [Text], access: Str, wanted: Str) {
+  for body in bodies {
+    expect in_function(body.replace("@", access)) == body.replace("@", wanted)
+  }
+}
+
+fn expect_cast_goes(bodies: [Text]) {
+  expect_each(bodies, "((_WORD *)c->peer)[2]", "c->peer->port")
+}
+
+fn expect_cast_stays(bodies: [Text]) {
+  expect_each(bodies, "(((_WORD *)c->peer)[2])", "(*(_WORD *)&c->peer->port)")
+}
+
+test "a write loses its cast, wherever its statement is" {
+  expect_cast_goes([
+    "@ = 1; @ += i; @ -= k; @ *= 3; @ &= u; @ |= 1; @ ^= 1; @ <<= 2",
+    "++@; --@; @++; @--; ((@))++; --(@); ( @ ) = 1; (@ = 1)",
+    "if (i) @ = 1; else @ = 2; do @++; while (i); while (i) @--",
+    "switch (i) \{ case 1: @ = 1; break; default: @ = 2; } goto end; end: @ = 3",
+    "for (@ = 0;;) @++; return; @ = 0; (\{ @ = 1; 2; })",
+  ])
+}
+
+test "a write keeps its cast if its value is used" {
+  expect_cast_stays([
+    "return @ = i",
+    "return __extension__ @++",
+    "i = @ = -1; a = ++@; x = @--; i += @++; int j = @++",
+    "if (--@ < 0) g(@++, s[@++]); switch (@++) \{}",
+    "i = (\{ @ = -1; }) + (\{ end: @++;; })",
+    "\n#define GET(v) v =\nGET(i) i = @++; GET(i) k, @++",
+  ])
+}
+
+test "a write keeps its cast if it may be given a float" {
+  expect_cast_stays([
+    "@ = x; @ += 0.5; @ *= 1e3; @ = -x * 2; @ = (double)i; @ = c->rate; @ = (i, x)",
+    "@ = i ? 1 : x; @ = i ? x : 1; @ = x = 1; @ = u; @ = (FOO)i; @ = z->y; @ = 1 PLUS_HALF",
+    "\n#define HALF 0.5\n@ = HALF; @ = 2 * HALF",
+    "@ =\n#if A\n1;\n#else\n0.5;\n#endif\n",
+  ])
+  expect_cast_goes([
+    "@ = (int)x; @ = c->n + 2 * s[i]; @ = i ? 1 : k; @ = (x, i); @ = i++; @ = undeclared",
+    "@ = u & 1; @ = u >> 1; @ = u % 2; @ = (long)&c->n; @ = s - s",
+  ])
+}
+
+test "a write keeps its cast if it divides or shifts by its sign, or its field could overflow" {
+  expect_cast_stays(["@ /= 3; @ %= 3; @ >>= 1; @ /= 3u"])
+  expect_each(
+    ["++@; --@; @ += 1; @ -= i; @ *= 31; @ += undeclared; @ /= 3; @ %= 3ul; @ >>= 1u"],
+    "*(_DWORD *)c",
+    "*(_DWORD *)&c->fd",
+  )
+  expect_each(["@ += 4u; @ *= k; @ -= a; @ /= 3u; @ %= k; @ <<= 1"], "*(_DWORD *)c", "c->fd")
+  expect_each(["++@; @ += i; @ *= 31"], "((int *)c)[1]", "c->flags")
+}
+
+test in_function {
+  "*(_BYTE *)m = 1; *(char *)m = 0"         => "m->on = 1; m->on = 0"
+  "*(_BYTE *)m = 2; *(char *)m |= 1"        => "*(_BYTE *)&m->on = 2; *(char *)&m->on |= 1"
+  "((_Bool *)m)[1] = i"                     => "*(_Bool *)&m->tag = i"
+  "*(uint *)r = 0; ((uint *)q)[1] = 0"      => "*(uint *)&r->fd = 0; *(uint *)&q->state = 0"
+  "*(float *)c = 0; ((_QWORD *)m)[2] = 0"   => "*(float *)&c->fd = 0; *(_QWORD *)&m->at = 0"
+  "LOWORD(*(uint *)c) = 0; g(&*(uint *)c)"  => "LOWORD(*(uint *)&c->fd) = 0; g(&*(uint *)&c->fd)"
+  "s[*(uint *)c] = 0; (char)*(uint *)c = 0" => "s[*(uint *)&c->fd] = 0; (char)*(uint *)&c->fd = 0"
+  "if (i) ; else*(uint *)&p[4] = 0"         => "if (i) ; else((struct conn *)p)->n = 0"
+}

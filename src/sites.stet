@@ -3,6 +3,7 @@ import ./linear { Linear }
 import ./names { Pointee }
 import ./scope { Qualified }
 import ./source { Span }
+import ./stores { Store }
 import ./value_types { ValueType }
 
 // How an operand is written. A `unary` one, such as `a[i]` or `(int)x`, needs no parentheses.
@@ -47,6 +48,7 @@ pub data Site {
   problem: Problem?,
   hidden: List<Text> = [],  // Words that a path can't use here
   may_be_written: Bool = false,
+  store: Store? = none,         // What surely writes to it
   is_subtracted: Bool = false,  // C only subtracts pointers of the very same type.
   needs_cast: Bool = false,     // Its type has (), which isn't (void) where there are arguments.
 }

@@ -1,0 +1,46 @@
+// Notes what writes to each access, and how much of that write's value is used.
+part of reader
+
+// Returns the value of an assignment, a ++ or a --, whose operator is at `at`.
+fn Reader.changed(edit self, span: Span, take target: Value, at: Size, assigned: Value) -> Value {
+  @note_written(target)
+  var written = List<Size>()
+  if target.site is some(site)
+      and @source.unwrapped(target.span) == @body.sites[site].span
+      and not @source.has_directive_in(span) {
+    @body.sites[site].store = Store {
+      operation: stores.operation_of(@source.at(at)) else panic("it's an operator that writes"),
+      given: assigned.given,
+      is_zero_or_one: assigned.number is some(number) and 0 <= number.value <= 1,
+    }
+
+    written.push(site)
+  }
+
+  origins = target.origins + assigned.origins
+  @opaque(Value { ..target, span, origins, problem: :side_effect, written })
+}
+
+// Returns the value of a ++ or a --.
+fn Reader.stepped(edit self, span: Span, take target: Value, at: Size) -> Value {
+  @changed(span, target, at, @constant(span, Constant { value: 1, type_of: :int32 }))
+}
+
+// Notes that only this many low bytes of a value are used.
+fn Reader.note_use(edit self, value: Value, bytes: Size) {
+  for site in value.written {
+    if edit @body.sites[site].store is some(store) { store.used_bytes = bytes }
+  }
+}
+
+// Whether a statement ends here, and doesn't give the value of a `({ … })`.
+fn Reader.drops_value(self) -> Bool {
+  var at = @at
+  while @source.at(at) == ";" { at += 1 }
+  at > @at and not (@source.at(at) == "}" and @source.at(at + 1) == ")")
+}
+
+// A macro can make a value into a float, whatever type it seems to have.
+fn given_by(type_of: ValueType, problem: Problem?) -> Given {
+  if problem is some(:unsure) { :maybe_float } else { stores.given_by(type_of) }
+}
