@@ -63,7 +63,7 @@ fn Reader.read_operation(edit self, start: Size, take left: Value) -> Value {
   }
 
   operator = Operator.all.first_where(each => each.symbol == @source.at(at))
-    else return @unreadable(start, left.problem else right.problem else :unreadable)
+    else return @some_integer(start, left.problem else right.problem)
   @arithmetic(span, left, operator, right)
 }
 
@@ -102,7 +102,7 @@ fn Reader.read_unary(edit self) -> Value {
     "-" => @negated(span, operand)
     "+" | "__extension__" => Value { ..operand, span }
     "++" | "--" => @stepped(span, operand, start)
-    else => @unreadable(start, operand.problem else :unreadable)
+    else => @some_integer(start, operand.problem)
   }
 }
 
@@ -175,7 +175,8 @@ fn Reader.read_measure(edit self) -> Value {
   (span, bytes) = (@since(start), @scope.layout.target.pointer_size)
   keyword = @source.at(start)
   if @scope.layout.types[measured.id].size == 0 or (not is_type and keyword != "sizeof") {
-    return @opaque(Value { span, type_of: :integer(integers.promoted(bytes, is_signed: false)) })
+    size_type = integers.promoted(bytes, is_signed: false)
+    return @opaque(Value { span, type_of: :integer(size_type), given: :integer(size_type) })
   }
 
   count = expressions.measure(@scope, keyword, measured.id)
@@ -208,13 +209,13 @@ fn Reader.read_primary(edit self) -> Value {
   (span, text) = (@since(start), @source.at(start))
   if integers.literal(text, @scope.layout.target) is some(number) { return @constant(span, number) }
   if text.starts_with("'") {
-    return @opaque(Value { span, type_of: :integer(:int32) }, :unary)
+    return @opaque(Value { span, type_of: :integer(:int32), given: :integer(:int32) }, :unary)
   }
 
   if kind is :number {
     @opaque(Value { span, type_of: :unknown }, :unary)
   } else {
-    @unreadable(start)
+    @some_integer(start, none)
   }
 }
 
@@ -235,7 +236,10 @@ fn Reader.read_name(edit self, at: Size) -> Value {
     @load(span, :variable(variable.pointee), place, if is_unsure { :unsure } else { none })
 
   // That guess at its type doesn't say what can overflow.
-  if meaning is none and not is_unsure { value.given = :integer(none) }
+  if (meaning is none and not is_unsure) or @is_integer_macro(name, at) {
+    value.given = :integer(none)
+  }
+
   if variable.pointee is some(to) and to.is_marked and value.type_of is :pointer(_) {
     value.cast = @marked_cast(name, variable, to.declared_at)
   }
@@ -283,6 +287,7 @@ fn Reader.read_call(edit self, start: Size, callee: Value) -> Value {
     @body.sites[site].needs_cast = true
   }
 
+  given = @given_by_call(callee)
   name = @source.at(start)
   if @at == start + 1 and (looks_like_macro(name) or @macros.by_name.has(name)) {
     @read_targets()
@@ -290,7 +295,7 @@ fn Reader.read_call(edit self, start: Size, callee: Value) -> Value {
     @read_brackets()
   }
 
-  @unreadable(start, :call)
+  Value { ..@unreadable(start, :call), given }
 }
 
 // Reads the operands of a macro or an asm, which may assign to any of them.

@@ -44,3 +44,35 @@ fn Reader.drops_value(self) -> Bool {
 fn given_by(type_of: ValueType, problem: Problem?) -> Given {
   if problem is some(:unsure) { :maybe_float } else { stores.given_by(type_of) }
 }
+
+fn Reader.given_by_call(self, callee: Value) -> Given {
+  name = @source.text_of(callee.span)
+  if callee.span.end == callee.span.start + 1 {
+    if @macros.by_name.has(name) { return :maybe_float }
+    if @meaning(name) is none { return stores.given_by_undeclared(name) }
+  }
+
+  function = if callee.type_of is :pointer(id) {
+    id
+  } else {
+    callee.place?.declared.id else @unknown.id
+  }
+
+  returned = @scope.results.get(function) else return :maybe_float
+  given_by(@value_type(returned), callee.problem)
+}
+
+// Whether a name is a macro such as `-1` or `(1 << 3)`.
+fn Reader.is_integer_macro(self, name: Str, at: Size) -> Bool {
+  @macros.plain(name, at) is some(macro)
+    and macro.body is some(body)
+    and body.all(
+      word => word is "(" | ")" | "+" | "-" | "*" | "~" | "&" | "|" | "<" | ">"
+        or integers.literal(word, @scope.layout.target) is not none
+    )
+}
+
+// Like `unreadable`, for what can't be a float, such as a comparison.
+fn Reader.some_integer(edit self, start: Size, problem: Problem?) -> Value {
+  Value { ..@unreadable(start, problem else :unreadable), given: :integer(none) }
+}

@@ -181,7 +181,13 @@ fn Reader.member(edit self, span: Span, take pointer: Value, name: Str) -> Value
     }
   }
 
-  @load_named(span, Named { span, declared: place.declared }, place, pointer.problem)
+  // A member that a known record doesn't seem to have is a bit-field.
+  is_bit_field =
+    place.declared.id == @unknown.id and pointer.type_of is :pointer(owner) and @is_record(owner)
+  var value = @load_named(span, Named { span, declared: place.declared }, place, pointer.problem)
+  if is_bit_field { value.given = given_by(:other, pointer.problem) }
+  if @macros.by_name.has(name) { value.given = :maybe_float }
+  value
 }
 
 // Returns a member's offset and its type. A bit-field has neither.

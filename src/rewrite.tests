@@ -464,6 +464,30 @@ test "a write keeps its cast if it may be given a float" {
   ])
 }
 
+test "a write loses its cast for a comparison, a character, a bit-field or a macro of integers" {
+  expect_cast_goes([
+    "@ = x < 1; @ = !x; @ = ~u; @ = x && u; @ = 'a'; @ = L'a'; @ = sizeof(FOO); @ = 0i64",
+    "@ = m->bits; @ += (*m).bits + 1",
+    "\n#define NONE -1\n#define READY (1 << 3)\n@ = NONE; @ = READY + 1",
+  ])
+  expect_cast_stays([
+    "\n#define TINY 1e-3\n#define on rate\n#define N x\n@ = TINY; @ = c->on; @ = N",
+  ])
+}
+
+test "a call gives what its function is declared to return, or else an integer" {
+  expect_cast_goes([
+    "@ = g(x); @ = LOWORD(u); @ = lround(x); @ = (int)floor(x)",
+    "int floor(int); char *__fastcall h(); uint (*j)(int); @ = floor(1); @ = h() - s; @ = (*j)(1)",
+  ])
+  expect_cast_stays([
+    "double __fastcall g(int); DWORD h(); @ = g(1); @ = (g)(1); @ = h()",
+    "float (*j)(void), (*t[2])(int); @ = j(); @ = (*j)(); @ = (*t[i])(1); @ = ((float (*)())s)()",
+    "@ = floor(x); @ = powf(2, i); @ = __builtin_fabsl(x); @ = atof(s); @ = *g(); @ = g()()",
+    "\n#define half(v) v / 2.0\n@ = half(i)",
+  ])
+}
+
 test "a write keeps its cast if it divides or shifts by its sign, or its field could overflow" {
   expect_cast_stays(["@ /= 3; @ %= 3; @ >>= 1; @ /= 3u"])
   expect_each(

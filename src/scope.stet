@@ -24,6 +24,7 @@ pub data Scope {
   typedef_qualifiers: Map<Text, Qualifiers> = Map(),
   tags: Map<Text, TypeId> = Map(),                       // Keys such as "struct item"
   functions: Map<(TypeId, Parameters), TypeId> = Map(),  // By their results and parameters
+  results: Map<TypeId, TypeId> = Map(),                  // What each function returns
   bare_functions: Set<TypeId> = Set(),                   // Those that have () or (void)
   unsigned_types: Set<TypeId> = Set(),
   constants: Map<Text, Constant> = Map(),
@@ -135,9 +136,10 @@ pub fn Scope.take_name(edit self, name: Str) {
 
 // Asking twice gives the same id, unless the parameters aren't known.
 pub fn Scope.function_of(edit self, returned: TypeId, parameters: Parameters?) -> TypeId {
-  known = parameters else return @layout.add_incomplete(function_name)
-  if @functions.get((returned, known)) is some(id) { return id }
+  if parameters is some(given) and @functions.get((returned, given)) is some(id) { return id }
   id = @layout.add_incomplete(function_name)
+  @results[id] = returned
+  known = parameters else return id
   @functions[(returned, known)] = id
   if known == Parameters {} { @bare_functions.add(id) }
   id

@@ -25,6 +25,21 @@ pub fn given_by_arithmetic(left: Given, operator: Operator, right: Given) -> Giv
   }
 }
 
+const float_functions = `
+  acos acosh asin asinh atan atan2 atanh atof cbrt ceil copysign cos cosh difftime drand48 erf erfc
+  exp exp10 exp2 expm1 fabs fdim floor fma fmax fmin fmod frexp hypot ldexp lgamma log log10 log1p
+  log2 logb modf nan nearbyint nextafter nexttoward pow remainder remquo rint round scalbln scalbn
+  sin sinh sqrt strtod strtof strtold tan tanh tgamma trunc wcstod wcstof wcstold
+  `
+
+const float_names =
+  Set.of(float_functions.words().list().flat_map(name => ["{name}", "{name}f", "{name}l"]))
+
+// A function that isn't declared returns an int, as in C, unless it's one of C's own.
+pub fn given_by_undeclared(function: Str) -> Given {
+  if float_names.has(function.trim_prefix("__builtin_")) { :maybe_float } else { :integer(none) }
+}
+
 pub type Operation = assign | bitwise | may_overflow | divide | shift_right
 
 pub table operation_of(symbol: Str) -> Operation? {
