@@ -124,8 +124,14 @@ fn Reader.read_simple_statement(edit self, may_be_used: Bool = false) -> Bool {
   start = @at
   if @starts_declaration() and @read_declaration() { return true }
   if @at == start {
+    first = @body.sites.size
     value = @read_expression()
     if not may_be_used and @drops_value() { @note_use(value, bytes: 0) }
+
+    // With no semicolon it may be something else, such as the items of `(uint[]){ a++, b }`.
+    if @next() != ";" {
+      for edit site in @body.sites[first..] { site.store = none }
+    }
   }
 
   if @at == start { @at += 1 }
@@ -133,8 +139,12 @@ fn Reader.read_simple_statement(edit self, may_be_used: Bool = false) -> Bool {
 }
 
 fn Reader.read_condition(edit self) {
+  is_test = @next() != "switch"
   @at += 1
-  if @next() == "(" { @read_brackets() }
+  if @next() != "(" { return }
+  if @source.at(@at + 1) == "\{" { return @read_brackets() }
+  @at += 1
+  @read_clauses(is_last_used: not is_test)
 }
 
 fn Reader.read_for(edit self) {
@@ -142,17 +152,27 @@ fn Reader.read_for(edit self) {
   @names.enter()
   if @eat("(") {
     if not @is_at_end() { _ = @read_simple_statement() }
-    @read_until("")
-    @at += 1
+    @read_clauses(is_last_used: false)
   }
 
   @read_statement()
   _ = @names.leave()
 }
 
+// Reads the rest of the parentheses after a keyword. Each value there is dropped or tested for
+// zero, except for a switch's last.
+fn Reader.read_clauses(edit self, is_last_used: Bool) {
+  while not @is_at_end() {
+    value = @read_some()
+    if @next() is "," | ";" or (@is_at_end() and not is_last_used) { @note_use(value, bytes: 0) }
+  }
+
+  @at += 1
+}
+
 // Reads as far as this token, or else the end of the brackets.
 fn Reader.read_until(edit self, stop: Str) {
-  while not @is_at_end() and @next() != stop { @read_some() }
+  while not @is_at_end() and @next() != stop { _ = @read_some() }
 }
 
 // Braces right inside parentheses hold statements.

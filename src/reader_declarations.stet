@@ -111,14 +111,19 @@ fn Reader.read_declaration(edit self) -> Bool {
       if @next() == "(" { @at = @source.after(@at) }
     }
 
-    @declare(specifiers, declarator, @type_of(specifiers, declarator))
+    declared = @type_of(specifiers, declarator)
+    @declare(specifiers, declarator, declared)
     if declarator.derivations.first() is some(:function(_, parameters))
         and (is_old_style or @next() == "\{") {
       @read_function(parameters)
       return true
     }
 
-    if @eat("=") and not @is_at_end() { @read_some() }
+    if @eat("=") and not @is_at_end() {
+      value = @read_some()
+      @note_converted(value, declared.id)
+    }
+
     if not @eat(",") { return false }
   }
 }

@@ -24,10 +24,11 @@ const assignment = 2
 const conditional = 3
 
 // Reads an expression up to any comma, or else passes over a token.
-fn Reader.read_some(edit self) {
+fn Reader.read_some(edit self) -> Value {
   start = @at
-  _ = @read_expression(assignment)
+  value = @read_expression(assignment)
   if @at == start { @at += 1 }
+  value
 }
 
 fn Reader.read_constant(edit self) -> Constant? {
@@ -47,9 +48,14 @@ fn Reader.read_operation(edit self, start: Size, take left: Value) -> Value {
   at = @at
   binding = binding_of(@next())
   @at += 1
-  if binding == conditional { return @read_choices(start) }
+  if binding == conditional {
+    if @next() != ":" { @note_use(left, bytes: 0) }  // GCC's `a ?: b` can give a.
+    return @read_choices(start)
+  }
+
   right = @read_expression(if binding == assignment { binding } else { binding + 1 })
   span = @since(start)
+  @note_operands(left, @source.at(at), right)
   if binding == assignment { return @changed(span, left, at, right) }
   if @source.at(at) == "," {
     return @opaque(Value { ..right, span, problem: :unreadable })
@@ -81,7 +87,7 @@ fn Reader.read_choices(edit self, start: Size) -> Value {
     origins,
     problem: :unreadable,
     given,
-    written: [],
+    written: first.written + second.written,
   })
 }
 
@@ -102,7 +108,10 @@ fn Reader.read_unary(edit self) -> Value {
     "-" => @negated(span, operand)
     "+" | "__extension__" => Value { ..operand, span }
     "++" | "--" => @stepped(span, operand, start)
-    else => @some_integer(start, operand.problem)
+    else => {
+      if @source.at(start) == "!" { @note_use(operand, bytes: 0) }
+      @some_integer(start, operand.problem)
+    }
   }
 }
 
@@ -162,6 +171,7 @@ fn Reader.read_cast(edit self) -> Value {
     and @next() is "(" | "*" | "-" | "&"
   has_sites = @body.sites.size > earlier_sites
   operand = @read_unary()
+  @note_converted(operand, target.id)
   var value = @cast(@since(start), written, target, operand)
   if may_be_other or has_sites { value.problem = value.problem else :unreadable }
   value

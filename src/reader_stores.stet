@@ -5,9 +5,7 @@ part of reader
 fn Reader.changed(edit self, span: Span, take target: Value, at: Size, assigned: Value) -> Value {
   @note_written(target)
   var written = List<Size>()
-  if target.site is some(site)
-      and @source.unwrapped(target.span) == @body.sites[site].span
-      and not @source.has_directive_in(span) {
+  if target.site is some(site) and @source.unwrapped(target.span) == @body.sites[site].span {
     @body.sites[site].store = Store {
       operation: stores.operation_of(@source.at(at)) else panic("it's an operator that writes"),
       given: assigned.given,
@@ -26,10 +24,44 @@ fn Reader.stepped(edit self, span: Span, take target: Value, at: Size) -> Value 
   @changed(span, target, at, @constant(span, Constant { value: 1, type_of: :int32 }))
 }
 
-// Notes that only this many low bytes of a value are used.
+// Notes that only this many low bytes of a value are used. A test for zero is the same for either
+// sign, so it counts as using none.
 fn Reader.note_use(edit self, value: Value, bytes: Size) {
+  if value.written.is_empty() or @may_be_continued(value.span) { return }
   for site in value.written {
     if edit @body.sites[site].store is some(store) { store.used_bytes = bytes }
+  }
+}
+
+// Whether a macro or a directive could make an expression part of a larger one.
+fn Reader.may_be_continued(self, span: Span) -> Bool {
+  var start = span.start
+  if start > 0 and @source.at(start - 1) == ")" { start = @source.partner(start - 1) }
+  (start > 0 and @is_name(start - 1))
+    or @is_name(span.end)
+    or @source.has_directive_in(Span { ..span, end: span.end + 1 })
+}
+
+fn Reader.note_converted(edit self, value: Value, to: TypeId) {
+  if @scope.layout.is_void(to) { return @note_use(value, bytes: 0) }
+  if @scope.layout.types[to].is_integer() and value.given is :integer(_) {
+    @note_use(value, bytes: @scope.layout.types[to].size)
+  }
+}
+
+fn Reader.note_operands(edit self, left: Value, symbol: Str, right: Value) {
+  if left.written.is_empty() and right.written.is_empty() { return }
+  match symbol {
+    "," => @note_use(left, bytes: 0)
+    "&&" | "||" => for side in [left, right] { @note_use(side, bytes: 0) }
+    "=" if left.given is :integer(some(_)) and left.place is some(place) =>
+      @note_converted(right, place.declared.id)
+
+    // These numbers have the same bits in every integer type.
+    "==" | "!=" => for (side, other) in [(left, right), (right, left)] {
+      if other.number is some(number) and 0 <= number.value <= 127 { @note_use(side, bytes: 0) }
+    }
+    else => {}
   }
 }
 

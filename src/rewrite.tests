@@ -440,6 +440,25 @@ test "a write loses its cast, wherever its statement is" {
   ])
 }
 
+test "a write loses its cast if its value is dropped, or is used the same with either sign" {
+  expect_cast_goes([
+    "@ = 1, @++, i = 2; (void)--@; i ? @++ : @--; return @ = 1, 2",
+    "for (@ = 0, @++; @--; @++, ++@) ; while (@ = 1, i < 2) ; switch (@++, i) \{}",
+    "if (--@) i = !@--; while (@++ && (@ = 1, --@)) i = @++ ? 1 : 2; do ; while (i || --@)",
+    "i = @-- == 1; i = 0 != (@ &= 3); g((char)++@, (short)@++)",
+    "@ = @ = 0; *s = @++; short j = @++, h = (@ = i); j = i ? @++ : 0",
+  ])
+  expect_cast_stays([
+    "i = (@++ == -1) + (@++ == 128) + (@++ == i) + (@++ > 0); g((int)@++, (float)@++); i = ~@++",
+    "i = (0, @++); i = i ? @++ : 0; *s = i ? @++ : x; *s = (float)@++; *s /= @++",
+    "undeclared = @++; u = @++; switch (i, @++) \{} short j[] = \{ s[@++] }",
+    "i = @++ ?: 1; z = (uint[2])\{ @++, 1 }",
+    "\n#define LESS <\nif (0 LESS ++@ && i) ; if (i && @++ LESS 0) ; short j = @++ LESS 0",
+    "\n#define GET(v) v =\nGET(i) ++@, 0",
+    "if (@++\n#if A\n&& i\n#else\n< 0\n#endif\n)",
+  ])
+}
+
 test "a write keeps its cast if its value is used" {
   expect_cast_stays([
     "return @ = i",
