@@ -99,9 +99,10 @@
   field that's a `long`, or a function that has `()` and is given arguments.
 - A write is the left side of `=` or of a compound assignment, or has `++` or `--`, in any parentheses. If
   it and its field are integers of one width, it loses its cast unless the sign could change what it does.
-- A write's value isn't used if it's dropped, tested for zero, compared by `==` or `!=` with a constant from
-  0 to 127, or cast or assigned to an integer that's no wider. Any other use keeps the cast, even a `return`
-  or an argument. So does a statement that comes right after a macro, which may use its value.
+- The sign of a write's value doesn't matter if it's dropped, tested for zero, or cast or assigned to an
+  integer that's no wider. Nor does it for `==` and `!=`, in the field's own width or with a constant from
+  0 to 127. Any other use keeps the cast, even a `return` or an argument. So does a write that's right beside
+  a macro, or has a directive in it, since that could be a use.
 - What's written may be a float if its type isn't known, or if it's from a macro of the source that isn't
   made of integers alone. C's own functions that return floats, such as `floor`, needn't be declared.
 - `<<=` on a signed field, and arithmetic that's done in a type wider than the field, are taken not to

@@ -56,10 +56,13 @@ fn Reader.note_operands(edit self, left: Value, symbol: Str, right: Value) {
     "&&" | "||" => for side in [left, right] { @note_use(side, bytes: 0) }
     "=" if left.given is :integer(some(_)) and left.place is some(place) =>
       @note_converted(right, place.declared.id)
-
-    // These numbers have the same bits in every integer type.
     "==" | "!=" => for (side, other) in [(left, right), (right, left)] {
-      if other.number is some(number) and 0 <= number.value <= 127 { @note_use(side, bytes: 0) }
+      // These numbers have the same bits in every integer type.
+      if other.number is some(number) and 0 <= number.value <= 127 {
+        @note_use(side, bytes: 0)
+      } else if (side.given, other.given) is (:integer(some(a)), :integer(some(b))) {
+        @note_use(side, bytes: integers.common_type(a, b).bytes)
+      }
     }
     else => {}
   }

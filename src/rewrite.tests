@@ -457,6 +457,12 @@ test "a write loses its cast if its value is dropped, or is used the same with e
     "\n#define GET(v) v =\nGET(i) ++@, 0",
     "if (@++\n#if A\n&& i\n#else\n< 0\n#endif\n)",
   ])
+  expect_each(["i = --@ == -1; i = k != @++"], "((int *)c)[1]", "c->flags")
+  expect_each(
+    ["i = --(@) == -1L; i = (i ? ++@ : a) == -1"],
+    "*(int *)(a + 4)",
+    "*(int *)&((struct conn *)a)->flags",
+  )
 }
 
 test "a write keeps its cast if its value is used" {
