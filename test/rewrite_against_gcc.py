@@ -49,6 +49,7 @@ ARGUMENTS = "2, 1, 2, 1.5, 1.5, (char *)1, (unsigned[]){ 1, 2 }"
 
 READS = ["show(@);", "show(sizeof@ + -@);", "show(@ < 0);", "show(1.0/@);", "if (!i);else@; // *(int *)a0"]
 WRITES = ["@ = 77;", "@++;", "show(--(@));", "show(@ += 3);", "show((long)&@);", "for (int j = 0; j < 2; j++)@-= 1;"]
+WRITES += ["@ /= 3;", "@ *= f;", "@ -= g;", "show(@ = -1);", "show(!(@ -= 5));"]
 
 
 def measure(of):
