@@ -119,8 +119,20 @@ The source means what C says, so `c + 1` steps by a whole record, and declaratio
 
 **An access** is a `*` or a subscript at a base plus an offset, through a pointer cast or a marked
 pointer. It's replaced if it has one best reading, and that's a named field or element of the right
-width. Readings rank as in a list, and neighbors go by source order, within one function. The cast stays
-unless the field has the access's type. Integers of one width and sign are one type, except `_Bool`.
+width. Readings rank as in a list, and neighbors go by source order, within one function.
+
+**The cast goes** if the field has the access's type. Integers of one width and sign are one type, except
+`_Bool`. Where an access is written to, by `=`, a compound assignment, `++` or `--`, it also goes if both
+are integers of one width, whatever their signs. So you get `c->n = 0;`, `c->n |= 4u;` and `++c->seq;`.
+But it stays where the field alone could do something else:
+
+| A write that keeps its cast | Why |
+|-|-|
+| `*(_DWORD *)&c->n >>= 1`, or `/=` or `%=` | The result depends on the sign. `/= 3u` on an `int` doesn't, so that loses it |
+| `++*(_DWORD *)&c->n`, or `--`, `+=`, `-=` or `*=` | A signed `int` or `long` could overflow, which is undefined. It can't with `+= 4u` on an `int`, or in a narrower or unsigned field |
+| `if (--*(_WORD *)&c->seq < 0)` | Its value is used, and has the cast's sign. A test for zero doesn't count |
+| `*(_DWORD *)&c->n = f` | `f` is a float, or of an unknown type, and may fit just one sign |
+| `*(_BYTE *)&c->on = 2` | A `_Bool` would make it 1. Assigning 0 or 1 loses the cast |
 
 **Any other access is left,** and so is one that's `volatile`, or whose address has a call, a side effect
 or something else that can't be read. Each is reported on standard error, by its line, and the accesses
@@ -131,7 +143,8 @@ unclosed comment or quote, or a wrong mark stop the run before anything is print
 - The source has to be compiled with the first file's records and typedefs, for the same target, and with
   `container_of` if a path uses it. If it defines one of them outside a function, that's taken to be the same.
 - An access's own arithmetic is taken not to wrap, and a signed index not to overflow.
-- A variable that the source doesn't declare is taken for a `long`, and is no base.
+- A variable that the source doesn't declare is taken for a `long`, and is no base. A function that it
+  doesn't declare is taken to return an integer, unless it's one of C's own, such as `floor`.
 - Macros aren't expanded, and included files aren't read. An access is left if it depends on one of the
   source's own macros that isn't a plain number or an integer type, or on which branch of an `#if`
   declares a name. But nothing is known of a macro that declares a variable, adds to a type, quotes its
@@ -221,6 +234,10 @@ Only tested:
 - **Rewriting, against GCC** on x86-64: random functions do the same before and after, the rest of each
   line is kept, and an access that's left is reported. They have marks, chains of pointers, unions, `const`,
   `volatile`, inner scopes, and indexes that are unsigned, floats, pointers, loads or of unknown types.
+- **Which writes lose their casts,** against GCC on x86-64: each operator, with several kinds of right side
+  and uses of its value, on fields of 1 to 8 bytes that are at their limits. Each does the same under `-O2`
+  and where overflow is trapped. Except for `_Bool`, one only keeps its cast if the field alone does
+  something else.
 - **Rewriting, against a list** of the same accesses, on generated records: that the same field is chosen,
   or the same entry is given.
 - **Against a model** that tries every field of generated records, up to three out from the base: that
