@@ -97,8 +97,7 @@
   to. One to a `volatile` field always does. Pointers to differently qualified types are different types.
 - The cast also stays where C would refuse the field alone: for a `long long *` that's subtracted and a
   field that's a `long`, or a function that has `()` and is given arguments.
-- A write is the left side of `=` or of a compound assignment, or has `++` or `--`, in any parentheses. If
-  it and its field are integers of one width, it loses its cast unless the sign could change what it does.
+- Parentheses around an access that's written to make no difference, and they're kept.
 - The sign of a write's value doesn't matter if it's dropped, tested for zero, or cast or assigned to an
   integer that's no wider. Nor does it for `==` and `!=`, in the field's own width or with a constant from
   0 to 127. Any other use keeps the cast, even a `return` or an argument. So does a write that's right beside
@@ -107,8 +106,6 @@
   made of integers alone. C's own functions that return floats, such as `floor`, needn't be declared.
 - `<<=` on a signed field, and arithmetic that's done in a type wider than the field, are taken not to
   overflow, since GCC only works out their low bits.
-- A write to or through a `_Bool` only loses its cast if it assigns the constant 0 or 1.
-- `c->peer`, where the source already names it, is a load that can be a base.
 - A type that has no short spelling, such as that of a marked pointer to an array, is kept by `__typeof__`.
 - A replacement gets a space or parentheses where it would otherwise join what's beside it.
 - An access through a cast to an unknown type is left and reported, unless it loads a pointer. So is one that
