@@ -187,9 +187,10 @@ A million simple accesses take about 3 seconds. An access that 2,000 records cou
 records that each hold the one before works, but one of a million is too deep, and exits with 101.
 
 ## What's proved, and what's tested
-The proofs start from an access that's been read, as a constant plus multiples of variables, and from
-the table of laid-out records. They end at a ranked list of steps, before it's written as C, so their
-indexes are exact integers. They hold for every run that doesn't crash.
+The proofs cover the search and the ranking. They start from the table of laid-out records, and from an
+access that's been reduced to a constant plus multiples of variables. They end at a ranked list of paths,
+whose indexes are exact integers, and they hold for every run that doesn't crash. Reading C and writing
+paths as C are almost all only tested, so **it isn't proved that a rewritten source does the same.**
 
 Proved:
 - **The table.** A record's members lie inside it, a struct's don't overlap, and an array is as large
@@ -198,28 +199,30 @@ Proved:
 - **The path.** It starts from what the base points to, from a record that holds that, or for `void *`
   from a named record. Each step is a member or an element of the one before, and an array's index
   that has no variables is in bounds.
-- **The fit.** A reading of the right width starts at its field and has its size. A part or an overrun
-  starts inside a scalar, and is what it's called. Padding is inside its record, and in none of that
-  record's members.
-- **Nothing is missed** among the scalars and the padding that the access starts in when its variables
-  are 0, except an overrun where something else fits. That's if the arrays on the way take up its
-  strides, outermost first, and no variable's step is as long as the array or the member that it's in.
-  It covers:
+- **The fit.** A reading of the right width starts at its field and has its size. A part starts and ends
+  inside a scalar, and an overrun starts in one and ends past it. What's called padding starts inside its
+  record, and in none of that record's members.
+- **Nothing is missed** where the access starts. Each scalar or padding that it starts in, when its
+  variables are 0, is a reading. An overrun may be left out if something else fits. With variables, the
+  arrays on the way have to take up their strides, outermost first, and each stride has to be shorter than
+  the array or the member that it's in. This is proved for:
   - `*p`, `p[n]` and `p[i]`, and for `void *`, each named record's `*p` and `p[i]`.
   - The other members of each named enclosing record, however far out, if the access starts outside
-    the base and the named records in between. An array on the way out is left by its first element.
+    the base and the named records in between. A base in an array is taken to be in its first element.
     For a pointer to a scalar, the access has to start before it.
-- **The ranks.** The right width ranks above every other reading, and padding below. Two readings have
-  the same rank just if they score the same. Nearby accesses change no other part of a score.
-- **The ties.** An access's entry is made from just the readings that were found for it. It has all
-  of those that tie for first place, and the others just with `--all`.
-- **A rewrite's choice.** The reading that's chosen from an access's ranked readings is the best, is a named
-  field or element of the right width, and ties with no other. If there's such a reading, it's chosen. An
-  entry for an access that's left has its ties, as above.
+- **The ranks.** The right width ranks above every other reading, and padding below, whatever the nearby
+  accesses are. Two readings share a rank exactly when they have the same score. The scores and the order
+  by type, nearby accesses, distance and indexes are only tested.
+- **The ties.** What's printed for an access has only its own readings. It has all of those that tie for
+  first place, and the others only with `--all`. That goes for an access that a rewrite can't choose for, too.
+- **A rewrite's choice.** A reading is chosen exactly when it ranks first, ties with no other, and is a named
+  field or element of the right width. Whether the access is then replaced, whether its cast goes, and that
+  one that's left is reported, are only tested.
 - **A rewrite's other bytes.** Given the ranges to replace, the output is the file with just those
   replaced. Finding the ranges is only tested.
-- Adding, subtracting, multiplying and shifting left keep the value of a sum that has variables, as
-  it's being read. A signed sum, difference or product of two constants is exact.
+- **Collecting an address's terms.** Adding, subtracting, and multiplying or shifting left by a constant
+  keep its value, in exact integers. A signed sum, difference or product of two constants is exact or is
+  refused. What C means by a cast, a `sizeof` or arithmetic on pointers is only tested.
 
 Only tested:
 - **Against GCC,** on random records and accesses for both targets: that members are where it puts
