@@ -100,3 +100,149 @@ These look deliberate, or are rare, but each was seen and could hurt. The first 
 - **A mark's record that's `typedef const struct { … } rom_t;`** makes a store `((rom_t *)a1)->b = 1`, which
   doesn't compile.
 - **An ordinary comment can stop the run,** as `char *p /* points to the next free byte */;` does, with exit 2.
+
+## 2027-01-09, a second review, of commit 5ba9a57
+The code is the same as above, so those six bugs are still there. These ten are new. The first is the one
+that a user is likeliest to meet. All but the third are in `--rewrite`, and each of those exits with 0 and
+reports nothing.
+
+**Tried:**
+- 77,907 rewritten addresses, run before and after on x86-64 and on i386. They mix `sizeof`, `_Alignof`,
+  casts, typedefs, constants and loads. Eight differed, all by bug 6. Bug 1's form was left out of them.
+- The size and alignment of 18,000 generated records, on both targets, with bit-fields of `_Bool`, enums,
+  `long long` and `__int128`, empty records, and packing on anonymous members. GCC agreed with all.
+- About 40 hand-written sources, with GCC running each before and after: portability `#if`s, `extern "C"`,
+  initializers, calling conventions, the source's own macros, and names in UTF-8.
+- Comments and line ends in the records and in lists, wrong options, a folder as input, and a full disk.
+- 19 large inputs. Most took about a second or less, and none took minutes. The slow ones are at the end.
+
+### Bugs, worst first
+These use conn.h as above, with `v[i] == i`. Unless it says otherwise, the right answer is a path that does
+the same, or else the access left and reported.
+
+**1. `sizeof(T) * 3` takes a known typedef for 8 bytes.**
+
+    #include <stdint.h>
+    int f(struct conn *c) { return *(int *)((char *)c + 16 + sizeof(uint32_t) * 3); }
+
+This is `c->v[3]`, and became `c->v[6]`. Written as `3 * sizeof(uint32_t)`, it's right. It also goes wrong for
+`_DWORD`, for a record's typedef from the first file, and through `char t[sizeof(_DWORD) * 3]` and `sizeof t`.
+Unlike the first review's bug 1, these types are all known.
+
+**2. A declaration in a branch of an `#if` is believed, though that branch isn't compiled.**
+
+    #include <sys/types.h>
+    #ifdef _WIN32
+    typedef int ssize_t;
+    #endif
+    long f(struct conn *c) { return *(ssize_t *)((char *)c + 24); }
+
+This loads 8 bytes, and gives 12884901890. It became `c->v[2]`, which gives 2. README.md says that an access
+is left if it depends on which branch declares a name. With `typedef int bool;` under `#ifdef _MSC_VER` and
+`<stdbool.h>` under `#else`, `*(int *)((bool *)c + 20)` is `c->v[1]`, and became `c->v[16]`.
+
+**3. In the records, a comment that starts on a directive's line ends with that line.** The rest of it is read
+as C. This is with a list, `struct s *p;` and `p + 4 : 4`:
+
+    #include <stdint.h> /* this used to have
+    #include <pshpack1.h> */
+    struct s { char a; int b; };
+
+GCC puts `b` at 4, so the answer is `p->b`. The program packs the record, prints `(char *)&p->b + 3` and exits
+with 0. If the comment's second line is `uint32_t */`, a `typedef int bool;` after it is lost, and the layout
+is wrong again. More often, a valid header is refused with exit 2, as this one is:
+
+    #define N 4 /* the count,
+       at most */
+
+**4. What's declared inside a header's usual `extern "C"` guard is forgotten after it.**
+
+    #ifdef __cplusplus
+    extern "C" {
+    #endif
+    extern struct conn *cur;
+    extern int table[4];
+    #ifdef __cplusplus
+    }
+    #endif
+    int f(struct conn *c) { return *(int *)((char *)c + 16 + sizeof table); }
+
+This is `c->v[4]`, and became `c->v[2]`. And `*(int *)((char *)cur + 4)` is neither replaced nor reported.
+
+**5. A call loses its calling convention.** With `struct ops { long id; int (*run)(int, int); };`:
+
+    typedef int (*win_fn)(int, int) __attribute__((ms_abi));
+    int f(struct ops *o) { return (*(win_fn *)((char *)o + 8))(50, 8); }
+
+The field isn't of the access's type, so the cast has to stay. It became `(o->run)(50, 8)`. Where `run` holds
+an `ms_abi` function that subtracts, that gave -35, not 42.
+
+**6. After `(_Alignof(T *) …)`, the next term of a sum is scaled too.**
+
+    int f(struct conn *c) { return *(int *)((char *)c + 16 + 4 * (_Alignof(void *) - 1) + 8); }
+
+This is `c->v[9]`. It became `c->v[(_Alignof(void *) - 1) + 8]`, which gives 15. `__alignof__` does the same.
+
+**7. After a macro that has no semicolon, a base's accesses are passed over in silence.**
+
+    #define TRACE
+    int f(struct conn *c) {
+      TRACE
+      c->n = 5;
+      return *(int *)((char *)c + 4);
+    }
+
+This is `c->m`. It's neither replaced nor reported, against rule 10 of NOTES.md. The macro is the source's own,
+and declares nothing.
+
+**8. A member that has a marked pointer's name is taken for that pointer.**
+
+    struct msg { int data[4]; };
+    int f(int *data /* points to struct conn */) { struct msg m = { .data[1] = 7 }; return m.data[1]; }
+
+There's no access here. It became `{ .((struct conn *)data)->m = 7 }`, which doesn't compile. The same happens
+in `offsetof(struct msg, data[1])`, and in the `__builtin_offsetof` that `cc -E` makes of it.
+
+**9. A marked parameter whose type is an array's typedef gets a cast to that array.**
+
+    typedef unsigned block[4];
+    long f(block b /* points to struct conn */) { return b[1]; }
+
+It became `*(block)&((struct conn *)b)->m`, which doesn't compile.
+
+**10. A path runs into the source's macro that has parameters.** With `typedef int (*fn)(int);` and
+`struct ops { fn open, close; };`:
+
+    #define close(fd) sys_close(fd)
+    int f(fn *vt /* points to struct ops */) { return vt[1](3); }
+
+It became `((struct ops *)vt)->close(3)`, which doesn't compile. NOTES.md says that an access is left if its
+path needs a name that a macro hides.
+
+### Rare slips, each also seen
+- After `#define double float`, `*(int *)((double *)c + 6)` is `c->v[2]`, and became `c->v[8]`.
+  `#define size_t uint32_t` does the same. README.md says that such an access is left.
+- `*(_DWORD *)c = cabs(x)` loses its cast, though `cabs` is one of C's own, and then stores another number for
+  3e9. So does `__builtin_va_arg(ap, double)`.
+- `sizeof(+k)` for a `char k` is taken for 1, not 4. `_Alignof` of an `int` typedef that's `aligned(16)` is
+  taken for 4.
+- These don't hide an outer name: an enumerator that's declared inside a local struct, and an old-style
+  parameter that has no declaration. The first gave a wrong element, and the second didn't compile.
+
+### For the owner to decide
+README.md or NOTES.md allows for these, or doesn't rule them out. Each was seen, gives no warning, and could hurt.
+- **A macro beside a typedef or `float` is ignored.** After `#define __IO volatile`, as firmware has it,
+  `while (*(__IO int32_t *)((char *)c + 4));` became `while (c->m);`, which never ended under `gcc -O2`.
+  `*(float complex *)` became one `float` field, and lost its imaginary part. Should an access whose cast has
+  an unknown word be left, whatever the type beside it?
+- **A macro after an anonymous member is taken for its name.** If `__packed` comes from an included file,
+  `struct s { char t; struct { char a; int b; } __packed; int z; }` is laid out unpacked, so `p + 2 : 4` is
+  called padding, and `p + 8 : 4` is `p->__packed.b`. Outside a record, such a name is refused.
+- **Only the last of two `[0]` arrays is flexible.** For `struct s { int n; int w[0]; char b[0]; }`,
+  `*(int *)(p + 4*i + 4)` is shown only as running past `b[4*i]`, and `w[i]` is missed.
+- **In a list, an index's own load may mean another address once it's pasted.** After `int t[4];`, the index
+  `*(int *)(t + 4)` is printed as it is, so C steps by 16 bytes, though a list's offsets are in bytes.
+- **Other encodings and line ends can give an empty result, with exit 0.** A source in UTF-16 has nothing
+  replaced. A list whose lines end in a carriage return alone loses everything after its first `//`.
+- **Three large sources are slow.** 50,000 accesses took 25 s after 5,000 records inside an `extern "C"` guard,
+  and 15 s after 3,000 macros that have members' names. A base that's declared under 20,000 `#ifdef`s took 14 s.
