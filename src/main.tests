@@ -775,3 +775,39 @@ test "a store through a marked pointer loses its cast" with scenarios {
       """
   })
 }
+
+test "an access whose type has an unknown word is left" with scenarios {
+  header = """
+    struct conn \{ int n, m; char *buf; int v[32]; };
+    struct dev \{ long id; int (*run)(int); float re, im; };
+    """
+  input = """
+    #include <stdint.h>
+    #include <complex.h>
+    #define __IO volatile
+    typedef __IO int32_t reg32;
+    void poll(struct conn *c) \{ while (*(__IO int32_t *)((char *)c + 4)); }
+    int by_typedef(struct conn *c) \{ return *(reg32 *)((char *)c + 4); }
+    int by_mark(__IO int32_t *r /* points to struct conn */) \{ return r[1]; }
+    float complex both(struct dev *d) \{ return *(float complex *)((char *)d + 16); }
+    int plain(struct conn *c) \{ return *(int32_t *)((char *)c + 4); }
+    int call(struct dev *d) \{ return (*(int (__fastcall **)(int))((char *)d + 8))(3); }
+    """
+  with_records(header, () => {
+    outcome = run_command("--rewrite r.h", input: "{input}\n")
+    expect outcome.exit_code == 1 and outcome.stderr.contains("__IO")
+    expect outcome.stderr.ends_with("left 4 accesses\n")
+    expect outcome.stdout.strip_suffix("\n") == """
+      #include <stdint.h>
+      #include <complex.h>
+      #define __IO volatile
+      typedef __IO int32_t reg32;
+      void poll(struct conn *c) \{ while (*(__IO int32_t *)((char *)c + 4)); }
+      int by_typedef(struct conn *c) \{ return *(reg32 *)((char *)c + 4); }
+      int by_mark(__IO int32_t *r /* points to struct conn */) \{ return r[1]; }
+      float complex both(struct dev *d) \{ return *(float complex *)((char *)d + 16); }
+      int plain(struct conn *c) \{ return c->m; }
+      int call(struct dev *d) \{ return (*(int (__fastcall **)(int))&d->run)(3); }
+      """
+  })
+}
