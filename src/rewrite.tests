@@ -534,3 +534,107 @@ test in_function {
   "s[*(uint *)c] = 0; (char)*(uint *)c = 0" => "s[*(uint *)&c->fd] = 0; (char)*(uint *)&c->fd = 0"
   "if (i) ; else*(uint *)&p[4] = 0"         => "if (i) ; else((struct conn *)p)->n = 0"
 }
+
+// Each of these gives an access a type, whose place is marked by @. Its address is that of `$`.
+const typed_routes: List<Text> = [
+  "*(@ *)((char *)c + $)",
+  "((@ *)((char *)c + $))[0] = 0",
+  "typedef @ T; *(T *)((char *)c + $)",
+  "typedef @ T; typedef const T *P; *(P)((char *)c + $)",
+  "typedef @ T[1]; **(T *)((char *)c + $)",
+  "@ *v; *(typeof(v))((char *)c + $)",
+  "@ *v /* points to struct conn */; v[$ / 4]",
+  "typedef @ *P; P v /* points to struct conn */; *v",
+  "void g(@ *v /* points to struct conn */) \{ *v; }",
+]
+
+// Nothing in a function's body may be replaced, and something has to be reported.
+fn expect_left(body: Str) {
+  expect in_function(body).first_bytes(body.size + 3) == "{body} | "
+}
+
+test "a type that's known is replaced, however an access comes by it" {
+  for route in typed_routes {
+    body = route.replace("@", each("int", "const int32_t", "float")).replace("$", "16")
+    expect in_function(body).contains("->") and not in_function(body).contains(" | ")
+  }
+}
+
+test "no word that isn't understood is dropped from an access's type" {
+  (definition, word) = each(
+    ("\n#define W volatile\n", "W"),
+    ("\n#define W unsigned\n", "W"),
+    ("\n#if A\n#define __w\n#endif\n", "__w"),
+    ("", "__IO"),
+    ("", "complex"),
+    ("", "ALIGNED(4)"),
+  )
+  for name in ["int", "int32_t", "float", "unsigned short", "struct peer", "point", "char *"] {
+    for spelled in [
+      "{word} {name}",
+      "{name} {word}",
+      "const {word} {name}",
+      "{name} {word} const",
+    ] {
+      for route in typed_routes {
+        body = definition + route.replace("@", spelled).replace("$", "16")
+        expect_left(body)
+      }
+    }
+  }
+}
+
+test "nor is one that's anywhere else in its declaration" {
+  for body in [
+    "*(int32_t *W)(a + 16)",
+    "*(int *W *)(a + 8)",
+    "*(W FOO **)(a + 8)",
+    "*(W int32_t (*)[8])(a + 20)",
+    "*(int (W *)[8])(a + 20)",
+    "*(VOLATILE(int) *)(a + 16)",
+    "*(W int *)&c->n",
+    "(*(void (*W *)(void))((long)q + 16))()",
+    "(*(W void (**)(void))((long)q + 16))()",
+    "typedef int T W; *(T *)c",
+    "W typedef int T; *(T *)c",
+    "ALIGNED(4) typedef int T; *(T *)c",
+    "int *W v /* points to struct conn */; *v",
+    "W int32_t (*v /* points to struct conn */)[8]; *v",
+    "void g(int *v /* points to struct conn */ W) \{ *v; }",
+    "void g(W int v /* points to struct conn */[]) \{ *v; }",
+    "\n#define int32_t volatile int\n*(int32_t *)c",
+    "\n#define const volatile\n*(const int *)c",
+    "\n#define float double\n*(float *)c",
+    "\n#define int long\n*(unsigned int *)c",
+  ] {
+    expect_left(body)
+  }
+}
+
+test "a calling convention keeps its cast, and a word elsewhere doesn't hold up an access" {
+  for (before, access, wanted) in [
+    ("", "((void (WINAPI **)(void))q)[2]()", "(*(void (WINAPI **)(void))&q->run)()"),
+    ("", "((void (*__cdecl *)(void))q)[2]()", "(*(void (*__cdecl *)(void))&q->run)()"),
+    ("typedef void (WINAPI *F)(void);", "((F *)q)[2]()", "(*(F *)&q->run)()"),
+    ("typedef void __stdcall F(void);", "((F **)q)[2]()", "(*(F **)&q->run)()"),
+    ("", "((void (**)(W int *))q)[2](0)", "(*(void (**)(W int *))&q->run)(0)"),
+    ("", "*(FOO **)((char *)c + 8)", "*(FOO **)&c->peer"),
+    ("", "*(int *__restrict__)c", "c->fd"),
+    ("API struct conn *v;", "*(int *)(v + 1)", "v[1].fd"),
+    ("API long v /* points to point */;", "*(int *)(v + 4)", "((point *)v)->y"),
+    ("W int *v /* points to point */;", "*(int *)((char *)v + 4)", "((point *)v)->y"),
+    ("W int j;", "((int *)c)[j + 4]", "c->ready[j - 1]"),
+    ("\n#if A\n#define __int64 long long\n#endif\n", "((__int64 *)m)[1]", "m->count"),
+    ("\n#define _DWORD uint32_t\n", "((_DWORD *)c)[1]", "c->flags"),
+  ] {
+    expect in_function("{before}{access}") == "{before}{wanted}"
+  }
+}
+
+test "a load whose type has an unknown word is kept in an index, as often as it's written" {
+  load = "*(__IO int *)c"
+  left = " | left as it is: its type has a word or a macro that isn't understood"
+  expect in_function("((int *)c)[5 + {load}]") == "c->ready[{load}]{left}"
+  expect in_function("((int *)c)[5L + {load} + {load}]")
+    == "c->ready[(long)({load}) + (long)({load})]{left}{left}"
+}
