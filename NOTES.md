@@ -25,6 +25,8 @@
 8. Within README.md's limits, if my source compiles, the rewritten source compiles and does exactly the same.
 9. Nothing outside a replaced access changes, by a single byte.
 10. A rewrite never picks between equally good readings, or leaves an access without telling me.
+11. A rewrite never guesses at a size, or at an unknown word in an access's type. It does the same as my
+    source, or leaves the access and tells me.
 
 ## Other rules
 - A stride goes to the outermost array that it's large enough for, and its remainder goes inward. In
@@ -110,4 +112,9 @@
 - A replacement gets a space or parentheses where it would otherwise join what's beside it.
 - An access through a cast to an unknown type is left and reported, unless it loads a pointer. So is one that
   has a directive in it, or whose path needs a name that a macro or a declaration hides.
+- An unknown word counts anywhere in a cast, or in the declaration of a typedef or a marked pointer, even
+  behind a pointer or after the name. So does a macro with arguments, and one that redefines a type's word,
+  unless each of its definitions is that same type. `__restrict__` doesn't count.
+- A calling convention is any word before the star of `(WINAPI *)(int)`, or `__fastcall`, `__cdecl` or the like
+  anywhere in a function pointer's type. It keeps the cast, and so does an unknown word in a parameter.
 - Reading a `volatile` variable is a side effect.

@@ -139,6 +139,11 @@ or something else that can't be read. Each is reported on standard error, by its
 inside it are still replaced. Other C that isn't understood passes through. Unbalanced brackets, an
 unclosed comment or quote, or a wrong mark stop the run before anything is printed.
 
+**A type isn't guessed at.** An access is also left and reported if:
+- Its type has an unknown word or an unexpanded macro beside it, as in `*(__IO int32_t *)` or
+  `*(float complex *)`, whether that's in a cast, a typedef or a marked pointer's declaration. A calling
+  convention in a function pointer's type only keeps the cast.
+
 **If your source compiles, the rewritten one compiles and does the same,** within these limits:
 - The source has to be compiled with the first file's records and typedefs, for the same target, and with
   `container_of` if a path uses it. If it defines one of them outside a function, that's taken to be the same.

@@ -143,8 +143,10 @@ fn Accesses.collected(self, edit scope: Scope, site: Site) -> Linear? {
   sum
 }
 
-// Loads of one type from one address are one variable, however they're written.
+// Loads of one type from one address are one variable, however they're written, unless that type
+// may be volatile.
 fn Accesses.load_variable(self, edit scope: Scope, site: Site) -> Size {
+  if site.accessed.qualifiers.is_guess { return scope.variable_id("load at {site.span}") }
   if scope.layout.is_complete(site.accessed.id) and @collected(edit scope, site) is some(address) {
     return scope.variable_id("load {Int(site.accessed.id)} {address}")
   }
@@ -236,6 +238,7 @@ fn Accesses.access_at(self, edit scope: Scope, site: Site, known: [Size]) -> Fou
 
   if site.problem is some(problem) { fail problem }
   width = Width.of(scope.layout.types[site.accessed.id].size) else fail Problem.no_width
+  if site.accessed.qualifiers.is_guess { fail Problem.unknown_word }
   var offset = @collected(edit scope, site) else fail Problem.unreadable
   var operands = Map<Size, Size>()
   for term in site.address.terms {

@@ -2,9 +2,17 @@
 import ./source { Source }
 import ./tokens
 
-// `at` is the position of the token after its first definition. `body` has the words and symbols
-// that it stands for, if it's defined just once, outside any #if, and is never undefined.
-pub data Macro { at: Size, has_parameters: Bool, body: List<Text>? }
+pub data Macro {
+  at: Size,  // The position of the token after its first definition
+  has_parameters: Bool,
+  is_sure: Bool,  // It has no parameters, is defined once outside any #if, and is never undefined.
+  bodies: List<List<Text>> = [],  // The words and symbols of each definition
+}
+
+// Returns what it surely stands for.
+pub fn Macro.body(self) -> read List<Text>? {
+  if @is_sure { @bodies.first() } else { none }
+}
 
 // From the token at `start`, the source is in this branch of an #if, or in none.
 data Stretch { start: Size, branch: Size? }
@@ -24,16 +32,16 @@ pub fn read(source: Source) -> Macros {
       name = line.eat_word(tokens.word_bytes)
       has_parameters = line.peek_byte() == '('
       if edit found.by_name.get(name) is some(earlier) {
-        (earlier.body, earlier.has_parameters) = (none, earlier.has_parameters and has_parameters)
-      } else if keyword == "define" {
+        earlier.is_sure = false
+        earlier.has_parameters = earlier.has_parameters and has_parameters
+      }
+
+      if keyword == "define" {
         var body = List<Text>()
         while line.skip_to_token() is not none { body.push(tokens.next_token(edit line)) }
         is_sure = open.is_empty() and not has_parameters
-        found.by_name[name] = Macro {
-          at: directive.at,
-          has_parameters,
-          body: if is_sure { body } else { none },
-        }
+        first = Macro { at: directive.at, has_parameters, is_sure }
+        found.by_name.get_or_insert(name, first).bodies.push(body)
       }
     }
 

@@ -8,7 +8,9 @@ data Specifiers {
   type_name: Text? = none,  // The typedef or the tag, if there is one
   words: List<Text> = [],
   is_typedef: Bool = false,
-  is_plain: Bool = true,  // It has no body, and no word that isn't understood.
+  is_plain: Bool = true,         // It has no body, and no word that isn't understood.
+  extra_words: List<Text> = [],  // Those beside the type that aren't understood
+  follows_macro: Bool = false,
 }
 
 type Derivation = pointer(Level) | array(count: Int?) | function(Parameters, List<Entry>)
@@ -19,7 +21,8 @@ data Declarator {
   mark: Text? = none,
   derivations: List<Derivation> = [],
   is_plain: Bool = true,
-  is_changed: Bool = false,  // An attribute makes it some other type.
+  is_changed: Bool = false,      // An attribute makes it some other type.
+  extra_words: List<Text> = [],  // Those that aren't understood, and may be part of the type
 }
 
 fn is_storage(word: Str) -> Bool {
@@ -36,6 +39,11 @@ fn is_type_keyword(word: Str) -> Bool {
       | "__typeof__" | "_Atomic" | "_Complex" | "__attribute__"
     or declarations.is_arithmetic_word(word)
     or qualifiers.level_of(word) is not none
+}
+
+fn is_convention(word: Str) -> Bool {
+  word is "__cdecl" | "__stdcall" | "__fastcall" | "__thiscall" | "__vectorcall" | "__pascal"
+    | "__usercall" | "__userpurge"
 }
 
 fn looks_like_macro(word: Str) -> Bool { word.starts_with("__") or word == word.upper_ascii() }
@@ -101,12 +109,15 @@ fn Reader.has_old_parameters(self, open: Size) -> Bool {
 
 // Returns true if it was a function with a body. Otherwise the semicolon is left.
 fn Reader.read_declaration(edit self) -> Bool {
-  specifiers = @read_specifiers()
+  // As in `ALIGNED(4) typedef int T;`, a macro may have been read as a statement of its own.
+  follows_macro = @at > 0 and @source.at(@at - 1) == ")"
+  specifiers = Specifiers { ..@read_specifiers(), follows_macro }
   loop {
     var declarator = Declarator {}
     @read_declarator(edit declarator)
     is_old_style = @source.at(@at - 1) == ")" and @has_old_parameters(@source.partner(@at - 1))
     while not is_old_style and @is_name(@at) and looks_like_macro(@next()) {
+      declarator.extra_words.push(@next())
       @at += 1
       if @next() == "(" { @at = @source.after(@at) }
     }
@@ -194,10 +205,18 @@ fn Reader.read_specifiers(edit self) -> Specifiers {
       arithmetic.push(word)
     } else if not has_type
         and @meaning(word) is some(:type_name(named))
-        and (found.is_plain or is_type_keyword(word) or @is_extra_word(has_type)) {
+        and (found.is_plain
+          or is_type_keyword(word)
+          or @is_extra_word(has_type)
+          or (@source.at(@at + 1) == "(" and @is_pointer_declarator(@at + 1))) {
       (found.named, found.type_name) = (named, word)
+    } else if @is_macro_call(is_first: not has_type and found.is_plain) {
+      (found.is_plain, may_change_width) = (false, true)
+      found.extra_words.push(word)
+      @at = @source.partner(@at + 1)
     } else if @is_extra_word(has_type) or (not has_type and found.is_plain and not @is_declared()) {
       found.is_plain = false
+      found.extra_words.push(word)
       may_change_width = may_change_width or not word.starts_with("__") or word.starts_with("__int")
     } else {
       break
@@ -212,9 +231,26 @@ fn Reader.read_specifiers(edit self) -> Specifiers {
     found.named = @arithmetic_type(arithmetic)
   }
 
+  // If no word is a type, one of those that aren't understood is.
+  if found.named is none
+      and arithmetic.is_empty()
+      and found.extra_words.find_where(word => not is_convention(word)) is some(at) {
+    _ = found.extra_words.remove(at)
+  }
+
   named = if is_changed { @unknown } else { found.named else @unknown }
+  if named.id != @unknown.id { found.extra_words.append(@unexpanded(found.words)) }
   found.named = Qualified { id: named.id, qualifiers: named.qualifiers.plus(level) }
   found
+}
+
+// Returns those of a type's words that were read as if they weren't macros, though that matters.
+fn Reader.unexpanded(self, words: [Text]) -> List<Text> {
+  is_alone = words.count(word => qualifiers.level_of(word) is none) == 1
+  words.filter(
+    word => @is_redefined(word)
+      and not (is_alone and qualifiers.level_of(word) is none and @macro_meaning(word) is not none)
+  )
 }
 
 // A source may define __int64 itself.
@@ -233,6 +269,16 @@ fn Reader.is_extra_word(self, has_type: Bool) -> Bool {
 
   is_before_macro = looks_like_macro(following) and @source.at(@at + 2) is ";" | "," | "=" | ")"
   not (has_type and is_before_macro and not looks_like_macro(@next()))
+}
+
+// Whether the next word is like the macro in `ALIGNED(4) int x` or `int ALIGNED(4) *p`. After a
+// type, it could also be the function in `int f(void) NORETURN`.
+fn Reader.is_macro_call(self, is_first: Bool) -> Bool {
+  if @source.at(@at + 1) != "(" { return false }
+  after = @source.after(@at + 1)
+  if @source.at(after) == "*" { return true }
+  (qualifiers.level_of(@source.at(after)) is not none or (is_first and @is_name(after)))
+    and not @has_old_parameters(@at + 1)
 }
 
 // Whether the next word is a name that's declared with no type, as in `main() {`.
@@ -309,6 +355,8 @@ fn Reader.read_enumerators(edit self) {
 }
 
 fn Reader.read_declarator(edit self, edit found: Declarator) {
+  // In `(WINAPI *f)(int)`, only a calling convention can come before the star.
+  is_called = @at > 0 and @source.at(@at - 1) == "(" and @source.at(@source.after(@at - 1)) == "("
   var pointers = List<Level>()
   loop {
     if @eat("*") {
@@ -317,10 +365,13 @@ fn Reader.read_declarator(edit self, edit found: Declarator) {
       if pointers.pop() is some(last) { pointers.push(last.plus(level)) }
       @at += 1
     } else if is_attribute(@next()) {
-      _ = @skip_attribute()
-    } else if @is_name(@at) and @is_extra_word(has_type: true) {
+      found.is_changed = @skip_attribute() or found.is_changed
+    } else if @is_name(@at)
+        and (@is_extra_word(has_type: true) or @is_macro_call(is_first: false)) {
       found.is_plain = false
+      if not (is_called and pointers.is_empty()) { found.extra_words.push(@next()) }
       @at += 1
+      if @next() == "(" { @at = @source.after(@at) }
     } else {
       break
     }
@@ -355,7 +406,7 @@ fn Reader.read_suffixes(edit self, edit found: Declarator) {
       @read_until("")
       @at += 1
     } else if @next() == "(" {
-      found.derivations.push(@read_parameters())
+      @read_parameters(edit found)
     } else if @next() == "@" and @source.at(@at + 1) == "<" {
       // IDA gives a register, as in a1@<rdi>.
       while not @is_at_end() and not @eat(">") { @at = @source.after(@at) }
@@ -368,7 +419,7 @@ fn Reader.read_suffixes(edit self, edit found: Declarator) {
   }
 }
 
-fn Reader.read_parameters(edit self) -> Derivation {
+fn Reader.read_parameters(edit self, edit function: Declarator) {
   var found = Parameters {}
   @at += 1
   @names.enter()
@@ -376,8 +427,9 @@ fn Reader.read_parameters(edit self) -> Derivation {
     if @eat("...") {
       found.is_variadic = true
     } else {
-      id = @read_parameter(@read_specifiers())
-      if not @scope.layout.is_void(id) { found.types.push(id) }
+      declared = @read_parameter(@read_specifiers())
+      if not @scope.layout.is_void(declared.id) { found.types.push(declared.id) }
+      if declared.qualifiers.is_guess { function.is_plain = false }
     }
 
     @read_until(",")
@@ -385,12 +437,20 @@ fn Reader.read_parameters(edit self) -> Derivation {
   }
 
   @at += 1
-  :function(found, @names.leave())
+  function.derivations.push(:function(found, @names.leave()))
 }
 
-fn Reader.read_parameter(edit self, specifiers: Specifiers) -> TypeId {
+fn Reader.read_parameter(edit self, specifiers: Specifiers) -> Qualified {
   var declarator = Declarator {}
   @read_declarator(edit declarator)
+  if @is_name(@at) { declarator.extra_words.push(@next()) }
+
+  // A parameter needn't have a name, so this may be the end of its type.
+  if declarator.name is some(at)
+      and (@source.at(at) == "complex" or @macros.plain(@source.at(at), at) is not none) {
+    declarator.extra_words.push(@source.at(at))
+  }
+
   var declared = @type_of(specifiers, declarator)
   id = @scope.as_parameter(declared.id)
   if id != declared.id {
@@ -398,12 +458,20 @@ fn Reader.read_parameter(edit self, specifiers: Specifiers) -> TypeId {
   }
 
   @declare(specifiers, declarator, declared)
-  id
+  declared
 }
 
 fn Reader.type_of(edit self, specifiers: Specifiers, declarator: Declarator) -> Qualified {
   var found = if declarator.is_changed { @unknown } else { specifiers.named else @unknown }
   found.id = @scope.underlying_type(found.id)
+  if specifiers.follows_macro { found.qualifiers.is_guess = true }
+  has_function = declarator.derivations.any(derivation => derivation is :function(_, _))
+  for word in specifiers.extra_words + declarator.extra_words {
+    is_harmless = word == "__restrict__" or (has_function and is_convention(word))
+    if not is_harmless { found.qualifiers.is_guess = true }
+  }
+
+  is_plain = declarator.is_plain and specifiers.extra_words.is_empty()
   for derivation in reverse declarator.derivations {
     found.id = match derivation {
       :pointer(level) => {
@@ -412,7 +480,7 @@ fn Reader.type_of(edit self, specifiers: Specifiers, declarator: Declarator) -> 
       }
       // A word such as __fastcall makes it another type.
       :function(parameters, _) =>
-        @scope.function_of(found.id, if declarator.is_plain { parameters } else { none })
+        @scope.function_of(found.id, if is_plain { parameters } else { none })
       :array(count) if @scope.layout.is_complete(found.id) => @scope.layout.array_of(
         found.id, count,
       ) catch _ {
@@ -434,7 +502,9 @@ fn Reader.declare(edit self, specifiers: Specifiers, declarator: Declarator, dec
       @marked_pointee(at, record, if specifiers.is_typedef { @unknown } else { declared })
     variable.cast = cast_for(specifiers, declarator)
   } else if @scope.layout.pointee(declared.id) is some(record) and @is_record(record) {
-    qualifiers = declared.qualifiers.of_pointee()
+    // Whatever words are beside it, as in `API struct conn *c`, it's taken to point to that record.
+    variable.declared.qualifiers.is_guess = false
+    qualifiers = variable.declared.qualifiers.of_pointee()
     variable.pointee = Pointee { record, qualifiers, is_marked: false, declared_at: at }
   }
 
@@ -458,7 +528,7 @@ fn Reader.is_repeated(self, name: Str, specifiers: Specifiers, new: names.Variab
     some(:type_name(_)) => specifiers.is_typedef
       and not @scope.spare_names.has(name)
       and specifiers.named?.id == @unknown.id
-    some(:variable(known)) => known.declared == new.declared
+    some(:variable(known)) => known.declared.id == new.declared.id
       and known.pointee?.is_marked == true
       and new.pointee?.is_marked != true
     else => false

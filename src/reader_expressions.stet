@@ -119,6 +119,7 @@ fn Reader.read_unary(edit self) -> Value {
 fn Reader.is_cast(self, open: Size) -> Bool {
   word = @source.at(open + 1)
   if is_type_keyword(word) and word != "__extension__" { return true }
+  if @source.at(@source.partner(open) - 1) == "*" { return true }
   meaning = @meaning(word)
   if not @is_name(open + 1) or meaning is some(:variable(_) | :constant(_)) { return false }
   var at = open + 2
@@ -127,7 +128,12 @@ fn Reader.is_cast(self, open: Size) -> Bool {
   if @source.at(at) != ")" { return false }
   if at > open + 2 {
     last = @source.at(at - 1)
-    return last == "*" or last.starts_with("__") or is_type_keyword(last) or @is_type_name(last)
+    return last.starts_with("__")
+      or is_type_keyword(last)
+      or @is_type_name(last)
+      or (meaning is not none and not @scope.spare_names.has(word))
+      or @source.at(at + 1) == "("
+      or @is_name(at + 1)
   }
 
   // A name that isn't known is taken for a type wherever it could be one.
@@ -150,6 +156,7 @@ fn Reader.read_type_name(edit self) -> Qualified {
   specifiers = @read_specifiers()
   var declarator = Declarator {}
   @read_declarator(edit declarator)
+  if declarator.name is some(at) { declarator.extra_words.push(@source.at(at)) }
   is_understood = @is_at_end()
   @read_until("")
   @at += 1
@@ -158,7 +165,7 @@ fn Reader.read_type_name(edit self) -> Qualified {
 
 fn Reader.read_cast(edit self) -> Value {
   (start, earlier_sites) = (@at, @body.sites.size)
-  target = @read_type_name()
+  target = @trusted(@read_type_name())
   written = @since(start)
   if @next() == "\{" {
     return @read_postfixes(Value { ..@read_primary(), span: @since(start) })

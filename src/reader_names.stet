@@ -2,12 +2,16 @@
 part of reader
 
 fn Reader.meaning(self, name: Str) -> names.Meaning? {
-  if @macros.plain(name, @at) is some(macro) {
-    if macro.body is some(body) and @body_meaning(body) is some(found) { return found }
+  if @macros.plain(name, @at) is not none {
+    if @macro_meaning(name) is some(found) { return found }
     if @scope.spare_names.has(name) { return :type_name(@unknown) }
   }
 
   @names.meaning(@scope, name, @at, @unknown)
+}
+
+fn Reader.macro_meaning(self, name: Str) -> names.Meaning? {
+  @body_meaning(try (try @macros.plain(name, @at)).body())
 }
 
 // A macro is only understood if it's a number, or a type such as `unsigned int`.
@@ -23,6 +27,23 @@ fn Reader.body_meaning(self, body: [Text]) -> names.Meaning? {
   }
 
   :type_name(try @scope.named_type(declarations.arithmetic_name(body)))
+}
+
+// Whether a macro may make one of a type's words mean something else.
+fn Reader.is_redefined(self, word: Str) -> Bool {
+  macro = @macros.plain(last_word(word), @at) else return false
+  some(:type_name(own)) = @spelled_by([word]) else return true
+  not macro.bodies.all(
+    body => @spelled_by(body) is some(:type_name(other))
+      and other.qualifiers == own.qualifiers
+      and @scope.is_same_type(other.id, own.id)
+  )
+}
+
+// Returns what some words would mean if there were no macros.
+fn Reader.spelled_by(self, words: [Text]) -> names.Meaning? {
+  if words is [name] and @names.meaning(@scope, name, @at, @unknown) is some(found) { return found }
+  @body_meaning(words)
 }
 
 fn Reader.add_name(edit self, name: Str, take meaning: names.Meaning, at: Size) {

@@ -100,7 +100,7 @@ fn Reader.given_by_call(self, callee: Value) -> Given {
 // Whether a name is a macro such as `-1` or `(1 << 3)`.
 fn Reader.is_integer_macro(self, name: Str, at: Size) -> Bool {
   @macros.plain(name, at) is some(macro)
-    and macro.body is some(body)
+    and macro.body() is some(body)
     and body.all(
       word => word is "(" | ")" | "+" | "-" | "*" | "~" | "&" | "|" | "<" | ">"
         or integers.literal(word, @scope.layout.target) is not none

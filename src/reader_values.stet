@@ -53,6 +53,15 @@ fn Reader.value_type(self, id: TypeId) -> ValueType {
   }
 }
 
+// A type that's a guess is only of use if it's a pointer's, since that may lead to an access.
+fn Reader.trusted(self, declared: Qualified) -> Qualified {
+  if declared.qualifiers.is_guess and @value_type(declared.id) is not :pointer(_) {
+    Qualified { ..declared, id: @unknown.id }
+  } else {
+    declared
+  }
+}
+
 // Returns the value of an object. That of an array is its address.
 fn Reader.load(edit self, span: Span, form: Form, take place: Place, problem: Problem?) -> Value {
   found = place.declared.qualifiers
@@ -140,6 +149,7 @@ fn Reader.dereference(edit self, span: Span, take pointer: Value) -> Value {
     hidden: @hidden_words(),
   })
 
+  place.declared = @trusted(accessed)
   var value = @load(span, :load(@body.sites.size - 1), place, pointer.problem)
   if value.type_of is :pointer(_) { value.cast = @loaded_cast(cast, id) }
   value.site = @body.sites.size - 1
@@ -155,6 +165,7 @@ fn Reader.note_written(edit self, value: Value) {
 fn Reader.is_named_already(self, field: Named, accessed: Qualified) -> Bool {
   @scope.layout.types[field.declared.id].size == @scope.layout.types[accessed.id].size
     and not accessed.qualifiers.own().is_volatile
+    and not accessed.qualifiers.is_guess
 }
 
 // Given a cast to a pointer to a pointer or an array, returns a cast to the value that's loaded.

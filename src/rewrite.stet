@@ -3,7 +3,6 @@ import scan
 import ./accesses { Access }
 import ./bases { Accesses, Found }
 import ./edits { Edit }
-import ./layout { TypeId }
 import ./ranking
 import ./reader
 import ./report
@@ -204,20 +203,7 @@ fn stands_alone(scope: Scope, site: Site, field: Qualified) -> Bool {
   if site.is_subtracted and field.id != site.accessed.id { return false }
   if site.store is some(store) and store.is_same(scope, field.id, site.accessed.id) { return true }
   field.qualifiers.of_pointee() == wanted.of_pointee()
-    and is_same_type(scope, field.id, site.accessed.id)
-}
-
-// Integers of one width and sign count as one type, except _Bool.
-fn is_same_type(scope: Scope, a: TypeId, b: TypeId) -> Bool {
-  a == b
-    or (is_integer(scope, a)
-      and is_integer(scope, b)
-      and scope.layout.types[a].size == scope.layout.types[b].size
-      and scope.unsigned_types.has(a) == scope.unsigned_types.has(b))
-}
-
-fn is_integer(scope: Scope, id: TypeId) -> Bool {
-  scope.layout.types[id].is_integer() and not scope.layout.types[id].is_bool()
+    and scope.is_same_type(field.id, site.accessed.id)
 }
 
 fn Writer.replace(edit self, site: Site, found: Found, text: Str, is_address_part: Bool) {

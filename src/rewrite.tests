@@ -3,6 +3,7 @@ import ./accesses
 import ./declarations
 import ./plans { Plans }
 import ./questions
+import ./layout
 
 const records = `
   struct buf { char *data; int len, cap; };
@@ -554,8 +555,9 @@ fn expect_left(body: Str) {
 }
 
 test "a type that's known is replaced, however an access comes by it" {
+  name = each("int", "const int32_t", "float")
   for route in typed_routes {
-    body = route.replace("@", each("int", "const int32_t", "float")).replace("$", "16")
+    body = route.replace("@", name).replace("$", "16")
     expect in_function(body).contains("->") and not in_function(body).contains(" | ")
   }
 }
@@ -601,7 +603,7 @@ test "nor is one that's anywhere else in its declaration" {
     "int *W v /* points to struct conn */; *v",
     "W int32_t (*v /* points to struct conn */)[8]; *v",
     "void g(int *v /* points to struct conn */ W) \{ *v; }",
-    "void g(W int v /* points to struct conn */[]) \{ *v; }",
+    "void g(W int32_t v /* points to struct conn */[]) \{ *v; }",
     "\n#define int32_t volatile int\n*(int32_t *)c",
     "\n#define const volatile\n*(const int *)c",
     "\n#define float double\n*(float *)c",
@@ -617,13 +619,14 @@ test "a calling convention keeps its cast, and a word elsewhere doesn't hold up 
     ("", "((void (*__cdecl *)(void))q)[2]()", "(*(void (*__cdecl *)(void))&q->run)()"),
     ("typedef void (WINAPI *F)(void);", "((F *)q)[2]()", "(*(F *)&q->run)()"),
     ("typedef void __stdcall F(void);", "((F **)q)[2]()", "(*(F **)&q->run)()"),
+    ("typedef DWORD __cdecl F(void);", "((F **)q)[2]()", "(*(F **)&q->run)()"),
     ("", "((void (**)(W int *))q)[2](0)", "(*(void (**)(W int *))&q->run)(0)"),
     ("", "*(FOO **)((char *)c + 8)", "*(FOO **)&c->peer"),
     ("", "*(int *__restrict__)c", "c->fd"),
     ("API struct conn *v;", "*(int *)(v + 1)", "v[1].fd"),
-    ("API long v /* points to point */;", "*(int *)(v + 4)", "((point *)v)->y"),
+    ("API int64_t v /* points to point */;", "*(int *)(v + 4)", "((point *)v)->y"),
     ("W int *v /* points to point */;", "*(int *)((char *)v + 4)", "((point *)v)->y"),
-    ("W int j;", "((int *)c)[j + 4]", "c->ready[j - 1]"),
+    ("W int32_t j;", "((int *)c)[j + 4]", "c->ready[j - 1]"),
     ("\n#if A\n#define __int64 long long\n#endif\n", "((__int64 *)m)[1]", "m->count"),
     ("\n#define _DWORD uint32_t\n", "((_DWORD *)c)[1]", "c->flags"),
   ] {

@@ -159,6 +159,14 @@ pub fn Scope.add_unsupported(edit self, name: Str, reason: Str) -> TypeId {
 
 pub fn Scope.underlying_type(self, id: TypeId) -> TypeId { @underlying_types.get(id) else id }
 
+// Integers of one width and sign count as one type, except _Bool.
+pub fn Scope.is_same_type(self, a: TypeId, b: TypeId) -> Bool {
+  a == b
+    or ([a, b].all(id => @layout.types[id].is_integer() and not @layout.types[id].is_bool())
+      and @layout.types[a].size == @layout.types[b].size
+      and @unsigned_types.has(a) == @unsigned_types.has(b))
+}
+
 // Returns the type with a name such as "struct item", which is incomplete until it's defined.
 pub fn Scope.tagged(edit self, name: Str) -> TypeId {
   if @tags.get(name) is some(known) { return known }

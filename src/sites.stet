@@ -32,6 +32,7 @@ pub table Problem | text: Str {
   hidden          | "its path needs a name that the source uses for something else"
   too_far         | "its offset is larger than any record"
   no_width        | "the width of its type isn't known"
+  unknown_word    | "its type has a word or a macro that isn't understood"
   volatile        | "it's volatile"
 }
 
