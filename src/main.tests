@@ -811,3 +811,28 @@ test "an access whose type has an unknown word is left" with scenarios {
       """
   })
 }
+
+test "a known type has its size, whatever follows the sizeof" with scenarios {
+  header = """
+    struct conn \{ int n, m; char *buf; int v[32]; };
+    typedef struct \{ int a, b, c; } triple;
+    """
+  input = """
+    #include <stdint.h>
+    int f(struct conn *c) \{ return *(int *)((char *)c + 16 + sizeof(uint32_t) * 3); }
+    int g(struct conn *c) \{ return *(int *)((char *)c + 16 + sizeof(_WORD) * 4 + 4); }
+    int h(struct conn *c) \{ return *(int *)((char *)c + 16 + sizeof(triple) * 2); }
+    int k(struct conn *c) \{ char t[sizeof(_DWORD) * 3]; return *(int *)((char *)c + 16 + sizeof t); }
+    """
+  with_records(header, () => {
+    outcome = run_command("--rewrite r.h", input: "{input}\n")
+    expect outcome.exit_code == 0 and outcome.stderr == ""
+    expect outcome.stdout.strip_suffix("\n") == """
+      #include <stdint.h>
+      int f(struct conn *c) \{ return c->v[3]; }
+      int g(struct conn *c) \{ return c->v[3]; }
+      int h(struct conn *c) \{ return c->v[6]; }
+      int k(struct conn *c) \{ char t[sizeof(_DWORD) * 3]; return c->v[3]; }
+      """
+  })
+}
