@@ -1,0 +1,90 @@
+#!/usr/bin/env python3
+"""Has GCC work out addresses whose offsets depend on types, before and after they're rewritten.
+
+Each term is tried in each place in an address. The address has to be the same afterward, and an access
+that's left has to be reported. One whose term is all known has to be replaced.
+"""
+import os
+import re
+import subprocess
+
+RECORDS = """
+struct conn { int n, m; char *buf; int v[4096]; char name[4096]; };
+typedef struct { int a, b, c; } triple;
+typedef short pair[2];
+"""
+
+# The program doesn't see these, as if they were in an included file.
+HIDDEN = """
+#include <stdalign.h>
+#include <stddef.h>
+#include <stdint.h>
+#include <stdio.h>
+typedef unsigned short _WORD, ushort; typedef unsigned _DWORD;
+#define SIZE_OF(type) sizeof(type)
+static struct conn records[64];
+"""
+
+DECLARED = """
+#define UNSIGNED unsigned char
+typedef int16_t own;
+char bytes[sizeof(_DWORD) * 3], other_bytes[3 * sizeof(triple)];
+int i = 2;
+"""
+
+TYPES = ["short", "uint32_t", "_WORD", "ushort", "triple", "pair", "own", "UNSIGNED", "void *", "own *", "struct conn *"]
+KNOWN = [f"{keyword}({name})" for keyword in ["sizeof", "_Alignof", "__alignof__"] for name in TYPES]
+KNOWN += ["sizeof bytes", "sizeof(bytes)", "sizeof other_bytes", "sizeof(i)", "sizeof(c->n)", "sizeof *c->v"]
+OTHERS = ["alignof(void *)", "SIZE_OF(int *)"]
+
+# These are whole elements of v, whatever their term is.
+ELEMENTS = [
+    "4 * @", "@ * 4", "@ * 4 * i", "@ * i * 4", "i * @ * 4", "(@ << 2)", "4 * (@ - 1) + 8", "4 * (@ + 1)",
+    "4 * (@ & 7)", "4 * (64 / @)", "4 * (@ / 2) + 4", "4 * (long)@", "4 * (int)@ + 4", "400 - @ * 4",
+]
+ALIGNED = [f"*(int *)((char *)c + 16 + {offset})" for offset in ELEMENTS]
+ALIGNED += ["((int *)c)[4 + @]", "*((int *)c + 4 + @)", "*(int *)(a + 16 + @ * 4)"]
+LOOSE = ["*(int *)((char *)c + 16 + @)", "*(int *)((char *)c + 16 + i * @)", "*(int *)(a + 16 + @)"]
+LOOSE += ["*(char *)((char *)c + 16400 + @)", "*(char *)(a + 16500 - @)"]
+
+
+def addresses(source):
+    start = "int main(void) { f(records + 32, (long)(records + 32)); }"
+    show = '#define show(x) printf("%ld\\n", (char *)&(x) - (char *)c)\n'
+    subprocess.run(["gcc", "-w", "-x", "c", "-", "-o", "program"], input=RECORDS + HIDDEN + show + source + start, text=True, check=True)
+    return subprocess.run(["./program"], text=True, capture_output=True, check=True).stdout.split()
+
+
+def check():
+    cases = [(place.replace("@", term), term in KNOWN and place in ALIGNED) for term in KNOWN + OTHERS for place in ALIGNED + LOOSE]
+    start = DECLARED + "void f(struct conn *c, long a /* points to struct conn */) {\n"
+    source = start + "".join(f"show({access});\n" for access, _ in cases) + "}\n"
+    with open("records.h", "w") as file:
+        file.write(RECORDS)
+    run = subprocess.run([os.environ["PROGRAM"], "--rewrite", "records.h"], input=source, text=True, capture_output=True)
+    first = start.count("\n")
+    reported = {int(line) - first - 1 for line in re.findall(r"(?m)^(\d+): ", run.stderr)}
+    assert run.returncode == bool(reported), run.stderr
+    lines, faults = run.stdout.splitlines()[first:-1], []
+    for at, ((access, is_known), line, before, after) in enumerate(zip(cases, lines, addresses(source), addresses(run.stdout), strict=True)):
+        if before != after:
+            faults.append(f"{access} is at {before}, but {line} is at {after}")
+        elif line == f"show({access});" and (is_known or at not in reported):
+            faults.append(f"{access} is left{'' if at in reported else ' without a word'}")
+    assert not faults, f"{len(faults)} of {len(cases)} are wrong:\n" + "\n".join(faults[:20])
+    print(f"{len(cases) - len(reported)} accesses were replaced, {len(reported)} were reported, and all kept their addresses")
+
+
+def main():
+    try:
+        machine = subprocess.run(["gcc", "-dumpmachine"], text=True, capture_output=True).stdout
+    except FileNotFoundError:
+        machine = ""
+    if not machine.startswith("x86_64-linux"):
+        with open(os.environ["SKIP_FILE"], "w") as file:
+            file.write("this needs GCC for x86-64 on Linux")
+        return
+    check()
+
+
+main()
