@@ -124,7 +124,13 @@ fn Reader.is_cast(self, open: Size) -> Bool {
   if not @is_name(open + 1) or meaning is some(:variable(_) | :constant(_)) { return false }
   var at = open + 2
   while @is_name(at) or @source.at(at) == "*" { at += 1 }
-  if @source.at(at) == "(" { return @source.at(@source.partner(at) - 1) == "*" }
+
+  // This is like `(T (*)[4])`, and not `(_Alignof(T *) - 1)`.
+  if @source.at(at) == "(" {
+    return @source.at(@source.partner(at) - 1) == "*"
+      and (@source.at(at + 1) == "*" or @source.at(@source.after(at)) is "(" | "[")
+  }
+
   if @source.at(at) != ")" { return false }
   if at > open + 2 {
     last = @source.at(at - 1)
@@ -136,13 +142,14 @@ fn Reader.is_cast(self, open: Size) -> Bool {
       or @is_name(at + 1)
   }
 
+  if meaning is not none and open > 0 and measures_type(@source.at(open - 1)) { return true }
+
   // A name that isn't known is taken for a type wherever it could be one.
   match @source.at(at + 1) {
     "(" | "\{" | "~" | "!" | "-" | "&" => true
     "*" => @source.kind(at + 2) is not :number
     "+" | "++" | "--" => meaning is not none
     else => @source.kind(at + 1) is :word | :number | :quoted
-      or (meaning is not none and open > 0 and measures_type(@source.at(open - 1)))
   }
 }
 
