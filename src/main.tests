@@ -836,3 +836,34 @@ test "a known type has its size, whatever follows the sizeof" with scenarios {
       """
   })
 }
+
+test "an access that needs an unknown size is left" with scenarios {
+  header = """
+    struct conn \{ int n, m; char *buf; int v[32]; };
+    """
+  input = """
+    #include <stddef.h>
+    #define MAGIC "ELF"
+    #define REAL float
+    int f(struct conn *c, int i) \{ return *(int *)((char *)c + 16 + i * sizeof(wchar_t)); }
+    int g(struct conn *c) \{ return *(int *)((char *)c + 16 + sizeof(MAGIC)); }
+    int h(struct conn *c, int i) \{ return *(int *)((char *)c + 16 + i * sizeof(REAL)); }
+    int k(struct conn *c) \{ return *(int *)((char *)c + 16 + sizeof table); }
+    int copied(struct conn *c, int n) \{ return *(int *)((char *)c + 16 + 4 * (n / sizeof(wchar_t))); }
+    """
+  with_records(header, () => {
+    outcome = run_command("--rewrite r.h", input: "{input}\n")
+    expect outcome.exit_code == 1 and outcome.stderr.contains("MAGIC")
+    expect outcome.stderr.ends_with("left 4 accesses\n")
+    expect outcome.stdout.strip_suffix("\n") == """
+      #include <stddef.h>
+      #define MAGIC "ELF"
+      #define REAL float
+      int f(struct conn *c, int i) \{ return *(int *)((char *)c + 16 + i * sizeof(wchar_t)); }
+      int g(struct conn *c) \{ return *(int *)((char *)c + 16 + sizeof(MAGIC)); }
+      int h(struct conn *c, int i) \{ return *(int *)((char *)c + 16 + i * sizeof(REAL)); }
+      int k(struct conn *c) \{ return *(int *)((char *)c + 16 + sizeof table); }
+      int copied(struct conn *c, int n) \{ return c->v[n / sizeof(wchar_t)]; }
+      """
+  })
+}
