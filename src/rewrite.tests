@@ -641,3 +641,10 @@ test "a load whose type has an unknown word is kept in an index, as often as it'
   expect in_function("((int *)c)[5L + {load} + {load}]")
     == "c->ready[(long)({load}) + (long)({load})]{left}{left}"
 }
+
+test "an unknown size is copied into an index, where the path doesn't depend on it" {
+  index = each("i / sizeof(FOO)", "sizeof table", "sizeof table / sizeof *table", "i % sizeof TEXT")
+  start = "\n#define TEXT \"ELF\"\n"
+  expect in_function("{start}*(int *)((char *)c + 20 + 4 * ({index}))")
+    == "{start}c->ready[{index}]"
+}

@@ -16,13 +16,19 @@ typedef short pair[2];
 
 # The program doesn't see these, as if they were in an included file.
 HIDDEN = """
+#include <complex.h>
 #include <stdalign.h>
 #include <stddef.h>
 #include <stdint.h>
 #include <stdio.h>
 typedef unsigned short _WORD, ushort; typedef unsigned _DWORD;
 #define SIZE_OF(type) sizeof(type)
-static struct conn records[64];
+#define POINTER *
+#define VECTOR __attribute__((vector_size(16)))
+#define NARROW short
+typedef int wide_t;
+short table[6];
+struct conn records[64];
 """
 
 DECLARED = """
@@ -30,12 +36,34 @@ DECLARED = """
 typedef int16_t own;
 char bytes[sizeof(_DWORD) * 3], other_bytes[3 * sizeof(triple)];
 int i = 2;
+#define MAGIC "ELF"
+#define REAL float
+#define SUM i + 4
+#define m buf
+typedef float complex both;
+typedef int quad VECTOR;
+float complex z, zs[3];
+char small, wides[sizeof(wchar_t) * 3], magic[sizeof MAGIC];
+__typeof__(table) same;
+__typeof__(wchar_t) letter;
+short renamed;
+#define renamed table
 """
 
 TYPES = ["short", "uint32_t", "_WORD", "ushort", "triple", "pair", "own", "UNSIGNED", "void *", "own *", "struct conn *"]
 KNOWN = [f"{keyword}({name})" for keyword in ["sizeof", "_Alignof", "__alignof__"] for name in TYPES]
 KNOWN += ["sizeof bytes", "sizeof(bytes)", "sizeof other_bytes", "sizeof(i)", "sizeof(c->n)", "sizeof *c->v"]
 OTHERS = ["alignof(void *)", "SIZE_OF(int *)"]
+UNKNOWN_TYPES = ["wchar_t", "REAL", "both", "quad", "float complex", "complex float", "int32_t VECTOR", "triple POINTER"]
+UNKNOWN_TYPES += ["wchar_t[3]", "__typeof__(table)", "NARROW int"]
+UNKNOWN_VALUES = ["MAGIC", "SUM", "table", "table[0]", "*&table", "z", "zs", "*zs", "+small", "wides", "magic", "same"]
+UNKNOWN_VALUES += ["letter", "renamed", "c->m", '"abc"']
+OTHERS += [f"sizeof({name})" for name in UNKNOWN_TYPES + UNKNOWN_VALUES] + [f"sizeof {name}" for name in UNKNOWN_VALUES]
+OTHERS += ["_Alignof(wchar_t)", "_Alignof(quad)", "(NARROW int)65540"]
+
+# A pointer steps by a size too.
+STEPPED = ["wide_t", "both", "quad", "float complex", "__typeof__(table)"]
+OTHERS += [f"((long)(({name} *)c + 3) - (long)c)" for name in STEPPED]
 
 # These are whole elements of v, whatever their term is.
 ELEMENTS = [
@@ -57,6 +85,7 @@ def addresses(source):
 
 def check():
     cases = [(place.replace("@", term), term in KNOWN and place in ALIGNED) for term in KNOWN + OTHERS for place in ALIGNED + LOOSE]
+    cases += [(f"*(int *)(({name} *){base} + {count})", False) for name in STEPPED for base in "ca" for count in ["5", "i + 4"]]
     start = DECLARED + "void f(struct conn *c, long a /* points to struct conn */) {\n"
     source = start + "".join(f"show({access});\n" for access, _ in cases) + "}\n"
     with open("records.h", "w") as file:
