@@ -143,13 +143,16 @@ unclosed comment or quote, or a wrong mark stop the run before anything is print
 - Its type has an unknown word or an unexpanded macro beside it, as in `*(__IO int32_t *)` or
   `*(float complex *)`, whether that's in a cast, a typedef or a marked pointer's declaration. A calling
   convention in a function pointer's type only keeps the cast.
+- Choosing its path needs a size that isn't known, for a `sizeof` or a pointer's step. That goes for an
+  undeclared name, a macro, a type from an included file and a type with an unknown word. A `sizeof` that's
+  only copied into an index stays, as in `c->v[n / sizeof(wchar_t)]`.
 
 **If your source compiles, the rewritten one compiles and does the same,** within these limits:
 - The source has to be compiled with the first file's records and typedefs, for the same target, and with
   `container_of` if a path uses it. If it defines one of them outside a function, that's taken to be the same.
 - An access's own arithmetic is taken not to wrap, and a signed index not to overflow.
-- A variable that the source doesn't declare is taken for a `long`, and is no base. A function that it
-  doesn't declare is taken to return an integer, unless it's one of C's own, such as `floor`.
+- A variable that the source doesn't declare is taken for a `long`, except by `sizeof`, and is no base.
+  A function that it doesn't declare is taken to return an integer, unless it's one of C's own, such as `floor`.
 - Macros aren't expanded, and included files aren't read. An access is left if it depends on one of the
   source's own macros that isn't a plain number or an integer type, or on which branch of an `#if`
   declares a name. But nothing is known of a macro that declares a variable, adds to a type, quotes its

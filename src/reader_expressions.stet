@@ -106,7 +106,8 @@ fn Reader.read_unary(edit self) -> Value {
     "*" => @dereference(span, operand)
     "&" => @address_of(span, operand)
     "-" => @negated(span, operand)
-    "+" | "__extension__" => Value { ..operand, span }
+    "+" => Value { ..operand, span, place: none }
+    "__extension__" => Value { ..operand, span }
     "++" | "--" => @stepped(span, operand, start)
     else => {
       if @source.at(start) == "!" { @note_use(operand, bytes: 0) }
@@ -195,12 +196,19 @@ fn Reader.read_measure(edit self) -> Value {
   start = @at
   @at += 1
   is_type = @next() == "(" and @is_cast(@at)
+  may_run_on = @may_have_operator(@next())
   measured = if is_type { @read_type_name() } else { @read_unary().place?.declared else @unknown }
   (span, bytes) = (@since(start), @scope.layout.target.pointer_size)
   keyword = @source.at(start)
-  if @scope.layout.types[measured.id].size == 0 or (not is_type and keyword != "sizeof") {
+  if @known_size(measured) is none or (not is_type and keyword != "sizeof") {
     size_type = integers.promoted(bytes, is_signed: false)
-    return @opaque(Value { span, type_of: :integer(size_type), given: :integer(size_type) })
+    problem: Problem? = if may_run_on { :unsure } else { none }
+    return @opaque(Value {
+      span,
+      type_of: :integer(size_type),
+      given: :integer(size_type),
+      problem,
+    })
   }
 
   count = expressions.measure(@scope, keyword, measured.id)
@@ -243,7 +251,7 @@ fn Reader.read_primary(edit self) -> Value {
   }
 }
 
-// As in a list, a variable that isn't declared is taken for a long.
+// As in a list, a variable that isn't declared is taken for a long. Its size isn't known, though.
 fn Reader.read_name(edit self, at: Size) -> Value {
   span = @since(at)
   name = copy @source.at(at)
@@ -254,8 +262,9 @@ fn Reader.read_name(edit self, at: Size) -> Value {
     else => names.Variable { declared: @scope.named_type("long") else panic("it's built in") }
   }
 
-  place = Place { declared: variable.declared, address: none, origins: [] }
+  var place = Place { declared: variable.declared, address: none, origins: [] }
   is_unsure = variable.is_unsure or @macros.plain(name, at) is not none
+  if is_unsure or meaning is not some(:variable(_)) { place.declared.qualifiers.is_guess = true }
   var value =
     @load(span, :variable(variable.pointee), place, if is_unsure { :unsure } else { none })
 

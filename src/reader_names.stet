@@ -29,6 +29,14 @@ fn Reader.body_meaning(self, body: [Text]) -> names.Meaning? {
   :type_name(try @scope.named_type(declarations.arithmetic_name(body)))
 }
 
+// Whether a name is a macro that may be more than one operand, as `n + 1` is.
+fn Reader.may_have_operator(self, name: Str) -> Bool {
+  @macros.plain(name, @at) is some(macro)
+    and macro.bodies.any(
+      body => body.any(word => binding_of(word) > 0 or @macros.by_name.has(word))
+    )
+}
+
 // Whether a macro may make one of a type's words mean something else.
 fn Reader.is_redefined(self, word: Str) -> Bool {
   macro = @macros.plain(last_word(word), @at) else return false

@@ -192,6 +192,8 @@ fn Reader.member(edit self, span: Span, take pointer: Value, name: Str) -> Value
     }
   }
 
+  if @macros.plain(name, @at) is not none { place.declared.qualifiers.is_guess = true }
+
   // A member that a known record doesn't seem to have is a bit-field.
   is_bit_field =
     place.declared.id == @unknown.id and pointer.type_of is :pointer(owner) and @is_record(owner)
@@ -360,7 +362,8 @@ fn Reader.arithmetic(
   if operator is :plus | :bit_and | :bit_or | :bit_xor { value.origins.extend(right.origins) }
   is_linear = {
     if left.type_of is :pointer(id) {
-      right.sum.multiply(@step_size(id) else return @opaque(value))
+      step = @step_size(Qualified { id, qualifiers: left.pointed }) else return @opaque(value)
+      right.sum.multiply(step)
     }
 
     expressions.apply(edit left.sum, operator, right.sum)
@@ -392,8 +395,12 @@ fn Reader.result_type(self, left: ValueType, operator: Operator, right: ValueTyp
 }
 
 // A void pointer steps by one byte, as it does in GCC.
-fn Reader.step_size(self, pointee: TypeId) -> Int? {
-  if @scope.layout.is_void(pointee) { return 1 }
-  size = @scope.layout.types[@scope.underlying_type(pointee)].size
-  if size == 0 { none } else { size }
+fn Reader.step_size(self, pointee: Qualified) -> Int? {
+  if @scope.layout.is_void(pointee.id) and not pointee.qualifiers.is_guess { return 1 }
+  @known_size(Qualified { ..pointee, id: @scope.underlying_type(pointee.id) })
+}
+
+fn Reader.known_size(self, of: Qualified) -> Int? {
+  size = @scope.layout.types[of.id].size
+  if size == 0 or of.qualifiers.is_guess { none } else { size }
 }

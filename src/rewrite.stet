@@ -165,7 +165,11 @@ fn Writer.variable(self, scope: Scope, operand: Size) -> Variable {
 
   text =
     @text_of(if written.form is :compound { @source.unwrapped(written.span) } else { written.span })
-  if written.cast is some(cast) { return Variable { text: "{@source.text_of(cast)}{text}" } }
+  if written.cast is some(cast) {
+    pointer = Variable { text, is_compound: written.form is :compound }
+    return Variable { text: "{@source.text_of(cast)}{pointer.operand()}" }
+  }
+
   Variable {
     text,
     is_compound: written.form is :compound or text.starts_with("*"),
