@@ -648,3 +648,10 @@ test "an unknown size is copied into an index, where the path doesn't depend on 
   expect in_function("{start}*(int *)((char *)c + 20 + 4 * ({index}))")
     == "{start}c->ready[{index}]"
 }
+
+test "a built-in type's size isn't believed where the source may give it another" {
+  expect_left("\n#ifdef _WIN32\ntypedef int ssize_t;\n#endif\n*(ssize_t *)c")
+  file =
+    "typedef enum \{ false, true } bool; int f(struct conn *c) \{ return *(int *)((bool *)c + 4); }"
+  expect rewritten(file).output == file.bytes and rewritten(file).left.size == 1
+}
