@@ -21,17 +21,27 @@ HIDDEN = """
 #include <stddef.h>
 #include <stdint.h>
 #include <stdio.h>
+#include <sys/types.h>
 typedef unsigned short _WORD, ushort; typedef unsigned _DWORD;
 #define SIZE_OF(type) sizeof(type)
 #define POINTER *
 #define VECTOR __attribute__((vector_size(16)))
 #define NARROW short
-typedef int wide_t;
-short table[6];
+typedef int wide_t, handle_t;
+short table[6], slots[3];
 struct conn records[64];
 """
 
 DECLARED = """
+#include <limits.h>
+#ifdef _WIN32
+typedef short ssize_t, handle_t;
+typedef unsigned __int16 either;
+char slots[2];
+#else
+typedef uint16_t either;
+#endif
+typedef enum { false, true } bool;
 #define UNSIGNED unsigned char
 typedef int16_t own;
 char bytes[sizeof(_DWORD) * 3], other_bytes[3 * sizeof(triple)];
@@ -50,19 +60,19 @@ short renamed;
 #define renamed table
 """
 
-TYPES = ["short", "uint32_t", "_WORD", "ushort", "triple", "pair", "own", "UNSIGNED", "void *", "own *", "struct conn *"]
+TYPES = ["short", "uint32_t", "_WORD", "ushort", "triple", "pair", "own", "either", "UNSIGNED", "void *", "own *", "struct conn *"]
 KNOWN = [f"{keyword}({name})" for keyword in ["sizeof", "_Alignof", "__alignof__"] for name in TYPES]
 KNOWN += ["sizeof bytes", "sizeof(bytes)", "sizeof other_bytes", "sizeof(i)", "sizeof(c->n)", "sizeof *c->v"]
 OTHERS = ["alignof(void *)", "SIZE_OF(int *)"]
 UNKNOWN_TYPES = ["wchar_t", "REAL", "both", "quad", "float complex", "complex float", "int32_t VECTOR", "triple POINTER"]
-UNKNOWN_TYPES += ["wchar_t[3]", "__typeof__(table)", "NARROW int"]
+UNKNOWN_TYPES += ["wchar_t[3]", "__typeof__(table)", "NARROW int", "ssize_t", "handle_t", "bool"]
 UNKNOWN_VALUES = ["MAGIC", "SUM", "table", "table[0]", "*&table", "z", "zs", "*zs", "+small", "wides", "magic", "same"]
-UNKNOWN_VALUES += ["letter", "renamed", "c->m", '"abc"']
+UNKNOWN_VALUES += ["letter", "renamed", "slots", "c->m", '"abc"']
 OTHERS += [f"sizeof({name})" for name in UNKNOWN_TYPES + UNKNOWN_VALUES] + [f"sizeof {name}" for name in UNKNOWN_VALUES]
 OTHERS += ["_Alignof(wchar_t)", "_Alignof(quad)", "(NARROW int)65540"]
 
 # A pointer steps by a size too.
-STEPPED = ["wide_t", "both", "quad", "float complex", "__typeof__(table)"]
+STEPPED = ["wide_t", "both", "quad", "float complex", "__typeof__(table)", "ssize_t", "handle_t", "bool"]
 OTHERS += [f"((long)(({name} *)c + 3) - (long)c)" for name in STEPPED]
 
 # These are whole elements of v, whatever their term is.
