@@ -19,6 +19,7 @@ data Stretch { start: Size, branch: Size? }
 
 pub type Macros {
   pub readonly by_name: Map<Text, Macro> = Map(),
+  pub readonly has_includes: Bool = false,
   stretches: List<Stretch> = [Stretch { start: 0, branch: none }],
   branch_ends: List<Size?> = [],
 }
@@ -28,6 +29,7 @@ pub fn read(source: Source) -> Macros {
   for directive in source.directives {
     var line = tokens.scanner(source.text[directive.start + 1..directive.end])
     keyword = line.eat_word(tokens.word_bytes)
+    if keyword.starts_with("include") { found.has_includes = true }
     if keyword is "define" | "undef" {
       name = line.eat_word(tokens.word_bytes)
       has_parameters = line.peek_byte() == '('

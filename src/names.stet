@@ -25,12 +25,13 @@ pub type Meaning = variable(Variable) | constant(Constant) | type_name(Qualified
 pub data Entry { name: Text, meaning: Meaning, at: Size, branch_end: Size? }
 
 pub type Names {
+  has_includes: Bool,                        // Then a name may be declared where it can't be seen.
   meanings: Map<Text, List<Entry>> = Map(),  // The innermost is last.
   declared: List<Text> = [],
   blocks: List<Size> = [],  // How many names had been declared when each open block began
 }
 
-pub fn Names.new() -> Names { Names {} }
+pub fn Names.new(has_includes: Bool) -> Names { Names { has_includes } }
 
 pub fn Names.is_in_block(self) -> Bool { not @blocks.is_empty() }
 
@@ -65,7 +66,15 @@ pub fn Names.meaning(self, scope: Scope, name: Str, at: Size, unknown: Qualified
   sure = entries.find_last_where(entry => entry.is_sure(at))
   var possible = entries[(sure else 0)..].map(entry => entry.meaning)
   if sure is none and scope.constants.get(name) is some(number) { possible.push(:constant(number)) }
-  if possible.all(each => are_alike(each, last.meaning)) { return last.meaning }
+  if possible.all(each => are_alike(each, last.meaning)) {
+    // If the one branch that declares it isn't compiled, it may come from somewhere else.
+    is_guess = entries.size == 1 and match first_file_meaning(scope, name) {
+      some(other) => not is_same_meaning(scope, other, last.meaning)
+      none => @has_includes
+    }
+
+    return if is_guess { guessed(last.meaning) } else { last.meaning }
+  }
 
   // An access through what may be a base has to be reported.
   for each in possible {
@@ -79,6 +88,23 @@ pub fn Names.meaning(self, scope: Scope, name: Str, at: Size, unknown: Qualified
   } else {
     :variable(Variable { declared: unknown })
   }
+}
+
+// Integers of one width and sign mean the same.
+pub fn is_same_meaning(scope: Scope, a: Meaning, b: Meaning) -> Bool {
+  (:type_name(x), :type_name(y)) = (a, b) else return a == b
+  x.qualifiers == y.qualifiers and scope.is_same_type(x.id, y.id)
+}
+
+// A base is still taken to point to its record.
+fn guessed(take meaning: Meaning) -> Meaning {
+  var found = meaning
+  if edit found is :type_name(named) { named.qualifiers.is_guess = true }
+  if edit found is :variable(variable) and variable.pointee is none {
+    variable.declared.qualifiers.is_guess = true
+  }
+
+  found
 }
 
 fn Entry.is_sure(self, at: Size) -> Bool { @branch_end is not some(end) or at < end }

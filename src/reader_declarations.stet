@@ -525,7 +525,9 @@ fn Reader.declare(edit self, specifiers: Specifiers, declarator: Declarator, dec
 fn Reader.is_repeated(self, name: Str, specifiers: Specifiers, new: names.Variable) -> Bool {
   if @names.is_in_block() { return false }
   match @meaning(name) {
-    some(:type_name(_)) => specifiers.is_typedef
+    some(:type_name(known)) => specifiers.is_typedef
+      and not @scope.layout.types[known.id].is_bool()  // The source's own is likely to be an enum.
+      and (@is_record(known.id) or not new.declared.qualifiers.is_guess)
       and not @scope.spare_names.has(name)
       and specifiers.named?.id == @unknown.id
     some(:variable(known)) => known.declared.id == new.declared.id

@@ -40,11 +40,9 @@ fn Reader.may_have_operator(self, name: Str) -> Bool {
 // Whether a macro may make one of a type's words mean something else.
 fn Reader.is_redefined(self, word: Str) -> Bool {
   macro = @macros.plain(last_word(word), @at) else return false
-  some(:type_name(own)) = @spelled_by([word]) else return true
+  own = @spelled_by([word]) else return true
   not macro.bodies.all(
-    body => @spelled_by(body) is some(:type_name(other))
-      and other.qualifiers == own.qualifiers
-      and @scope.is_same_type(other.id, own.id)
+    body => @spelled_by(body) is some(other) and names.is_same_meaning(@scope, own, other)
   )
 }
 

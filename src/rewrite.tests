@@ -651,6 +651,7 @@ test "an unknown size is copied into an index, where the path doesn't depend on 
 
 test "a built-in type's size isn't believed where the source may give it another" {
   expect_left("\n#ifdef _WIN32\ntypedef int ssize_t;\n#endif\n*(ssize_t *)c")
+  expect rewritten("typedef W int _DWORD; struct conn *c; *(_DWORD *)c;").left.size == 1
   file =
     "typedef enum \{ false, true } bool; int f(struct conn *c) \{ return *(int *)((bool *)c + 4); }"
   expect rewritten(file).output == file.bytes and rewritten(file).left.size == 1
