@@ -867,3 +867,27 @@ test "an access that needs an unknown size is left" with scenarios {
       """
   })
 }
+
+test "a difference of pointers of unknown types is one operand" with scenarios {
+  header = """
+    struct conn \{ int n, m; char *buf; int v[32]; };
+    """
+  input = """
+    #include "cursor.h"
+    struct span \{ int *start, *end; };
+    int f(struct conn *c, struct span *s) \{ return *(int *)((char *)c + 16 + 4 * (s->end - s->start)); }
+    int g(struct conn *c, cursor p, cursor q) \{ return *(int *)((char *)c + 16 + 4 * (q - p)); }
+    int h(struct conn *c, int *p, int *q) \{ return *(int *)((char *)c + 16 + 4 * (q - p)); }
+    """
+  with_records(header, () => {
+    outcome = run_command("--rewrite r.h", input: "{input}\n")
+    expect outcome.exit_code == 0 and outcome.stderr == ""
+    expect outcome.stdout.strip_suffix("\n") == """
+      #include "cursor.h"
+      struct span \{ int *start, *end; };
+      int f(struct conn *c, struct span *s) \{ return c->v[s->end - s->start]; }
+      int g(struct conn *c, cursor p, cursor q) \{ return c->v[q - p]; }
+      int h(struct conn *c, int *p, int *q) \{ return c->v[q - p]; }
+      """
+  })
+}
