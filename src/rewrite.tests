@@ -656,3 +656,15 @@ test "a built-in type's size isn't believed where the source may give it another
     "typedef enum \{ false, true } bool; int f(struct conn *c) \{ return *(int *)((bool *)c + 4); }"
   expect rewritten(file).output == file.bytes and rewritten(file).left.size == 1
 }
+
+test "a difference of unknown types is widened whole, unless its sides have strides" {
+  for (offset, index) in [
+    ("4 * (u - v) + 4", "(long)(u - v) + 1"),
+    ("4 * u - 4 * v", "(long)u - (long)v"),
+    ("4 * (u - i)", "-i + (long)u"),
+    ("4 * (first - second) + 4", "first - second + 1"),
+  ] {
+    expect in_function("DWORD v; *(int *)(a + 20 + {offset})")
+      == "DWORD v; ((struct conn *)a)->ready[{index}]"
+  }
+}

@@ -30,6 +30,8 @@ typedef unsigned short _WORD, ushort; typedef unsigned _DWORD;
 typedef int wide_t, handle_t;
 short table[6], slots[3];
 struct conn records[64];
+typedef int *cursor;
+int row[16];
 """
 
 DECLARED = """
@@ -58,6 +60,10 @@ __typeof__(table) same;
 __typeof__(wchar_t) letter;
 short renamed;
 #define renamed table
+struct span { int *start, *end; } span = { row + 1, row + 4 }, *s = &span;
+cursor p = row + 2, q = row + 7;
+int *low = row, *high = row + 9;
+wide_t u = 5, w = 3, text[8], *in_text = text + 2;
 """
 
 TYPES = ["short", "uint32_t", "_WORD", "ushort", "triple", "pair", "own", "either", "UNSIGNED", "void *", "own *", "struct conn *"]
@@ -75,6 +81,12 @@ OTHERS += ["_Alignof(wchar_t)", "_Alignof(quad)", "(NARROW int)65540"]
 STEPPED = ["wide_t", "both", "quad", "float complex", "__typeof__(table)", "ssize_t", "handle_t", "bool"]
 OTHERS += [f"((long)(({name} *)c + 3) - (long)c)" for name in STEPPED]
 
+# Each side of a difference is a pointer or a number, whose type is known or isn't.
+UNKNOWN_DIFFERENCES = ["s->end - s->start", "q - p", "q - 1 - p", "1 + q - (p + 1)", "q - s->start + i", "u - w", "2 * u - w"]
+KNOWN += [f"({each})" for each in UNKNOWN_DIFFERENCES + ["high - low", "(q - p) - (u - w)", "(cursor)high - (cursor)low"]]
+MIXED_DIFFERENCES = ["q - low", "high - p", "high - 1 - p + 1", "in_text - text", "c[1].v - inside", "inside - c->v"]
+OTHERS += [f"({each})" for each in MIXED_DIFFERENCES]
+
 # These are whole elements of v, whatever their term is.
 ELEMENTS = [
     "4 * @", "@ * 4", "@ * 4 * i", "@ * i * 4", "i * @ * 4", "(@ << 2)", "4 * (@ - 1) + 8", "4 * (@ + 1)",
@@ -84,10 +96,11 @@ ALIGNED = [f"*(int *)((char *)c + 16 + {offset})" for offset in ELEMENTS]
 ALIGNED += ["((int *)c)[4 + @]", "*((int *)c + 4 + @)", "*(int *)(a + 16 + @ * 4)"]
 LOOSE = ["*(int *)((char *)c + 16 + @)", "*(int *)((char *)c + 16 + i * @)", "*(int *)(a + 16 + @)"]
 LOOSE += ["*(char *)((char *)c + 16400 + @)", "*(char *)(a + 16500 - @)"]
+LOOSE += ["*(int *)(a + @)", "*(int *)(a + 16 + 4 * (long)@)", "*(int *)(@ + ((int *)c + 4))"]
 
 
 def addresses(source):
-    start = "int main(void) { f(records + 32, (long)(records + 32)); }"
+    start = "int main(void) { f(records + 32, (long)(records + 32), records[32].v + 5); }"
     show = '#define show(x) printf("%ld\\n", (char *)&(x) - (char *)c)\n'
     subprocess.run(["gcc", "-w", "-x", "c", "-", "-o", "program"], input=RECORDS + HIDDEN + show + source + start, text=True, check=True)
     return subprocess.run(["./program"], text=True, capture_output=True, check=True).stdout.split()
@@ -96,7 +109,7 @@ def addresses(source):
 def check():
     cases = [(place.replace("@", term), term in KNOWN and place in ALIGNED) for term in KNOWN + OTHERS for place in ALIGNED + LOOSE]
     cases += [(f"*(int *)(({name} *){base} + {count})", False) for name in STEPPED for base in "ca" for count in ["5", "i + 4"]]
-    start = DECLARED + "void f(struct conn *c, long a /* points to struct conn */) {\n"
+    start = DECLARED + "void f(struct conn *c, long a /* points to struct conn */, cursor inside) {\n"
     source = start + "".join(f"show({access});\n" for access, _ in cases) + "}\n"
     with open("records.h", "w") as file:
         file.write(RECORDS)
