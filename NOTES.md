@@ -92,6 +92,8 @@
   comparison or a comma can't be read, and nor can `(f)(x)` or `(f)*x` if `f` isn't declared.
 - Unsigned `-k` and `k + 0xffffffff` are meant to wrap, so each is an index of its own.
 - An operand of unknown type keeps any cast to an integer, and otherwise gets `(long)` as an unsigned one does.
+- A difference of unknown types is only split if neither side could be a pointer, as in `4*u - 4*v`. A
+  difference of a known pointer and an unknown type is only an index if it's cast to an integer.
 - `*(_DWORD *)&c->rate`, whose field is named and of the right width, isn't an access.
 - In `*(int *)&p[1]`, the inner access says nothing to its neighbors, and isn't reported if the outer one
   is replaced.

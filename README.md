@@ -147,6 +147,8 @@ unclosed comment or quote, or a wrong mark stop the run before anything is print
   undeclared name, a macro, a type from an included file and a type with an unknown word. A `sizeof` that's
   only copied into an index stays, as in `c->v[n / sizeof(wchar_t)]`.
 
+A difference of two unknown types may be one of pointers, so it's kept whole, as in `c->v[s->end - s->start]`.
+
 **If your source compiles, the rewritten one compiles and does the same,** within these limits:
 - The source has to be compiled with the first file's records and typedefs, for the same target, and with
   `container_of` if a path uses it. If it defines one of them outside a function, that's taken to be the same.

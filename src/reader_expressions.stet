@@ -64,6 +64,7 @@ fn Reader.read_operation(edit self, start: Size, take left: Value) -> Value {
   // A pointer can't be multiplied, so what came before was a macro, as in `each(x) *(int *)p = 0`.
   if @source.at(at) == "*"
       and right.type_of is :pointer(_)
+      and not right.may_be_difference
       and (@source.at(at - 1) == ")" or @source.at(at + 1) is "(" | "*") {
     return Value { ..@dereference(@since(at), right), span, problem: :unreadable }
   }

@@ -14,7 +14,8 @@ data Value {
   site: Size? = none,    // The access that it's the value or the address of
   named: Named? = none,  // What it's the address of, if the source names that
   given: Given = :maybe_float,
-  written: List<Size> = [],  // The accesses whose writes it's the value of
+  written: List<Size> = [],         // The accesses whose writes it's the value of
+  may_be_difference: Bool = false,  // It's only a pointer if something of unknown type isn't one.
 }
 
 // An object. Its address only matters if it may be at a base. If an access reaches it, that's
@@ -263,6 +264,7 @@ fn Reader.cast(
     cast: none,
     place: none,
     written: [],
+    may_be_difference: false,
   }
 
   value.given = given_by(value.type_of, value.problem)
@@ -283,7 +285,7 @@ fn Reader.cast(
   // A cast that may drop bits isn't linear. A pointer has to stay in the sum if it may be the base.
   is_linear = match operand.type_of {
     :integer(_) | :other => true
-    :pointer(_) => not operand.origins.is_empty()
+    :pointer(_) => not operand.origins.is_empty() and not operand.may_be_difference
     :float | :unknown => false
   }
 
@@ -345,14 +347,25 @@ fn Reader.arithmetic(
     swap(edit left, edit right)
   }
 
+  value.may_be_difference = value.type_of is :pointer(_)
+    and (left.may_be_difference
+      or right.may_be_difference
+      or (operator is :minus and @may_be_pointer(right)))
   if right.type_of is :pointer(_) {
     for site in [left.site, right.site].filter_map(each => each) {
       @body.sites[site].is_subtracted = true
     }
 
+    // If one side is really a difference, this may be an address, whose access has to be reported.
+    if operator is :plus or right.may_be_difference {
+      (value.origins, value.cast) = (left.origins + right.origins, left.cast else right.cast)
+      if operator is :plus { value.problem = problem else :unreadable }
+    }
+
     return @opaque(value)
   }
 
+  stays_whole = @may_count_elements(left, operator, right)
   if left.type_of is :pointer(_) { value.site = left.site }
   if operator is :plus | :minus { (value.pointed, value.cast) = (left.pointed, left.cast) }
   if operator is :plus | :minus | :bit_and | :bit_or | :bit_xor {
@@ -360,6 +373,7 @@ fn Reader.arithmetic(
   }
 
   if operator is :plus | :bit_and | :bit_or | :bit_xor { value.origins.extend(right.origins) }
+  if stays_whole { return @opaque(value) }
   is_linear = {
     if left.type_of is :pointer(id) {
       step = @step_size(Qualified { id, qualifiers: left.pointed }) else return @opaque(value)
@@ -384,6 +398,23 @@ fn Reader.arithmetic(
   }
 
   @opaque(value)
+}
+
+// Whether an operation may be a difference of pointers, or may add one to a base. C counts that in
+// elements, so it can't be split.
+fn Reader.may_count_elements(self, left: Value, operator: Operator, right: Value) -> Bool {
+  if left.may_be_difference { return not right.origins.is_empty() }
+  operator is :minus
+    and (left.type_of, right.type_of) is (:unknown, :unknown)
+    and (@may_be_pointer(left) or @may_be_pointer(right))
+}
+
+// A multiple such as `4 * u` is a number, whatever u is.
+fn Reader.may_be_pointer(self, value: Value) -> Bool {
+  value.type_of is :pointer(_)
+    or value.sum.terms.any(
+      term => term.factor == 1 and @body.operands[term.variable].type_of is :unknown
+    )
 }
 
 fn Reader.result_type(self, left: ValueType, operator: Operator, right: ValueType) -> ValueType {

@@ -82,10 +82,10 @@ STEPPED = ["wide_t", "both", "quad", "float complex", "__typeof__(table)", "ssiz
 OTHERS += [f"((long)(({name} *)c + 3) - (long)c)" for name in STEPPED]
 
 # Each side of a difference is a pointer or a number, whose type is known or isn't.
-UNKNOWN_DIFFERENCES = ["s->end - s->start", "q - p", "q - 1 - p", "1 + q - (p + 1)", "q - s->start + i", "u - w", "2 * u - w"]
+UNKNOWN_DIFFERENCES = ["s->end - s->start", "q - p", "q - 1 - p", "1 + q - (p + 1)", "q - s->start", "u - w", "2 * u - w"]
 KNOWN += [f"({each})" for each in UNKNOWN_DIFFERENCES + ["high - low", "(q - p) - (u - w)", "(cursor)high - (cursor)low"]]
 MIXED_DIFFERENCES = ["q - low", "high - p", "high - 1 - p + 1", "in_text - text", "c[1].v - inside", "inside - c->v"]
-OTHERS += [f"({each})" for each in MIXED_DIFFERENCES]
+OTHERS += [f"({each})" for each in MIXED_DIFFERENCES + ["q - s->start + i"]]
 
 # These are whole elements of v, whatever their term is.
 ELEMENTS = [
