@@ -891,3 +891,38 @@ test "a difference of pointers of unknown types is one operand" with scenarios {
       """
   })
 }
+
+test "a comment on a #define's line may go on to the next" with scenarios {
+  header = """
+    #define N 4 /* the count,
+       at most */
+    #define M /* of the
+       rows */ 2
+    struct s \{ short a[M]; int b[N]; int z; };
+    """
+  with_records(header, () => {
+    expect printed("struct s *p;\np + 8 : 4\np + 20 : 4\n") == """
+      2: p + 8 : 4
+        1. p->b[1]
+           int, the right width
+      3: p + 20 : 4
+        1. p->z
+           int, the right width
+      """
+  })
+}
+
+test "a directive in the rest of a comment isn't followed" with scenarios {
+  header = """
+    #include <stdint.h> /* this used to have
+    #include <pshpack1.h> */
+    struct s \{ char a; int b; };
+    """
+  with_records(header, () => {
+    expect printed("struct s *p;\np + 4 : 4\n") == """
+      2: p + 4 : 4
+        1. p->b
+           int, the right width
+      """
+  })
+}
