@@ -295,3 +295,53 @@ test qualifiers_of {
   "const row x;"                         => "(cv)"
   "const struct \{ int y; };"            => "(c)"
 }
+
+// A ~ is a place between two tokens.
+const spaced_records = `
+  ~#~include~<stdint.h>~
+  ~#~include~<sdk//um/*/other.h>~
+  ~#~include~"a/*b.h"~
+  ~#~pragma~message~(~"/* \" //"~'"'~)~
+  ~#~define~N~(~2~+~1~)~
+  ~#~define~M~-~-~2~
+  ~#~pragma~pack~(~push~,~2~)~
+  ~#~include~<pshpack1.h>~
+  ~void~f~(~void~)~{~
+  ~#~include~"poppack.h"~
+  ~}~typedef~int~(~*~F~)~(~int~a~,~
+  ~#~include~<a//b.h>~
+  ~int~b~)~;~enum~{~A~=~N~<<~1~}~;~
+  ~struct~s~{~char~a~[~N~]~;~long~b~[~M~]~;~F~f~;~int~c~:~A~;~}~__attribute__~(~(~unused~)~)~;~
+  ~#~pragma~pack~(~pop~)~
+  `
+
+const comments: List<Text> = [
+  "/**/",
+  "/*\n*/",
+  "/*/ a\r\n b **/",
+  "/* don't\n\" ) } ; */",
+  "/* //\n#include <pshpack1.h>\n#pragma pack(pop)\n#if 0 */",
+  "/* a \\\n b \n /* c *\\\n/",
+]
+
+const spaced_layout = "char[3] a@0, long[2] b@4, function * f@20, bit-field c _@28 = 30"
+
+test "a comment is a space, wherever it is" {
+  (pieces, comment) = (spaced_records.split('~').list(), each(comments))
+  expect described(pieces.join(" ")) == spaced_layout
+  expect described(pieces.join(comment)) == spaced_layout
+  for at in 1..pieces.size {
+    expect described("{pieces[..at].join(" ")}{comment}{pieces[at..].join(" ")}") == spaced_layout
+  }
+}
+
+test "a directive ends with its line, unless a comment is open there" {
+  line = each(
+    "#define N 4 // a /* b",
+    "#include <a.h> // a /* b",
+    "#pragma mark don't /* a",
+    "#pragma once /* a\n */ // b",
+  )
+  expect described("{line}\nstruct s \{ int a; }; /* c */") == "int a@0 = 4"
+  expect described("#define N /* a\n b */ 4 /*\n*/\nfoo x;") == "4:1: foo isn't a known type"
+}
