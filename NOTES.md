@@ -27,6 +27,7 @@
 10. A rewrite never picks between equally good readings, or leaves an access without telling me.
 11. A rewrite never guesses at a size, or at an unknown word in an access's type. It does the same as my
     source, or leaves the access and tells me.
+12. A closed comment in my records never changes a layout or gets them refused.
 
 ## Other rules
 - A stride goes to the outermost array that it's large enough for, and its remainder goes inward. In

@@ -49,7 +49,8 @@ It exits with 1 if an access has no reading or isn't replaced, and with 2 if the
 ## What it reads
 **The records** are C: structs, unions, enums, typedefs, arrays, flexible arrays, anonymous members,
 bit-fields, the attributes `packed` and `aligned`, `#pragma pack` and `#define NAME NUMBER`. They're
-laid out as GCC does on Linux. Functions and variables are skipped. `uint32_t`, `_DWORD`,
+laid out as GCC does on Linux. A comment is one space, even if it starts on a directive's line and has
+several. Functions and variables are skipped. `uint32_t`, `_DWORD`,
 `undefined4`, `unsigned __int64` and the like are built in. So are `byte`, `uchar`, `ushort`, `uint`,
 `ulong`, `longlong` and `ulonglong`, unless your input uses the name for something else.
 

@@ -26,7 +26,7 @@ pub fn join_lines(text: Str) -> Text {
 // Reads the rest of a line that starts with #.
 pub fn read(edit scope: Scope, edit input: Scanner) {
   start = input.offset()
-  var line = tokens.scanner(input.eat_until('\n'))
+  var line = tokens.scanner(tokens.eat_directive(edit input))
   is_known = read_line(edit scope, edit line) catch _ { false }
 
   // Skipping an #if or a macro could give a wrong layout without anyone noticing.

@@ -49,6 +49,7 @@ pub fn skip_past(edit input: Scanner, open: u8, close: u8) {
     _ = input.next()
     depth += Int(byte == open) - Int(byte == close)
     if byte is '"' | '\'' { skip_quoted(edit input, Char(byte)) }
+    if byte == '#' { _ = eat_directive(edit input) }
   }
 }
 
@@ -56,6 +57,50 @@ pub fn skip_quoted(edit input: Scanner, quote: Char) {
   while input.next() is some(char) and char != quote {
     if char == '\\' { _ = input.next() }
   }
+}
+
+// Returns the rest of a line that starts with #. A comment is one space, so the line goes on to the
+// end of any that starts in it. A quote that isn't closed ends with the line, as it does in GCC.
+pub fn eat_directive(edit input: Scanner) -> Str {
+  from input
+
+  start = input.offset()
+  var count = 0, is_include = false
+  while input.peek_byte() is some(byte) and byte != '\n' {
+    if input.eat("//") {
+      _ = input.eat_until('\n')
+    } else if input.rest.strip_prefix("/*") is some(rest) and rest.contains("*/") {
+      _ = input.eat("/*")
+      _ = input.eat_until_text("*/")
+      _ = input.eat("*/")
+    } else if byte.is_space() {
+      _ = input.next()
+    } else {
+      is_header = is_include and count == 1
+      token = eat_directive_token(edit input, is_header)
+      if count == 0 { is_include = token == "include" }
+      count += 1
+    }
+  }
+
+  input.text_since(start)
+}
+
+// A header's name has no escapes, and may be in angle brackets.
+fn eat_directive_token(edit input: Scanner, is_header: Bool) -> Str {
+  from input
+
+  start = input.offset()
+  if not input.eat_while(word_bytes).is_empty() { return input.text_since(start) }
+  first = input.next()
+  if first is some('"' | '\'') or (first == '<' and is_header) {
+    last: Char? = if first == '<' { '>' } else { first }
+    while input.peek_byte() != '\n' and input.next() is some(char) and char != last {
+      if char == '\\' and not is_header and input.peek_byte() != '\n' { _ = input.next() }
+    }
+  }
+
+  input.text_since(start)
 }
 
 // Returns the value of a decimal, hexadecimal or octal literal, such as 40, 0x28UL or 050.
