@@ -926,3 +926,19 @@ test "a directive in the rest of a comment isn't followed" with scenarios {
       """
   })
 }
+
+test "a packing directive among a typedef's parameters is followed" with scenarios {
+  header = """
+    typedef void (*cb)(int a,
+    #pragma pack(1)
+      int b);
+    struct s \{ char c; int x; };
+    """
+  with_records(header, () => {
+    expect printed("struct s *p;\np + 1 : 4\n") == """
+      2: p + 1 : 4
+        1. p->x
+           int, the right width
+      """
+  })
+}
