@@ -345,3 +345,54 @@ test "a directive ends with its line, unless a comment is open there" {
   expect described("{line}\nstruct s \{ int a; }; /* c */") == "int a@0 = 4"
   expect described("#define N /* a\n b */ 4 /*\n*/\nfoo x;") == "4:1: foo isn't a known type"
 }
+
+// An @ is a line among some parameters.
+const among_parameters: List<Text> = [
+  "typedef void (*F)(int a,@int b);",
+  "typedef void F(@FILE *f, int a[n]);",
+  "typedef void (*F)(int (*inner)(int a,@int b), int c);",
+  "typedef int (*(*F)(void))(int a,@int b), G(int);",
+  "typedef char F[sizeof(void (*)(int a,@int b))];",
+  "void f(int a,@int b);",
+]
+
+const packing_lines: List<Text> = [
+  "#pragma pack(1)",
+  "#pragma pack()",
+  "#pragma pack(push, 1)",
+  "#pragma pack(pop)",
+  "#pragma pack(pop)\n#pragma pack(pop)",
+  "#pragma pack(3)",
+  "#include <pshpack1.h>",
+  "# include /* a\n b */ <sdk//poppack.h>",
+]
+
+test "a packing directive among parameters does what it does after them" {
+  (declaration, line) = (each(among_parameters), each(packing_lines))
+  record = `struct s { char a; long b; };`
+  start = "#pragma pack(4)\n#pragma pack(push, 2)\n"
+  end = each(record, "\n#pragma pack(pop)\n{record}")
+  expect described("{start}{declaration.replace("@", "\n{line}\n")}{end}")
+    == described("{start}{declaration.replace("@", " ")}\n{line}\n{end}")
+}
+
+test "a packing directive among a member's parameters is refused" {
+  record = each(
+    "struct s \{ char c; void (*f)(int a,@int b); int x; };",
+    "typedef struct s \{ struct \{ void (*f)(void (*)(int a,@int b)); } in; } S;",
+    "static struct s \{ char c[sizeof(void (*)(int a,@int b))]; } one;",
+  )
+  refusal = described("#pragma pack(push, 2)\n{record.replace("@", "\n{each(packing_lines)}\n")}")
+  expect refusal.starts_with("3:2: ")
+}
+
+test "any other directive among parameters is skipped, unless it chooses the packing" {
+  (start, end) = each(
+    ("typedef void (*F)(int a,", "); struct s \{ char c; F f; };"),
+    ("struct s \{ char c; void (*f)(int a,", "); };"),
+  )
+  line =
+    each("#ifdef A\nint x,\n#endif", "#include <a.h>", "#pragma mark :)", "/*\n#pragma pack(1)\n*/")
+  expect described("{start}\n{line}\nint b{end}") == "char c@0, function * f@8 = 16"
+  expect described("{start}\n#if 0\n#pragma pack(1)\n#endif\nint b{end}").starts_with("3:2: ")
+}
