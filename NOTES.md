@@ -67,8 +67,9 @@
   so `0xfffffffffffffff0` is -16.
 - A record counts even as the type of a `static` or `extern` variable. `struct s { … } x;` is refused, since
   `x` could be a macro such as `PACKED`.
-- A directive applies even inside a function. One among a record's members is refused, and one among the
-  parameters of a typedef or a member is skipped. A backslash joins two lines of records.
+- A directive applies even inside a function. One among a record's members is refused. Among a typedef's
+  parameters, one that sets the packing is followed, unless it's in an `#if`. Then it's refused, as it is among
+  a member's. Other directives among either are skipped. A backslash joins two lines of records.
 - In an `#include`, both `/` and `\` end a folder's name.
 - An enum that needs more than 32 bits or can't be worked out, and a typedef or an enum whose attributes
   change its layout, are refused only where their layout is needed. Other C that can't be read, such as

@@ -119,6 +119,7 @@ fn skip_declaration(edit scope: Scope, edit input: Scanner) {
 }
 
 fn read_typedef(edit scope: Scope, edit input: Scanner, leading: Attributes, level: Level) {
+  start = input
   var shared_attributes = copy leading
   attributes.read(edit scope, edit input, edit shared_attributes)
   base = read_type(edit scope, edit input, level)
@@ -144,6 +145,7 @@ fn read_typedef(edit scope: Scope, edit input: Scanner, leading: Attributes, lev
     if not input.eat_token(",") { break }
   }
 
+  directives.read_skipped(edit scope, start, input.offset())
   input.expect_token(";")
 }
 
@@ -246,7 +248,9 @@ fn read_record(edit scope: Scope, edit input: Scanner, keyword: Str) -> TypeId {
     return if tag is none { fail input.error("expected a name or \{") } else { id }
   }
 
+  start = input
   fields = read_fields(edit scope, edit input)
+  directives.refuse_skipped(start, input.offset())
   attributes.read(edit scope, edit input, edit found)
   placement = found.for_record(input)
   definition = Definition { is_union: keyword == "union", fields, placement, pack: scope.pack }

@@ -7,6 +7,7 @@ import ./tokens
 
 const line_ends = ascii_set("\r\n")
 const folder_separators = ascii_set("/\\")
+const needs_preprocessor = "this needs the preprocessor, as in cc -E -P"
 
 // Joins each line that ends in a backslash to the next, as C does before it looks for comments.
 // Empty lines follow a joined one, so that the later lines keep their numbers.
@@ -30,15 +31,54 @@ pub fn read(edit scope: Scope, edit input: Scanner) {
   is_known = read_line(edit scope, edit line) catch _ { false }
 
   // Skipping an #if or a macro could give a wrong layout without anyone noticing.
-  if not is_known {
-    fail input.error_at(start, "this needs the preprocessor, as in cc -E -P")
+  if not is_known { fail input.error_at(start, needs_preprocessor) }
+}
+
+// Follows the packing directives that were passed over with a function's parameters. `skipped` is
+// where the input was before those, and `end` is where it is now.
+pub fn read_skipped(edit scope: Scope, skipped: Scanner, end: Size) {
+  for found in skipped_packing(skipped, end) {
+    if found.is_conditional { fail found.input.error(needs_preprocessor) }
+    var input = copy found.input
+    read(edit scope, edit input)
   }
+}
+
+// Refuses them, where they're inside a record.
+pub fn refuse_skipped(skipped: Scanner, end: Size) {
+  if skipped_packing(skipped, end).first() is some(found) {
+    fail found.input.error("the packing can't change among a record's members")
+  }
+}
+
+// `input` is right after its #.
+data Packing { input: Scanner, is_conditional: Bool }
+
+fn skipped_packing(skipped: Scanner, end: Size) -> List<Packing> {
+  from skipped
+
+  var input = skipped, found = List<Packing>(), open_ifs = 0
+  if not input.text[input.offset()..end].has('#') { return found }
+  while tokens.next_offset(edit input) < end and input.next() is some(char) {
+    if char is '"' | '\'' { tokens.skip_quoted(edit input, char) }
+    if char != '#' { continue }
+    start = input
+    var line = tokens.scanner(tokens.eat_directive(edit input))
+    keyword = line.eat_word(tokens.word_bytes)
+    open_ifs += Int(keyword.starts_with("if")) - Int(keyword == "endif")
+    if (keyword == "pragma" and tokens.peek_name(line) == "pack")
+        or (keyword == "include" and included_packing(edit line) is not none) {
+      found.push(Packing { input: start, is_conditional: open_ifs != 0 })
+    }
+  }
+
+  found
 }
 
 fn read_line(edit scope: Scope, edit line: Scanner) -> Bool {
   match line.eat_word(tokens.word_bytes) {
     "include" => {
-      if included_name(edit line) is some(name) and pack_arguments(name) is some(arguments) {
+      if included_packing(edit line) is some(arguments) {
         var pragma = tokens.scanner(arguments)
         read_pack(edit scope, edit pragma)
       }
@@ -69,8 +109,8 @@ fn read_line(edit scope: Scope, edit line: Scanner) -> Bool {
   line.skip_to_token() is none
 }
 
-// Reads <path> or "path", and returns the file's name in lower case.
-fn included_name(edit line: Scanner) -> Text? {
+// Reads <path> or "path", and returns the arguments of any #pragma pack that it stands for.
+fn included_packing(edit line: Scanner) -> Text? {
   path = if line.eat_token("<") {
     line.eat_until('>')
   } else if line.eat_token("\"") {
@@ -79,7 +119,7 @@ fn included_name(edit line: Scanner) -> Text? {
     return none
   }
 
-  (try path.split_in(folder_separators).last()).lower_ascii()
+  pack_arguments((try path.split_in(folder_separators).last()).lower_ascii())
 }
 
 // Each of these Windows headers stands for one #pragma pack.
