@@ -942,3 +942,10 @@ test "a packing directive among a typedef's parameters is followed" with scenari
       """
   })
 }
+
+test "a pop with nothing pushed is refused as that" with scenarios {
+  with_records("#include <poppack.h>\nstruct s \{ char c; int x; };\n", () => {
+    expect run_command("r.h", input: "struct s *p;\np + 4 : 4\n")
+      == CommandResult { exit_code: 2, stderr: "fieldpath: r.h:1:2: nothing was pushed\n" }
+  })
+}
