@@ -1,3 +1,5 @@
+import sim
+
 // Lists the members of `struct s` with their types and offsets, and then its size.
 fn described(text: Str) -> Text {
   names = parse(text) catch e { return "{e.line}:{e.column}: {e.message}" }
@@ -395,4 +397,25 @@ test "any other directive among parameters is skipped, unless it chooses the pac
     each("#ifdef A\nint x,\n#endif", "#include <a.h>", "#pragma mark :)", "/*\n#pragma pack(1)\n*/")
   expect described("{start}\n{line}\nint b{end}") == "char c@0, function * f@8 = 16"
   expect described("{start}\n#if 0\n#pragma pack(1)\n#endif\nint b{end}").starts_with("3:2: ")
+}
+
+test "a pop is refused just where nothing is pushed, and says so" (are_pushes: List<Bool>) {
+  var text = "", depth = 0, wanted = "char a@0 = 1"
+  for at, is_push in are_pushes {
+    lines = if is_push {
+      ["#pragma pack(push)", "#include <pshpack2.h>"]
+    } else {
+      ["#pragma pack(pop)", "#include <poppack.h>"]
+    }
+
+    text.add("{lines[Sim.below(2)]}\n")
+    depth += if is_push { 1 } else { -1 }
+    if depth < 0 {
+      wanted = "{at + 2}:2: nothing was pushed"
+      break
+    }
+  }
+
+  (start, end) = [("", ""), ("void f(void) \{", "}"), ("typedef void F(", ");")][Sim.below(3)]
+  expect described("{start}\n{text}{end}struct s \{ char a; };") == wanted
 }
