@@ -156,8 +156,7 @@ test "any other header is skipped" {
 }
 
 test "poppack.h is refused if nothing was pushed" {
-  expect described("#pragma pack(1)\n#include <poppack.h>")
-    == "2:2: this needs the preprocessor, as in cc -E -P"
+  expect described("#pragma pack(1)\n#include <poppack.h>") == "2:2: nothing was pushed"
 }
 
 test "a backslash joins two lines, even in a comment" {
@@ -182,9 +181,9 @@ test "a number can be defined, but other macros are refused" {
   expect described(
     "#include <stdint.h>\n#pragma once\n#define N (2 + 1) // rows\nstruct s \{ char a[N * 2]; };"
   ) == "char[6] a@0 = 6"
-  expect described(
-    each("#define N 2 + 1", "#define F(x) 1", "#define int long", "#if 0", "#pragma pack(pop)")
-  ) == "1:2: this needs the preprocessor, as in cc -E -P"
+  expect described(each("#define N 2 + 1", "#define F(x) 1", "#define int long", "#if 0"))
+    == "1:2: this needs the preprocessor, as in cc -E -P"
+  expect described("#pragma pack(pop)") == "1:2: nothing was pushed"
 }
 
 test "bit-fields that share bytes are one member" {

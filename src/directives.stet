@@ -9,6 +9,8 @@ const line_ends = ascii_set("\r\n")
 const folder_separators = ascii_set("/\\")
 const needs_preprocessor = "this needs the preprocessor, as in cc -E -P"
 
+data NothingPushed {}
+
 // Joins each line that ends in a backslash to the next, as C does before it looks for comments.
 // Empty lines follow a joined one, so that the later lines keep their numbers.
 pub fn join_lines(text: Str) -> Text {
@@ -28,7 +30,10 @@ pub fn join_lines(text: Str) -> Text {
 pub fn read(edit scope: Scope, edit input: Scanner) {
   start = input.offset()
   var line = tokens.scanner(tokens.eat_directive(edit input))
-  is_known = read_line(edit scope, edit line) catch _ { false }
+  is_known = read_line(edit scope, edit line) catch e {
+    if e is NothingPushed(_) { fail input.error_at(start, "nothing was pushed") }
+    false
+  }
 
   // Skipping an #if or a macro could give a wrong layout without anyone noticing.
   if not is_known { fail input.error_at(start, needs_preprocessor) }
@@ -136,7 +141,7 @@ table pack_arguments(header: Str) -> Str? {
 fn read_pack(edit scope: Scope, edit line: Scanner) {
   line.expect_token("(")
   if tokens.eat_keyword(edit line, "pop") {
-    scope.pack = scope.saved_packs.pop() else fail line.error("nothing was pushed")
+    scope.pack = scope.saved_packs.pop() else fail NothingPushed {}
   } else if tokens.eat_keyword(edit line, "push") {
     scope.saved_packs.push(scope.pack)
     if line.eat_token(",") { scope.pack = read_pack_size(edit line) }
