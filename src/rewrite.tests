@@ -668,3 +668,8 @@ test "a difference of unknown types is widened whole, unless its sides have stri
       == "DWORD v; ((struct conn *)a)->ready[{index}]"
   }
 }
+
+test "a call keeps its cast if an attribute gives its calling convention" {
+  start = "typedef void (*F)(void) __attribute__((ms_abi));"
+  expect in_function("{start}((F *)q)[2]()") == "{start}(*(F *)&q->run)()"
+}
