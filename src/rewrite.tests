@@ -673,3 +673,20 @@ test "a call keeps its cast if an attribute gives its calling convention" {
   start = "typedef void (*F)(void) __attribute__((ms_abi));"
   expect in_function("{start}((F *)q)[2]()") == "{start}(*(F *)&q->run)()"
 }
+
+test "no calling convention is dropped, wherever its declaration has it" {
+  convention =
+    each("__stdcall", "__attribute__((ms_abi))", "__attribute__((unused, __regparm__(3)))")
+  for declaration in [
+    "@ typedef void (*F)(void);",
+    "typedef @ void (*F)(void);",
+    "typedef void (*@ F)(void);",
+    "typedef void (*F)(void) @;",
+    "typedef void @ G(void); typedef G *F;",
+  ] {
+    start = declaration.replace("@", convention)
+    expect in_function("{start}((F *)q)[2]()") == "{start}(*(F *)&q->run)()"
+    plain = declaration.replace("@", "__attribute__((unused))")
+    expect in_function("{plain}((F *)q)[2]()") == "{plain}q->run()"
+  }
+}
