@@ -120,7 +120,8 @@
   behind a pointer or after the name. So does a macro with arguments, and one that redefines a type's word,
   unless each of its definitions is that same type. `__restrict__` doesn't count.
 - A calling convention is any word before the star of `(WINAPI *)(int)`, or `__fastcall`, `__cdecl` or the like
-  anywhere in a function pointer's type. It keeps the cast, and so does an unknown word in a parameter.
+  anywhere in a function pointer's type, even in an attribute. It keeps the cast, and so does an unknown word
+  in a parameter.
 - A `sizeof` whose size isn't known is an index like any other, so `4 * sizeof(wchar_t)` can be
   `v[sizeof(wchar_t)]`. Only an object's size is known, and not that of other expressions, such as `k + 1`.
 - After the one branch of an `#if` that declares a name, its size isn't known if the source has an `#include`,

@@ -42,8 +42,8 @@ fn is_type_keyword(word: Str) -> Bool {
 }
 
 fn is_convention(word: Str) -> Bool {
-  word is "__cdecl" | "__stdcall" | "__fastcall" | "__thiscall" | "__vectorcall" | "__pascal"
-    | "__usercall" | "__userpurge"
+  word.trim_chars("_") is "cdecl" | "stdcall" | "fastcall" | "thiscall" | "vectorcall" | "pascal"
+    | "usercall" | "userpurge" | "ms_abi" | "sysv_abi" | "regparm" | "sseregparm"
 }
 
 fn looks_like_macro(word: Str) -> Bool { word.starts_with("__") or word == word.upper_ascii() }
@@ -177,7 +177,7 @@ fn Reader.read_specifiers(edit self) -> Specifiers {
     }
 
     if is_attribute(word) or word is "_Atomic" | "_Complex" {
-      is_changed = @skip_attribute() or is_changed
+      is_changed = @read_attribute(edit found.extra_words) or is_changed
       found.is_plain = false
       continue
     }
@@ -287,12 +287,17 @@ fn Reader.is_declared(self) -> Bool {
   following is "=" | ";" or (following == "(" and not @is_pointer_declarator(@at + 1))
 }
 
-// Returns whether it may make a type into another.
-fn Reader.skip_attribute(edit self) -> Bool {
-  start = @at
+fn Reader.skip_attribute(edit self) {
   @at += 1
   if @next() == "(" { @at = @source.after(@at) }
+}
+
+// Returns whether it may make a type into another, and adds any calling convention to the words.
+fn Reader.read_attribute(edit self, edit extra_words: List<Text>) -> Bool {
+  start = @at
+  @skip_attribute()
   for at in start..@at {
+    if is_convention(@source.at(at)) { extra_words.push(@source.at(at)) }
     if @source.at(at).trim_chars("_") is "Atomic" | "Complex" | "mode" | "vector_size" {
       return true
     }
@@ -305,7 +310,7 @@ fn Reader.skip_attribute(edit self) -> Bool {
 fn Reader.read_tagged(edit self, edit found: Specifiers) {
   keyword = copy @next()
   @at += 1
-  while is_attribute(@next()) { _ = @skip_attribute() }
+  while is_attribute(@next()) { @skip_attribute() }
   start = @at
   while @is_name(@at) and (@at == start or @source.at(@at + 1) == "\{") { @at += 1 }
   name = "{keyword} {@source.at(@at - 1)}"
@@ -330,7 +335,7 @@ fn Reader.read_enumerators(edit self) {
   while not @is_at_end() {
     at = @at
     @at = @source.after(at)
-    while is_attribute(@next()) { _ = @skip_attribute() }
+    while is_attribute(@next()) { @skip_attribute() }
     if @eat("=") {
       next = if @read_constant() is some(given) {
         integers.exactly(given.value, :int32)
@@ -365,7 +370,7 @@ fn Reader.read_declarator(edit self, edit found: Declarator) {
       if pointers.pop() is some(last) { pointers.push(last.plus(level)) }
       @at += 1
     } else if is_attribute(@next()) {
-      found.is_changed = @skip_attribute() or found.is_changed
+      found.is_changed = @read_attribute(edit found.extra_words) or found.is_changed
     } else if @is_name(@at)
         and (@is_extra_word(has_type: true) or @is_macro_call(is_first: false)) {
       found.is_plain = false
@@ -412,7 +417,7 @@ fn Reader.read_suffixes(edit self, edit found: Declarator) {
       while not @is_at_end() and not @eat(">") { @at = @source.after(@at) }
       found.mark = found.mark else @source.mark(@at - 1)
     } else if is_attribute(@next()) {
-      found.is_changed = @skip_attribute() or found.is_changed
+      found.is_changed = @read_attribute(edit found.extra_words) or found.is_changed
     } else {
       return
     }
@@ -466,12 +471,13 @@ fn Reader.type_of(edit self, specifiers: Specifiers, declarator: Declarator) -> 
   found.id = @scope.underlying_type(found.id)
   if specifiers.follows_macro { found.qualifiers.is_guess = true }
   has_function = declarator.derivations.any(derivation => derivation is :function(_, _))
-  for word in specifiers.extra_words + declarator.extra_words {
+  extra_words = specifiers.extra_words + declarator.extra_words
+  for word in extra_words {
     is_harmless = word == "__restrict__" or (has_function and is_convention(word))
     if not is_harmless { found.qualifiers.is_guess = true }
   }
 
-  is_plain = declarator.is_plain and specifiers.extra_words.is_empty()
+  is_plain = declarator.is_plain and extra_words.is_empty()
   for derivation in reverse declarator.derivations {
     found.id = match derivation {
       :pointer(level) => {
