@@ -124,6 +124,7 @@
   in a parameter.
 - A `sizeof` whose size isn't known is an index like any other, so `4 * sizeof(wchar_t)` can be
   `v[sizeof(wchar_t)]`. Only an object's size is known, and not that of other expressions, such as `k + 1`.
-- After the one branch of an `#if` that declares a name, its size isn't known if the source has an `#include`,
-  or if it's another type in the first file or built in. One that two branches declare alike is known.
+- After the one branch of an `#if` that declares a name, its size isn't known if it's another type in the first
+  file or built in. Nor is it if the source has an `#include`, unless the `#if` is a header's guard. One that
+  two branches declare alike is known.
 - Reading a `volatile` variable is a side effect.

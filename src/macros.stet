@@ -19,17 +19,25 @@ data Stretch { start: Size, branch: Size? }
 
 pub type Macros {
   pub readonly by_name: Map<Text, Macro> = Map(),
-  pub readonly has_includes: Bool = false,
   stretches: List<Stretch> = [Stretch { start: 0, branch: none }],
   branch_ends: List<Size?> = [],
+  guards: Set<Size> = Set(),  // The branches that start like `#ifndef A_H` and `#define A_H`
+  has_includes: Bool = false,
 }
 
 pub fn read(source: Source) -> Macros {
-  var found = Macros {}, open = List<Size>()
+  var found = Macros {}, open = List<Size>(), tested: Text? = none
   for directive in source.directives {
     var line = tokens.scanner(source.text[directive.start + 1..directive.end])
     keyword = line.eat_word(tokens.word_bytes)
     if keyword.starts_with("include") { found.has_includes = true }
+    if keyword == "define"
+        and tested == tokens.peek_name(line)
+        and (open.size == 1 or found.guards.has(open[open.size - 2])) {
+      found.guards.add(open[open.size - 1])
+    }
+
+    tested = if keyword == "ifndef" { tokens.peek_name(line) } else { none }
     if keyword is "define" | "undef" {
       name = line.eat_word(tokens.word_bytes)
       has_parameters = line.peek_byte() == '('
@@ -63,9 +71,16 @@ pub fn read(source: Source) -> Macros {
 }
 
 // Returns where the branch of an #if ends, if a token is in one.
-pub fn Macros.branch_end(self, position: Size) -> Size? {
-  stretch = @stretches[@stretches.partition_point(each => each.start <= position) - 1]
-  @branch_ends[try stretch.branch]
+pub fn Macros.branch_end(self, position: Size) -> Size? { @branch_ends[try @branch(position)] }
+
+// Whether an included file may have something else in place of a token's branch. What a guard
+// leaves out has been compiled already.
+pub fn Macros.may_be_included(self, position: Size) -> Bool {
+  @has_includes and @branch(position) is some(branch) and not @guards.has(branch)
+}
+
+fn Macros.branch(self, position: Size) -> Size? {
+  @stretches[@stretches.partition_point(each => each.start <= position) - 1].branch
 }
 
 // Returns the macro that a name may stand for, if no parenthesis follows it.

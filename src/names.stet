@@ -21,17 +21,16 @@ pub data Cast { text: Text, type_name: Text? = none }
 pub type Meaning = variable(Variable) | constant(Constant) | type_name(Qualified)
 
 // A tag's name has its keyword, as in "struct item". If it's declared in a branch of an #if, that
-// ends at `branch_end`.
-pub data Entry { name: Text, meaning: Meaning, at: Size, branch_end: Size? }
+// ends at `branch_end`, and an included file may declare it instead.
+pub data Entry { name: Text, meaning: Meaning, at: Size, branch_end: Size?, may_be_included: Bool }
 
 pub type Names {
-  has_includes: Bool,                        // Then a name may be declared where it can't be seen.
   meanings: Map<Text, List<Entry>> = Map(),  // The innermost is last.
   declared: List<Text> = [],
   blocks: List<Size> = [],  // How many names had been declared when each open block began
 }
 
-pub fn Names.new(has_includes: Bool) -> Names { Names { has_includes } }
+pub fn Names.new() -> Names { Names {} }
 
 pub fn Names.is_in_block(self) -> Bool { not @blocks.is_empty() }
 
@@ -70,7 +69,7 @@ pub fn Names.meaning(self, scope: Scope, name: Str, at: Size, unknown: Qualified
     // If the one branch that declares it isn't compiled, it may come from somewhere else.
     is_guess = entries.size == 1 and match first_file_meaning(scope, name) {
       some(other) => not is_same_meaning(scope, other, last.meaning)
-      none => @has_includes
+      none => last.may_be_included
     }
 
     return if is_guess { guessed(last.meaning) } else { last.meaning }

@@ -23,7 +23,7 @@ type Reader {
   macros: Macros,
   member_macros: List<Text>,      // The macros that have a member's or a record's name
   record_names: List<Text> = [],  // The records' names that the source has declared again
-  names: Names,
+  names: Names = Names.new(),
   at: Size = 0,  // The position of the next token
   bodies: List<Body> = [],
   body: Body = Body {},
@@ -42,14 +42,7 @@ fn Reader.new(take scope: Scope, source: Source) -> Reader {
   unknown = Qualified { id: scope.layout.add_incomplete("an unknown type") }
   found = macros.read(source)
   member_macros = path_words(scope.layout).filter(word => found.by_name.has(word)).keys()
-  Reader {
-    scope,
-    source,
-    unknown,
-    names: Names.new(found.has_includes),
-    macros: found,
-    member_macros,
-  }
+  Reader { scope, source, unknown, macros: found, member_macros }
 }
 
 fn Reader.end_body(edit self) {

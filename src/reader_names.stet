@@ -59,7 +59,13 @@ fn Reader.add_name(edit self, name: Str, take meaning: names.Meaning, at: Size) 
     @record_names.push_unique(name)
   }
 
-  @names.declare(Entry { name, meaning, at, branch_end: @macros.branch_end(at) })
+  @names.declare(Entry {
+    name,
+    meaning,
+    at,
+    branch_end: @macros.branch_end(at),
+    may_be_included: @macros.may_be_included(at),
+  })
 }
 
 // Returns the words that a path could have.

@@ -690,3 +690,9 @@ test "no calling convention is dropped, wherever its declaration has it" {
     expect in_function("{plain}((F *)q)[2]()") == "{plain}q->run()"
   }
 }
+
+test "a typedef in a header's guard is believed, unless that's in another #if" {
+  guarded = "#ifndef A_H\n#define A_H\n#include <a.h>\ntypedef uint U;\n#define _DWORD U\n#endif\n"
+  expect in_function("\n{guarded}((_DWORD *)c)[1]") == "\n{guarded}c->flags"
+  expect_left("\n#ifdef _WIN32\n{guarded}#endif\n((U *)c)[1]")
+}
