@@ -1,14 +1,9 @@
 # Notes
 
 ## Open questions
-- A write was to lose its cast whatever its sign, but where that could change what the source does, rule 8
-  wins and the cast stays. That's for `/=`, `%=` and `>>=`, a float on the right, a write whose value is
-  used, `_Bool`, and signed overflow. Is that wanted?
-- Signed overflow is the common one. `++*(_DWORD *)&c->n` wraps, but `++c->n` on an `int` is undefined at
-  INT_MAX, and `gcc -O2` acts on that. So `++`, `--`, `+=`, `-=` and `*=` keep the cast on a signed `int` or
-  `long`. Can the source be taken to be built with `-fwrapv`? Then those casts could go.
-- Is it right to take a function that the source doesn't declare to return an integer, as an undeclared
-  variable is taken for one? Otherwise `c->n = sub_402000(c)` would have to keep its cast.
+- Is a `sizeof` of unknown size "only copied into an index" when it's a whole term, as in `4 * sizeof(wchar_t)`?
+  It's taken to be, so that gives `v[sizeof(wchar_t)]`. The address is right, but as with any variable, the
+  index could go past `v`.
 
 ## Rules that must always hold
 1. Every path that I'm shown is at exactly the address that I wrote, whatever its indexes are. Within
@@ -110,6 +105,7 @@
   a macro, or has a directive in it, since that could be a use.
 - What's written may be a float if its type isn't known, or if it's from a macro of the source that isn't
   made of integers alone. C's own functions that return floats, such as `floor`, needn't be declared.
+- A source isn't taken to be built with `-fwrapv`.
 - `<<=` on a signed field, and arithmetic that's done in a type wider than the field, are taken not to
   overflow, since GCC only works out their low bits.
 - A type that has no short spelling, such as that of a marked pointer to an array, is kept by `__typeof__`.
@@ -122,8 +118,8 @@
 - A calling convention is any word before the star of `(WINAPI *)(int)`, or `__fastcall`, `__cdecl` or the like
   anywhere in a function pointer's type, even in an attribute. It keeps the cast, and so does an unknown word
   in a parameter.
-- A `sizeof` whose size isn't known is an index like any other, so `4 * sizeof(wchar_t)` can be
-  `v[sizeof(wchar_t)]`. Only an object's size is known, and not that of other expressions, such as `k + 1`.
+- A `sizeof` whose size isn't known is an index like any other. Only a type's or an object's size is known,
+  and not that of an expression such as `k + 1`.
 - After the one branch of an `#if` that declares a name, its size isn't known if it's another type in the first
   file or built in. Nor is it if the source has an `#include`, unless the `#if` is a header's guard. One that
   two branches declare alike is known.

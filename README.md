@@ -49,8 +49,8 @@ It exits with 1 if an access has no reading or isn't replaced, and with 2 if the
 ## What it reads
 **The records** are C: structs, unions, enums, typedefs, arrays, flexible arrays, anonymous members,
 bit-fields, the attributes `packed` and `aligned`, `#pragma pack` and `#define NAME NUMBER`. They're
-laid out as GCC does on Linux. A comment is one space, even if it starts on a directive's line and has
-several. Functions and variables are skipped. `uint32_t`, `_DWORD`,
+laid out as GCC does on Linux. A comment counts as one space however many lines it has, on a directive's
+line too. Functions and variables are skipped. `uint32_t`, `_DWORD`,
 `undefined4`, `unsigned __int64` and the like are built in. So are `byte`, `uchar`, `ushort`, `uint`,
 `ulong`, `longlong` and `ulonglong`, unless your input uses the name for something else.
 
@@ -153,14 +153,25 @@ A difference of two unknown types may be one of pointers, so it's kept whole, as
 **If your source compiles, the rewritten one compiles and does the same,** within these limits:
 - The source has to be compiled with the first file's records and typedefs, for the same target, and with
   `container_of` if a path uses it. If it defines one of them outside a function, that's taken to be the same.
+  So is a built-in name such as `uint32_t`, except `bool`, if the source defines it as an unknown type.
 - An access's own arithmetic is taken not to wrap, and a signed index not to overflow.
 - A variable that the source doesn't declare is taken for a `long`, except by `sizeof`, and is no base.
   A function that it doesn't declare is taken to return an integer, unless it's one of C's own, such as `floor`.
 - Macros aren't expanded, and included files aren't read. An access is left if it depends on one of the
   source's own macros that isn't a plain number or an integer type, or on which branch of an `#if`
-  declares a name. But nothing is known of a macro that declares a variable, adds to a type, quotes its
-  argument or comes from another file, or of an `#if` that splits a declaration. Nor are trigraphs and
-  digraphs read. For those, pass the source through `cc -E -P -C` first.
+  declares a name. It's also left if its type has an unknown word beside it, or its path needs an unknown
+  size, wherever those are defined. But nothing is known of a macro that declares a variable, quotes its
+  argument, is inside an attribute or adds to the type of an index or an unmarked base. Nor is anything else
+  known of a macro from another file, or of an `#if` that splits a declaration, and trigraphs and digraphs
+  aren't read. For those, pass the source through `cc -E -P -C` first.
+- These faults are still open, and give no report. REVIEWS.md has an example of each.
+  - The path may be wrong if the source redefines a number of the first file, takes the `_Alignof` of an
+    `aligned` typedef, or has a subscript in a macro's argument that the macro binds differently.
+  - A name isn't seen if it's declared after two adjacent strings, inside an `extern "C"` guard or a local
+    record, or only as an old-style parameter. A base may be lost after a macro that has no semicolon.
+  - The result may not compile if a designator or an `offsetof` has a marked pointer's name, a marked parameter
+    is of an array's typedef, or a member has the name of a macro that has parameters.
+  - A write may lose its cast though it's given a float, by `cabs` or `__builtin_va_arg`.
 - An access that's on several lines becomes one, so `__LINE__` changes after it. `_Generic` can tell apart
   two integers of one width and sign, and so can a pointer that's given a field's address.
 - Like the decompiler's own code, it needs `-fno-strict-aliasing`. An index may also go past its array
@@ -248,6 +259,9 @@ Only tested:
 - **Rewriting, against GCC** on x86-64: random functions do the same before and after, the rest of each
   line is kept, and an access that's left is reported. They have marks, chains of pointers, unions, `const`,
   `volatile`, inner scopes, and indexes that are unsigned, floats, pointers, loads or of unknown types.
+- **Sizes and differences in an offset,** against GCC on x86-64: each `sizeof`, `_Alignof`, pointer's step and
+  difference, of types that are known or aren't, in each place in an address. The address stays the same, or the
+  access is left and reported.
 - **Which writes lose their casts,** against GCC on x86-64: each operator, with several kinds of right side
   and uses of its value, on fields of 1 to 8 bytes that are at their limits. Each does the same under `-O2`
   and where overflow is trapped. Except for `_Bool`, one only keeps its cast if the field alone does
@@ -261,6 +275,7 @@ Only tested:
   packing, anonymous members, unnamed records and flexible arrays, and its bases may be scalars or
   `void`.
 - **Against a second model,** which compares readings in pairs: the scores for nearby accesses.
-- **By examples:** which input is refused, the wording of the reasons, the rest of reading a source,
-  rewriting for i386, and that odd input doesn't crash it. Overflow and lookups by id are checked as it
-  runs, so a slip there stops it.
+- **By examples:** which input is refused, the wording of the reasons, that a comment between any two tokens
+  of the records is a space, that an unknown word anywhere in a type leaves its access, the rest of reading a
+  source, rewriting for i386, and that odd input doesn't crash it. Overflow and lookups by id are checked as
+  it runs, so a slip there stops it.
