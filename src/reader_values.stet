@@ -124,7 +124,7 @@ fn Reader.load_named(
 // Applies a *, or a subscript whose index has been added.
 fn Reader.dereference(edit self, span: Span, take pointer: Value) -> Value {
   id = if pointer.type_of is :pointer(to) { @scope.underlying_type(to) } else { @unknown.id }
-  if @scope.bare_functions.has(id) { return Value { ..pointer, span } }
+  if @scope.bare_functions.has(id) { return Value { ..pointer, span, place: none } }
   accessed = Qualified { id, qualifiers: pointer.pointed }
   var place = Place { declared: accessed, address: pointer.sum, origins: pointer.origins }
   if pointer.named is some(named) and @is_named_already(named, accessed) {

@@ -59,6 +59,7 @@ char small, wides[sizeof(wchar_t) * 3], magic[sizeof MAGIC];
 __typeof__(table) same;
 __typeof__(wchar_t) letter;
 short renamed;
+void (*run)(void);
 #define renamed table
 struct span { int *start, *end; } span = { row + 1, row + 4 }, *s = &span;
 cursor p = row + 2, q = row + 7;
@@ -73,7 +74,7 @@ OTHERS = ["alignof(void *)", "SIZE_OF(int *)"]
 UNKNOWN_TYPES = ["wchar_t", "REAL", "both", "quad", "float complex", "complex float", "int32_t VECTOR", "triple POINTER"]
 UNKNOWN_TYPES += ["wchar_t[3]", "__typeof__(table)", "NARROW int", "ssize_t", "handle_t", "bool"]
 UNKNOWN_VALUES = ["MAGIC", "SUM", "table", "table[0]", "*&table", "z", "zs", "*zs", "+small", "wides", "magic", "same"]
-UNKNOWN_VALUES += ["letter", "renamed", "slots", "c->m", '"abc"']
+UNKNOWN_VALUES += ["letter", "renamed", "*run", "slots", "c->m", '"abc"']
 OTHERS += [f"sizeof({name})" for name in UNKNOWN_TYPES + UNKNOWN_VALUES] + [f"sizeof {name}" for name in UNKNOWN_VALUES]
 OTHERS += ["_Alignof(wchar_t)", "_Alignof(quad)", "(NARROW int)65540"]
 
