@@ -949,3 +949,235 @@ test "a pop with nothing pushed is refused as that" with scenarios {
       == CommandResult { exit_code: 2, stderr: "fieldpath: r.h:1:2: nothing was pushed\n" }
   })
 }
+
+test "a hole, bit-fields, an overrun and a stride that fits nothing each have their reason"
+    with scenarios {
+  header = `struct s { char tag; int id; unsigned lo:3, hi:5; short a, b; };`
+  input = """
+    struct s *p;
+    p + 2 : 1
+    p + 8 : 1
+    p + 10 : 4
+    p + 4
+    p + 3*i : 4
+    """
+  with_records(header, () => {
+    outcome = run_command("r.h", input: "{input}\n")
+    expect outcome.exit_code == 1
+    expect outcome.stderr == "fieldpath: no reading for 1 access\n"
+    expect outcome.stdout.strip_suffix("\n") == """
+      2: p + 2 : 1
+        1. (char *)p + 2
+           padding in struct s, a hole of 3 bytes after tag
+      3: p + 8 : 1
+        1. (char *)p + 8
+           bit-fields lo/hi, the right width
+      4: p + 10 : 4
+        1. (char *)&p->a
+           starts in short and runs 2 bytes past it, into b
+      5: p + 4
+        1. p->id
+           int starts here
+      6: p + 3*i : 4
+        no reading: no array at this offset from struct s can be indexed by 3*i
+      """
+  })
+}
+
+test "a void pointer's records can tie" with scenarios {
+  header = `
+    struct a { int x, y; };
+    struct b { float u; int w; };
+    struct c { long z; };
+    `
+  input = """
+    void *p;
+    *(int *)(p + 4)
+    """
+  with_records(header, () => {
+    outcome = run_command("r.h", input: "{input}\n")
+    expect outcome.exit_code == 0
+    expect outcome.stderr == ""
+    expect outcome.stdout.strip_suffix("\n") == """
+      2: *(int *)(p + 4)
+        2 readings are equally good
+        1. ((struct a *)p)->y
+           int, the right width
+        1. ((struct b *)p)->w
+           int, the right width
+        (1 more, ranked lower by width)
+      """
+  })
+}
+
+test "declaring a base again cuts it off from the accesses before" with scenarios {
+  header = `struct ev { int kind; union { struct { int code; short mods; } key; struct { int x, y; } at; } u; };`
+  input = """
+    struct ev *e;
+    *(short *)(e + 8)
+    *(int *)(e + 4)
+    struct ev *e;
+    *(int *)(e + 4)
+    """
+  with_records(header, () => {
+    outcome = run_command("r.h", input: "{input}\n")
+    expect outcome.exit_code == 0
+    expect outcome.stderr == ""
+    expect outcome.stdout.strip_suffix("\n") == """
+      2: *(short *)(e + 8)
+        1. e->u.key.mods
+           short, the right width
+        (1 more, ranked lower by width)
+      3: *(int *)(e + 4)
+        1. e->u.key.code
+           int, the right width; fits with line 2
+        (1 more, ranked lower by nearby accesses)
+      5: *(int *)(e + 4)
+        2 readings are equally good
+        1. e->u.key.code
+           int, the right width
+        1. e->u.at.x
+           int, the right width
+      """
+  })
+}
+
+test "a packing directive among a member's parameters stops the run" with scenarios {
+  header = `
+    struct s { char c; void (*run)(int a,
+    #pragma pack(1)
+      int b); int x; };
+    `
+  input = """
+    struct s *p;
+    p + 8 : 8
+    """
+  with_records(header, () => {
+    outcome = run_command("r.h", input: "{input}\n")
+    expect outcome.exit_code == 2
+    expect outcome.stderr
+      == "fieldpath: r.h:2:2: the packing can't change among a record's members\n"
+    expect outcome.stdout == ""
+  })
+}
+
+test "a 32-bit source keeps its line ends, and its paths reach enclosing records" with scenarios {
+  header = `
+    struct link { struct link *next; };
+    struct task { long id; short state; struct link link; };
+    `
+  input = """
+    int f(int a1 /* points to struct link */)
+    \{
+      *(_WORD *)(a1 - 4) = 2;
+      return *(int *)(*(_DWORD *)a1 - 8);
+    }
+    """
+  with_records(header, () => {
+    outcome = run_command("--rewrite --target i386 r.h", input: "{input}\n".replace("\n", "\r\n"))
+    expect outcome.exit_code == 0
+    expect outcome.stderr == ""
+    wanted = """
+      int f(int a1 /* points to struct link */)
+      \{
+        container_of(((struct link *)a1), struct task, link)->state = 2;
+        return container_of(((struct link *)a1)->next, struct task, link)->id;
+      }
+      """
+    expect outcome.stdout == "{wanted}\n".replace("\n", "\r\n")
+  })
+}
+
+test "a guard's typedef is believed, but not another branch's, nor a member's name that's a macro"
+    with scenarios {
+  header = `struct conn { int n, m; char *buf; int v[32]; };`
+  input = """
+    #include <stdio.h>
+    #ifndef DEFS_H
+    #define DEFS_H
+    typedef int word;
+    #endif
+    #ifdef _WIN32
+    typedef int handle;
+    #endif
+    int f(struct conn *c) \{ return *(word *)((char *)c + 4); }
+    int g(struct conn *c) \{ return *(handle *)((char *)c + 4); }
+    #define n count
+    int h(struct conn *c) \{ return *(int *)c; }
+    """
+  with_records(header, () => {
+    outcome = run_command("--rewrite r.h", input: "{input}\n")
+    expect outcome.exit_code == 1
+    expect outcome.stderr.trim_end() == """
+      10: *(handle *)((char *)c + 4)
+        left as it is: its type has a word or a macro that isn't understood
+      12: *(int *)c
+        left as it is: its path needs a name that the source uses for something else
+      fieldpath: left 2 accesses
+      """
+    expect outcome.stdout.strip_suffix("\n") == """
+      #include <stdio.h>
+      #ifndef DEFS_H
+      #define DEFS_H
+      typedef int word;
+      #endif
+      #ifdef _WIN32
+      typedef int handle;
+      #endif
+      int f(struct conn *c) \{ return c->m; }
+      int g(struct conn *c) \{ return *(handle *)((char *)c + 4); }
+      #define n count
+      int h(struct conn *c) \{ return *(int *)c; }
+      """
+  })
+}
+
+test "an index keeps an unknown size, and widens just what's unsigned" with scenarios {
+  header = `struct conn { int n, m; char *buf; int v[32]; };`
+  input = """
+    #include <stddef.h>
+    int f(struct conn *c) \{ return *(int *)((char *)c + 16 + 4 * sizeof(wchar_t)); }
+    int g(struct conn *c, unsigned y, int w) \{ return *(int *)((char *)c + 20 + 4L * y * w); }
+    int h(struct conn *c, unsigned y) \{ return *(int *)((char *)c + 12 + 4L * y); }
+    int k(struct conn *c, int y) \{ return *(int *)((char *)c + 12 + 4L * y); }
+    """
+  with_records(header, () => {
+    outcome = run_command("--rewrite r.h", input: "{input}\n")
+    expect outcome.exit_code == 0
+    expect outcome.stderr == ""
+    expect outcome.stdout.strip_suffix("\n") == """
+      #include <stddef.h>
+      int f(struct conn *c) \{ return c->v[sizeof(wchar_t)]; }
+      int g(struct conn *c, unsigned y, int w) \{ return c->v[((long)y * w) + 1]; }
+      int h(struct conn *c, unsigned y) \{ return c->v[(long)y - 1]; }
+      int k(struct conn *c, int y) \{ return c->v[y - 1]; }
+      """
+  })
+}
+
+test "an attribute only keeps a call's cast if it's a calling convention" with scenarios {
+  header = `struct ops { long id; int (*run)(int, int); };`
+  input = """
+    typedef int (*win_fn)(int, int) __attribute__((ms_abi));
+    typedef int (*own_fn)(int, int) __attribute__((unused));
+    int f(struct ops *o) \{ return (*(win_fn *)((char *)o + 8))(50, 8); }
+    int g(struct ops *o) \{ return (*(own_fn *)((char *)o + 8))(50, 8); }
+    long h(struct ops *o) \{ return *(volatile long *)o; }
+    """
+  with_records(header, () => {
+    outcome = run_command("--rewrite r.h", input: "{input}\n")
+    expect outcome.exit_code == 1
+    expect outcome.stderr.trim_end() == """
+      5: *(volatile long *)o
+        left as it is: it's volatile
+      fieldpath: left 1 access
+      """
+    expect outcome.stdout.strip_suffix("\n") == """
+      typedef int (*win_fn)(int, int) __attribute__((ms_abi));
+      typedef int (*own_fn)(int, int) __attribute__((unused));
+      int f(struct ops *o) \{ return (*(win_fn *)&o->run)(50, 8); }
+      int g(struct ops *o) \{ return (o->run)(50, 8); }
+      long h(struct ops *o) \{ return *(volatile long *)o; }
+      """
+  })
+}
