@@ -3,22 +3,22 @@ import ./accesses { Access, Base, Width }
 import ./layout { Layout }
 import ./linear { Linear }
 import ./nearby { Witness }
-import ./qualifiers { Qualifiers }
 import ./ranking { Candidate }
 import ./readings { Reading }
 import ./report
-import ./scope { Qualified, Scope }
+import ./scope { Scope }
 import ./search
 import ./sites { Body, Problem, Site }
 import ./source { Source }
+import ./source_types { SourceType }
 
 // `base` and `indexes` are the operands that stand for the access's base and its offset's terms.
-pub data Found { access: Access, base: Size, indexes: List<Size>, qualifiers: Qualifiers }
+pub data Found { access: Access, base: Size, indexes: List<Size>, pointee: SourceType }
 
 pub type Outcome = no_access | refused(Problem) | found(Found)
 
-// What an operand points to. `qualifiers` are those of the object there.
-data Pointer { base: Base, qualifiers: Qualifiers }
+// What an operand points to.
+data Pointer { base: Base, pointee: SourceType }
 
 pub type Accesses {
   source: read Source,
@@ -146,7 +146,7 @@ fn Accesses.collected(self, edit scope: Scope, site: Site) -> Linear? {
 // Loads of one type from one address are one variable, however they're written, unless that type
 // may be volatile.
 fn Accesses.load_variable(self, edit scope: Scope, site: Site) -> Size {
-  if site.accessed.qualifiers.is_guess { return scope.variable_id("load at {site.span}") }
+  if site.accessed.is_guess { return scope.variable_id("load at {site.span}") }
   if scope.layout.is_complete(site.accessed.id) and @collected(edit scope, site) is some(address) {
     return scope.variable_id("load {Int(site.accessed.id)} {address}")
   }
@@ -159,7 +159,7 @@ fn Accesses.pointer(self, edit scope: Scope, operand: Size) -> Pointer? {
   :variable(some(to)) = @body.operands[operand].form else return none
   variable = @variable(edit scope, operand)
   base = Base { variable, pointee: to.record, declared_on: to.declared_at }
-  Pointer { base, qualifiers: to.qualifiers }
+  Pointer { base, pointee: SourceType { id: to.record, qualifiers: to.qualifiers } }
 }
 
 // Returns the operands of a site that are known to be bases.
@@ -196,21 +196,27 @@ fn path_key(load: Access) -> Text {
   "path {load.base.variable} {load.base.declared_on} {load.offset}"
 }
 
-fn pointer_in(edit scope: Scope, key: Str, field: Qualified) -> Pointer? {
+fn pointer_in(edit scope: Scope, key: Str, field: SourceType) -> Pointer? {
   pointee = try scope.layout.pointee(field.id)
   if not scope.layout.is_complete(pointee) { return none }
   base = Base { variable: scope.variable_id(key), pointee, declared_on: 0 }
-  Pointer { base, qualifiers: field.qualifiers.of_pointee() }
+  Pointer {
+    base,
+    pointee: SourceType { ..field, id: pointee, qualifiers: field.qualifiers.of_pointee() },
+  }
 }
 
 // Returns the type that a reading's path has in C.
-pub fn Found.field(self, layout: Layout, reading: Reading) -> Qualified {
-  var found = if reading.way_out.is_empty() { copy @qualifiers } else { qualifiers.plain() }
+pub fn Found.field(self, layout: Layout, reading: Reading) -> SourceType {
+  var found = SourceType { id: reading.target }
+  if reading.way_out.is_empty() { found = SourceType { ..@pointee, id: reading.target } }
   for step in reading.steps {
-    if step is :member(id) { found = layout.members[id].qualifiers.plus(found.own()) }
+    :member(id) = step else continue
+    found.qualifiers = layout.members[id].qualifiers.plus(found.qualifiers.own())
+    found.is_guess = false
   }
 
-  Qualified { id: reading.target, qualifiers: found }
+  found
 }
 
 fn Accesses.settle(edit self, edit scope: Scope, at: Size) {
@@ -238,7 +244,7 @@ fn Accesses.access_at(self, edit scope: Scope, site: Site, known: [Size]) -> Fou
 
   if site.problem is some(problem) { fail problem }
   width = Width.of(scope.layout.types[site.accessed.id].size) else fail Problem.no_width
-  if site.accessed.qualifiers.is_guess { fail Problem.unknown_word }
+  if site.accessed.is_guess { fail Problem.unknown_word }
   var offset = @collected(edit scope, site) else fail Problem.unreadable
   var operands = Map<Size, Size>()
   for term in site.address.terms {
@@ -267,7 +273,7 @@ fn Accesses.access_at(self, edit scope: Scope, site: Site, known: [Size]) -> Fou
     cast: site.accessed.id,
   }
 
-  Found { access, base, indexes, qualifiers: pointer.qualifiers }
+  Found { access, base, indexes, pointee: pointer.pointee }
 }
 
 fn Accesses.is_bare_pointer(self, operand: Size) -> Bool {

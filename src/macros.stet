@@ -5,13 +5,13 @@ import ./tokens
 pub data Macro {
   at: Size,  // The position of the token after its first definition
   has_parameters: Bool,
-  is_sure: Bool,  // It has no parameters, is defined once outside any #if, and is never undefined.
+  is_fixed: Bool,  // It has no parameters, is defined once outside any #if, and isn't undefined.
   bodies: List<List<Text>> = [],  // The words and symbols of each definition
 }
 
 // Returns what it surely stands for.
 pub fn Macro.body(self) -> read List<Text>? {
-  if @is_sure { @bodies.first() } else { none }
+  if @is_fixed { @bodies.first() } else { none }
 }
 
 // From the token at `start`, the source is in this branch of an #if, or in none.
@@ -42,15 +42,15 @@ pub fn read(source: Source) -> Macros {
       name = line.eat_word(tokens.word_bytes)
       has_parameters = line.peek_byte() == '('
       if edit found.by_name.get(name) is some(earlier) {
-        earlier.is_sure = false
+        earlier.is_fixed = false
         earlier.has_parameters = earlier.has_parameters and has_parameters
       }
 
       if keyword == "define" {
         var body = List<Text>()
         while line.skip_to_token() is not none { body.push(tokens.next_token(edit line)) }
-        is_sure = open.is_empty() and not has_parameters
-        first = Macro { at: directive.at, has_parameters, is_sure }
+        is_fixed = open.is_empty() and not has_parameters
+        first = Macro { at: directive.at, has_parameters, is_fixed }
         found.by_name.get_or_insert(name, first).bodies.push(body)
       }
     }

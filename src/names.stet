@@ -2,23 +2,24 @@
 import ./integers { Constant }
 import ./layout { TypeId }
 import ./qualifiers { Qualifiers }
-import ./scope { Qualified, Scope }
+import ./scope { Scope }
+import ./source_types { SourceType }
 
 // A record that a variable points to. `declared_at` is the position of the variable's name.
 pub data Pointee { record: TypeId, qualifiers: Qualifiers, is_marked: Bool, declared_at: Size }
 
 // `cast` spells a marked pointer's own type, if it can be spelled in a few words.
 pub data Variable {
-  declared: Qualified,
+  declared: SourceType,
   pointee: Pointee? = none,
   cast: Cast? = none,
-  is_unsure: Bool = false,
+  depends_on_branch: Bool = false,  // Another branch of an #if declares it as something else.
 }
 
 // A cast such as "(uint *)", and the typedef or the tag that it uses.
 pub data Cast { text: Text, type_name: Text? = none }
 
-pub type Meaning = variable(Variable) | constant(Constant) | type_name(Qualified)
+pub type Meaning = variable(Variable) | constant(Constant) | type_name(SourceType)
 
 // A tag's name has its keyword, as in "struct item". If it's declared in a branch of an #if, that
 // ends at `branch_end`, and an included file may declare it instead.
@@ -58,13 +59,16 @@ pub fn Names.declare(edit self, take entry: Entry) {
 pub fn Names.entry(self, name: Str) -> read Entry? { (try @meanings.get(name)).last() }
 
 // Returns what a name means at a position. Where that depends on an #if, its type is `unknown`.
-pub fn Names.meaning(self, scope: Scope, name: Str, at: Size, unknown: Qualified) -> Meaning? {
+pub fn Names.meaning(self, scope: Scope, name: Str, at: Size, unknown: SourceType) -> Meaning? {
   last = @entry(name) else return first_file_meaning(scope, name)
-  if last.is_sure(at) { return last.meaning }
+  if last.is_compiled_with(at) { return last.meaning }
   entries = @meanings[name]
-  sure = entries.find_last_where(entry => entry.is_sure(at))
-  var possible = entries[(sure else 0)..].map(entry => entry.meaning)
-  if sure is none and scope.constants.get(name) is some(number) { possible.push(:constant(number)) }
+  compiled = entries.find_last_where(entry => entry.is_compiled_with(at))
+  var possible = entries[(compiled else 0)..].map(entry => entry.meaning)
+  if compiled is none and scope.constants.get(name) is some(number) {
+    possible.push(:constant(number))
+  }
+
   if possible.all(each => are_alike(each, last.meaning)) {
     // If the one branch that declares it isn't compiled, it may come from somewhere else.
     is_guess = entries.size == 1 and match first_file_meaning(scope, name) {
@@ -78,7 +82,7 @@ pub fn Names.meaning(self, scope: Scope, name: Str, at: Size, unknown: Qualified
   // An access through what may be a base has to be reported.
   for each in possible {
     if each is :variable(base) and base.pointee is not none {
-      return :variable(Variable { ..base, is_unsure: true })
+      return :variable(Variable { ..base, depends_on_branch: true })
     }
   }
 
@@ -92,21 +96,22 @@ pub fn Names.meaning(self, scope: Scope, name: Str, at: Size, unknown: Qualified
 // Integers of one width and sign mean the same.
 pub fn is_same_meaning(scope: Scope, a: Meaning, b: Meaning) -> Bool {
   (:type_name(x), :type_name(y)) = (a, b) else return a == b
-  x.qualifiers == y.qualifiers and scope.is_same_type(x.id, y.id)
+  x.qualifiers == y.qualifiers and x.is_guess == y.is_guess and scope.is_same_type(x.id, y.id)
 }
 
 // A base is still taken to point to its record.
 fn guessed(take meaning: Meaning) -> Meaning {
   var found = meaning
-  if edit found is :type_name(named) { named.qualifiers.is_guess = true }
+  if edit found is :type_name(named) { named.is_guess = true }
   if edit found is :variable(variable) and variable.pointee is none {
-    variable.declared.qualifiers.is_guess = true
+    variable.declared.is_guess = true
   }
 
   found
 }
 
-fn Entry.is_sure(self, at: Size) -> Bool { @branch_end is not some(end) or at < end }
+// Whether it has to have been compiled, if the token at `at` is.
+fn Entry.is_compiled_with(self, at: Size) -> Bool { @branch_end is not some(end) or at < end }
 
 fn are_alike(a: Meaning, b: Meaning) -> Bool {
   (:variable(x), :variable(y)) = (a, b) else return a == b
@@ -116,6 +121,6 @@ fn are_alike(a: Meaning, b: Meaning) -> Bool {
 // The first file's names are in a scope around the source's.
 pub fn first_file_meaning(scope: Scope, name: Str) -> Meaning? {
   if scope.constants.get(name) is some(number) { return :constant(number) }
-  if name.has(' ') and scope.tags.get(name) is some(id) { return :type_name(Qualified { id }) }
-  :type_name(try scope.named_type(name))
+  if name.has(' ') and scope.tags.get(name) is some(id) { return :type_name(SourceType { id }) }
+  :type_name(source_types.of(try scope.named_type(name)))
 }

@@ -16,13 +16,7 @@ pub fn Level.plus(self, other: Level) -> Level {
 // The levels are those of an object, of what it points to, and so on. An array's are its elements',
 // and a function's are its result's. The last level is never plain, so equal types compare as
 // equal.
-pub type Qualifiers {
-  levels: List<Level> = [],
-
-  // The type was read without all that says what it is, such as a macro beside it. So at any level,
-  // it may have another size or be volatile.
-  pub is_guess: Bool = false,
-}
+pub type Qualifiers { levels: List<Level> = [] }
 
 pub fn plain() -> Qualifiers { Qualifiers {} }
 
@@ -33,11 +27,11 @@ pub fn Qualifiers.plus(self, level: Level) -> Qualifiers {
 }
 
 pub fn Qualifiers.of_pointee(self) -> Qualifiers {
-  Qualifiers { ..self, levels: @levels[min(1, @levels.size)..] }
+  Qualifiers { levels: @levels[min(1, @levels.size)..] }
 }
 
 // Returns those of a pointer to such an object.
 pub fn Qualifiers.of_pointer(self, own: Level = Level {}) -> Qualifiers {
   if @levels.is_empty() and own == Level {} { return self }
-  Qualifiers { ..self, levels: [own] + copy @levels }
+  Qualifiers { levels: [own] + copy @levels }
 }

@@ -10,16 +10,17 @@ import ./linear { Linear }
 import ./macros { Macros }
 import ./names { Cast, Entry, Names, Pointee }
 import ./qualifiers { Level, Qualifiers }
-import ./scope { Parameters, Qualified, Scope }
+import ./scope { Parameters, Scope }
 import ./sites { Body, Form, Operand, Problem, Site }
 import ./source { Source, Span }
+import ./source_types { SourceType }
 import ./stores { Given, Store }
 import ./value_types { ValueType }
 
 type Reader {
   scope: Scope,
   source: read Source,
-  unknown: Qualified,  // Stands for any type that isn't understood
+  unknown: SourceType,  // Stands for any type that isn't understood
   macros: Macros,
   member_macros: List<Text>,      // The macros that have a member's or a record's name
   record_names: List<Text> = [],  // The records' names that the source has declared again
@@ -39,7 +40,7 @@ pub fn read(take scope: Scope, source: Source) -> (Scope, List<Body>) fails scan
 }
 
 fn Reader.new(take scope: Scope, source: Source) -> Reader {
-  unknown = Qualified { id: scope.layout.add_incomplete("an unknown type") }
+  unknown = SourceType { id: scope.layout.add_incomplete("an unknown type") }
   found = macros.read(source)
   member_macros = path_words(scope.layout).filter(word => found.by_name.has(word)).keys()
   Reader { scope, source, unknown, macros: found, member_macros }

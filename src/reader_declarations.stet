@@ -4,7 +4,7 @@ part of reader
 
 // What comes before a declarator. `words` spell the type, without `static` and the like.
 data Specifiers {
-  named: Qualified? = none,
+  named: SourceType? = none,
   type_name: Text? = none,  // The typedef or the tag, if there is one
   words: List<Text> = [],
   is_typedef: Bool = false,
@@ -240,7 +240,7 @@ fn Reader.read_specifiers(edit self) -> Specifiers {
 
   named = if is_changed { @unknown } else { found.named else @unknown }
   if named.id != @unknown.id { found.extra_words.append(@unexpanded(found.words)) }
-  found.named = Qualified { id: named.id, qualifiers: named.qualifiers.plus(level) }
+  found.named = SourceType { ..named, qualifiers: named.qualifiers.plus(level) }
   found
 }
 
@@ -254,7 +254,7 @@ fn Reader.unexpanded(self, words: [Text]) -> List<Text> {
 }
 
 // A source may define __int64 itself.
-fn Reader.arithmetic_type(self, words: [Text]) -> Qualified? {
+fn Reader.arithmetic_type(self, words: [Text]) -> SourceType? {
   name = declarations.arithmetic_name(words)
   if @meaning(name) is some(:type_name(named)) { named } else { none }
 }
@@ -434,7 +434,7 @@ fn Reader.read_parameters(edit self, edit function: Declarator) {
     } else {
       declared = @read_parameter(@read_specifiers())
       if not @scope.layout.is_void(declared.id) { found.types.push(declared.id) }
-      if declared.qualifiers.is_guess { function.is_plain = false }
+      if declared.is_guess { function.is_plain = false }
     }
 
     @read_until(",")
@@ -445,7 +445,7 @@ fn Reader.read_parameters(edit self, edit function: Declarator) {
   function.derivations.push(:function(found, @names.leave()))
 }
 
-fn Reader.read_parameter(edit self, specifiers: Specifiers) -> Qualified {
+fn Reader.read_parameter(edit self, specifiers: Specifiers) -> SourceType {
   var declarator = Declarator {}
   @read_declarator(edit declarator)
   if @is_name(@at) { declarator.extra_words.push(@next()) }
@@ -459,22 +459,22 @@ fn Reader.read_parameter(edit self, specifiers: Specifiers) -> Qualified {
   var declared = @type_of(specifiers, declarator)
   id = @scope.as_parameter(declared.id)
   if id != declared.id {
-    declared = Qualified { id, qualifiers: declared.qualifiers.of_pointer() }
+    declared = SourceType { ..declared, id, qualifiers: declared.qualifiers.of_pointer() }
   }
 
   @declare(specifiers, declarator, declared)
   declared
 }
 
-fn Reader.type_of(edit self, specifiers: Specifiers, declarator: Declarator) -> Qualified {
+fn Reader.type_of(edit self, specifiers: Specifiers, declarator: Declarator) -> SourceType {
   var found = if declarator.is_changed { @unknown } else { specifiers.named else @unknown }
   found.id = @scope.underlying_type(found.id)
-  if specifiers.follows_macro { found.qualifiers.is_guess = true }
+  if specifiers.follows_macro { found.is_guess = true }
   has_function = declarator.derivations.any(derivation => derivation is :function(_, _))
   extra_words = specifiers.extra_words + declarator.extra_words
   for word in extra_words {
     is_harmless = word == "__restrict__" or (has_function and is_convention(word))
-    if not is_harmless { found.qualifiers.is_guess = true }
+    if not is_harmless { found.is_guess = true }
   }
 
   is_plain = declarator.is_plain and extra_words.is_empty()
@@ -499,7 +499,7 @@ fn Reader.type_of(edit self, specifiers: Specifiers, declarator: Declarator) -> 
   found
 }
 
-fn Reader.declare(edit self, specifiers: Specifiers, declarator: Declarator, declared: Qualified) {
+fn Reader.declare(edit self, specifiers: Specifiers, declarator: Declarator, declared: SourceType) {
   at = declarator.name else return
   name = copy @source.at(at)
   var variable = names.Variable { declared }
@@ -509,7 +509,7 @@ fn Reader.declare(edit self, specifiers: Specifiers, declarator: Declarator, dec
     variable.cast = cast_for(specifiers, declarator)
   } else if @scope.layout.pointee(declared.id) is some(record) and @is_record(record) {
     // Whatever words are beside it, as in `API struct conn *c`, it's taken to point to that record.
-    variable.declared.qualifiers.is_guess = false
+    variable.declared.is_guess = false
     qualifiers = variable.declared.qualifiers.of_pointee()
     variable.pointee = Pointee { record, qualifiers, is_marked: false, declared_at: at }
   }
@@ -533,7 +533,7 @@ fn Reader.is_repeated(self, name: Str, specifiers: Specifiers, new: names.Variab
   match @meaning(name) {
     some(:type_name(known)) => specifiers.is_typedef
       and not @scope.layout.types[known.id].is_bool()  // The source's own is likely to be an enum.
-      and (@is_record(known.id) or not new.declared.qualifiers.is_guess)
+      and (@is_record(known.id) or not new.declared.is_guess)
       and not @scope.spare_names.has(name)
       and specifiers.named?.id == @unknown.id
     some(:variable(known)) => known.declared.id == new.declared.id
@@ -545,7 +545,7 @@ fn Reader.is_repeated(self, name: Str, specifiers: Specifiers, new: names.Variab
 
 fn Reader.is_record(self, id: TypeId) -> Bool { @scope.layout.types[id].shape is :record(_) }
 
-fn Reader.marked_pointee(self, at: Size, record_name: Str, declared: Qualified) -> Pointee {
+fn Reader.marked_pointee(self, at: Size, record_name: Str, declared: SourceType) -> Pointee {
   some(:type_name(named)) =
     @meaning(record_name) else fail @source.error(at, "\"{record_name}\" isn't a known record")
   if not @is_record(named.id) or not @scope.layout.types[named.id].has_name {

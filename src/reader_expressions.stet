@@ -160,7 +160,7 @@ fn measures_type(word: Str) -> Bool {
 }
 
 // Reads a type and its parentheses.
-fn Reader.read_type_name(edit self) -> Qualified {
+fn Reader.read_type_name(edit self) -> SourceType {
   @at += 1
   specifiers = @read_specifiers()
   var declarator = Declarator {}
@@ -174,7 +174,7 @@ fn Reader.read_type_name(edit self) -> Qualified {
 
 fn Reader.read_cast(edit self) -> Value {
   (start, earlier_sites) = (@at, @body.sites.size)
-  target = @trusted(@read_type_name())
+  target = @unknown_if_guessed(@read_type_name())
   written = @since(start)
   if @next() == "\{" {
     return @read_postfixes(Value { ..@read_primary(), span: @since(start) })
@@ -201,9 +201,9 @@ fn Reader.read_measure(edit self) -> Value {
   measured = if is_type { @read_type_name() } else { @read_unary().place?.declared else @unknown }
   (span, bytes) = (@since(start), @scope.layout.target.pointer_size)
   keyword = @source.at(start)
-  if @known_size(measured) is none or (not is_type and keyword != "sizeof") {
+  if measured.known_size(@scope.layout) is none or (not is_type and keyword != "sizeof") {
     size_type = integers.promoted(bytes, is_signed: false)
-    problem: Problem? = if may_run_on { :unsure } else { none }
+    problem: Problem? = if may_run_on { :preprocessor } else { none }
     return @opaque(Value {
       span,
       type_of: :integer(size_type),
@@ -260,17 +260,19 @@ fn Reader.read_name(edit self, at: Size) -> Value {
   variable = match meaning {
     some(:constant(number)) => return @constant(span, number)
     some(:variable(found)) => found
-    else => names.Variable { declared: @scope.named_type("long") else panic("it's built in") }
+    else => names.Variable {
+      declared: source_types.of(@scope.named_type("long") else panic("it's built in")),
+    }
   }
 
   var place = Place { declared: variable.declared, address: none, origins: [] }
-  is_unsure = variable.is_unsure or @macros.plain(name, at) is not none
-  if is_unsure or meaning is not some(:variable(_)) { place.declared.qualifiers.is_guess = true }
-  var value =
-    @load(span, :variable(variable.pointee), place, if is_unsure { :unsure } else { none })
+  may_be_other = variable.depends_on_branch or @macros.plain(name, at) is not none
+  if may_be_other or meaning is not some(:variable(_)) { place.declared.is_guess = true }
+  problem: Problem? = if may_be_other { :preprocessor } else { none }
+  var value = @load(span, :variable(variable.pointee), place, problem)
 
   // That guess at its type doesn't say what can overflow.
-  if (meaning is none and not is_unsure) or @is_integer_macro(name, at) {
+  if (meaning is none and not may_be_other) or @is_integer_macro(name, at) {
     value.given = :integer(none)
   }
 

@@ -26,7 +26,7 @@ fn Reader.body_meaning(self, body: [Text]) -> names.Meaning? {
     if not declarations.continues_type(body[..at], word) { return none }
   }
 
-  :type_name(try @scope.named_type(declarations.arithmetic_name(body)))
+  :type_name(source_types.of(try @scope.named_type(declarations.arithmetic_name(body))))
 }
 
 // Whether a name is a macro that may be more than one operand, as `n + 1` is.

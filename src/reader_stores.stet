@@ -77,7 +77,7 @@ fn Reader.drops_value(self) -> Bool {
 
 // A macro can make a value into a float, whatever type it seems to have.
 fn given_by(type_of: ValueType, problem: Problem?) -> Given {
-  if problem is some(:unsure) { :maybe_float } else { stores.given_by(type_of) }
+  if problem is some(:preprocessor) { :maybe_float } else { stores.given_by(type_of) }
 }
 
 fn Reader.given_by_call(self, callee: Value) -> Given {

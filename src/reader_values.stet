@@ -7,8 +7,9 @@ data Value {
   sum: Linear = Linear {},  // Its variables are positions in Body.operands.
   number: Constant? = none,
   pointed: Qualifiers = qualifiers.plain(),  // Those of what it points to
-  cast: Text? = none,                        // Its type, if that's from a pointer cast or a mark
-  origins: List<Size> = [],                  // The operands in it that may be bases
+  points_to_guess: Bool = false,
+  cast: Text? = none,        // Its type, if that's from a pointer cast or a mark
+  origins: List<Size> = [],  // The operands in it that may be bases
   problem: Problem? = none,
   place: Place? = none,  // Where it was loaded from
   site: Size? = none,    // The access that it's the value or the address of
@@ -20,9 +21,9 @@ data Value {
 
 // An object. Its address only matters if it may be at a base. If an access reaches it, that's
 // `site`.
-data Place { declared: Qualified, address: Linear?, origins: List<Size>, site: Size? = none }
+data Place { declared: SourceType, address: Linear?, origins: List<Size>, site: Size? = none }
 
-data Named { span: Span, declared: Qualified }
+data Named { span: Span, declared: SourceType }
 
 fn Reader.since(self, start: Size) -> Span { Span { start, end: max(@at, start + 1) } }
 
@@ -55,9 +56,9 @@ fn Reader.value_type(self, id: TypeId) -> ValueType {
 }
 
 // A type that's a guess is only of use if it's a pointer's, since that may lead to an access.
-fn Reader.trusted(self, declared: Qualified) -> Qualified {
-  if declared.qualifiers.is_guess and @value_type(declared.id) is not :pointer(_) {
-    Qualified { ..declared, id: @unknown.id }
+fn Reader.unknown_if_guessed(self, declared: SourceType) -> SourceType {
+  if declared.is_guess and @value_type(declared.id) is not :pointer(_) {
+    SourceType { ..declared, id: @unknown.id }
   } else {
     declared
   }
@@ -67,6 +68,7 @@ fn Reader.trusted(self, declared: Qualified) -> Qualified {
 fn Reader.load(edit self, span: Span, form: Form, take place: Place, problem: Problem?) -> Value {
   found = place.declared.qualifiers
   var value = Value { span, type_of: @value_type(place.declared.id), problem }
+  value.points_to_guess = place.declared.is_guess
   value.given = given_by(value.type_of, problem)
   if @scope.layout.types[place.declared.id].shape is :array(_, _) {
     value.sum = @address_sum(span, place, value.type_of)
@@ -121,11 +123,16 @@ fn Reader.load_named(
   @load(span, :load(@body.sites.size - 1), place, problem)
 }
 
+fn Reader.pointee_of(self, pointer: Value) -> SourceType {
+  id = if pointer.type_of is :pointer(to) { @scope.underlying_type(to) } else { @unknown.id }
+  SourceType { id, qualifiers: pointer.pointed, is_guess: pointer.points_to_guess }
+}
+
 // Applies a *, or a subscript whose index has been added.
 fn Reader.dereference(edit self, span: Span, take pointer: Value) -> Value {
-  id = if pointer.type_of is :pointer(to) { @scope.underlying_type(to) } else { @unknown.id }
+  accessed = @pointee_of(pointer)
+  id = accessed.id
   if @scope.bare_functions.has(id) { return Value { ..pointer, span, place: none } }
-  accessed = Qualified { id, qualifiers: pointer.pointed }
   var place = Place { declared: accessed, address: pointer.sum, origins: pointer.origins }
   if pointer.named is some(named) and @is_named_already(named, accessed) {
     var value = @load_named(span, named, place, pointer.problem)
@@ -150,7 +157,7 @@ fn Reader.dereference(edit self, span: Span, take pointer: Value) -> Value {
     hidden: @hidden_words(),
   })
 
-  place.declared = @trusted(accessed)
+  place.declared = @unknown_if_guessed(accessed)
   var value = @load(span, :load(@body.sites.size - 1), place, pointer.problem)
   if value.type_of is :pointer(_) { value.cast = @loaded_cast(cast, id) }
   value.site = @body.sites.size - 1
@@ -163,10 +170,10 @@ fn Reader.note_written(edit self, value: Value) {
 }
 
 // Whether an access is like `*(_DWORD *)&c->rate`, which is what it would be replaced by.
-fn Reader.is_named_already(self, field: Named, accessed: Qualified) -> Bool {
+fn Reader.is_named_already(self, field: Named, accessed: SourceType) -> Bool {
   @scope.layout.types[field.declared.id].size == @scope.layout.types[accessed.id].size
     and not accessed.qualifiers.own().is_volatile
-    and not accessed.qualifiers.is_guess
+    and not accessed.is_guess
 }
 
 // Given a cast to a pointer to a pointer or an array, returns a cast to the value that's loaded.
@@ -183,7 +190,7 @@ fn Reader.loaded_cast(self, cast: Str, loaded: TypeId) -> Text {
 fn Reader.member(edit self, span: Span, take pointer: Value, name: Str) -> Value {
   var place = Place { declared: @unknown, address: none, origins: pointer.origins }
   if pointer.type_of is :pointer(record) and @find_member(record, name) is some((offset, found)) {
-    place.declared = Qualified {
+    place.declared = SourceType {
       id: found.id,
       qualifiers: found.qualifiers.plus(pointer.pointed.own()),
     }
@@ -193,7 +200,7 @@ fn Reader.member(edit self, span: Span, take pointer: Value, name: Str) -> Value
     }
   }
 
-  if @macros.plain(name, @at) is not none { place.declared.qualifiers.is_guess = true }
+  if @macros.plain(name, @at) is not none { place.declared.is_guess = true }
 
   // A member that a known record doesn't seem to have is a bit-field.
   is_bit_field =
@@ -205,17 +212,17 @@ fn Reader.member(edit self, span: Span, take pointer: Value, name: Str) -> Value
 }
 
 // Returns a member's offset and its type. A bit-field has neither.
-fn Reader.find_member(self, id: TypeId, name: Str) -> (Int, Qualified)? {
+fn Reader.find_member(self, id: TypeId, name: Str) -> (Int, SourceType)? {
   :record(record) = @scope.layout.types[id].shape else return none
   for member_id in record.members {
     member = @scope.layout.members[member_id]
     if member.name == name {
-      return (member.offset, Qualified { id: member.type_id, qualifiers: member.qualifiers })
+      return (member.offset, SourceType { id: member.type_id, qualifiers: member.qualifiers })
     }
 
     if member.name is none and @find_member(member.type_id, name) is some((offset, inner)) {
       found = inner.qualifiers.plus(member.qualifiers.own())
-      return (member.offset + offset, Qualified { id: inner.id, qualifiers: found })
+      return (member.offset + offset, SourceType { id: inner.id, qualifiers: found })
     }
   }
 
@@ -231,6 +238,7 @@ fn Reader.address_of(edit self, span: Span, take value: Value) -> Value {
     type_of,
     sum: @address_sum(span, place, type_of),
     pointed: place.declared.qualifiers,
+    points_to_guess: place.declared.is_guess,
     cast: if place.site is some(site) and @body.sites[site].spelling is :access(cast) {
       cast
     } else {
@@ -252,7 +260,7 @@ fn Reader.cast(
   edit self,
   span: Span,
   written: Span,
-  target: Qualified,
+  target: SourceType,
   take given: Value,
 ) -> Value {
   operand = @settled(given)
@@ -268,7 +276,7 @@ fn Reader.cast(
   }
 
   value.given = given_by(value.type_of, value.problem)
-  value.pointed = target.qualifiers.of_pointee()
+  (value.pointed, value.points_to_guess) = (target.qualifiers.of_pointee(), target.is_guess)
 
   // A type that isn't known may be a pointer.
   if value.type_of is :pointer(_) | :unknown { value.cast = @source.text_of(written) }
@@ -366,8 +374,13 @@ fn Reader.arithmetic(
   }
 
   stays_whole = @may_count_elements(left, operator, right)
+  step: Int? = if left.type_of is :pointer(_) { @step_size(left) } else { 1 }
   if left.type_of is :pointer(_) { value.site = left.site }
-  if operator is :plus | :minus { (value.pointed, value.cast) = (left.pointed, left.cast) }
+  if operator is :plus | :minus {
+    (value.pointed, value.points_to_guess, value.cast) =
+      (left.pointed, left.points_to_guess, left.cast)
+  }
+
   if operator is :plus | :minus | :bit_and | :bit_or | :bit_xor {
     value.origins = take left.origins
   }
@@ -375,11 +388,7 @@ fn Reader.arithmetic(
   if operator is :plus | :bit_and | :bit_or | :bit_xor { value.origins.extend(right.origins) }
   if stays_whole { return @opaque(value) }
   is_linear = {
-    if left.type_of is :pointer(id) {
-      step = @step_size(Qualified { id, qualifiers: left.pointed }) else return @opaque(value)
-      right.sum.multiply(step)
-    }
-
+    right.sum.multiply(step else return @opaque(value))
     expressions.apply(edit left.sum, operator, right.sum)
   } catch linear.Overflow(_) {
     false
@@ -426,12 +435,10 @@ fn Reader.result_type(self, left: ValueType, operator: Operator, right: ValueTyp
 }
 
 // A void pointer steps by one byte, as it does in GCC.
-fn Reader.step_size(self, pointee: Qualified) -> Int? {
-  if @scope.layout.is_void(pointee.id) and not pointee.qualifiers.is_guess { return 1 }
-  @known_size(Qualified { ..pointee, id: @scope.underlying_type(pointee.id) })
-}
+fn Reader.step_size(self, pointer: Value) -> Int? {
+  if pointer.type_of is :pointer(to) and @scope.layout.is_void(to) and not pointer.points_to_guess {
+    return 1
+  }
 
-fn Reader.known_size(self, of: Qualified) -> Int? {
-  size = @scope.layout.types[of.id].size
-  if size == 0 or of.qualifiers.is_guess { none } else { size }
+  @pointee_of(pointer).known_size(@scope.layout)
 }

@@ -6,9 +6,10 @@ import ./edits { Edit }
 import ./ranking
 import ./reader
 import ./report
-import ./scope { Qualified, Scope, Variable }
+import ./scope { Scope, Variable }
 import ./sites { Body, Problem, Site }
 import ./source as sources { Source, Span }
+import ./source_types { SourceType }
 
 const between_words = ascii_set_where(byte => not sources.is_word_byte(byte))
 
@@ -200,13 +201,14 @@ fn replacements_in(list: [Replacement], span: Span) -> [Replacement] {
 }
 
 // Whether a field does all that the access does, without its cast.
-fn stands_alone(scope: Scope, site: Site, field: Qualified) -> Bool {
+fn stands_alone(scope: Scope, site: Site, field: SourceType) -> Bool {
   (own, wanted) = (field.qualifiers.own(), site.accessed.qualifiers)
   if site.needs_cast or own.is_volatile { return false }
   if site.may_be_written and own.is_const and not wanted.own().is_const { return false }
   if site.is_subtracted and field.id != site.accessed.id { return false }
   if site.store is some(store) and store.is_same(scope, field.id, site.accessed.id) { return true }
-  field.qualifiers.of_pointee() == wanted.of_pointee()
+  not field.is_guess
+    and field.qualifiers.of_pointee() == wanted.of_pointee()
     and scope.is_same_type(field.id, site.accessed.id)
 }
 

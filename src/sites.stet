@@ -1,8 +1,8 @@
 // The places in a source where memory is reached by way of something that may be a base.
 import ./linear { Linear }
 import ./names { Pointee }
-import ./scope { Qualified }
 import ./source { Span }
+import ./source_types { SourceType }
 import ./stores { Store }
 import ./value_types { ValueType }
 
@@ -28,7 +28,7 @@ pub table Problem | text: Str {
   side_effect     | "its address has a side effect"
   unreadable      | "its address can't be read as one base plus an offset"
   directive       | "it has a directive in it"
-  unsure          | "its address has a name whose meaning depends on the preprocessor"
+  preprocessor    | "its address has a name whose meaning depends on the preprocessor"
   hidden          | "its path needs a name that the source uses for something else"
   too_far         | "its offset is larger than any record"
   no_width        | "the width of its type isn't known"
@@ -43,7 +43,7 @@ pub type Spelling = access(cast: Text) | named(path: Span)
 pub data Site {
   span: Span,
   spelling: Spelling,
-  accessed: Qualified,
+  accessed: SourceType,
   address: Linear,      // Its variables are positions in Body.operands.
   origins: List<Size>,  // The operands that may be its base
   problem: Problem?,
