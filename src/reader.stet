@@ -1,5 +1,6 @@
 // Reads a source's statements. What it doesn't understand is passed over, a token at a time.
-part reader_declarations, reader_expressions, reader_names, reader_stores, reader_values
+part reader_declarations, reader_expressions, reader_names, reader_specifiers
+part reader_stores, reader_values
 
 import scan
 import ./declarations
@@ -13,7 +14,7 @@ import ./qualifiers { Level, Qualifiers }
 import ./scope { Parameters, Scope }
 import ./sites { Body, Form, Operand, Problem, Site }
 import ./source { Source, Span }
-import ./source_types { SourceType }
+import ./source_types { Doubt, SourceType, doubt_about }
 import ./stores { Given, Store }
 import ./value_types { ValueType }
 

@@ -165,7 +165,7 @@ fn Reader.read_type_name(edit self) -> SourceType {
   specifiers = @read_specifiers()
   var declarator = Declarator {}
   @read_declarator(edit declarator)
-  if declarator.name is some(at) { declarator.extra_words.push(@source.at(at)) }
+  if declarator.name is some(at) { declarator.doubts.push(doubt_about(@source.at(at))) }
   is_understood = @is_at_end()
   @read_until("")
   @at += 1

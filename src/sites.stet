@@ -22,18 +22,26 @@ pub data Operand {
   cast: Span? = none,  // What turns it into an integer, if it's a pointer
 }
 
-// Why an access can't be replaced, whatever its readings are.
+// Why an access is left, whatever its readings are. The only other reason is that ranking.choice
+// finds no one best field for it.
 pub table Problem | text: Str {
+  // The reader finds these in its address.
   call            | "its address has a call"
   side_effect     | "its address has a side effect"
-  unreadable      | "its address can't be read as one base plus an offset"
   directive       | "it has a directive in it"
   preprocessor    | "its address has a name whose meaning depends on the preprocessor"
-  hidden          | "its path needs a name that the source uses for something else"
-  too_far         | "its offset is larger than any record"
+
+  // Its type is unknown, or is a guess. source_types.stet says what makes it so.
   no_width        | "the width of its type isn't known"
   unknown_word    | "its type has a word or a macro that isn't understood"
+
+  // bases.stet finds these as it splits the address, though the reader can find the first too.
+  unreadable      | "its address can't be read as one base plus an offset"
+  too_far         | "its offset is larger than any record"
+
+  // rewrite.stet finds these once a field has been chosen.
   volatile        | "it's volatile"
+  hidden          | "its path needs a name that the source uses for something else"
 }
 
 // An access has a cast, such as "(int *)". A pointer that the source names, such as `c->peer`,

@@ -1,4 +1,10 @@
-// The types in a source, and how far each one can be believed.
+// The types in a source, and how far each one can be believed. A type is one of these:
+// - Known, so that an access can be replaced.
+// - A guess. It still leads to an access, but that's left, and its size isn't used.
+// - Unknown, which is Reader.unknown. It has no width, so an access of that type is left too.
+//
+// A declaration falls short by its Doubts. A name does if it isn't declared or is a macro
+// (Reader.read_name and Reader.member), or if it's declared in an #if (Names.meaning).
 import ./layout { Layout, TypeId }
 import ./qualifiers { Qualifiers }
 import ./scope { Qualified }
@@ -19,4 +25,54 @@ pub fn of(known: Qualified) -> SourceType {
 pub fn SourceType.known_size(self, layout: Layout) -> Int? {
   size = layout.types[@id].size
   if size == 0 or @is_guess { none } else { size }
+}
+
+// Something in a declaration that isn't understood. A function's type that's set apart is the same
+// as no other, so a call keeps its cast.
+pub table Doubt | makes_guess: Bool | sets_function_apart: Bool {
+  // A word or a macro beside the type, such as __IO, complex or ALIGNED(4)
+  word          | true              | true
+
+  // A word such as __fastcall. It only makes a guess where there's no function for it to be about.
+  convention    | true              | true
+
+  // Any word where `(WINAPI *f)(int)` has one, since only a calling convention can come there
+  before_star   | false             | true
+
+  // __restrict__, which changes no size
+  restrict      | false             | true
+
+  // As in `ALIGNED(4) typedef int T;`, a macro may have been read as a statement of its own.
+  earlier_macro | true              | false
+
+  // A function's parameter whose own type is a guess
+  parameter     | false             | true
+
+  // A word that may be part of an arithmetic type, as in `unsigned INT64`. That type is unknown.
+  width         | false             | false
+
+  // An attribute such as vector_size, or _Atomic or _Complex. Whatever the type was, it's unknown.
+  retyping      | false             | false
+}
+
+pub fn doubt_about(word: Str) -> Doubt {
+  if is_convention(word) { :convention } else if word == "__restrict__" { :restrict } else { :word }
+}
+
+// A compiler's own words don't, unless they're like __int64.
+pub fn may_change_width(word: Str) -> Bool {
+  not word.starts_with("__") or word.starts_with("__int")
+}
+
+pub fn is_retyping(attribute: Str) -> Bool {
+  attribute.trim_chars("_") is "Atomic" | "Complex" | "mode" | "vector_size"
+}
+
+pub fn make_guess(doubts: [Doubt], has_function: Bool) -> Bool {
+  doubts.any(doubt => doubt.makes_guess and not (has_function and doubt is :convention))
+}
+
+pub fn is_convention(word: Str) -> Bool {
+  word.trim_chars("_") is "cdecl" | "stdcall" | "fastcall" | "thiscall" | "vectorcall" | "pascal"
+    | "usercall" | "userpurge" | "ms_abi" | "sysv_abi" | "regparm" | "sseregparm"
 }
