@@ -10,9 +10,10 @@ import ./declarators
 import ./expressions
 import ./layout { TypeId }
 import ./linear { Linear }
-import ./scope { Scope, Widened }
+import ./scope { Scope }
 import ./spare_names
 import ./tokens
+import ./variables { Variables }
 
 pub type Width = Int where 1 <= it <= layout.max_size
 
@@ -26,7 +27,25 @@ pub data Access {
   offset: Linear,  // In bytes from the base
   width: Width? = none,
   cast: TypeId? = none,  // The type that's loaded or stored, if the access gives one
-  widened: Widened = Map(),
+
+  // In a list, these are the ones that an index converts, since a variable keeps its id when it's
+  // given another type. In a source they're all of them, with their own accesses replaced.
+  variables: Variables = Map(),
+}
+
+pub fn Access.base_text(self, scope: Scope) -> Str {
+  scope.variable(@base.variable, @variables).text
+}
+
+pub fn Access.index_text(self, scope: Scope, index: Linear) -> Text {
+  scope.sum_text(index, @variables)
+}
+
+// The strides aren't an index, so nothing in them is converted.
+pub fn Access.strides_text(self, scope: Scope) -> Text {
+  var plain = copy @variables
+  for _, edit variable in plain { variable.conversion = none }
+  scope.sum_text(Linear { terms: @offset.terms }, plain)
 }
 
 pub fn parse(edit scope: Scope, text: Str) -> List<Access> fails scan.ParseError {
@@ -101,15 +120,16 @@ fn read_access(
 
   start = input.offset()
   var offset = Linear {}, width: Width? = none, cast: TypeId? = none
+  var context = expressions.Context { is_address: true }
   if input.eat("*") {
-    address = expressions.read_operand(edit scope, edit input, :address)
+    address = expressions.read_operand(edit scope, edit input, edit context)
     id = address.pointee else fail input.error_at(start, "expected a cast, as in *(int *)(p + 4)")
     declarators.require_complete(scope, input, id, start)
     offset = address.sum
     width = checked_width(input, start, scope.layout.types[id].size)
     cast = id
   } else {
-    offset = expressions.read_sum(edit scope, edit input, :address).sum
+    offset = expressions.read_sum(edit scope, edit input, edit context).sum
     if input.eat_token(":") {
       at = tokens.next_offset(edit input)
       bytes = expressions.read_constant(edit scope, edit input)
@@ -118,17 +138,16 @@ fn read_access(
   }
 
   input.expect_end()
-  base = take_base(edit offset, bases, scope.widened)
+  base = take_base(edit offset, bases, context.converted)
     else fail input.error_at(start, "expected one declared pointer, plus or minus an offset")
 
   if not is_in_range(offset) {
     fail input.error_at(start, "this offset is larger than any record")
   }
 
-  _ = scope.widened.swap_remove(base.variable)
-  scope.pointer_variables.clear()
-  widened = replace(edit scope.widened, Map())
-  Access { line, text: input.text.trim(), base, offset, width, cast, widened }
+  _ = context.converted.swap_remove(base.variable)
+  variables = take context.converted
+  Access { line, text: input.text.trim(), base, offset, width, cast, variables }
 }
 
 fn checked_width(input: Scanner, at: Size, bytes: Int) -> Width {
@@ -144,7 +163,7 @@ pub fn is_in_range(offset: Linear) -> Bool {
 
 // Removes the base from an address, if the address has just one, and adds it just once. Any other
 // pointer has to have a cast to an integer, which makes it an index.
-fn take_base(edit address: Linear, bases: Map<Size, Base>, casts: Widened) -> Base? {
+fn take_base(edit address: Linear, bases: Map<Size, Base>, casts: Variables) -> Base? {
   claim if result is some(base) {
     any variable, each in bases {
       each == base and every values: [Int] {

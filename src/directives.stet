@@ -101,7 +101,8 @@ fn read_line(edit scope: Scope, edit line: Scanner) -> Bool {
       scope.take_name(name)
 
       // Only a single operand means the same wherever it's pasted in.
-      value = expressions.read_operand(edit scope, edit line, :constant)
+      var context = expressions.Context { is_address: false }
+      value = expressions.read_operand(edit scope, edit line, edit context)
       if value.number is some(number) {
         scope.constants[name] = number
       } else {

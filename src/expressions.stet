@@ -5,12 +5,17 @@ import ./declarators
 import ./integers { Constant, Operator }
 import ./layout { TypeId }
 import ./linear { Linear }
-import ./scope { Scope, Variable, Widened }
+import ./scope { Scope }
 import ./tokens
 import ./value_types { ValueType }
+import ./variables { Variables }
 
-// Only an address may have variables.
-pub type Context = constant | address
+// What's known while one expression is read. Only an address may have variables.
+pub data Context {
+  is_address: Bool,
+  converted: Variables = Map(),  // Its variables that an index has to convert
+  pointers: List<Size> = [],     // Its variables that are pointers
+}
 
 pub data Value {
   sum: Linear,
@@ -25,21 +30,19 @@ fn value_of(scope: Scope, number: Constant) -> Value {
 }
 
 // Returns a sum of just this variable, and notes whether an index has to widen it.
-fn variable_sum(edit scope: Scope, id: Size, type_of: ValueType) -> Linear {
+fn variable_sum(scope: Scope, edit context: Context, id: Size, type_of: ValueType) -> Linear {
   if type_of.needs_widening(scope.layout.target) {
-    scope.widened[id] = Variable { ..scope.variables[id], is_widened: true }
+    context.converted[id] = scope.variables[id].converted(:widened)
   }
 
-  if type_of is :pointer(_) and not scope.pointer_variables.has(id) {
-    scope.pointer_variables.push(id)
-  }
-
+  if type_of is :pointer(_) { context.pointers.push_unique(id) }
   linear.variable(id)
 }
 
 pub fn read_number(edit scope: Scope, edit input: Scanner) -> Constant {
   at = tokens.next_offset(edit input)
-  read_sum(edit scope, edit input, :constant).number
+  var context = Context { is_address: false }
+  read_sum(edit scope, edit input, edit context).number
     else fail input.error_at(at, "expected an integer of at most 64 bits")
 }
 
@@ -53,15 +56,15 @@ pub fn read_constant(edit scope: Scope, edit input: Scanner) -> Int {
 pub fn read_sum(
   edit scope: Scope,
   edit input: Scanner,
-  context: Context,
+  edit context: Context,
   precedence: Int = 1,
 ) -> Value {
   start = tokens.next_offset(edit input)
-  var left = read_operand(edit scope, edit input, context)
+  var left = read_operand(edit scope, edit input, edit context)
   while peek_operator(input) is some(operator) and operator.precedence >= precedence {
     input.expect_token(operator.symbol)
     if operator is :minus and input.peek_byte() == '-' { fail input.error("-- changes a variable") }
-    var right = read_sum(edit scope, edit input, context, operator.precedence + 1)
+    var right = read_sum(edit scope, edit input, edit context, operator.precedence + 1)
     if left.number is some(a) and right.number is some(b) {
       number = folded(context, a, operator, b)
         else fail input.error_at(start, "this overflows, or divides by zero")
@@ -80,7 +83,8 @@ pub fn read_sum(
 
     if not is_linear {
       text = input.text_since(start)
-      left.sum = compound(edit scope, left.sum, operator, right.sum, text, left.type_of)
+      left.sum =
+        compound(edit scope, edit context, left.sum, operator, right.sum, text, left.type_of)
     }
   }
 
@@ -173,13 +177,14 @@ pub fn apply(edit left: Linear, operator: Operator, right: Linear) -> Bool {
 // An access may leave out the L that C needs to reach far into a record, as in 40 * 100000000.
 fn folded(context: Context, left: Constant, operator: Operator, right: Constant) -> Constant? {
   if integers.apply(left, operator, right) is some(number) { return number }
-  if context is :constant or left.type_of.bytes == 8 { return none }
+  if not context.is_address or left.type_of.bytes == 8 { return none }
   integers.apply(Constant { ..left, type_of: :int64 }, operator, right)
 }
 
 // Makes a variable for something that isn't linear, so that it can still be an index.
 fn compound(
   edit scope: Scope,
+  edit context: Context,
   left: Linear,
   operator: Operator,
   right: Linear,
@@ -191,27 +196,27 @@ fn compound(
       and left is Linear { constant: 0, terms: [a] }
       and right is Linear { constant: 0, terms: [b] }
       and a.factor.checked_mul(b.factor) is some(factor) {
-    variable = product_id(edit scope, a.variable, b.variable)
+    variable = product_id(edit scope, edit context, a.variable, b.variable)
     return Linear { terms: [linear.Term { variable, factor }] }
   }
 
   id = scope.variable_id(as_c(scope, text), is_compound: true)
-  variable_sum(edit scope, id, type_of)
+  variable_sum(scope, edit context, id, type_of)
 }
 
 // A product is written without the casts that widened its factors, so it widens each one itself.
-fn product_id(edit scope: Scope, left: Size, right: Size) -> Size {
-  id = scope.variable_id(product_text(scope, left, right, Map()), is_compound: true)
-  if scope.widened.has(left) or scope.widened.has(right) {
-    text = product_text(scope, left, right, scope.widened)
-    scope.widened[id] = Variable { text, is_compound: true }
+fn product_id(edit scope: Scope, edit context: Context, left: Size, right: Size) -> Size {
+  plain = variables.product_text(scope.variables[left], scope.variables[right])
+  id = scope.variable_id(plain, is_compound: true)
+  if context.converted.has(left) or context.converted.has(right) {
+    text = variables.product_text(
+      scope.variable(left, context.converted),
+      scope.variable(right, context.converted),
+    )
+    context.converted[id] = scope.variables[id].converted(:in_factors(text))
   }
 
   id
-}
-
-fn product_text(scope: Scope, left: Size, right: Size, widened: Widened) -> Text {
-  "{scope.variable(left, widened).operand()} * {scope.variable(right, widened).operand()}"
 }
 
 // An access adds bytes to a base, so an index's text needs (char *) for C to read it the same way.
@@ -233,13 +238,13 @@ fn as_c(scope: Scope, text: Str) -> Text {
   written + text[done..]
 }
 
-pub fn read_operand(edit scope: Scope, edit input: Scanner, context: Context) -> Value {
+pub fn read_operand(edit scope: Scope, edit input: Scanner, edit context: Context) -> Value {
   max_depth tokens.max_nesting
 
   start = tokens.next_offset(edit input)
   if input.eat("--") { fail input.error_at(start, "-- changes a variable") }
   if input.eat("-") {
-    var negated = read_operand(edit scope, edit input, context)
+    var negated = read_operand(edit scope, edit input, edit context)
     if negated.number is some(number) {
       opposite = folded(context, Constant { ..number, value: 0 }, :minus, number)
         else fail input.error_at(start, "this overflows")
@@ -251,8 +256,8 @@ pub fn read_operand(edit scope: Scope, edit input: Scanner, context: Context) ->
   }
 
   // What's loaded from memory can be an index, though only its type is known.
-  if context is :address and input.eat("*") {
-    address = read_operand(edit scope, edit input, context)
+  if context.is_address and input.eat("*") {
+    address = read_operand(edit scope, edit input, edit context)
     text = as_c(scope, input.text_since(start))
     if address.pointee is none and text != input.text_since(start) {
       fail input.error_at(start, "expected a cast, as in *(int *)(p + 4)")
@@ -261,18 +266,18 @@ pub fn read_operand(edit scope: Scope, edit input: Scanner, context: Context) ->
     type_of = address.type_of.loaded(scope)
     id = scope.variable_id(text, is_compound: true)
     pointee = if address.pointee is some(loaded) { scope.layout.pointee(loaded) } else { none }
-    return Value { sum: variable_sum(edit scope, id, type_of), type_of, pointee }
+    return Value { sum: variable_sum(scope, edit context, id, type_of), type_of, pointee }
   }
 
   if input.eat("(") {
     if declarations.starts_type(scope, input) {
       target = read_type_name(edit scope, edit input)
       written = input.text_since(start)
-      operand = read_operand(edit scope, edit input, context)
-      return cast(edit scope, input, start, written, target, operand)
+      operand = read_operand(edit scope, edit input, edit context)
+      return cast(edit scope, edit context, input, start, written, target, operand)
     }
 
-    value = read_sum(edit scope, edit input, context)
+    value = read_sum(edit scope, edit input, edit context)
     input.expect_token(")")
     return value
   }
@@ -282,7 +287,7 @@ pub fn read_operand(edit scope: Scope, edit input: Scanner, context: Context) ->
     return value_of(scope, integers.cast(bytes, scope.layout.target.pointer_size, is_signed: false))
   }
 
-  read_word(edit scope, edit input, context)
+  read_word(edit scope, edit input, edit context)
 }
 
 // Reads the size or the alignment of a type.
@@ -320,6 +325,7 @@ fn read_type_name(edit scope: Scope, edit input: Scanner) -> TypeId {
 
 fn cast(
   edit scope: Scope,
+  edit context: Context,
   input: Scanner,
   start: Size,
   written: Str,
@@ -340,13 +346,14 @@ fn cast(
     return value_of(scope, converted(scope, number, target))
   }
 
-  if size >= scope.layout.target.pointer_size and passes_through(edit scope, written, operand) {
+  if size >= scope.layout.target.pointer_size
+      and passes_through(scope, edit context, written, operand) {
     return Value { sum: operand.sum, type_of }
   }
 
   // A cast that may drop bits isn't linear, and C needs the cast of a float or a pointer.
   id = scope.variable_id(as_c(scope, input.text_since(start)))
-  Value { sum: variable_sum(edit scope, id, type_of), type_of }
+  Value { sum: variable_sum(scope, edit context, id, type_of), type_of }
 }
 
 // Casts a constant to an integer of at most 8 bytes.
@@ -358,21 +365,21 @@ pub fn converted(scope: Scope, number: Constant, target: TypeId) -> Constant {
 
 // Whether a sum can stand for its own cast to a wide integer. A declared pointer in it may still
 // turn out to be the base, so it stays a term, and is given the cast in case it's an index.
-fn passes_through(edit scope: Scope, written_cast: Str, operand: Value) -> Bool {
+fn passes_through(scope: Scope, edit context: Context, written_cast: Str, operand: Value) -> Bool {
   if operand.type_of is :float { return false }
   if operand.type_of is not :pointer(_) { return true }
   var has_declared = false, has_other = false
   for term in operand.sum.terms {
-    if not scope.pointer_variables.has(term.variable) { continue }
+    if not context.pointers.has(term.variable) { continue }
     has_declared = has_declared or scope.is_base(term.variable)
     has_other = has_other or not scope.is_base(term.variable)
   }
 
   if not has_declared { return not has_other }
   for term in operand.sum.terms {
-    if scope.pointer_variables.has(term.variable) {
-      text = "{written_cast}{scope.variables[term.variable].operand()}"
-      scope.widened[term.variable] = Variable { text }
+    if context.pointers.has(term.variable) {
+      context.converted[term.variable] =
+        scope.variables[term.variable].converted(:to_integer(written_cast))
     }
   }
 
@@ -380,14 +387,14 @@ fn passes_through(edit scope: Scope, written_cast: Str, operand: Value) -> Bool 
 }
 
 // Reads a name or a number.
-fn read_word(edit scope: Scope, edit input: Scanner, context: Context) -> Value {
+fn read_word(edit scope: Scope, edit input: Scanner, edit context: Context) -> Value {
   start = tokens.next_offset(edit input)
   if tokens.eat_name(edit input) is some(name) {
     if scope.constants.get(name) is some(number) { return value_of(scope, number) }
-    if context is :constant { fail input.error_at(start, "{name} isn't a known constant") }
+    if not context.is_address { fail input.error_at(start, "{name} isn't a known constant") }
     id = scope.variable_id(name)
     type_of = value_types.of_variable(scope, id)
-    return Value { sum: variable_sum(edit scope, id, type_of), type_of }
+    return Value { sum: variable_sum(scope, edit context, id, type_of), type_of }
   }
 
   literal = input.eat_word(tokens.word_bytes)

@@ -1,8 +1,8 @@
 // Returns the sum that an expression reduces to, or else the error's message.
-fn reduced(text: Str, context: Context = :address) -> Text {
-  var names = Scope.new(), input = tokens.scanner(text)
+fn reduced(text: Str, is_address: Bool = true) -> Text {
+  var names = Scope.new(), input = tokens.scanner(text), context = Context { is_address }
   names.constants["TEN"] = Constant { value: 10, type_of: :int32 }
-  value = read_sum(edit names, edit input, context) catch e {
+  value = read_sum(edit names, edit input, edit context) catch e {
     return match e {
       scan.ParseError(error) => error.message
       TooDeep(_) => "too deep"
@@ -63,14 +63,15 @@ test "a narrowing cast or a load is an index of its own" {
 test "a cast of a constant has C's value" {
   expect reduced("(_Bool)1 + (bool)0 + (char)127") == "128"
   expect reduced("(_Bool)2 + (char)128") == "-127"
-  expect reduced("(bool)2", :constant) == "1"
-  expect reduced("(char)300 + (_BYTE)-1", :constant) == "299"
+  expect reduced("(bool)2", is_address: false) == "1"
+  expect reduced("(char)300 + (_BYTE)-1", is_address: false) == "299"
 }
 
 test "unsigned constants wrap, and signed ones don't" {
-  expect reduced("-1UL >> 60", :constant) == "15" and reduced("-1u >> 28", :constant) == "15"
-  expect reduced("0xffffffffffffffff * 0xffffffffffffffff", :constant) == "1"
-  expect reduced(each("40 * 100000000", "1 << 32", "3 << 31"), :constant)
+  expect reduced("-1UL >> 60", is_address: false) == "15"
+    and reduced("-1u >> 28", is_address: false) == "15"
+  expect reduced("0xffffffffffffffff * 0xffffffffffffffff", is_address: false) == "1"
+  expect reduced(each("40 * 100000000", "1 << 32", "3 << 31"), is_address: false)
     == "this overflows, or divides by zero"
   expect reduced("40 * 100000000 + (1 << 32)") == "8294967296"
 }
@@ -90,6 +91,6 @@ test "bad arithmetic is refused" {
   expect reduced(each("--i", "j--i")) == "-- changes a variable"
   expect reduced("4 +") == "expected a number or a name"
   expect reduced("4x") == "4x isn't a number"
-  expect reduced("n + 1", :constant) == "n isn't a known constant"
+  expect reduced("n + 1", is_address: false) == "n isn't a known constant"
   expect reduced("(".repeat(1000)) == "too deep"
 }

@@ -51,7 +51,7 @@ pub fn Reading.pointer_index(self) -> read Linear {
 
 // Returns the pointer that the steps start from.
 fn Reading.pointer_text(self, scope: Scope, access: Access) -> Text {
-  base = scope.variables[access.base.variable].text
+  base = access.base_text(scope)
   if scope.layout.is_void(access.base.pointee) {
     return "(({scope.layout.types[@root()].name} *){base})"
   }
@@ -90,7 +90,7 @@ pub fn Reading.text(self, scope: Scope, access: Access) -> Text {
   var tail = "", rest = @rest, unnamed_offset = 0
   for step in @steps[1..] {
     match step {
-      :element(_, index) => tail.add("[{scope.sum_text(index, access.widened)}]")
+      :element(_, index) => tail.add("[{access.index_text(scope, index)}]")
       :member(id) => if scope.layout.members[id].name is some(name) {
         tail.add(".{name}")
         unnamed_offset = 0
@@ -102,7 +102,7 @@ pub fn Reading.text(self, scope: Scope, access: Access) -> Text {
 
   rest += unnamed_offset
   field = if first.fixed() != 0 {
-    "{pointer}[{scope.sum_text(first, access.widened)}]{tail}"
+    "{pointer}[{access.index_text(scope, first)}]{tail}"
   } else if tail.strip_prefix(".") is some(members) {
     "{pointer}->{members}"
   } else if tail.is_empty() {

@@ -1,7 +1,6 @@
 // Says in words why a reading fits its access.
 import ./accesses { Access }
 import ./layout { Layout, MemberId }
-import ./linear
 import ./ranking { Candidate }
 import ./readings { Hole, Reading }
 import ./scope { Scope }
@@ -9,7 +8,7 @@ import ./scope { Scope }
 pub fn explain(scope: Scope, access: Access, candidate: Candidate) -> Text {
   reading = candidate.reading
   var text = explain_fit(scope.layout, access, reading)
-  base = scope.variables[access.base.variable].text
+  base = access.base_text(scope)
   if reading.way_out.last() is some(outermost) {
     record = scope.layout.types[scope.layout.members[outermost].owner].name
     depth = reading.way_out.sum(id => scope.layout.members[id].offset)
@@ -21,7 +20,7 @@ pub fn explain(scope: Scope, access: Access, candidate: Candidate) -> Text {
   for step in reading.steps {
     if step is :element(id, index) and not index.terms.is_empty() {
       element = scope.layout.types[id]
-      written = scope.sum_text(index, access.widened)
+      written = access.index_text(scope, index)
       text.add("; {written} counts {element.name} ({bytes(element.size)})")
     }
   }
@@ -44,8 +43,7 @@ pub fn explain_no_reading(scope: Scope, access: Access) -> Text {
     return "this is outside {name}, and any record that holds one"
   }
 
-  strides = scope.sum_text(linear.Linear { terms: access.offset.terms })
-  "no array at this offset from {name} can be indexed by {strides}"
+  "no array at this offset from {name} can be indexed by {access.strides_text(scope)}"
 }
 
 fn explain_fit(layout: Layout, access: Access, reading: Reading) -> Text {

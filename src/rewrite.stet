@@ -6,10 +6,11 @@ import ./edits { Edit }
 import ./ranking
 import ./reader
 import ./report
-import ./scope { Scope, Variable }
+import ./scope { Scope }
 import ./sites { Body, Problem, Site }
 import ./source as sources { Source, Span }
 import ./source_types { SourceType }
+import ./variables { Variable }
 
 const between_words = ascii_set_where(byte => not sources.is_word_byte(byte))
 
@@ -39,7 +40,7 @@ pub fn rewrite(take records: Scope, file: [u8], options: report.Options) -> Rewr
   for body in bodies {
     accesses = bases.resolve(edit scope, source, body, options.near)
     var writer = Writer { source, body, show_all: options.show_all }
-    for at in 0..body.sites.size { writer.write(edit scope, accesses, at) }
+    for at in 0..body.sites.size { writer.write(scope, accesses, at) }
     for each in writer.replacements { list.push(edit_of(source, each)) }
     writer.left.sort_by(entry => entry.span.start)
     for entry in writer.left { left.push(sources.readable(entry.text)) }
@@ -57,7 +58,7 @@ fn edit_of(source: Source, replacement: Replacement) -> Edit {
   }
 }
 
-fn Writer.write(edit self, edit scope: Scope, accesses: Accesses, at: Size) {
+fn Writer.write(edit self, scope: Scope, accesses: Accesses, at: Size) {
   site = @body.sites[at]
   found = match accesses.outcomes[at] {
     :no_access => return
@@ -65,11 +66,10 @@ fn Writer.write(edit self, edit scope: Scope, accesses: Accesses, at: Size) {
     :found(found) => found
   }
 
-  access = @spelled(edit scope, found)
+  access = @spelled(scope, found)
   @write_found(scope, accesses, at, found, access)
 
   // Or else a chain of pointers would keep the text of each of its paths.
-  scope.variables[access.base.variable].text = ""
   if @body.operands[found.base].form is :load(load) and not accesses.is_address_part[at] {
     _ = @paths.swap_remove(load)
   }
@@ -123,16 +123,13 @@ fn Writer.on_one_line(self, span: Span) -> Text {
 }
 
 // Gives an access's variables the text that they have there, with their own accesses replaced.
-fn Writer.spelled(self, edit scope: Scope, found: Found) -> Access {
+fn Writer.spelled(self, scope: Scope, found: Found) -> Access {
   from found
 
   var access = copy found.access
-  scope.variables[access.base.variable] = Variable { text: @base_text(scope, found) }
+  access.variables[access.base.variable] = Variable { text: @base_text(scope, found) }
   for at, operand in found.indexes {
-    id = access.offset.terms[at].variable
-    variable = @variable(scope, operand)
-    scope.variables[id] = Variable { ..variable, is_widened: false }
-    if variable.is_widened { access.widened[id] = variable }
+    access.variables[found.access.offset.terms[at].variable] = @variable(scope, operand)
   }
 
   access
@@ -160,7 +157,7 @@ fn Writer.base_text(self, scope: Scope, found: Found) -> Text {
 fn Writer.variable(self, scope: Scope, operand: Size) -> Variable {
   written = @body.operands[operand]
   if written.form is :product(left, right) {
-    text = "{@variable(scope, left).operand()} * {@variable(scope, right).operand()}"
+    text = variables.product_text(@variable(scope, left), @variable(scope, right))
     return Variable { text, is_compound: true }
   }
 
@@ -168,13 +165,13 @@ fn Writer.variable(self, scope: Scope, operand: Size) -> Variable {
     @text_of(if written.form is :compound { @source.unwrapped(written.span) } else { written.span })
   if written.cast is some(cast) {
     pointer = Variable { text, is_compound: written.form is :compound }
-    return Variable { text: "{@source.text_of(cast)}{pointer.operand()}" }
+    return Variable { text: pointer.after(@source.text_of(cast)) }
   }
 
   Variable {
     text,
     is_compound: written.form is :compound or text.starts_with("*"),
-    is_widened: written.type_of.needs_widening(scope.layout.target),
+    conversion: if written.type_of.needs_widening(scope.layout.target) { :widened } else { none },
   }
 }
 

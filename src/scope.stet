@@ -3,13 +3,7 @@ import ./integers { Constant }
 import ./layout { Alignment, Kind, Layout, Target, TypeId }
 import ./linear { Linear }
 import ./qualifiers { Qualifiers }
-
-// An index variable. A compound one is an expression that isn't linear, such as `i & 7`.
-pub data Variable { text: Text, is_compound: Bool = false, is_widened: Bool = false }
-
-// How one access writes those of its variables that need a cast in an index, by their ids. This is
-// kept apart from Scope.variables, since a variable keeps its id when it's given another type.
-pub type Widened = Map<Size, Variable>
+import ./variables { Variable, Variables }
 
 pub data Qualified { id: TypeId, qualifiers: Qualifiers = qualifiers.plain() }
 
@@ -35,8 +29,6 @@ pub data Scope {
   variables: List<Variable> = [],
   variable_ids: Map<Text, Size> = Map(),
   variable_types: Map<Size, TypeId> = Map(),  // From each one's latest declaration
-  widened: Widened = Map(),                   // For the access that's being read
-  pointer_variables: List<Size> = [],         // Those of its variables that are pointers
   scaled_bases: Set<Text> = Set(),            // The bases that C would step by more than a byte
 }
 
@@ -189,27 +181,22 @@ pub fn Scope.is_base(self, variable: Size) -> Bool {
   @variable_types.get(variable) is some(id) and @layout.pointee(id) is not none
 }
 
-// The variable as it has to be written beside an operator.
-pub fn Variable.operand(self) -> Text {
-  cast = if @is_widened { "(long)" } else { "" }
-  if @is_compound { "{cast}({@text})" } else { "{cast}{@text}" }
-}
-
-pub fn Scope.variable(self, id: Size, widened: Widened) -> read Variable {
-  widened.get(id) else @variables[id]
+// `own` has those that an access writes in its own way.
+pub fn Scope.variable(self, id: Size, own: Variables) -> read Variable {
+  own.get(id) else @variables[id]
 }
 
 // Writes a sum as C, such as "2*i - j + 1".
-pub fn Scope.sum_text(self, sum: Linear, widened: Widened = Map()) -> Text {
+pub fn Scope.sum_text(self, sum: Linear, own: Variables = Map()) -> Text {
   if sum is Linear { constant: 0, terms: [only] } and only.factor == 1 {
-    return @variable(only.variable, widened).text
+    return @variable(only.variable, own).alone()
   }
 
   var text = ""
   for term in sum.terms {
     add_sign(edit text, term.factor)
     if term.factor.abs() != 1 { text.add("{term.factor.abs()}*") }
-    text.add(@variable(term.variable, widened).operand())
+    text.add(@variable(term.variable, own).operand())
   }
 
   if sum.constant != 0 or text.is_empty() {
