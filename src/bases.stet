@@ -6,11 +6,11 @@ import ./nearby { Witness }
 import ./ranking { Candidate }
 import ./readings { Reading }
 import ./report
-import ./scope { Scope }
 import ./search
 import ./sites { Body, Problem, Site }
 import ./source { Source }
 import ./source_types { SourceType }
+import ./variable_ids { Derived, VariableIds }
 
 // `base` and `indexes` are the operands that stand for the access's base and its offset's terms.
 pub data Found { access: Access, base: Size, indexes: List<Size>, pointee: SourceType }
@@ -21,6 +21,7 @@ pub type Outcome = no_access | refused(Problem) | found(Found)
 data Pointer { base: Base, pointee: SourceType }
 
 pub type Accesses {
+  layout: read Layout,
   source: read Source,
   body: read Body,
   near: Size,
@@ -32,30 +33,38 @@ pub type Accesses {
   pointers: List<Pointer?>,  // For each site, what its load points to, if that's a base
 }
 
-pub fn resolve(edit scope: Scope, source: Source, body: Body, near: Size) -> Accesses {
-  from source, body
+pub fn resolve(
+  layout: Layout,
+  edit ids: VariableIds,
+  source: Source,
+  body: Body,
+  near: Size,
+) -> Accesses {
+  from layout, source, body
 
   // Whether a * through a load is an access depends on that load's neighbors. So each is counted as
   // one at first. If some aren't, they're left out, unless that would change which ones are.
   assumed = body.sites.map(site => site.spelling is :access(_))
-  first = resolve_among(edit scope, source, body, near, assumed)
+  first = resolve_among(layout, edit ids, source, body, near, assumed)
   found = first.outcomes.map(outcome => outcome is not :no_access)
   if found == assumed { return first }
-  second = resolve_among(edit scope, source, body, near, found)
+  second = resolve_among(layout, edit ids, source, body, near, found)
   if second.outcomes.map(outcome => outcome is not :no_access) == found { second } else { first }
 }
 
 // `is_counted` says which sites have a place among the neighbors.
 fn resolve_among(
-  edit scope: Scope,
+  layout: Layout,
+  edit ids: VariableIds,
   source: Source,
   body: Body,
   near: Size,
   is_counted: [Bool],
 ) -> Accesses {
-  from source, body
+  from layout, source, body
 
   var all = Accesses {
+    layout,
     source,
     body,
     near,
@@ -67,7 +76,7 @@ fn resolve_among(
   }
 
   for site in body.sites {
-    variable = all.load_variable(edit scope, site)
+    variable = all.load_variable(edit ids, site)
     all.load_variables.push(variable)
   }
 
@@ -75,10 +84,10 @@ fn resolve_among(
   users = users_of(body)
   var round = List.filled_by(body.sites.size, at => Size(at))
   while not round.is_empty() {
-    for at in round { all.settle(edit scope, at) }
+    for at in round { all.settle(edit ids, at) }
     var loaded = List<(Size, Pointer)>()
     for at in round {
-      if not users[at].is_empty() and all.loaded_pointer(edit scope, at) is some(pointer) {
+      if not users[at].is_empty() and all.loaded_pointer(edit ids, at) is some(pointer) {
         loaded.push((at, pointer))
       }
     }
@@ -113,30 +122,30 @@ fn places_of(list: [Site], is_counted: [Bool]) -> List<Size> {
 }
 
 // Returns a site's readings, weighed by its neighbors.
-pub fn Accesses.ranked(self, scope: Scope, at: Size, access: Access) -> List<Candidate> {
-  claim ranking.is_ranked(result) and report.are_readings_of(scope.layout, access, result)
+pub fn Accesses.ranked(self, at: Size, access: Access) -> List<Candidate> {
+  claim ranking.is_ranked(result) and report.are_readings_of(@layout, access, result)
 
-  report.ranked_among(scope.layout, access, @witnesses, @places[at], @near)
+  report.ranked_among(@layout, access, @witnesses, @places[at], @near)
 }
 
-// Returns the one variable of the scope that stands for an operand, wherever it's written.
-fn Accesses.variable(self, edit scope: Scope, operand: Size) -> Size {
+// Returns the one variable that stands for an operand, wherever it's written.
+fn Accesses.variable(self, edit ids: VariableIds, operand: Size) -> Size {
   written = @body.operands[operand]
   match written.form {
     :load(site) => @load_variables[site]
     :product(left, right) => {
-      factors = (@variable(edit scope, left), @variable(edit scope, right))
-      scope.variable_id("product {factors}")
+      product: Derived = :product(@variable(edit ids, left), @variable(edit ids, right))
+      ids.of_derived(product)
     }
-    :variable(_) | :unary | :compound => scope.variable_id(@source.text_of(written.span))
+    :variable(_) | :unary | :compound => ids.of_text(@source.text_of(written.span))
   }
 }
 
-// Returns a site's address in the scope's variables, or none if a factor overflows.
-fn Accesses.collected(self, edit scope: Scope, site: Site) -> Linear? {
+// Returns a site's address in those variables, or none if a factor overflows.
+fn Accesses.collected(self, edit ids: VariableIds, site: Site) -> Linear? {
   var sum = Linear { constant: site.address.constant }
   for term in site.address.terms {
-    variable = @variable(edit scope, term.variable)
+    variable = @variable(edit ids, term.variable)
     sum.add(Linear { terms: [linear.Term { ..term, variable }] }) catch _ { return none }
   }
 
@@ -145,61 +154,64 @@ fn Accesses.collected(self, edit scope: Scope, site: Site) -> Linear? {
 
 // Loads of one type from one address are one variable, however they're written, unless that type
 // may be volatile.
-fn Accesses.load_variable(self, edit scope: Scope, site: Site) -> Size {
-  if site.accessed.is_guess { return scope.variable_id("load at {site.span}") }
-  if scope.layout.is_complete(site.accessed.id) and @collected(edit scope, site) is some(address) {
-    return scope.variable_id("load {Int(site.accessed.id)} {address}")
+fn Accesses.load_variable(self, edit ids: VariableIds, site: Site) -> Size {
+  if site.accessed.is_guess { return ids.of_derived(:lone_load(site.span)) }
+  if @layout.is_complete(site.accessed.id) and @collected(edit ids, site) is some(address) {
+    return ids.of_derived(:load(site.accessed.id, address))
   }
 
-  scope.variable_id(@source.text_of(site.span))
+  ids.of_text(@source.text_of(site.span))
 }
 
-fn Accesses.pointer(self, edit scope: Scope, operand: Size) -> Pointer? {
+fn Accesses.pointer(self, edit ids: VariableIds, operand: Size) -> Pointer? {
   if @body.operands[operand].form is :load(site) { return @pointers[site] }
   :variable(some(to)) = @body.operands[operand].form else return none
-  variable = @variable(edit scope, operand)
-  base = Base { variable, pointee: to.record, declared_on: to.declared_at }
+  variable = @variable(edit ids, operand)
+  base = Base { variable, pointee: to.record, origin: :token(to.declared_at) }
   Pointer { base, pointee: SourceType { id: to.record, qualifiers: to.qualifiers } }
 }
 
 // Returns the operands of a site that are known to be bases.
-fn Accesses.bases_in(self, edit scope: Scope, site: Site) -> List<Size> {
+fn Accesses.bases_in(self, edit ids: VariableIds, site: Site) -> List<Size> {
   var known = List<Size>()
   for origin in site.origins {
-    if @pointer(edit scope, origin) is not none { known.push(origin) }
+    if @pointer(edit ids, origin) is not none { known.push(origin) }
   }
 
   known
 }
 
 // Returns what a site's load points to, if that makes it a base.
-fn Accesses.loaded_pointer(self, edit scope: Scope, at: Size) -> Pointer? {
+fn Accesses.loaded_pointer(self, edit ids: VariableIds, at: Size) -> Pointer? {
   site = @body.sites[at]
   if site.spelling is :named(_) {
-    known = @bases_in(edit scope, site)
+    known = @bases_in(edit ids, site)
     if known.is_empty() { return none }
-    found = @access_at(edit scope, site, known) catch _ {
-      return pointer_in(edit scope, "path at {site.span.start}", site.accessed)
+    found = @access_at(edit ids, site, known) catch _ {
+      return @pointer_in(edit ids, :lone_path(site.span.start), site.accessed)
     }
 
-    return pointer_in(edit scope, path_key(found.access), site.accessed)
+    return @pointer_in(edit ids, path_key(found.access), site.accessed)
   }
 
   :found(found) = @outcomes[at] else return none
-  ranked = @ranked(scope, at, found.access)
-  reading = try ranking.choice(scope.layout, ranked)
-  pointer_in(edit scope, path_key(found.access), found.field(scope.layout, reading))
+  ranked = @ranked(at, found.access)
+  reading = try ranking.choice(@layout, ranked)
+  @pointer_in(edit ids, path_key(found.access), found.field(@layout, reading))
 }
 
 // Loads of one path are one base.
-fn path_key(load: Access) -> Text {
-  "path {load.base.variable} {load.base.declared_on} {load.offset}"
-}
+fn path_key(load: Access) -> Derived { :path(load.base.variable, load.base.origin, load.offset) }
 
-fn pointer_in(edit scope: Scope, key: Str, field: SourceType) -> Pointer? {
-  pointee = try scope.layout.pointee(field.id)
-  if not scope.layout.is_complete(pointee) { return none }
-  base = Base { variable: scope.variable_id(key), pointee, declared_on: 0 }
+fn Accesses.pointer_in(
+  self,
+  edit ids: VariableIds,
+  take key: Derived,
+  field: SourceType,
+) -> Pointer? {
+  pointee = try @layout.pointee(field.id)
+  if not @layout.is_complete(pointee) { return none }
+  base = Base { variable: ids.of_derived(key), pointee, origin: :load }
   Pointer {
     base,
     pointee: SourceType { ..field, id: pointee, qualifiers: field.qualifiers.of_pointee() },
@@ -219,36 +231,37 @@ pub fn Found.field(self, layout: Layout, reading: Reading) -> SourceType {
   found
 }
 
-fn Accesses.settle(edit self, edit scope: Scope, at: Size) {
+fn Accesses.settle(edit self, edit ids: VariableIds, at: Size) {
   site = @body.sites[at]
-  known = @bases_in(edit scope, site)
+  known = @bases_in(edit ids, site)
   if known.is_empty() or site.spelling is :named(_) { return }
-  found = @access_at(edit scope, site, known) catch problem {
+  found = @access_at(edit ids, site, known) catch problem {
     @outcomes[at] = :refused(problem)
     return
   }
 
   // In `*(int *)&p[1]`, nothing is loaded from p[1], so its width is no evidence.
   if not @is_address_part[at] {
-    readings = search.readings_of(scope.layout, found.access)
-    candidates = ranking.candidates(scope.layout, found.access, readings)
-    @witnesses[@places[at]] = nearby.witness(scope.layout, found.access, candidates)
+    readings = search.readings_of(@layout, found.access)
+    candidates = ranking.candidates(@layout, found.access, readings)
+    @witnesses[@places[at]] = nearby.witness(@layout, found.access, candidates)
   }
 
   @outcomes[at] = :found(found)
 }
 
 // `known` has the operands in the site that are bases.
-fn Accesses.access_at(self, edit scope: Scope, site: Site, known: [Size]) -> Found fails Problem {
+fn Accesses.access_at(self, edit ids: VariableIds, site: Site, known: [Size]) -> Found
+    fails Problem {
   from constants
 
   if site.problem is some(problem) { fail problem }
-  width = Width.of(scope.layout.types[site.accessed.id].size) else fail Problem.no_width
+  width = Width.of(@layout.types[site.accessed.id].size) else fail Problem.no_width
   if site.accessed.is_guess { fail Problem.unknown_word }
-  var offset = @collected(edit scope, site) else fail Problem.unreadable
+  var offset = @collected(edit ids, site) else fail Problem.unreadable
   var operands = Map<Size, Size>()
   for term in site.address.terms {
-    _ = operands.get_or_insert(@variable(edit scope, term.variable), term.variable)
+    _ = operands.get_or_insert(@variable(edit ids, term.variable), term.variable)
   }
 
   // A pointer that isn't cast to an integer can only be the base.
@@ -259,7 +272,7 @@ fn Accesses.access_at(self, edit scope: Scope, site: Site, known: [Size]) -> Fou
 
   [term] = added else fail Problem.unreadable
   base = operands[term.variable]
-  pointer = @pointer(edit scope, base) else fail Problem.unreadable
+  pointer = @pointer(edit ids, base) else fail Problem.unreadable
   if term.factor != 1 { fail Problem.unreadable }
   offset.terms.retain(each => each != term)
   if not accesses.is_in_range(offset) { fail Problem.too_far }

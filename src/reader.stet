@@ -17,12 +17,14 @@ import ./source { Source, Span }
 import ./source_types { Doubt, SourceType, doubt_about }
 import ./stores { Given, Store }
 import ./value_types { ValueType }
+import ./variable_ids { VariableIds }
 
 type Reader {
   scope: Scope,
   source: read Source,
   unknown: SourceType,  // Stands for any type that isn't understood
   macros: Macros,
+  ids: VariableIds,
   member_macros: List<Text>,      // The macros that have a member's or a record's name
   record_names: List<Text> = [],  // The records' names that the source has declared again
   names: Names = Names.new(),
@@ -32,19 +34,21 @@ type Reader {
   depth: Int = 0,  // How many functions are open, and blocks in expressions
 }
 
-// Returns the scope too, since the source adds types and variables to it.
-pub fn read(take scope: Scope, source: Source) -> (Scope, List<Body>) fails scan.ParseError {
+// Returns the scope too, since the source adds types to it.
+pub fn read(take scope: Scope, source: Source) -> (Scope, VariableIds, List<Body>)
+    fails scan.ParseError {
   var reader = Reader.new(scope, source)
   reader.read_statements()
   reader.end_body()
-  (take reader.scope, take reader.bodies)
+  (take reader.scope, take reader.ids, take reader.bodies)
 }
 
 fn Reader.new(take scope: Scope, source: Source) -> Reader {
   unknown = SourceType { id: scope.layout.add_incomplete("an unknown type") }
   found = macros.read(source)
   member_macros = path_words(scope.layout).filter(word => found.by_name.has(word)).keys()
-  Reader { scope, source, unknown, macros: found, member_macros }
+  ids = VariableIds.new(scope)
+  Reader { scope, source, unknown, macros: found, ids, member_macros }
 }
 
 fn Reader.end_body(edit self) {

@@ -86,7 +86,7 @@ fn accesses_in(statements: Str) -> Text {
   parameters =
     "conn_t *c, uint *p /* points to point */, long i, unsigned k, DWORD u, volatile int v"
   source = source.read("void f({parameters}) \{ {statements}; }") catch e { panic("{e}") }
-  (_, bodies) = read(declarations.parse(records) catch e { panic("{e}") }, source) catch e {
+  (_, _, bodies) = read(declarations.parse(records) catch e { panic("{e}") }, source) catch e {
     panic("{e}")
   }
 

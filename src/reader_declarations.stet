@@ -300,7 +300,7 @@ fn Reader.declare(edit self, specifiers: Specifiers, declarator: Declarator, dec
   if @is_repeated(name, specifiers, variable) { return }
 
   // As in a list, an index has its variables in the order that they were declared.
-  _ = @scope.variable_id(name)
+  _ = @ids.of_text(name)
   meaning: names.Meaning = if specifiers.is_typedef {
     :type_name(declared)
   } else {

@@ -35,10 +35,10 @@ type Writer {
 pub fn rewrite(take records: Scope, file: [u8], options: report.Options) -> Rewritten
     fails scan.ParseError {
   source = sources.read(file)
-  var (scope, bodies) = reader.read(records, source)
+  var (scope, ids, bodies) = reader.read(records, source)
   var list = List<Edit>(), left = List<Text>()
   for body in bodies {
-    accesses = bases.resolve(edit scope, source, body, options.near)
+    accesses = bases.resolve(scope.layout, edit ids, source, body, options.near)
     var writer = Writer { source, body, show_all: options.show_all }
     for at in 0..body.sites.size { writer.write(scope, accesses, at) }
     for each in writer.replacements { list.push(edit_of(source, each)) }
@@ -84,7 +84,7 @@ fn Writer.write_found(
   access: Access,
 ) {
   site = @body.sites[at]
-  ranked = accesses.ranked(scope, at, access)
+  ranked = accesses.ranked(at, access)
   reading = ranking.choice(scope.layout, ranked) else return @explain(scope, accesses, at, access)
   if site.accessed.qualifiers.own().is_volatile { return @leave(site, :volatile) }
   path = reading.text(scope, access)
@@ -109,7 +109,7 @@ fn Writer.explain(edit self, scope: Scope, accesses: Accesses, at: Size, access:
   heading = @on_one_line(span)
   shown = Access { ..access, text: heading }
   var text = ""
-  report.add_entry(edit text, scope, shown, accesses.ranked(scope, at, shown), @show_all)
+  report.add_entry(edit text, scope, shown, accesses.ranked(at, shown), @show_all)
   @left.push(Entry { span, text })
 }
 

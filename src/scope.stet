@@ -26,7 +26,7 @@ pub data Scope {
   saved_packs: List<Alignment?> = [],
   unsupported: Map<TypeId, Text> = Map(),         // Why a type has no layout, though it was defined
   underlying_types: Map<TypeId, TypeId> = Map(),  // Of typedefs that only pack or align a type
-  variables: List<Variable> = [],
+  variables: List<Variable> = [],                 // A list's. A source's have VariableIds.
   variable_ids: Map<Text, Size> = Map(),
   variable_types: Map<Size, TypeId> = Map(),  // From each one's latest declaration
   scaled_bases: Set<Text> = Set(),            // The bases that C would step by more than a byte
