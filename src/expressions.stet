@@ -191,13 +191,9 @@ fn compound(
   text: Str,
   type_of: ValueType,
 ) -> Linear {
-  // In 4 * y * w, the stride has to be kept apart from the index.
-  if operator is :times
-      and left is Linear { constant: 0, terms: [a] }
-      and right is Linear { constant: 0, terms: [b] }
-      and a.factor.checked_mul(b.factor) is some(factor) {
-    variable = product_id(edit scope, edit context, a.variable, b.variable)
-    return Linear { terms: [linear.Term { variable, factor }] }
+  if operator is :times and linear.product(left, right) is some(product) {
+    id = product_id(edit scope, edit context, product.left, product.right)
+    return linear.variable(id, product.factor)
   }
 
   id = scope.variable_id(as_c(scope, text), is_compound: true)

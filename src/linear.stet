@@ -15,11 +15,24 @@ pub spec fn Linear.value(self, values: [Int]) -> Int { @constant + total(@terms,
 
 pub data Overflow {}
 
-pub fn variable(id: Size) -> Linear { Linear { terms: [Term { variable: id, factor: 1 }] } }
+pub fn variable(id: Size, factor: Int = 1) -> Linear {
+  Linear { terms: [Term { variable: id, factor }] }
+}
 
 // Returns the sum's value, if it has no variables.
 pub fn Linear.fixed(self) -> Int? {
   if @terms.is_empty() { @constant } else { none }
+}
+
+// A multiple of one variable times another.
+pub data Product { left: Size, right: Size, factor: Int }
+
+// Multiplies two sums that are one term each. In 4 * y * w, that keeps the stride apart from the
+// index.
+pub fn product(left: Linear, right: Linear) -> Product? {
+  Linear { constant: 0, terms: [a] } = left else return none
+  Linear { constant: 0, terms: [b] } = right else return none
+  Product { left: a.variable, right: b.variable, factor: try a.factor.checked_mul(b.factor) }
 }
 
 pub fn Linear.add(edit self, other: Linear) {

@@ -32,6 +32,13 @@ test "terms that cancel are gone" {
   expect sum_of([(:i, 4)]).fixed() is none
 }
 
+test "a product keeps its stride apart, if each side is just one term" {
+  expect product(variable(0, 4), variable(1, -2)) == Product { left: 0, right: 1, factor: -8 }
+  expect product(variable(0), Linear { ..variable(1), constant: 1 }) is none
+  expect product(sum_of([(:i, 1), (:j, 1)]), variable(2)) is none
+  expect product(variable(0, Int.max_value()), variable(1, 2)) is none
+}
+
 test "dividing loses nothing" (summands: List<Summand>, stride: Stride, values: [i8; 3]) {
   terms = sum_of(summands).terms
   parts = divide(terms, stride)

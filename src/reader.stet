@@ -1,6 +1,6 @@
 // Reads a source's statements. What it doesn't understand is passed over, a token at a time.
-part reader_declarations, reader_expressions, reader_names, reader_specifiers
-part reader_stores, reader_values
+part reader_arithmetic, reader_declarations, reader_expressions, reader_names
+part reader_specifiers, reader_stores, reader_values
 
 import scan
 import ./declarations

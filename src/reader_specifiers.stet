@@ -194,8 +194,8 @@ fn Reader.read_enumerators(edit self) {
     @at = @source.after(at)
     while is_attribute(@next()) { @skip_attribute() }
     if @eat("=") {
-      next = if @read_constant() is some(given) {
-        integers.exactly(given.value, :int32)
+      next = if @read_constant() is some(number) {
+        integers.exactly(number.value, :int32)
       } else {
         none
       }

@@ -76,8 +76,8 @@ fn Reader.drops_value(self) -> Bool {
 }
 
 // A macro can make a value into a float, whatever type it seems to have.
-fn given_by(type_of: ValueType, problem: Problem?) -> Given {
-  if problem is some(:preprocessor) { :maybe_float } else { stores.given_by(type_of) }
+fn given_unless_macro(type_of: ValueType, problem: Problem?) -> Given {
+  if problem is some(:preprocessor) { :maybe_float } else { stores.given_by_type(type_of) }
 }
 
 fn Reader.given_by_call(self, callee: Value) -> Given {
@@ -94,7 +94,7 @@ fn Reader.given_by_call(self, callee: Value) -> Given {
   }
 
   returned = @scope.results.get(function) else return :maybe_float
-  given_by(@value_type(returned), callee.problem)
+  given_unless_macro(@value_type(returned), callee.problem)
 }
 
 // Whether a name is a macro such as `-1` or `(1 << 3)`.

@@ -1,4 +1,4 @@
-// Works out what a source's operators do to an address, by C's rules.
+// Works out what a source's loads, members and casts do to an address, by C's rules.
 part of reader
 
 data Value {
@@ -11,10 +11,10 @@ data Value {
   cast: Text? = none,        // Its type, if that's from a pointer cast or a mark
   origins: List<Size> = [],  // The operands in it that may be bases
   problem: Problem? = none,
-  place: Place? = none,  // Where it was loaded from
-  site: Size? = none,    // The access that it's the value or the address of
-  named: Named? = none,  // What it's the address of, if the source names that
-  given: Given = :maybe_float,
+  place: Place? = none,             // Where it was loaded from
+  site: Size? = none,               // The access that it's the value or the address of
+  named: Named? = none,             // What it's the address of, if the source names that
+  given: Given = :maybe_float,      // What it would give a write
   written: List<Size> = [],         // The accesses whose writes it's the value of
   may_be_difference: Bool = false,  // It's only a pointer if something of unknown type isn't one.
 }
@@ -69,7 +69,7 @@ fn Reader.load(edit self, span: Span, form: Form, take place: Place, problem: Pr
   found = place.declared.qualifiers
   var value = Value { span, type_of: @value_type(place.declared.id), problem }
   value.points_to_guess = place.declared.is_guess
-  value.given = given_by(value.type_of, problem)
+  value.given = given_unless_macro(value.type_of, problem)
   if @scope.layout.types[place.declared.id].shape is :array(_, _) {
     value.sum = @address_sum(span, place, value.type_of)
     (value.origins, value.pointed) = (place.origins, found)
@@ -206,7 +206,7 @@ fn Reader.member(edit self, span: Span, take pointer: Value, name: Str) -> Value
   is_bit_field =
     place.declared.id == @unknown.id and pointer.type_of is :pointer(owner) and @is_record(owner)
   var value = @load_named(span, Named { span, declared: place.declared }, place, pointer.problem)
-  if is_bit_field { value.given = given_by(:other, pointer.problem) }
+  if is_bit_field { value.given = given_unless_macro(:other, pointer.problem) }
   if @macros.by_name.has(name) { value.given = :maybe_float }
   value
 }
@@ -246,7 +246,7 @@ fn Reader.address_of(edit self, span: Span, take value: Value) -> Value {
     },
     origins: place.origins,
     problem: value.problem,
-    given: given_by(type_of, value.problem),
+    given: given_unless_macro(type_of, value.problem),
     site: value.site,
     named: if place.site is none {
       Named { span: value.span, declared: place.declared }
@@ -261,9 +261,9 @@ fn Reader.cast(
   span: Span,
   written: Span,
   target: SourceType,
-  take given: Value,
+  take original: Value,
 ) -> Value {
-  operand = @settled(given)
+  operand = @settled(original)
   var value = Value {
     ..operand,
     span,
@@ -275,7 +275,7 @@ fn Reader.cast(
     may_be_difference: false,
   }
 
-  value.given = given_by(value.type_of, value.problem)
+  value.given = given_unless_macro(value.type_of, value.problem)
   (value.pointed, value.points_to_guess) = (target.qualifiers.of_pointee(), target.is_guess)
 
   // A type that isn't known may be a pointer.
@@ -309,136 +309,4 @@ fn Reader.cast(
   }
 
   value
-}
-
-// Arithmetic is taken not to wrap, but unsigned `-k` and `k + 0xffffffff` are meant to. So they're
-// kept as they're written, once they become part of something wider.
-fn Reader.settled(edit self, take value: Value) -> Value {
-  terms = value.sum.terms
-  if not value.type_of.needs_widening(@scope.layout.target) or terms.is_empty() { return value }
-  is_negative = value.sum.constant <= 0 and terms.all(term => term.factor < 0)
-  is_huge = i32.of(value.sum.constant) is none or terms.any(term => i32.of(term.factor) is none)
-  if value.type_of is :integer(_) and (is_negative or is_huge) { @opaque(value) } else { value }
-}
-
-fn Reader.negated(edit self, span: Span, take operand: Value) -> Value {
-  zero = @constant(span, Constant { value: 0, type_of: :int32 })
-  @arithmetic(span, zero, :minus, operand)
-}
-
-fn Reader.arithmetic(
-  edit self,
-  span: Span,
-  take first: Value,
-  operator: Operator,
-  take second: Value,
-) -> Value {
-  problem = first.problem else second.problem
-  if first.number is some(a) and second.number is some(b) {
-    number = integers.apply(a, operator, b) else return @unreadable(span.start)
-    return Value { ..@constant(span, number), problem }
-  }
-
-  var value = Value {
-    span,
-    type_of: @result_type(first.type_of, operator, second.type_of),
-    problem,
-    given: stores.given_by_arithmetic(first.given, operator, second.given),
-  }
-
-  is_narrow = value.type_of is :integer(:uint32)
-  var left = if is_narrow { first } else { @settled(first) }
-  var right = if is_narrow { second } else { @settled(second) }
-  if operator is :plus
-      and (right.type_of is :pointer(_)
-        or (left.cast is none and right.cast is not none and left.type_of is not :pointer(_))) {
-    swap(edit left, edit right)
-  }
-
-  value.may_be_difference = value.type_of is :pointer(_)
-    and (left.may_be_difference
-      or right.may_be_difference
-      or (operator is :minus and @may_be_pointer(right)))
-  if right.type_of is :pointer(_) {
-    for site in [left.site, right.site].filter_map(each => each) {
-      @body.sites[site].is_subtracted = true
-    }
-
-    // If one side is really a difference, this may be an address, whose access has to be reported.
-    if operator is :plus or right.may_be_difference {
-      (value.origins, value.cast) = (left.origins + right.origins, left.cast else right.cast)
-      if operator is :plus { value.problem = problem else :unreadable }
-    }
-
-    return @opaque(value)
-  }
-
-  stays_whole = @may_count_elements(left, operator, right)
-  step: Int? = if left.type_of is :pointer(_) { @step_size(left) } else { 1 }
-  if left.type_of is :pointer(_) { value.site = left.site }
-  if operator is :plus | :minus {
-    (value.pointed, value.points_to_guess, value.cast) =
-      (left.pointed, left.points_to_guess, left.cast)
-  }
-
-  if operator is :plus | :minus | :bit_and | :bit_or | :bit_xor {
-    value.origins = take left.origins
-  }
-
-  if operator is :plus | :bit_and | :bit_or | :bit_xor { value.origins.extend(right.origins) }
-  if stays_whole { return @opaque(value) }
-  is_linear = {
-    right.sum.multiply(step else return @opaque(value))
-    expressions.apply(edit left.sum, operator, right.sum)
-  } catch linear.Overflow(_) {
-    false
-  }
-
-  if is_linear { return Value { ..value, sum: take left.sum } }
-
-  // In 4 * y * w, the stride has to be kept apart from the index.
-  if operator is :times
-      and left.sum is Linear { constant: 0, terms: [a] }
-      and right.sum is Linear { constant: 0, terms: [b] }
-      and a.factor.checked_mul(b.factor) is some(factor) {
-    value.sum = @operand(span, :product(a.variable, b.variable), value.type_of)
-    value.sum.terms[0].factor = factor
-    return value
-  }
-
-  @opaque(value)
-}
-
-// Whether an operation may be a difference of pointers, or may add one to a base. C counts that in
-// elements, so it can't be split.
-fn Reader.may_count_elements(self, left: Value, operator: Operator, right: Value) -> Bool {
-  if left.may_be_difference { return not right.origins.is_empty() }
-  operator is :minus
-    and (left.type_of, right.type_of) is (:unknown, :unknown)
-    and (@may_be_pointer(left) or @may_be_pointer(right))
-}
-
-// A multiple such as `4 * u` is a number, whatever u is.
-fn Reader.may_be_pointer(self, value: Value) -> Bool {
-  value.type_of is :pointer(_)
-    or value.sum.terms.any(
-      term => term.factor == 1 and @body.operands[term.variable].type_of is :unknown
-    )
-}
-
-fn Reader.result_type(self, left: ValueType, operator: Operator, right: ValueType) -> ValueType {
-  if left is :pointer(_) and right is :pointer(_) and @scope.layout.target is :i386 {
-    return :integer(:int32)
-  }
-
-  value_types.of_result(left, operator, right)
-}
-
-// A void pointer steps by one byte, as it does in GCC.
-fn Reader.step_size(self, pointer: Value) -> Int? {
-  if pointer.type_of is :pointer(to) and @scope.layout.is_void(to) and not pointer.points_to_guess {
-    return 1
-  }
-
-  @pointee_of(pointer).known_size(@scope.layout)
 }

@@ -7,7 +7,7 @@ import ./value_types { ValueType }
 // What's sure about a value that may be written. A pointer counts as an integer of no known type.
 pub type Given = integer(IntegerType?) | maybe_float
 
-pub fn given_by(type_of: ValueType) -> Given {
+pub fn given_by_type(type_of: ValueType) -> Given {
   match type_of {
     :integer(known) => :integer(known)
     :pointer(_) | :other => :integer(none)
