@@ -1,5 +1,6 @@
 // Reads GCC's attributes, for the ones that change a layout.
 import scan { Scanner }
+import ./directives
 import ./expressions
 import ./layout { Alignment, Placement }
 import ./scope { Scope }
@@ -30,7 +31,7 @@ pub fn read(edit scope: Scope, edit input: Scanner, edit found: Attributes) {
             found.unsupported = word
           }
 
-          if input.eat_token("(") { tokens.skip_past(edit input, '(', ')') }
+          if input.eat_token("(") { directives.skip_past(edit scope, edit input, '(', ')') }
         }
       }
 

@@ -61,7 +61,7 @@ pub fn starts_definition(input: Scanner) -> Bool {
   if tokens.eat_name(edit ahead) is not some("struct" | "union" | "enum") { return false }
   while tokens.eat_keyword(edit ahead, "__attribute__") {
     ahead.expect_token("(")
-    tokens.skip_past(edit ahead, '(', ')')
+    _ = tokens.skip_past(edit ahead, '(', ')')
   }
 
   _ = tokens.eat_name(edit ahead)
@@ -119,7 +119,7 @@ fn skip_declaration(edit scope: Scope, edit input: Scanner) {
 }
 
 fn read_typedef(edit scope: Scope, edit input: Scanner, leading: Attributes, level: Level) {
-  start = input
+  first_skipped = scope.skipped.size
   var shared_attributes = copy leading
   attributes.read(edit scope, edit input, edit shared_attributes)
   base = read_type(edit scope, edit input, level)
@@ -145,7 +145,7 @@ fn read_typedef(edit scope: Scope, edit input: Scanner, leading: Attributes, lev
     if not input.eat_token(",") { break }
   }
 
-  directives.read_skipped(edit scope, start, input.offset())
+  directives.follow_skipped(edit scope, input, first_skipped)
   input.expect_token(";")
 }
 
@@ -248,9 +248,9 @@ fn read_record(edit scope: Scope, edit input: Scanner, keyword: Str) -> TypeId {
     return if tag is none { fail input.error("expected a name or \{") } else { id }
   }
 
-  start = input
+  first_skipped = scope.skipped.size
   fields = read_fields(edit scope, edit input)
-  directives.refuse_skipped(start, input.offset())
+  directives.refuse_skipped(scope, input, first_skipped)
   attributes.read(edit scope, edit input, edit found)
   placement = found.for_record(input)
   definition = Definition { is_union: keyword == "union", fields, placement, pack: scope.pack }
@@ -364,7 +364,7 @@ fn read_enum(edit scope: Scope, edit input: Scanner) -> TypeId {
   read_enumerators(edit scope, edit input, edit values) catch scan.ParseError(e) {
     problem = "on line {e.line}, {e.message}"
     input = body
-    tokens.skip_past(edit input, '{', '}')
+    directives.skip_past(edit scope, edit input, '{', '}')
   }
 
   attributes.read(edit scope, edit input, edit found)

@@ -159,6 +159,13 @@ test "poppack.h is refused if nothing was pushed" {
   expect described("#pragma pack(1)\n#include <poppack.h>") == "2:2: nothing was pushed"
 }
 
+test "a pop that can't be read is refused, first of all if nothing was pushed" {
+  pop = each("#pragma pack(pop, 1)", "#pragma pack(pop) x")
+  expect described(pop) == "1:2: nothing was pushed"
+  expect described("#pragma pack(push)\n{pop}")
+    == "2:2: this needs the preprocessor, as in cc -E -P"
+}
+
 test "a backslash joins two lines, even in a comment" {
   expect described("struct s \{ int a; // C:\\dir\\\n int b;\n int c; };") == "int a@0, int c@4 = 8"
   expect described("#define N \\\r\n 3\nstruct s \{ char a[N]; };") == "char[3] a@0 = 3"

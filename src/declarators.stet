@@ -1,6 +1,7 @@
 // Reads the part of a C declaration that follows its type, such as `*rows[4]`.
 import scan { Scanner }
 import ./declarations
+import ./directives
 import ./expressions
 import ./layout { TypeId }
 import ./qualifiers { Level, Qualifiers }
@@ -64,7 +65,7 @@ fn read_derivations(edit scope: Scope, edit input: Scanner, edit found: List<Der
     } else if input.eat_token("(") {
       // Parameters don't change a layout, so those that can't be read are only skipped.
       var inside = copy input
-      tokens.skip_past(edit input, '(', ')')
+      directives.skip_past(edit scope, edit input, '(', ')')
       found.push(:function(read_parameters(edit scope, edit inside) catch scan.ParseError(_) {
         none
       }))

@@ -1,4 +1,5 @@
 // The names that the declarations and the accesses have introduced.
+import ./directives { Skipped }
 import ./integers { Constant }
 import ./layout { Alignment, Kind, Layout, Target, TypeId }
 import ./linear { Linear }
@@ -24,9 +25,10 @@ pub data Scope {
   constants: Map<Text, Constant> = Map(),
   pack: Alignment? = none,  // From #pragma pack
   saved_packs: List<Alignment?> = [],
-  unsupported: Map<TypeId, Text> = Map(),         // Why a type has no layout, though it was defined
+  skipped: List<Skipped> = [],  // Each directive that has been passed over in brackets
+  unsupported: Map<TypeId, Text> = Map(),  // Why a type has no layout, though it was defined
   underlying_types: Map<TypeId, TypeId> = Map(),  // Of typedefs that only pack or align a type
-  variables: List<Variable> = [],                 // A list's. A source's have VariableIds.
+  variables: List<Variable> = [],  // A list's. A source's have VariableIds.
   variable_ids: Map<Text, Size> = Map(),
   variable_types: Map<Size, TypeId> = Map(),  // From each one's latest declaration
   scaled_bases: Set<Text> = Set(),            // The bases that C would step by more than a byte

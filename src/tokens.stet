@@ -40,17 +40,27 @@ pub fn eat_keyword(edit input: Scanner, keyword: Str) -> Bool {
   input.eat_keyword(keyword, word_bytes)
 }
 
-// Skips to the end of a pair of brackets, whose opening one has just been read.
-pub fn skip_past(edit input: Scanner, open: u8, close: u8) {
+// The rest of a line that starts with #, and where that starts.
+pub data DirectiveLine { at: Size, text: Str }
+
+// Skips to the end of a pair of brackets, whose opening one has just been read. Returns the
+// directives that were among them.
+pub fn skip_past(edit input: Scanner, open: u8, close: u8) -> List<DirectiveLine> {
+  from input
+
   start = input.offset()
-  var depth = 1
+  var depth = 1, skipped = List<DirectiveLine>()
   while depth > 0 {
     byte = input.skip_to_token() else fail input.error_at(start, "{Char(open)} is never closed")
     _ = input.next()
     depth += Int(byte == open) - Int(byte == close)
     if byte is '"' | '\'' { skip_quoted(edit input, Char(byte)) }
-    if byte == '#' { _ = eat_directive(edit input) }
+    if byte == '#' {
+      skipped.push(DirectiveLine { at: input.offset(), text: eat_directive(edit input) })
+    }
   }
+
+  skipped
 }
 
 pub fn skip_quoted(edit input: Scanner, quote: Char) {
