@@ -63,7 +63,7 @@ fn Reader.add_name(edit self, name: Str, take meaning: names.Meaning, at: Size) 
     name,
     meaning,
     at,
-    branch_end: @macros.branch_end(at),
+    branch_end: @macros.branches.end(at),
     may_be_included: @macros.may_be_included(at),
   })
 }
