@@ -1,6 +1,7 @@
 // Reads C's declarations of structs, unions, enums and typedefs.
 import scan { Scanner }
 import ./attributes { Attributes }
+import ./c_words
 import ./declarators { Declarator }
 import ./directives
 import ./expressions
@@ -32,7 +33,7 @@ fn read_declaration(edit scope: Scope, edit input: Scanner) {
     return read_typedef(edit scope, edit input, leading, level)
   }
 
-  if starts_variable_or_function(tokens.peek_name(input)) {
+  if c_words.starts_variable_or_function(tokens.peek_name(input)) {
     return skip_declaration(edit scope, edit input)
   }
 
@@ -48,17 +49,10 @@ fn read_declaration(edit scope: Scope, edit input: Scanner) {
   skip_declaration(edit scope, edit input)
 }
 
-// Any other word has to be a known type, since it could be a macro that changes a layout.
-fn starts_variable_or_function(word: Str) -> Bool {
-  word is "extern" | "static" | "inline" | "__inline" | "__inline__" | "_Noreturn" | "_Thread_local"
-    | "__thread" | "_Alignas" | "_Atomic" | "_Complex" | "typeof" | "__typeof__" | "__asm__"
-    | "_Static_assert"
-}
-
 // Whether a struct, a union or an enum with braces comes next.
 pub fn starts_definition(input: Scanner) -> Bool {
   var ahead = input
-  if tokens.eat_name(edit ahead) is not some("struct" | "union" | "enum") { return false }
+  if not c_words.is_tag_keyword(ahead.eat_word(tokens.word_bytes)) { return false }
   while tokens.eat_keyword(edit ahead, "__attribute__") {
     ahead.expect_token("(")
     _ = tokens.skip_past(edit ahead, '(', ')')
@@ -153,7 +147,7 @@ pub fn starts_type(scope: Scope, input: Scanner) -> Bool {
   var ahead = input
   declarators.skip_qualifiers(edit ahead)
   word = tokens.peek_name(ahead)
-  word is "struct" | "union" | "enum" or is_arithmetic_word(word) or scope.type_names.has(word)
+  c_words.is_tag_keyword(word) or c_words.is_arithmetic_word(word) or scope.type_names.has(word)
 }
 
 // Reads a type up to its declarator, such as `const unsigned long` or `struct item { … }`.
@@ -177,60 +171,17 @@ pub fn read_type(edit scope: Scope, edit input: Scanner, earlier: Level = Level 
   Qualified { id: named.id, qualifiers: named.qualifiers.plus(level) }
 }
 
-pub fn is_arithmetic_word(word: Str) -> Bool {
-  word is "signed" | "__signed__" | "unsigned" | "short" | "long" | "int" | "char" | "double"
-    | "__int128"
-}
-
-fn is_sign(word: Str) -> Bool { word is "signed" | "__signed__" | "unsigned" }
-
-table sized_integer(word: Str) -> Str? {
-  "__int8"  => "char"
-  "__int16" => "short"
-  "__int32" => "int"
-  "__int64" => "long long"
-  else      => none
-}
-
-// Whether a word is one more of a type's words. Only a sign goes with __int64, so that a header can
-// still have `typedef long long __int64;`.
-pub fn continues_type(words: [Text], next: Str) -> Bool {
-  if sized_integer(next) is not none { return words.all(word => is_sign(word)) }
-  if words.any(word => sized_integer(word) is not none) { return is_sign(next) }
-  is_arithmetic_word(next)
-}
-
 // Reads the rest of a type's name, if it can have several words.
 fn read_arithmetic(edit input: Scanner, first: Str, edit level: Level) -> Text {
-  if not is_arithmetic_word(first) and sized_integer(first) is none { return first }
+  if not c_words.continues_type([], first) { return first }
   var words: List<Text> = [first]
   loop {
     level = level.plus(declarators.read_qualifiers(edit input))
-    if not continues_type(words, tokens.peek_name(input)) { break }
+    if not c_words.continues_type(words, tokens.peek_name(input)) { break }
     words.push(input.eat_word(tokens.word_bytes))
   }
 
-  arithmetic_name(words)
-}
-
-// C allows these words in any order, so this turns `long unsigned int` into "unsigned long".
-pub fn arithmetic_name(take words: List<Text>) -> Text {
-  if words is [only] and not is_sign(only) { return only }
-  for edit word in words {
-    if word == "__signed__" { word = "signed" }
-    if sized_integer(word) is some(plain) { word = plain }
-  }
-
-  if words.all(word => word is "signed" | "unsigned") { words.push("int") }
-  if words.has("short") or words.has("long") { words.retain(word => word != "int") }
-  if not words.has("char") { words.retain(word => word != "signed") }
-  words.sort_by(word => match word {
-    "signed" | "unsigned" => 0
-    "long" => 1
-    else => 2
-  })
-
-  words.join(" ")
+  c_words.arithmetic_name(words)
 }
 
 fn read_record(edit scope: Scope, edit input: Scanner, keyword: Str) -> TypeId {

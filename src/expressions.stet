@@ -1,5 +1,6 @@
 // Reads C's integer arithmetic, and reduces it to a linear sum.
 import scan { Scanner }
+import ./c_words
 import ./declarations
 import ./declarators
 import ./integers { Constant, Operator }
@@ -278,7 +279,7 @@ pub fn read_operand(edit scope: Scope, edit input: Scanner, edit context: Contex
     return value
   }
 
-  if tokens.peek_name(input) is "sizeof" | "_Alignof" | "__alignof__" {
+  if c_words.is_measure(tokens.peek_name(input)) {
     bytes = read_measure(edit scope, edit input)
     return value_of(scope, integers.cast(bytes, scope.layout.target.pointer_size, is_signed: false))
   }

@@ -3,7 +3,7 @@ part reader_arithmetic, reader_declarations, reader_expressions, reader_names
 part reader_specifiers, reader_stores, reader_values
 
 import scan
-import ./declarations
+import ./c_words
 import ./expressions
 import ./integers { Constant, Operator }
 import ./layout { TypeId }
@@ -67,11 +67,6 @@ fn Reader.eat(edit self, token: Str) -> Bool {
 // Whether the brackets that the reader is in, or else the source, end here.
 fn Reader.is_at_end(self) -> Bool { @next() is "" | ")" | "]" | "}" }
 
-fn is_keyword(word: Str) -> Bool {
-  word is "if" | "else" | "while" | "do" | "for" | "switch" | "case" | "default" | "return" | "goto"
-    | "break" | "continue" | "sizeof" | "asm" | "__asm" | "__asm__"
-}
-
 fn Reader.read_statements(edit self) {
   while not @is_at_end() { @read_statement() }
 }
@@ -106,7 +101,7 @@ fn Reader.read_statement(edit self) {
         @at += 1
         may_be_used = true
       }
-      "asm" | "__asm" | "__asm__" => {
+      _ if c_words.is_asm(@next()) => {
         while @source.kind(@at) is :word { @at += 1 }
         if @next() == "(" { @read_targets() }
       }

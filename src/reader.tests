@@ -1,3 +1,5 @@
+import ./declarations
+
 const records = `
   struct conn { int fd; struct conn *next; char name[8]; };
   typedef struct conn conn_t;

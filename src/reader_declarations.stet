@@ -13,26 +13,10 @@ data Declarator {
   is_repeatable: Bool = true,  // A cast can say the same with just its stars.
 }
 
-fn is_storage(word: Str) -> Bool {
-  word is "typedef" | "static" | "extern" | "register" | "auto" | "inline" | "__inline"
-    | "__inline__" | "_Noreturn" | "_Thread_local" | "__thread"
-}
-
-fn is_attribute(word: Str) -> Bool {
-  word is "__attribute__" | "__attribute" | "__declspec" | "_Alignas" | "asm" | "__asm" | "__asm__"
-}
-
-fn is_type_keyword(word: Str) -> Bool {
-  word is "struct" | "union" | "enum" | "void" | "float" | "_Bool" | "typeof" | "__typeof"
-      | "__typeof__" | "_Atomic" | "_Complex" | "__attribute__"
-    or declarations.is_arithmetic_word(word)
-    or qualifiers.level_of(word) is not none
-}
-
 fn looks_like_macro(word: Str) -> Bool { word.starts_with("__") or word == word.upper_ascii() }
 
 fn Reader.is_name(self, at: Size) -> Bool {
-  @source.kind(at) is :word and not is_keyword(@source.at(at))
+  @source.kind(at) is :word and not c_words.is_keyword(@source.at(at))
 }
 
 fn Reader.is_type_name(self, word: Str) -> Bool { @meaning(word) is some(:type_name(_)) }
@@ -40,7 +24,7 @@ fn Reader.is_type_name(self, word: Str) -> Bool { @meaning(word) is some(:type_n
 fn Reader.starts_declaration(self) -> Bool {
   word = @next()
   if not @is_name(@at) { return false }
-  if is_storage(word) or is_type_keyword(word) or word is "__declspec" | "_Alignas" { return true }
+  if c_words.starts_declaration(word) { return true }
   if @meaning(word) is some(:variable(_) | :constant(_)) and not @starts_definition(@at + 1) {
     return false
   }
@@ -157,7 +141,7 @@ fn Reader.read_declarator(edit self, edit found: Declarator) {
     } else if qualifiers.level_of(@next()) is some(level) {
       if pointers.pop() is some(last) { pointers.push(last.plus(level)) }
       @at += 1
-    } else if is_attribute(@next()) {
+    } else if c_words.is_attribute(@next()) {
       @read_attribute(edit found.doubts)
     } else if @is_name(@at)
         and (@is_extra_word(has_type: true) or @is_macro_call(is_first: false)) {
@@ -175,7 +159,7 @@ fn Reader.read_declarator(edit self, edit found: Declarator) {
     (found.name, found.mark) = (@at, @source.mark(@at))
     @at += 1
   } else if @next() == "("
-      and not is_type_keyword(@source.at(@at + 1))
+      and not c_words.is_type_keyword(@source.at(@at + 1))
       and @source.at(@at + 1) != ")" {
     @at += 1
     @read_declarator(edit found)
@@ -205,7 +189,7 @@ fn Reader.read_suffixes(edit self, edit found: Declarator) {
       // IDA gives a register, as in a1@<rdi>.
       while not @is_at_end() and not @eat(">") { @at = @source.after(@at) }
       found.mark = found.mark else @source.mark(@at - 1)
-    } else if is_attribute(@next()) {
+    } else if c_words.is_attribute(@next()) {
       @read_attribute(edit found.doubts)
     } else {
       return

@@ -94,7 +94,7 @@ fn Reader.read_choices(edit self, start: Size) -> Value {
 
 fn Reader.read_unary(edit self) -> Value {
   start = @at
-  if @next() is "sizeof" | "_Alignof" | "__alignof__" { return @read_measure() }
+  if c_words.is_measure(@next()) { return @read_measure() }
   if @next() == "(" and @is_cast(start) { return @read_cast() }
   if @next() is not "*" | "&" | "-" | "+" | "~" | "!" | "++" | "--" | "__extension__" {
     return @read_postfixes(@read_primary())
@@ -120,7 +120,7 @@ fn Reader.read_unary(edit self) -> Value {
 // Whether the parenthesis at `open` has a type in it.
 fn Reader.is_cast(self, open: Size) -> Bool {
   word = @source.at(open + 1)
-  if is_type_keyword(word) and word != "__extension__" { return true }
+  if c_words.is_type_keyword(word) and word != "__extension__" { return true }
   if @source.at(@source.partner(open) - 1) == "*" { return true }
   meaning = @meaning(word)
   if not @is_name(open + 1) or meaning is some(:variable(_) | :constant(_)) { return false }
@@ -137,7 +137,7 @@ fn Reader.is_cast(self, open: Size) -> Bool {
   if at > open + 2 {
     last = @source.at(at - 1)
     return last.starts_with("__")
-      or is_type_keyword(last)
+      or c_words.is_type_keyword(last)
       or @is_type_name(last)
       or (meaning is not none and not @scope.spare_names.has(word))
       or @source.at(at + 1) == "("
@@ -155,9 +155,7 @@ fn Reader.is_cast(self, open: Size) -> Bool {
   }
 }
 
-fn measures_type(word: Str) -> Bool {
-  word is "sizeof" | "_Alignof" | "__alignof__" | "typeof" | "__typeof" | "__typeof__"
-}
+fn measures_type(word: Str) -> Bool { c_words.is_measure(word) or c_words.is_typeof(word) }
 
 // Reads a type and its parentheses.
 fn Reader.read_type_name(edit self) -> SourceType {
@@ -183,7 +181,7 @@ fn Reader.read_cast(edit self) -> Value {
   // If f isn't known, `(f)(x)` may be a call, and `(f) - x` a difference.
   may_be_other = @at == start + 3
     and not @is_type_name(@source.at(start + 1))
-    and not is_type_keyword(@source.at(start + 1))
+    and not c_words.is_type_keyword(@source.at(start + 1))
     and @next() is "(" | "*" | "-" | "&"
   has_sites = @body.sites.size > earlier_sites
   operand = @read_unary()

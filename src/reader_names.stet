@@ -23,10 +23,10 @@ fn Reader.body_meaning(self, body: [Text]) -> names.Meaning? {
 
   if body.is_empty() { return none }
   for at, word in body {
-    if not declarations.continues_type(body[..at], word) { return none }
+    if not c_words.continues_type(body[..at], word) { return none }
   }
 
-  :type_name(source_types.of(try @scope.named_type(declarations.arithmetic_name(body))))
+  :type_name(source_types.of(try @scope.named_type(c_words.arithmetic_name(body))))
 }
 
 // Whether a name is a macro that may be more than one operand, as `n + 1` is.

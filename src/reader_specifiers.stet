@@ -18,15 +18,15 @@ fn Reader.read_specifiers(edit self) -> Specifiers {
   var found = Specifiers { named: @unknown }, pieces = TypePieces {}
   while @is_name(@at) {
     word = @next()
-    if is_storage(word) {
+    if c_words.is_storage(word) {
       found.is_typedef = found.is_typedef or word == "typedef"
       @at += 1
-    } else if is_attribute(word) or word is "_Atomic" | "_Complex" {
+    } else if c_words.is_attribute(word) or c_words.is_type_modifier(word) {
       @read_attribute(edit found.doubts)
       found.is_repeatable = false
-    } else if word is "struct" | "union" | "enum" {
+    } else if c_words.is_tag_keyword(word) {
       pieces.named = @read_tagged(edit found)
-    } else if word is "typeof" | "__typeof" | "__typeof__" and @source.at(@at + 1) == "(" {
+    } else if c_words.is_typeof(word) and @source.at(@at + 1) == "(" {
       pieces.named = @read_typeof()
       found.is_repeatable = false
     } else if not @read_type_word(edit found, edit pieces) {
@@ -52,7 +52,7 @@ fn Reader.read_type_word(edit self, edit found: Specifiers, edit pieces: TypePie
   is_first = not has_type and found.is_repeatable
   if qualifiers.level_of(word) is some(added) {
     pieces.level = pieces.level.plus(added)
-  } else if pieces.named is none and declarations.continues_type(pieces.arithmetic, word) {
+  } else if pieces.named is none and c_words.continues_type(pieces.arithmetic, word) {
     pieces.arithmetic.push(word)
   } else if not has_type
       and @meaning(word) is some(:type_name(named))
@@ -108,13 +108,13 @@ fn Reader.unexpanded(self, words: [Text]) -> List<Text> {
 
 // A source may define __int64 itself.
 fn Reader.arithmetic_type(self, words: [Text]) -> SourceType {
-  name = declarations.arithmetic_name(words)
+  name = c_words.arithmetic_name(words)
   if @meaning(name) is some(:type_name(named)) { named } else { @unknown }
 }
 
 // Whether a type's name that comes next may be what's declared, as `byte` is in `FOO byte;`.
 fn Reader.may_be_declared_again(self) -> Bool {
-  not (is_type_keyword(@next())
+  not (c_words.is_type_keyword(@next())
     or @is_extra_word(has_type: false)
     or (@source.at(@at + 1) == "(" and @is_pointer_declarator(@at + 1)))
 }
@@ -123,7 +123,7 @@ fn Reader.may_be_declared_again(self) -> Bool {
 fn Reader.is_extra_word(self, has_type: Bool) -> Bool {
   following = @source.at(@at + 1)
   if following == "*" { return true }
-  if not @is_name(@at + 1) or is_attribute(following) or @source.mark(@at) is not none {
+  if not @is_name(@at + 1) or c_words.is_attribute(following) or @source.mark(@at) is not none {
     return false
   }
 
@@ -156,8 +156,8 @@ fn Reader.read_attribute(edit self, edit doubts: List<Doubt>) {
   start = @at
   @skip_attribute()
   for at in start..@at {
-    if source_types.is_convention(@source.at(at)) { doubts.push(:convention) }
-    if source_types.is_retyping(@source.at(at)) { return doubts.push(:retyping) }
+    if c_words.is_convention(@source.at(at)) { doubts.push(:convention) }
+    if c_words.is_retyping(@source.at(at)) { return doubts.push(:retyping) }
   }
 }
 
@@ -165,7 +165,7 @@ fn Reader.read_attribute(edit self, edit doubts: List<Doubt>) {
 fn Reader.read_tagged(edit self, edit found: Specifiers) -> SourceType {
   keyword = copy @next()
   @at += 1
-  while is_attribute(@next()) { @skip_attribute() }
+  while c_words.is_attribute(@next()) { @skip_attribute() }
   start = @at
   while @is_name(@at) and (@at == start or @source.at(@at + 1) == "\{") { @at += 1 }
   name = "{keyword} {@source.at(@at - 1)}"
@@ -192,7 +192,7 @@ fn Reader.read_enumerators(edit self) {
   while not @is_at_end() {
     at = @at
     @at = @source.after(at)
-    while is_attribute(@next()) { @skip_attribute() }
+    while c_words.is_attribute(@next()) { @skip_attribute() }
     if @eat("=") {
       next = if @read_constant() is some(number) {
         integers.exactly(number.value, :int32)

@@ -5,6 +5,7 @@
 //
 // A declaration falls short by its Doubts. A name does if it isn't declared or is a macro
 // (Reader.read_name and Reader.member), or if it's declared in an #if (Names.meaning).
+import ./c_words
 import ./layout { Layout, TypeId }
 import ./qualifiers { Qualifiers }
 import ./scope { Qualified }
@@ -56,23 +57,20 @@ pub table Doubt | makes_guess: Bool | sets_function_apart: Bool {
 }
 
 pub fn doubt_about(word: Str) -> Doubt {
-  if is_convention(word) { :convention } else if word == "__restrict__" { :restrict } else { :word }
+  if c_words.is_convention(word) {
+    :convention
+  } else if word == "__restrict__" {
+    :restrict
+  } else {
+    :word
+  }
 }
 
-// A compiler's own words don't, unless they're like __int64.
+// A word that starts with __ is taken for a compiler's own, which only does if it's like __int64.
 pub fn may_change_width(word: Str) -> Bool {
   not word.starts_with("__") or word.starts_with("__int")
 }
 
-pub fn is_retyping(attribute: Str) -> Bool {
-  attribute.trim_chars("_") is "Atomic" | "Complex" | "mode" | "vector_size"
-}
-
 pub fn make_guess(doubts: [Doubt], has_function: Bool) -> Bool {
   doubts.any(doubt => doubt.makes_guess and not (has_function and doubt is :convention))
-}
-
-pub fn is_convention(word: Str) -> Bool {
-  word.trim_chars("_") is "cdecl" | "stdcall" | "fastcall" | "thiscall" | "vectorcall" | "pascal"
-    | "usercall" | "userpurge" | "ms_abi" | "sysv_abi" | "regparm" | "sseregparm"
 }

@@ -1,5 +1,6 @@
 // Tells whether a list has a name such as `byte` as an index, which it needn't declare.
 import scan { Scanner }
+import ./c_words
 import ./scope { Scope }
 import ./tokens
 
@@ -12,7 +13,7 @@ pub fn give_up_indexes(edit scope: Scope, list: Str) {
     declarations_end = last_semicolon(input)
     while input.skip_to_token() is not none {
       token = tokens.next_token(edit input)
-      is_spare = undecided.has(token) and before.1 is not "struct" | "union" | "enum"
+      is_spare = undecided.has(token) and not c_words.is_tag_keyword(before.1)
       if input.offset() <= declarations_end {
         if before.1 == "*" or peek(input) == "[" { pointers.add(token) }
 
@@ -27,11 +28,12 @@ pub fn give_up_indexes(edit scope: Scope, list: Str) {
   }
 }
 
-// Whether a name can't be a type, given the two tokens before it and the input after it.
+// Whether a name can't be a type, given the two tokens before it and the input after it. Only
+// C's own qualifiers count, and `restrict` only after a star, which is the one place it can be.
 fn is_operand(second_last: Str, last: Str, after: Scanner, pointers: Set<Text>) -> Bool {
   if last is "," | "const" | "volatile" { return false }
   if last != "(" { return true }
-  if second_last is "sizeof" | "_Alignof" | "__alignof__" { return false }
+  if c_words.is_measure(second_last) { return false }
 
   var ahead = after
   match tokens.next_token(edit ahead) {
