@@ -44,11 +44,8 @@ pub fn Access.index_text(self, scope: Scope, index: Linear) -> Text {
   scope.sum_text(index, @variables)
 }
 
-// The strides aren't an index, so nothing in them is converted.
 pub fn Access.strides_text(self, scope: Scope) -> Text {
-  var plain = copy @variables
-  for _, edit variable in plain { variable.conversion = none }
-  scope.sum_text(Linear { terms: @offset.terms }, plain)
+  scope.sum_text(Linear { terms: @offset.terms }, @variables, is_index: false)
 }
 
 pub fn parse(edit scope: Scope, text: Str) -> List<Access> fails scan.ParseError {

@@ -279,22 +279,16 @@ pub fn read_operand(edit scope: Scope, edit input: Scanner, edit context: Contex
     return value
   }
 
-  if c_words.is_measure(tokens.peek_name(input)) {
-    bytes = read_measure(edit scope, edit input)
-    return value_of(scope, integers.cast(bytes, scope.layout.target.pointer_size, is_signed: false))
-  }
-
   read_word(edit scope, edit input, edit context)
 }
 
-// Reads the size or the alignment of a type.
-fn read_measure(edit scope: Scope, edit input: Scanner) -> Int {
-  start = input.offset()
-  keyword = input.eat_word(tokens.word_bytes)
+// Reads the type after a sizeof or the like, which is at `start`.
+fn read_measure(edit scope: Scope, edit input: Scanner, keyword: Str, start: Size) -> Value {
   input.expect_token("(")
   id = read_type_name(edit scope, edit input)
   declarators.require_complete(scope, input, id, start)
-  measure(scope, keyword, id)
+  bytes = measure(scope, keyword, id)
+  value_of(scope, integers.cast(bytes, scope.layout.target.pointer_size, is_signed: false))
 }
 
 pub fn measure(scope: Scope, keyword: Str, measured: TypeId) -> Int {
@@ -383,10 +377,11 @@ fn passes_through(scope: Scope, edit context: Context, written_cast: Str, operan
   true
 }
 
-// Reads a name or a number.
+// Reads a name, a number or a measure.
 fn read_word(edit scope: Scope, edit input: Scanner, edit context: Context) -> Value {
   start = tokens.next_offset(edit input)
   if tokens.eat_name(edit input) is some(name) {
+    if c_words.is_measure(name) { return read_measure(edit scope, edit input, name, start) }
     if scope.constants.get(name) is some(number) { return value_of(scope, number) }
     if not context.is_address { fail input.error_at(start, "{name} isn't a known constant") }
     id = scope.variable_id(name)

@@ -8,13 +8,12 @@ import ./scope { Scope }
 pub fn explain(scope: Scope, access: Access, candidate: Candidate) -> Text {
   reading = candidate.reading
   var text = explain_fit(scope.layout, access, reading)
-  base = access.base_text(scope)
   if reading.way_out.last() is some(outermost) {
     record = scope.layout.types[scope.layout.members[outermost].owner].name
     depth = reading.way_out.sum(id => scope.layout.members[id].offset)
-    text.add("; if {base} is {bytes(depth)} into {record}")
+    text.add("; if {access.base_text(scope)} is {bytes(depth)} into {record}")
   } else if reading.pointer_index().fixed() is some(index) and index != 0 {
-    text.add("; if {base} points into an array")
+    text.add("; if {access.base_text(scope)} points into an array")
   }
 
   for step in reading.steps {

@@ -185,20 +185,23 @@ pub fn Scope.is_base(self, variable: Size) -> Bool {
 
 // `own` has those that an access writes in its own way.
 pub fn Scope.variable(self, id: Size, own: Variables) -> read Variable {
+  if own.is_empty() { return @variables[id] }  // That's usual, and saves hashing the id.
   own.get(id) else @variables[id]
 }
 
-// Writes a sum as C, such as "2*i - j + 1".
-pub fn Scope.sum_text(self, sum: Linear, own: Variables = Map()) -> Text {
+// Writes a sum as C, such as "2*i - j + 1". Its variables are only converted if it's an index.
+pub fn Scope.sum_text(self, sum: Linear, own: Variables = Map(), is_index: Bool = true) -> Text {
   if sum is Linear { constant: 0, terms: [only] } and only.factor == 1 {
-    return @variable(only.variable, own).alone()
+    variable = @variable(only.variable, own)
+    return if is_index { variable.alone() } else { variable.text }
   }
 
   var text = ""
   for term in sum.terms {
     add_sign(edit text, term.factor)
     if term.factor.abs() != 1 { text.add("{term.factor.abs()}*") }
-    text.add(@variable(term.variable, own).operand())
+    variable = @variable(term.variable, own)
+    text.add(if is_index { variable.operand() } else { variable.after("") })
   }
 
   if sum.constant != 0 or text.is_empty() {
