@@ -1,8 +1,7 @@
 // Compares the program with a slow model, on generated records and accesses.
 import sim
-import ./accesses
-import ./declarations
 import ./expected { Answer, Question, Sum }
+import ./lists
 import ./plans { Model, Plans, RecordPlan, Records, Scalar }
 import ./questions {
   in_elements, in_places, places_in, planted, scalars, some_of, some_places, variables,
@@ -16,9 +15,8 @@ fn actual_readings(
   questions: [Question],
   near: Size = 8,
 ) -> List<List<Text>> {
-  var names = declarations.parse(records.source) catch e { panic("{e}") }
   text = "{base.name} *p; {variables}\n{questions.map(each => each.text()).join("\n")}"
-  list = accesses.parse(edit names, text) catch e { panic("{e}") }
+  (names, list) = lists.parse(records.source, text)
   var found = List<List<Text>>()
   report.each_ranked(names.layout, list, near, (access, ranked) => {
     found.push(

@@ -1,6 +1,5 @@
 import sim
-import ./accesses
-import ./declarations
+import ./lists
 import ./plans { Plans }
 import ./questions
 import ./ranking
@@ -19,9 +18,8 @@ const records = `
 
 // Lists the best readings of each access. Lines are separated by commas.
 fn best(lines: Str, near: Size = 8) -> List<Text> {
-  var names = declarations.parse(records) catch e { panic("{e}") }
   source = lines.replace(",", "\n")
-  list = accesses.parse(edit names, source) catch e { panic("{e}") }
+  (names, list) = lists.parse(records, source)
   var found = List<Text>()
   report.each_ranked(names.layout, list, near, (access, ranked) => {
     tied = ranked[..ranking.best_count(ranked)]
@@ -56,8 +54,7 @@ test "only a close access to the same object counts" {
 test "thousands of ties are weighed quickly" {
   var source = `union u0 { int x; };`
   for i in 1..=12 { source.add("union u{i} \{ union u{i - 1} a, b; };") }
-  var names = declarations.parse(source) catch e { panic("{e}") }
-  list = accesses.parse(edit names, "union u12 *p;\np : 4\np : 4") catch e { panic("{e}") }
+  (names, list) = lists.parse(source, "union u12 *p;\np : 4\np : 4")
   var ties = List<Int>()
   report.each_ranked(names.layout, list, 8, (_, ranked) => ties.push(ranking.best_count(ranked)))
   expect ties == [4096, 4096]
@@ -182,9 +179,8 @@ type Near = Int where 0 <= it <= 9
 
 test "neighbors count as the model says" (shapes: Plans, near: Near) {
   made = plans.build(shapes)
-  var names = declarations.parse(made.source) catch e { panic("{e}") }
   source = mixed_accesses(made.models[Sim.below(shapes.size)..], is_void: Sim.below(5) == 4)
-  list = accesses.parse(edit names, source) catch e { panic("{e}") }
+  (names, list) = lists.parse(made.source, source)
   var all = List<Ranked>()
   report.each_ranked(names.layout, list, near, (access, candidates) => {
     all.push(Ranked { line: access.line, base: access.base, candidates })

@@ -1,4 +1,4 @@
-import ./declarations
+import ./lists
 import ./search
 
 const records = `
@@ -16,9 +16,8 @@ const records = `
   `
 
 fn ranked(pointee: Str, address: Str) -> Text {
-  var names = declarations.parse(records) catch e { panic("{e}") }
   list = "{pointee} *p;\n{address}"
-  parsed = accesses.parse(edit names, list) catch e { panic("{e}") }
+  (names, parsed) = lists.parse(records, list)
   var found = candidates(names.layout, parsed[0], search.readings_of(names.layout, parsed[0]))
   rank(edit found)
   found.map(each => "{each.rank} {each.reading.text(names, parsed[0])}").join("; ")

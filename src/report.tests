@@ -1,15 +1,14 @@
 // Compares what's printed with the model's readings.
 import sim
-import ./declarations
 import ./expected { Question }
+import ./lists
 import ./plans { Model, Plans, Records }
 import ./questions
 
 // Returns the lines that are printed for one access, after its heading.
 fn printed(records: Records, base: Model, question: Question, show_all: Bool) -> List<Text> {
-  var names = declarations.parse(records.source) catch e { panic("{e}") }
   source = "{base.name} *p; {questions.variables}\n{question.text()}"
-  list = accesses.parse(edit names, source) catch e { panic("{e}") }
+  (names, list) = lists.parse(records.source, source)
   var output = List<u8>()
   unread = write_all(names, list, Options { show_all, near: 8 }, bytes => output.extend(bytes))
   lines = output.utf8_lossy().lines().map(line => "{line}")

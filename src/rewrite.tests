@@ -1,9 +1,9 @@
 import sim
-import ./accesses
 import ./declarations
+import ./layout
+import ./lists
 import ./plans { Plans }
 import ./questions
-import ./layout
 
 const records = `
   struct buf { char *data; int len, cap; };
@@ -291,11 +291,10 @@ test "an access is replaced by a list's one best field, or else has its entry" (
   models = made.models[Sim.below(shapes.size)..]
   (start, lines) = ("{models[0].name} *p, *q; {questions.variables}\n", typed_accesses(models))
   options = report.Options { show_all: false, near }
-  var names = declarations.parse(made.source)
-  done = rewrite(copy names, "{start}{lines.join("\n;")}", options)
+  done = rewrite(declarations.parse(made.source), "{start}{lines.join("\n;")}", options)
   output = done.output.utf8_lossy()
   list_text = "{start}{lines.join("\n")}"
-  list = accesses.parse(edit names, list_text)
+  (names, list) = lists.parse(made.source, list_text)
   var left = List<Text>(), at = 0
   _ = report.write_all(names, list, options, bytes => {
     entry = bytes.utf8_lossy()

@@ -1,4 +1,4 @@
-import ./declarations
+import ./lists
 
 const records = `
   struct vec { float x, y; };
@@ -27,9 +27,8 @@ const records = `
 
 // Lists the readings of an access through p, in the order that they're found.
 fn found(pointee: Str, address: Str, header: Str = records) -> Text {
-  var names = declarations.parse(header) catch e { panic("{e}") }
   list = "{pointee} *p;\n{address}"
-  parsed = accesses.parse(edit names, list) catch e { panic("{e}") }
+  (names, parsed) = lists.parse(header, list)
   readings_of(names.layout, parsed[0])
     .map(reading => "{reading.fit} {reading.text(names, parsed[0])}")
     .join("; ")
