@@ -1,5 +1,7 @@
-// These tests run the real main on a simulated machine.
+// These tests run the real main on a simulated machine. The helpers are shared with the files that
+// do so for one subject, whose names start with list_ or rewrite_.
 import server/scenarios { CommandResult, run_command, start_command }
+import ./samples { connection }
 
 const records = `
   struct vec { float x, y; };
@@ -8,384 +10,17 @@ const records = `
   union word { long whole; struct vec halves; double real; };
   `
 
-fn with_tool(scene: fn()) { with_records(records, scene) }
+pub fn with_tool(scene: fn()) { with_records(records, scene) }
 
-fn with_records(header: Str, scene: fn()) {
+pub fn with_records(header: Str, scene: fn()) {
   files = [("r.h", header), ("bad.h", "struct s \{\n  foo x;\n};"), ("list", "int *p;\np : 4\n")]
   scenarios.run(main, autostart: false, files: files.map(x => (x.0, x.1.bytes)), scene)
 }
 
-fn printed(input: Str, options: Str = "") -> Text {
+pub fn printed(input: Str, options: Str = "") -> Text {
   outcome = run_command("r.h {options}", input: input)
   expect outcome.exit_code == 0 and outcome.stderr == ""
   outcome.stdout.trim_end()
-}
-
-test "a base plus forty times an index plus twelve" with scenarios {
-  with_tool(() => {
-    expect printed("struct scene *s;\n*(int *)(s + 40*i + 12)\n") == """
-      2: *(int *)(s + 40*i + 12)
-        1. s->items[i].id
-           int, the right width; i counts struct item (40 bytes)
-      """
-  })
-}
-
-test "ties are shown together, and lower ranks on request" with scenarios {
-  with_tool(() => {
-    expect printed("union word *w;\nw : 8") == """
-      2: w : 8
-        2 readings are equally good
-        1. w->whole
-           long, the right width
-        1. w->real
-           double, the right width
-        (1 more, ranked lower by type)
-      """
-    expect printed("union word *w;\nw + 4 : 4", "--all") == """
-      2: w + 4 : 4
-        1. w->halves.y
-           float, the right width
-        2. (char *)&w->whole + 4
-           part of long, 4 of its 8 bytes; ranked lower by width
-        2. (char *)&w->real + 4
-           part of double, 4 of its 8 bytes; ranked lower by width
-      """
-  })
-}
-
-test "nearby lines are given as reasons" with scenarios {
-  with_tool(() => {
-    input = "union word *w;\n*(double *)w\nw : 8"
-    expect printed(input, "--all").ends_with("""
-      3: w : 8
-        1. w->real
-           double, the right width; fits with line 2
-        2. w->whole
-           long, the right width; conflicts with line 2; ranked lower by nearby accesses
-        3. w->halves
-           struct vec, the right width; conflicts with line 2; ranked lower by type
-      """)
-    expect printed(input, "--near 0").contains("2 readings are equally good")
-  })
-}
-
-test "padding, overruns and bare addresses say what they are" with scenarios {
-  with_tool(() => {
-    expect printed("struct item *p;\np + 2 : 2\np + 2 : 4\np : 16\np + 48\np + 9") == """
-      2: p + 2 : 2
-        1. (char *)p + 2
-           padding in struct item, a hole of 3 bytes after tag
-      3: p + 2 : 4
-        1. (char *)p + 2
-           padding in struct item, a hole of 3 bytes after tag, and runs 2 bytes past it
-      4: p : 16
-        1. (char *)&p->tag
-           starts in char and runs 15 bytes past it, into id, key
-      5: p + 48
-        1. p[1].key
-           long starts here; if p points into an array
-      6: p + 9
-        1. (char *)&p->key + 1
-           inside long
-      """
-  })
-}
-
-test "an array in the enclosing record ranks above part of the base" with scenarios {
-  header = `
-    struct slot { int key, val; };
-    struct stats { long sum[4]; };
-    struct table { struct slot slots[2]; struct stats stats; };
-    `
-  with_records(header, () => {
-    expect printed("struct stats *s;\n*(int *)(s + 8*i - 12)") == """
-      2: *(int *)(s + 8*i - 12)
-        1. container_of(s, struct table, stats)->slots[i].val
-           int, the right width; if s is 16 bytes into struct table; i counts struct slot (8 bytes)
-        (2 more, ranked lower by width)
-      """
-    expect printed("struct stats *s;\n*(int *)(s + 8*i - 12)\n*(int *)(s - 12)") == """
-      2: *(int *)(s + 8*i - 12)
-        1. container_of(s, struct table, stats)->slots[i].val
-           int, the right width; if s is 16 bytes into struct table; i counts struct slot (8 bytes); fits with line 3
-        (2 more, ranked lower by width)
-      3: *(int *)(s - 12)
-        1. container_of(s, struct table, stats)->slots[0].val
-           int, the right width; if s is 16 bytes into struct table; fits with line 2
-        (1 more, ranked lower by width)
-      """
-  })
-}
-
-test "a field of the base isn't listed again by way of the enclosing record" with scenarios {
-  header = `
-    struct mat { float v[16]; };
-    struct body { float pos[3]; struct mat m; };
-    `
-  with_records(header, () => {
-    expect printed("struct mat *m;\n*(float *)(m + 4*i - 12)", "--all") == """
-      2: *(float *)(m + 4*i - 12)
-        1. m->v[i - 3]
-           float, the right width; i - 3 counts float (4 bytes)
-        2. container_of(m, struct body, m)->pos[i]
-           float, the right width; if m is 12 bytes into struct body; i counts float (4 bytes); ranked lower by distance from the base
-        3. m[-1].v[i + 13]
-           float, the right width; if m points into an array; i + 13 counts float (4 bytes); ranked lower by distance from the base
-      """
-  })
-}
-
-test "an array of bases in an unnamed record isn't a second reading" with scenarios {
-  header = `
-    struct pt { int x, y; };
-    struct path { int n; struct { struct pt a[3]; } seg; };
-    `
-  with_records(header, () => {
-    expect printed("struct pt *p;\n*(int *)(p + 12)\n*(int *)(p - 4)", "--near 0") == """
-      2: *(int *)(p + 12)
-        1. p[1].y
-           int, the right width; if p points into an array
-      3: *(int *)(p - 4)
-        1. container_of(p, struct path, seg.a[0])->n
-           int, the right width; if p is 4 bytes into struct path
-        (1 more, ranked lower by distance from the base)
-      """
-  })
-}
-
-test "an array two records out is found, past a record that has a reading" with scenarios {
-  header = `
-    struct slot { int key, val; };
-    struct link { struct link *next; };
-    struct stats { long sum[4]; struct link l; };
-    struct table { struct slot slots[2]; struct stats stats; };
-    `
-  with_records(header, () => {
-    expect printed("struct link *p;\n*(int *)(p + 8*i - 44)", "--all") == """
-      2: *(int *)(p + 8*i - 44)
-        1. container_of(p, struct table, stats.l)->slots[i].val
-           int, the right width; if p is 48 bytes into struct table; i counts struct slot (8 bytes)
-        2. (char *)&container_of(p, struct stats, l)->sum[i - 2] + 4
-           part of long, 4 of its 8 bytes; if p is 32 bytes into struct stats; i - 2 counts long (8 bytes); ranked lower by width
-        3. (char *)&p[i - 6].next + 4
-           part of struct link *, 4 of its 8 bytes; i - 6 counts struct link (8 bytes); ranked lower by width
-      """
-  })
-}
-
-test "an array two records out is found, past a wrapper" with scenarios {
-  header = `
-    struct mat { float v[16]; };
-    struct wrap { struct mat m; };
-    struct body { int ids[3]; struct wrap w; };
-    `
-  with_records(header, () => {
-    expect printed("struct mat *m;\n*(int *)(m + 4*i - 12)") == """
-      2: *(int *)(m + 4*i - 12)
-        1. container_of(m, struct body, w.m)->ids[i]
-           int, the right width; if m is 12 bytes into struct body; i counts int (4 bytes)
-        (2 more, ranked lower by type)
-      """
-  })
-}
-
-test "an access that starts past the base's end goes outward, and one inside it doesn't"
-    with scenarios {
-  header = `
-    struct slot { int key, val; };
-    struct stats { long sum[4]; };
-    struct log { struct stats stats; struct slot slots[3]; };
-    `
-  with_records(header, () => {
-    expect printed("struct stats *s;\n*(int *)(s + 48 - 8*i)") == """
-      2: *(int *)(s + 48 - 8*i)
-        1. container_of(s, struct log, stats)->slots[-i + 2].key
-           int, the right width; if s is 0 bytes into struct log; -i + 2 counts struct slot (8 bytes)
-        (2 more, ranked lower by width)
-      """
-    expect printed("struct stats *s;\n*(int *)(s + 8*i + 28)", "--all") == """
-      2: *(int *)(s + 8*i + 28)
-        1. (char *)&s->sum[i + 3] + 4
-           part of long, 4 of its 8 bytes; i + 3 counts long (8 bytes)
-        2. (char *)&s[1].sum[i - 1] + 4
-           part of long, 4 of its 8 bytes; if s points into an array; i - 1 counts long (8 bytes); ranked lower by distance from the base
-      """
-  })
-}
-
-test "a 32-bit target has its own sizes, and wraps at 32 bits" with scenarios {
-  with_tool(() => {
-    output = printed("struct item *p;\n*(int *)((int)p + i * 0x24 + 0xffffffe4)", "--target i386")
-    expect output.contains("1. p[i - 1].key\n")
-  })
-}
-
-const indexed_records = `
-  struct rec { int id; int v[9]; };
-  struct buf { int n; int a[100]; };
-  `
-
-test "an unsigned operand of an index is widened, unless it's the whole index" with scenarios {
-  input = """
-    struct rec *p;
-    *(int *)(p - 40*(long)(unsigned)i)
-    *(int *)(p + 40LL*(unsigned int)i - 40)
-    *(int *)(p + 40LL*(unsigned int)i)
-    *(int *)(p + 40LL*(unsigned char)i - 40)
-    *(int *)(p + 80LL*(uint32_t)i + 40LL*(int32_t)j)
-    """
-  with_records(indexed_records, () => {
-    expect printed(input) == """
-      2: *(int *)(p - 40*(long)(unsigned)i)
-        1. p[-(long)(unsigned)i].id
-           int, the right width; -(long)(unsigned)i counts struct rec (40 bytes)
-      3: *(int *)(p + 40LL*(unsigned int)i - 40)
-        1. p[(long)(unsigned int)i - 1].id
-           int, the right width; (long)(unsigned int)i - 1 counts struct rec (40 bytes)
-      4: *(int *)(p + 40LL*(unsigned int)i)
-        1. p[(unsigned int)i].id
-           int, the right width; (unsigned int)i counts struct rec (40 bytes)
-      5: *(int *)(p + 40LL*(unsigned char)i - 40)
-        1. p[(unsigned char)i - 1].id
-           int, the right width; (unsigned char)i - 1 counts struct rec (40 bytes)
-      6: *(int *)(p + 80LL*(uint32_t)i + 40LL*(int32_t)j)
-        1. p[2*(long)(uint32_t)i + (int32_t)j].id
-           int, the right width; 2*(long)(uint32_t)i + (int32_t)j counts struct rec (40 bytes)
-      """
-  })
-}
-
-test "a variable has the type of its latest declaration" with scenarios {
-  input = """
-    struct rec *p;
-    *(int *)(p + 40*(long)i - 40)
-    unsigned i;
-    *(int *)(p + 40*(long)i - 40)
-    *(int *)(p + 40*(long)i)
-    *(int *)(p + 40*(long)(i & 7) - 40)
-    size_t i;
-    *(int *)(p + 40*i - 40)
-    int i;
-    *(int *)(p + 40*(long)i - 40)
-    """
-  with_records(indexed_records, () => {
-    expect printed(input) == """
-      2: *(int *)(p + 40*(long)i - 40)
-        1. p[i - 1].id
-           int, the right width; i - 1 counts struct rec (40 bytes)
-      4: *(int *)(p + 40*(long)i - 40)
-        1. p[(long)i - 1].id
-           int, the right width; (long)i - 1 counts struct rec (40 bytes)
-      5: *(int *)(p + 40*(long)i)
-        1. p[i].id
-           int, the right width; i counts struct rec (40 bytes)
-      6: *(int *)(p + 40*(long)(i & 7) - 40)
-        1. p[(long)(i & 7) - 1].id
-           int, the right width; (long)(i & 7) - 1 counts struct rec (40 bytes)
-      8: *(int *)(p + 40*i - 40)
-        1. p[i - 1].id
-           int, the right width; i - 1 counts struct rec (40 bytes)
-      10: *(int *)(p + 40*(long)i - 40)
-        1. p[i - 1].id
-           int, the right width; i - 1 counts struct rec (40 bytes)
-      """
-  })
-}
-
-test "an unsigned load is widened, and so is each unsigned factor of a product" with scenarios {
-  input = """
-    struct buf *b;
-    *(int *)(b + 400 - 4LL * *(_DWORD *)b)
-    *(int *)(b + 400 - 4LL * *(int *)b)
-    *(int *)(b + 4 + 4*(long)(unsigned)i*(long)(unsigned)j)
-    """
-  with_records(indexed_records, () => {
-    expect printed(input) == """
-      2: *(int *)(b + 400 - 4LL * *(_DWORD *)b)
-        1. b->a[-(long)(*(_DWORD *)b) + 99]
-           int, the right width; -(long)(*(_DWORD *)b) + 99 counts int (4 bytes)
-      3: *(int *)(b + 400 - 4LL * *(int *)b)
-        1. b->a[-(*(int *)b) + 99]
-           int, the right width; -(*(int *)b) + 99 counts int (4 bytes)
-      4: *(int *)(b + 4 + 4*(long)(unsigned)i*(long)(unsigned)j)
-        1. b->a[(long)(unsigned)i * (long)(unsigned)j]
-           int, the right width; (long)(unsigned)i * (long)(unsigned)j counts int (4 bytes)
-      """
-  })
-}
-
-test "nothing is widened on a 32-bit target" with scenarios {
-  input = "struct rec *p;\nunsigned k;\n*(int *)(p - 40*(unsigned)i)\n*(int *)(p + 40*k - 40)"
-  with_records(indexed_records, () => {
-    expect printed(input, "--target i386") == """
-      3: *(int *)(p - 40*(unsigned)i)
-        1. p[-i].id
-           int, the right width; -i counts struct rec (40 bytes)
-      4: *(int *)(p + 40*k - 40)
-        1. p[k - 1].id
-           int, the right width; k - 1 counts struct rec (40 bytes)
-      """
-  })
-}
-
-test "declaring an index again doesn't cut it off from nearby accesses" with scenarios {
-  input = "union word *w;\n*(double *)(w + 8*i - 8)\nunsigned i;\nw + 8L*i - 8 : 8"
-  with_tool(() => {
-    expect printed(input).ends_with("""
-      4: w + 8L*i - 8 : 8
-        1. w[(long)i - 1].real
-           double, the right width; (long)i - 1 counts union word (8 bytes); fits with line 2
-        (2 more, ranked lower by nearby accesses)
-      """)
-  })
-}
-
-test "a Windows header packs the records up to poppack.h" with scenarios {
-  header = `
-    #include <stdint.h>
-    #include <pshpack1.h>
-    struct h { char k; int n; };
-    #include <poppack.h>
-    struct g { char k; int n; };
-    `
-  with_records(header, () => {
-    expect printed("struct h *p;\n*(int *)(p + 1)\nstruct g *q;\n*(int *)(q + 4)") == """
-      2: *(int *)(p + 1)
-        1. p->n
-           int, the right width
-      4: *(int *)(q + 4)
-        1. q->n
-           int, the right width
-      """
-  })
-}
-
-test "packing headers and pragmas share one stack" with scenarios {
-  header = `
-    #pragma pack(1)
-    #include "sdk/PshPack2.h"
-    struct h { char k; int n; };
-    #pragma pack(pop)
-    struct g { char k; int n; };
-    `
-  with_records(header, () => {
-    expect printed("struct h *p;\n*(int *)(p + 2)\nstruct g *q;\n*(int *)(q + 1)") == """
-      2: *(int *)(p + 2)
-        1. p->n
-           int, the right width
-      4: *(int *)(q + 1)
-        1. q->n
-           int, the right width
-      """
-  })
-}
-
-test "a pop with nothing pushed stops the run" with scenarios {
-  with_records("#include <poppack.h>\nstruct g \{ char k; int n; };\n", () => {
-    outcome = run_command("r.h", input: "struct g *q;\n*(int *)(q + 4)")
-    expect outcome.exit_code == 2 and outcome.stdout == ""
-  })
 }
 
 test "each exit code" with scenarios {
@@ -416,55 +51,10 @@ test "a reader that goes away ends the tool with 141" with scenarios {
   })
 }
 
-test "a float or a pointer keeps its cast in an index" with scenarios {
-  options = each("", "--target i386")
-  with_records(indexed_records, () => {
-    for (address, path) in [
-      ("p + 40*(long)f", "p[(long)f].id"),
-      ("p + 40*(long)f - 40", "p[(long)f - 1].id"),
-      ("p + 40*(size_t)(f * 2 + 1)", "p[(size_t)(f * 2 + 1)].id"),
-      ("p + 40*(long)-f * i", "p[(long)-f * i].id"),
-      ("p + 40*(long)*(double *)(p + 8)", "p[(long)*(double *)((char *)p + 8)].id"),
-      ("p + 40*(long)q", "p[(long)q].id"),
-      ("p + 40*(long)q * i", "p[(long)q * i].id"),
-      ("(long)p + 40*(uintptr_t)q - 40", "p[(uintptr_t)q - 1].id"),
-      ("p + 40*((long)q - (long)r)", "p[(long)q - (long)r].id"),
-      ("p + 40*(long)((int *)q + 1)", "p[(long)q + 4].id"),
-      ("p + 40*(long)(a + 1)", "p[(long)(a + 1)].id"),
-      ("p + 40*(long)*(char **)p", "p[(long)*(char **)p].id"),
-      ("(long)p + 40*(long)(char *)i", "p[i].id"),
-    ] {
-      input = "struct rec *p; float f; char *q, *r; int a[2];\n*(int *)({address})"
-      expect printed(input, options).contains("  1. {path}\n")
-    }
-  })
-}
-
-const connection = `
-  struct buf { char *data; int len, cap; };
-  struct peer { int id; short port; struct buf *out; };
-  struct conn {
-    int fd;
-    unsigned flags;
-    struct peer *peer;
-    int n;
-    int ready[8];
-    float rate;
-    union { struct { int code; short why; } err; struct { int got, want; } io; } u;
-  };
-  `
-
-test "a list has a decompiler's types, and a float for an index" with scenarios {
-  input = "struct conn *c;\nfloat f;\n*(uint *)(c + 20 + 4*(long)f)\n*(unsigned __int64 *)(c + 8)"
-  with_records(connection, () => {
-    expect printed(input) == """
-      3: *(uint *)(c + 20 + 4*(long)f)
-        1. c->ready[(long)f]
-           int, the right width; (long)f counts int (4 bytes)
-      4: *(unsigned __int64 *)(c + 8)
-        1. c->peer
-           struct peer *, the right width
-      """
+test "a 32-bit target has its own sizes, and wraps at 32 bits" with scenarios {
+  with_tool(() => {
+    output = printed("struct item *p;\n*(int *)((int)p + i * 0x24 + 0xffffffe4)", "--target i386")
+    expect output.contains("1. p[i - 1].key\n")
   })
 }
 
@@ -889,175 +479,6 @@ test "a difference of pointers of unknown types is one operand" with scenarios {
       int g(struct conn *c, cursor p, cursor q) \{ return c->v[q - p]; }
       int h(struct conn *c, int *p, int *q) \{ return c->v[q - p]; }
       """
-  })
-}
-
-test "a comment on a #define's line may go on to the next" with scenarios {
-  header = """
-    #define N 4 /* the count,
-       at most */
-    #define M /* of the
-       rows */ 2
-    struct s \{ short a[M]; int b[N]; int z; };
-    """
-  with_records(header, () => {
-    expect printed("struct s *p;\np + 8 : 4\np + 20 : 4\n") == """
-      2: p + 8 : 4
-        1. p->b[1]
-           int, the right width
-      3: p + 20 : 4
-        1. p->z
-           int, the right width
-      """
-  })
-}
-
-test "a directive in the rest of a comment isn't followed" with scenarios {
-  header = """
-    #include <stdint.h> /* this used to have
-    #include <pshpack1.h> */
-    struct s \{ char a; int b; };
-    """
-  with_records(header, () => {
-    expect printed("struct s *p;\np + 4 : 4\n") == """
-      2: p + 4 : 4
-        1. p->b
-           int, the right width
-      """
-  })
-}
-
-test "a packing directive among a typedef's parameters is followed" with scenarios {
-  header = """
-    typedef void (*cb)(int a,
-    #pragma pack(1)
-      int b);
-    struct s \{ char c; int x; };
-    """
-  with_records(header, () => {
-    expect printed("struct s *p;\np + 1 : 4\n") == """
-      2: p + 1 : 4
-        1. p->x
-           int, the right width
-      """
-  })
-}
-
-test "a pop with nothing pushed is refused as that" with scenarios {
-  with_records("#include <poppack.h>\nstruct s \{ char c; int x; };\n", () => {
-    expect run_command("r.h", input: "struct s *p;\np + 4 : 4\n")
-      == CommandResult { exit_code: 2, stderr: "fieldpath: r.h:1:2: nothing was pushed\n" }
-  })
-}
-
-test "a hole, bit-fields, an overrun and a stride that fits nothing each have their reason"
-    with scenarios {
-  header = `struct s { char tag; int id; unsigned lo:3, hi:5; short a, b; };`
-  input = """
-    struct s *p;
-    p + 2 : 1
-    p + 8 : 1
-    p + 10 : 4
-    p + 4
-    p + 3*i : 4
-    """
-  with_records(header, () => {
-    outcome = run_command("r.h", input: "{input}\n")
-    expect outcome.exit_code == 1
-    expect outcome.stderr == "fieldpath: no reading for 1 access\n"
-    expect outcome.stdout.strip_suffix("\n") == """
-      2: p + 2 : 1
-        1. (char *)p + 2
-           padding in struct s, a hole of 3 bytes after tag
-      3: p + 8 : 1
-        1. (char *)p + 8
-           bit-fields lo/hi, the right width
-      4: p + 10 : 4
-        1. (char *)&p->a
-           starts in short and runs 2 bytes past it, into b
-      5: p + 4
-        1. p->id
-           int starts here
-      6: p + 3*i : 4
-        no reading: no array at this offset from struct s can be indexed by 3*i
-      """
-  })
-}
-
-test "a void pointer's records can tie" with scenarios {
-  header = `
-    struct a { int x, y; };
-    struct b { float u; int w; };
-    struct c { long z; };
-    `
-  input = """
-    void *p;
-    *(int *)(p + 4)
-    """
-  with_records(header, () => {
-    outcome = run_command("r.h", input: "{input}\n")
-    expect outcome.exit_code == 0
-    expect outcome.stderr == ""
-    expect outcome.stdout.strip_suffix("\n") == """
-      2: *(int *)(p + 4)
-        2 readings are equally good
-        1. ((struct a *)p)->y
-           int, the right width
-        1. ((struct b *)p)->w
-           int, the right width
-        (1 more, ranked lower by width)
-      """
-  })
-}
-
-test "declaring a base again cuts it off from the accesses before" with scenarios {
-  header = `struct ev { int kind; union { struct { int code; short mods; } key; struct { int x, y; } at; } u; };`
-  input = """
-    struct ev *e;
-    *(short *)(e + 8)
-    *(int *)(e + 4)
-    struct ev *e;
-    *(int *)(e + 4)
-    """
-  with_records(header, () => {
-    outcome = run_command("r.h", input: "{input}\n")
-    expect outcome.exit_code == 0
-    expect outcome.stderr == ""
-    expect outcome.stdout.strip_suffix("\n") == """
-      2: *(short *)(e + 8)
-        1. e->u.key.mods
-           short, the right width
-        (1 more, ranked lower by width)
-      3: *(int *)(e + 4)
-        1. e->u.key.code
-           int, the right width; fits with line 2
-        (1 more, ranked lower by nearby accesses)
-      5: *(int *)(e + 4)
-        2 readings are equally good
-        1. e->u.key.code
-           int, the right width
-        1. e->u.at.x
-           int, the right width
-      """
-  })
-}
-
-test "a packing directive among a member's parameters stops the run" with scenarios {
-  header = `
-    struct s { char c; void (*run)(int a,
-    #pragma pack(1)
-      int b); int x; };
-    `
-  input = """
-    struct s *p;
-    p + 8 : 8
-    """
-  with_records(header, () => {
-    outcome = run_command("r.h", input: "{input}\n")
-    expect outcome.exit_code == 2
-    expect outcome.stderr
-      == "fieldpath: r.h:2:2: the packing can't change among a record's members\n"
-    expect outcome.stdout == ""
   })
 }
 
