@@ -18,6 +18,8 @@ import struct
 import subprocess
 import sys
 
+import helpers
+
 SCALARS = ["char", "short", "int", "long", "long long", "float", "double", "long double", "void *"]
 BUILT_IN = "_Bool size_t ptrdiff_t intptr_t uintptr_t".split() + [
     f"{sign}int{bits}_t" for sign in ("", "u") for bits in (8, 16, 32, 64)
@@ -330,10 +332,7 @@ def compile_c(source, bits, *options):
 
 
 def run_program(source, lines, target):
-    with open("records.h", "w") as file:
-        file.write(source)
-    command = [os.environ["PROGRAM"], "--all", "--target", target, "records.h"]
-    run = subprocess.run(command, input="\n".join(lines), text=True, capture_output=True)
+    run = helpers.run(source, "\n".join(lines), "--all", "--target", target)
     assert run.returncode == ("no reading:" in run.stdout), (run.stderr, source)
     return run.stdout
 
@@ -576,9 +575,7 @@ def main():
     except FileNotFoundError:
         has_gcc = False
     if not has_gcc:
-        with open(os.environ["SKIP_FILE"], "w") as file:
-            file.write("this needs GCC for x86")
-        return
+        helpers.skip("this needs GCC for x86")
     write_headers()
     seeds = int(sys.argv[1]) if len(sys.argv) > 1 else 20
     count = sum(check_addresses(seed, target) for seed in range(seeds) for target in TARGETS)

@@ -4,9 +4,9 @@
 Each term is tried in each place in an address. The address has to be the same afterward, and an access
 that's left has to be reported. One whose term is all known has to be replaced.
 """
-import os
-import re
 import subprocess
+
+import helpers
 
 RECORDS = """
 struct conn { int n, m; char *buf; int v[4096]; char name[4096]; };
@@ -112,14 +112,11 @@ def check():
     cases += [(f"*(int *)(({name} *){base} + {count})", False) for name in STEPPED for base in "ca" for count in ["5", "i + 4"]]
     start = DECLARED + "void f(struct conn *c, long a /* points to struct conn */, cursor inside) {\n"
     source = start + "".join(f"show({access});\n" for access, _ in cases) + "}\n"
-    with open("records.h", "w") as file:
-        file.write(RECORDS)
-    run = subprocess.run([os.environ["PROGRAM"], "--rewrite", "records.h"], input=source, text=True, capture_output=True)
+    rewritten, reported_lines = helpers.rewrite(RECORDS, source)
     first = start.count("\n")
-    reported = {int(line) - first - 1 for line in re.findall(r"(?m)^(\d+): ", run.stderr)}
-    assert run.returncode == bool(reported), run.stderr
-    lines, faults = run.stdout.splitlines()[first:-1], []
-    for at, ((access, is_known), line, before, after) in enumerate(zip(cases, lines, addresses(source), addresses(run.stdout), strict=True)):
+    reported = {line - first - 1 for line in reported_lines}
+    lines, faults = rewritten.splitlines()[first:-1], []
+    for at, ((access, is_known), line, before, after) in enumerate(zip(cases, lines, addresses(source), addresses(rewritten), strict=True)):
         if before != after:
             faults.append(f"{access} is at {before}, but {line} is at {after}")
         elif line == f"show({access});" and (is_known or at not in reported):
@@ -128,16 +125,5 @@ def check():
     print(f"{len(cases) - len(reported)} accesses were replaced, {len(reported)} were reported, and all kept their addresses")
 
 
-def main():
-    try:
-        machine = subprocess.run(["gcc", "-dumpmachine"], text=True, capture_output=True).stdout
-    except FileNotFoundError:
-        machine = ""
-    if not machine.startswith("x86_64-linux"):
-        with open(os.environ["SKIP_FILE"], "w") as file:
-            file.write("this needs GCC for x86-64 on Linux")
-        return
-    check()
-
-
-main()
+helpers.require_gcc()
+check()

@@ -6,11 +6,12 @@ decompiler or a person might spell it. Both programs have to print the same valu
 contents of memory. Only offsets are written in hex, so a line still has one just if it's reported.
 """
 import collections
-import os
 import random
 import re
 import subprocess
 import sys
+
+import helpers
 
 Scalar = collections.namedtuple("Scalar", "name size")
 Pointer = collections.namedtuple("Pointer", "to qualifier")  # To a record's number, or to a Scalar
@@ -247,32 +248,21 @@ def check(seed):
         lines.append(([f"void __fastcall f{number}({', '.join(function.parameters)}, {PARAMETERS}) {{"], ""))
         lines += [function.line() for _ in range(30)] + [(["}"], "")]
     source = "".join(access.join(around) + "\n" for around, access in lines)
-    with open("records.h", "w") as file:
-        file.write(header)
-    run = subprocess.run([os.environ["PROGRAM"], "--rewrite", "records.h"], input=source, text=True, capture_output=True)
-    reported = {int(line) for line in re.findall(r"(?m)^(\d+): ", run.stderr)}
-    assert run.returncode == bool(reported), (seed, run.stderr)
-    for number, ((around, access), line) in enumerate(zip(lines, run.stdout.splitlines(), strict=True), 1):
+    rewritten, reported = helpers.rewrite(header, source)
+    for number, ((around, access), line) in enumerate(zip(lines, rewritten.splitlines(), strict=True), 1):
         context = f"seed {seed}, line {number}:\n{header}{access}\n{line}"
         assert re.fullmatch(".+".join(map(re.escape, around)), line), context
         # A pointer that's loaded as another type may be read as an integer field, and so be no base.
         may_lack_base = "// mistyped" in line
         assert ("0x" in line) == (number in reported) or ("0x" in line and may_lack_base), context
     start = harness(records, functions)
-    before, after = compiled_output(header, source, start), compiled_output(header, run.stdout, start)
+    before, after = compiled_output(header, source, start), compiled_output(header, rewritten, start)
     assert before == after, f"seed {seed}: the output differs at line {[a == b for a, b in zip(before, after)].index(False)}"
     return 8 * 30 - len(reported), len(reported)
 
 
 def main():
-    try:
-        machine = subprocess.run(["gcc", "-dumpmachine"], text=True, capture_output=True).stdout
-    except FileNotFoundError:
-        machine = ""
-    if not machine.startswith("x86_64-linux"):
-        with open(os.environ["SKIP_FILE"], "w") as file:
-            file.write("this needs GCC for x86-64 on Linux")
-        return
+    helpers.require_gcc()
     seeds = int(sys.argv[1]) if len(sys.argv) > 1 else 20
     replaced, left = map(sum, zip(*map(check, range(seeds))))
     assert replaced > 2 * left > 0, f"{replaced} lines were rewritten in full, and {left} weren't"

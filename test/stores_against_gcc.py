@@ -4,8 +4,9 @@
 Each is run as it was, as the built program rewrote it, and with the field alone. The rewritten one
 has to do the same, and may only have kept its cast if the field alone does something else.
 """
-import os
 import subprocess
+
+import helpers
 
 # An access's type, and its field's
 PAIRS = [("_BYTE", "char"), ("_WORD", "short"), ("_DWORD", "int"), ("_QWORD", "long"), ("_DWORD", "enum order")]
@@ -96,10 +97,9 @@ def check():
         source += function(f"original{n}", pair, statement, f"*({access} *)((char *)c + 8)")
         alone += function(f"alone{n}", pair, statement, "c->m")
         rows += f"{{ {{ original{n}, rewritten{n}, alone{n} }}, sizeof({field}), {int('_Bool' in PAIRS[pair])} }},\n"
-    with open("records.h", "w") as file:
-        file.write(RECORDS)
-    run = subprocess.run([os.environ["PROGRAM"], "--rewrite", "records.h"], input=source, text=True, capture_output=True, check=True)
-    rewritten = run.stdout.removeprefix(HELPERS).replace("original", "rewritten")
+    output, reported = helpers.rewrite(RECORDS, source)
+    assert not reported, f"these lines were left: {sorted(reported)}"
+    rewritten = output.removeprefix(HELPERS).replace("original", "rewritten")
     table = f"struct {{ void *writes[3]; int width, is_bool; }} cases[] = {{ {rows} }};"
     program = TYPES + RECORDS + source + rewritten + alone + table + HARNESS
     results = [differences(program, flags) for flags in BUILDS]
@@ -114,16 +114,5 @@ def check():
     print(f"{len(cases) - kept} writes lost their casts, {kept} kept them, and all did the same")
 
 
-def main():
-    try:
-        machine = subprocess.run(["gcc", "-dumpmachine"], text=True, capture_output=True).stdout
-    except FileNotFoundError:
-        machine = ""
-    if not machine.startswith("x86_64-linux"):
-        with open(os.environ["SKIP_FILE"], "w") as file:
-            file.write("this needs GCC for x86-64 on Linux")
-        return
-    check()
-
-
-main()
+helpers.require_gcc()
+check()
