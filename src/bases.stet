@@ -121,11 +121,12 @@ fn places_of(list: [Site], is_counted: [Bool]) -> List<Size> {
   places
 }
 
-// Returns a site's readings, weighed by its neighbors.
-pub fn Accesses.ranked(self, at: Size, access: Access) -> List<Candidate> {
-  claim ranking.is_ranked(result) and report.are_readings_of(@layout, access, result)
+// Returns a site's readings, weighed by its neighbors. It takes the layout so that the claim is
+// about the one that the caller prints them with.
+pub fn Accesses.ranked(self, layout: Layout, at: Size, access: Access) -> List<Candidate> {
+  claim ranking.is_ranked(result) and report.are_readings_of(layout, access, result)
 
-  report.ranked_among(@layout, access, @witnesses, @places[at], @near)
+  report.ranked_among(layout, access, @witnesses, @places[at], @near)
 }
 
 // Returns the one variable that stands for an operand, wherever it's written.
@@ -195,7 +196,7 @@ fn Accesses.loaded_pointer(self, edit ids: VariableIds, at: Size) -> Pointer? {
   }
 
   :found(found) = @outcomes[at] else return none
-  ranked = @ranked(at, found.access)
+  ranked = @ranked(@layout, at, found.access)
   reading = try ranking.choice(@layout, ranked)
   @pointer_in(edit ids, path_key(found.access), found.field(@layout, reading))
 }

@@ -84,7 +84,7 @@ fn Writer.write_found(
   access: Access,
 ) {
   site = @body.sites[at]
-  ranked = accesses.ranked(at, access)
+  ranked = accesses.ranked(scope.layout, at, access)
   reading = ranking.choice(scope.layout, ranked) else return @explain(scope, accesses, at, access)
   if site.accessed.qualifiers.own().is_volatile { return @leave(site, :volatile) }
   path = reading.text(scope, access)
@@ -109,7 +109,7 @@ fn Writer.explain(edit self, scope: Scope, accesses: Accesses, at: Size, access:
   heading = @on_one_line(span)
   shown = Access { ..access, text: heading }
   var text = ""
-  report.add_entry(edit text, scope, shown, accesses.ranked(at, shown), @show_all)
+  report.add_entry(edit text, scope, shown, accesses.ranked(scope.layout, at, shown), @show_all)
   @left.push(Entry { span, text })
 }
 
