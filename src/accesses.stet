@@ -18,10 +18,10 @@ import ./variables { Variables }
 pub type Width = Int where 1 <= it <= layout.max_size
 
 // A base that's declared again is a different base.
-pub data Base { variable: Size, pointee: TypeId, origin: Origin }
+pub data Base { variable: Size, pointee: TypeId, introduced: Introduction }
 
 // A base is declared on a line of a list or at a token of a source, or else it's loaded.
-pub type Origin = line(Int) | token(Size) | load
+pub type Introduction = on_line(Int) | at_token(Size) | by_load
 
 pub data Access {
   line: Int,
@@ -99,7 +99,7 @@ fn read_declaration(
         if scope.layout.types[pointee].size != 1 { scope.scaled_bases.add(name) }
       }
 
-      bases[variable] = Base { variable, pointee, origin: :line(line) }
+      bases[variable] = Base { variable, pointee, introduced: :on_line(line) }
     } else {
       _ = bases.swap_remove(variable)
     }

@@ -168,7 +168,7 @@ fn Accesses.pointer(self, edit ids: VariableIds, operand: Size) -> Pointer? {
   if @body.operands[operand].form is :load(site) { return @pointers[site] }
   :variable(some(to)) = @body.operands[operand].form else return none
   variable = @variable(edit ids, operand)
-  base = Base { variable, pointee: to.record, origin: :token(to.declared_at) }
+  base = Base { variable, pointee: to.record, introduced: :at_token(to.declared_at) }
   Pointer { base, pointee: SourceType { id: to.record, qualifiers: to.qualifiers } }
 }
 
@@ -202,7 +202,9 @@ fn Accesses.loaded_pointer(self, edit ids: VariableIds, at: Size) -> Pointer? {
 }
 
 // Loads of one path are one base.
-fn path_key(load: Access) -> Derived { :path(load.base.variable, load.base.origin, load.offset) }
+fn path_key(load: Access) -> Derived {
+  :path(load.base.variable, load.base.introduced, load.offset)
+}
 
 fn Accesses.pointer_in(
   self,
@@ -212,7 +214,7 @@ fn Accesses.pointer_in(
 ) -> Pointer? {
   pointee = try @layout.pointee(field.id)
   if not @layout.is_complete(pointee) { return none }
-  base = Base { variable: ids.of_derived(key), pointee, origin: :load }
+  base = Base { variable: ids.of_derived(key), pointee, introduced: :by_load }
   Pointer {
     base,
     pointee: SourceType { ..field, id: pointee, qualifiers: field.qualifiers.of_pointee() },

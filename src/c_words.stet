@@ -13,8 +13,8 @@ pub fn is_tag_keyword(word: Str) -> Bool { word is "struct" | "union" | "enum" }
 // Each of these makes the type beside it into another, which has no layout here.
 pub fn is_type_modifier(word: Str) -> Bool { word is "_Atomic" | "_Complex" }
 
-// The words that a source's declaration can't have as a name or a type. Of the measures, only
-// `sizeof` needs no parentheses, so only `sizeof x` would look like a declaration.
+// The words that a source's declaration can't have as a name or a type. `sizeof` is the one measure
+// here, since `sizeof x` would look like a declaration, and `_Alignof(T)` doesn't.
 pub fn is_keyword(word: Str) -> Bool {
   word is "if" | "else" | "while" | "do" | "for" | "switch" | "case" | "default" | "return" | "goto"
       | "break" | "continue" | "sizeof"

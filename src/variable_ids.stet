@@ -1,18 +1,19 @@
 // Numbers a source's variables, so that the same value has the same id wherever it's written. An
 // index has its variables in the order of their ids.
-import ./accesses { Origin }
+import ./accesses { Introduction }
 import ./layout { TypeId }
 import ./linear { Linear }
 import ./scope { Scope }
 import ./source { Span }
 
-// A variable that isn't told apart by its text. Each Size that isn't a position is another's id.
+// A variable that isn't told apart by its text. A path is a loaded pointer that's used as a base.
+// A lone load or path is the same as no other, so it goes by its place in the source.
 pub type Derived =
-  | product(left: Size, right: Size)
+  | product(left_id: Size, right_id: Size)
   | load(of: TypeId, address: Linear)
-  | lone_load(Span)                                   // One that's the same as no other
-  | path(base: Size, origin: Origin, offset: Linear)  // A pointer that's loaded, as a base
-  | lone_path(position: Size)                         // One whose own address can't be read
+  | lone_load(Span)
+  | path(base_id: Size, introduced: Introduction, offset: Linear)
+  | lone_path(position: Size)
 
 pub type VariableIds { by_text: Map<Text, Size> = Map(), derived: Map<Derived, Size> = Map() }
 
