@@ -21,8 +21,7 @@
 ## Other rules
 
 ### Records
-- `[]` and `[0]` are flexible arrays, and `[1]` isn't. An array of empty records has no bytes, so it's never
-  flexible.
+- `[]` and `[0]` are flexible arrays. An array of empty records has no bytes, so it's never flexible.
 - A record counts even as the type of a `static` or `extern` variable. `struct s { … } x;` is refused, since
   `x` could be a macro such as `PACKED`.
 - A directive applies even inside a function. One among a record's members is refused. Among a typedef's
@@ -82,7 +81,7 @@
 - A mark is a `/* */` comment that starts with `points to`, right after a declared name or IDA's `@<rdi>`.
   Anywhere else it's only a comment. One on a typedef, a function or a variable of unknown type is refused.
   A path names the record as a list would, even if the mark gives a typedef of it.
-- The first file's variables aren't known in the source. A record that's defined in a block hides the one of that name.
+- A record that's defined in a block hides the one of that name.
 - An address can have a list's operators, members, subscripts, `&` and characters. One with `?:`, `~`, a
   comparison or a comma can't be read, and nor can `(f)(x)` or `(f)*x` if `f` isn't declared. Reading a
   `volatile` variable is a side effect.
